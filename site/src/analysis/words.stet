@@ -1,0 +1,26 @@
+// Cuts what someone typed into words.
+import unicode
+
+// These say nothing about a subject, so two searches don't have one in common by sharing them.
+const filler_words: List<Text> = [
+  "a", "an", "and", "as", "can", "do", "for", "how", "i", "in", "is", "my", "of", "on", "the", "to",
+  "what", "with",
+]
+
+// The words of a text in lower case, without its punctuation.
+pub fn words_in(text: Str) -> List<Text> {
+  lowered = unicode.lower(text)
+  unicode
+    .split_where(lowered, c => not unicode.is_word_char(c))
+    .filter(word => not word.is_empty())
+    .map(word => "{word}")
+}
+
+pub fn is_filler(word: Str) -> Bool { filler_words.has(word) }
+
+pub fn keywords_in(text: Str) -> List<Text> { words_in(text).filter(word => not is_filler(word)) }
+
+expect words_in("  Roll-back, NOW! ") == ["roll", "back", "now"]
+expect words_in("Größe ändern") == ["größe", "ändern"]
+expect words_in("?!").is_empty()
+expect keywords_in("How do I undo a deploy?") == ["undo", "deploy"]
