@@ -1,0 +1,20 @@
+// Short ways to write a log by hand.
+import ../sample/docs { Doc, Version }
+import ../sample/engine
+import ./searches { Click, Search }
+
+// A search that has the results that the site would really give.
+pub fn search(
+  second: Int,
+  text: Str,
+  clicks: List<Click> = [],
+  visitor: Int = 1,
+  version: Version = :v3_1,
+) -> Search {
+  at = Moment.epoch() + 1s * second
+  Search { visitor, at, version, text, results: engine.results_for(text, version), clicks }
+}
+
+pub fn stays(doc: Doc) -> List<Click> { [Click { doc, back_after: none }] }
+
+pub fn returns(doc: Doc, after: Duration) -> List<Click> { [Click { doc, back_after: after }] }
