@@ -1,0 +1,54 @@
+import ./helpers { search }
+
+// Each text is searched for by as many visitors as its number says.
+fn learn(texts: [(Str, Int)], vocabulary: [Text] = []) -> Speller {
+  var log = List<Search>()
+  for (text, visitors) in texts {
+    for _ in 0..visitors { log.push(search(0, text, visitor: log.size)) }
+  }
+
+  Speller(log, vocabulary)
+}
+
+fn phrase(speller: Speller, text: Str) -> Text { speller.read(text).words.join(" ") }
+
+test "case, punctuation, filler, plurals and typos are all one phrase" {
+  variants: List<Str> = ["Undo  Deploy!", "how to undo a deploy", "undo deploys", "undo depoly"]
+  speller = learn(variants.map(text => (text, 1)) + [("undo deploy", 4)])
+  for text in variants {
+    expect speller.read(text) == Wording { words: ["undo", "deploy"], is_finished: true }
+  }
+}
+
+test "two common words stay apart, however alike they look" {
+  speller = learn([("docker", 9), ("locker", 5), ("rocker", 4)])
+  expect phrase(speller, "locker") == "locker"
+  expect phrase(speller, "rocker") == "docker"
+}
+
+test "a word in the docs is never corrected, and corrects others" {
+  speller =
+    learn([("docker", 50), ("locker", 1), ("certifcate", 2)], vocabulary: ["locker", "certificate"])
+  expect phrase(speller, "locker") == "locker"
+  expect phrase(speller, "certifcate") == "certificate"
+}
+
+test "one visitor can't make a typo usual by repeating it" {
+  log = List.filled(9, search(0, "terrafrom"))
+    + [2, 3].map(id => search(0, "terraform", visitor: id))
+  expect phrase(Speller(log, []), "terrafrom") == "terraform"
+}
+
+test "a word that was split is joined, but one missing space doesn't join a phrase" {
+  speller = learn([("rollback", 6), ("roll-back", 2), ("undo deploy", 5), ("undodeploy", 1)])
+  expect phrase(speller, "roll-back") == "rollback"
+  expect phrase(speller, "undo deploy") == "undo deploy"
+}
+
+test "a search that stops inside its last word is unfinished" {
+  speller = learn([("terraform plan", 8), ("terra", 1), ("terrafor", 1), ("terra plan", 1)])
+  expect speller.read("terra") == Wording { words: ["terraform"], is_finished: false }
+  expect not speller.read("terrafor").is_finished
+  expect speller.read("terra plan").is_finished
+  expect not speller.read("how to").is_finished
+}
