@@ -1,9 +1,9 @@
 // Cuts a list into runs of neighbors. Keystrokes are gathered into phrases this way, and phrases
 // into attempts.
 
-pub fn runs_of<T: Copy + Equal>(items: [T], continues: pure fn(T, T) -> Bool) -> List<List<T>> {
+pub fn runs_of<T: Copy>(items: [T], continues: pure fn(T, T) -> Bool) -> List<List<T>> {
   // Nothing is lost, repeated or reordered.
-  claim result.flat_map(run => run) == items
+  claim identical(result.flat_map(run => run), items)
   claim every run in result { run.size > 0 }
 
   // The list is cut wherever an item doesn't continue the one before it, and nowhere else.
@@ -17,7 +17,8 @@ pub fn runs_of<T: Copy + Equal>(items: [T], continues: pure fn(T, T) -> Bool) ->
 
   var runs = List<List<T>>(), start = 0
   for i in 0..items.size {
-    invariant runs.flat_map(run => run) == items[..start] and (i < items.size or start == i)
+    invariant identical(runs.flat_map(run => run), items[..start])
+      and (i < items.size or start == i)
 
     end = i + 1
     if end == items.size or not continues(items[i], items[end]) {
@@ -27,6 +28,14 @@ pub fn runs_of<T: Copy + Equal>(items: [T], continues: pure fn(T, T) -> Bool) ->
   }
 
   runs
+}
+
+// What each item shares with its neighbor, they all share.
+pub proof fn shared_along<T: Exact>(run: [T], key: fn(T) -> Int) {
+  require every i in 1..run.size { key(run[i - 1]) == key(run[i]) }
+  claim every i in 0..run.size { key(run[i]) == key(run[run.size - 1]) }
+
+  if run.size > 1 { shared_along(run[1..], key) }
 }
 
 expect runs_of([1, 2, 4, 6, 7], (a, b) => b == a + 1) == [[1, 2], [4], [6, 7]]

@@ -1,0 +1,108 @@
+// An attempt is everything that one visitor tried while looking for one thing.
+import ../sample/docs { Doc, Version }
+import ./runs { runs_of, shared_along }
+import ./searches { Search }
+import ./settings { Settings }
+import ./steps { Step, steps_in }
+
+pub table Outcome | is_success: Bool | is_failure: Bool | label: Str {
+  first_try       | true             | false            | "Found first time"
+  reworded        | true             | false            | "Found by rewording"
+  bounced         | false            | true             | "Looked, then gave up"
+  nothing         | false            | true             | "Opened nothing"
+  unfinished      | false            | false            | "Stopped mid-word"
+}
+
+pub type Attempt {
+  pub readonly steps: List<Step>,
+  // In the order that they were tried. Mending a typo doesn't make a new phrase.
+  pub readonly phrases: List<Text>,
+  pub readonly settled_on: Doc?,
+  pub readonly outcome: Outcome,
+} where steps.size > 0
+  claim @outcome.is_success == (@settled_on is not none)
+
+  // Half a word is never a failure.
+  claim if @outcome.is_failure {
+    any step in @steps { step.wording.is_finished }
+  }
+
+fn Attempt.new(steps: [Step], settings: Settings) -> Attempt {
+  proved require steps.size > 0
+  proved require every i in 1..steps.size {
+    link_between(steps[i - 1], steps[i], settings) is not none
+  }
+
+  claim identical(result.steps, steps)
+  claim result.settled_on == steps[steps.size - 1].settled_on(settings)
+  claim every step in steps { step.search().visitor == result.visitor() }
+
+  proof shared_along(steps, step => step.search().visitor)
+  settled_on = steps[steps.size - 1].settled_on(settings)
+  var phrases = steps.filter(step => step.is_phrase(settings)).map(step => step.phrase())
+  phrases.dedup()
+  outcome: Outcome = if settled_on is not none {
+    if phrases.size > 1 { :reworded } else { :first_try }
+  } else if not steps.any(step => step.wording.is_finished) {
+    :unfinished
+  } else if steps.any(step => step.searches.any(search => not search.clicks.is_empty())) {
+    :bounced
+  } else {
+    :nothing
+  }
+
+  Attempt { steps, phrases, settled_on, outcome }
+}
+
+pub fn Attempt.last_step(self) -> read Step { @steps[@steps.size - 1] }
+
+pub fn Attempt.visitor(self) -> Int { @last_step().search().visitor }
+
+pub fn Attempt.version(self) -> Version { @last_step().search().version }
+
+pub fn Attempt.began_at(self) -> Moment { @steps[0].searches[0].at }
+
+// Why a step goes on from the one before it.
+pub type Link = soon_after | shares_word(Text)
+
+pub fn link_between(step: Step, next: Step, settings: Settings) -> Link? {
+  if not step.search().is_same_reader(next.search()) { return none }
+  if step.settled_on(settings) is not none { return none }
+
+  // The pause ends with the first keystroke, but the words are those of the finished phrase.
+  pause = step.search().pause_before(next.searches[0])
+  shared = step.wording.words.first_where(word => next.wording.words.has(word))
+  if shared is some(word) and pause <= settings.long_pause() { return Link.shares_word(word) }
+  if pause <= settings.short_pause() { Link.soon_after } else { none }
+}
+
+// The log may be in any order.
+pub fn attempts_in(log: [Search], settings: Settings) -> List<Attempt> {
+  // Every search belongs to exactly one attempt.
+  claim is_permutation(result.flat_map(it => it.steps).flat_map(step => step.searches), log)
+
+  // A click that's followed by an immediate return isn't a success.
+  claim every attempt in result {
+    if attempt.settled_on is some(doc) { attempt.last_step().search().stayed_on(doc, settings) }
+  }
+
+  // Nobody who stayed on a page is said to have failed.
+  claim every attempt in result {
+    attempt.outcome.is_success or every step in attempt.steps {
+      every search in step.searches { search.settled_on(settings) is none }
+    }
+  }
+
+  // No attempt mixes up two people.
+  claim every attempt in result {
+    every step in attempt.steps {
+      every search in step.searches { search.visitor == attempt.visitor() }
+    }
+  }
+
+  steps = steps_in(log.sorted_by(search => (search.visitor, search.at)), settings)
+  runs = runs_of(steps, (step, next) => link_between(step, next, settings) is not none)
+  attempts = runs.map(run => Attempt(run, settings))
+  proof flat_map_same(attempts, attempt => attempt.steps, runs, run => run)
+  attempts
+}

@@ -1,0 +1,80 @@
+import ./helpers { returns, search, stays }
+
+fn summary(log: [Search]) -> List<Text> {
+  attempts_in(log, Settings {}).map(it => "{it.phrases.join(" > ")}: {it.outcome.name}")
+}
+
+test "an empty log has no attempts" { expect summary([]).is_empty() }
+
+test "a short pause joins any two searches" {
+  expect summary([search(0, "cron"), search(30, "schedule")]) == ["cron > schedule: nothing"]
+  expect summary([search(0, "cron"), search(31, "schedule")]).size == 2
+}
+
+test "a long pause joins only searches that share a keyword" {
+  expect summary([search(0, "undo deploy"), search(300, "revert deploys")]).size == 1
+  expect summary([search(0, "undo deploy"), search(301, "revert deploy")]).size == 2
+  expect summary([search(0, "how to undo"), search(60, "how to cron")]).size == 2
+}
+
+test "the shared word may come at the end of the typing" {
+  log = [search(0, "undo deploy"), search(299, "rev"), search(302, "revert deploy")]
+  expect summary(log) == ["undo deploy > revert deploy: nothing"]
+}
+
+test "a success ends an attempt, and so does a change of version" {
+  log = [search(0, "logs", clicks: returns(:logs, 1m)), search(62, "logs filter")]
+  expect summary(log) == ["logs: first_try", "logs filter: nothing"]
+  expect summary([search(0, "hooks"), search(9, "hooks", version: :v2_8)]).size == 2
+}
+
+test "visitors who search at the same time stay apart, in a log that's out of order" {
+  log = [
+    search(12, "schedule", clicks: stays(:schedules)),
+    search(9, "tls", visitor: 2),
+    search(0, "cron"),
+    search(0, "https", visitor: 2),
+  ]
+  expect summary(log) == ["cron > schedule: reworded", "https > tls: nothing"]
+}
+
+test "half-typed searches are neither failures nor rewordings" {
+  typing = [search(0, "r"), search(1, "roll"), search(21, "rollba")]
+  expect summary(typing + [search(22, "rollback")]) == ["rollback: nothing"]
+  expect summary(typing + [search(22, "rollback", clicks: stays(:rollback))])
+    == ["rollback: first_try"]
+}
+
+test "half a word that's never finished isn't a failure, unless a phrase failed too" {
+  expect summary([search(0, "enviro")]) == [": unfinished"]
+  expect summary([search(0, "cron"), search(9, "sched")]) == ["cron: nothing"]
+  expect summary([search(0, "enviro"), search(900, "logs")]) == [": unfinished", "logs: nothing"]
+}
+
+test "half a word that finds its page counts as the whole word" {
+  expect summary([search(0, "enviro", clicks: stays(:variables))]) == ["environment: first_try"]
+}
+
+test "mending a typo isn't a rewording" {
+  log = [search(0, "rolback"), search(8, "rollback", clicks: stays(:rollback))]
+  expect summary(log) == ["rollback: first_try"]
+}
+
+test "an immediate return is a failure, until the threshold is lowered" {
+  log = [search(0, "cache", clicks: returns(:cache_api, 6s))]
+  expect summary(log) == ["cache: bounced"]
+  expect attempts_in(log, Settings { quick_return_seconds: 6 })[0].outcome == :first_try
+}
+
+test "typing a phrase letter by letter changes nothing" (slowly: List<Bool>) {
+  phrases: List<Str> = ["undo deploy", "cron", "timeout", "how to roll back"]
+  var pasted = List<Search>(), typed = List<Search>()
+  for i, is_slow in slowly {
+    (text, at) = (phrases[i % phrases.size], 1000 * i)
+    gap = if is_slow { 4 } else { 1 }
+    for size in 1..=text.size { typed.push(search(at + gap * size, text.first_bytes(size))) }
+    pasted.push(search(at, text))
+  }
+
+  expect summary(typed) == summary(pasted)
+}

@@ -1,0 +1,54 @@
+// A step is one phrase that a visitor tried, with the half-typed searches that led up to it.
+import ../sample/docs { Doc, vocabulary }
+import ./runs { runs_of, shared_along }
+import ./searches { Search }
+import ./settings { Settings }
+import ./spelling { Speller, Wording }
+import ./typing { is_still_typing }
+
+pub type Step { pub readonly searches: List<Search>, pub readonly wording: Wording }
+  where searches.size > 0
+  claim every search in @searches { search.visitor == @searches[@searches.size - 1].visitor }
+
+fn Step.new(searches: [Search], speller: Speller) -> Step {
+  proved require searches.size > 0
+  proved require every i in 1..searches.size { searches[i - 1].visitor == searches[i].visitor }
+  claim identical(result.searches, searches)
+
+  proof shared_along(searches, search => search.visitor)
+  Step { searches, wording: speller.read(searches[searches.size - 1].text) }
+}
+
+// The search that the visitor stopped typing at.
+pub fn Step.search(self) -> read Search { @searches[@searches.size - 1] }
+
+pub fn Step.half_typed(self) -> [Search] { @searches[..@searches.size - 1] }
+
+pub fn Step.settled_on(self, settings: Settings) -> Doc? { @search().settled_on(settings) }
+
+pub fn Step.phrase(self) -> Text { @wording.words.join(" ") }
+
+// Half a word counts as a phrase only if it was enough to find a page.
+pub fn Step.is_phrase(self, settings: Settings) -> Bool {
+  @wording.is_finished or @settled_on(settings) is not none
+}
+
+// `searches` has each visitor's together, and in the order of time.
+pub fn steps_in(searches: [Search], settings: Settings) -> List<Step> {
+  claim result.flat_map(step => step.searches) == searches
+
+  // A search that was on the way to the next never ends a step, and one that succeeded always does.
+  claim every i in 1..result.size {
+    not is_still_typing(result[i - 1].search(), result[i].searches[0], settings)
+  }
+
+  claim every step in result {
+    every search in step.half_typed() { search.settled_on(settings) is none }
+  }
+
+  runs = runs_of(searches, (search, next) => is_still_typing(search, next, settings))
+  speller = Speller(runs.map(run => run[run.size - 1]), vocabulary)
+  steps = runs.map(run => Step(run, speller))
+  proof flat_map_same(steps, step => step.searches, runs, run => run)
+  steps
+}
