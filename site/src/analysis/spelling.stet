@@ -11,6 +11,7 @@ const docs_weight = 4
 
 type Reading = itself | variant_of(Text) | start_of(Text)
 
+// `readings` has only the words that aren't read as themselves.
 pub type Speller { weights: Map<Text, Int>, readings: Map<Text, Reading> }
 
 // A search's keywords in their usual spelling. It's unfinished if it stops in the middle of one.
@@ -21,11 +22,13 @@ pub fn Speller.new(searches: [Search], vocabulary: [Text]) -> Speller {
   weights = weigh_words(searches, known)
 
   // Commoner words are read first, so a rare typo is never the usual spelling of a rarer one.
-  var readings = Map<Text, Reading>(), usual_words = List<Text>()
-  for word in weights.keys().sorted_by(word => (-weights[word], word[..])) {
-    reading = if known.has(word) { Reading.itself } else { read_word(word, usual_words, weights) }
-    if reading is :itself and not is_filler(word) { usual_words.push(word) }
-    readings[word] = reading
+  words = weights.keys().sorted_by(word => (-weights[word], word[..]))
+  var readings = Map<Text, Reading>()
+  var usual_words = words.filter(word => known.has(word) and not is_filler(word))
+  for word in words {
+    if known.has(word) or is_filler(word) { continue }
+    reading = read_word(word, usual_words, weights, known)
+    if reading is :itself { usual_words.push(word) } else { readings[word] = reading }
   }
 
   Speller { weights, readings }
@@ -44,18 +47,22 @@ fn weigh_words(searches: [Search], known: Set<Text>) -> Map<Text, Int> {
   weights
 }
 
-// `usual_words` has the commonest first.
-fn read_word(word: Str, usual_words: [Text], weights: Map<Text, Int>) -> Reading {
-  if is_filler(word) { return :itself }
+fn read_word(word: Str, usual_words: [Text], weights: Map<Text, Int>, known: Set<Text>) -> Reading {
   least_weight = majority * weights[word]
-  for usual in usual_words {
-    if weights[usual] < least_weight { break }
-    if usual == "{word}s" or word == "{usual}s" { return :variant_of(usual) }
-    if usual.starts_with(word) { return :start_of(usual) }
-    if is_typo_of(word, usual) { return :variant_of(usual) }
-  }
+  common = usual_words.filter(usual => weights[usual] >= least_weight)
 
-  :itself
+  // The site finds a page by the start of any of its words, however many people stop there.
+  longer = usual_words.filter(usual => {
+    usual.starts_with(word) and (known.has(usual) or weights[usual] >= least_weight)
+  })
+
+  plural = "{word}s"
+  if longer.has(plural) { return :variant_of(plural) }
+  if word.strip_suffix("s") is some(one) and common.has(one) { return :variant_of(one) }
+  if longer.max_by(usual => weights[usual]) is some(whole) { return :start_of(whole) }
+
+  near = common.filter(usual => is_typo_of(word, usual))
+  if near.max_by(usual => weights[usual]) is some(meant) { :variant_of(meant) } else { :itself }
 }
 
 pub fn Speller.read(self, text: Str) -> Wording {
@@ -90,6 +97,6 @@ fn Speller.with_halves_joined(self, words: [Text]) -> List<Text> {
 fn Speller.is_one_word(self, first: Str, second: Str) -> Bool {
   whole = first + second
   weight = @weights.get(whole) else return false
-  @readings[whole] is :itself
+  not @readings.has(whole)
     and weight >= min(@weights.get(first) else 0, @weights.get(second) else 0)
 }

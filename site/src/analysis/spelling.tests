@@ -52,3 +52,9 @@ test "a search that stops inside its last word is unfinished" {
   expect speller.read("terra plan").is_finished
   expect not speller.read("how to").is_finished
 }
+
+test "the start of a word in the docs is unfinished, however many stop there" {
+  speller = learn([("enviro", 30), ("secret", 30)], vocabulary: ["environment", "secrets"])
+  expect speller.read("enviro") == Wording { words: ["environment"], is_finished: false }
+  expect speller.read("secret") == Wording { words: ["secrets"], is_finished: true }
+}
