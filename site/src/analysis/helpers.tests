@@ -18,3 +18,24 @@ pub fn search(
 pub fn stays(doc: Doc) -> List<Click> { [Click { doc, back_after: none }] }
 
 pub fn returns(doc: Doc, after: Duration) -> List<Click> { [Click { doc, back_after: after }] }
+
+// Each visitor tries the phrases in turn, and opens `clicks` from the last. A visitor who's listed
+// twice comes back another hour.
+pub fn visits(
+  visitors: [Int],
+  phrases: [Str],
+  clicks: List<Click> = [],
+  version: Version = :v3_1,
+) -> List<Search> {
+  var log = List<Search>()
+  for hour, visitor in visitors {
+    for i, phrase in phrases {
+      opened = if i == phrases.size - 1 { clicks } else { [] }
+      log.push(
+        search(3600 * hour + 10 * i, phrase, clicks: opened, visitor: visitor, version: version)
+      )
+    }
+  }
+
+  log
+}

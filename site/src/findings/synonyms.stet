@@ -1,0 +1,99 @@
+// Finds pages that exist under words that people don't try.
+import ../analysis/attempts { Attempt }
+import ../analysis/settings { Settings }
+import ../analysis/steps { Step }
+import ../sample/docs { Doc }
+import ./votes { Vote, by_frequency, voters_by_topic }
+
+// The words that were dropped, those that replaced them, and the page that this led to.
+pub data Change { from: Text, to: Text, doc: Doc }
+
+pub data Synonym {
+  change: Change,
+  visitors: Set<Int>,
+  // The failed phrase that the change was most often made to.
+  phrase: Text,
+  // How many attempts tried such a phrase and never found a page.
+  gave_up: Int,
+}
+
+// The change that took an attempt from one of its steps to the phrase that worked.
+pub fn change_from(step: Step, attempt: Attempt) -> Change? {
+  claim if result is some(change) {
+    attempt.outcome.is_success
+      and attempt.settled_on == change.doc
+      and step.wording.is_finished
+      and not step.search().results.has(change.doc)
+  }
+
+  doc = try attempt.settled_on
+
+  // If the page was among the results, the words were fine and the ranking was at fault.
+  if not step.wording.is_finished or step.search().results.has(doc) { return none }
+  (before, after) = (step.wording.words, attempt.last_step().wording.words)
+  dropped = before.filter(word => not after.has(word))
+  added = after.filter(word => not before.has(word))
+  if dropped.is_empty() or added.is_empty() { return none }
+  Change { from: dropped.join(" "), to: added.join(" "), doc }
+}
+
+spec fn made_change(attempt: Attempt, change: Change) -> Bool {
+  any step in attempt.steps { change_from(step, attempt) == change }
+}
+
+// Who made each successful change.
+pub fn visitors_by_change(attempts: [Attempt]) -> Map<Change, Set<Int>> {
+  claim every change, visitors in result {
+    every visitor in visitors {
+      any attempt in attempts {
+        attempt.visitor() == visitor and made_change(attempt, change)
+      }
+    }
+  }
+
+  var votes = List<Vote<Change>>()
+  for attempt in attempts {
+    for step in attempt.steps {
+      change = change_from(step, attempt) else continue
+      votes.push(Vote { topic: change, visitor: attempt.visitor() })
+    }
+  }
+
+  voters_by_topic(votes)
+}
+
+pub fn synonyms_in(attempts: [Attempt], settings: Settings) -> List<Synonym> {
+  // A synonym is proposed only when several different visitors made the same successful change.
+  claim every synonym in result {
+    synonym.visitors.size >= max(3, settings.several) and every visitor in synonym.visitors {
+      any attempt in attempts {
+        attempt.visitor() == visitor and made_change(attempt, synonym.change)
+      }
+    }
+  }
+
+  claim every i in 1..result.size { result[i - 1].visitors.size >= result[i].visitors.size }
+
+  var synonyms = List<Synonym>()
+  for change, visitors in visitors_by_change(attempts) {
+    if visitors.size >= settings.several { synonyms.push(describe(change, visitors, attempts)) }
+  }
+
+  synonyms.sorted_by(synonym => (-synonym.visitors.size, -synonym.gave_up))
+}
+
+fn describe(change: Change, visitors: Set<Int>, attempts: [Attempt]) -> Synonym {
+  claim result.change == change and identical(result.visitors, visitors)
+
+  phrases = attempts.filter(attempt => attempt.settled_on == change.doc).flat_map(attempt => {
+    attempt.steps.filter(step => change_from(step, attempt) == change).map(step => step.phrase())
+  })
+
+  gave_up = attempts.count(it => it.outcome.is_failure and it.phrases.any(p => phrases.has(p)))
+  Synonym { change, visitors, phrase: by_frequency(phrases)[0].0, gave_up }
+}
+
+// In the format of Solr and Elasticsearch. The old words stay, since other pages may have them.
+pub fn synonyms_file(synonyms: [Synonym]) -> Text {
+  synonyms.map(it => "{it.change.from} => {it.change.from}, {it.change.to}\n").join("")
+}

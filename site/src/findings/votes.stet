@@ -1,0 +1,28 @@
+// Counts people and not searches, so that nobody makes a finding by repeating themselves.
+
+pub data Vote<K> { topic: K, visitor: Int }
+
+pub fn voters_by_topic<K: Key + Copy>(votes: [Vote<K>]) -> Map<K, Set<Int>> {
+  claim every topic, voters in result {
+    every visitor in voters {
+      any vote in votes { vote.topic == topic and vote.visitor == visitor }
+    }
+  }
+
+  claim every vote in votes {
+    result.get(vote.topic) is some(voters) and voters.has(vote.visitor)
+  }
+
+  var voters = Map<K, Set<Int>>()
+  for vote in votes { voters.get_or_insert(vote.topic, Set()).add(vote.visitor) }
+  voters
+}
+
+// Each different item and how often it comes, with the commonest first.
+pub fn by_frequency(items: [Text]) -> List<(Text, Int)> {
+  var counts = Map<Text, Int>()
+  for item in items { counts.increment(item) }
+  counts.into_list().sorted_by(((item, count)) => (-count, item[..]))
+}
+
+expect by_frequency(["c", "b", "a", "b"]) == [("b", 2), ("a", 1), ("c", 1)]
