@@ -1,0 +1,33 @@
+import ../analysis/attempts { attempts_in }
+import ../analysis/helpers { returns, stays, visits }
+import ../analysis/searches { Search }
+
+fn buried(log: [Search]) -> List<Text> {
+  buried_pages_in(attempts_in(log, Settings {}), Settings {}).map(page => {
+    ranks = page.ranks.map(rank => "{rank}").join("/")
+    "{page.burial.doc.name} at {ranks} for {page.burial.phrase}: {page.visitors.size}, {page.gave_up} gave up"
+  })
+}
+
+test "a page is buried from the fourth result on" {
+  expect buried(visits([1, 2, 3], ["timeout"], clicks: stays(:notes_2_8))).is_empty()
+  expect buried(visits([1, 2, 3], ["timeout"], clicks: stays(:cache_api)))
+    == ["cache_api at 4 for timeout: 3, 0 gave up"]
+}
+
+test "those who scrolled and those who reworded both count, with each version's rank" {
+  log = visits([1, 2], ["timeout"], clicks: stays(:limits))
+    + visits([3], ["timeout", "limits"], clicks: stays(:limits), version: :v2_8)
+    + visits([4, 5], ["timeout"])
+    + visits([6], ["cron"])
+  expect buried(log) == ["limits at 5/7 for timeout: 3, 2 gave up"]
+}
+
+test "it takes several visitors who stayed" {
+  twice = visits([1, 2, 2], ["timeout"], clicks: stays(:limits))
+  expect buried(twice + visits([3], ["timeout"], clicks: returns(:limits, 2s))).is_empty()
+}
+
+test "the ranking of half a word isn't held against a page" {
+  expect buried(visits([1, 2, 3], ["timeo"], clicks: stays(:limits))).is_empty()
+}
