@@ -1,0 +1,61 @@
+import ../analysis/attempts { attempts_in }
+import ../analysis/helpers { returns, stays, visits }
+import ../analysis/searches { Search }
+
+fn subjects(log: [Search]) -> List<Subject> {
+  attempts = attempts_in(log, Settings {})
+  missing_subjects_in(attempts, Answers(attempts), Settings {})
+}
+
+fn missing(log: [Search]) -> List<Text> {
+  subjects(log).map(subject => "{subject.phrases.join(", ")}: {subject.visitors.size}")
+}
+
+fn crowd(size: Int) -> List<Int> { List.filled_by(size, i => 100 + i) }
+
+test "a subject needs several different visitors" {
+  expect missing(visits([1, 2, 3], ["terraform"])) == ["terraform: 3"]
+  expect missing(visits([1, 2, 2], ["terraform"])).is_empty()
+}
+
+test "phrases that two visitors reworded into each other are one subject" {
+  log = visits([1], ["pulumi", "terraform"])
+    + visits([2], ["terraform", "pulumi"])
+    + visits([3, 4], ["terraform"])
+  expect missing(log) == ["terraform, pulumi: 4"]
+}
+
+test "one visitor who moves on to something else doesn't merge two subjects" {
+  log = visits([1, 2, 3], ["windows"])
+    + visits([4, 5, 6], ["proxy"])
+    + visits([7], ["proxy", "windows"])
+  expect missing(log) == ["proxy: 4", "windows: 3"]
+}
+
+test "a phrase that leads three visitors to one page isn't missing, however many give up" {
+  lost = visits(crowd(50), ["cron"])
+  expect missing(lost + visits([1, 2, 3], ["cron", "schedule"], clicks: stays(:schedules)))
+    .is_empty()
+  expect missing(lost + visits([1, 2], ["cron", "schedule"], clicks: stays(:schedules)))
+    == ["cron: 50"]
+}
+
+test "nor is a rare phrase that leads one visitor in five to a page" {
+  found = visits([1], ["cron", "schedule"], clicks: stays(:schedules))
+  expect missing(visits(crowd(4), ["cron"]) + found).is_empty()
+  expect missing(visits(crowd(5), ["cron"]) + found) == ["cron: 5"]
+}
+
+test "pages that everyone comes straight back from are no answer" {
+  expect missing(visits([1, 2, 3], ["backup"], clicks: returns(:logs, 3s))) == ["backup: 3"]
+}
+
+test "half a word is no subject" { expect missing(visits([1, 2, 3], ["enviro"])).is_empty() }
+
+test "a page that only another version has is missing from this one" {
+  log = visits([1, 2, 3], ["docker"], clicks: stays(:docker), version: :v2_8)
+    + visits([4, 5, 6, 7], ["docker"])
+    + visits([8], ["docker"], version: :v2_8)
+  expect missing(log) == ["docker: 4"]
+  expect subjects(log)[0].elsewhere == Doc.docker
+}
