@@ -10,7 +10,7 @@ pub table Outcome | is_success: Bool | is_failure: Bool | label: Str {
   reworded        | true             | false            | "Found by rewording"
   bounced         | false            | true             | "Looked, then gave up"
   nothing         | false            | true             | "Opened nothing"
-  unfinished      | false            | false            | "Stopped mid-word"
+  unfinished      | false            | false            | "Stopped typing"
 }
 
 pub type Attempt {

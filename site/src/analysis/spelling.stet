@@ -9,60 +9,102 @@ const majority = 2
 // A word in the docs counts as if this many more visitors had typed it.
 const docs_weight = 4
 
+// A word is whole once this many visitors have typed another after it.
+const visitors_for_whole_word = 2
+
+// Whole words are only an opening if this many times as many visitors go on to one longer phrase.
+const opening_majority = 5
+
 type Reading = itself | variant_of(Text) | start_of(Text)
 
 // `readings` has only the words that aren't read as themselves.
-pub type Speller { weights: Map<Text, Int>, readings: Map<Text, Reading> }
-
-// A search's keywords in their usual spelling. It's unfinished if it stops in the middle of one.
-pub data Wording { words: List<Text>, is_finished: Bool }
-
-pub fn Speller.new(searches: [Search], vocabulary: [Text]) -> Speller {
-  known = Set.of(vocabulary)
-  weights = weigh_words(searches, known)
-
-  // Commoner words are read first, so a rare typo is never the usual spelling of a rarer one.
-  words = weights.keys().sorted_by(word => (-weights[word], word[..]))
-  var readings = Map<Text, Reading>()
-  var usual_words = words.filter(word => known.has(word) and not is_filler(word))
-  for word in words {
-    if known.has(word) or is_filler(word) { continue }
-    reading = read_word(word, usual_words, weights, known)
-    if reading is :itself { usual_words.push(word) } else { readings[word] = reading }
-  }
-
-  Speller { weights, readings }
+pub type Speller {
+  usage: Map<Text, Usage>,
+  readings: Map<Text, Reading> = Map(),
+  openings: Set<Text> = Set(),
 }
 
-// Counts visitors and not searches, so that one person can't make a typo usual by repeating it.
-fn weigh_words(searches: [Search], known: Set<Text>) -> Map<Text, Int> {
-  var weights = Map<Text, Int>(), seen = Set<(Int, Text)>()
-  for word in known { weights[word] = docs_weight }
+// It counts visitors and not searches, so that one person can't make a typo usual by repeating it.
+type Usage { is_in_docs: Bool = false, typed_by: Set<Int> = Set(), continued_by: Set<Int> = Set() }
+
+// A search's keywords in their usual spelling. It's unfinished if it stops in the middle of one, or
+// in the middle of a far commoner phrase.
+pub data Wording { words: List<Text>, is_finished: Bool }
+
+pub fn Wording.phrase(self) -> Text { @words.join(" ") }
+
+pub fn Speller.new(searches: [Search], vocabulary: [Text]) -> Speller {
+  var speller = Speller { usage: usage_in(searches, vocabulary) }
+  words = speller.usage.keys()
+    .filter(word => not is_filler(word))
+    .sorted_by(word => (-speller.weight(word), word[..]))
+
+  // Commoner words are read first, so a rare typo is never the usual spelling of a rarer one.
+  var usual_words = words.filter(word => speller.usage[word].is_in_docs)
+  for word in words {
+    if speller.usage[word].is_in_docs { continue }
+    reading = speller.read_word(word, usual_words)
+    if reading is :itself { usual_words.push(word) } else { speller.readings[word] = reading }
+  }
+
+  speller.openings = speller.openings_in(searches)
+  speller
+}
+
+fn Speller.openings_in(self, searches: [Search]) -> Set<Text> {
+  var typed_by = Map<Text, Set<Int>>()
   for search in searches {
-    for word in words_in(search.text) {
-      if seen.add((search.visitor, word)) { weights.increment(word) }
+    typed_by.get_or_insert(@read(search.text).phrase(), Set()).add(search.visitor)
+  }
+
+  Set.of(typed_by.keys().filter(opening => {
+    least = opening_majority * typed_by[opening].size
+    typed_by.any((phrase, visitors) => visitors.size >= least and phrase.starts_with(opening))
+  }))
+}
+
+fn usage_in(searches: [Search], vocabulary: [Text]) -> Map<Text, Usage> {
+  var usage = Map.of(vocabulary, word => (word, Usage { is_in_docs: true }))
+  for search in searches {
+    words = words_in(search.text)
+    for i, word in words {
+      edit uses = usage.get_or_insert(word, Usage {})
+      uses.typed_by.add(search.visitor)
+      if i < words.size - 1 { uses.continued_by.add(search.visitor) }
     }
   }
 
-  weights
+  usage
 }
 
-fn read_word(word: Str, usual_words: [Text], weights: Map<Text, Int>, known: Set<Text>) -> Reading {
-  least_weight = majority * weights[word]
-  common = usual_words.filter(usual => weights[usual] >= least_weight)
+fn Speller.weight(self, word: Str) -> Int {
+  uses = @usage.get(word) else return 0
+  uses.typed_by.size + if uses.is_in_docs { docs_weight } else { 0 }
+}
 
+fn Speller.outweighs(self, usual: Str, word: Str) -> Bool {
+  @weight(usual) >= majority * @weight(word)
+}
+
+fn Speller.read_word(self, word: Str, usual_words: [Text]) -> Reading {
   // The site finds a page by the start of any of its words, however many people stop there.
   longer = usual_words.filter(usual => {
-    usual.starts_with(word) and (known.has(usual) or weights[usual] >= least_weight)
+    usual.starts_with(word) and (@usage[usual].is_in_docs or @outweighs(usual, word))
   })
 
   plural = "{word}s"
   if longer.has(plural) { return :variant_of(plural) }
-  if word.strip_suffix("s") is some(one) and common.has(one) { return :variant_of(one) }
-  if longer.max_by(usual => weights[usual]) is some(whole) { return :start_of(whole) }
+  if word.strip_suffix("s") is some(one) and usual_words.has(one) and @outweighs(one, word) {
+    return :variant_of(one)
+  }
 
-  near = common.filter(usual => is_typo_of(word, usual))
-  if near.max_by(usual => weights[usual]) is some(meant) { :variant_of(meant) } else { :itself }
+  is_whole = @usage[word].continued_by.size >= visitors_for_whole_word
+  if not is_whole and longer.max_by(usual => @weight(usual)) is some(meant) {
+    return :start_of(meant)
+  }
+
+  near = usual_words.filter(usual => is_typo_of(word, usual) and @outweighs(usual, word))
+  if near.max_by(usual => @weight(usual)) is some(meant) { :variant_of(meant) } else { :itself }
 }
 
 pub fn Speller.read(self, text: Str) -> Wording {
@@ -77,7 +119,7 @@ pub fn Speller.read(self, text: Str) -> Wording {
     })
   }
 
-  Wording { words, is_finished }
+  Wording { is_finished: is_finished and not @openings.has(words.join(" ")), words }
 }
 
 // Reads "roll back" as "rollback", if that's at least as common as one of its halves.
@@ -96,7 +138,7 @@ fn Speller.with_halves_joined(self, words: [Text]) -> List<Text> {
 
 fn Speller.is_one_word(self, first: Str, second: Str) -> Bool {
   whole = first + second
-  weight = @weights.get(whole) else return false
-  not @readings.has(whole)
-    and weight >= min(@weights.get(first) else 0, @weights.get(second) else 0)
+  @usage.has(whole)
+    and not @readings.has(whole)
+    and @weight(whole) >= min(@weight(first), @weight(second))
 }

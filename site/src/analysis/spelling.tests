@@ -10,7 +10,7 @@ fn learn(texts: [(Str, Int)], vocabulary: [Text] = []) -> Speller {
   Speller(log, vocabulary)
 }
 
-fn phrase(speller: Speller, text: Str) -> Text { speller.read(text).words.join(" ") }
+fn phrase(speller: Speller, text: Str) -> Text { speller.read(text).phrase() }
 
 test "case, punctuation, filler, plurals and typos are all one phrase" {
   variants: List<Str> = ["Undo  Deploy!", "how to undo a deploy", "undo deploys", "undo depoly"]
@@ -57,4 +57,15 @@ test "the start of a word in the docs is unfinished, however many stop there" {
   speller = learn([("enviro", 30), ("secret", 30)], vocabulary: ["environment", "secrets"])
   expect speller.read("enviro") == Wording { words: ["environment"], is_finished: false }
   expect speller.read("secret") == Wording { words: ["secrets"], is_finished: true }
+}
+
+test "a word that visitors go on from is whole, though it starts a word in the docs" {
+  speller = learn([("clear cache", 2), ("clear", 1)], vocabulary: ["clearer"])
+  expect speller.read("clear") == Wording { words: ["clear"], is_finished: true }
+}
+
+test "a whole word is unfinished if nearly everyone goes on to the same phrase" {
+  expect not learn([("api key", 15), ("api", 3)]).read("api").is_finished
+  expect learn([("api key", 14), ("api", 3)]).read("api").is_finished
+  expect not learn([("environment", 15), ("env", 3)], vocabulary: ["env"]).read("env").is_finished
 }

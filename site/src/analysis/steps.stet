@@ -26,7 +26,7 @@ pub fn Step.half_typed(self) -> [Search] { @searches[..@searches.size - 1] }
 
 pub fn Step.settled_on(self, settings: Settings) -> Doc? { @search().settled_on(settings) }
 
-pub fn Step.phrase(self) -> Text { @wording.words.join(" ") }
+pub fn Step.phrase(self) -> Text { @wording.phrase() }
 
 // Half a word counts as a phrase only if it was enough to find a page.
 pub fn Step.is_phrase(self, settings: Settings) -> Bool {
