@@ -9,7 +9,7 @@ import ./votes { Vote, by_frequency, voters_by_topic }
 const visitors_for_link = 2
 
 pub data Subject {
-  // The commonest is first, and names the subject.
+  // The one that most attempts began with is first, and names the subject.
   phrases: List<Text>,
   visitors: Set<Int>,
   // A page that answers it in other versions.
@@ -98,5 +98,6 @@ fn Families.visitors_in(self, attempts: [Attempt]) -> Map<Int, Set<Int>> {
 
 fn Families.phrases_of(self, family: Int, attempts: [Attempt]) -> List<Text> {
   tried = attempts.flat_map(attempt => attempt.phrases).filter(phrase => @of(phrase) == family)
-  by_frequency(tried).map(((phrase, _)) => phrase)
+  phrases = by_frequency(tried).map(((phrase, _)) => phrase)
+  phrases.sorted_by(phrase => -attempts.count(attempt => attempt.phrases[0] == phrase))
 }

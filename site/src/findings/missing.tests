@@ -59,3 +59,8 @@ test "a page that only another version has is missing from this one" {
   expect missing(log) == ["docker: 4"]
   expect subjects(log)[0].elsewhere == Doc.docker
 }
+
+test "a subject is named after what people try first" {
+  log = visits([1, 2, 3], ["terraform", "pulumi"]) + visits([4], ["pulumi"])
+  expect missing(log) == ["terraform, pulumi: 4"]
+}
