@@ -23,7 +23,7 @@ pub table Doc  | title: Str              | summary: Str {
   rollback     | "Rollback"              | "Return to the last good deploy with one command."
   secrets      | "Secrets"               | "Store encrypted values that only your app can read."
   variables    | "Environment variables" | "Set env values for each app."
-  hooks        | "Hooks"                 | "Run your own script before or after a build."
+  hooks        | "Hooks"                 | "Run your own script in a build. In 3.0, plugins do this."
   plugins      | "Plugins"               | "Extend a build with your own code."
   schedules    | "Scheduled jobs"        | "Run a task on a schedule, every hour or every night."
   domains      | "Custom domains"        | "Point your own domain at an app."

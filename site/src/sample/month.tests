@@ -1,0 +1,45 @@
+import ../analysis/attempts { attempts_in }
+import ../analysis/settings { Settings }
+import ../findings/answers { Answers }
+import ../findings/buried { buried_pages_in }
+import ../findings/missing { missing_subjects_in }
+import ../findings/synonyms { synonyms_in }
+
+test "a seed always makes the same month, in which nobody searches while reading a page" {
+  log = made_up_log(1)
+  expect log == made_up_log(1) and log != made_up_log(2)
+  for i in 1..log.size {
+    (search, next) = (log[i - 1], log[i])
+    expect search.at < next.at
+    expect search.pause_before(next) >= 0s
+  }
+}
+
+test "the analysis finds the troubles that were planted, and no others" {
+  set_time_limit(120s)
+  attempts = attempts_in(made_up_log(each(1..=5)), Settings {})
+
+  synonyms = synonyms_in(attempts, Settings {}).map(it => "{it.change.from} > {it.change.to}")
+  expect synonyms.sorted() == [
+    "api key > secrets",
+    "clear > purge",
+    "cron > schedule",
+    "hooks > plugins",
+    "https > certificate",
+    "revert > rollback",
+    "ssl > certificate",
+    "undo > rollback",
+  ]
+
+  buried =
+    buried_pages_in(attempts, Settings {}).map(it => "{it.burial.phrase} > {it.burial.doc.name}")
+  expect buried.sorted() == ["cache > fresh_builds", "permission > roles", "timeout > limits"]
+
+  subjects = missing_subjects_in(attempts, Answers(attempts), Settings {})
+  expect subjects.map(it => need_behind(it.phrases[0])).sorted_by(need => Int(need))
+    == [Need.docker, :monorepo, :terraform, :proxy, :windows, :backup]
+}
+
+fn need_behind(phrase: Str) -> Need {
+  Need.all.first_where(need => need.phrases.has(phrase)) else panic("nobody needs {phrase}")
+}
