@@ -1,0 +1,50 @@
+// Puts each column's stops in an order that keeps related phrases together, so few ribbons cross.
+import ./routes { Route, Stop, phrase_columns }
+
+pub fn ordered_columns(routes: Map<Route, Int>) -> List<List<Stop>> {
+  bands = bands_of(routes)
+  List.filled_by(phrase_columns + 1, column => ordered_column(routes, column, bands))
+}
+
+// A stop goes to the average band of the attempts that pass through it.
+fn ordered_column(routes: Map<Route, Int>, column: Int, bands: Map<Stop, Int>) -> List<Stop> {
+  var totals = Map<Stop, Int>(), band_sums = Map<Stop, Int>()
+  for route, count in routes {
+    totals.get_or_insert(route.stops[column], 0) += count
+    band_sums.get_or_insert(route.stops[column], 0) += count * bands[route.stops[0]]
+  }
+
+  totals.keys().sorted_by(stop => {
+    band = (2 * band_sums[stop] + totals[stop]) / (2 * totals[stop])
+    (stop is :no_page(_) | :other_phrases, band, stop is :passing(_), -totals[stop], stop.label())
+  })
+}
+
+// Numbers the first stops from the top down. Those with the same opener share a band, and bands in
+// which nobody found a page are lowest, beside the endings that have none.
+fn bands_of(routes: Map<Route, Int>) -> Map<Stop, Int> {
+  openers = Map.of(routes.keys(), route => (route.stops[0], opener_of(route.stops[0], routes)))
+  var sizes = Map<Stop, Int>(), found = Map<Stop, Int>()
+  for route, count in routes {
+    opener = openers[route.stops[0]]
+    sizes.get_or_insert(opener, 0) += count
+    found.get_or_insert(opener, 0) += if route.outcome.is_success { count } else { 0 }
+  }
+
+  order = sizes.keys().sorted_by(opener => {
+    (opener is not :phrase(_), found[opener] * 10 < sizes[opener], -sizes[opener], opener.label())
+  })
+
+  Map.of(openers.keys(), stop => (stop, order.find(openers[stop]) else panic("it has a size")))
+}
+
+// What most of the attempts that try a phrase began with.
+fn opener_of(stop: Stop, routes: Map<Route, Int>) -> Stop {
+  if stop is not :phrase(_) { return stop }
+  var counts = Map<Stop, Int>()
+  for route, count in routes {
+    if route.stops.has(stop) { counts.get_or_insert(route.stops[0], 0) += count }
+  }
+
+  counts.keys().max_by(opener => counts[opener]) else stop
+}

@@ -1,0 +1,69 @@
+// Gathers attempts into the routes that the flow diagram draws.
+import ../analysis/attempts { Attempt, Outcome }
+import ../findings/votes { by_frequency }
+import ../sample/docs { Doc }
+
+pub const phrase_columns = 3
+
+pub type Stop =
+  | phrase(Text)
+  | other_phrases
+  // The attempt has no more phrases. It goes by in a lane that's named after its last one.
+  | passing(after: Text)
+  | half_typed
+  | page(Doc)
+  | no_page(Outcome)
+
+// It has a stop for each column of phrases, and then one for how it ended.
+pub data Route { stops: List<Stop>, outcome: Outcome }
+
+pub fn Stop.label(self) -> Text {
+  match self {
+    :phrase(phrase) => phrase
+    :other_phrases => "Other phrases"
+    :passing(_) => ""
+    :half_typed => "Half a phrase"
+    :page(doc) => doc.title
+    :no_page(outcome) => outcome.label
+  }
+}
+
+// Each column names up to `limit` phrases, and always names `focus`.
+pub fn routes_of(attempts: [Attempt], limit: Size, focus: Text?) -> Map<Route, Int> {
+  // Every attempt is drawn once.
+  claim result.values().sum() == attempts.size
+
+  named = List.filled_by(phrase_columns, column => named_phrases(attempts, column, limit, focus))
+  var routes = Map<Route, Int>()
+  for attempt in attempts { routes.get_or_insert(route_of(attempt, named), 0) += 1 }
+  routes
+}
+
+// The last column has the last phrase, however many came before it.
+fn phrase_at(attempt: Attempt, column: Int) -> Text? {
+  if column >= attempt.phrases.size { return none }
+  if column == phrase_columns - 1 { attempt.phrases.last() } else { attempt.phrases[column] }
+}
+
+fn named_phrases(attempts: [Attempt], column: Int, limit: Size, focus: Text?) -> List<Text> {
+  counted = by_frequency(attempts.filter_map(attempt => phrase_at(attempt, column)))
+  var named = counted.first_items(limit).map(((phrase, _)) => phrase)
+  if focus is some(phrase) { named.push_unique(phrase) }
+  named
+}
+
+fn route_of(attempt: Attempt, named: [List<Text>]) -> Route {
+  var stops = List<Stop>(), lane = ""
+  for column in 0..phrase_columns {
+    if phrase_at(attempt, column) is some(phrase) {
+      stop: Stop = if named[column].has(phrase) { :phrase(phrase) } else { :other_phrases }
+      lane = stop.label()
+      stops.push(stop)
+    } else {
+      stops.push(if column == 0 { :half_typed } else { :passing(lane) })
+    }
+  }
+
+  stops.push(if attempt.settled_on is some(doc) { :page(doc) } else { :no_page(attempt.outcome) })
+  Route { stops, outcome: attempt.outcome }
+}

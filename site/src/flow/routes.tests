@@ -1,0 +1,31 @@
+import ../analysis/attempts { attempts_in }
+import ../analysis/helpers { stays, visits }
+import ../analysis/searches { Search }
+import ../analysis/settings { Settings }
+
+fn routes(log: [Search], limit: Size = 9, focus: Text? = none) -> List<Text> {
+  routes_of(attempts_in(log, Settings {}), limit, focus)
+    .map((route, count) => "{route.stops.map(stop => stop.label()).join("|")} {count}")
+}
+
+test "attempts that went the same way share a route" {
+  log = visits([1, 2], ["cron", "schedule"], clicks: stays(:schedules))
+    + visits([3], ["cron"])
+    + visits([4], ["sched"])
+  expect routes(log) == [
+    "cron|schedule||Scheduled jobs 2",
+    "cron|||Opened nothing 1",
+    "Half a phrase|||Stopped typing 1",
+  ]
+}
+
+test "a long attempt shows its first two phrases and its last" {
+  expect routes(visits([1], ["ssl", "https", "padlock", "tls"]))
+    == ["ssl|https|tls|Opened nothing 1"]
+}
+
+test "rare phrases are lumped together, apart from the one in focus" {
+  log = visits([1, 2], ["cron"]) + visits([3], ["ssl"]) + visits([4], ["wsl"])
+  expect routes(log, limit: 1) == ["cron|||Opened nothing 2", "Other phrases|||Opened nothing 2"]
+  expect routes(log, limit: 1, focus: "wsl").last() == "wsl|||Opened nothing 1"
+}
