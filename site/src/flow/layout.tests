@@ -6,7 +6,7 @@ import ../sample/month { made_up_log }
 import ./routes { routes_of }
 
 fn diagram(log: [Search]) -> Diagram {
-  diagram_of(routes_of(attempts_in(log, Settings {}), 12, none))
+  diagram_of(routes_of(attempts_in(log, Settings {}), 1, none))
 }
 
 fn is_close(a: F64, b: F64) -> Bool { (a - b).abs() < 0.001 }

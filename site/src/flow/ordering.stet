@@ -6,17 +6,19 @@ pub fn ordered_columns(routes: Map<Route, Int>) -> List<List<Stop>> {
   List.filled_by(phrase_columns + 1, column => ordered_column(routes, column, bands))
 }
 
-// A stop goes to the average band of the attempts that pass through it.
+// A stop goes to the band that most of its attempts come from.
 fn ordered_column(routes: Map<Route, Int>, column: Int, bands: Map<Stop, Int>) -> List<Stop> {
-  var totals = Map<Stop, Int>(), band_sums = Map<Stop, Int>()
+  var sources = Map<Stop, Map<Int, Int>>()
   for route, count in routes {
-    totals.get_or_insert(route.stops[column], 0) += count
-    band_sums.get_or_insert(route.stops[column], 0) += count * bands[route.stops[0]]
+    edit counts = sources.get_or_insert(route.stops[column], Map())
+    counts.get_or_insert(bands[route.stops[0]], 0) += count
   }
 
-  totals.keys().sorted_by(stop => {
-    band = (2 * band_sums[stop] + totals[stop]) / (2 * totals[stop])
-    (stop is :no_page(_) | :other_phrases, band, stop is :passing(_), -totals[stop], stop.label())
+  sources.keys().sorted_by(stop => {
+    counts = sources[stop]
+    band = counts.keys().max_by(band => counts[band]) else panic("a stop is on some route")
+    is_last = stop is :no_page(_) | :other_phrases
+    (is_last, if is_last { 0 } else { band }, stop is :passing(_), -counts.values().sum())
   })
 }
 

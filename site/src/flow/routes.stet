@@ -28,12 +28,12 @@ pub fn Stop.label(self) -> Text {
   }
 }
 
-// Each column names up to `limit` phrases, and always names `focus`.
-pub fn routes_of(attempts: [Attempt], limit: Size, focus: Text?) -> Map<Route, Int> {
+// A column names a phrase if at least `least` attempts have it there, and always names `focus`.
+pub fn routes_of(attempts: [Attempt], least: Int, focus: Text?) -> Map<Route, Int> {
   // Every attempt is drawn once.
   claim result.values().sum() == attempts.size
 
-  named = List.filled_by(phrase_columns, column => named_phrases(attempts, column, limit, focus))
+  named = List.filled_by(phrase_columns, column => named_phrases(attempts, column, least, focus))
   var routes = Map<Route, Int>()
   for attempt in attempts { routes.get_or_insert(route_of(attempt, named), 0) += 1 }
   routes
@@ -45,9 +45,9 @@ fn phrase_at(attempt: Attempt, column: Int) -> Text? {
   if column == phrase_columns - 1 { attempt.phrases.last() } else { attempt.phrases[column] }
 }
 
-fn named_phrases(attempts: [Attempt], column: Int, limit: Size, focus: Text?) -> List<Text> {
+fn named_phrases(attempts: [Attempt], column: Int, least: Int, focus: Text?) -> List<Text> {
   counted = by_frequency(attempts.filter_map(attempt => phrase_at(attempt, column)))
-  var named = counted.first_items(limit).map(((phrase, _)) => phrase)
+  var named = counted.filter(((_, count)) => count >= least).map(((phrase, _)) => phrase)
   if focus is some(phrase) { named.push_unique(phrase) }
   named
 }

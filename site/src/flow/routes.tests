@@ -3,8 +3,8 @@ import ../analysis/helpers { stays, visits }
 import ../analysis/searches { Search }
 import ../analysis/settings { Settings }
 
-fn routes(log: [Search], limit: Size = 9, focus: Text? = none) -> List<Text> {
-  routes_of(attempts_in(log, Settings {}), limit, focus)
+fn routes(log: [Search], least: Int = 1, focus: Text? = none) -> List<Text> {
+  routes_of(attempts_in(log, Settings {}), least, focus)
     .map((route, count) => "{route.stops.map(stop => stop.label()).join("|")} {count}")
 }
 
@@ -26,6 +26,6 @@ test "a long attempt shows its first two phrases and its last" {
 
 test "rare phrases are lumped together, apart from the one in focus" {
   log = visits([1, 2], ["cron"]) + visits([3], ["ssl"]) + visits([4], ["wsl"])
-  expect routes(log, limit: 1) == ["cron|||Opened nothing 2", "Other phrases|||Opened nothing 2"]
-  expect routes(log, limit: 1, focus: "wsl").last() == "wsl|||Opened nothing 1"
+  expect routes(log, least: 2) == ["cron|||Opened nothing 2", "Other phrases|||Opened nothing 2"]
+  expect routes(log, least: 2, focus: "wsl").last() == "wsl|||Opened nothing 1"
 }
