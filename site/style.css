@@ -8,7 +8,7 @@
   --paper: light-dark(#f7f4ee, #151413);
 }
 
-body { background: var(--paper); }
+html, body { background: var(--paper); }
 
 /* Successes are cool and failures are warm, so they differ for people who confuse red and green. */
 [data-outcome="first_try"] { --tone: light-dark(#6fa8a0, #5fa39a); }
@@ -41,10 +41,26 @@ h2 { font-size: 1.4rem; }
 .panel {
   display: grid;
   grid-template-columns: minmax(0, 1fr);
-  gap: 0.9rem;
+  gap: 0.6rem;
   align-content: start;
   padding: 1.25rem clamp(0.9rem, 2vw, 1.5rem);
   border: 1px solid var(--border);
   border-radius: 14px;
   background: var(--card);
+}
+
+.panel > header { display: flex; flex-wrap: wrap; gap: 0.6rem 1.5rem; align-items: center; justify-content: space-between; margin: 0; }
+.panel h2 { margin: 0; font-family: var(--font-heading); }
+.controls { display: flex; flex-wrap: wrap; gap: 0.5rem; align-items: center; max-width: 100%; }
+.controls input { flex: 1; width: 11rem; }
+.lede { max-width: 52rem; color: var(--muted-foreground); }
+.lede b { color: var(--foreground); font-weight: 600; }
+
+code { padding: 0; background: none; font-family: var(--font-mono); font-size: 0.92em; }
+
+.meter { display: flex; height: 5px; overflow: hidden; border-radius: 3px; background: var(--secondary); }
+.meter > span { background: var(--tone); transition: width 0.3s; }
+
+@media (prefers-reduced-motion: reduce) {
+  *, ::before { animation: none !important; transition: none !important; }
 }

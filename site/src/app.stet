@@ -1,21 +1,33 @@
 import site
 import ./dashboard
+import ./flow/totals { totals_of }
 import ./sample/month
-import ./views/flow { Flow }
+import ./views/filters { Outcomes }
+import ./views/flow { FlowPanel }
 
 const config = site.Config { base: "./" }
 
 view Page() {
   <main class="dashboard">
-    <header class="masthead">
-      <hgroup>
-        <p class="eyebrow">"Wherry docs · {month.days} days of made-up searches"</p>
-        <h1>"Searches that found nothing"</h1>
-      </hgroup>
-    </header>
-    <section class="panel" id="flow">
-      <h2>{dashboard.filter.describe(dashboard.shown.size)}</h2>
-      <Flow/>
-    </section>
+    <Masthead/>
+    <Outcomes/>
+    <FlowPanel/>
   </main>
+}
+
+view Masthead() {
+  live totals = totals_of(dashboard.attempts)
+
+  <header class="masthead">
+    <hgroup>
+      <p class="eyebrow">"Wherry docs · {month.days} days of made-up searches"</p>
+      <h1>"Searches that found nothing"</h1>
+      <p class="lede">
+        <b>"{@totals.searches.with_commas()} searches"</b>
+        ", {@totals.half_typed.with_commas()} of them half-typed, join up into "
+        <b>"{@totals.attempts.with_commas()} attempts"</b>
+        " by {@totals.visitors.with_commas()} visitors."
+      </p>
+    </hgroup>
+  </header>
 }

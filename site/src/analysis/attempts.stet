@@ -39,7 +39,7 @@ fn Attempt.new(steps: [Step], settings: Settings) -> Attempt {
 
   proof shared_along(steps, step => step.search().visitor)
   settled_on = steps[steps.size - 1].settled_on(settings)
-  var phrases = steps.filter(step => step.is_phrase(settings)).map(step => step.phrase())
+  var phrases = steps.filter(step => step.is_phrase).map(step => step.phrase())
   phrases.dedup()
   outcome: Outcome = if settled_on is not none {
     if phrases.size > 1 { :reworded } else { :first_try }

@@ -6,17 +6,27 @@ import ./settings { Settings }
 import ./spelling { Speller, Wording }
 import ./typing { is_still_typing }
 
-pub type Step { pub readonly searches: List<Search>, pub readonly wording: Wording }
-  where searches.size > 0
+pub type Step {
+  pub readonly searches: List<Search>,
+  pub readonly wording: Wording,
+  // Half a phrase counts as one only if it was enough to find a page.
+  pub readonly is_phrase: Bool,
+} where searches.size > 0
   claim every search in @searches { search.visitor == @searches[@searches.size - 1].visitor }
 
-fn Step.new(searches: [Search], speller: Speller) -> Step {
+fn Step.new(searches: [Search], speller: Speller, settings: Settings) -> Step {
   proved require searches.size > 0
   proved require every i in 1..searches.size { searches[i - 1].visitor == searches[i].visitor }
   claim identical(result.searches, searches)
 
   proof shared_along(searches, search => search.visitor)
-  Step { searches, wording: speller.read(searches[searches.size - 1].text) }
+  last = searches[searches.size - 1]
+  wording = speller.read(last.text)
+  Step {
+    searches,
+    wording,
+    is_phrase: wording.is_finished or last.settled_on(settings) is not none,
+  }
 }
 
 // The search that the visitor stopped typing at.
@@ -27,11 +37,6 @@ pub fn Step.half_typed(self) -> [Search] { @searches[..@searches.size - 1] }
 pub fn Step.settled_on(self, settings: Settings) -> Doc? { @search().settled_on(settings) }
 
 pub fn Step.phrase(self) -> Text { @wording.phrase() }
-
-// Half a word counts as a phrase only if it was enough to find a page.
-pub fn Step.is_phrase(self, settings: Settings) -> Bool {
-  @wording.is_finished or @settled_on(settings) is not none
-}
 
 // `searches` has each visitor's together, and in the order of time.
 pub fn steps_in(searches: [Search], settings: Settings) -> List<Step> {
@@ -48,7 +53,7 @@ pub fn steps_in(searches: [Search], settings: Settings) -> List<Step> {
 
   runs = runs_of(searches, (search, next) => is_still_typing(search, next, settings))
   speller = Speller(runs.map(run => run[run.size - 1]), vocabulary)
-  steps = runs.map(run => Step(run, speller))
+  steps = runs.map(run => Step(run, speller, settings))
   proof flat_map_same(steps, step => step.searches, runs, run => run)
   steps
 }

@@ -7,12 +7,15 @@ pub const column_lefts = [0.0, 28.0, 55.0, 80.0]
 pub const bar_width = 0.7
 
 // All the ribbons together are this thick, unless that makes one attempt too thick.
-const full_thickness = 340.0
+const full_thickness = 270.0
 const thickest_attempt = 14.0
 
 const label_height = 22.0
 const least_gap = 3.0
-const most_gap = 26.0
+const most_gap = 48.0
+
+// A small diagram gets this much more height than its bars need, so that its ribbons can part.
+const spare_height = 110.0
 
 pub data Bar { column: Int, stop: Stop, count: Int, top: F64, height: F64 }
 
@@ -22,11 +25,14 @@ pub data Ribbon { route: Route, count: Int, tops: List<F64>, thickness: F64 }
 pub data Diagram { bars: List<Bar>, ribbons: List<Ribbon>, height: F64 }
 
 pub fn diagram_of(routes: Map<Route, Int>) -> Diagram {
-  scale = min(thickest_attempt, full_thickness / F64(max(1, routes.values().sum())))
+  total = routes.values().sum()
+  if total == 0 { return Diagram { bars: [], ribbons: [], height: 0.0 } }
+
+  scale = min(thickest_attempt, full_thickness / F64(total))
   columns = ordered_columns(routes)
   var stacks =
     List.filled_by(columns.size, column => bars_of(column, columns[column], routes, scale))
-  var height = 0.0
+  var height = scale * F64(total) + spare_height
   for stack in stacks {
     height = max(height, stack.sum(bar => bar.room() + least_gap))
   }

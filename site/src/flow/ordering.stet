@@ -17,9 +17,17 @@ fn ordered_column(routes: Map<Route, Int>, column: Int, bands: Map<Stop, Int>) -
   sources.keys().sorted_by(stop => {
     counts = sources[stop]
     band = counts.keys().max_by(band => counts[band]) else panic("a stop is on some route")
-    is_last = stop is :no_page(_) | :other_phrases
-    (is_last, if is_last { 0 } else { band }, stop is :passing(_), -counts.values().sum())
+    (level_of(stop), band, stop is :passing(_), -counts.values().sum())
   })
+}
+
+// Some stops gather attempts from every band, and go below the rest.
+fn level_of(stop: Stop) -> Int {
+  match stop {
+    :other_phrases => 1
+    :no_page(outcome) => 1 + Int(outcome)
+    else => 0
+  }
 }
 
 // Numbers the first stops from the top down. Those with the same opener share a band, and bands in

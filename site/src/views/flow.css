@@ -12,9 +12,13 @@
 .titles span { position: absolute; }
 
 svg { position: absolute; inset: 0; width: 100%; height: 100%; }
-.ribbon { fill: var(--tone); opacity: 0.42; }
+.ribbon { fill: var(--tone); opacity: 0.45; transition: d 0.35s, opacity 0.2s; animation: appear 0.5s; }
+svg:has(.lit) .ribbon { opacity: 0.1; }
+svg:has(.lit) .ribbon.lit { opacity: 0.75; }
 
-.stop { position: absolute; display: flex; align-items: center; gap: 5px; max-width: 20%; }
+@keyframes appear { from { opacity: 0; } }
+
+.stop { position: absolute; display: flex; align-items: center; gap: 5px; width: auto; min-height: 0; max-width: 20%; padding: 0; background: none; transition: top 0.35s, height 0.35s; }
 .bar { flex: none; width: 8px; min-height: 2px; border-radius: 2px; background: var(--tone, var(--foreground)); }
 .label {
   display: flex;
@@ -31,3 +35,8 @@ svg { position: absolute; inset: 0; width: 100%; height: 100%; }
 .name { overflow: hidden; text-overflow: ellipsis; }
 .phrase .name { font-family: var(--font-mono); font-size: 0.8rem; }
 .label small { color: var(--muted-foreground); font-variant-numeric: tabular-nums; }
+.stop:hover .label { background: var(--secondary); }
+.stop[aria-pressed="true"] .label { background: var(--foreground); color: var(--card); }
+.stop[aria-pressed="true"] small { color: inherit; }
+
+.every { justify-self: start; color: var(--muted-foreground); font-size: 0.85rem; font-weight: 400; }

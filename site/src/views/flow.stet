@@ -1,16 +1,46 @@
-// The flow of rewordings. Its ribbons are one SVG, and its stops are laid over that.
+// The flow of rewordings. Its ribbons are one SVG, and its stops are buttons laid over that.
 import ../dashboard
-import ../flow/layout { Bar, bar_width, column_lefts, diagram_of }
-import ../flow/routes { routes_of }
+import ../flow/filter { Filter }
+import ../flow/layout { Bar, column_lefts, diagram_of }
+import ../flow/routes { Stop, routes_of }
+import ../selection
+import ./filters { PhraseFinder, Picked, Versions }
 
 const column_titles: List<Text> = ["First phrase", "Second", "Third, or last", "Where they ended"]
 
 // A phrase needs about one attempt in this many to get a name in a column.
 const named_share = 70
 
-pub view Flow() {
-  live least = dashboard.shown.size / named_share
-  live diagram = diagram_of(routes_of(dashboard.shown, @least, dashboard.filter.phrase))
+var names_every_phrase = false
+
+pub view FlowPanel() {
+  <section class="panel" id="flow" aria-label="Flow of rewordings">
+    <header>
+      <h2 aria-live="polite">{selection.filter.describe(dashboard.shown.size)}</h2>
+      <div class="controls"><Versions/><PhraseFinder/></div>
+    </header>
+    <Picked/>
+    if dashboard.shown.is_empty() {
+      <div class="empty">
+        <p>"No attempt fits all of that."</p>
+        <button on.click={selection.show(Filter {})}>"Show everything"</button>
+      </div>
+    } else {
+      <Diagram/>
+      <label class="every">
+        <input type="checkbox" role="switch" checked={edit @names_every_phrase}/>
+        "Name the rare phrases too"
+      </label>
+    }
+  </section>
+}
+
+view Diagram() {
+  // The bar under the pointer or the focus, whose ribbons stand out.
+  var lit: Bar? = none
+
+  live least = if @names_every_phrase { 1 } else { dashboard.shown.size / named_share }
+  live diagram = diagram_of(routes_of(dashboard.shown, @least, selection.filter.phrase))
 
   <div class="scroller">
     <div class="titles" aria-hidden="true">
@@ -21,30 +51,63 @@ pub view Flow() {
     <div class="diagram" style.height="{@diagram.height}px">
       <svg viewBox="0 0 100 {@diagram.height}" preserveAspectRatio="none" aria-hidden="true">
         for ribbon in @diagram.ribbons key ribbon.route {
-          <path class="ribbon" data-outcome={ribbon.route.outcome} d={ribbon.outline()}/>
+          <path
+            class="ribbon"
+            class.lit={@lit is some(bar) and ribbon.route.stops[bar.column] == bar.stop}
+            data-outcome={ribbon.route.outcome}
+            d={ribbon.outline()}
+          />
         }
       </svg>
       for column, title in column_titles key column {
         <div role="group" aria-label={title}>
-          for bar in @diagram.bars if bar.column == column key bar.stop { <Stop bar={bar}/> }
+          for bar in @diagram.bars if bar.column == column key bar.stop {
+            <StopButton bar={bar} on.light={@lit = if value { bar } else { none }}/>
+          }
         </div>
       }
     </div>
   </div>
 }
 
-view Stop(bar: Bar) {
-  <div
-    class="stop"
+view StopButton(bar: Bar, on.light: Bool) {
+  <button
+    class="plain stop"
     class.phrase={bar.stop is :phrase(_)}
     data-outcome={if bar.stop is :no_page(outcome) { outcome }}
+    aria-pressed={is_picked(bar.stop, selection.filter)}
     style.left="{column_lefts[bar.column]}%"
     style.top="{bar.top + (bar.height - bar.room()) / 2.0}px"
     style.height="{bar.room()}px"
+    on.click={pick(bar.stop)}
+    on.pointerenter={on.light(true)}
+    on.pointerleave={on.light(false)}
+    on.focus={on.light(true)}
+    on.blur={on.light(false)}
   >
     <span class="bar" style.height="{bar.height}px"></span>
     <span class="label">
       <span class="name">{bar.stop.label()}</span>" "<small>{bar.count}</small>
     </span>
-  </div>
+  </button>
+}
+
+fn is_picked(stop: Stop, filter: Filter) -> Bool {
+  match stop {
+    :phrase(phrase) => filter.phrase == phrase
+    :page(doc) => filter.doc == doc
+    :no_page(outcome) => filter.outcome == outcome
+    :half_typed => filter.outcome == :unfinished
+    :other_phrases | :passing(_) => false
+  }
+}
+
+fn pick(stop: Stop) {
+  match stop {
+    :phrase(phrase) => selection.toggle_phrase(phrase)
+    :page(doc) => selection.toggle_doc(doc)
+    :no_page(outcome) => selection.toggle_outcome(outcome)
+    :half_typed => selection.toggle_outcome(:unfinished)
+    :other_phrases | :passing(_) => @names_every_phrase = true
+  }
 }

@@ -1,0 +1,52 @@
+// The figures that sum up some attempts.
+import ../analysis/attempts { Attempt, Outcome }
+import ../findings/votes { by_frequency }
+import ./filter { Filter }
+
+pub data Totals { searches: Int, half_typed: Int, attempts: Int, visitors: Int }
+
+pub fn totals_of(attempts: [Attempt]) -> Totals {
+  searches = attempts.sum(attempt => attempt.steps.sum(step => step.searches.size))
+  finished = attempts.sum(attempt => attempt.steps.count(step => step.is_phrase))
+  visitors = Set.of(attempts.map(attempt => attempt.visitor())).size
+  Totals { searches, half_typed: searches - finished, attempts: attempts.size, visitors }
+}
+
+// How many attempts had this outcome, and how many there were, of those that the rest of the
+// filter matches.
+pub fn outcome_share(attempts: [Attempt], filter: Filter, outcome: Outcome) -> Share {
+  any_outcome = Filter { ..filter, outcome: none }
+  Share {
+    part: attempts.count(it => any_outcome.matches(it) and it.outcome == outcome),
+    whole: attempts.count(it => any_outcome.matches(it)),
+  }
+}
+
+// How many failed, of those with the filter's phrase and version.
+pub fn failure_share(attempts: [Attempt], filter: Filter) -> Share {
+  any_ending = Filter { phrase: filter.phrase, version: filter.version }
+  Share {
+    part: attempts.count(it => any_ending.matches(it) and it.outcome.is_failure),
+    whole: attempts.count(it => any_ending.matches(it)),
+  }
+}
+
+pub data Share { part: Int, whole: Int }
+
+pub fn Share.percent(self) -> Int {
+  if @whole == 0 { 0 } else { (200 * @part + @whole) / (2 * @whole) }
+}
+
+// Each phrase and how many attempts tried it, with the commonest first.
+pub fn phrase_counts(attempts: [Attempt]) -> List<(Text, Int)> {
+  by_frequency(attempts.flat_map(attempt => Set.of(attempt.phrases).keys()))
+}
+
+// Each way that a phrase was typed, and how often.
+pub fn spellings_of(phrase: Str, attempts: [Attempt]) -> List<(Text, Int)> {
+  by_frequency(attempts.flat_map(attempt => {
+    attempt.steps
+      .filter(step => step.is_phrase and step.phrase() == phrase)
+      .map(step => "{step.search().text.trim()}")
+  }))
+}

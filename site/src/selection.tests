@@ -1,0 +1,40 @@
+import test_tabs { css, open_tab }
+
+with test_tabs
+
+test "a pick goes in the address, and Back or a second click undoes it" {
+  tab = open_tab("/")
+  overview = tab.texts(css("#flow h2"))
+  tab.click("Version 3.0")
+  tab.click("Opened nothing")
+  expect tab.address() == "/?version=3.0&outcome=nothing"
+  tab.click("Opened nothing")
+  expect tab.address() == "/?version=3.0"
+  for _ in 0..3 { tab.back() }
+  expect tab.texts(css("#flow h2")) == overview
+}
+
+test "a phrase is found by part of a word, and survives a reload" {
+  tab = open_tab("/?outcome=first_try")
+  tab.type("Find a phrase", "UNDO d")
+  tab.press("enter")
+  tab.reload()
+  expect tab.address() == "/?phrase=undo%20deploy"
+  tab.click("Remove “undo deploy”")
+  expect tab.address() == "/"
+}
+
+test "a page and a failure are never picked together" {
+  tab = open_tab("/?page=rollback")
+  tab.click("Found by rewording")
+  expect tab.address() == "/?outcome=reworded&page=rollback"
+  tab.click("Opened nothing")
+  expect tab.address() == "/?outcome=nothing"
+}
+
+test "an address that makes no sense is harmless" {
+  tab = open_tab("/?phrase=zebra&version=9&outcome=x&page=y")
+  expect tab.texts(css("#flow h2")) == ["0 attempts that tried “zebra”"]
+  tab.click("Show everything")
+  expect tab.count(css(".stop")) > 20
+}

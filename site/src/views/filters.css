@@ -1,0 +1,36 @@
+.outcomes { display: grid; grid-template-columns: repeat(5, minmax(8.5rem, 1fr)); gap: 0.6rem; overflow-x: auto; padding: 2px; margin: -2px; }
+
+.outcome {
+  display: grid;
+  grid-template-columns: 1fr;
+  gap: 0.2rem;
+  padding: 0.65rem 0.9rem 0.8rem;
+  border: 1px solid var(--border);
+  border-radius: 12px;
+  background: var(--card);
+  text-align: start;
+  transition: border-color 0.15s, background 0.15s;
+}
+.outcome:hover { border-color: var(--tone); }
+.outcome[aria-pressed="true"] {
+  border-color: var(--tone);
+  background: color-mix(in srgb, var(--tone) 12%, var(--card));
+  box-shadow: 0 0 0 1px var(--tone);
+}
+.name { font-size: 0.85rem; white-space: nowrap; }
+.name::before { content: ""; display: inline-block; width: 0.6em; height: 0.6em; margin-inline-end: 0.5em; border-radius: 50%; background: var(--tone); }
+.figure b { font-size: 1.6rem; font-weight: 600; line-height: 1.15; font-variant-numeric: tabular-nums; }
+.figure small { color: var(--muted-foreground); }
+
+.versions { max-width: 100%; overflow-x: auto; }
+.versions small { color: var(--muted-foreground); font-weight: 400; }
+
+.picked { display: flex; flex-wrap: wrap; gap: 0.3rem 0.75rem; align-items: center; min-height: 2rem; font-size: 0.875rem; }
+.pick { border-radius: 99px; }
+.spelling small { color: var(--muted-foreground); }
+
+@media (max-width: 40rem) {
+  .outcomes { grid-template-columns: 1fr 1fr; }
+  .versions { width: 100%; }
+  .versions button { flex: 1; flex-direction: column; gap: 0; height: auto; padding: 0.3rem 0.4rem; }
+}

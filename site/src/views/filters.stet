@@ -1,0 +1,122 @@
+// The controls above the flow: outcomes, versions and a field to find a phrase.
+import icons { Icon }
+import widgets/combobox
+import ../analysis/attempts { Outcome }
+import ../analysis/words { words_in }
+import ../dashboard
+import ../flow/filter { Filter }
+import ../flow/totals { failure_share, outcome_share, phrase_counts, spellings_of }
+import ../sample/docs { Version }
+import ../selection
+
+const most_suggestions = 8
+
+pub view Outcomes() {
+  <div class="outcomes" role="group" aria-label="Outcomes">
+    for outcome in Outcome.all {
+      share = outcome_share(dashboard.attempts, selection.filter, outcome)
+      <button
+        class="plain outcome"
+        data-outcome={outcome}
+        aria-label={outcome.label}
+        aria-pressed={selection.filter.outcome == outcome}
+        on.click={selection.toggle_outcome(outcome)}
+      >
+        <span class="name">{outcome.label}</span>
+        <span class="figure">
+          <b>{share.part.with_commas()}</b>" "<small>"{share.percent()}%"</small>
+        </span>
+        <span class="meter"><span style.width="{share.percent()}%"></span></span>
+      </button>
+    }
+  </div>
+}
+
+pub view Versions() {
+  <div class="segmented versions" role="group" aria-label="Product version">
+    <VersionButton version={none}/>
+    for version in Version.all { <VersionButton version={version}/> }
+  </div>
+}
+
+view VersionButton(version: Version?) {
+  live share = failure_share(dashboard.attempts, Filter { ..selection.filter, version })
+
+  <button
+    aria-label={if version is some(one) { "Version {one.label}" } else { "All versions" }}
+    aria-pressed={selection.filter.version == version}
+    on.click={selection.choose_version(version)}
+  >
+    <span>{version?.label else "All versions"}</span>" "
+    <small>
+      if @share.whole == 0 { "no attempts" } else { "{@share.percent()}% fail" }
+    </small>
+  </button>
+}
+
+pub view PhraseFinder() {
+  var typed = ""
+  live phrases = phrase_counts(dashboard.attempts)
+  live wanted = words_in(@typed)
+  live options = @phrases
+    .filter(((phrase, _)) => @wanted.all(word => phrase.contains(word)))
+    .first_items(most_suggestions)
+    .list()
+
+  <combobox.Combobox
+    aria-label="Find a phrase"
+    placeholder="Find a phrase…"
+    text={@typed}
+    options={@options}
+    mode={:auto_highlight}
+    no_options="Nobody searched for that."
+    on.input={@typed = value}
+    on.pick={
+      selection.show(Filter { phrase: value.0, version: selection.filter.version })
+      @typed = ""
+    }
+  >
+    view row(option) {
+      <code>{option.0}</code>" "<small class="muted">{option.1}</small>
+    }
+  </combobox.Combobox>
+}
+
+// What's picked, each with a way to let go of it.
+pub view Picked() {
+  live filter = selection.filter
+
+  if not @filter.is_overview() {
+    <div class="picked">
+      if @filter.phrase is some(phrase) {
+        <Chip label="“{phrase}”" on.remove={selection.toggle_phrase(phrase)}/>
+      }
+      if @filter.outcome is some(outcome) {
+        <Chip label={outcome.label} on.remove={selection.toggle_outcome(outcome)}/>
+      }
+      if @filter.doc is some(doc) {
+        <Chip label={doc.title} on.remove={selection.toggle_doc(doc)}/>
+      }
+      if @filter.phrase is some(phrase) { <Spellings phrase={phrase}/> }
+    </div>
+  } else {
+    <p class="picked muted">"Click a phrase, a page, an outcome or a version to follow it."</p>
+  }
+}
+
+view Chip(label: Str, on.remove) {
+  <button class="small pick" aria-label="Remove {label}" on.click={on.remove()}>
+    {label}<Icon name={icons.x}/>
+  </button>
+}
+
+view Spellings(phrase: Str) {
+  live spellings = spellings_of(phrase, dashboard.shown)
+
+  if not @spellings.is_empty() {
+    <span class="muted">"Typed as"</span>
+    for (text, count) in @spellings key text {
+      <span class="spelling"><code>{text}</code>" "<small>"×{count}"</small></span>
+    }
+  }
+}
