@@ -1,11 +1,23 @@
 // The log, and all that's worked out from it.
+import json { Json }
+import storage
 import ./analysis/attempts { attempts_in }
+import ./analysis/searches { Search }
 import ./analysis/settings { Settings }
 import ./sample/month { made_up_log }
 import ./selection
 
-pub live settings = Settings {}
-pub live log = made_up_log(1)
-pub live attempts = attempts_in(@log, @settings)
+// Which made-up month the log has, if any.
+pub data Source { month: Int = 1, has_month: Bool = true }
+Source is Json
 
+live saved_source = storage.slot("source", Source {})
+live saved_searches = storage.slot("own-searches", List<Search>())
+
+pub live settings = Settings {}
+pub live source = @saved_source.value
+pub live own_searches = @saved_searches.value
+
+live month = if @source.has_month { made_up_log(@source.month) } else { [] }
+pub live attempts = attempts_in(@month + @own_searches, @settings)
 pub live shown = @attempts.filter(attempt => selection.filter.shows(attempt))

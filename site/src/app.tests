@@ -1,0 +1,76 @@
+import test_tabs { BrowserTab, css }
+import ./helpers { open_with, small_log }
+
+with test_tabs
+
+fn column(tab: BrowserTab, title: Str) -> List<Text> {
+  tab.texts(css("[aria-label='{title}'] .stop"))
+}
+
+test "the figures at the top account for every search and attempt" {
+  tab = open_with(small_log())
+  expect tab.texts(css(".lede"))
+    == ["21 searches, 2 of them half-typed, join up into 14 attempts by 13 visitors."]
+  expect tab.texts(css(".figure")) == ["3 21%", "4 29%", "1 7%", "5 36%", "1 7%"]
+  expect tab.texts(css(".versions small")) == ["43% fail", "50% fail", "100% fail", "13% fail"]
+}
+
+test "the flow starts with the attempts that went wrong at first" {
+  tab = open_with(small_log())
+  expect tab.texts(css("#flow h2")) == ["10 attempts that went wrong at first"]
+  expect column(tab, "First phrase") == ["cron 4", "timeout 2", "terraform 4"]
+  expect column(tab, "Second") == ["schedule 3", "limits 1", "pulumi 2"]
+  expect column(tab, "Where they ended")
+    == ["Scheduled jobs 3", "Limits and quotas 1", "Looked, then gave up 1", "Opened nothing 5"]
+  expect tab.count(css(".ribbon[data-outcome=reworded]")) == 2
+  expect tab.count(css(".ribbon[data-outcome=nothing]")) == 3
+}
+
+test "clicking a phrase, a version and an outcome narrows the flow each time" {
+  tab = open_with(small_log())
+  tab.click("timeout 2")
+  expect column(tab, "Where they ended") == ["Limits and quotas 3", "Looked, then gave up 1"]
+  expect tab.texts(css(".figure")) == ["2 50%", "1 25%", "1 25%", "0 0%", "0 0%"]
+  expect tab.texts(css(".versions small")) == ["25% fail", "0% fail", "no attempts", "33% fail"]
+  tab.click("Version 3.1")
+  expect column(tab, "Where they ended") == ["Limits and quotas 2", "Looked, then gave up 1"]
+  tab.click("Looked, then gave up")
+  expect tab.texts(css("#flow h2"))
+    == ["1 attempt on 3.1 that tried “timeout” and looked at pages but gave up"]
+  expect column(tab, "First phrase") == ["timeout 1"]
+}
+
+test "clicking a page shows every way that people reached it" {
+  tab = open_with(small_log())
+  tab.click("Scheduled jobs 3")
+  expect column(tab, "First phrase") == ["cron 3", "schedule 1"]
+  tab.click("Scheduled jobs 4")
+  expect tab.address() == "/"
+}
+
+test "a phrase lists its spellings" {
+  tab = open_with(small_log(), address: "/?phrase=cron")
+  expect tab.texts(css(".spelling")) == ["cron ×3", "Cron? ×1"]
+}
+
+test "pointing at a phrase lights just the ribbons that pass through it" {
+  tab = open_with(small_log())
+  tab.hover("pulumi 2")
+  expect tab.count(css(".ribbon.lit")) == 1
+  tab.hover("Opened nothing 5")
+  expect tab.count(css(".ribbon.lit")) == 3
+}
+
+test "rare phrases can be named" {
+  tab = test_tabs.open_tab("/")
+  expect tab.count(css(".stop", text: "Other phrases 5")) == 1
+  tab.click("Other phrases 5")
+  expect tab.is_checked("Name the rare phrases too")
+  expect not tab.has_text(css(".diagram"), "Other phrases")
+}
+
+test "an empty log draws an empty page" {
+  tab = open_with([])
+  expect tab.texts(css(".figure")) == List.filled(5, "0 0%")
+  expect tab.count(css(".stop")) == 0
+}

@@ -1,0 +1,30 @@
+// A log that's small enough to work out every figure by hand, and a page that shows it alone.
+import json
+import test_tabs { BrowserTab, open_blank_tab }
+import ./analysis/helpers { returns, search, stays, visits }
+import ./analysis/searches { Search }
+
+pub fn small_log() -> List<Search> {
+  typed_slowly = [
+    search(0, "sch", visitor: 5),
+    search(1, "Schedule", clicks: stays(:schedules), visitor: 5),
+  ]
+
+  visits([1, 2, 3], ["cron", "schedule"], clicks: stays(:schedules))
+    + visits([4], ["Cron?"], version: :v2_8)
+    + typed_slowly
+    + visits([6, 7], ["timeout"], clicks: stays(:limits))
+    + visits([8], ["timeout", "limits"], clicks: stays(:limits), version: :v2_8)
+    + visits([9], ["timeout"], clicks: returns(:notes_3_1, 7s))
+    + visits([10, 11], ["terraform", "pulumi"], version: :v3_0)
+    + visits([12, 12], ["terraform"], version: :v3_0)
+    + visits([13], ["enviro"])
+}
+
+pub fn open_with(log: List<Search>, address: Str = "/") -> BrowserTab {
+  tab = open_blank_tab()
+  tab.store(:local, "source", `{"month":1,"has_month":false}`)
+  tab.store(:local, "own-searches", json.encode(log))
+  tab.visit(address)
+  tab
+}
