@@ -6,16 +6,22 @@
   --font-heading: "Iowan Old Style", "Palatino Linotype", Palatino, Georgia, "Liberation Serif", serif;
   --font-mono: ui-monospace, "SF Mono", Menlo, Consolas, "DejaVu Sans Mono", monospace;
   --paper: light-dark(#f7f4ee, #151413);
+
+  /* Successes are cool and failures are warm, so they differ for people who confuse red and green. */
+  --first-try: light-dark(#6fa8a0, #5fa39a);
+  --reworded: light-dark(#1f78b4, #5aaeea);
+  --bounced: light-dark(#e09a12, #f0b43c);
+  --nothing: light-dark(#d6492f, #f2765d);
+  --unfinished: light-dark(#a39d93, #857f76);
 }
 
 html, body { background: var(--paper); }
 
-/* Successes are cool and failures are warm, so they differ for people who confuse red and green. */
-[data-outcome="first_try"] { --tone: light-dark(#6fa8a0, #5fa39a); }
-[data-outcome="reworded"] { --tone: light-dark(#1f78b4, #5aaeea); }
-[data-outcome="bounced"] { --tone: light-dark(#e09a12, #f0b43c); }
-[data-outcome="nothing"] { --tone: light-dark(#d6492f, #f2765d); }
-[data-outcome="unfinished"] { --tone: light-dark(#a39d93, #857f76); }
+[data-outcome="first_try"] { --tone: var(--first-try); }
+[data-outcome="reworded"] { --tone: var(--reworded); }
+[data-outcome="bounced"] { --tone: var(--bounced); }
+[data-outcome="nothing"] { --tone: var(--nothing); }
+[data-outcome="unfinished"] { --tone: var(--unfinished); }
 
 .dashboard {
   display: grid;
@@ -64,3 +70,5 @@ code { padding: 0; background: none; font-family: var(--font-mono); font-size: 0
 @media (prefers-reduced-motion: reduce) {
   *, ::before { animation: none !important; transition: none !important; }
 }
+
+#flow { scroll-margin-top: 1rem; }

@@ -1,8 +1,10 @@
 import site
+import widgets/toasts
 import ./dashboard
 import ./flow/totals { totals_of }
 import ./sample/month
 import ./views/filters { Outcomes }
+import ./views/findings { Findings }
 import ./views/flow { FlowPanel }
 
 const config = site.Config { base: "./" }
@@ -12,6 +14,8 @@ view Page() {
     <Masthead/>
     <Outcomes/>
     <FlowPanel/>
+    <Findings/>
+    <toasts.ToastList/>
   </main>
 }
 

@@ -1,5 +1,5 @@
 import test_tabs { BrowserTab, css }
-import ./helpers { open_with, small_log }
+import ./small_log { open_with, small_log }
 
 with test_tabs
 

@@ -4,6 +4,7 @@ import storage
 import ./analysis/attempts { attempts_in }
 import ./analysis/searches { Search }
 import ./analysis/settings { Settings }
+import ./findings/report { report_on }
 import ./sample/month { made_up_log }
 import ./selection
 
@@ -21,3 +22,6 @@ pub live own_searches = @saved_searches.value
 live month = if @source.has_month { made_up_log(@source.month) } else { [] }
 pub live attempts = attempts_in(@month + @own_searches, @settings)
 pub live shown = @attempts.filter(attempt => selection.filter.shows(attempt))
+
+live version = selection.filter.version
+pub live report = report_on(@attempts, @version, @settings)

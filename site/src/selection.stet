@@ -48,3 +48,6 @@ pub fn toggle_doc(doc: Doc) {
   outcome = if @filter.outcome?.is_success == true { @filter.outcome } else { none }
   show(Filter { ..@filter, doc: toggled(@filter.doc, doc), outcome })
 }
+
+// Starts afresh from a phrase, in the same version.
+pub fn follow(phrase: Text) { show(Filter { phrase, version: @filter.version }) }

@@ -11,8 +11,8 @@ pub data Change { from: Text, to: Text, doc: Doc }
 pub data Synonym {
   change: Change,
   visitors: Set<Int>,
-  // The failed phrase that the change was most often made to.
-  phrase: Text,
+  // The failed phrases that the change was made to, with the commonest first.
+  phrases: List<Text>,
   // How many attempts tried such a phrase and never found a page.
   gave_up: Int,
 }
@@ -90,10 +90,11 @@ fn describe(change: Change, visitors: Set<Int>, attempts: [Attempt]) -> Synonym 
   })
 
   gave_up = attempts.count(it => it.outcome.is_failure and it.phrases.any(p => phrases.has(p)))
-  Synonym { change, visitors, phrase: by_frequency(phrases)[0].0, gave_up }
+  Synonym { change, visitors, phrases: by_frequency(phrases).map(((phrase, _)) => phrase), gave_up }
 }
 
 // In the format of Solr and Elasticsearch. The old words stay, since other pages may have them.
 pub fn synonyms_file(synonyms: [Synonym]) -> Text {
-  synonyms.map(it => "{it.change.from} => {it.change.from}, {it.change.to}\n").join("")
+  lines = synonyms.map(it => "{it.change.from} => {it.change.from}, {it.change.to}\n")
+  Set.of(lines).keys().join("")
 }

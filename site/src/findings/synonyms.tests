@@ -27,7 +27,7 @@ test "only the words that changed are the synonym" {
   log = visits([1, 2], ["undo deploy", "rollback deploy"], clicks: stays(:rollback))
     + visits([3], ["undo", "rollback"], clicks: stays(:rollback))
   synonyms = synonyms_in(attempts_in(log, Settings {}), Settings {})
-  expect synonyms.map(it => it.phrase) == ["undo deploy"]
+  expect synonyms.map(it => it.phrases) == [["undo deploy", "undo"]]
   expect synonyms_file(synonyms) == "undo => undo, rollback\n"
 }
 

@@ -72,7 +72,7 @@ pub view PhraseFinder() {
     no_options="Nobody searched for that."
     on.input={@typed = value}
     on.pick={
-      selection.show(Filter { phrase: value.0, version: selection.filter.version })
+      selection.follow(value.0)
       @typed = ""
     }
   >

@@ -1,0 +1,167 @@
+// The three ranked lists of what to do about the failures.
+import icons { Icon }
+import widgets/toasts
+import ../dashboard
+import ../findings/buried { BuriedPage, results_read }
+import ../findings/missing { Subject }
+import ../findings/synonyms { Synonym, synonyms_file }
+import ../sample/docs { Doc, Version, has_doc }
+import ../selection
+
+pub view Findings() {
+  live on_version = if selection.filter.version is some(version) {
+    " on {version.label}"
+  } else {
+    ""
+  }
+
+  <div class="findings">
+    <section class="panel" id="synonyms">
+      <Heading title="Synonyms to add{@on_version}">
+        "The page exists, under words that nobody tries."
+      </Heading>
+      <Synonyms/>
+    </section>
+    <section class="panel" id="buried">
+      <Heading title="Pages buried too low{@on_version}">
+        "The search finds it, below the top {results_read}."
+      </Heading>
+      <BuriedPages/>
+    </section>
+    <section class="panel" id="missing">
+      <Heading title="Subjects with no page{@on_version}">
+        "No wording seems to lead anywhere."
+      </Heading>
+      <Subjects/>
+    </section>
+  </div>
+}
+
+view Heading(title: Str, children: view()) {
+  <hgroup><h2>{title}</h2><p>children()</p></hgroup>
+}
+
+view Synonyms() {
+  live report = dashboard.report
+  live several = dashboard.settings.several
+
+  <ol>
+    for synonym in @report.synonyms key synonym.change {
+      <Finding phrases={synonym.phrases} visitors={synonym.visitors.size}>
+        <span class="title">
+          <code>{synonym.change.from}</code>" → "<code>{synonym.change.to}</code>
+        </span>
+        <span class="detail">"Leads to {synonym.change.doc.title}.{gave_up(synonym.gave_up)}"</span>
+      </Finding>
+    }
+  </ol>
+  if @report.synonyms.is_empty() {
+    <p class="none">"No successful change was made by {@several} different visitors."</p>
+  }
+  <footer>
+    if @report.held_back > 0 {
+      <p>
+        "Held back: {@report.held_back.with_noun("change", "changes")} made by fewer than {@several} visitors."
+      </p>
+    }
+    if not @report.synonyms.is_empty() {
+      <button class="small" on.click={copy_synonyms()}>
+        <Icon name={icons.clipboard_copy}/>"Copy as synonyms.txt"
+      </button>
+    }
+  </footer>
+}
+
+action copy_synonyms() {
+  skip if running
+
+  if await Clipboard.write(synonyms_file(dashboard.report.synonyms)) {
+    toasts.show("Copied, in the format of Solr and Elasticsearch.", kind: :success)
+  } else {
+    toasts.show("This browser wouldn't copy it.", kind: :error)
+  }
+}
+
+view BuriedPages() {
+  <ol>
+    for page in dashboard.report.buried key page.burial {
+      <Finding phrases={[page.burial.phrase]} visitors={page.visitors.size}>
+        <span class="title">{page.burial.doc.title}</span>
+        <span class="detail">
+          "Result {ranks_text(page.ranks)} for "
+          <code>{page.burial.phrase}</code>
+          ".{gave_up(page.gave_up)}"
+        </span>
+        <Ladder ranks={page.ranks}/>
+      </Finding>
+    }
+  </ol>
+  if dashboard.report.buried.is_empty() {
+    <p class="none">
+      "No page had to be dug up by {dashboard.settings.several} different visitors."
+    </p>
+  }
+}
+
+// The list of results laid on its side, with the page's places marked.
+view Ladder(ranks: List<Int>) {
+  <span class="ladder" aria-hidden="true">
+    for rank in 1..=(ranks.last() else 0) {
+      <span class.seen={rank <= results_read} class.here={ranks.has(rank)}>{rank}</span>
+    }
+  </span>
+}
+
+view Subjects() {
+  <ol>
+    for subject in dashboard.report.missing key subject.phrases {
+      <Finding phrases={subject.phrases} visitors={subject.visitors.size}>
+        <span class="title"><code>{subject.phrases[0]}</code></span>
+        if subject.phrases.size > 1 {
+          <span class="detail">"Also tried: {subject.phrases[1..].join(", ")}."</span>
+        }
+        if subject.elsewhere is some(doc) {
+          <span class="detail elsewhere">"{doc.title} is only in {versions_with(doc)}."</span>
+        }
+      </Finding>
+    }
+  </ol>
+  if dashboard.report.missing.is_empty() {
+    <p class="none">
+      "No subject was given up on by {dashboard.settings.several} different visitors."
+    </p>
+  }
+}
+
+// A row of a list. Clicking it shows the first of its phrases in the flow.
+view Finding(phrases: List<Text>, visitors: Int, children: view()) {
+  <li>
+    <button
+      class="plain finding"
+      aria-current={selection.filter.phrase is some(phrase) and phrases.has(phrase)}
+      on.click={
+        selection.follow(phrases[0])
+        Window.scroll_to("flow")
+      }
+    >
+      <span class="words">children()</span>
+      <span class="count"><b>{visitors}</b>" "<small>"visitors"</small></span>
+    </button>
+  </li>
+}
+
+fn gave_up(count: Int) -> Text {
+  if count == 0 { "" } else { " {count.with_noun("attempt", "attempts")} gave up." }
+}
+
+fn ranks_text(ranks: [Int]) -> Text {
+  (highest, lowest) = (ranks[0], ranks[ranks.size - 1])
+  if highest == lowest { "{highest}" } else { "{highest} to {lowest}" }
+}
+
+fn versions_with(doc: Doc) -> Text {
+  Version.all
+    .filter(version => has_doc(version, doc))
+    .map(version => "{version.label}")
+    .join(" and ")
+}

@@ -1,0 +1,58 @@
+import test_tabs { css }
+import ../analysis/helpers { stays, visits }
+import ../small_log { open_with, small_log }
+
+with test_tabs
+
+test "each trouble is on its own list, with its evidence" {
+  tab = open_with(small_log())
+  expect tab.texts(css("#synonyms .title")) == ["cron → schedule"]
+  expect tab.texts(css("#synonyms .detail")) == ["Leads to Scheduled jobs. 1 attempt gave up."]
+  expect tab.texts(css("#buried .title")) == ["Limits and quotas"]
+  expect tab.texts(css("#buried .detail")) == ["Result 5 to 7 for timeout. 1 attempt gave up."]
+  expect tab.texts(css(".ladder .here")) == ["5", "7"]
+  expect tab.texts(css("#missing .title")) == ["terraform"]
+  expect tab.texts(css("#missing .detail")) == ["Also tried: pulumi."]
+  expect tab.texts(css(".count")) == List.filled(3, "3 visitors")
+}
+
+test "the lists are ranked by visitors" {
+  log = small_log()
+    + visits([20, 21, 22, 23], ["ssl", "tls"], clicks: stays(:certificates))
+    + visits([24, 25, 26, 27, 28], ["proxy"])
+  tab = open_with(log)
+  expect tab.texts(css(".title"))
+    == ["ssl → tls", "cron → schedule", "Limits and quotas", "proxy", "terraform"]
+  expect tab.texts(css(".count b")) == ["4", "3", "3", "5", "3"]
+  tab.click("Copy as synonyms.txt")
+  expect tab.copied() == "ssl => ssl, tls\ncron => cron, schedule\n"
+}
+
+test "the lists follow the version, but an outcome can't make a page seem missing" {
+  tab = open_with(small_log() + visits([20, 21, 22], ["cron"], version: :v3_0))
+  tab.click("Opened nothing")
+  expect tab.texts(css(".title")) == ["cron → schedule", "Limits and quotas", "terraform"]
+  tab.click("Version 3.0")
+  expect tab.texts(css(".title")) == ["terraform"]
+  expect tab.is_visible("Subjects with no page on 3.0")
+  expect tab.is_visible("No successful change was made by 3 different visitors.")
+}
+
+test "a change by too few visitors is held back" {
+  tab = open_with(visits([1, 2, 2], ["ssl", "tls"], clicks: stays(:certificates)))
+  expect tab.texts(css("#synonyms footer"))
+    == ["Held back: 1 change made by fewer than 3 visitors."]
+}
+
+test "a subject says which versions do have its page" {
+  log = visits([1, 2, 3], ["docker"], clicks: stays(:docker), version: :v2_8)
+    + visits([4, 5, 6], ["docker"])
+  expect open_with(log).texts(css("#missing .detail")) == ["Docker images is only in 2.8."]
+}
+
+test "clicking a finding shows its phrase in the flow" {
+  tab = open_with(small_log(), address: "/?outcome=first_try")
+  tab.click(css("#missing .finding"))
+  expect tab.texts(css("#flow h2")) == ["4 attempts that tried “terraform”"]
+  expect tab.texts(css("[aria-current=true] .title")) == ["terraform"]
+}
