@@ -3,21 +3,24 @@ import ./routes { Route, Stop, phrase_columns }
 
 pub fn ordered_columns(routes: Map<Route, Int>) -> List<List<Stop>> {
   bands = bands_of(routes)
-  List.filled_by(phrase_columns + 1, column => ordered_column(routes, column, bands))
+  var columns = List<List<Stop>>()
+  for _ in 0..=phrase_columns { columns.push(next_column(routes, columns, bands)) }
+  columns
 }
 
-// A stop goes to the band that most of its attempts come from.
-fn ordered_column(routes: Map<Route, Int>, column: Int, bands: Map<Stop, Int>) -> List<Stop> {
-  var sources = Map<Stop, Map<Int, Int>>()
-  for route, count in routes {
-    edit counts = sources.get_or_insert(route.stops[column], Map())
-    counts.get_or_insert(bands[route.stops[0]], 0) += count
-  }
-
-  sources.keys().sorted_by(stop => {
-    counts = sources[stop]
-    band = counts.keys().max_by(band => counts[band]) else panic("a stop is on some route")
-    (level_of(stop), band, stop is :passing(_), -counts.values().sum())
+// A stop goes where its busiest route comes from: into that band, and level with its last stop.
+fn next_column(
+  routes: Map<Route, Int>,
+  earlier: [List<Stop>],
+  bands: Map<Stop, Int>,
+) -> List<Stop> {
+  column = earlier.size
+  through = routes.keys().group_by(route => route.stops[column])
+  through.keys().sorted_by(stop => {
+    busiest = through[stop].max_by(route => routes[route]) else panic("a stop is on some route")
+    came_from = earlier.last()?.find(busiest.stops[max(0, column - 1)]) else 0
+    count = through[stop].sum(route => routes[route])
+    (level_of(stop), bands[busiest.stops[0]], came_from, stop is :passing(_), -count)
   })
 }
 
