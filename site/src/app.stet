@@ -3,9 +3,11 @@ import widgets/toasts
 import ./dashboard
 import ./flow/totals { totals_of }
 import ./sample/month
+import ./views/attempt_table { AttemptTable }
 import ./views/filters { Outcomes }
 import ./views/findings { Findings }
 import ./views/flow { FlowPanel }
+import ./views/rules { RulesButton }
 
 const config = site.Config { base: "./" }
 
@@ -15,6 +17,7 @@ view Page() {
     <Outcomes/>
     <FlowPanel/>
     <Findings/>
+    <AttemptTable/>
     <toasts.ToastList/>
   </main>
 }
@@ -27,11 +30,12 @@ view Masthead() {
       <p class="eyebrow">"Wherry docs · {month.days} days of made-up searches"</p>
       <h1>"Searches that found nothing"</h1>
       <p class="lede">
-        <b>"{@totals.searches.with_commas()} searches"</b>
-        ", {@totals.half_typed.with_commas()} of them half-typed, join up into "
-        <b>"{@totals.attempts.with_commas()} attempts"</b>
-        " by {@totals.visitors.with_commas()} visitors."
+        <b>"{@totals.searches.with_noun("search", "searches")}"</b>
+        ", {@totals.half_typed.with_commas()} of them half-typed, joined into "
+        <b>"{@totals.attempts.with_noun("attempt", "attempts")}"</b>
+        " by {@totals.visitors.with_noun("visitor", "visitors")}."
       </p>
     </hgroup>
+    <div class="controls"><RulesButton/></div>
   </header>
 }

@@ -10,7 +10,7 @@ fn column(tab: BrowserTab, title: Str) -> List<Text> {
 test "the figures at the top account for every search and attempt" {
   tab = open_with(small_log())
   expect tab.texts(css(".lede"))
-    == ["21 searches, 2 of them half-typed, join up into 14 attempts by 13 visitors."]
+    == ["21 searches, 2 of them half-typed, joined into 14 attempts by 13 visitors."]
   expect tab.texts(css(".figure")) == ["3 21%", "4 29%", "1 7%", "5 36%", "1 7%"]
   expect tab.texts(css(".versions small")) == ["43% fail", "50% fail", "100% fail", "13% fail"]
 }

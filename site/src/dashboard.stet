@@ -12,10 +12,11 @@ import ./selection
 pub data Source { month: Int = 1, has_month: Bool = true }
 Source is Json
 
+live saved_settings = storage.slot("settings", Settings {})
 live saved_source = storage.slot("source", Source {})
 live saved_searches = storage.slot("own-searches", List<Search>())
 
-pub live settings = Settings {}
+pub live settings = @saved_settings.value
 pub live source = @saved_source.value
 pub live own_searches = @saved_searches.value
 
@@ -25,3 +26,11 @@ pub live shown = @attempts.filter(attempt => selection.filter.shows(attempt))
 
 live version = selection.filter.version
 pub live report = report_on(@attempts, @version, @settings)
+
+pub fn set_settings(settings: Settings) { @saved_settings.set(settings) }
+
+pub fn set_has_month(has_month: Bool) { @saved_source.change(it => it.has_month = has_month) }
+
+pub fn make_up_another_month() {
+  @saved_source.change(it => it = Source { month: it.month + 1, has_month: true })
+}

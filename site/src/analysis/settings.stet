@@ -1,4 +1,5 @@
 // The thresholds that a reader may adjust. Their ranges keep any choice from breaking a rule.
+import json { Json }
 
 pub type QuickReturn = Int where 5 <= it <= 60
 pub type ShortPause = Int where 5 <= it <= 120
@@ -15,6 +16,8 @@ pub data Settings {
   // A finding needs this many different visitors behind it.
   several: Several = 3,
 }
+
+pub Settings is Json
 
 pub fn Settings.quick_return(self) -> Duration { 1s * @quick_return_seconds }
 

@@ -109,14 +109,20 @@ fn Speller.read_word(self, word: Str, usual_words: [Text]) -> Reading {
 
 pub fn Speller.read(self, text: Str) -> Wording {
   var words = List<Text>(), is_finished = false
-  for word in @with_halves_joined(words_in(text)) {
+  typed = @with_halves_joined(words_in(text))
+  for i, word in typed {
     if is_filler(word) { continue }
-    reading = @readings.get(word) else Reading.itself
-    is_finished = reading is not :start_of(_)
-    words.push(match reading {
-      :itself => word
-      :variant_of(usual) | :start_of(usual) => usual
-    })
+    is_finished = true
+    match @readings.get(word) else Reading.itself {
+      :variant_of(usual) => words.push(usual)
+
+      // Only the last word can be half-typed, since the visitor went on from the others.
+      :start_of(usual) if i == typed.size - 1 => {
+        words.push(usual)
+        is_finished = false
+      }
+      else => words.push(word)
+    }
   }
 
   Wording { is_finished: is_finished and not @openings.has(words.join(" ")), words }

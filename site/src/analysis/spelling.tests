@@ -49,7 +49,7 @@ test "a search that stops inside its last word is unfinished" {
   speller = learn([("terraform plan", 8), ("terra", 1), ("terrafor", 1), ("terra plan", 1)])
   expect speller.read("terra") == Wording { words: ["terraform"], is_finished: false }
   expect not speller.read("terrafor").is_finished
-  expect speller.read("terra plan").is_finished
+  expect speller.read("terra plan") == Wording { words: ["terra", "plan"], is_finished: true }
   expect not speller.read("how to").is_finished
 }
 

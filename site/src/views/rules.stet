@@ -1,0 +1,117 @@
+// A sheet that explains how the log is read, and has a slider for each threshold.
+import icons { Icon }
+import widgets/dialog
+import ../analysis/settings { LongPause, QuickReturn, Settings, Several, ShortPause }
+import ../dashboard
+
+pub view RulesButton() {
+  var is_open = false
+
+  <button on.click={@is_open = true}>
+    <Icon name={icons.sliders_horizontal}/>"Rules and data"
+  </button>
+  if @is_open {
+    <dialog.Sheet side={:right} aria-label="Rules and data" on.close={@is_open = false}>
+      <div class="rules">
+        <header>
+          <h2>"Rules and data"</h2><button class="small" on.click={@is_open = false}>"Done"</button>
+        </header>
+        <Thresholds/>
+        <Data/>
+      </div>
+    </dialog.Sheet>
+  }
+}
+
+view Thresholds() {
+  live settings = dashboard.settings
+
+  <h3>"Every search is in exactly one attempt"</h3>
+  <p>
+    "A visitor's next search goes on with their attempt, unless they found a page or changed version. "
+    "Half-typed searches are folded into the phrase that they became."
+  </p>
+  <Slider
+    label="Join any search within"
+    unit="s"
+    least={5}
+    most={120}
+    amount={@settings.short_pause_seconds}
+    on.set={dashboard.set_settings(Settings { ..@settings, short_pause_seconds: value })}
+  />
+  <Slider
+    label="Join one that shares a word within"
+    unit="min"
+    least={2}
+    most={30}
+    amount={@settings.long_pause_minutes}
+    on.set={dashboard.set_settings(Settings { ..@settings, long_pause_minutes: value })}
+  />
+  <h3>"Coming straight back isn't a success"</h3>
+  <Slider
+    label="A return is immediate under"
+    unit="s"
+    least={5}
+    most={60}
+    amount={@settings.quick_return_seconds}
+    on.set={dashboard.set_settings(Settings { ..@settings, quick_return_seconds: value })}
+  />
+  <h3>"One person is never a finding"</h3>
+  <Slider
+    label="Each finding needs"
+    unit="visitors"
+    least={3}
+    most={20}
+    amount={@settings.several}
+    on.set={dashboard.set_settings(Settings { ..@settings, several: value })}
+  />
+  <button
+    class="small"
+    disabled={@settings == Settings {}}
+    on.click={dashboard.set_settings(Settings {})}
+  >
+    "Use the usual thresholds"
+  </button>
+}
+
+// The number follows the thumb, but the log is read again only when that's let go.
+view Slider(label: Str, unit: Str, least: Int, most: Int, amount: Int, on.set: Int) {
+  var dragged: Int? = none
+  live shown = @dragged else amount
+
+  <label>
+    <span class="reading">{label}" "<b>"{@shown} {unit}"</b></span>
+    <input
+      type="range"
+      aria-label={label}
+      min={least}
+      max={most}
+      value={@shown}
+      on.input={@dragged = value}
+      on.change={
+        on.set(value.clamp(least, most))
+        @dragged = none
+      }
+    />
+  </label>
+}
+
+view Data() {
+  <h3>"The searches are made up"</h3>
+  <p>
+    "Pretend visitors search the docs of Wherry, a tool that doesn't exist. "
+    "The dashboard sees only their searches and clicks."
+  </p>
+  <label>
+    <input
+      type="checkbox"
+      role="switch"
+      checked={dashboard.source.has_month}
+      on.change={dashboard.set_has_month(checked)}
+    />
+    "Include the made-up month"
+  </label>
+  <button class="small" on.click={dashboard.make_up_another_month()}>
+    "Make up another month"
+  </button>
+}

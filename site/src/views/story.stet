@@ -1,0 +1,72 @@
+// One attempt, search by search, with the reason for each thing that the analysis decided.
+import ../analysis/attempts { Attempt, link_between }
+import ../analysis/searches { Click, Search }
+import ../analysis/settings { Settings }
+import ../analysis/steps { Step }
+
+pub view Story(attempt: Attempt, settings: Settings) {
+  <ol class="story" data-outcome={attempt.outcome}>
+    for i, step in attempt.steps key i {
+      <li>
+        if attempt.steps.get(i - 1) is some(previous) {
+          <p class="note joined">{why_joined(previous, step, settings)}</p>
+        }
+        <StepLines step={step} settings={settings}/>
+      </li>
+    }
+    <li class="ending">{ending_of(attempt)}</li>
+  </ol>
+}
+
+view StepLines(step: Step, settings: Settings) {
+  live search = copy step.search()
+
+  if step.searches.size > 1 {
+    <p class="note typing">
+      "Half-typed: {step.half_typed().map(it => "{it.text.trim()}").join(" · ")}"
+    </p>
+  }
+  <p class="search">
+    <code>{@search.text}</code>" "
+    <small>{@search.results.size.with_noun("result", "results")}</small>
+  </p>
+  if not step.is_phrase {
+    <p class="note">"Never finished, so it isn't a failure."</p>
+  } else if step.phrase() != @search.text {
+    <p class="note">"Grouped with “{step.phrase()}”."</p>
+  }
+  for i, line in click_lines(step, settings) key i { <p class="click">{line}</p> }
+}
+
+pub fn ending_of(attempt: Attempt) -> Text {
+  if attempt.settled_on is some(doc) { "Settled on {doc.title}" } else { attempt.outcome.label }
+}
+
+fn why_joined(previous: Step, step: Step, settings: Settings) -> Text {
+  pause = spoken(previous.search().pause_before(step.searches[0]))
+  if link_between(previous, step, settings) is some(:shares_word(word)) {
+    "Same attempt: {pause} later, and shares “{word}”."
+  } else {
+    "Same attempt: only {pause} later."
+  }
+}
+
+fn click_lines(step: Step, settings: Settings) -> List<Text> {
+  step.searches.flat_map(search => search.clicks.map(click => click_line(click, search, settings)))
+}
+
+fn click_line(click: Click, search: Search, settings: Settings) -> Text {
+  place = if search.rank_of(click.doc) is some(rank) { " (result {rank})" } else { "" }
+  opened = "Opened {click.doc.title}{place}"
+  stay = click.back_after else return "{opened} and stayed."
+  if click.is_quick_return(settings) {
+    "{opened} but was back in {spoken(stay)}, so it isn't a success."
+  } else {
+    "{opened} and read for {spoken(stay)}."
+  }
+}
+
+fn spoken(duration: Duration) -> Text {
+  seconds = max(0, duration.seconds())
+  if seconds < 60 { "{seconds} s" } else { "{seconds / 60} min {seconds % 60} s" }
+}
