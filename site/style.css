@@ -42,7 +42,7 @@ html, body { background: var(--paper); }
   text-transform: uppercase;
 }
 
-h2 { font-size: 1.4rem; }
+h2 { font-family: var(--font-heading); font-size: 1.4rem; }
 
 .panel {
   display: grid;
@@ -53,12 +53,15 @@ h2 { font-size: 1.4rem; }
   border: 1px solid var(--border);
   border-radius: 14px;
   background: var(--card);
+
+  /* The table paints its rows in this. */
+  --background: var(--card);
 }
 
 .panel > header { display: flex; flex-wrap: wrap; gap: 0.6rem 1.5rem; align-items: center; justify-content: space-between; margin: 0; }
-.panel h2 { margin: 0; font-family: var(--font-heading); }
+.panel h2 { margin: 0; }
 .controls { display: flex; flex-wrap: wrap; gap: 0.5rem; align-items: center; max-width: 100%; }
-.controls input { flex: 1; width: 11rem; }
+.controls [role="combobox"] { flex: 1; width: 11rem; }
 .lede { max-width: 52rem; color: var(--muted-foreground); }
 .lede b { color: var(--foreground); font-weight: 600; }
 

@@ -8,6 +8,7 @@ import ./views/filters { Outcomes }
 import ./views/findings { Findings }
 import ./views/flow { FlowPanel }
 import ./views/rules { RulesButton }
+import ./views/try_it { TryItButton }
 
 const config = site.Config { base: "./" }
 
@@ -36,6 +37,6 @@ view Masthead() {
         " by {@totals.visitors.with_noun("visitor", "visitors")}."
       </p>
     </hgroup>
-    <div class="controls"><RulesButton/></div>
+    <div class="controls"><RulesButton/><TryItButton/></div>
   </header>
 }

@@ -74,3 +74,8 @@ test "an empty log draws an empty page" {
   expect tab.texts(css(".figure")) == List.filled(5, "0 0%")
   expect tab.count(css(".stop")) == 0
 }
+
+test "no run of clicks and keys breaks the page" {
+  set_time_limit(120s)
+  open_with(small_log()).run_random_steps(150)
+}

@@ -6,6 +6,7 @@ import ./analysis/searches { Search }
 import ./analysis/settings { Settings }
 import ./findings/report { report_on }
 import ./sample/month { made_up_log }
+import ./sample/own_visit { add_as_new_visitor }
 import ./selection
 
 // Which made-up month the log has, if any.
@@ -21,7 +22,8 @@ pub live source = @saved_source.value
 pub live own_searches = @saved_searches.value
 
 live month = if @source.has_month { made_up_log(@source.month) } else { [] }
-pub live attempts = attempts_in(@month + @own_searches, @settings)
+pub live log = @month + @own_searches
+pub live attempts = attempts_in(@log, @settings)
 pub live shown = @attempts.filter(attempt => selection.filter.shows(attempt))
 
 live version = selection.filter.version
@@ -34,3 +36,9 @@ pub fn set_has_month(has_month: Bool) { @saved_source.change(it => it.has_month 
 pub fn make_up_another_month() {
   @saved_source.change(it => it = Source { month: it.month + 1, has_month: true })
 }
+
+pub fn add_visit(searches: List<Search>) {
+  @saved_searches.change(log => add_as_new_visitor(edit log, searches))
+}
+
+pub fn forget_own_visits() { @saved_searches.set([]) }

@@ -6,3 +6,4 @@ p { color: var(--muted-foreground); font-size: 0.875rem; }
 .reading { display: flex; gap: 1rem; justify-content: space-between; font-weight: 400; }
 .reading b { white-space: nowrap; font-variant-numeric: tabular-nums; }
 .rules > button { justify-self: start; }
+input[type="range"] { width: 100%; }

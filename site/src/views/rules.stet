@@ -97,6 +97,8 @@ view Slider(label: Str, unit: Str, least: Int, most: Int, amount: Int, on.set: I
 }
 
 view Data() {
+  live own_visits = Set.of(dashboard.own_searches.map(search => search.visitor)).size
+
   <h3>"The searches are made up"</h3>
   <p>
     "Pretend visitors search the docs of Wherry, a tool that doesn't exist. "
@@ -114,4 +116,9 @@ view Data() {
   <button class="small" on.click={dashboard.make_up_another_month()}>
     "Make up another month"
   </button>
+  if @own_visits > 0 {
+    <button class="small" on.click={dashboard.forget_own_visits()}>
+      "Forget your {@own_visits.with_noun("visit", "visits")}"
+    </button>
+  }
 }

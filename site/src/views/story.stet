@@ -20,14 +20,15 @@ pub view Story(attempt: Attempt, settings: Settings) {
 
 view StepLines(step: Step, settings: Settings) {
   live search = copy step.search()
+  live half_typed = step.half_typed().map(it => "{it.text.trim()}").filter(it => not it.is_empty())
 
-  if step.searches.size > 1 {
-    <p class="note typing">
-      "Half-typed: {step.half_typed().map(it => "{it.text.trim()}").join(" · ")}"
-    </p>
+  if not @half_typed.is_empty() {
+    <p class="note typing">"Half-typed: {abridged(@half_typed)}"</p>
   }
   <p class="search">
-    <code>{@search.text}</code>" "
+    <code>
+      if @search.text.is_blank() { "(an empty box)" } else { {@search.text} }
+    </code>" "
     <small>{@search.results.size.with_noun("result", "results")}</small>
   </p>
   if not step.is_phrase {
@@ -36,6 +37,12 @@ view StepLines(step: Step, settings: Settings) {
     <p class="note">"Grouped with “{step.phrase()}”."</p>
   }
   for i, line in click_lines(step, settings) key i { <p class="click">{line}</p> }
+}
+
+// Someone who types a key at a time makes a search for each, which is too many to read.
+fn abridged(texts: [Text]) -> Text {
+  if texts.size <= 4 { return texts.join(" · ") }
+  "{texts[0]} · {texts[1]} · {texts.size - 3} more · {texts[texts.size - 1]}"
 }
 
 pub fn ending_of(attempt: Attempt) -> Text {

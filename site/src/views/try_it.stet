@@ -1,0 +1,161 @@
+// Lets the reader search Wherry's docs, and shows how the dashboard reads that as it happens.
+import icons { Icon }
+import widgets/dialog
+import widgets/toasts
+import ../analysis/attempts { Attempt, attempts_in }
+import ../dashboard
+import ../findings/synonyms { Change, change_from, visitors_by_change }
+import ../sample/docs { Doc, Version }
+import ../sample/own_visit { OwnVisit, unnumbered }
+import ./story { Story }
+
+var is_open = false
+var visit = OwnVisit()
+var version = Version.v3_1
+
+pub view TryItButton() {
+  <button class="primary" on.click={@is_open = true}>
+    <Icon name={icons.search}/>"Search the docs yourself"
+  </button>
+  if @is_open {
+    <dialog.Dialog class="try-it" aria-label="Search the docs yourself" on.close={leave()}>
+      <h2>"Search the docs yourself"</h2>
+      <div class="sides"><Site/><Reading/></div>
+      <footer>
+        <button disabled={@visit.searches.is_empty()} on.click={start_next_visit()}>
+          "Come back as someone else"
+        </button>
+        <button class="primary" on.click={leave()}>"Leave the site"</button>
+      </footer>
+    </dialog.Dialog>
+  }
+}
+
+fn end_visit() {
+  if @visit.searches.is_empty() { return }
+  dashboard.add_visit(@visit.searches)
+  @visit = OwnVisit()
+  toasts.show("Your visit is in the log.", kind: :success)
+}
+
+fn start_next_visit() {
+  end_visit()
+  Window.focus("docs-search")
+}
+
+fn leave() {
+  end_visit()
+  @is_open = false
+}
+
+fn change_version(chosen: Version) {
+  @version = chosen
+  if not @visit.text().is_blank() { @visit.search(@visit.text(), chosen, Clock.now()) }
+}
+
+view Site() {
+  <section class="site" aria-label="Wherry docs">
+    <header>
+      <span class="name"><Icon name={icons.sailboat}/>"Wherry docs"</span>
+      <select aria-label="Docs version" value={@version} on.change={change_version(value)}>
+        for choice in Version.all { <option value={choice.name}>{choice.label}</option> }
+      </select>
+    </header>
+    <input
+      id="docs-search"
+      aria-label="Search the docs"
+      placeholder="Search the docs…"
+      autocomplete="off"
+      maxlength="80"
+      autofocus
+      value={@visit.text()}
+      on.input={@visit.search(value, @version, Clock.now())}
+    />
+    if @visit.reading is some(page) { <DocPage doc={page.doc}/> } else { <Results/> }
+  </section>
+}
+
+view Results() {
+  if @visit.text().is_blank() {
+    <p class="hint">
+      "Say you need to wipe the build cache, or to run a job at night. What would you type?"
+    </p>
+  } else if @visit.results().is_empty() {
+    <p class="hint">"No results for “{@visit.text().trim()}”."</p>
+  } else {
+    <ol class="results">
+      for doc in @visit.results() {
+        <li>
+          <button
+            class="plain"
+            aria-label="Open {doc.title}"
+            on.click={@visit.open(doc, Clock.now())}
+          >
+            <b>{doc.title}</b><small>{doc.summary}</small>
+          </button>
+        </li>
+      }
+    </ol>
+  }
+}
+
+view DocPage(doc: Doc) {
+  <article>
+    <button
+      class="small"
+      autofocus
+      on.click={
+        @visit.go_back(Clock.now())
+        Window.focus("docs-search")
+      }
+    >
+      <Icon name={icons.arrow_left}/>"Back to the results"
+    </button>
+    <h3>{doc.title}</h3>
+    <p>{doc.summary}</p>
+    <p class="hint">
+      "Go back within {dashboard.settings.quick_return_seconds} seconds, and this click isn't a success."
+    </p>
+  </article>
+}
+
+// The visit is read with the whole log, since that's where the usual spellings come from.
+view Reading() {
+  live attempts = attempts_in(dashboard.log + @visit.searches, dashboard.settings)
+  live own = @attempts.filter(attempt => attempt.visitor() == unnumbered)
+  live voters = visitors_by_change(@attempts)
+
+  <section class="reading" aria-label="What the dashboard sees" follow={@own.size}>
+    <p class="eyebrow">"What the dashboard sees"</p>
+    if @own.is_empty() {
+      <p class="hint">
+        "Nothing yet. Reword a search until it works, and stay on the page. "
+        "Make the same change as {dashboard.settings.several} different people, and it becomes a synonym."
+      </p>
+    }
+    for i, attempt in @own key i {
+      <h3>"Attempt {i + 1}"</h3>
+      <Story attempt={attempt} settings={dashboard.settings}/>
+      for change in changes_in(attempt) key change {
+        <Tally change={change} visitors={@voters.get(change)?.size else 0}/>
+      }
+    }
+  </section>
+}
+
+fn changes_in(attempt: Attempt) -> List<Change> {
+  Set.of(attempt.steps.filter_map(step => change_from(step, attempt))).keys()
+}
+
+view Tally(change: Change, visitors: Int) {
+  live needed = dashboard.settings.several
+
+  <p class="tally" class.reached={visitors >= @needed}>
+    <code>"{change.from} → {change.to}"</code>
+    if visitors >= @needed {
+      " is a synonym to add, from {visitors} visitors."
+    } else {
+      " has {visitors} of the {@needed} visitors that a synonym needs."
+    }
+  </p>
+}

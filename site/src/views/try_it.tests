@@ -1,0 +1,108 @@
+import test_tabs { BrowserTab, css, open_tab, wait }
+import ../small_log { open_with }
+
+with test_tabs
+
+fn open_site() -> BrowserTab {
+  tab = open_with([])
+  tab.click("Search the docs yourself")
+  tab
+}
+
+// Backspaces over what's in the box, and types the text. Each key is a search.
+fn retype(tab: BrowserTab, text: Str) {
+  for _ in 0..tab.value("Search the docs").size { tab.press_in("Search the docs", "backspace") }
+  tab.type("Search the docs", text)
+  wait(4s)
+}
+
+fn find_by_rewording(tab: BrowserTab) {
+  retype(tab, "wipe cache")
+  retype(tab, "purge cache")
+  tab.click("Open Starting afresh")
+}
+
+fn counts(tab: BrowserTab) -> List<Text> { tab.texts(css(".figure b")) }
+
+test "typing and backspacing leave just the phrases that were meant" {
+  tab = open_site()
+  find_by_rewording(tab)
+  expect tab.texts(css(".story .search")) == ["wipe cache 0 results", "purge cache 1 result"]
+  expect tab.texts(css(".story .typing"))[0] == "Half-typed: w · wi · 6 more · wipe cach"
+  tab.click("Leave the site")
+  tab.reload()
+  expect counts(tab) == ["0", "1", "0", "0", "0"]
+  expect tab.texts(css(".trail")) == ["wipe cache → purge cache"]
+}
+
+test "the same change makes a synonym from three visitors, and not from one who repeats it" {
+  tab = open_site()
+  for _ in 0..3 {
+    find_by_rewording(tab)
+    wait(20s)
+  }
+
+  short = "wipe → purge has 1 of the 3 visitors that a synonym needs."
+  expect tab.texts(css(".tally")) == [short, short, short]
+  for _ in 0..2 {
+    tab.click("Come back as someone else")
+    expect tab.count(css("#synonyms .finding")) == 0
+    find_by_rewording(tab)
+  }
+
+  expect tab.texts(css(".tally")) == ["wipe → purge is a synonym to add, from 3 visitors."]
+  tab.press("escape")
+  expect tab.texts(css("#synonyms .title")) == ["wipe → purge"]
+}
+
+test "going straight back undoes the success, and going back later doesn't" {
+  tab = open_site()
+  retype(tab, "logs")
+  for (stay, ending) in [(9s, "Looked, then gave up"), (10s, "Settled on Reading logs")] {
+    tab.click("Open Reading logs")
+    wait(stay)
+    tab.click("Back to the results")
+    expect tab.texts(css(".story .ending")) == [ending]
+  }
+}
+
+test "typing over an open page is a return from it" {
+  tab = open_site()
+  retype(tab, "logs")
+  tab.click("Open Reading logs")
+  wait(2s)
+  retype(tab, "tail")
+  expect tab.texts(css(".story .ending")) == ["Looked, then gave up"]
+  expect tab.is_visible("No results for “tail”.")
+}
+
+test "changing the version searches again, in a new attempt" {
+  tab = open_site()
+  retype(tab, "docker")
+  tab.type("Docs version", "2.8")
+  tab.click("Open Docker images")
+  expect tab.texts(css(".story .ending")) == ["Opened nothing", "Settled on Docker images"]
+}
+
+test "leaving without a search adds nothing, and visits can be forgotten" {
+  tab = open_site()
+  tab.click("Leave the site")
+  expect tab.stored(:local, "own-searches") == "[]"
+  tab.click("Search the docs yourself")
+  retype(tab, "zap")
+  tab.click("Leave the site")
+  expect counts(tab) == ["0", "0", "0", "1", "0"]
+  tab.click("Rules and data")
+  tab.click("Forget your 1 visit")
+  expect counts(tab) == ["0", "0", "0", "0", "0"]
+}
+
+test "visits in two tabs at once are two visitors" {
+  first = open_site()
+  second = open_tab("/")
+  second.click("Search the docs yourself")
+  for tab in [first, second] { retype(tab, "zap") }
+  for tab in [first, second] { tab.click("Leave the site") }
+  expect first.texts(css(".lede"))
+    == ["6 searches, 4 of them half-typed, joined into 2 attempts by 2 visitors."]
+}
