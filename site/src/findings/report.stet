@@ -5,7 +5,7 @@ import ../sample/docs { Version }
 import ./answers { Answers }
 import ./buried { BuriedPage, buried_pages_in }
 import ./missing { Subject, missing_subjects_in }
-import ./synonyms { Synonym, synonyms_in, visitors_by_change }
+import ./synonyms { Change, Synonym, synonyms_in, visitors_by_change }
 
 pub data Report {
   synonyms: List<Synonym>,
@@ -25,4 +25,29 @@ pub fn report_on(all_attempts: [Attempt], version: Version?, settings: Settings)
     buried: buried_pages_in(attempts, settings),
     missing: missing_subjects_in(attempts, Answers(all_attempts), settings),
   }
+}
+
+// What the lists have to say about one phrase.
+pub fn Report.verdicts_on(self, phrase: Str) -> List<Text> {
+  var verdicts = List<Text>()
+  for synonym in @synonyms {
+    if not synonym.phrases.has(phrase) { continue }
+    Change { from, to, doc } = copy synonym.change
+    verdicts.push("The answer is in {doc.title}, which says “{to}” where people type “{from}”.")
+  }
+
+  for page in @buried {
+    if page.burial.phrase == phrase {
+      verdicts.push("The answer is in {page.burial.doc.title}, which is too far down the results.")
+    }
+  }
+
+  if @missing.first_where(subject => subject.phrases.has(phrase)) is some(subject) {
+    verdicts.push(match subject.elsewhere {
+      some(doc) => "The answer is in {doc.title}, which not every version has."
+      none => "No page seems to have the answer."
+    })
+  }
+
+  verdicts
 }

@@ -47,7 +47,10 @@ test "a change by too few visitors is held back" {
 test "a subject says which versions do have its page" {
   log = visits([1, 2, 3], ["docker"], clicks: stays(:docker), version: :v2_8)
     + visits([4, 5, 6], ["docker"])
-  expect open_with(log).texts(css("#missing .detail")) == ["Docker images is only in 2.8."]
+  tab = open_with(log, address: "/?phrase=docker")
+  expect tab.texts(css("#missing .detail")) == ["Docker images is only in 2.8."]
+  expect tab.texts(css(".verdict"))
+    == ["The answer is in Docker images, which not every version has."]
 }
 
 test "clicking a finding shows its phrase in the flow" {
@@ -55,4 +58,19 @@ test "clicking a finding shows its phrase in the flow" {
   tab.click(css("#missing .finding"))
   expect tab.texts(css("#flow h2")) == ["4 attempts that tried “terraform”"]
   expect tab.texts(css("[aria-current=true] .title")) == ["terraform"]
+}
+
+test "a phrase in the flow says which kind of trouble it has" {
+  tab = open_with(small_log())
+  verdicts: List<(Str, List<Text>)> = [
+    ("cron", ["The answer is in Scheduled jobs, which says “schedule” where people type “cron”."]),
+    ("timeout", ["The answer is in Limits and quotas, which is too far down the results."]),
+    ("pulumi", ["No page seems to have the answer."]),
+    ("schedule", []),
+  ]
+
+  for (phrase, expected) in verdicts {
+    tab.visit("/?phrase={phrase}")
+    expect tab.texts(css(".verdict")) == expected
+  }
 }

@@ -40,3 +40,5 @@ svg:has(.lit) .ribbon.lit { opacity: 0.75; }
 .stop[aria-pressed="true"] small { color: inherit; }
 
 .every { justify-self: start; color: var(--muted-foreground); font-size: 0.85rem; font-weight: 400; }
+
+.verdict { margin: 0 0 0.4rem; padding: 0.5rem 0.8rem; max-width: none; border-radius: 8px; background: var(--selected); }

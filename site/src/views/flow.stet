@@ -20,6 +20,11 @@ pub view FlowPanel() {
       <div class="controls"><Versions/><PhraseFinder/></div>
     </header>
     <Picked/>
+    if selection.filter.phrase is some(phrase) {
+      for i, verdict in dashboard.report.verdicts_on(phrase) key i {
+        <p class="verdict">{verdict}</p>
+      }
+    }
     if dashboard.shown.is_empty() {
       <div class="empty">
         <p>"No attempt fits all of that."</p>
