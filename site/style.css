@@ -53,9 +53,6 @@ h2 { font-family: var(--font-heading); font-size: 1.4rem; }
   border: 1px solid var(--border);
   border-radius: 14px;
   background: var(--card);
-
-  /* The table paints its rows in this. */
-  --background: var(--card);
 }
 
 .panel > header { display: flex; flex-wrap: wrap; gap: 0.6rem 1.5rem; align-items: center; justify-content: space-between; margin: 0; }

@@ -25,10 +25,15 @@ view Page() {
 
 view Masthead() {
   live totals = totals_of(dashboard.attempts)
+  live source = if dashboard.source.has_month {
+    "{month.days} days of made-up searches"
+  } else {
+    "your own searches"
+  }
 
   <header class="masthead">
     <hgroup>
-      <p class="eyebrow">"Wherry docs · {month.days} days of made-up searches"</p>
+      <p class="eyebrow">"Wherry docs · {@source}"</p>
       <h1>"Searches that found nothing"</h1>
       <p class="lede">
         <b>"{@totals.searches.with_noun("search", "searches")}"</b>

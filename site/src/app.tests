@@ -79,3 +79,10 @@ test "no run of clicks and keys breaks the page" {
   set_time_limit(120s)
   open_with(small_log()).run_random_steps(150)
 }
+
+test "the page fits a phone" {
+  set_time_limit(120s)
+  tab = test_tabs.open_tab("/?phrase=undo%20deploy")
+  tab.resize(360, 740)
+  expect not tab.overflows_horizontally(css("html"))
+}

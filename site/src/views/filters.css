@@ -31,6 +31,8 @@
 
 @media (max-width: 40rem) {
   .outcomes { grid-template-columns: 1fr 1fr; }
+  .outcome { padding: 0.4rem 0.7rem 0.6rem; }
+  .outcome:last-child { grid-column: span 2; }
   .versions { width: 100%; }
   .versions button { flex: 1; flex-direction: column; gap: 0; height: auto; padding: 0.3rem 0.4rem; }
 }

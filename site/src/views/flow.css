@@ -13,8 +13,11 @@
 
 svg { position: absolute; inset: 0; width: 100%; height: 100%; }
 .ribbon { fill: var(--tone); opacity: 0.45; transition: d 0.35s, opacity 0.2s; animation: appear 0.5s; }
+@media (prefers-color-scheme: dark) {
+  .ribbon { opacity: 0.6; }
+}
 svg:has(.lit) .ribbon { opacity: 0.1; }
-svg:has(.lit) .ribbon.lit { opacity: 0.75; }
+svg:has(.lit) .ribbon.lit { opacity: 0.8; }
 
 @keyframes appear { from { opacity: 0; } }
 
@@ -42,3 +45,8 @@ svg:has(.lit) .ribbon.lit { opacity: 0.75; }
 .every { justify-self: start; color: var(--muted-foreground); font-size: 0.85rem; font-weight: 400; }
 
 .verdict { margin: 0 0 0.4rem; padding: 0.5rem 0.8rem; max-width: none; border-radius: 8px; background: var(--selected); }
+
+.sideways { display: none; margin: 0; color: var(--muted-foreground); font-size: 0.85rem; }
+@media (max-width: 61rem) {
+  .sideways { display: block; }
+}

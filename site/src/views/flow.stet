@@ -47,6 +47,7 @@ view Diagram() {
   live least = if @names_every_phrase { 1 } else { dashboard.shown.size / named_share }
   live diagram = diagram_of(routes_of(dashboard.shown, @least, selection.filter.phrase))
 
+  <p class="sideways">"Scroll sideways to see where they ended →"</p>
   <div class="scroller">
     <div class="titles" aria-hidden="true">
       for column, title in column_titles key column {

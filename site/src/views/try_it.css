@@ -11,7 +11,7 @@
 
 .results { padding: 0; list-style: none; }
 .results li { margin: 0; }
-.results button { display: grid; width: 100%; padding: 0.4rem 0.6rem; border-radius: 8px; text-align: start; white-space: normal; }
+.results button { display: grid; grid-template-columns: 1fr; width: 100%; padding: 0.4rem 0.6rem; border-radius: 8px; text-align: start; white-space: normal; }
 .results button:hover { background: var(--card); }
 .results b { color: var(--primary-text); font-weight: 600; }
 .results small, .hint { color: var(--muted-foreground); }
@@ -21,8 +21,10 @@ article { display: grid; gap: 0.6rem; justify-items: start; }
 article > * { margin: 0; }
 article h3 { font-family: var(--font-heading); font-size: 1.4rem; }
 
-.reading { padding: 1rem 0; border: none; }
-.reading > .hint, .reading h3 { margin: 0.8rem 0 0.4rem; }
+/* A reversed column stays scrolled to its end as it grows, so the latest search is in view. */
+.reading { display: flex; flex-direction: column-reverse; padding: 1rem 0 0; border: none; }
+.reading > div { margin-bottom: auto; }
+.reading .hint, .reading h3 { margin: 0.8rem 0 0.4rem; }
 .reading h3 { font-size: 0.9rem; }
 .tally { margin: 0.6rem 0 0; padding: 0.5rem 0.7rem; border-radius: 8px; background: var(--secondary); font-size: 0.875rem; }
 .tally.reached { background: color-mix(in srgb, var(--reworded) 18%, var(--card)); }

@@ -125,21 +125,23 @@ view Reading() {
   live own = @attempts.filter(attempt => attempt.visitor() == unnumbered)
   live voters = visitors_by_change(@attempts)
 
-  <section class="reading" aria-label="What the dashboard sees" follow={@own.size}>
-    <p class="eyebrow">"What the dashboard sees"</p>
-    if @own.is_empty() {
-      <p class="hint">
-        "Nothing yet. Reword a search until it works, and stay on the page. "
-        "Make the same change as {dashboard.settings.several} different people, and it becomes a synonym."
-      </p>
-    }
-    for i, attempt in @own key i {
-      <h3>"Attempt {i + 1}"</h3>
-      <Story attempt={attempt} settings={dashboard.settings}/>
-      for change in changes_in(attempt) key change {
-        <Tally change={change} visitors={@voters.get(change)?.size else 0}/>
+  <section class="reading" aria-label="What the dashboard sees">
+    <div>
+      <p class="eyebrow">"What the dashboard sees"</p>
+      if @own.is_empty() {
+        <p class="hint">
+          "Nothing yet. Reword a search until it works, and stay on the page. "
+          "Make the same change as {dashboard.settings.several} different people, and it becomes a synonym."
+        </p>
       }
-    }
+      for i, attempt in @own key i {
+        <h3>"Attempt {i + 1}"</h3>
+        <Story attempt={attempt} settings={dashboard.settings}/>
+        for change in changes_in(attempt) key change {
+          <Tally change={change} visitors={@voters.get(change)?.size else 0}/>
+        }
+      }
+    </div>
   </section>
 }
 
