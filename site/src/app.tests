@@ -26,6 +26,12 @@ test "the flow starts with the attempts that went wrong at first" {
   expect tab.count(css(".ribbon[data-outcome=nothing]")) == 3
 }
 
+test "each bar is 14 pixels high for each attempt in it" {
+  tab = open_with(small_log())
+  expect tab.attribute(css("[aria-label=Second] .stop:first-child .bar"), "style")
+    == "height: 42px;"
+}
+
 test "clicking a phrase, a version and an outcome narrows the flow each time" {
   tab = open_with(small_log())
   tab.click("timeout 2")

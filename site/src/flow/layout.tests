@@ -48,3 +48,11 @@ test "labels don't overlap, and each bar is filled exactly by its own ribbons" {
     expect is_close(filled_to, bar.top + bar.height)
   }
 }
+
+test "a ribbon is as thick as its attempts, and its outline joins its bars" {
+  drawn = diagram(visits([1, 2], ["cron"]))
+  expect drawn.bars.map(bar => (bar.top, bar.height)) == [(55.0, 28.0), (55.0, 28.0)]
+  outline = drawn.ribbons[0].outline()
+  expect outline.starts_with("M0.00,55.00C") and outline.ends_with(" 0.00,83.00Z")
+  expect outline.contains(" 80.70,55.00L80.70,83.00C")
+}
