@@ -4,6 +4,7 @@ import ./runs { runs_of, shared_along }
 import ./searches { Search }
 import ./settings { Settings }
 import ./steps { Step, steps_in }
+import ./typing { is_still_typing }
 
 pub table Outcome | is_success: Bool | is_failure: Bool | label: Str {
   first_try       | true             | false            | "Found first time"
@@ -22,7 +23,7 @@ pub type Attempt {
 } where steps.size > 0
   claim @outcome.is_success == (@settled_on is not none)
 
-  // Half a word is never a failure.
+  // Half a phrase is never a failure.
   claim if @outcome.is_failure {
     any step in @steps { step.wording.is_finished }
   }
@@ -80,6 +81,12 @@ pub fn link_between(step: Step, next: Step, settings: Settings) -> Link? {
 pub fn attempts_in(log: [Search], settings: Settings) -> List<Attempt> {
   // Every search belongs to exactly one attempt.
   claim is_permutation(result.flat_map(it => it.steps).flat_map(step => step.searches), log)
+
+  // A half-typed search is in the same step as the next, so it has no outcome of its own.
+  spec all_steps = result.flat_map(it => it.steps)
+  claim every i in 1..all_steps.size {
+    not is_still_typing(all_steps[i - 1].search(), all_steps[i].searches[0], settings)
+  }
 
   // A click that's followed by an immediate return isn't a success.
   claim every attempt in result {

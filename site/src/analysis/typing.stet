@@ -16,6 +16,13 @@ pub fn is_still_typing(search: Search, next: Search, settings: Settings) -> Bool
     search.settled_on(settings) is none and search.is_same_reader(next)
   }
 
+  // A search that found no page, and that its visitor added to within five seconds, is half-typed.
+  spec is_extended = unicode.lower(next.text).starts_with(unicode.lower(search.text))
+  spec is_soon = search.pause_before(next) <= 5s
+  claim if is_extended and is_soon and search.is_same_reader(next) {
+    result == (search.settled_on(settings) is none)
+  }
+
   if not search.is_same_reader(next) or search.settled_on(settings) is not none { return false }
   pause = search.pause_before(next)
   if search.clicks.is_empty() and pause <= glance { return true }
