@@ -92,3 +92,29 @@ test "the page fits a phone" {
   tab.resize(360, 740)
   expect not tab.overflows_horizontally(css("html"))
 }
+
+test "a phrase is followed wherever it came in an attempt" {
+  tab = open_with(small_log())
+  tab.click("schedule 3")
+  expect column(tab, "First phrase") == ["cron 3", "schedule 1"]
+}
+
+test "the flow's endings pick their outcomes" {
+  tab = open_with(small_log())
+  tab.click("Opened nothing 5")
+  expect tab.address() == "/?outcome=nothing"
+  tab.click("Stopped typing")
+  tab.click("Half a phrase 1")
+  expect tab.address() == "/"
+}
+
+test "a meter shows its outcome's share" {
+  tab = open_with(small_log())
+  expect tab.attribute(css(".outcome[data-outcome=nothing] .meter span"), "style") == "width: 36%;"
+}
+
+test "the phrase finder says how many attempts tried each phrase" {
+  tab = open_with(small_log())
+  tab.type("Find a phrase", "m")
+  expect tab.texts(css("[role=option]")) == ["terraform 4", "timeout 4", "pulumi 2", "limits 1"]
+}

@@ -46,3 +46,14 @@ test "a row opens its own attempt after the table is sorted" {
   tab.click("timeout → limits")
   expect tab.is_visible("Visitor 8, on version 2.8")
 }
+
+test "a row gives its version and ending, and its story how long a page was read" {
+  tab = open_with(
+    [search(0, "logs", clicks: returns(:logs, 75s), version: :v3_0)],
+    address: "/?phrase=logs",
+  )
+  expect tab.texts(css("tbody td"))[..5] == ["logs", "Settled on Reading logs", "1", "3.0", "1"]
+  tab.click(css(".trail"))
+  expect tab.texts(css(".story .click"))
+    == ["Opened Reading logs (result 1) and read for 1 min 15 s."]
+}
