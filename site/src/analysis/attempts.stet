@@ -34,9 +34,14 @@ fn Attempt.new(steps: [Step], settings: Settings) -> Attempt {
     link_between(steps[i - 1], steps[i], settings) is not none
   }
 
+  proved require every step in steps {
+    every search in step.half_typed() { search.settled_on(settings) is none }
+  }
+
   claim identical(result.steps, steps)
   claim result.settled_on == steps[steps.size - 1].settled_on(settings)
-  claim every step in steps { step.search().visitor == result.visitor() }
+  claim result.has_one_visitor()
+  claim result.outcome.is_success or result.never_stayed(settings)
 
   proof shared_along(steps, step => step.search().visitor)
   settled_on = steps[steps.size - 1].settled_on(settings)
@@ -62,6 +67,18 @@ pub fn Attempt.visitor(self) -> Int { @last_step().search().visitor }
 pub fn Attempt.version(self) -> Version { @last_step().search().version }
 
 pub fn Attempt.began_at(self) -> Moment { @steps[0].searches[0].at }
+
+spec fn Attempt.has_one_visitor(self) -> Bool {
+  every step in @steps {
+    every search in step.searches { search.visitor == @visitor() }
+  }
+}
+
+spec fn Attempt.never_stayed(self, settings: Settings) -> Bool {
+  every step in @steps {
+    every search in step.searches { search.settled_on(settings) is none }
+  }
+}
 
 // Why a step goes on from the one before it.
 pub type Link = soon_after | shares_word(Text)
@@ -94,18 +111,10 @@ pub fn attempts_in(log: [Search], settings: Settings) -> List<Attempt> {
   }
 
   // Nobody who stayed on a page is said to have failed.
-  claim every attempt in result {
-    attempt.outcome.is_success or every step in attempt.steps {
-      every search in step.searches { search.settled_on(settings) is none }
-    }
-  }
+  claim every attempt in result { attempt.outcome.is_success or attempt.never_stayed(settings) }
 
   // No attempt mixes up two people.
-  claim every attempt in result {
-    every step in attempt.steps {
-      every search in step.searches { search.visitor == attempt.visitor() }
-    }
-  }
+  claim every attempt in result { attempt.has_one_visitor() }
 
   steps = steps_in(log.sorted_by(search => (search.visitor, search.at)), settings)
   runs = runs_of(steps, (step, next) => link_between(step, next, settings) is not none)
