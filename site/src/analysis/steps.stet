@@ -1,6 +1,6 @@
 // A step is one phrase that a visitor tried, with the half-typed searches that led up to it.
 import ../sample/docs { Doc, vocabulary }
-import ./runs { runs_of, shared_along }
+import ./runs { runs_of }
 import ./searches { Search }
 import ./settings { Settings }
 import ./spelling { Speller, Wording }
@@ -19,7 +19,6 @@ fn Step.new(searches: [Search], speller: Speller, settings: Settings) -> Step {
   proved require every i in 1..searches.size { searches[i - 1].visitor == searches[i].visitor }
   claim identical(result.searches, searches)
 
-  proof shared_along(searches, search => search.visitor)
   last = searches[searches.size - 1]
   wording = speller.read(last.text)
   Step {
