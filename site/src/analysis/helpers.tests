@@ -26,14 +26,14 @@ pub fn visits(
   phrases: [Str],
   clicks: List<Click> = [],
   version: Version = :v3_1,
+  seconds_apart: Int = 10,
 ) -> List<Search> {
   var log = List<Search>()
   for hour, visitor in visitors {
     for i, phrase in phrases {
       opened = if i == phrases.size - 1 { clicks } else { [] }
-      log.push(
-        search(3600 * hour + 10 * i, phrase, clicks: opened, visitor: visitor, version: version)
-      )
+      second = 3600 * hour + seconds_apart * i
+      log.push(search(second, phrase, clicks: opened, visitor: visitor, version: version))
     }
   }
 

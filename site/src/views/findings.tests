@@ -1,5 +1,6 @@
-import test_tabs { css }
+import test_tabs { css, open_tab }
 import ../analysis/helpers { stays, visits }
+import ../analysis/searches { Search }
 import ../small_log { open_with, small_log }
 
 with test_tabs
@@ -73,4 +74,76 @@ test "a phrase in the flow says which kind of trouble it has" {
     tab.visit("/?phrase={phrase}")
     expect tab.texts(css(".verdict")) == expected
   }
+}
+
+// Each spelling is a different visitor's first search. They all go on alike, and settle on `doc`.
+fn starting_from(spellings: [Str], then: [Str], doc: Doc) -> List<Search> {
+  var log = List<Search>()
+  for i, spelling in spellings {
+    log.append(visits([i + 1], [spelling] + then, clicks: stays(doc), seconds_apart: 8))
+  }
+
+  log
+}
+
+const slips: List<Str> = ["timeuot", "tiemout", "timeouts"]
+
+test "a slip that's mended leaves a buried page, and no synonym" {
+  tab = open_with(starting_from(slips, ["timeout", "limits"], :limits))
+  expect tab.texts(css("#synonyms .title")).is_empty()
+  expect not tab.has_text(css("#synonyms"), "Held back")
+  expect tab.texts(css("#buried .finding"))
+    == ["Limits and quotas Result 7 for timeout. 1 2 3 4 5 6 7 3 visitors"]
+}
+
+test "a slip is no synonym if someone else's search shows that its phrase returns the page" {
+  tab = open_with(starting_from(slips, ["limits"], :limits) + visits([4], ["timeout"]))
+  expect tab.count(css(".finding")) == 0
+  expect not tab.has_text(css("#synonyms"), "Held back")
+}
+
+test "a slip counts towards a synonym if its phrase never returned the page" {
+  spellings: List<Str> = ["clear cache", "clear cahce", "Clear-cache"]
+  tab = open_with(starting_from(spellings, ["purge cache"], :fresh_builds))
+  expect tab.texts(css("#synonyms .title")) == ["clear → purge"]
+  expect tab.texts(css("#synonyms .count b")) == ["3"]
+}
+
+test "what half a word returns doesn't rule out a synonym for the whole one" {
+  log = visits([1, 2, 3], ["cache", "certificate"], clicks: stays(:certificates), seconds_apart: 8)
+  half = visits([4], ["c"])
+  expect half[0].results.has(:certificates)
+  tab = open_with(log + half)
+  expect tab.texts(css("#synonyms .title")) == ["cache → certificate"]
+  expect tab.texts(css("#synonyms .count b")) == ["3"]
+}
+
+test "the first month has eight synonyms, and holds back four changes" {
+  tab = open_tab("/")
+  (titles, counts) = (tab.texts(css("#synonyms .title")), tab.texts(css("#synonyms .count b")))
+  expect titles.size == 8
+  expect (titles[0], counts[0]) == ("undo → rollback", "39")
+  expect (titles[7], counts[7]) == ("clear → purge", "10")
+  expect tab.is_visible("Held back: 4 changes made by fewer than 3 visitors.")
+}
+
+test "in the sixth month, the page that people misspell their way to is only buried" {
+  set_time_limit(120s)
+  tab = open_tab("/")
+  tab.click("Rules and data")
+  for _ in 0..5 { tab.click("Make up another month") }
+  tab.click("Done")
+
+  (titles, counts) = (tab.texts(css("#synonyms .title")), tab.texts(css("#synonyms .count b")))
+  expect titles.size == 8 and not titles.has("timeout → limits")
+  expect (titles[0], counts[0]) == ("undo → rollback", "40")
+  expect tab.is_visible("Held back: 1 change made by fewer than 3 visitors.")
+  tab.click("Copy as synonyms.txt")
+  expect tab.copied()?.contains("timeout") == false
+
+  tab.click(css("#buried .title", text: "Limits and quotas"))
+  expect tab.address() == "/?phrase=timeout"
+  expect tab.texts(css("#buried [aria-current=true] .count b")) == ["32"]
+  expect tab.texts(css(".verdict"))
+    == ["The answer is in Limits and quotas, which is too far down the results."]
 }

@@ -55,6 +55,18 @@ test "the same change makes a synonym from three visitors, and not from one who 
   expect tab.texts(css("#synonyms .title")) == ["wipe → purge"]
 }
 
+test "a slip isn't tallied if the log shows that its phrase returns the page" {
+  set_time_limit(120s)
+  tab = open_tab("/")
+  tab.click("Search the docs yourself")
+  retype(tab, "timeuot")
+  retype(tab, "limits")
+  tab.click("Open Limits and quotas")
+  expect tab.texts(css(".story .search")) == ["timeuot 0 results", "limits 1 result"]
+  expect tab.texts(css(".story .ending")) == ["Settled on Limits and quotas"]
+  expect tab.texts(css(".tally")).is_empty()
+}
+
 test "going straight back undoes the success, and going back later doesn't" {
   tab = open_site()
   retype(tab, "logs")
