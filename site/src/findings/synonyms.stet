@@ -2,7 +2,7 @@
 import ../analysis/attempts { Attempt }
 import ../analysis/settings { Settings }
 import ../analysis/steps { Step }
-import ../sample/docs { Doc }
+import ../sample/docs { Doc, Version }
 import ./votes { Vote, by_frequency, voters_by_topic }
 
 // The words that were dropped, those that replaced them, and the page that this led to.
@@ -37,8 +37,21 @@ pub fn change_from(step: Step, attempt: Attempt) -> Change? {
   Change { from: dropped.join(" "), to: added.join(" "), doc }
 }
 
-spec fn made_change(attempt: Attempt, change: Change) -> Bool {
-  any step in attempt.steps { change_from(step, attempt) == change }
+// Someone's finished search for the phrase, in any spelling, had the page among its results.
+spec fn has_returned(attempts: [Attempt], phrase: Str, version: Version, doc: Doc) -> Bool {
+  any attempt in attempts {
+    attempt.version() == version and any step in attempt.steps {
+      step.wording.is_finished and step.phrase() == phrase and step.search().results.has(doc)
+    }
+  }
+}
+
+// The attempt made the change, to a phrase that never returned the page in its version.
+spec fn made_change(attempt: Attempt, change: Change, attempts: [Attempt]) -> Bool {
+  any step in attempt.steps {
+    change_from(step, attempt) == change
+      and not has_returned(attempts, step.phrase(), attempt.version(), change.doc)
+  }
 }
 
 // Who made each successful change.
@@ -46,7 +59,16 @@ pub fn visitors_by_change(attempts: [Attempt]) -> Map<Change, Set<Int>> {
   claim every change, visitors in result {
     every visitor in visitors {
       any attempt in attempts {
-        attempt.visitor() == visitor and made_change(attempt, change)
+        attempt.visitor() == visitor and made_change(attempt, change, attempts)
+      }
+    }
+  }
+
+  // Nobody else is left out, however they spelt their phrase.
+  claim every attempt in attempts {
+    every change: Change {
+      if made_change(attempt, change, attempts) {
+        result.get(change) is some(visitors) and visitors.has(attempt.visitor())
       }
     }
   }
@@ -67,7 +89,7 @@ pub fn synonyms_in(attempts: [Attempt], settings: Settings) -> List<Synonym> {
   claim every synonym in result {
     synonym.visitors.size >= max(3, settings.several) and every visitor in synonym.visitors {
       any attempt in attempts {
-        attempt.visitor() == visitor and made_change(attempt, synonym.change)
+        attempt.visitor() == visitor and made_change(attempt, synonym.change, attempts)
       }
     }
   }

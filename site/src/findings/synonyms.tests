@@ -1,6 +1,8 @@
 import ../analysis/attempts { attempts_in }
 import ../analysis/helpers { returns, stays, visits }
 import ../analysis/searches { Search }
+import ../sample/docs { Version }
+import ./report { report_on }
 
 fn proposed(log: [Search], settings: Settings = Settings {}) -> List<Text> {
   synonyms_in(attempts_in(log, settings), settings)
@@ -50,4 +52,48 @@ test "typos, half words, dropped words and buried pages aren't synonyms" {
     ["deploy", "rollback"],
   )
   expect proposed(visits([1, 2, 3], phrases, clicks: stays(:rollback))).is_empty()
+}
+
+// Ways to search for "timeout". The site returns Limits and quotas for all but the slips.
+table Typing | text: Str  | is_whole_word: Bool | is_slip: Bool {
+  plain      | "timeout"  | true                | false
+  dressed_up | "Timeout?" | true                | false
+  swapped    | "timeuot"  | true                | true
+  plural     | "timeouts" | true                | true
+  half       | "timeo"    | false               | false
+}
+
+data Try { typing: Typing, is_on_old_version: Bool, goes_on_to_limits: Bool }
+type Tries = List<Try> where it.size <= 10
+
+fn Try.version(self) -> Version {
+  if @is_on_old_version { :v2_8 } else { :v3_1 }
+}
+
+test "a slip counts only in a version where nobody finished the word correctly" (tries: Tries) {
+  // These are enough to make "timeout" the usual spelling, and are on a version of their own.
+  var log = visits(List.filled_by(20, i => 100 + i), ["timeout"], version: :v3_0)
+  for visitor, it in tries {
+    log.append(
+      if it.goes_on_to_limits {
+        visits([visitor], [it.typing.text, "limits"], clicks: stays(:limits), version: it.version())
+      } else {
+        visits([visitor], [it.typing.text], version: it.version())
+      }
+    )
+  }
+
+  attempts = attempts_in(log, Settings {})
+  known =
+    tries.filter(it => it.typing.is_whole_word and not it.typing.is_slip).map(it => it.version())
+  counted =
+    tries.filter(it => it.typing.is_slip and it.goes_on_to_limits and not known.has(it.version()))
+  picks: List<Version?> = [none, Version.v2_8, Version.v3_1]
+  for pick in picks {
+    visitors = counted.count(it => pick is none or pick == it.version())
+    report = report_on(attempts, pick, Settings {})
+    expect report.synonyms.map(it => it.visitors.size)
+      == if visitors >= 3 { [visitors] } else { [] }
+    expect report.held_back == if 1 <= visitors < 3 { 1 } else { 0 }
+  }
 }

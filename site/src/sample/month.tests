@@ -40,6 +40,15 @@ test "the analysis finds the troubles that were planted, and no others" {
     == [Need.docker, :monorepo, :terraform, :proxy, :windows, :backup]
 }
 
+test "no synonym is proposed for a phrase that the site's search already answers with its page" {
+  set_time_limit(120s)
+  for synonym in synonyms_in(attempts_in(made_up_log(each(1..=40)), Settings {}), Settings {}) {
+    for phrase in synonym.phrases {
+      expect not Version.all.any(it => engine.results_for(phrase, it).has(synonym.change.doc))
+    }
+  }
+}
+
 fn need_behind(phrase: Str) -> Need {
   Need.all.first_where(need => need.phrases.has(phrase)) else panic("nobody needs {phrase}")
 }
