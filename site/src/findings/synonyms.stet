@@ -2,7 +2,8 @@
 import ../analysis/attempts { Attempt }
 import ../analysis/settings { Settings }
 import ../analysis/steps { Step }
-import ../sample/docs { Doc, Version }
+import ../sample/docs { Doc }
+import ./returned { Returned, has_returned }
 import ./votes { Vote, by_frequency, voters_by_topic }
 
 // The words that were dropped, those that replaced them, and the page that this led to.
@@ -18,18 +19,13 @@ pub data Synonym {
 }
 
 // The change that took an attempt from one of its steps to the phrase that worked.
-pub fn change_from(step: Step, attempt: Attempt) -> Change? {
+fn change_from(step: Step, attempt: Attempt) -> Change? {
   claim if result is some(change) {
-    attempt.outcome.is_success
-      and attempt.settled_on == change.doc
-      and step.wording.is_finished
-      and not step.search().results.has(change.doc)
+    attempt.outcome.is_success and attempt.settled_on == change.doc and step.wording.is_finished
   }
 
   doc = try attempt.settled_on
-
-  // If the page was among the results, the words were fine and the ranking was at fault.
-  if not step.wording.is_finished or step.search().results.has(doc) { return none }
+  if not step.wording.is_finished { return none }
   (before, after) = (step.wording.words, attempt.last_step().wording.words)
   dropped = before.filter(word => not after.has(word))
   added = after.filter(word => not before.has(word))
@@ -37,13 +33,22 @@ pub fn change_from(step: Step, attempt: Attempt) -> Change? {
   Change { from: dropped.join(" "), to: added.join(" "), doc }
 }
 
-// Someone's finished search for the phrase, in any spelling, had the page among its results.
-spec fn has_returned(attempts: [Attempt], phrase: Str, version: Version, doc: Doc) -> Bool {
-  any attempt in attempts {
-    attempt.version() == version and any step in attempt.steps {
-      step.wording.is_finished and step.phrase() == phrase and step.search().results.has(doc)
-    }
+// A step's change, if it counts towards a synonym.
+fn evidence_from(step: Step, attempt: Attempt, returned: Returned) -> Change? {
+  change = try change_from(step, attempt)
+
+  // If the phrase returns the page, its words are fine, and the ranking or a slip was at fault.
+  if returned.has(step.phrase(), attempt.version(), change.doc) { none } else { change }
+}
+
+// The changes that an attempt counts towards, in the order of its steps.
+pub fn changes_in(attempt: Attempt, returned: Returned) -> List<Change> {
+  claim every change: Change {
+    result.has(change)
+      == any step in attempt.steps { evidence_from(step, attempt, returned) == change }
   }
+
+  attempt.steps.filter_map(step => evidence_from(step, attempt, returned))
 }
 
 // The attempt made the change, to a phrase that never returned the page in its version.
@@ -54,7 +59,7 @@ spec fn made_change(attempt: Attempt, change: Change, attempts: [Attempt]) -> Bo
   }
 }
 
-// Who made each successful change.
+// Who made each successful change that counts towards a synonym.
 pub fn visitors_by_change(attempts: [Attempt]) -> Map<Change, Set<Int>> {
   claim every change, visitors in result {
     every visitor in visitors {
@@ -66,17 +71,32 @@ pub fn visitors_by_change(attempts: [Attempt]) -> Map<Change, Set<Int>> {
 
   // Nobody else is left out, however they spelt their phrase.
   claim every attempt in attempts {
-    every change: Change {
-      if made_change(attempt, change, attempts) {
-        result.get(change) is some(visitors) and visitors.has(attempt.visitor())
+    every step in attempt.steps {
+      if change_from(step, attempt) is some(change) {
+        has_returned(attempts, step.phrase(), attempt.version(), change.doc)
+          or (result.get(change) is some(visitors) and visitors.has(attempt.visitor()))
       }
     }
   }
 
+  returned = Returned(attempts)
   var votes = List<Vote<Change>>()
-  for attempt in attempts {
-    for step in attempt.steps {
-      change = change_from(step, attempt) else continue
+  for i, attempt in attempts {
+    invariant every vote in votes {
+      any done in attempts {
+        done.visitor() == vote.visitor and made_change(done, vote.topic, attempts)
+      }
+    }
+
+    invariant every done in attempts[..i] {
+      every step in done.steps {
+        if evidence_from(step, done, returned) is some(change) {
+          votes.has(Vote { topic: change, visitor: done.visitor() })
+        }
+      }
+    }
+
+    for change in changes_in(attempt, returned) {
       votes.push(Vote { topic: change, visitor: attempt.visitor() })
     }
   }
@@ -96,19 +116,29 @@ pub fn synonyms_in(attempts: [Attempt], settings: Settings) -> List<Synonym> {
 
   claim every i in 1..result.size { result[i - 1].visitors.size >= result[i].visitors.size }
 
+  returned = Returned(attempts)
   var synonyms = List<Synonym>()
   for change, visitors in visitors_by_change(attempts) {
-    if visitors.size >= settings.several { synonyms.push(describe(change, visitors, attempts)) }
+    if visitors.size >= settings.several {
+      synonyms.push(describe(change, visitors, attempts, returned))
+    }
   }
 
   synonyms.sorted_by(synonym => (-synonym.visitors.size, -synonym.gave_up))
 }
 
-fn describe(change: Change, visitors: Set<Int>, attempts: [Attempt]) -> Synonym {
+fn describe(
+  change: Change,
+  visitors: Set<Int>,
+  attempts: [Attempt],
+  returned: Returned,
+) -> Synonym {
   claim result.change == change and identical(result.visitors, visitors)
 
   phrases = attempts.filter(attempt => attempt.settled_on == change.doc).flat_map(attempt => {
-    attempt.steps.filter(step => change_from(step, attempt) == change).map(step => step.phrase())
+    attempt.steps
+      .filter(step => evidence_from(step, attempt, returned) == change)
+      .map(step => step.phrase())
   })
 
   gave_up = attempts.count(it => it.outcome.is_failure and it.phrases.any(p => phrases.has(p)))

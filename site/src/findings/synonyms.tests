@@ -54,6 +54,30 @@ test "typos, half words, dropped words and buried pages aren't synonyms" {
   expect proposed(visits([1, 2, 3], phrases, clicks: stays(:rollback))).is_empty()
 }
 
+test "with nothing but slips for a phrase in their version, the slips count" {
+  slips = visits([1, 2], ["timeuot", "limits"], clicks: stays(:limits))
+    + visits([3], ["tiemout", "limits"], clicks: stays(:limits))
+  expect proposed(slips) == ["timeout > limits: 3, 0 gave up"]
+  expect proposed(slips + visits([4], ["timeout"], clicks: stays(:limits), version: :v2_8))
+    == ["timeout > limits: 3, 0 gave up"]
+}
+
+test "a search that was typed over doesn't show what its phrase returns" {
+  slips = visits([1, 2], ["timeuot", "limits"], clicks: stays(:limits))
+    + visits([3], ["tiemout", "limits"], clicks: stays(:limits))
+  typed_on = visits([4], ["timeout", "timeout error"], seconds_apart: 2)
+  expect proposed(slips + typed_on) == ["timeout > limits: 3, 0 gave up"]
+}
+
+test "a synonym leaves out a phrase that returns its page, though it keeps the same change to another" {
+  log = visits([1, 2, 3], ["timeout minutes", "limits minutes"], clicks: stays(:limits))
+    + visits([4], ["timeuot", "limits"], clicks: stays(:limits))
+    + visits([5], ["timeout"])
+  synonyms = synonyms_in(attempts_in(log, Settings {}), Settings {})
+  expect synonyms.map(it => it.phrases) == [["timeout minutes"]]
+  expect proposed(log) == ["timeout > limits: 3, 0 gave up"]
+}
+
 // Ways to search for "timeout". The site returns Limits and quotas for all but the slips.
 table Typing | text: Str  | is_whole_word: Bool | is_slip: Bool {
   plain      | "timeout"  | true                | false

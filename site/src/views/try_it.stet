@@ -2,9 +2,10 @@
 import icons { Icon }
 import widgets/dialog
 import widgets/toasts
-import ../analysis/attempts { Attempt, attempts_in }
+import ../analysis/attempts { attempts_in }
 import ../dashboard
-import ../findings/synonyms { Change, change_from, visitors_by_change }
+import ../findings/returned { Returned }
+import ../findings/synonyms { Change, changes_in, visitors_by_change }
 import ../sample/docs { Doc, Version }
 import ../sample/own_visit { OwnVisit, unnumbered }
 import ./story { Story }
@@ -119,10 +120,11 @@ view DocPage(doc: Doc) {
   </article>
 }
 
-// The visit is read with the whole log, since that's where the usual spellings come from.
+// The visit is read with the whole log, since that shows the usual spellings and what they return.
 view Reading() {
   live attempts = attempts_in(dashboard.log + @visit.searches, dashboard.settings)
   live own = @attempts.filter(attempt => attempt.visitor() == unnumbered)
+  live returned = Returned(@attempts)
   live voters = visitors_by_change(@attempts)
 
   <section class="reading" aria-label="What the dashboard sees">
@@ -137,16 +139,12 @@ view Reading() {
       for i, attempt in @own key i {
         <h3>"Attempt {i + 1}"</h3>
         <Story attempt={attempt} settings={dashboard.settings}/>
-        for change in changes_in(attempt) key change {
+        for change in Set.of(changes_in(attempt, @returned)).keys() key change {
           <Tally change={change} visitors={@voters.get(change)?.size else 0}/>
         }
       }
     </div>
   </section>
-}
-
-fn changes_in(attempt: Attempt) -> List<Change> {
-  Set.of(attempt.steps.filter_map(step => change_from(step, attempt))).keys()
 }
 
 view Tally(change: Change, visitors: Int) {
