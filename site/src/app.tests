@@ -69,8 +69,8 @@ test "pointing at a phrase lights just the ribbons that pass through it" {
 
 test "rare phrases can be named" {
   tab = test_tabs.open_tab("/")
-  expect tab.count(css(".stop", text: "Other phrases 5")) == 1
-  tab.click("Other phrases 5")
+  expect tab.count(css(".stop", text: "Other phrases 4")) == 1
+  tab.click("Other phrases 4")
   expect tab.is_checked("Name the rare phrases too")
   expect not tab.has_text(css(".diagram"), "Other phrases")
 }

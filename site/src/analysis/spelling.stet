@@ -1,9 +1,9 @@
 // Groups the spellings of a phrase. It has no dictionary, and learns from the log and the docs.
 import ./searches { Search }
-import ./typos { is_typo_of }
+import ./typos { has_short_slip, is_typo_of }
 import ./words { is_filler, words_in }
 
-// A word gives way only to one that's at least this many times as common.
+// A word or a phrase gives way only to one that's at least this many times as common.
 const majority = 2
 
 // A word in the docs counts as if this many more visitors had typed it.
@@ -21,6 +21,8 @@ type Reading = itself | variant_of(Text) | start_of(Text)
 pub type Speller {
   usage: Map<Text, Usage>,
   readings: Map<Text, Reading> = Map(),
+  // The usual words of each phrase that has a slip in a short word.
+  mended: Map<List<Text>, List<Text>> = Map(),
   openings: Set<Text> = Set(),
 }
 
@@ -47,8 +49,37 @@ pub fn Speller.new(searches: [Search], vocabulary: [Text]) -> Speller {
     if reading is :itself { usual_words.push(word) } else { speller.readings[word] = reading }
   }
 
+  speller.mended = speller.short_slips_in(searches)
   speller.openings = speller.openings_in(searches)
   speller
+}
+
+// A short word says too little by itself, so it's judged by how common its whole phrase is.
+fn Speller.short_slips_in(self, searches: [Search]) -> Map<List<Text>, List<Text>> {
+  var typed_by = Map<List<Text>, Set<Int>>()
+  for search in searches {
+    wording = @read(search.text)
+    if wording.is_finished {
+      typed_by.get_or_insert(wording.words, Set()).add(search.visitor)
+    }
+  }
+
+  var usual_phrases = List<List<Text>>(), mended = Map<List<Text>, List<Text>>()
+  for words in typed_by.keys().sorted_by(words => (-typed_by[words].size, words[..])) {
+    meant = usual_phrases.first_where(usual => {
+      typed_by[usual].size >= majority * typed_by[words].size
+        and has_short_slip(words, usual)
+        and @keeps_words_of_docs(words, usual)
+    })
+
+    if meant is some(usual) { mended[words] = usual } else { usual_phrases.push(words) }
+  }
+
+  mended
+}
+
+fn Speller.keeps_words_of_docs(self, words: [Text], usual: [Text]) -> Bool {
+  every i, word in words { word == usual[i] or not @usage[word].is_in_docs }
 }
 
 fn Speller.openings_in(self, searches: [Search]) -> Set<Text> {
@@ -125,6 +156,7 @@ pub fn Speller.read(self, text: Str) -> Wording {
     }
   }
 
+  if is_finished and @mended.get(words) is some(usual) { words = usual }
   Wording { is_finished: is_finished and not @openings.has(words.join(" ")), words }
 }
 

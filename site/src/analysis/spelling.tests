@@ -69,3 +69,31 @@ test "a whole word is unfinished if nearly everyone goes on to the same phrase" 
   expect learn([("api key", 14), ("api", 3)]).read("api").is_finished
   expect not learn([("environment", 15), ("env", 3)], vocabulary: ["env"]).read("env").is_finished
 }
+
+test "a slip in a short word is grouped with a phrase that's twice as common" {
+  slip = each("aip key", "appi key", "ai key", "Ap keys")
+  expect phrase(learn([("api key", 6), (slip, 3)]), slip) == "api key"
+  expect phrase(learn([("api key", 5), ("key", 1), (slip, 3)]), slip) != "api key"
+}
+
+test "a short word that's common in one phrase doesn't correct another" {
+  speller = learn([("api key", 9), ("ai model", 1), ("ai", 1)])
+  expect phrase(speller, "ai model") == "ai model"
+  expect phrase(speller, "ai") == "ai"
+}
+
+test "a short word in the docs is never corrected" {
+  speller = learn([("api key", 9), ("ai key", 1)], vocabulary: ["ai"])
+  expect phrase(speller, "ai key") == "ai key"
+}
+
+test "one visitor can't make a short slip usual by repeating it" {
+  log = List.filled(9, search(0, "corn")) + [2, 3].map(id => search(0, "cron", visitor: id))
+  expect phrase(Speller(log, []), "corn") == "cron"
+}
+
+test "a slip in a short word is never the usual spelling of a rarer one" {
+  speller = learn([("cron", 8), ("corn", 4), ("conr", 1)])
+  expect phrase(speller, "corn") == "cron"
+  expect phrase(speller, "conr") == "conr"
+}

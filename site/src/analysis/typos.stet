@@ -4,12 +4,43 @@ import unicode
 // Shorter words are too often one letter from a different word, as "ssh" is from "ssl".
 const shortest_with_typo = 5
 
+// Below this, even the rest of the phrase can't tell a slip from a word, as "cli" is from "ci".
+const shortest_with_slip = 3
+
 // A letter was added, dropped or changed, or two neighbors were swapped. Words with digits are
 // left alone, since "node18" isn't a slip for "node16".
 pub fn is_typo_of(word: Str, usual: Str) -> Bool {
   if word.size > usual.size + 4 or usual.size > word.size + 4 { return false }
   if usual.char_count() < shortest_with_typo { return false }
+  is_one_slip_from(word, usual)
+}
 
+// Whether two phrases differ only by a slip in a word that's too short for `is_typo_of`.
+pub fn has_short_slip(words: [Text], usual: [Text]) -> Bool {
+  if words.size != usual.size { return false }
+  for i, word in words {
+    if word == usual[i] { continue }
+    return words[i + 1..] == usual[i + 1..] and is_short_slip(word, usual[i], words.size == 1)
+  }
+
+  false
+}
+
+fn is_short_slip(word: Str, usual: Str, is_alone: Bool) -> Bool {
+  (typed, meant) = (word.char_list(), usual.char_list())
+  if not shortest_with_slip <= meant.size < shortest_with_typo { return false }
+  if not is_one_slip_from(word, usual) { return false }
+
+  // Swapping or doubling a letter seldom makes another word.
+  is_doubled = any i in 0..meant.size { typed == meant[..i + 1] + meant[i..] }
+  if is_doubled or typed.sorted() == meant.sorted() { return true }
+
+  // Any other slip often does, as "git" does with "gist", so other words have to bear it out. Even
+  // then, "ssh key" isn't "ssl key", and "npm install" isn't "pnpm install".
+  not is_alone and typed.size != meant.size and typed[0] == meant[0]
+}
+
+fn is_one_slip_from(word: Str, usual: Str) -> Bool {
   (typed, meant) = differing_parts(word, usual)
   if (typed + meant).any(unicode.is_digit) { return false }
   match (typed.size, meant.size) {

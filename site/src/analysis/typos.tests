@@ -1,3 +1,5 @@
+import ./words { words_in }
+
 test "each kind of slip is a typo" {
   word = each("enviroment", "environmemt", "enviornment", "environnment")
   expect is_typo_of(word, "environment")
@@ -9,6 +11,26 @@ test "short words, numbers and two slips are not typos" {
   expect not is_typo_of("enviromnet", "environment")
   expect not is_typo_of("cache", "cache")
   expect not is_typo_of("grosse", "größe") and is_typo_of("große", "größe")
+}
+
+fn is_slip(phrase: Str, usual: Str) -> Bool { has_short_slip(words_in(phrase), words_in(usual)) }
+
+test is_slip {
+  "corn", "cron"                => true
+  "croon", "cron"               => true
+  "pai key", "api key"          => true
+  "new ai key", "new api key"   => true
+  "apoi key", "api key"         => true
+  "crn", "cron"                 => false
+  "gist", "git"                 => false
+  "ssh key", "ssl key"          => false
+  "npm install", "pnpm install" => false
+  "cli setup", "ci setup"       => false
+  "e2c host", "ec2 host"        => false
+  "aip kye", "api key"          => false
+  "aip key", "api"              => false
+  "api key", "api key"          => false
+  "undo depoly", "undo deploy"  => false
 }
 
 type Letter = a | b | c

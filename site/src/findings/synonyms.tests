@@ -54,6 +54,13 @@ test "typos, half words, dropped words and buried pages aren't synonyms" {
   expect proposed(visits([1, 2, 3], phrases, clicks: stays(:rollback))).is_empty()
 }
 
+test "a slip in a short word counts towards its phrase's synonym, and makes none of its own" {
+  slip = each("aip key", "appi key", "ai key")
+  log = visits([1, 2, 3, 4, 5, 6], ["api key", "secrets"], clicks: stays(:secrets))
+    + visits([7, 8, 9], [slip, "secrets"], clicks: stays(:secrets))
+  expect proposed(log) == ["api key > secrets: 9, 0 gave up"]
+}
+
 test "with nothing but slips for a phrase in their version, the slips count" {
   slips = visits([1, 2], ["timeuot", "limits"], clicks: stays(:limits))
     + visits([3], ["tiemout", "limits"], clicks: stays(:limits))

@@ -17,7 +17,7 @@ test "a seed always makes the same month, in which nobody searches while reading
 
 test "the analysis finds the troubles that were planted, and no others" {
   set_time_limit(120s)
-  attempts = attempts_in(made_up_log(each(1..=5)), Settings {})
+  attempts = attempts_in(made_up_log(each(1..=100)), Settings {})
 
   synonyms = synonyms_in(attempts, Settings {}).map(it => "{it.change.from} > {it.change.to}")
   expect synonyms.sorted() == [

@@ -118,13 +118,13 @@ test "what half a word returns doesn't rule out a synonym for the whole one" {
   expect tab.texts(css("#synonyms .count b")) == ["3"]
 }
 
-test "the first month has eight synonyms, and holds back four changes" {
+test "the first month has eight synonyms, and holds back three changes" {
   tab = open_tab("/")
   (titles, counts) = (tab.texts(css("#synonyms .title")), tab.texts(css("#synonyms .count b")))
   expect titles.size == 8
   expect (titles[0], counts[0]) == ("undo → rollback", "39")
   expect (titles[7], counts[7]) == ("clear → purge", "10")
-  expect tab.is_visible("Held back: 4 changes made by fewer than 3 visitors.")
+  expect tab.is_visible("Held back: 3 changes made by fewer than 3 visitors.")
 }
 
 test "in the sixth month, the page that people misspell their way to is only buried" {
