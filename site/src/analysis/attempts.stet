@@ -4,7 +4,7 @@ import ./runs { runs_of, shared_along }
 import ./searches { Search }
 import ./settings { Settings }
 import ./steps { Step, steps_in }
-import ./typing { is_still_typing }
+import ./typing { is_half_typed }
 
 pub table Outcome | is_success: Bool | is_failure: Bool | label: Str {
   first_try       | true             | false            | "Found first time"
@@ -40,10 +40,11 @@ fn Attempt.new(steps: [Step], settings: Settings) -> Attempt {
 
   claim identical(result.steps, steps)
   claim result.settled_on == steps[steps.size - 1].settled_on(settings)
-  claim result.has_one_visitor()
+  claim result.has_one_visitor() and result.has_one_version()
   claim result.outcome.is_success or result.never_stayed(settings)
 
   proof shared_along(steps, step => step.search().visitor)
+  proof shared_along(steps, step => Int(step.search().version))
   settled_on = steps[steps.size - 1].settled_on(settings)
   var phrases = steps.filter(step => step.is_phrase).map(step => step.phrase())
   phrases.dedup()
@@ -74,16 +75,41 @@ spec fn Attempt.has_one_visitor(self) -> Bool {
   }
 }
 
+spec fn Attempt.has_one_version(self) -> Bool {
+  every step in @steps {
+    every search in step.searches { search.version == @version() }
+  }
+}
+
 spec fn Attempt.never_stayed(self, settings: Settings) -> Bool {
   every step in @steps {
-    every search in step.searches { search.settled_on(settings) is none }
+    every search in step.searches { search.found_no_page(settings) }
   }
+}
+
+// Rule 1 of README.md.
+spec fn goes_on(step: Step, next: Step, settings: Settings) -> Bool {
+  (last, first) = (step.searches[step.searches.size - 1], next.searches[0])
+  pause = last.pause_before(first)
+  shares_word = any word in step.wording.words { next.wording.words.has(word) }
+  last.visitor == first.visitor
+    and last.version == first.version
+    and last.found_no_page(settings)
+    and (pause <= 1s * settings.short_pause_seconds
+      or (shares_word and pause <= 1m * settings.long_pause_minutes))
 }
 
 // Why a step goes on from the one before it.
 pub type Link = soon_after | shares_word(Text)
 
 pub fn link_between(step: Step, next: Step, settings: Settings) -> Link? {
+  claim (result is not none) == goes_on(step, next, settings)
+
+  // The word that the page gives as the reason is in both phrases.
+  claim if result is some(:shares_word(word)) {
+    step.wording.words.has(word) and next.wording.words.has(word)
+  }
+
   if not step.search().is_same_reader(next.search()) { return none }
   if step.settled_on(settings) is not none { return none }
 
@@ -97,12 +123,31 @@ pub fn link_between(step: Step, next: Step, settings: Settings) -> Link? {
 // The log may be in any order.
 pub fn attempts_in(log: [Search], settings: Settings) -> List<Attempt> {
   // Every search belongs to exactly one attempt.
-  claim is_permutation(result.flat_map(it => it.steps).flat_map(step => step.searches), log)
+  spec all_steps = result.flat_map(it => it.steps)
+  spec all_searches = all_steps.flat_map(step => step.searches)
+  claim is_permutation(all_searches, log)
+
+  // Each visitor's searches are together and in order, so "the next" below is their next in time.
+  claim every i in 1..all_searches.size {
+    (earlier, later) = (all_searches[i - 1], all_searches[i])
+    earlier.visitor < later.visitor or (earlier.visitor == later.visitor and earlier.at <= later.at)
+  }
 
   // A half-typed search is in the same step as the next, so it has no outcome of its own.
-  spec all_steps = result.flat_map(it => it.steps)
   claim every i in 1..all_steps.size {
-    not is_still_typing(all_steps[i - 1].search(), all_steps[i].searches[0], settings)
+    not is_half_typed(all_steps[i - 1].search(), all_steps[i].searches[0], settings)
+  }
+
+  // No other search is folded into the next.
+  claim every step in all_steps { step.is_typed_in_one_go(settings) }
+
+  // A step is joined to the one before it if it goes on from that, and is otherwise kept apart.
+  claim every attempt in result {
+    every i in 1..attempt.steps.size { goes_on(attempt.steps[i - 1], attempt.steps[i], settings) }
+  }
+
+  claim every i in 1..result.size {
+    not goes_on(result[i - 1].last_step(), result[i].steps[0], settings)
   }
 
   // A click that's followed by an immediate return isn't a success.
@@ -113,8 +158,8 @@ pub fn attempts_in(log: [Search], settings: Settings) -> List<Attempt> {
   // Nobody who stayed on a page is said to have failed.
   claim every attempt in result { attempt.outcome.is_success or attempt.never_stayed(settings) }
 
-  // No attempt mixes up two people.
-  claim every attempt in result { attempt.has_one_visitor() }
+  // No attempt mixes up two people, or two versions.
+  claim every attempt in result { attempt.has_one_visitor() and attempt.has_one_version() }
 
   steps = steps_in(log.sorted_by(search => (search.visitor, search.at)), settings)
   runs = runs_of(steps, (step, next) => link_between(step, next, settings) is not none)

@@ -66,13 +66,13 @@ fn Speller.short_slips_in(self, searches: [Search]) -> Map<List<Text>, List<Text
 
   var usual_phrases = List<List<Text>>(), mended = Map<List<Text>, List<Text>>()
   for words in typed_by.keys().sorted_by(words => (-typed_by[words].size, words[..])) {
-    meant = usual_phrases.first_where(usual => {
+    meant = usual_phrases.find_where(usual => {
       typed_by[usual].size >= majority * typed_by[words].size
         and has_short_slip(words, usual)
         and @keeps_words_of_docs(words, usual)
     })
 
-    if meant is some(usual) { mended[words] = usual } else { usual_phrases.push(words) }
+    if meant is some(at) { mended[words] = usual_phrases[at] } else { usual_phrases.push(words) }
   }
 
   mended

@@ -4,7 +4,7 @@ import ./runs { runs_of }
 import ./searches { Search }
 import ./settings { Settings }
 import ./spelling { Speller, Wording }
-import ./typing { is_still_typing }
+import ./typing { is_half_typed, is_still_typing }
 
 pub type Step {
   pub readonly searches: List<Search>,
@@ -13,10 +13,12 @@ pub type Step {
   pub readonly is_phrase: Bool,
 } where searches.size > 0
   claim every search in @searches { search.visitor == @searches[@searches.size - 1].visitor }
+  claim every search in @searches { search.version == @searches[@searches.size - 1].version }
 
 fn Step.new(searches: [Search], speller: Speller, settings: Settings) -> Step {
   proved require searches.size > 0
   proved require every i in 1..searches.size { searches[i - 1].visitor == searches[i].visitor }
+  proved require every i in 1..searches.size { searches[i - 1].version == searches[i].version }
   claim identical(result.searches, searches)
 
   last = searches[searches.size - 1]
@@ -33,6 +35,11 @@ pub fn Step.search(self) -> read Search { @searches[@searches.size - 1] }
 
 pub fn Step.half_typed(self) -> [Search] { @searches[..@searches.size - 1] }
 
+// Each of its searches was only on the way to the next.
+pub spec fn Step.is_typed_in_one_go(self, settings: Settings) -> Bool {
+  every i in 1..@searches.size { is_half_typed(@searches[i - 1], @searches[i], settings) }
+}
+
 pub fn Step.settled_on(self, settings: Settings) -> Doc? { @search().settled_on(settings) }
 
 pub fn Step.phrase(self) -> Text { @wording.phrase() }
@@ -43,8 +50,10 @@ pub fn steps_in(searches: [Search], settings: Settings) -> List<Step> {
 
   // A search that was on the way to the next never ends a step, and one that succeeded always does.
   claim every i in 1..result.size {
-    not is_still_typing(result[i - 1].search(), result[i].searches[0], settings)
+    not is_half_typed(result[i - 1].search(), result[i].searches[0], settings)
   }
+
+  claim every step in result { step.is_typed_in_one_go(settings) }
 
   claim every step in result {
     every search in step.half_typed() { search.settled_on(settings) is none }

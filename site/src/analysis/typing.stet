@@ -9,14 +9,33 @@ const glance = 1.5s
 // Someone may stop for this long between two words of one phrase.
 const pause_between_words = 5s
 
+// Rule 2 of README.md, with its own figures.
+pub spec fn is_half_typed(search: Search, next: Search, settings: Settings) -> Bool {
+  pause = search.pause_before(next)
+  (typed, longer) = (unicode.lower(search.text), unicode.lower(next.text))
+  is_replaced = search.clicks.size == 0 and pause <= 1.5s
+  is_added_to = longer.starts_with(typed) and pause <= 5s
+  has_word_finished = longer.strip_prefix(typed) is some(rest)
+    and is_mid_word(typed, rest)
+    and pause <= 1m * settings.long_pause_minutes
+
+  search.visitor == next.visitor
+    and search.version == next.version
+    and search.found_no_page(settings)
+    and (is_replaced or is_added_to or has_word_finished)
+}
+
 // Whether `search` was only on the way to `next`.
 pub fn is_still_typing(search: Search, next: Search, settings: Settings) -> Bool {
+  claim result == is_half_typed(search, next, settings)
+
   // A search that found its page is never hidden inside another.
   claim if result {
     search.settled_on(settings) is none and search.is_same_reader(next)
   }
 
-  // A search that found no page, and that its visitor added to within five seconds, is half-typed.
+  // A search that found no page is half-typed if its visitor added to it within five seconds, in
+  // the same version.
   spec is_extended = unicode.lower(next.text).starts_with(unicode.lower(search.text))
   spec is_soon = search.pause_before(next) <= 5s
   claim if is_extended and is_soon and search.is_same_reader(next) {
