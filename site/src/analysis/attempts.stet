@@ -23,10 +23,23 @@ pub type Attempt {
 } where steps.size > 0
   claim @outcome.is_success == (@settled_on is not none)
 
-  // Half a phrase is never a failure.
+  // Half a phrase is never a failure, and a whole one that led nowhere always is.
+  claim @outcome.is_failure
+    == (@settled_on is none and any step in @steps { step.wording.is_finished })
+
+  claim if @outcome.is_success { (@outcome == :reworded) == (@phrases.size > 1) }
   claim if @outcome.is_failure {
-    any step in @steps { step.wording.is_finished }
+    (@outcome == :bounced) == any step in @steps {
+      any search in step.searches { search.clicks.size > 0 }
+    }
   }
+
+  // Its phrases are those of its steps, leaving out any that's only half of one.
+  claim every phrase in @phrases {
+    any step in @steps { step.is_phrase and step.phrase() == phrase }
+  }
+
+  claim every step in @steps { not step.is_phrase or @phrases.has(step.phrase()) }
 
 fn Attempt.new(steps: [Step], settings: Settings) -> Attempt {
   proved require steps.size > 0
@@ -140,6 +153,9 @@ pub fn attempts_in(log: [Search], settings: Settings) -> List<Attempt> {
 
   // No other search is folded into the next.
   claim every step in all_steps { step.is_typed_in_one_go(settings) }
+
+  // A search that's left unfinished counts as a phrase only if it found a page.
+  claim every step in all_steps { step.is_phrase_if_meant(settings) }
 
   // A step is joined to the one before it if it goes on from that, and is otherwise kept apart.
   claim every attempt in result {

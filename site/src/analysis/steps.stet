@@ -14,12 +14,14 @@ pub type Step {
 } where searches.size > 0
   claim every search in @searches { search.visitor == @searches[@searches.size - 1].visitor }
   claim every search in @searches { search.version == @searches[@searches.size - 1].version }
+  claim @is_phrase or not @wording.is_finished
 
 fn Step.new(searches: [Search], speller: Speller, settings: Settings) -> Step {
   proved require searches.size > 0
   proved require every i in 1..searches.size { searches[i - 1].visitor == searches[i].visitor }
   proved require every i in 1..searches.size { searches[i - 1].version == searches[i].version }
   claim identical(result.searches, searches)
+  claim result.is_phrase_if_meant(settings)
 
   last = searches[searches.size - 1]
   wording = speller.read(last.text)
@@ -40,6 +42,10 @@ pub spec fn Step.is_typed_in_one_go(self, settings: Settings) -> Bool {
   every i in 1..@searches.size { is_half_typed(@searches[i - 1], @searches[i], settings) }
 }
 
+pub spec fn Step.is_phrase_if_meant(self, settings: Settings) -> Bool {
+  @is_phrase == (@wording.is_finished or not @search().found_no_page(settings))
+}
+
 pub fn Step.settled_on(self, settings: Settings) -> Doc? { @search().settled_on(settings) }
 
 pub fn Step.phrase(self) -> Text { @wording.phrase() }
@@ -54,6 +60,7 @@ pub fn steps_in(searches: [Search], settings: Settings) -> List<Step> {
   }
 
   claim every step in result { step.is_typed_in_one_go(settings) }
+  claim every step in result { step.is_phrase_if_meant(settings) }
 
   claim every step in result {
     every search in step.half_typed() { search.settled_on(settings) is none }
