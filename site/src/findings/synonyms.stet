@@ -3,6 +3,7 @@ import ../analysis/attempts { Attempt }
 import ../analysis/settings { Settings }
 import ../analysis/steps { Step }
 import ../sample/docs { Doc }
+import ./counting { are_exactly, visitors_who }
 import ./returned { Returned, has_returned }
 import ./votes { Vote, by_frequency, voters_by_topic }
 
@@ -18,11 +19,28 @@ pub data Synonym {
   gave_up: Int,
 }
 
+// The attempt settled on the change's page. `from` is the words that only this step had, and `to`
+// is those that only the last step had.
+spec fn is_change(change: Change, step: Step, attempt: Attempt) -> Bool {
+  (before, after) = (step.wording.words, attempt.steps[attempt.steps.size - 1].wording.words)
+  attempt.settled_on == change.doc
+    and step.wording.is_finished
+    and is_what_lacks(change.from, before, after)
+    and is_what_lacks(change.to, after, before)
+}
+
+spec fn is_what_lacks(text: Str, words: [Text], others: [Text]) -> Bool {
+  lacking = words.filter(word => not others.has(word))
+  lacking.size > 0 and text == lacking.join(" ")
+}
+
 // The change that took an attempt from one of its steps to the phrase that worked.
 fn change_from(step: Step, attempt: Attempt) -> Change? {
   claim if result is some(change) {
     attempt.outcome.is_success and attempt.settled_on == change.doc and step.wording.is_finished
   }
+
+  claim every change: Change { (result == change) == is_change(change, step, attempt) }
 
   doc = try attempt.settled_on
   if not step.wording.is_finished { return none }
@@ -44,8 +62,10 @@ fn evidence_from(step: Step, attempt: Attempt, returned: Returned) -> Change? {
 // The changes that an attempt counts towards, in the order of its steps.
 pub fn changes_in(attempt: Attempt, returned: Returned) -> List<Change> {
   claim every change: Change {
-    result.has(change)
-      == any step in attempt.steps { evidence_from(step, attempt, returned) == change }
+    result.has(change) == any step in attempt.steps {
+      is_change(change, step, attempt)
+        and not returned.has(step.phrase(), attempt.version(), change.doc)
+    }
   }
 
   attempt.steps.filter_map(step => evidence_from(step, attempt, returned))
@@ -53,10 +73,15 @@ pub fn changes_in(attempt: Attempt, returned: Returned) -> List<Change> {
 
 // The attempt made the change, to a phrase that never returned the page in its version.
 spec fn made_change(attempt: Attempt, change: Change, attempts: [Attempt]) -> Bool {
+  opaque
   any step in attempt.steps {
-    change_from(step, attempt) == change
+    is_change(change, step, attempt)
       and not has_returned(attempts, step.phrase(), attempt.version(), change.doc)
   }
+}
+
+spec fn makers_of(change: Change, attempts: [Attempt]) -> SpecSet<Int> {
+  visitors_who(attempts, attempt => made_change(attempt, change, attempts))
 }
 
 // Who made each successful change that counts towards a synonym.
@@ -79,6 +104,12 @@ pub fn visitors_by_change(attempts: [Attempt]) -> Map<Change, Set<Int>> {
     }
   }
 
+  // It has just the changes that somebody made, each with just those who made it.
+  claim every change, visitors in result { are_exactly(visitors, makers_of(change, attempts)) }
+  claim every change: Change {
+    result.has(change) == (makers_of(change, attempts).size() > 0)
+  }
+
   returned = Returned(attempts)
   var votes = List<Vote<Change>>()
   for i, attempt in attempts {
@@ -89,8 +120,8 @@ pub fn visitors_by_change(attempts: [Attempt]) -> Map<Change, Set<Int>> {
     }
 
     invariant every done in attempts[..i] {
-      every step in done.steps {
-        if evidence_from(step, done, returned) is some(change) {
+      every change: Change {
+        if made_change(done, change, attempts) {
           votes.has(Vote { topic: change, visitor: done.visitor() })
         }
       }
@@ -114,11 +145,38 @@ pub fn synonyms_in(attempts: [Attempt], settings: Settings) -> List<Synonym> {
     }
   }
 
+  // Everyone who made a synonym's change is counted for it.
+  claim every synonym in result {
+    are_exactly(synonym.visitors, makers_of(synonym.change, attempts))
+  }
+
+  // Every change with enough visitors is listed, and only once.
+  claim every change: Change {
+    if makers_of(change, attempts).size() >= settings.several {
+      any synonym in result { synonym.change == change }
+    }
+  }
+
+  claim result.all_distinct(synonym => synonym.change)
   claim every i in 1..result.size { result[i - 1].visitors.size >= result[i].visitors.size }
 
   returned = Returned(attempts)
+  voters = visitors_by_change(attempts)
   var synonyms = List<Synonym>()
-  for change, visitors in visitors_by_change(attempts) {
+  for change, visitors in voters {
+    invariant synonyms.all_distinct(synonym => synonym.change)
+    invariant every synonym in synonyms {
+      not _rest.has(synonym.change)
+        and voters.get(synonym.change) is some(all)
+        and identical(synonym.visitors, all)
+    }
+
+    invariant every done, all in voters {
+      _rest.has(done)
+        or all.size < settings.several
+        or any synonym in synonyms { synonym.change == done }
+    }
+
     if visitors.size >= settings.several {
       synonyms.push(describe(change, visitors, attempts, returned))
     }

@@ -9,6 +9,7 @@ pub fn voters_by_topic<K: Key + Copy>(votes: [Vote<K>]) -> Map<K, Set<Int>> {
     }
   }
 
+  claim every _, voters in result { voters.size > 0 }
   claim every vote in votes {
     result.get(vote.topic) is some(voters) and voters.has(vote.visitor)
   }
