@@ -3,6 +3,7 @@ import ../analysis/attempts { Attempt }
 import ../analysis/settings { Settings }
 import ../analysis/steps { Step }
 import ../sample/docs { Doc }
+import ./counting { are_exactly, visitors_who }
 import ./votes { Vote, voters_by_topic }
 
 // Most people read only this many results.
@@ -28,14 +29,24 @@ fn low_rank(step: Step, doc: Doc) -> Int? {
   if rank > results_read { rank } else { none }
 }
 
+// The search was finished, and had the page among its results but not in the top three.
+spec fn buries(step: Step, doc: Doc) -> Bool {
+  results = step.search().results
+  step.wording.is_finished and results.has(doc) and not results[..min(3, results.size)].has(doc)
+}
+
 // Half a word matches all kinds of pages, so its ranking says nothing about the whole word's.
 fn burial_in(step: Step, doc: Doc) -> Burial? {
+  claim (result is not none) == buries(step, doc)
+  claim if result is some(burial) { burial.doc == doc and burial.phrase == step.phrase() }
+
   if not step.wording.is_finished or low_rank(step, doc) is none { return none }
   Burial { doc, phrase: step.phrase() }
 }
 
 pub fn buried_pages_in(attempts: [Attempt], settings: Settings) -> List<BuriedPage> {
-  // Several visitors settled on each page, after a search that had it below the top three.
+  // Several visitors settled on each page, after a search for its phrase had it below the top
+  // three.
   claim every page in result {
     page.visitors.size >= settings.several and every visitor in page.visitors {
       any attempt in attempts {
@@ -44,10 +55,35 @@ pub fn buried_pages_in(attempts: [Attempt], settings: Settings) -> List<BuriedPa
     }
   }
 
+  // Everyone who did so is counted.
+  claim every page in result {
+    are_exactly(page.visitors, diggers_of(page.burial, attempts))
+  }
+
+  // Every page and phrase with enough visitors is listed, and only once.
+  claim every burial: Burial {
+    if diggers_of(burial, attempts).size() >= settings.several {
+      any page in result { page.burial == burial }
+    }
+  }
+
+  claim result.all_distinct(page => page.burial)
   claim every i in 1..result.size { result[i - 1].visitors.size >= result[i].visitors.size }
 
+  voters = visitors_by_burial(attempts)
   var pages = List<BuriedPage>()
-  for burial, visitors in visitors_by_burial(attempts) {
+  for burial, visitors in voters {
+    invariant pages.all_distinct(page => page.burial)
+    invariant every page in pages {
+      not _rest.has(page.burial)
+        and voters.get(page.burial) is some(all)
+        and identical(page.visitors, all)
+    }
+
+    invariant every done, all in voters {
+      _rest.has(done) or all.size < settings.several or any page in pages { page.burial == done }
+    }
+
     if visitors.size >= settings.several { pages.push(describe(burial, visitors, attempts)) }
   }
 
@@ -55,8 +91,20 @@ pub fn buried_pages_in(attempts: [Attempt], settings: Settings) -> List<BuriedPa
 }
 
 spec fn dug_up(attempt: Attempt, burial: Burial) -> Bool {
+  opaque
   attempt.settled_on == burial.doc
-    and any step in attempt.steps { step.search().rank_of(burial.doc) is some(rank) and rank > 3 }
+    and any step in attempt.steps { step.phrase() == burial.phrase and buries(step, burial.doc) }
+}
+
+pub spec fn diggers_of(burial: Burial, attempts: [Attempt]) -> SpecSet<Int> {
+  visitors_who(attempts, attempt => dug_up(attempt, burial))
+}
+
+fn burials_in(attempt: Attempt) -> List<Burial> {
+  claim every burial: Burial { result.has(burial) == dug_up(attempt, burial) }
+
+  doc = attempt.settled_on else return []
+  attempt.steps.filter_map(step => burial_in(step, doc))
 }
 
 fn visitors_by_burial(attempts: [Attempt]) -> Map<Burial, Set<Int>> {
@@ -66,11 +114,24 @@ fn visitors_by_burial(attempts: [Attempt]) -> Map<Burial, Set<Int>> {
     }
   }
 
+  claim every burial, visitors in result { are_exactly(visitors, diggers_of(burial, attempts)) }
+  claim every burial: Burial {
+    result.has(burial) == (diggers_of(burial, attempts).size() > 0)
+  }
+
   var votes = List<Vote<Burial>>()
-  for attempt in attempts {
-    doc = attempt.settled_on else continue
-    for step in attempt.steps {
-      burial = burial_in(step, doc) else continue
+  for i, attempt in attempts {
+    invariant every vote in votes {
+      any done in attempts { done.visitor() == vote.visitor and dug_up(done, vote.topic) }
+    }
+
+    invariant every done in attempts[..i] {
+      every burial: Burial {
+        if dug_up(done, burial) { votes.has(Vote { topic: burial, visitor: done.visitor() }) }
+      }
+    }
+
+    for burial in burials_in(attempt) {
       votes.push(Vote { topic: burial, visitor: attempt.visitor() })
     }
   }
