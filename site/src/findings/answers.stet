@@ -1,6 +1,7 @@
 // Works out which phrases do have a page, from where the people who tried them ended up.
 import ../analysis/attempts { Attempt }
 import ../sample/docs { Doc, Version, has_doc }
+import ./counting { are_exactly, visitors_who }
 import ./votes { Vote, voters_by_topic }
 
 // A page answers a phrase if this many who tried the phrase settled there, or one in five of them.
@@ -8,23 +9,40 @@ import ./votes { Vote, voters_by_topic }
 const enough_finders = 3
 const enough_share = 5
 
+spec fn triers_of(phrase: Text, attempts: [Attempt]) -> SpecSet<Int> {
+  visitors_who(attempts, attempt => attempt.phrases.has(phrase))
+}
+
+spec fn finders_of(phrase: Text, doc: Doc, attempts: [Attempt]) -> SpecSet<Int> {
+  visitors_who(attempts, attempt => attempt.phrases.has(phrase) and attempt.settled_on == doc)
+}
+
+// Three of those who tried the phrase settled on the page, or one in five.
+pub spec fn leads_to(phrase: Text, doc: Doc, attempts: [Attempt]) -> Bool {
+  opaque
+  finders = finders_of(phrase, doc, attempts).size()
+  finders >= 3 or (finders > 0 and 5 * finders >= triers_of(phrase, attempts).size())
+}
+
 pub type Answers { docs: Map<Text, List<Doc>> }
 
 pub fn Answers.new(attempts: [Attempt]) -> Answers {
-  var tries = List<Vote<Text>>(), finds = List<Vote<(Text, Doc)>>()
-  for attempt in attempts {
-    for phrase in attempt.phrases {
-      tries.push(Vote { topic: phrase, visitor: attempt.visitor() })
-      if attempt.settled_on is some(doc) {
-        finds.push(Vote { topic: (phrase, doc), visitor: attempt.visitor() })
-      }
-    }
+  claim every phrase: Text, doc: Doc {
+    result.to(phrase).has(doc) == leads_to(phrase, doc, attempts)
   }
 
-  triers = voters_by_topic(tries)
+  triers = triers_by_phrase(attempts)
+  finders = finders_by_find(attempts)
   var docs = Map<Text, List<Doc>>()
-  for (phrase, doc), finders in voters_by_topic(finds) {
-    if finders.size >= enough_finders or finders.size * enough_share >= triers[phrase].size {
+  for (phrase, doc), visitors in finders {
+    invariant every tried: Text, page: Doc {
+      (docs.get(tried) is some(pages) and pages.has(page))
+        == (not _rest.has((tried, page)) and leads_to(tried, page, attempts))
+    }
+
+    prove visitors.size == finders_of(phrase, doc, attempts).size() and visitors.size > 0
+    prove if triers.get(phrase) is some(all) { all.size == triers_of(phrase, attempts).size() }
+    if visitors.size >= enough_finders or visitors.size * enough_share >= triers[phrase].size {
       docs.get_or_insert(phrase, []).push(doc)
     }
   }
@@ -32,9 +50,63 @@ pub fn Answers.new(attempts: [Attempt]) -> Answers {
   Answers { docs }
 }
 
+fn triers_by_phrase(attempts: [Attempt]) -> Map<Text, Set<Int>> {
+  claim every phrase, visitors in result { are_exactly(visitors, triers_of(phrase, attempts)) }
+
+  voters_by_topic(attempts.flat_map(attempt => {
+    attempt.phrases.map(phrase => Vote { topic: phrase, visitor: attempt.visitor() })
+  }))
+}
+
+fn finders_by_find(attempts: [Attempt]) -> Map<(Text, Doc), Set<Int>> {
+  claim every (phrase, doc), visitors in result {
+    are_exactly(visitors, finders_of(phrase, doc, attempts))
+  }
+
+  claim every phrase: Text, doc: Doc {
+    result.has((phrase, doc)) == (finders_of(phrase, doc, attempts).size() > 0)
+  }
+
+  votes = attempts.flat_map(finds_in)
+  prove every attempt in attempts {
+    if attempt.settled_on is some(doc) {
+      every phrase in attempt.phrases {
+        votes.has(Vote { topic: (phrase, doc), visitor: attempt.visitor() })
+      }
+    }
+  }
+
+  prove every phrase: Text, doc: Doc {
+    every visitor in finders_of(phrase, doc, attempts).keys() {
+      votes.has(Vote { topic: (phrase, doc), visitor })
+    }
+  }
+
+  voters_by_topic(votes)
+}
+
+fn finds_in(attempt: Attempt) -> List<Vote<(Text, Doc)>> {
+  claim every vote in result {
+    vote.visitor == attempt.visitor()
+      and attempt.phrases.has(vote.topic.0)
+      and attempt.settled_on == vote.topic.1
+  }
+
+  claim if attempt.settled_on is some(doc) {
+    every phrase in attempt.phrases {
+      result.has(Vote { topic: (phrase, doc), visitor: attempt.visitor() })
+    }
+  }
+
+  doc = attempt.settled_on else return []
+  attempt.phrases.map(phrase => Vote { topic: (phrase, doc), visitor: attempt.visitor() })
+}
+
 // The pages that answer a phrase, in any version.
 pub fn Answers.to(self, phrase: Str) -> List<Doc> { @docs.get(phrase) else [] }
 
 pub fn Answers.has_page(self, phrase: Str, version: Version) -> Bool {
+  claim result == any doc in @to(phrase) { has_doc(version, doc) }
+
   @docs.get(phrase) is some(docs) and docs.any(doc => has_doc(version, doc))
 }

@@ -10,7 +10,11 @@ pub spec fn visitors_who(attempts: [Attempt], fits: fn(Attempt) -> Bool) -> Spec
     any attempt in attempts { attempt.visitor() == visitor and fits(attempt) }
   }
 
-  SpecSet.of(attempts.filter(fits).map(attempt => attempt.visitor()))
+  claim result.size() == 0 or any attempt in attempts { fits(attempt) }
+
+  group = SpecSet.of(attempts.filter(fits).map(attempt => attempt.visitor()))
+  prove group.size() == 0 or group.has(group.keys()[0])
+  group
 }
 
 // The set has everyone in the group, and nobody else.
