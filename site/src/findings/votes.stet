@@ -9,7 +9,10 @@ pub fn voters_by_topic<K: Key + Copy>(votes: [Vote<K>]) -> Map<K, Set<Int>> {
     }
   }
 
-  claim every _, voters in result { voters.size > 0 }
+  claim every topic, voters in result {
+    voters.size > 0 and any vote in votes { vote.topic == topic }
+  }
+
   claim every vote in votes {
     result.get(vote.topic) is some(voters) and voters.has(vote.visitor)
   }
