@@ -153,6 +153,8 @@ fn rewordings_in(attempt: Attempt) -> List<Vote<(Text, Text)>> {
   })
 }
 
+pub spec fn Families.number_of(self, phrase: Text) -> Int? { @numbers.get(phrase) }
+
 pub fn Families.of(self, phrase: Str) -> Int { @numbers[phrase] }
 
 fn Families.merge(edit self, one: Str, other: Str) {

@@ -3,7 +3,8 @@ import ../analysis/attempts { Attempt }
 import ../analysis/settings { Settings }
 import ../sample/docs { Doc }
 import ./answers { Answers }
-import ./families { Families }
+import ./counting { are_exactly, visitors_who }
+import ./families { Families, are_related }
 import ./votes { Vote, by_frequency, voters_by_topic }
 
 pub data Subject {
@@ -20,6 +21,46 @@ fn is_lost(attempt: Attempt, answers: Answers) -> Bool {
     and not attempt.phrases.any(phrase => answers.has_page(phrase, attempt.version()))
 }
 
+// Those who began a lost attempt with the phrase, or with one that's related to it.
+pub spec fn seekers_of(phrase: Text, lost: [Attempt]) -> SpecSet<Int> {
+  visitors_who(
+    lost,
+    attempt => attempt.phrases.size > 0 and are_related(attempt.phrases[0], phrase, lost),
+  )
+}
+
+// The subject has just the phrases that are related to its name, and just their visitors.
+spec fn is_subject(subject: Subject, lost: [Attempt]) -> Bool {
+  opaque
+  name = subject.phrases.first() else return false
+  are_exactly(subject.visitors, seekers_of(name, lost))
+    and (every phrase: Text {
+      subject.phrases.has(phrase) == are_related(name, phrase, lost)
+    })
+    and every phrase in subject.phrases { began_with(phrase, lost) <= began_with(name, lost) }
+}
+
+spec fn began_with(phrase: Text, attempts: [Attempt]) -> Int {
+  attempts.count(attempt => attempt.phrases.first() == phrase)
+}
+
+// The list has each subject that enough of the lost attempts' visitors were after, and no other.
+pub spec fn are_subjects_of(subjects: [Subject], lost: [Attempt], settings: Settings) -> Bool {
+  (every subject in subjects {
+    subject.visitors.size >= settings.several and is_subject(subject, lost)
+  })
+    and (every phrase: Text {
+      if seekers_of(phrase, lost).size() >= settings.several {
+        any subject in subjects { subject.phrases.has(phrase) }
+      }
+    })
+    and every i in 0..subjects.size {
+      every j in 0..i {
+        every phrase in subjects[i].phrases { not subjects[j].phrases.has(phrase) }
+      }
+    }
+}
+
 // `answers` should come from the whole log, even if `attempts` are only those of one version.
 pub fn missing_subjects_in(
   attempts: [Attempt],
@@ -33,12 +74,38 @@ pub fn missing_subjects_in(
     }
   }
 
+  claim are_subjects_of(result, attempts.filter(attempt => is_lost(attempt, answers)), settings)
   claim every i in 1..result.size { result[i - 1].visitors.size >= result[i].visitors.size }
 
   lost = attempts.filter(attempt => is_lost(attempt, answers))
   families = Families(lost)
+  voters = visitors_by_family(lost, families)
   var subjects = List<Subject>()
-  for family, visitors in visitors_by_family(lost, families) {
+  for family, visitors in voters {
+    invariant every subject in subjects {
+      subject.visitors.size >= settings.several and is_subject(subject, lost)
+    }
+
+    invariant every subject in subjects {
+      every visitor in subject.visitors {
+        any attempt in lost { attempt.visitor() == visitor }
+      }
+    }
+
+    invariant every phrase: Text {
+      (any subject in subjects { subject.phrases.has(phrase) })
+        == (families.number_of(phrase) is some(done)
+          and not _rest.has(done)
+          and voters.get(done) is some(all)
+          and all.size >= settings.several)
+    }
+
+    invariant every i in 0..subjects.size {
+      every j in 0..i {
+        every phrase in subjects[i].phrases { not subjects[j].phrases.has(phrase) }
+      }
+    }
+
     if visitors.size < settings.several { continue }
     phrases = phrases_of(family, lost, families)
     subjects.push(Subject { phrases, visitors, elsewhere: answers.to(phrases[0]).first() })
@@ -49,6 +116,15 @@ pub fn missing_subjects_in(
 
 // An attempt belongs to the family of the phrase that it began with.
 fn visitors_by_family(attempts: [Attempt], families: Families) -> Map<Int, Set<Int>> {
+  proved require families.are_those_of(attempts)
+  claim every phrase: Text {
+    if families.number_of(phrase) is some(family) and result.get(family) is some(visitors) {
+      are_exactly(visitors, seekers_of(phrase, attempts))
+    } else {
+      seekers_of(phrase, attempts).size() == 0
+    }
+  }
+
   claim every _, visitors in result {
     every visitor in visitors {
       any attempt in attempts { attempt.visitor() == visitor }
@@ -56,16 +132,48 @@ fn visitors_by_family(attempts: [Attempt], families: Families) -> Map<Int, Set<I
   }
 
   var votes = List<Vote<Int>>()
-  for attempt in attempts {
+  for i, attempt in attempts {
+    invariant every vote in votes {
+      any done in attempts {
+        done.visitor() == vote.visitor
+          and done.phrases.size > 0
+          and families.number_of(done.phrases[0]) == vote.topic
+      }
+    }
+
+    invariant every done in attempts[..i] {
+      done.phrases.size > 0
+        and families.number_of(done.phrases[0]) is some(topic)
+        and votes.has(Vote { topic, visitor: done.visitor() })
+    }
+
     votes.push(Vote { topic: families.of(attempt.phrases[0]), visitor: attempt.visitor() })
+  }
+
+  prove every phrase: Text {
+    every visitor in seekers_of(phrase, attempts).keys() {
+      families.number_of(phrase) is some(topic) and votes.has(Vote { topic, visitor })
+    }
+  }
+
+  prove every phrase: Text {
+    every vote in votes {
+      families.number_of(phrase) != vote.topic or seekers_of(phrase, attempts).has(vote.visitor)
+    }
   }
 
   voters_by_topic(votes)
 }
 
 fn phrases_of(family: Int, attempts: [Attempt], families: Families) -> List<Text> {
+  proved require families.are_those_of(attempts)
+  claim every phrase: Text { result.has(phrase) == (families.number_of(phrase) == family) }
+  claim every phrase in result {
+    began_with(phrase, attempts) <= began_with(result[0], attempts)
+  }
+
   tried =
     attempts.flat_map(attempt => attempt.phrases).filter(phrase => families.of(phrase) == family)
   phrases = by_frequency(tried).map(((phrase, _)) => phrase)
-  phrases.sorted_by(phrase => -attempts.count(attempt => attempt.phrases[0] == phrase))
+  phrases.sorted_by(phrase => -attempts.count(attempt => attempt.phrases.first() == phrase))
 }

@@ -24,8 +24,23 @@ pub fn voters_by_topic<K: Key + Copy>(votes: [Vote<K>]) -> Map<K, Set<Int>> {
 
 // Each different item and how often it comes, with the commonest first.
 pub fn by_frequency(items: [Text]) -> List<(Text, Int)> {
+  claim every (item, count) in result { items.has(item) and count == items.count_of(item) }
+  claim every item in items {
+    any (listed, _) in result { listed == item }
+  }
+
+  claim every i in 1..result.size { result[i - 1].1 >= result[i].1 }
+
   var counts = Map<Text, Int>()
-  for item in items { counts.increment(item) }
+  for i, item in items {
+    invariant every text: Text {
+      (counts.get(text) else 0) == items[..i].count_of(text)
+        and counts.has(text) == items[..i].has(text)
+    }
+
+    counts.increment(item)
+  }
+
   counts.into_list().sorted_by(((item, count)) => (-count, item[..]))
 }
 
