@@ -16,7 +16,7 @@ pub data Subject {
 }
 
 // The visitor gave up, and nothing that they tried has a page in their version.
-fn is_lost(attempt: Attempt, answers: Answers) -> Bool {
+pub fn is_lost(attempt: Attempt, answers: Answers) -> Bool {
   attempt.outcome.is_failure
     and not attempt.phrases.any(phrase => answers.has_page(phrase, attempt.version()))
 }

@@ -1,11 +1,13 @@
 // The three lists together.
 import ../analysis/attempts { Attempt }
 import ../analysis/settings { Settings }
-import ../sample/docs { Version }
-import ./answers { Answers }
-import ./buried { BuriedPage, buried_pages_in }
-import ./missing { Subject, missing_subjects_in }
-import ./synonyms { Change, Synonym, synonyms_in, visitors_by_change }
+import ../sample/docs { Doc, Version, has_doc }
+import ./answers { Answers, leads_to }
+import ./buried { BuriedPage, buried_pages_in, diggers_of, Burial }
+import ./counting { are_exactly, visitors_who }
+import ./missing { Subject, are_subjects_of, is_lost, missing_subjects_in }
+import ./returned { has_returned }
+import ./synonyms { Change, Synonym, made_change, makers_of, synonyms_in, visitors_by_change }
 
 pub data Report {
   synonyms: List<Synonym>,
@@ -15,16 +17,109 @@ pub data Report {
   missing: List<Subject>,
 }
 
+spec fn on_version(all_attempts: [Attempt], version: Version?) -> [Attempt] {
+  all_attempts.filter(attempt => version is not some(picked) or attempt.version() == picked)
+}
+
+// Those who made the change on that version, judged by what the whole log shows was returned.
+spec fn makers_on(version: Version?, change: Change, all_attempts: [Attempt]) -> SpecSet<Int> {
+  visitors_who(on_version(all_attempts, version), it => made_change(it, change, all_attempts))
+}
+
+// The visitor gave up, and the whole log shows no page in their version for any of their phrases.
+spec fn had_no_page(attempt: Attempt, all_attempts: [Attempt]) -> Bool {
+  attempt.outcome.is_failure and every phrase in attempt.phrases {
+    every doc: Doc {
+      not (leads_to(phrase, doc, all_attempts) and has_doc(attempt.version(), doc))
+    }
+  }
+}
+
 // It takes a version and no other filter. Among failed attempts alone, every page seems missing.
 pub fn report_on(all_attempts: [Attempt], version: Version?, settings: Settings) -> Report {
+  spec picked = on_version(all_attempts, version)
+
+  // Each list has just what enough visitors on that version are behind, with just those visitors.
+  claim every synonym in result.synonyms {
+    synonym.visitors.size >= settings.several
+      and are_exactly(synonym.visitors, makers_on(version, synonym.change, all_attempts))
+  }
+
+  claim every change: Change {
+    if makers_on(version, change, all_attempts).size() >= settings.several {
+      any synonym in result.synonyms { synonym.change == change }
+    }
+  }
+
+  claim every page in result.buried {
+    page.visitors.size >= settings.several
+      and are_exactly(page.visitors, diggers_of(page.burial, picked))
+  }
+
+  claim every burial: Burial {
+    if diggers_of(burial, picked).size() >= settings.several {
+      any page in result.buried { page.burial == burial }
+    }
+  }
+
+  claim are_subjects_of(
+    result.missing,
+    picked.filter(it => had_no_page(it, all_attempts)),
+    settings,
+  )
+
+  // Nothing is listed twice, and the most visitors come first.
+  claim result.synonyms.all_distinct(it => it.change)
+    and result.buried.all_distinct(it => it.burial)
+  claim is_falling(result.synonyms.map(it => it.visitors.size))
+  claim is_falling(result.buried.map(it => it.visitors.size))
+  claim is_falling(result.missing.map(it => it.visitors.size))
+
   attempts = all_attempts.filter(attempt => version is none or version == attempt.version())
+  prove identical(attempts, picked)
+  prove every change: Change {
+    identical(makers_of(change, attempts), makers_on(version, change, all_attempts))
+  } by {
+    picking_keeps_makers(version, change, all_attempts)
+  }
+
+  answers = Answers(all_attempts)
+  prove every attempt in attempts {
+    is_lost(attempt, answers) == had_no_page(attempt, all_attempts)
+  }
+
+  proof filter_same(attempts, it => is_lost(it, answers), it => had_no_page(it, all_attempts))
+
   synonyms = synonyms_in(attempts, settings)
   Report {
     held_back: visitors_by_change(attempts).size - synonyms.size,
     synonyms,
     buried: buried_pages_in(attempts, settings),
-    missing: missing_subjects_in(attempts, Answers(all_attempts), settings),
+    missing: missing_subjects_in(attempts, answers, settings),
   }
+}
+
+spec fn is_falling(counts: [Int]) -> Bool {
+  every i in 1..counts.size { counts[i - 1] >= counts[i] }
+}
+
+// What a phrase returns in a version is known from that version's attempts alone.
+proof fn picking_keeps_makers(version: Version?, change: Change, all_attempts: [Attempt]) {
+  spec picked = on_version(all_attempts, version)
+  claim identical(makers_of(change, picked), makers_on(version, change, all_attempts))
+
+  prove every attempt in picked {
+    every phrase: Text {
+      has_returned(picked, phrase, attempt.version(), change.doc)
+        == has_returned(all_attempts, phrase, attempt.version(), change.doc)
+    }
+  }
+
+  filter_same(
+    picked,
+    it => made_change(it, change, picked),
+    it => made_change(it, change, all_attempts),
+  )
 }
 
 // What the lists have to say about one phrase.

@@ -72,7 +72,7 @@ pub fn changes_in(attempt: Attempt, returned: Returned) -> List<Change> {
 }
 
 // The attempt made the change, to a phrase that never returned the page in its version.
-spec fn made_change(attempt: Attempt, change: Change, attempts: [Attempt]) -> Bool {
+pub spec fn made_change(attempt: Attempt, change: Change, attempts: [Attempt]) -> Bool {
   opaque
   any step in attempt.steps {
     is_change(change, step, attempt)
@@ -80,7 +80,7 @@ spec fn made_change(attempt: Attempt, change: Change, attempts: [Attempt]) -> Bo
   }
 }
 
-spec fn makers_of(change: Change, attempts: [Attempt]) -> SpecSet<Int> {
+pub spec fn makers_of(change: Change, attempts: [Attempt]) -> SpecSet<Int> {
   visitors_who(attempts, attempt => made_change(attempt, change, attempts))
 }
 
