@@ -68,12 +68,14 @@ pub fn buried_pages_in(attempts: [Attempt], settings: Settings) -> List<BuriedPa
   }
 
   claim result.all_distinct(page => page.burial)
+  claim every page in result { page.has_true_details(attempts) }
   claim every i in 1..result.size { result[i - 1].visitors.size >= result[i].visitors.size }
 
   voters = visitors_by_burial(attempts)
   var pages = List<BuriedPage>()
   for burial, visitors in voters {
     invariant pages.all_distinct(page => page.burial)
+    invariant every page in pages { page.has_true_details(attempts) }
     invariant every page in pages {
       not _rest.has(page.burial)
         and voters.get(page.burial) is some(all)
@@ -91,9 +93,12 @@ pub fn buried_pages_in(attempts: [Attempt], settings: Settings) -> List<BuriedPa
 }
 
 spec fn dug_up(attempt: Attempt, burial: Burial) -> Bool {
+  attempt.settled_on == burial.doc and had_buried(attempt, burial)
+}
+
+spec fn had_buried(attempt: Attempt, burial: Burial) -> Bool {
   opaque
-  attempt.settled_on == burial.doc
-    and any step in attempt.steps { step.phrase() == burial.phrase and buries(step, burial.doc) }
+  any step in attempt.steps { step.phrase() == burial.phrase and buries(step, burial.doc) }
 }
 
 pub spec fn diggers_of(burial: Burial, attempts: [Attempt]) -> SpecSet<Int> {
@@ -139,15 +144,43 @@ fn visitors_by_burial(attempts: [Attempt]) -> Map<Burial, Set<Int>> {
   voters_by_topic(votes)
 }
 
+// Its ranks are just the places below third that the page had for the phrase, and it counts the
+// attempts that had it there and failed.
+pub spec fn BuriedPage.has_true_details(self, attempts: [Attempt]) -> Bool {
+  opaque
+  (every rank: Int {
+    @ranks.has(rank) == any attempt in attempts { had_rank(attempt, @burial, rank) }
+  })
+    and (every i in 1..@ranks.size { @ranks[i - 1] <= @ranks[i] })
+    and @gave_up
+      == attempts.count(attempt => attempt.outcome.is_failure and had_buried(attempt, @burial))
+}
+
+spec fn had_rank(attempt: Attempt, burial: Burial, rank: Int) -> Bool {
+  opaque
+  any step in attempt.steps {
+    step.phrase() == burial.phrase
+      and buries(step, burial.doc)
+      and step.search().results.find(burial.doc) == rank - 1
+  }
+}
+
 fn describe(burial: Burial, visitors: Set<Int>, attempts: [Attempt]) -> BuriedPage {
   claim result.burial == burial and identical(result.visitors, visitors)
+  claim result.has_true_details(attempts)
 
-  var ranks = List<Int>(), gave_up = 0
-  for attempt in attempts {
-    step = attempt.steps.first_where(step => burial_in(step, burial.doc) == burial) else continue
-    if low_rank(step, burial.doc) is some(rank) { ranks.push_unique(rank) }
-    if attempt.outcome.is_failure { gave_up += 1 }
-  }
+  var ranks = Set.of(attempts.flat_map(attempt => ranks_in(attempt, burial))).keys()
+  ranks.sort()
+  gave_up = attempts.count(it => it.outcome.is_failure and not ranks_in(it, burial).is_empty())
+  BuriedPage { burial, visitors, ranks, gave_up }
+}
 
-  BuriedPage { burial, visitors, ranks: ranks.sorted(), gave_up }
+// Two spellings of one phrase may rank the page differently, even in one attempt.
+fn ranks_in(attempt: Attempt, burial: Burial) -> List<Int> {
+  claim every rank: Int { result.has(rank) == had_rank(attempt, burial, rank) }
+  claim (result.size > 0) == had_buried(attempt, burial)
+
+  attempt.steps
+    .filter(step => burial_in(step, burial.doc) == burial)
+    .filter_map(step => low_rank(step, burial.doc))
 }

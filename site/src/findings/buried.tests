@@ -31,3 +31,11 @@ test "it takes several visitors who stayed" {
 test "the ranking of half a word isn't held against a page" {
   expect buried(visits([1, 2, 3], ["timeo"], clicks: stays(:limits))).is_empty()
 }
+
+test "each spelling's rank is given, even if one attempt tried both" {
+  var both = visits([3], ["time out", "timeout"], clicks: stays(:limits))
+  both[0].results = [:notes_3_1, :errors, :ci, :limits]
+  both[1].results = [:notes_3_1, :errors, :ci, :roles, :limits]
+  expect buried(visits([1, 2], ["timeout"], clicks: stays(:limits)) + both)
+    == ["limits at 4/5/7 for timeout: 3, 0 gave up"]
+}

@@ -5,7 +5,7 @@ import ../sample/docs { Doc }
 import ./answers { Answers }
 import ./counting { are_exactly, visitors_who }
 import ./families { Families, are_related }
-import ./votes { Vote, by_frequency, voters_by_topic }
+import ./votes { Vote, commonest_first, voters_by_topic }
 
 pub data Subject {
   // The one that most attempts began with is first, and names the subject.
@@ -75,6 +75,7 @@ pub fn missing_subjects_in(
   }
 
   claim are_subjects_of(result, attempts.filter(attempt => is_lost(attempt, answers)), settings)
+  claim every subject in result { subject.elsewhere == answers.to(subject.phrases[0]).first() }
   claim every i in 1..result.size { result[i - 1].visitors.size >= result[i].visitors.size }
 
   lost = attempts.filter(attempt => is_lost(attempt, answers))
@@ -90,6 +91,10 @@ pub fn missing_subjects_in(
       every visitor in subject.visitors {
         any attempt in lost { attempt.visitor() == visitor }
       }
+    }
+
+    invariant every subject in subjects {
+      subject.phrases.size > 0 and subject.elsewhere == answers.to(subject.phrases[0]).first()
     }
 
     invariant every phrase: Text {
@@ -174,6 +179,6 @@ fn phrases_of(family: Int, attempts: [Attempt], families: Families) -> List<Text
 
   tried =
     attempts.flat_map(attempt => attempt.phrases).filter(phrase => families.of(phrase) == family)
-  phrases = by_frequency(tried).map(((phrase, _)) => phrase)
+  phrases = commonest_first(tried)
   phrases.sorted_by(phrase => -attempts.count(attempt => attempt.phrases.first() == phrase))
 }

@@ -7,7 +7,7 @@ import ./buried { BuriedPage, buried_pages_in, diggers_of, Burial }
 import ./counting { are_exactly, visitors_who }
 import ./missing { Subject, are_subjects_of, is_lost, missing_subjects_in }
 import ./returned { has_returned }
-import ./synonyms { Change, Synonym, made_change, makers_of, synonyms_in, visitors_by_change }
+import ./synonyms { Change, Synonym, made_change, makers_of, changes_held_back, synonyms_in }
 
 pub data Report {
   synonyms: List<Synonym>,
@@ -68,6 +68,20 @@ pub fn report_on(all_attempts: [Attempt], version: Version?, settings: Settings)
     settings,
   )
 
+  // The details beside each finding are from that version too.
+  claim every synonym in result.synonyms { synonym.has_true_details(picked) }
+  claim every page in result.buried { page.has_true_details(picked) }
+  claim every subject in result.missing {
+    if subject.elsewhere is some(doc) { leads_to(subject.phrases[0], doc, all_attempts) }
+  }
+
+  // A change is held back if somebody made it, but too few.
+  claim any held: List<Change> {
+    held.size == result.held_back and held.all_distinct(it => it) and every change: Change {
+      held.has(change) == (0 < makers_on(version, change, all_attempts).size() < settings.several)
+    }
+  }
+
   // Nothing is listed twice, and the most visitors come first.
   claim result.synonyms.all_distinct(it => it.change)
     and result.buried.all_distinct(it => it.burial)
@@ -90,10 +104,10 @@ pub fn report_on(all_attempts: [Attempt], version: Version?, settings: Settings)
 
   proof filter_same(attempts, it => is_lost(it, answers), it => had_no_page(it, all_attempts))
 
-  synonyms = synonyms_in(attempts, settings)
+  held = changes_held_back(attempts, settings)
   Report {
-    held_back: visitors_by_change(attempts).size - synonyms.size,
-    synonyms,
+    synonyms: synonyms_in(attempts, settings),
+    held_back: held.size,
     buried: buried_pages_in(attempts, settings),
     missing: missing_subjects_in(attempts, answers, settings),
   }

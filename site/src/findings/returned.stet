@@ -18,6 +18,12 @@ spec fn any_returned(steps: [Step], phrase: Str, doc: Doc) -> Bool {
 
 pub type Returned { results: Set<(Text, Version, Doc)> }
 
+pub spec fn Returned.is_that_of(self, attempts: [Attempt]) -> Bool {
+  every phrase: Text, version: Version, doc: Doc {
+    @has(phrase, version, doc) == has_returned(attempts, phrase, version, doc)
+  }
+}
+
 pub fn Returned.new(attempts: [Attempt]) -> Returned {
   claim every phrase: Text, version: Version, doc: Doc {
     result.has(phrase, version, doc) == has_returned(attempts, phrase, version, doc)

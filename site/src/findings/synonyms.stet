@@ -5,7 +5,7 @@ import ../analysis/steps { Step }
 import ../sample/docs { Doc }
 import ./counting { are_exactly, visitors_who }
 import ./returned { Returned, has_returned }
-import ./votes { Vote, by_frequency, voters_by_topic }
+import ./votes { Vote, commonest_first, voters_by_topic }
 
 // The words that were dropped, those that replaced them, and the page that this led to.
 pub data Change { from: Text, to: Text, doc: Doc }
@@ -158,6 +158,7 @@ pub fn synonyms_in(attempts: [Attempt], settings: Settings) -> List<Synonym> {
   }
 
   claim result.all_distinct(synonym => synonym.change)
+  claim every synonym in result { synonym.has_true_details(attempts) }
   claim every i in 1..result.size { result[i - 1].visitors.size >= result[i].visitors.size }
 
   returned = Returned(attempts)
@@ -165,6 +166,7 @@ pub fn synonyms_in(attempts: [Attempt], settings: Settings) -> List<Synonym> {
   var synonyms = List<Synonym>()
   for change, visitors in voters {
     invariant synonyms.all_distinct(synonym => synonym.change)
+    invariant every synonym in synonyms { synonym.has_true_details(attempts) }
     invariant every synonym in synonyms {
       not _rest.has(synonym.change)
         and voters.get(synonym.change) is some(all)
@@ -185,22 +187,69 @@ pub fn synonyms_in(attempts: [Attempt], settings: Settings) -> List<Synonym> {
   synonyms.sorted_by(synonym => (-synonym.visitors.size, -synonym.gave_up))
 }
 
+pub fn changes_held_back(attempts: [Attempt], settings: Settings) -> List<Change> {
+  claim result.all_distinct(it => it)
+  claim every change: Change {
+    result.has(change) == (0 < makers_of(change, attempts).size() < settings.several)
+  }
+
+  voters = visitors_by_change(attempts)
+  voters.keys().filter(change => voters[change].size < settings.several)
+}
+
+// Its phrases are just those that its change was made to, and it counts who failed with one of
+// them.
+pub spec fn Synonym.has_true_details(self, attempts: [Attempt]) -> Bool {
+  opaque
+  (every phrase: Text {
+    @phrases.has(phrase)
+      == any attempt in attempts { left_phrase(attempt, phrase, @change, attempts) }
+  })
+    and @gave_up
+      == attempts.count(it => it.outcome.is_failure and it.phrases.any(p => @phrases.has(p)))
+}
+
+spec fn left_phrase(attempt: Attempt, phrase: Text, change: Change, attempts: [Attempt]) -> Bool {
+  changed_phrase(attempt, phrase, change)
+    and not has_returned(attempts, phrase, attempt.version(), change.doc)
+}
+
+spec fn changed_phrase(attempt: Attempt, phrase: Text, change: Change) -> Bool {
+  opaque
+  any step in attempt.steps { step.phrase() == phrase and is_change(change, step, attempt) }
+}
+
 fn describe(
   change: Change,
   visitors: Set<Int>,
   attempts: [Attempt],
   returned: Returned,
 ) -> Synonym {
+  proved require returned.is_that_of(attempts)
   claim result.change == change and identical(result.visitors, visitors)
+  claim result.has_true_details(attempts)
 
-  phrases = attempts.filter(attempt => attempt.settled_on == change.doc).flat_map(attempt => {
-    attempt.steps
-      .filter(step => evidence_from(step, attempt, returned) == change)
-      .map(step => step.phrase())
-  })
+  left = attempts.flat_map(attempt => phrases_left(attempt, change, returned))
+  prove every phrase: Text {
+    left.has(phrase) == any attempt in attempts { left_phrase(attempt, phrase, change, attempts) }
+  }
 
+  phrases = commonest_first(left)
   gave_up = attempts.count(it => it.outcome.is_failure and it.phrases.any(p => phrases.has(p)))
-  Synonym { change, visitors, phrases: by_frequency(phrases).map(((phrase, _)) => phrase), gave_up }
+  Synonym { change, visitors, phrases, gave_up }
+}
+
+fn phrases_left(attempt: Attempt, change: Change, returned: Returned) -> List<Text> {
+  claim every phrase: Text {
+    result.has(phrase)
+      == (changed_phrase(attempt, phrase, change)
+        and not returned.has(phrase, attempt.version(), change.doc))
+  }
+
+  if attempt.settled_on != change.doc { return [] }
+  attempt.steps
+    .filter(step => evidence_from(step, attempt, returned) == change)
+    .map(step => step.phrase())
 }
 
 // In the format of Solr and Elasticsearch. The old words stay, since other pages may have them.

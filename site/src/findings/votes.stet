@@ -44,4 +44,10 @@ pub fn by_frequency(items: [Text]) -> List<(Text, Int)> {
   counts.into_list().sorted_by(((item, count)) => (-count, item[..]))
 }
 
+pub fn commonest_first(items: [Text]) -> List<Text> {
+  claim every item: Text { result.has(item) == items.has(item) }
+
+  by_frequency(items).map(((item, _)) => item)
+}
+
 expect by_frequency(["c", "b", "a", "b"]) == [("b", 2), ("a", 1), ("c", 1)]
