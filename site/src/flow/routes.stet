@@ -33,10 +33,25 @@ pub fn routes_of(attempts: [Attempt], least: Int, focus: Text?) -> Map<Route, In
   // Every attempt is drawn once.
   claim result.values().sum() == attempts.size
 
+  // As many end at each page as settled there, and as many have each outcome's color as had it.
+  claim every doc: Doc {
+    drawn(result, route => route.stops.last() == Stop.page(doc))
+      == attempts.count(it => it.settled_on == doc)
+  }
+
+  claim every outcome: Outcome {
+    drawn(result, route => route.outcome == outcome) == attempts.count(it => it.outcome == outcome)
+  }
+
   named = List.filled_by(phrase_columns, column => named_phrases(attempts, column, least, focus))
   var routes = Map<Route, Int>()
   for attempt in attempts { routes.get_or_insert(route_of(attempt, named), 0) += 1 }
   routes
+}
+
+spec fn drawn(routes: Map<Route, Int>, fits: fn(Route) -> Bool) -> Int {
+  routes.entry_list()
+    .sum((MapEntry { key: route, value: count }) => if fits(route) { count } else { 0 })
 }
 
 // The last column has the last phrase, however many came before it.
@@ -53,6 +68,11 @@ fn named_phrases(attempts: [Attempt], column: Int, least: Int, focus: Text?) -> 
 }
 
 fn route_of(attempt: Attempt, named: [List<Text>]) -> Route {
+  claim result.outcome == attempt.outcome
+  claim every doc: Doc {
+    (result.stops.last() == Stop.page(doc)) == (attempt.settled_on == doc)
+  }
+
   var stops = List<Stop>(), lane = ""
   for column in 0..phrase_columns {
     if phrase_at(attempt, column) is some(phrase) {

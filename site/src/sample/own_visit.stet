@@ -38,6 +38,15 @@ pub fn OwnVisit.go_back(edit self, now: Moment) {
 
 // Adds the visit to the earlier ones, as a visitor who hasn't been before.
 pub fn add_as_new_visitor(edit log: List<Search>, searches: [Search]) {
+  // The earlier visits are kept, and the new one is by one person, who isn't in them or in a month.
+  claim log.size == old log.size + searches.size and identical(log[..old log.size], old log)
+  claim every i, search in searches {
+    added = log[old log.size + i]
+    identical(added, Search { ..search, visitor: log[log.size - 1].visitor })
+      and added.visitor > regulars
+      and every earlier in old log { earlier.visitor != added.visitor }
+  }
+
   visitor = 1 + max(regulars, log.map(search => search.visitor).max() else 0)
   log.append(searches.map(search => Search { ..search, visitor }))
 }
