@@ -4,7 +4,7 @@ import ../analysis/settings { Settings }
 import ../sample/docs { Doc }
 import ./answers { Answers }
 import ./counting { are_exactly, visitors_who }
-import ./families { Families, are_related }
+import ./families { Families, are_related, was_tried }
 import ./votes { Vote, commonest_first, voters_by_topic }
 
 pub data Subject {
@@ -33,7 +33,8 @@ pub spec fn seekers_of(phrase: Text, lost: [Attempt]) -> SpecSet<Int> {
 spec fn is_subject(subject: Subject, lost: [Attempt]) -> Bool {
   opaque
   name = subject.phrases.first() else return false
-  are_exactly(subject.visitors, seekers_of(name, lost))
+  was_tried(name, lost)
+    and are_exactly(subject.visitors, seekers_of(name, lost))
     and (every phrase: Text {
       subject.phrases.has(phrase) == are_related(name, phrase, lost)
     })

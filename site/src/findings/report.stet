@@ -17,7 +17,7 @@ pub data Report {
   missing: List<Subject>,
 }
 
-spec fn on_version(all_attempts: [Attempt], version: Version?) -> [Attempt] {
+pub spec fn on_version(all_attempts: [Attempt], version: Version?) -> [Attempt] {
   all_attempts.filter(attempt => version is not some(picked) or attempt.version() == picked)
 }
 
@@ -27,7 +27,7 @@ spec fn makers_on(version: Version?, change: Change, all_attempts: [Attempt]) ->
 }
 
 // The visitor gave up, and the whole log shows no page in their version for any of their phrases.
-spec fn had_no_page(attempt: Attempt, all_attempts: [Attempt]) -> Bool {
+pub spec fn had_no_page(attempt: Attempt, all_attempts: [Attempt]) -> Bool {
   attempt.outcome.is_failure and every phrase in attempt.phrases {
     every doc: Doc {
       not (leads_to(phrase, doc, all_attempts) and has_doc(attempt.version(), doc))
