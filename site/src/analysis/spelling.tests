@@ -97,3 +97,49 @@ test "a slip in a short word is never the usual spelling of a rarer one" {
   expect phrase(speller, "corn") == "cron"
   expect phrase(speller, "conr") == "conr"
 }
+
+// Each of these is a slip, a plural or the start of another.
+const near_words: List<Text> = [
+  "api", "aip", "ap", "apis", "key", "kye", "cache", "cahce", "caches", "cach",
+]
+
+type NearWord = Int where 0 <= it < 10
+type Crowd = Int where 1 <= it <= 9
+data Typed { first: NearWord, second: NearWord?, visitors: Crowd }
+type Typings = List<Typed> where it.size <= 8
+
+fn Typed.words(self) -> List<Text> {
+  if @second is some(second) {
+    [near_words[@first], near_words[second]]
+  } else {
+    [near_words[@first]]
+  }
+}
+
+fn learn_from(typings: [Typed], vocabulary: [Text]) -> Speller {
+  texts = typings.map(it => (it.words().join(" "), it.visitors))
+  learn(texts.map(((text, visitors)) => (text[..], Int(visitors))), vocabulary: vocabulary)
+}
+
+test "whatever people type, a word in the docs is read as itself" (
+  typings: Typings,
+  in_docs: NearWord,
+) {
+  speller = learn_from(typings, [near_words[in_docs]])
+  for typed in typings {
+    words = speller.read(typed.words().join(" ")).words
+    for i, word in typed.words() { expect word != near_words[in_docs] or words[i] == word }
+  }
+}
+
+test "the order of the log doesn't change how a search is read" (
+  typings: Typings,
+  in_docs: NearWord,
+) {
+  forwards = learn_from(typings, [near_words[in_docs]])
+  backwards = learn_from(typings.reversed(), [near_words[in_docs]])
+  for typed in typings {
+    text = typed.words().join(" ")
+    expect forwards.read(text) == backwards.read(text)
+  }
+}

@@ -3,7 +3,9 @@ import ../analysis/settings { Settings }
 import ../findings/answers { Answers }
 import ../findings/buried { buried_pages_in }
 import ../findings/missing { missing_subjects_in }
+import ../findings/report { report_on }
 import ../findings/synonyms { synonyms_in }
+import ./docs { has_doc }
 
 test "a seed always makes the same month, in which nobody searches while reading a page" {
   log = made_up_log(1)
@@ -42,9 +44,41 @@ test "the analysis finds the troubles that were planted, and no others" {
 
 test "no synonym is proposed for a phrase that the site's search already answers with its page" {
   set_time_limit(120s)
-  for synonym in synonyms_in(attempts_in(made_up_log(each(1..=40)), Settings {}), Settings {}) {
+  for synonym in synonyms_in(attempts_in(made_up_log(each(1..=100)), Settings {}), Settings {}) {
     for phrase in synonym.phrases {
       expect not Version.all.any(it => engine.results_for(phrase, it).has(synonym.change.doc))
+    }
+  }
+}
+
+test "every slip and half-typed search is read as a phrase that was meant" {
+  set_time_limit(120s)
+  for attempt in attempts_in(made_up_log(each(1..=100)), Settings {}) {
+    for phrase in attempt.phrases {
+      // Some visitors leave after three letters, which README.md says can pass for a word.
+      expect Need.all.any(
+        need => need.phrases.has(phrase) or need.phrases[0].first_bytes(3) == phrase
+      )
+    }
+  }
+}
+
+test "with a version picked, only the troubles that it has are listed" {
+  set_time_limit(120s)
+  attempts = attempts_in(made_up_log(each(1..=100)), Settings {})
+  for version in Version.all {
+    report = report_on(attempts, version, Settings {})
+    expect report.synonyms.size > 0 and report.buried.size > 0 and report.missing.size > 0
+    for synonym in report.synonyms {
+      expect synonym.phrases.all(phrase => need_behind(phrase).docs.has(synonym.change.doc))
+    }
+
+    for page in report.buried {
+      expect need_behind(page.burial.phrase).docs.has(page.burial.doc)
+    }
+
+    for subject in report.missing {
+      expect not need_behind(subject.phrases[0]).docs.any(doc => has_doc(version, doc))
     }
   }
 }
