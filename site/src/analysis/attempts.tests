@@ -60,6 +60,16 @@ test "mending a typo isn't a rewording" {
   expect summary(log) == ["rollback: first_try"]
 }
 
+test "going back to an earlier phrase is a rewording" {
+  log = [search(0, "cron"), search(9, "timer"), search(18, "cron")]
+  expect summary(log) == ["cron > timer > cron: nothing"]
+}
+
+test "an attempt begins with its first keystroke" {
+  log = [search(5, "cr"), search(6, "cron"), search(20, "timer")]
+  expect attempts_in(log, Settings {}).map(it => it.began_at()) == [log[0].at]
+}
+
 test "an immediate return is a failure, until the threshold is lowered" {
   log = [search(0, "cache", clicks: returns(:cache_api, 6s))]
   expect summary(log) == ["cache: bounced"]

@@ -156,7 +156,7 @@ pub fn Speller.read(self, text: Str) -> Wording {
     }
   }
 
-  if is_finished and @mended.get(words) is some(usual) { words = usual }
+  if @mended.get(words) is some(usual) { words = usual }
   Wording { is_finished: is_finished and not @openings.has(words.join(" ")), words }
 }
 

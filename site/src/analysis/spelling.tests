@@ -143,3 +143,32 @@ test "the order of the log doesn't change how a search is read" (
     expect forwards.read(text) == backwards.read(text)
   }
 }
+
+test "a word in the docs weighs as much as four visitors" {
+  expect phrase(learn([("locker", 3), ("docker", 2)], vocabulary: ["docker"]), "locker") == "docker"
+  expect phrase(learn([("locker", 3), ("docker", 1)], vocabulary: ["docker"]), "locker") == "locker"
+}
+
+test "a plural gives way only to a singular that's twice as common" {
+  expect phrase(learn([("window", 6), ("windows", 3)]), "windows") == "window"
+  expect phrase(learn([("window", 5), ("windows", 3)]), "windows") == "windows"
+}
+
+test "a slip that could be either of two words is the commoner" {
+  expect phrase(learn([("locker", 6), ("docker", 9), ("rocker", 1)]), "rocker") == "docker"
+}
+
+test "two words aren't joined into one that's only half-typed" {
+  speller = learn([("setupwizard", 9), ("setup", 1), ("set up", 1)])
+  expect phrase(speller, "set up") == "set up"
+}
+
+test "half-typed searches don't make a phrase usual, but a slip in one is still mended" {
+  expect phrase(learn([("api ke", 9), ("aip key", 1)], vocabulary: ["key"]), "aip key") == "aip key"
+  speller = learn([("api key", 9), ("aip key", 1), ("aip ke", 1)])
+  expect speller.read("aip ke") == Wording { words: ["api", "key"], is_finished: false }
+}
+
+test "the last word of a common phrase isn't an opening" {
+  expect learn([("api key", 15), ("key", 1)]).read("key").is_finished
+}

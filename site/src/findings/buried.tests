@@ -39,3 +39,11 @@ test "each spelling's rank is given, even if one attempt tried both" {
   expect buried(visits([1, 2], ["timeout"], clicks: stays(:limits)) + both)
     == ["limits at 4/5/7 for timeout: 3, 0 gave up"]
 }
+
+test "of two pages with as many visitors, the one that more gave up on is first" {
+  log = visits([1, 2, 3], ["timeout"], clicks: stays(:limits))
+    + visits([4, 5, 6], ["permission"], clicks: stays(:roles))
+    + visits([7], ["permission"])
+  expect buried(log)
+    == ["roles at 7 for permission: 3, 1 gave up", "limits at 7 for timeout: 3, 0 gave up"]
+}

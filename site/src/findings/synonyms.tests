@@ -44,6 +44,30 @@ test "each phrase that failed on the way is a change, and the best supported is 
   expect proposed(log) == ["cron > schedule: 4, 0 gave up", "timer > schedule: 3, 0 gave up"]
 }
 
+test "of two synonyms with as many visitors, the one that more gave up on is first" {
+  log = cron([1, 2, 3])
+    + visits([4, 5, 6], ["ssl", "tls"], clicks: stays(:certificates))
+    + visits([7], ["ssl"])
+  expect proposed(log) == ["ssl > tls: 3, 1 gave up", "cron > schedule: 3, 0 gave up"]
+}
+
+test "a synonym's commonest phrase is first, and each of them gets its verdict" {
+  log = visits([1], ["undo", "rollback"], clicks: stays(:rollback))
+    + visits([2, 3], ["undo deploy", "rollback deploy"], clicks: stays(:rollback))
+  report = report_on(attempts_in(log, Settings {}), none, Settings {})
+  expect report.synonyms.map(it => it.phrases) == [["undo deploy", "undo"]]
+  expect report.verdicts_on(each("undo", "undo deploy"))
+    == ["The answer is in Rollback, which says “rollback” where people type “undo”."]
+}
+
+test "the same words have one line in the file, though they lead to two pages" {
+  log = visits([1, 2, 3], ["https", "domain"], clicks: stays(:domains))
+    + visits([4, 5, 6], ["https", "domain"], clicks: stays(:certificates))
+  synonyms = synonyms_in(attempts_in(log, Settings {}), Settings {})
+  expect synonyms.size == 2
+  expect synonyms_file(synonyms) == "https => https, domain\n"
+}
+
 test "typos, half words, dropped words and buried pages aren't synonyms" {
   phrases: List<Str> = each(
     ["rolback", "rollback"],

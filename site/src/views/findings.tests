@@ -61,6 +61,12 @@ test "clicking a finding shows its phrase in the flow" {
   expect tab.texts(css("[aria-current=true] .title")) == ["terraform"]
 }
 
+test "clicking a finding keeps the version that it was listed for" {
+  tab = open_with(small_log(), address: "/?version=3.0")
+  tab.click(css("#missing .finding"))
+  expect tab.address() == "/?phrase=terraform&version=3.0"
+}
+
 test "a phrase in the flow says which kind of trouble it has" {
   tab = open_with(small_log())
   verdicts: List<(Str, List<Text>)> = [

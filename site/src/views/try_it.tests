@@ -55,6 +55,26 @@ test "the same change makes a synonym from three visitors, and not from one who 
   expect tab.texts(css("#synonyms .title")) == ["wipe → purge"]
 }
 
+test "each phrase that failed on the way has its own tally" {
+  tab = open_site()
+  retype(tab, "flush cache")
+  find_by_rewording(tab)
+  expect tab.texts(css(".tally code")) == ["flush → purge", "wipe → purge"]
+}
+
+test "the visit is read with the reader's own thresholds" {
+  tab = open_with([])
+  tab.store(:local, "settings", `{"several":5,"quick_return_seconds":20}`)
+  tab.reload()
+  tab.click("Search the docs yourself")
+  find_by_rewording(tab)
+  expect tab.texts(css(".tally")) == ["wipe → purge has 1 of the 5 visitors that a synonym needs."]
+  wait(15s)
+  tab.click("Back to the results")
+  expect tab.texts(css(".story .ending")) == ["Looked, then gave up"]
+  expect tab.count(css(".tally")) == 0
+}
+
 test "a slip isn't tallied if the log shows that its phrase returns the page" {
   set_time_limit(120s)
   tab = open_tab("/")
