@@ -53,9 +53,27 @@ pub fn Answers.new(attempts: [Attempt]) -> Answers {
 fn triers_by_phrase(attempts: [Attempt]) -> Map<Text, Set<Int>> {
   claim every phrase, visitors in result { are_exactly(visitors, triers_of(phrase, attempts)) }
 
-  voters_by_topic(attempts.flat_map(attempt => {
-    attempt.phrases.map(phrase => Vote { topic: phrase, visitor: attempt.visitor() })
-  }))
+  votes = attempts.flat_map(tries_in)
+
+  prove every phrase: Text {
+    every visitor in triers_of(phrase, attempts).keys() {
+      votes.has(Vote { topic: phrase, visitor })
+    }
+  }
+
+  voters_by_topic(votes)
+}
+
+fn tries_in(attempt: Attempt) -> List<Vote<Text>> {
+  claim every vote in result {
+    vote.visitor == attempt.visitor() and attempt.phrases.has(vote.topic)
+  }
+
+  claim every phrase in attempt.phrases {
+    result.has(Vote { topic: phrase, visitor: attempt.visitor() })
+  }
+
+  attempt.phrases.map(phrase => Vote { topic: phrase, visitor: attempt.visitor() })
 }
 
 fn finders_by_find(attempts: [Attempt]) -> Map<(Text, Doc), Set<Int>> {
@@ -74,6 +92,10 @@ fn finders_by_find(attempts: [Attempt]) -> Map<(Text, Doc), Set<Int>> {
         votes.has(Vote { topic: (phrase, doc), visitor: attempt.visitor() })
       }
     }
+  }
+
+  prove every vote in votes {
+    finders_of(vote.topic.0, vote.topic.1, attempts).has(vote.visitor)
   }
 
   prove every phrase: Text, doc: Doc {

@@ -75,7 +75,6 @@ pub fn buried_pages_in(attempts: [Attempt], settings: Settings) -> List<BuriedPa
   var pages = List<BuriedPage>()
   for burial, visitors in voters {
     invariant pages.all_distinct(page => page.burial)
-    invariant every page in pages { page.has_true_details(attempts) }
     invariant every page in pages {
       not _rest.has(page.burial)
         and voters.get(page.burial) is some(all)

@@ -70,13 +70,13 @@ pub fn Families.new(attempts: [Attempt]) -> Families {
     families.merge(one, other)
   }
 
+  // No link leaves a number's phrases, so no chain of them does.
   prove every one, number in families.numbers {
     every other: Text {
       if are_related(one, other, attempts) { families.numbers.get(other) == number }
     }
   } by {
     spec side = SpecSet.of(families.numbers.keys().filter(it => families.numbers.get(it) == number))
-    prove every phrase: Text { side.has(phrase) == (families.numbers.get(phrase) == number) }
     prove cuts_no_link(side, attempts)
   }
 

@@ -31,8 +31,6 @@ pub proof fn two_make_no_finding(
 proof fn at_most_two(visitors: Set<Int>, one: Int, other: Int) {
   require every visitor in visitors { visitor == one or visitor == other }
   claim visitors.size <= 2
-
-  pigeonhole(visitors.keys(), it => it, [one, other])
 }
 
 // On one version, a writer is never told both that a phrase misses a page and that it buries it.
@@ -62,8 +60,6 @@ proof fn not_both(synonym: Synonym, burial: Burial, picked: [Attempt], version: 
   require every attempt in picked { attempt.version() == version }
   require synonym.has_true_details(picked) and diggers_of(burial, picked).size() > 0
   claim burial.doc != synonym.change.doc or not synonym.phrases.has(burial.phrase)
-
-  prove has_returned(picked, burial.phrase, version, burial.doc)
 }
 
 // Nor are they sent to another version for a page that this one has.

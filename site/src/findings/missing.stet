@@ -139,14 +139,6 @@ fn visitors_by_family(attempts: [Attempt], families: Families) -> Map<Int, Set<I
 
   var votes = List<Vote<Int>>()
   for i, attempt in attempts {
-    invariant every vote in votes {
-      any done in attempts {
-        done.visitor() == vote.visitor
-          and done.phrases.size > 0
-          and families.number_of(done.phrases[0]) == vote.topic
-      }
-    }
-
     invariant every done in attempts[..i] {
       done.phrases.size > 0
         and families.number_of(done.phrases[0]) is some(topic)

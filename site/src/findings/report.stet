@@ -3,11 +3,11 @@ import ../analysis/attempts { Attempt }
 import ../analysis/settings { Settings }
 import ../sample/docs { Doc, Version, has_doc }
 import ./answers { Answers, leads_to }
-import ./buried { BuriedPage, buried_pages_in, diggers_of, Burial }
+import ./buried { Burial, BuriedPage, buried_pages_in, diggers_of }
 import ./counting { are_exactly, visitors_who }
 import ./missing { Subject, are_subjects_of, is_lost, missing_subjects_in }
 import ./returned { has_returned }
-import ./synonyms { Change, Synonym, made_change, makers_of, changes_held_back, synonyms_in }
+import ./synonyms { Change, Synonym, changes_held_back, made_change, makers_of, synonyms_in }
 
 pub data Report {
   synonyms: List<Synonym>,
@@ -101,8 +101,6 @@ pub fn report_on(all_attempts: [Attempt], version: Version?, settings: Settings)
   prove every attempt in attempts {
     is_lost(attempt, answers) == had_no_page(attempt, all_attempts)
   }
-
-  proof filter_same(attempts, it => is_lost(it, answers), it => had_no_page(it, all_attempts))
 
   held = changes_held_back(attempts, settings)
   Report {

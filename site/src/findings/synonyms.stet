@@ -127,7 +127,12 @@ pub fn visitors_by_change(attempts: [Attempt]) -> Map<Change, Set<Int>> {
       }
     }
 
-    for change in changes_in(attempt, returned) {
+    changes = changes_in(attempt, returned)
+    prove every change: Change {
+      changes.has(change) == made_change(attempt, change, attempts)
+    }
+
+    for change in changes {
       votes.push(Vote { topic: change, visitor: attempt.visitor() })
     }
   }
@@ -166,7 +171,6 @@ pub fn synonyms_in(attempts: [Attempt], settings: Settings) -> List<Synonym> {
   var synonyms = List<Synonym>()
   for change, visitors in voters {
     invariant synonyms.all_distinct(synonym => synonym.change)
-    invariant every synonym in synonyms { synonym.has_true_details(attempts) }
     invariant every synonym in synonyms {
       not _rest.has(synonym.change)
         and voters.get(synonym.change) is some(all)
