@@ -49,30 +49,35 @@ pub fn Speller.new(searches: [Search], vocabulary: [Text]) -> Speller {
     if reading is :itself { usual_words.push(word) } else { speller.readings[word] = reading }
   }
 
-  speller.mended = speller.short_slips_in(searches)
-  speller.openings = speller.openings_in(searches)
+  var wordings = Map<Wording, Set<Int>>()
+  for search in searches {
+    wordings.get_or_insert(speller.read(search.text), Set()).add(search.visitor)
+  }
+
+  speller.mended = speller.short_slips_in(wordings)
+  speller.openings = speller.openings_in(wordings)
   speller
 }
 
 // A short word says too little by itself, so it's judged by how common its whole phrase is.
-fn Speller.short_slips_in(self, searches: [Search]) -> Map<List<Text>, List<Text>> {
-  var typed_by = Map<List<Text>, Set<Int>>()
-  for search in searches {
-    wording = @read(search.text)
-    if wording.is_finished {
-      typed_by.get_or_insert(wording.words, Set()).add(search.visitor)
-    }
-  }
+fn Speller.short_slips_in(self, wordings: Map<Wording, Set<Int>>) -> Map<List<Text>, List<Text>> {
+  finished = wordings.keys()
+    .filter(wording => wording.is_finished)
+    .sorted_by(wording => (-wordings[wording].size, wording.words[..]))
 
-  var usual_phrases = List<List<Text>>(), mended = Map<List<Text>, List<Text>>()
-  for words in typed_by.keys().sorted_by(words => (-typed_by[words].size, words[..])) {
-    meant = usual_phrases.find_where(usual => {
-      typed_by[usual].size >= majority * typed_by[words].size
-        and has_short_slip(words, usual)
-        and @keeps_words_of_docs(words, usual)
+  var usual_wordings = List<Wording>(), mended = Map<List<Text>, List<Text>>()
+  for wording in finished {
+    meant = usual_wordings.find_where(usual => {
+      wordings[usual].size >= majority * wordings[wording].size
+        and has_short_slip(wording.words, usual.words)
+        and @keeps_words_of_docs(wording.words, usual.words)
     })
 
-    if meant is some(at) { mended[words] = usual_phrases[at] } else { usual_phrases.push(words) }
+    if meant is some(at) {
+      mended[wording.words] = usual_wordings[at].words
+    } else {
+      usual_wordings.push(wording)
+    }
   }
 
   mended
@@ -82,10 +87,11 @@ fn Speller.keeps_words_of_docs(self, words: [Text], usual: [Text]) -> Bool {
   every i, word in words { word == usual[i] or not @usage[word].is_in_docs }
 }
 
-fn Speller.openings_in(self, searches: [Search]) -> Set<Text> {
+fn Speller.openings_in(self, wordings: Map<Wording, Set<Int>>) -> Set<Text> {
   var typed_by = Map<Text, Set<Int>>()
-  for search in searches {
-    typed_by.get_or_insert(@read(search.text).phrase(), Set()).add(search.visitor)
+  for wording, visitors in wordings {
+    words = @mended.get(wording.words) else wording.words
+    typed_by.get_or_insert(words.join(" "), Set()).add_all(visitors)
   }
 
   Set.of(typed_by.keys().filter(opening => {

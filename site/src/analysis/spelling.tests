@@ -169,6 +169,10 @@ test "half-typed searches don't make a phrase usual, but a slip in one is still 
   expect speller.read("aip ke") == Wording { words: ["api", "key"], is_finished: false }
 }
 
+test "those who slip count towards the phrase that makes another an opening" {
+  expect not learn([("api key", 14), ("aip key", 1), ("api", 3)]).read("api").is_finished
+}
+
 test "the last word of a common phrase isn't an opening" {
   expect learn([("api key", 15), ("key", 1)]).read("key").is_finished
 }
