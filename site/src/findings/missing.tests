@@ -64,3 +64,8 @@ test "a subject is named after what people try first" {
   log = visits([1, 2, 3], ["terraform", "pulumi"]) + visits([4], ["pulumi"])
   expect missing(log) == ["terraform, pulumi: 4"]
 }
+
+test "people who find another page by its first letters don't give a subject a page" {
+  log = visits(crowd(20), ["terraform"]) + visits([1, 2, 3], ["te"], clicks: stays(:roles))
+  expect missing(log) == ["terraform: 20"]
+}

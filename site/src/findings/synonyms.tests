@@ -78,6 +78,12 @@ test "typos, half words, dropped words and buried pages aren't synonyms" {
   expect proposed(visits([1, 2, 3], phrases, clicks: stays(:rollback))).is_empty()
 }
 
+test "half a word that finds a page is proposed as that page's word" {
+  log = visits(List.filled_by(20, i => 100 + i), ["terraform"])
+    + visits([1, 2, 3], ["colleague", "te"], clicks: stays(:roles))
+  expect proposed(log) == ["colleague > team: 3, 0 gave up"]
+}
+
 test "a slip in a short word counts towards its phrase's synonym, and makes none of its own" {
   slip = each("aip key", "appi key", "ai key")
   log = visits([1, 2, 3, 4, 5, 6], ["api key", "secrets"], clicks: stays(:secrets))
