@@ -157,6 +157,9 @@ pub fn attempts_in(log: [Search], settings: Settings) -> List<Attempt> {
   // A search that's left unfinished counts as a phrase only if it found a page.
   claim every step in all_steps { step.is_phrase_if_meant(settings) }
 
+  // No guess at a spelling credits a page to words that it doesn't have.
+  claim every step in all_steps { step.is_read_as_found(settings) }
+
   // A step is joined to the one before it if it goes on from that, and is otherwise kept apart.
   claim every attempt in result {
     every i in 1..attempt.steps.size { goes_on(attempt.steps[i - 1], attempt.steps[i], settings) }

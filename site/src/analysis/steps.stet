@@ -5,6 +5,7 @@ import ./searches { Search }
 import ./settings { Settings }
 import ./spelling { Speller, Wording }
 import ./typing { is_half_typed, is_still_typing }
+import ./words { keywords_in, would_find }
 
 pub type Step {
   pub readonly searches: List<Search>,
@@ -22,6 +23,7 @@ fn Step.new(searches: [Search], speller: Speller, settings: Settings) -> Step {
   proved require every i in 1..searches.size { searches[i - 1].version == searches[i].version }
   claim identical(result.searches, searches)
   claim result.is_phrase_if_meant(settings)
+  claim result.is_read_as_found(settings)
 
   last = searches[searches.size - 1]
   wording = speller.read(last.text)
@@ -46,6 +48,14 @@ pub spec fn Step.is_phrase_if_meant(self, settings: Settings) -> Bool {
   @is_phrase == (@wording.is_finished or not @search().found_no_page(settings))
 }
 
+// If what was typed found a page, so would the phrase that gets the credit.
+pub spec fn Step.is_read_as_found(self, settings: Settings) -> Bool {
+  opaque
+  @settled_on(settings) is not some(doc)
+    or not would_find(keywords_in(@search().text), doc.words())
+    or would_find(@wording.words, doc.words())
+}
+
 pub fn Step.settled_on(self, settings: Settings) -> Doc? { @search().settled_on(settings) }
 
 pub fn Step.phrase(self) -> Text { @wording.phrase() }
@@ -61,6 +71,7 @@ pub fn steps_in(searches: [Search], settings: Settings) -> List<Step> {
 
   claim every step in result { step.is_typed_in_one_go(settings) }
   claim every step in result { step.is_phrase_if_meant(settings) }
+  claim every step in result { step.is_read_as_found(settings) }
 
   claim every step in result {
     every search in step.half_typed() { search.settled_on(settings) is none }

@@ -20,6 +20,13 @@ pub fn is_filler(word: Str) -> Bool { filler_words.has(word) }
 
 pub fn keywords_in(text: Str) -> List<Text> { words_in(text).filter(word => not is_filler(word)) }
 
+// The site finds a page by keywords that each start one of its words.
+pub spec fn would_find(keywords: [Text], page: [Text]) -> Bool {
+  keywords.size > 0 and every keyword in keywords {
+    any word in page { word.starts_with(keyword) }
+  }
+}
+
 expect words_in("  Roll-back, NOW! ") == ["roll", "back", "now"]
 expect words_in("Größe ändern") == ["größe", "ändern"]
 expect words_in("?!").is_empty()

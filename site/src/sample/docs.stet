@@ -44,5 +44,7 @@ pub table has_doc(version: Version, doc: Doc) -> Bool {
   _              | _                         => true
 }
 
+pub fn Doc.words(self) -> List<Text> { words_in("{@title} {@summary}") }
+
 // Every word that the documentation uses, in any version.
-pub const vocabulary: List<Text> = Doc.all.flat_map(doc => words_in("{doc.title} {doc.summary}"))
+pub const vocabulary: List<Text> = Doc.all.flat_map(doc => doc.words())

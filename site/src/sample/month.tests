@@ -1,4 +1,5 @@
 import ../analysis/attempts { attempts_in }
+import ../analysis/helpers { stays, visits }
 import ../analysis/settings { Settings }
 import ../findings/answers { Answers }
 import ../findings/buried { buried_pages_in }
@@ -48,6 +49,24 @@ test "no synonym is proposed for a phrase that the site's search already answers
     for phrase in synonym.phrases {
       expect not Version.all.any(it => engine.results_for(phrase, it).has(synonym.change.doc))
     }
+  }
+}
+
+test "however little of a word finds a page, the site answers its phrase with that page" {
+  set_time_limit(120s)
+  doc = each(Doc.all)
+  version = Version.all.first_where(it => has_doc(it, doc)) else panic("a version has it")
+  var log = made_up_log(1)
+  for word in doc.words() {
+    for size in 1..=word.size {
+      start = word.first_bytes(size)
+      if not engine.results_for(start, version).has(doc) { continue }
+      log.append(visits([regulars + 1], [start], clicks: stays(doc), version: version))
+    }
+  }
+
+  for attempt in attempts_in(log, Settings {}).filter(it => it.settled_on == doc) {
+    expect engine.results_for(attempt.last_step().phrase(), attempt.version()).has(doc)
   }
 }
 
