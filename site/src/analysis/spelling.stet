@@ -1,7 +1,7 @@
 // Groups the spellings of a phrase. It has no dictionary, and learns from the log and the docs.
 import ./searches { Search }
 import ./typos { has_short_slip, is_typo_of }
-import ./words { is_filler, words_in }
+import ./words { is_filler, keywords_in, words_in, would_find }
 
 // A word or a phrase gives way only to one that's at least this many times as common.
 const majority = 2
@@ -164,6 +164,31 @@ pub fn Speller.read(self, text: Str) -> Wording {
 
   if @mended.get(words) is some(usual) { words = usual }
   Wording { is_finished: is_finished and not @openings.has(words.join(" ")), words }
+}
+
+// Reads a search that found a page, whose words show what was meant better than the log can. "te"
+// may usually be the start of "terraform", but not for someone who opens Team roles.
+pub fn Speller.read_as_found(self, text: Str, page: [Text]) -> Wording {
+  claim if would_find(keywords_in(text), page) { would_find(result.words, page) }
+
+  (usual, typed) = (@read(text), keywords_in(text))
+  if fits(usual.words, page) or not fits(typed, page) { return usual }
+  words = typed.map(start => @completed(start, page))
+  Wording { is_finished: words == typed, words }
+}
+
+fn fits(keywords: [Text], page: [Text]) -> Bool {
+  claim result == would_find(keywords, page)
+
+  not keywords.is_empty() and keywords.all(start => page.any(word => word.starts_with(start)))
+}
+
+fn Speller.completed(self, start: Text, page: [Text]) -> Text {
+  claim result == start or page.has(result)
+
+  if page.has(start) { return start }
+  longer = page.filter(word => word.starts_with(start) and not is_filler(word))
+  longer.max_by(word => @weight(word)) else start
 }
 
 // Reads "roll back" as "rollback", if that's at least as common as one of its halves.

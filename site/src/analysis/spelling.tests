@@ -176,3 +176,13 @@ test "those who slip count towards the phrase that makes another an opening" {
 test "the last word of a common phrase isn't an opening" {
   expect learn([("api key", 15), ("key", 1)]).read("key").is_finished
 }
+
+test "a search that found a page keeps its usual spelling only if the page has that" {
+  speller = learn([("terraform", 9), ("teammate", 2), ("setup", 5), ("set up", 1), ("te", 1)])
+  expect speller.read_as_found("te", ["team", "teammate"])
+    == Wording { words: ["teammate"], is_finished: false }
+  expect speller.read_as_found("te", ["team", "terraform"]).phrase() == "terraform"
+  expect speller.read_as_found("set up", ["set", "up", "upload"])
+    == Wording { words: ["set", "up"], is_finished: true }
+  expect speller.read_as_found("set up", ["setup"]).phrase() == "setup"
+}

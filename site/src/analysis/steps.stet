@@ -26,12 +26,13 @@ fn Step.new(searches: [Search], speller: Speller, settings: Settings) -> Step {
   claim result.is_read_as_found(settings)
 
   last = searches[searches.size - 1]
-  wording = speller.read(last.text)
-  Step {
-    searches,
-    wording,
-    is_phrase: wording.is_finished or last.settled_on(settings) is not none,
+  if last.settled_on(settings) is some(doc) {
+    wording = speller.read_as_found(last.text, doc.words())
+    return Step { searches, wording, is_phrase: true }
   }
+
+  wording = speller.read(last.text)
+  Step { searches, is_phrase: wording.is_finished, wording }
 }
 
 // The search that the visitor stopped typing at.
