@@ -1,6 +1,7 @@
 import ../analysis/attempts { attempts_in }
 import ../analysis/helpers { returns, stays, visits }
 import ../analysis/searches { Search }
+import ./report { report_on }
 
 fn subjects(log: [Search]) -> List<Subject> {
   attempts = attempts_in(log, Settings {})
@@ -68,4 +69,14 @@ test "a subject is named after what people try first" {
 test "people who find another page by its first letters don't give a subject a page" {
   log = visits(crowd(20), ["terraform"]) + visits([1, 2, 3], ["te"], clicks: stays(:roles))
   expect missing(log) == ["terraform: 20"]
+}
+
+test "a phrase that has a synonym isn't missing, though few made the change from that very phrase" {
+  log = visits([1], ["undo deploy", "rollback deploy"], clicks: stays(:rollback))
+    + visits([2, 3], ["undo", "rollback"], clicks: stays(:rollback))
+    + visits(crowd(5), ["undo deploy"])
+  report = report_on(attempts_in(log, Settings {}), none, Settings {})
+  expect report.verdicts_on("undo deploy")
+    == ["The answer is in Rollback, which says “rollback” where people type “undo”."]
+  expect report.missing.is_empty()
 }
