@@ -62,6 +62,22 @@ proof fn not_both(synonym: Synonym, burial: Burial, picked: [Attempt], version: 
   claim burial.doc != synonym.change.doc or not synonym.phrases.has(burial.phrase)
 }
 
+// Nor that a phrase has no page, when another list names one for it that the version has.
+pub proof fn missing_is_on_no_other_list(log: [Attempt], version: Version, settings: Settings) {
+  claim if report_on(log, version, settings) returns report {
+    every subject in report.missing {
+      every phrase in subject.phrases {
+        (every it in report.synonyms {
+          not (it.phrases.has(phrase) and has_doc(version, it.change.doc))
+        })
+          and every it in report.buried {
+            not (it.burial.phrase == phrase and has_doc(version, it.burial.doc))
+          }
+      }
+    }
+  }
+}
+
 // Nor are they sent to another version for a page that this one has.
 pub proof fn elsewhere_is_not_here(log: [Attempt], version: Version, settings: Settings) {
   claim if report_on(log, version, settings) returns report {
