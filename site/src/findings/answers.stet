@@ -2,6 +2,7 @@
 import ../analysis/attempts { Attempt }
 import ../sample/docs { Doc, Version, has_doc }
 import ./counting { are_exactly, visitors_who }
+import ./synonyms { has_synonym, pages_by_synonym }
 import ./votes { Vote, voters_by_topic }
 
 // A page answers a phrase if this many who tried the phrase settled there, or one in five of them.
@@ -13,15 +14,21 @@ spec fn triers_of(phrase: Text, attempts: [Attempt]) -> SpecSet<Int> {
   visitors_who(attempts, attempt => attempt.phrases.has(phrase))
 }
 
-spec fn finders_of(phrase: Text, doc: Doc, attempts: [Attempt]) -> SpecSet<Int> {
+pub spec fn finders_of(phrase: Text, doc: Doc, attempts: [Attempt]) -> SpecSet<Int> {
   visitors_who(attempts, attempt => attempt.phrases.has(phrase) and attempt.settled_on == doc)
 }
 
 // Three of those who tried the phrase settled on the page, or one in five.
-pub spec fn leads_to(phrase: Text, doc: Doc, attempts: [Attempt]) -> Bool {
+spec fn is_often_found(phrase: Text, doc: Doc, attempts: [Attempt]) -> Bool {
   opaque
   finders = finders_of(phrase, doc, attempts).size()
   finders >= 3 or (finders > 0 and 5 * finders >= triers_of(phrase, attempts).size())
+}
+
+// A synonym pools the visitors of several phrases, each of which may have too few by itself.
+pub spec fn leads_to(phrase: Text, doc: Doc, attempts: [Attempt]) -> Bool {
+  opaque
+  is_often_found(phrase, doc, attempts) or has_synonym(phrase, doc, attempts)
 }
 
 pub type Answers { docs: Map<Text, List<Doc>> }
@@ -31,23 +38,41 @@ pub fn Answers.new(attempts: [Attempt]) -> Answers {
     result.to(phrase).has(doc) == leads_to(phrase, doc, attempts)
   }
 
+  finds = common_finds(attempts) + pages_by_synonym(attempts)
+  var docs = Map<Text, List<Doc>>()
+  for i, (phrase, doc) in finds {
+    invariant every tried: Text, page: Doc {
+      (docs.get(tried) is some(pages) and pages.has(page)) == finds[..i].has((tried, page))
+    }
+
+    docs.get_or_insert(phrase, []).push_unique(doc)
+  }
+
+  Answers { docs }
+}
+
+fn common_finds(attempts: [Attempt]) -> List<(Text, Doc)> {
+  claim every phrase: Text, doc: Doc {
+    result.has((phrase, doc)) == is_often_found(phrase, doc, attempts)
+  }
+
   triers = triers_by_phrase(attempts)
   finders = finders_by_find(attempts)
-  var docs = Map<Text, List<Doc>>()
+  var finds = List<(Text, Doc)>()
   for (phrase, doc), visitors in finders {
     invariant every tried: Text, page: Doc {
-      (docs.get(tried) is some(pages) and pages.has(page))
-        == (not _rest.has((tried, page)) and leads_to(tried, page, attempts))
+      finds.has((tried, page))
+        == (not _rest.has((tried, page)) and is_often_found(tried, page, attempts))
     }
 
     prove visitors.size == finders_of(phrase, doc, attempts).size() and visitors.size > 0
     prove if triers.get(phrase) is some(all) { all.size == triers_of(phrase, attempts).size() }
     if visitors.size >= enough_finders or visitors.size * enough_share >= triers[phrase].size {
-      docs.get_or_insert(phrase, []).push(doc)
+      finds.push((phrase, doc))
     }
   }
 
-  Answers { docs }
+  finds
 }
 
 fn triers_by_phrase(attempts: [Attempt]) -> Map<Text, Set<Int>> {

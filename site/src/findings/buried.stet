@@ -91,7 +91,7 @@ pub fn buried_pages_in(attempts: [Attempt], settings: Settings) -> List<BuriedPa
   pages.sorted_by(page => (-page.visitors.size, -page.gave_up))
 }
 
-spec fn dug_up(attempt: Attempt, burial: Burial) -> Bool {
+pub spec fn dug_up(attempt: Attempt, burial: Burial) -> Bool {
   attempt.settled_on == burial.doc and had_buried(attempt, burial)
 }
 

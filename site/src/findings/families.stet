@@ -43,6 +43,17 @@ pub spec fn was_tried(phrase: Text, attempts: [Attempt]) -> Bool {
   any attempt in attempts { attempt.phrases.has(phrase) }
 }
 
+// No link leads out of the phrases that were tried.
+pub proof fn related_was_tried(one: Text, other: Text, attempts: [Attempt]) {
+  claim if was_tried(one, attempts) and are_related(one, other, attempts) {
+    was_tried(other, attempts)
+  }
+
+  spec tried = SpecSet.of(attempts.flat_map(attempt => attempt.phrases))
+  prove every phrase: Text { tried.has(phrase) == was_tried(phrase, attempts) }
+  prove cuts_no_link(tried, attempts)
+}
+
 // Gives the same number to phrases that are related.
 pub type Families { numbers: Map<Text, Int> }
 

@@ -2,11 +2,13 @@
 import ../analysis/attempts { Attempt }
 import ../analysis/settings { Settings }
 import ../sample/docs { Version, has_doc }
-import ./buried { Burial, diggers_of }
-import ./families { was_tried }
-import ./report { had_no_page, on_version, report_on }
+import ./answers { finders_of, leads_to }
+import ./buried { Burial, BuriedPage, diggers_of, dug_up }
+import ./counting { are_exactly, no_more_than }
+import ./families { related_was_tried, was_tried }
+import ./report { had_no_page, makers_on, on_version, report_on }
 import ./returned { has_returned }
-import ./synonyms { Synonym }
+import ./synonyms { Synonym, makers_of, stands_in_whole_log }
 
 // One or two people can't put anything on a list, however often they come.
 pub proof fn two_make_no_finding(
@@ -76,6 +78,56 @@ pub proof fn missing_is_on_no_other_list(log: [Attempt], version: Version, setti
       }
     }
   }
+
+  if report_on(log, version, settings) returns report {
+    spec lost = on_version(log, version).filter(it => had_no_page(it, log))
+    prove every subject in report.missing {
+      every phrase in subject.phrases { was_tried(phrase, lost) }
+    } by {
+      related_was_tried(subject.phrases[0], phrase, lost)
+    }
+
+    prove every synonym in report.synonyms {
+      every phrase: Text {
+        if synonym.phrases.has(phrase) { leads_to(phrase, synonym.change.doc, log) }
+      }
+    } by {
+      synonym_leads_to_page(synonym, log, version)
+    }
+
+    prove every page in report.buried { leads_to(page.burial.phrase, page.burial.doc, log) } by {
+      burial_leads_to_page(page, log, version)
+    }
+  }
+}
+
+proof fn synonym_leads_to_page(synonym: Synonym, log: [Attempt], version: Version) {
+  require synonym.has_true_details(on_version(log, version)) and synonym.visitors.size >= 3
+  require are_exactly(synonym.visitors, makers_on(version, synonym.change, log))
+  claim every phrase: Text {
+    if synonym.phrases.has(phrase) { leads_to(phrase, synonym.change.doc, log) }
+  }
+
+  no_more_than(synonym.visitors, makers_of(synonym.change, log))
+  stands_in_whole_log(synonym, on_version(log, version), log, version)
+}
+
+proof fn burial_leads_to_page(page: BuriedPage, log: [Attempt], version: Version) {
+  require page.visitors.size >= 3
+  require are_exactly(page.visitors, diggers_of(page.burial, on_version(log, version)))
+  claim leads_to(page.burial.phrase, page.burial.doc, log)
+
+  prove every attempt in log {
+    not dug_up(attempt, page.burial) or attempt.phrases.has(page.burial.phrase)
+  }
+
+  prove every visitor in page.visitors {
+    any attempt in log {
+      attempt.visitor() == visitor and dug_up(attempt, page.burial)
+    }
+  }
+
+  no_more_than(page.visitors, finders_of(page.burial.phrase, page.burial.doc, log))
 }
 
 // Nor are they sent to another version for a page that this one has.

@@ -22,7 +22,7 @@ pub spec fn on_version(all_attempts: [Attempt], version: Version?) -> [Attempt] 
 }
 
 // Those who made the change on that version, judged by what the whole log shows was returned.
-spec fn makers_on(version: Version?, change: Change, all_attempts: [Attempt]) -> SpecSet<Int> {
+pub spec fn makers_on(version: Version?, change: Change, all_attempts: [Attempt]) -> SpecSet<Int> {
   visitors_who(on_version(all_attempts, version), it => made_change(it, change, all_attempts))
 }
 

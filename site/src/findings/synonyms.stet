@@ -2,7 +2,7 @@
 import ../analysis/attempts { Attempt }
 import ../analysis/settings { Settings }
 import ../analysis/steps { Step }
-import ../sample/docs { Doc }
+import ../sample/docs { Doc, Version }
 import ./counting { are_exactly, visitors_who }
 import ./returned { Returned, has_returned }
 import ./votes { Vote, commonest_first, voters_by_topic }
@@ -199,6 +199,60 @@ pub fn changes_held_back(attempts: [Attempt], settings: Settings) -> List<Change
 
   voters = visitors_by_change(attempts)
   voters.keys().filter(change => voters[change].size < settings.several)
+}
+
+// Three visitors made one change that led to the page, and somebody made it to this phrase.
+pub spec fn has_synonym(phrase: Text, doc: Doc, attempts: [Attempt]) -> Bool {
+  opaque
+  any change: Change {
+    change.doc == doc
+      and makers_of(change, attempts).size() >= 3
+      and any attempt in attempts { left_phrase(attempt, phrase, change, attempts) }
+  }
+}
+
+// A synonym for one version's attempts is one for the whole log.
+pub proof fn stands_in_whole_log(
+  synonym: Synonym,
+  picked: [Attempt],
+  log: [Attempt],
+  version: Version,
+) {
+  require synonym.has_true_details(picked) and makers_of(synonym.change, log).size() >= 3
+  require every attempt in picked { log.has(attempt) and attempt.version() == version }
+  require every phrase: Text {
+    has_returned(picked, phrase, version, synonym.change.doc)
+      == has_returned(log, phrase, version, synonym.change.doc)
+  }
+
+  claim every phrase: Text {
+    if synonym.phrases.has(phrase) { has_synonym(phrase, synonym.change.doc, log) }
+  }
+}
+
+// Each phrase that would have a synonym at the lowest threshold, with that synonym's page.
+pub fn pages_by_synonym(attempts: [Attempt]) -> List<(Text, Doc)> {
+  claim every phrase: Text, doc: Doc {
+    result.has((phrase, doc)) == has_synonym(phrase, doc, attempts)
+  }
+
+  synonyms = synonyms_in(attempts, Settings { several: 3 })
+  prove every synonym in synonyms {
+    every phrase in synonym.phrases { has_synonym(phrase, synonym.change.doc, attempts) }
+  }
+
+  prove every phrase: Text, doc: Doc {
+    if has_synonym(phrase, doc, attempts) {
+      any synonym in synonyms { synonym.change.doc == doc and synonym.phrases.has(phrase) }
+    }
+  }
+
+  pages = synonyms.flat_map(synonym => synonym.phrases.map(phrase => (phrase, synonym.change.doc)))
+  prove every synonym in synonyms {
+    every phrase in synonym.phrases { pages.has((phrase, synonym.change.doc)) }
+  }
+
+  pages
 }
 
 // Its phrases are just those that its change was made to, and it counts who failed with one of
