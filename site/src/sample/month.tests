@@ -82,6 +82,12 @@ test "every slip and half-typed search is read as a phrase that was meant" {
   }
 }
 
+test "four visitors who stop at “bac” aren't a subject beside “backup”" {
+  report = report_on(attempts_in(made_up_log(529), Settings {}), none, Settings {})
+  expect report.missing.map(it => it.phrases[0])
+    == ["terraform", "proxy", "docker", "windows", "monorepo", "backup"]
+}
+
 test "with a version picked, only the troubles that it has are listed" {
   set_time_limit(120s)
   attempts = attempts_in(made_up_log(each(1..=100)), Settings {})
