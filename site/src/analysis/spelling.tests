@@ -144,6 +144,18 @@ test "the order of the log doesn't change how a search is read" (
   }
 }
 
+type Cut = Int where 1 <= it <= 5
+
+test "the start of a word is unfinished just when more visitors typed the whole word" (
+  cut: Cut,
+  stopped: Crowd,
+  went_on: Crowd,
+) {
+  start = "backup".first_bytes(cut)
+  speller = learn([(start, Int(stopped)), ("backup", Int(went_on))])
+  expect speller.read(start).is_finished == (stopped >= went_on)
+}
+
 test "a word in the docs weighs as much as four visitors" {
   expect phrase(learn([("locker", 3), ("docker", 2)], vocabulary: ["docker"]), "locker") == "docker"
   expect phrase(learn([("locker", 3), ("docker", 1)], vocabulary: ["docker"]), "locker") == "locker"

@@ -73,12 +73,7 @@ test "however little of a word finds a page, the site answers its phrase with th
 test "every slip and half-typed search is read as a phrase that was meant" {
   set_time_limit(120s)
   for attempt in attempts_in(made_up_log(each(1..=100)), Settings {}) {
-    for phrase in attempt.phrases {
-      // Some visitors leave after three letters, which README.md says can pass for a word.
-      expect Need.all.any(
-        need => need.phrases.has(phrase) or need.phrases[0].first_bytes(3) == phrase
-      )
-    }
+    for phrase in attempt.phrases { expect Need.all.any(need => need.phrases.has(phrase)) }
   }
 }
 
