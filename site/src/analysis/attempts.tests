@@ -51,6 +51,12 @@ test "half a word that's never finished isn't a failure, unless a phrase failed 
   expect summary([search(0, "enviro"), search(900, "logs")]) == [": unfinished", "logs: nothing"]
 }
 
+test "half a word is no failure if its visitor had the whole one before or after" {
+  expect summary([search(0, "kubernetes"), search(60, "kube")]) == ["kubernetes: nothing"]
+  switched = [search(3, "kube", version: :v2_8), search(6, "kubernetes", version: :v2_8)]
+  expect summary([search(0, "kube")] + switched) == [": unfinished", "kubernetes: nothing"]
+}
+
 test "half a word that finds its page counts as the whole word" {
   expect summary([search(0, "enviro", clicks: stays(:variables))]) == ["environment: first_try"]
 }
@@ -87,4 +93,18 @@ test "typing a phrase letter by letter changes nothing" (slowly: List<Bool>) {
   }
 
   expect summary(typed) == summary(pasted)
+}
+
+test "however slowly a phrase is erased, no half word is left as a phrase" (slowly: List<Bool>) {
+  (erased, meant) = ("wipe artifacts", "purge cache")
+  var log = [search(0, erased)].list(), second = 10
+  for size in reverse 0..erased.size {
+    log.push(search(second, erased.first_bytes(size)))
+    second += if slowly.get(size) == true { 4 } else { 1 }
+  }
+
+  log.push(search(second, meant, clicks: stays(:fresh_builds)))
+  for phrase in attempts_in(log, Settings {}).flat_map(it => it.phrases) {
+    expect phrase is "wipe artifacts" | "wipe" | "purge cache"
+  }
 }

@@ -146,14 +146,14 @@ test "the order of the log doesn't change how a search is read" (
 
 type Cut = Int where 1 <= it <= 5
 
-test "the start of a word is unfinished just when more visitors typed the whole word" (
+test "the start of a word is unfinished just when as many visitors typed the whole word" (
   cut: Cut,
   stopped: Crowd,
   went_on: Crowd,
 ) {
   start = "backup".first_bytes(cut)
   speller = learn([(start, Int(stopped)), ("backup", Int(went_on))])
-  expect speller.read(start).is_finished == (stopped >= went_on)
+  expect speller.read(start).is_finished == (stopped > went_on)
 }
 
 test "a word in the docs weighs as much as four visitors" {
