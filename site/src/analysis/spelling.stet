@@ -3,7 +3,7 @@ import ./searches { Search }
 import ./typos { has_short_slip, is_typo_of }
 import ./words { is_filler, keywords_in, words_in, would_find }
 
-// A word or a phrase gives way only to one that's at least this many times as common.
+// A slip gives way only to a word or a phrase that's at least this many times as common.
 const majority = 2
 
 // A word in the docs counts as if this many more visitors had typed it.
@@ -39,9 +39,10 @@ pub fn Speller.new(searches: [Search], vocabulary: [Text]) -> Speller {
   var speller = Speller { usage: usage_in(searches, vocabulary) }
   words = speller.usage.keys()
     .filter(word => not is_filler(word))
-    .sorted_by(word => (-speller.weight(word), word[..]))
+    .sorted_by(word => (-speller.weight(word), -word.size, word[..]))
 
-  // Commoner words are read first, so a rare typo is never the usual spelling of a rarer one.
+  // Commoner words are read first, so a rare typo is never the usual spelling of a rarer one. Of
+  // two that tie, the longer is first, since the other may be half of it.
   var usual_words = words.filter(word => speller.usage[word].is_in_docs)
   for word in words {
     if speller.usage[word].is_in_docs { continue }
@@ -123,11 +124,11 @@ fn Speller.outweighs(self, usual: Str, word: Str) -> Bool {
   @weight(usual) >= majority * @weight(word)
 }
 
+// Each of `usual_words` is in the docs, or at least as common as `word`.
 fn Speller.read_word(self, word: Str, usual_words: [Text]) -> Reading {
-  // The site finds a page by the start of any of its words, however many people stop there.
-  longer = usual_words.filter(usual => {
-    usual.starts_with(word) and (@usage[usual].is_in_docs or @outweighs(usual, word))
-  })
+  // Half a word must never be a failure, so the whole one needs no majority. The site finds a page
+  // by the start of any of its words, however many people stop there.
+  longer = usual_words.filter(usual => usual.starts_with(word))
 
   plural = "{word}s"
   if longer.has(plural) { return :variant_of(plural) }
