@@ -57,6 +57,11 @@ test "half a word is no failure if its visitor had the whole one before or after
   expect summary([search(0, "kube")] + switched) == [": unfinished", "kubernetes: nothing"]
 }
 
+test "half a word in the middle of a phrase isn't a rewording" {
+  log = [search(0, "undo deploy"), search(10, "rev deploy"), search(13, "revert deploy")]
+  expect summary(log) == ["undo deploy > revert deploy: nothing"]
+}
+
 test "half a word that finds its page counts as the whole word" {
   expect summary([search(0, "enviro", clicks: stays(:variables))]) == ["environment: first_try"]
 }
