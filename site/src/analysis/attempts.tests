@@ -113,3 +113,20 @@ test "however slowly a phrase is erased, no half word is left as a phrase" (slow
     expect phrase is "wipe artifacts" | "wipe" | "purge cache"
   }
 }
+
+type Place = Int where 0 <= it < 3
+
+test "typing any one word of a phrase in place leaves just that phrase" (
+  place: Place,
+  slowly: List<Bool>,
+) {
+  words: List<Text> = ["revert", "broken", "upgrade"]
+  var log = List<Search>(), second = 0
+  for size in 1..=words[place].size {
+    typed = words[..place] + ["{words[place].first_bytes(size)}"] + words[place + 1..]
+    log.push(search(second, typed.join(" ")))
+    second += if slowly.get(size) == true { 40 } else { 1 }
+  }
+
+  expect summary(log) == ["revert broken upgrade: nothing"]
+}
