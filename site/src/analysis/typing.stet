@@ -15,8 +15,8 @@ pub spec fn is_half_typed(search: Search, next: Search, settings: Settings) -> B
   (typed, longer) = (unicode.lower(search.text), unicode.lower(next.text))
   is_replaced = search.clicks.size == 0 and pause <= 1.5s
   is_added_to = longer.starts_with(typed) and pause <= 5s
-  has_word_finished = longer.strip_prefix(typed) is some(rest)
-    and is_mid_word(typed, rest)
+  has_last_word_finished = longer.strip_prefix(typed) is some(rest) and is_mid_word(typed, rest)
+  has_word_finished = (has_last_word_finished or extends_inner_word(typed, longer))
     and pause <= 1m * settings.long_pause_minutes
 
   search.visitor == next.visitor
@@ -47,8 +47,18 @@ pub fn is_still_typing(search: Search, next: Search, settings: Settings) -> Bool
   if search.clicks.is_empty() and pause <= glance { return true }
 
   (typed, longer) = (unicode.lower(search.text), unicode.lower(next.text))
+  if extends_inner_word(typed, longer) and pause <= settings.long_pause() { return true }
   rest = longer.strip_prefix(typed) else return false
   pause <= if is_mid_word(typed, rest) { settings.long_pause() } else { pause_between_words }
+}
+
+// Letters were added to the end of a word that isn't the last, as in "rev deploy" → "revert
+// deploy".
+fn extends_inner_word(typed: Str, longer: Str) -> Bool {
+  start = typed.common_prefix(longer)
+  end = typed.trim_prefix(start)
+  added = longer.trim_prefix(start).strip_suffix(end) else return false
+  not end.is_empty() and is_mid_word(start, added) and not is_mid_word(start, end)
 }
 
 fn is_mid_word(typed: Str, rest: Str) -> Bool {

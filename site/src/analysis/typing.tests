@@ -14,6 +14,14 @@ test "a whole word is half-typed only if more follows soon" {
   expect not folds(search(0, "undo "), search(6, "undo deploy"))
 }
 
+test "half a word with others after it is half-typed, but a slip or a whole word isn't" {
+  expect folds(search(0, "rev deploy"), search(300, "Revert deploy"))
+  expect not folds(search(0, "rev deploy"), search(301, "revert deploy"))
+  expect not folds(search(0, "rev deploy"), search(9, "revert release"))
+  expect not folds(search(0, "revrt deploy"), search(9, "revert deploy"))
+  expect not folds(search(0, "undo deploy"), search(9, "undo bad deploy"))
+}
+
 test "what passes by while backspacing is half-typed" {
   expect folds(search(0, "undo"), search(1, "ro"))
   expect not folds(search(0, "undo"), search(2, "ro"))
