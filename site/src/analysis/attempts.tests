@@ -22,6 +22,13 @@ test "the shared word may come at the end of the typing" {
   expect summary(log) == ["undo deploy > revert deploy: nothing"]
 }
 
+test "thinking over an empty box neither splits an attempt nor joins two" {
+  expect summary([search(0, "undo deploy"), search(40, ""), search(47, "revert deploy")])
+    == ["undo deploy > revert deploy: nothing"]
+  expect summary([search(0, "terraform"), search(25, ""), search(50, "install")])
+    == ["terraform: nothing", "install: nothing"]
+}
+
 test "a success ends an attempt, and so does a change of version" {
   log = [search(0, "logs", clicks: returns(:logs, 1m)), search(62, "logs filter")]
   expect summary(log) == ["logs: first_try", "logs filter: nothing"]
