@@ -137,3 +137,12 @@ test "typing any one word of a phrase in place leaves just that phrase" (
 
   expect summary(log) == ["revert broken upgrade: nothing"]
 }
+
+type Think = Int where 2 <= it <= 400
+type Idle = Int where 0 <= it <= 400
+
+test "when the box was emptied makes no difference to what's joined" (think: Think, idle: Idle) {
+  (first, next) = (search(0, "undo deploy"), search(think + idle, each("revert deploy", "cron")))
+  erasing = [search(think, "undo dep"), search(think, "un"), search(think, each("", " "))]
+  expect summary([first] + erasing + [next]) == summary([first, next])
+}
