@@ -80,7 +80,7 @@ pub fn Attempt.visitor(self) -> Int { @last_step().search().visitor }
 
 pub fn Attempt.version(self) -> Version { @last_step().search().version }
 
-pub fn Attempt.began_at(self) -> Moment { @steps[0].searches[0].at }
+pub fn Attempt.began_at(self) -> Moment { @steps[0].first_keystroke().at }
 
 spec fn Attempt.has_one_visitor(self) -> Bool {
   every step in @steps {
@@ -102,7 +102,7 @@ spec fn Attempt.never_stayed(self, settings: Settings) -> Bool {
 
 // Rule 1 of README.md.
 spec fn goes_on(step: Step, next: Step, settings: Settings) -> Bool {
-  (last, first) = (step.searches[step.searches.size - 1], next.searches[0])
+  (last, first) = (step.searches[step.searches.size - 1], next.first_keystroke())
   pause = last.pause_before(first)
   shares_word = any word in step.wording.words { next.wording.words.has(word) }
   last.visitor == first.visitor
@@ -127,7 +127,7 @@ pub fn link_between(step: Step, next: Step, settings: Settings) -> Link? {
   if step.settled_on(settings) is not none { return none }
 
   // The pause ends with the first keystroke, but the words are those of the finished phrase.
-  pause = step.search().pause_before(next.searches[0])
+  pause = step.search().pause_before(next.first_keystroke())
   shared = step.wording.words.first_where(word => next.wording.words.has(word))
   if shared is some(word) and pause <= settings.long_pause() { return Link.shares_word(word) }
   if pause <= settings.short_pause() { Link.soon_after } else { none }

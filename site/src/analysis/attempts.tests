@@ -86,6 +86,7 @@ test "going back to an earlier phrase is a rewording" {
 test "an attempt begins with its first keystroke" {
   log = [search(5, "cr"), search(6, "cron"), search(20, "timer")]
   expect attempts_in(log, Settings {}).map(it => it.began_at()) == [log[0].at]
+  expect attempts_in([search(-900, "")] + log, Settings {}).map(it => it.began_at()) == [log[0].at]
 }
 
 test "an immediate return is a failure, until the threshold is lowered" {

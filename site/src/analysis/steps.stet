@@ -40,6 +40,18 @@ pub fn Step.search(self) -> read Search { @searches[@searches.size - 1] }
 
 pub fn Step.half_typed(self) -> [Search] { @searches[..@searches.size - 1] }
 
+// The search that its phrase began with. Any before that only emptied the box of the last phrase.
+pub fn Step.first_keystroke(self) -> read Search {
+  claim any at in 0..@searches.size {
+    identical(result, @searches[at])
+      and (at == 0 or @searches[at - 1].text.is_blank())
+      and every i in at..@searches.size - 1 { not @searches[i].text.is_blank() }
+  }
+
+  emptied = @half_typed().find_last_where(search => search.text.is_blank()) else return @searches[0]
+  @searches[emptied + 1]
+}
+
 // Each of its searches was only on the way to the next.
 pub spec fn Step.is_typed_in_one_go(self, settings: Settings) -> Bool {
   every i in 1..@searches.size { is_half_typed(@searches[i - 1], @searches[i], settings) }

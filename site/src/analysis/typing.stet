@@ -22,7 +22,7 @@ pub spec fn is_half_typed(search: Search, next: Search, settings: Settings) -> B
   search.visitor == next.visitor
     and search.version == next.version
     and search.found_no_page(settings)
-    and (is_replaced or is_added_to or has_word_finished)
+    and (search.text.is_blank() or is_replaced or is_added_to or has_word_finished)
 }
 
 // Whether `search` was only on the way to `next`.
@@ -43,6 +43,7 @@ pub fn is_still_typing(search: Search, next: Search, settings: Settings) -> Bool
   }
 
   if not search.is_same_reader(next) or search.settled_on(settings) is not none { return false }
+  if search.text.is_blank() { return true }
   pause = search.pause_before(next)
   if search.clicks.is_empty() and pause <= glance { return true }
 

@@ -19,6 +19,7 @@ test "a story gives every search, and why it was read as it was" {
     search(1, "cac"),
     search(2, "Cache?", clicks: returns(:remote_cache, 4s)),
     search(96, "clear cache"),
+    search(100, ""),
     search(110, "purge", clicks: stays(:fresh_builds)),
   ])
 

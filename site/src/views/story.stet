@@ -50,7 +50,7 @@ pub fn ending_of(attempt: Attempt) -> Text {
 }
 
 fn why_joined(previous: Step, step: Step, settings: Settings) -> Text {
-  pause = spoken(previous.search().pause_before(step.searches[0]))
+  pause = spoken(previous.search().pause_before(step.first_keystroke()))
   if link_between(previous, step, settings) is some(:shares_word(word)) {
     "Same attempt: {pause} later, and shares “{word}”."
   } else {
