@@ -17,6 +17,11 @@ test "a long pause joins only searches that share a keyword" {
   expect summary([search(0, "how to undo"), search(60, "how to cron")]).size == 2
 }
 
+test "the end of a contraction isn't a word to share" {
+  expect summary([search(0, "can't deploy"), search(100, "login doesn't work")])
+    == ["cant deploy: nothing", "login doesnt work: nothing"]
+}
+
 test "the shared word may come at the end of the typing" {
   log = [search(0, "undo deploy"), search(299, "rev"), search(302, "revert deploy")]
   expect summary(log) == ["undo deploy > revert deploy: nothing"]
