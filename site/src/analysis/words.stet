@@ -31,3 +31,8 @@ expect words_in("  Roll-back, NOW! ") == ["roll", "back", "now"]
 expect words_in("Größe ändern") == ["größe", "ändern"]
 expect words_in("?!").is_empty()
 expect keywords_in("How do I undo a deploy?") == ["undo", "deploy"]
+
+test "an apostrophe never makes a word, wherever it is" {
+  (text, at) = ("wont deploy", each(0..=11))
+  expect words_in("{text[..at]}{each("'", "’")}{text[at..]}") == ["wont", "deploy"]
+}
