@@ -18,8 +18,8 @@ test "a long pause joins only searches that share a keyword" {
 }
 
 test "the end of a contraction isn't a word to share" {
-  expect summary([search(0, "can't deploy"), search(100, "login doesn't work")])
-    == ["cant deploy: nothing", "login doesnt work: nothing"]
+  expect summary([search(0, "can't deploy"), search(100, "login doesn't load")])
+    == ["cant deploy: nothing", "login doesnt load: nothing"]
 }
 
 test "the shared word may come at the end of the typing" {

@@ -7,9 +7,9 @@ const filler_words: List<Text> = [
   "what", "with",
 ]
 
-// The words of a text in lower case, without its punctuation.
+// The words of a text in lower case, without its punctuation. An apostrophe doesn't end a word.
 pub fn words_in(text: Str) -> List<Text> {
-  lowered = unicode.lower(text)
+  lowered = unicode.lower(text).replace("'", "").replace("’", "")
   unicode
     .split_where(lowered, c => not unicode.is_word_char(c))
     .filter(word => not word.is_empty())
