@@ -14,6 +14,15 @@ test "a pick goes in the address, and Back or a second click undoes it" {
   expect tab.texts(css("#flow h2")) == overview
 }
 
+// A test's tab can't load the page from a folder, but a file's name is kept in the same way.
+test "a pick changes only the query, so the page works wherever it's served from" {
+  tab = open_tab(each("/index.html", "/index.html?page=x#flow"))
+  tab.click("Version 3.0")
+  expect tab.address() == "/index.html?version=3.0"
+  tab.click("All versions")
+  expect tab.address() == "/index.html"
+}
+
 test "a phrase is found by part of a word, and survives a reload" {
   tab = open_tab("/?outcome=first_try")
   tab.type("Find a phrase", "UNDO d")
