@@ -23,8 +23,14 @@ pub fn show(next: Filter) {
   if next.version is some(version) { parts.push("version={version.label}") }
   if next.outcome is some(outcome) { parts.push("outcome={outcome.name}") }
   if next.doc is some(doc) { parts.push("page={doc.name}") }
-  address = if parts.is_empty() { "/" } else { "/?{parts.join("&")}" }
-  router.step(Href.on_this_site(address) else panic("every part is encoded"))
+  address = if parts.is_empty() { this_page() } else { "{this_page()}?{parts.join("&")}" }
+  router.step(safe_href(address) else panic("every part is encoded"))
+}
+
+// It's relative, since the page may be served from any folder.
+fn this_page() -> Text {
+  path = router.url.cut('#').0.cut('?').0
+  "./{path.cut_last('/').1 else panic("a path starts with a slash")}"
 }
 
 // Picking something a second time lets go of it.
