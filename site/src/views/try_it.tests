@@ -138,3 +138,15 @@ test "visits in two tabs at once are two visitors" {
   expect first.texts(css(".lede"))
     == ["6 searches, 4 of them half-typed, joined into 2 attempts by 2 visitors."]
 }
+
+test "a visit is kept, however the page is left in the middle of it" {
+  tab = open_site()
+  find_by_rewording(tab)
+  match each("reload", "close", "go elsewhere") {
+    "reload" => tab.reload()
+    "close" => tab.close()
+    else => tab.visit("/?version=3.1")
+  }
+
+  expect open_tab("/").texts(css(".trail")) == ["wipe cache → purge cache"]
+}
