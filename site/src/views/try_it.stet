@@ -39,6 +39,14 @@ fn end_visit() {
   toasts.show("Your visit is in the log.", kind: :success)
 }
 
+// Closing or reloading the tab is one more way of leaving the site.
+task end_visit_with_page {
+  loop {
+    await Window.wait_for(["pagehide"])
+    end_visit()
+  }
+}
+
 fn start_next_visit() {
   end_visit()
   Window.focus("docs-search")
