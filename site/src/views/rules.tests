@@ -46,6 +46,15 @@ test "a saved threshold of one visitor is refused" {
   expect tab.is_visible("Held back: 1 change made by fewer than 3 visitors.")
 }
 
+test "one stray click doesn't erase the reader's visits" {
+  tab = open_with(small_log())
+  tab.click("Rules and data")
+  tab.click("Forget your 13 visits")
+  tab.press("escape")
+  tab.reload()
+  expect counts(tab) == ["3", "4", "1", "5", "1"]
+}
+
 test "the month can be made up afresh, or left out" {
   tab = open_tab("/")
   first = counts(tab)
