@@ -1,4 +1,5 @@
 import site
+import widgets/dialog
 import widgets/toasts
 import ./dashboard
 import ./flow/totals { totals_of }
@@ -19,6 +20,7 @@ view Page() {
     <FlowPanel/>
     <Findings/>
     <AttemptTable/>
+    <dialog.ConfirmDialog/>
     <toasts.ToastList/>
   </main>
 }

@@ -117,8 +117,21 @@ view Data() {
     "Make up another month"
   </button>
   if @own_visits > 0 {
-    <button class="small" on.click={dashboard.forget_own_visits()}>
+    <button class="small" on.click={forget_own_visits()}>
       "Forget your {@own_visits.with_noun("visit", "visits")}"
     </button>
   }
+}
+
+action forget_own_visits() {
+  skip if running
+
+  is_sure = await dialog.confirm(
+    "Forget your visits?",
+    detail: "They can't be brought back.",
+    accept: "Forget them",
+    is_destructive: true,
+  )
+
+  if is_sure { dashboard.forget_own_visits() }
 }

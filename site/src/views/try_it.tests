@@ -126,6 +126,7 @@ test "leaving without a search adds nothing, and visits can be forgotten" {
   expect counts(tab) == ["0", "0", "0", "1", "0"]
   tab.click("Rules and data")
   tab.click("Forget your 1 visit")
+  tab.click("Forget them")
   expect counts(tab) == ["0", "0", "0", "0", "0"]
 }
 
