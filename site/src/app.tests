@@ -1,4 +1,5 @@
 import test_tabs { BrowserTab, css }
+import ./analysis/helpers { visits }
 import ./small_log { open_with, small_log }
 
 with test_tabs
@@ -117,4 +118,11 @@ test "the phrase finder says how many attempts tried each phrase" {
   tab = open_with(small_log())
   tab.type("Find a phrase", "m")
   expect tab.texts(css("[role=option]")) == ["terraform 4", "timeout 4", "pulumi 2", "limits 1"]
+}
+
+test "the phrase finder finds a phrase by any way that it was typed" {
+  typed = each("how to undo a deploy", "undo depoly", "Undo deploys?")
+  tab = open_with(visits([1, 2], ["undo deploy"]) + visits([3], [typed]) + visits([4], ["cron"]))
+  tab.type("Find a phrase", typed)
+  expect tab.texts(css("[role=option]")) == ["undo deploy 3"]
 }
