@@ -1,5 +1,6 @@
 // The figures that sum up some attempts.
 import ../analysis/attempts { Attempt, Outcome }
+import ../analysis/words { words_in }
 import ../findings/votes { by_frequency }
 import ./filter { Filter }
 
@@ -38,8 +39,19 @@ pub fn Share.percent(self) -> Int {
 }
 
 // Each phrase and how many attempts tried it, with the commonest first.
-pub fn phrase_counts(attempts: [Attempt]) -> List<(Text, Int)> {
+fn phrase_counts(attempts: [Attempt]) -> List<(Text, Int)> {
   by_frequency(attempts.flat_map(attempt => Set.of(attempt.phrases).keys()))
+}
+
+// The phrases that have each word of the text, or that somebody's search for it was grouped with.
+pub fn phrases_like(text: Str, attempts: [Attempt]) -> List<(Text, Int)> {
+  wanted = words_in(text)
+  grouped_with = Set.of(attempts.flat_map(attempt => {
+    attempt.steps.filter(step => words_in(step.search().text) == wanted).map(step => step.phrase())
+  }))
+
+  phrase_counts(attempts)
+    .filter(((phrase, _)) => grouped_with.has(phrase) or wanted.all(word => phrase.contains(word)))
 }
 
 // Each way that a phrase was typed, and how often.

@@ -2,10 +2,9 @@
 import icons { Icon }
 import widgets/combobox
 import ../analysis/attempts { Outcome }
-import ../analysis/words { words_in }
 import ../dashboard
 import ../flow/filter { Filter }
-import ../flow/totals { failure_share, outcome_share, phrase_counts, spellings_of }
+import ../flow/totals { failure_share, outcome_share, phrases_like, spellings_of }
 import ../sample/docs { Version }
 import ../selection
 
@@ -56,12 +55,7 @@ view VersionButton(version: Version?) {
 
 pub view PhraseFinder() {
   var typed = ""
-  live phrases = phrase_counts(dashboard.attempts)
-  live wanted = words_in(@typed)
-  live options = @phrases
-    .filter(((phrase, _)) => @wanted.all(word => phrase.contains(word)))
-    .first_items(most_suggestions)
-    .list()
+  live options = phrases_like(@typed, dashboard.attempts).first_items(most_suggestions).list()
 
   <combobox.Combobox
     aria-label="Find a phrase"
