@@ -41,6 +41,9 @@ pub type Attempt {
 
   claim every step in @steps { not step.is_phrase or @phrases.has(step.phrase()) }
 
+  // They're in the order of the steps, and only one that's the same as the one before is dropped.
+  claim @phrases == @steps.filter(step => step.is_phrase).map(step => step.phrase()).deduped()
+
 fn Attempt.new(steps: [Step], settings: Settings) -> Attempt {
   proved require steps.size > 0
   proved require every i in 1..steps.size {

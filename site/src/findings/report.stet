@@ -72,7 +72,11 @@ pub fn report_on(all_attempts: [Attempt], version: Version?, settings: Settings)
   claim every synonym in result.synonyms { synonym.has_true_details(picked) }
   claim every page in result.buried { page.has_true_details(picked) }
   claim every subject in result.missing {
-    if subject.elsewhere is some(doc) { leads_to(subject.phrases[0], doc, all_attempts) }
+    if subject.elsewhere is some(doc) {
+      leads_to(subject.phrases[0], doc, all_attempts)
+    } else {
+      every doc: Doc { not leads_to(subject.phrases[0], doc, all_attempts) }
+    }
   }
 
   // A change is held back if somebody made it, but too few.
