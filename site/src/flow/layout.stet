@@ -74,7 +74,10 @@ fn spread_out(edit stack: [Bar], height: F64) {
 fn thread_through(edit ribbons: [Ribbon], stack: [Bar], column: Int, columns: [List<Stop>]) {
   var next_tops = Map.of(stack, bar => (bar.stop, bar.top))
   ribbons.sort_by(ribbon => {
-    places = List.filled_by(columns.size, i => columns[i].find(ribbon.route.stops[i]) else 0)
+    places = List.filled_by(columns.size, i => {
+      columns[i].find(ribbon.route.stops[i]) else panic("a column has every route's stop")
+    })
+
     (places[..column].reversed() + places[column..], Int(ribbon.route.outcome))
   })
 

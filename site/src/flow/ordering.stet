@@ -59,5 +59,5 @@ fn opener_of(stop: Stop, routes: Map<Route, Int>) -> Stop {
     if route.stops.has(stop) { counts.get_or_insert(route.stops[0], 0) += count }
   }
 
-  counts.keys().max_by(opener => counts[opener]) else stop
+  counts.keys().max_by(opener => counts[opener]) else panic("a stop is on some route")
 }

@@ -106,7 +106,7 @@ view BuriedPages() {
 // The list of results laid on its side, with the page's places marked.
 view Ladder(ranks: List<Int>) {
   <span class="ladder" aria-hidden="true">
-    for rank in 1..=(ranks.last() else 0) {
+    for rank in 1..=ranks[ranks.size - 1] {
       <span class.seen={rank <= results_read} class.here={ranks.has(rank)}>{rank}</span>
     }
   </span>

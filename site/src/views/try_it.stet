@@ -148,7 +148,7 @@ view Reading() {
         <h3>"Attempt {i + 1}"</h3>
         <Story attempt={attempt} settings={dashboard.settings}/>
         for change in Set.of(changes_in(attempt, @returned)).keys() key change {
-          <Tally change={change} visitors={@voters.get(change)?.size else 0}/>
+          <Tally change={change} visitors={@voters[change].size}/>
         }
       }
     </div>
