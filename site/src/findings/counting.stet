@@ -26,8 +26,6 @@ pub spec fn are_exactly(visitors: Set<Int>, group: SpecSet<Int>) -> Bool {
 pub proof fn no_more_than(visitors: Set<Int>, group: SpecSet<Int>) {
   require every visitor in visitors { group.has(visitor) }
   claim visitors.size <= group.size()
-
-  pigeonhole(visitors.keys(), it => it, group.keys())
 }
 
 pub proof fn same_size(visitors: Set<Int>, group: SpecSet<Int>) {

@@ -50,7 +50,6 @@ pub proof fn related_was_tried(one: Text, other: Text, attempts: [Attempt]) {
   }
 
   spec tried = SpecSet.of(attempts.flat_map(attempt => attempt.phrases))
-  prove every phrase: Text { tried.has(phrase) == was_tried(phrase, attempts) }
   prove cuts_no_link(tried, attempts)
 }
 

@@ -130,6 +130,9 @@ pub fn visitors_by_change(attempts: [Attempt]) -> Map<Change, Set<Int>> {
     changes = changes_in(attempt, returned)
     prove every change: Change {
       changes.has(change) == made_change(attempt, change, attempts)
+    } by {
+      // Without this, the proof takes a long search.
+      unfold made_change(attempt, change, attempts)
     }
 
     for change in changes {
