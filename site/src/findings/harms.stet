@@ -10,7 +10,7 @@ import ./report { had_no_page, makers_on, on_version, report_on }
 import ./returned { has_returned }
 import ./synonyms { Synonym, makers_of, stands_in_whole_log }
 
-// One or two people can't put anything on a list, however often they come.
+// One or two people alone in a log can't put anything on a list, however often they come.
 pub proof fn two_make_no_finding(
   log: [Attempt],
   version: Version?,
