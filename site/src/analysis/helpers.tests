@@ -19,6 +19,9 @@ pub fn stays(doc: Doc) -> List<Click> { [Click { doc, back_after: none }] }
 
 pub fn returns(doc: Doc, after: Duration) -> List<Click> { [Click { doc, back_after: after }] }
 
+// That many different visitors, numbered in turn.
+pub fn crowd(size: Int, from: Int = 100) -> List<Int> { List.filled_by(size, i => from + i) }
+
 // Each visitor tries the phrases in turn, and opens `clicks` from the last. A visitor who's listed
 // twice comes back another hour.
 pub fn visits(

@@ -1,5 +1,5 @@
 import ../analysis/attempts { attempts_in }
-import ../analysis/helpers { returns, stays, visits }
+import ../analysis/helpers { crowd, returns, stays, visits }
 import ../analysis/searches { Search }
 import ./report { report_on }
 
@@ -11,8 +11,6 @@ fn subjects(log: [Search]) -> List<Subject> {
 fn missing(log: [Search]) -> List<Text> {
   subjects(log).map(subject => "{subject.phrases.join(", ")}: {subject.visitors.size}")
 }
-
-fn crowd(size: Int) -> List<Int> { List.filled_by(size, i => 100 + i) }
 
 test "a subject needs several different visitors" {
   expect missing(visits([1, 2, 3], ["terraform"])) == ["terraform: 3"]

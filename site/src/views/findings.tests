@@ -1,5 +1,5 @@
 import test_tabs { css, open_tab }
-import ../analysis/helpers { stays, visits }
+import ../analysis/helpers { crowd, stays, visits }
 import ../analysis/searches { Search }
 import ../small_log { open_with, small_log }
 
@@ -152,4 +152,33 @@ test "in the sixth month, the page that people misspell their way to is only bur
   expect tab.texts(css("#buried [aria-current=true] .count b")) == ["32"]
   expect tab.texts(css(".verdict"))
     == ["The answer is in Limits and quotas, which is too far down the results."]
+}
+
+// Three visitors go on from "terraform" to another subject, and the rest give up.
+fn terraform(gave_up: Int) -> List<Search> {
+  visits(crowd(gave_up), ["terraform"])
+    + visits([1, 2, 3], ["terraform", "install"], clicks: stays(:install))
+}
+
+test "three visitors who move on don't erase a subject that 28 gave up on" {
+  tab = open_with(terraform(28))
+  expect tab.texts(css("#synonyms .title")).is_empty()
+  expect not tab.has_text(css("#synonyms"), "Held back")
+  expect tab.texts(css("#missing .title")) == ["terraform"]
+  expect tab.texts(css("#missing .count b")) == ["28"]
+}
+
+test "three visitors who are one in ten make a synonym" {
+  tab = open_with(terraform(27))
+  expect tab.texts(css(".finding"))
+    == ["terraform → install Leads to Installing Wherry. 27 attempts gave up. 3 visitors"]
+}
+
+test "nobody strays to a page that their phrase returns, however few they are" {
+  tab = open_with(
+    visits(crowd(40), ["timeout"]) + visits([1, 2, 3], ["timeout"], clicks: stays(:limits))
+  )
+  expect tab.texts(css(".title")) == ["Limits and quotas"]
+  expect tab.texts(css("#buried .detail")) == ["Result 7 for timeout. 40 attempts gave up."]
+  expect tab.texts(css("#buried .count b")) == ["3"]
 }
