@@ -2,13 +2,14 @@
 import ../analysis/attempts { Attempt }
 import ../analysis/settings { Settings }
 import ../sample/docs { Version, has_doc }
-import ./answers { finders_of, leads_to }
+import ./answers { leads_to }
 import ./buried { Burial, BuriedPage, diggers_of, dug_up }
 import ./counting { are_exactly, no_more_than }
 import ./families { related_was_tried, was_tried }
 import ./report { had_no_page, makers_on, on_version, report_on }
 import ./returned { has_returned }
 import ./synonyms { Synonym, makers_of, stands_in_whole_log }
+import ./triers { finders_of }
 
 // One or two people alone in a log can't put anything on a list, however often they come.
 pub proof fn two_make_no_finding(
