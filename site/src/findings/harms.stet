@@ -1,11 +1,12 @@
 // What would mislead a writer, and so must never be in a report. These don't restate the rules.
 import ../analysis/attempts { Attempt }
 import ../analysis/settings { Settings }
-import ../sample/docs { Version, has_doc }
+import ../sample/docs { Doc, Version, has_doc }
 import ./answers { leads_to }
 import ./buried { Burial, BuriedPage, diggers_of, dug_up }
 import ./counting { are_exactly, no_more_than }
 import ./families { related_was_tried, was_tried }
+import ./history { is_straying }
 import ./report { had_no_page, makers_on, on_version, report_on }
 import ./returned { has_returned }
 import ./synonyms { Synonym, makers_of, stands_in_whole_log }
@@ -142,5 +143,20 @@ pub proof fn elsewhere_is_not_here(log: [Attempt], version: Version, settings: S
   if report_on(log, version, settings) returns report {
     spec lost = on_version(log, version).filter(it => had_no_page(it, log))
     prove every subject in report.missing { was_tried(subject.phrases[0], lost) }
+  }
+}
+
+// A few who move on to something else never give a phrase a synonym, or a page.
+pub proof fn straying_gives_nothing(
+  log: [Attempt],
+  version: Version?,
+  settings: Settings,
+  phrase: Text,
+  doc: Doc,
+) {
+  require is_straying(phrase, doc, log)
+  claim not leads_to(phrase, doc, log)
+  claim if report_on(log, version, settings) returns report {
+    every it in report.synonyms { it.change.doc != doc or not it.phrases.has(phrase) }
   }
 }
