@@ -1,6 +1,7 @@
 // Works out which phrases do have a page, from where the people who tried them ended up.
 import ../analysis/attempts { Attempt }
 import ../sample/docs { Doc, Version, has_doc }
+import ./history { History, is_straying }
 import ./synonyms { has_synonym, pages_by_synonym }
 import ./triers { finders_by_find, finders_of, triers_by_phrase, triers_of }
 
@@ -9,11 +10,12 @@ import ./triers { finders_by_find, finders_of, triers_by_phrase, triers_of }
 const enough_finders = 3
 const enough_share = 5
 
-// Three of those who tried the phrase settled on the page, or one in five.
+// Three of those who tried the phrase settled on the page, or one in five, and didn't stray there.
 spec fn is_often_found(phrase: Text, doc: Doc, attempts: [Attempt]) -> Bool {
   opaque
   finders = finders_of(phrase, doc, attempts).size()
-  finders >= 3 or (finders > 0 and 5 * finders >= triers_of(phrase, attempts).size())
+  (finders >= 3 or (finders > 0 and 5 * finders >= triers_of(phrase, attempts).size()))
+    and not is_straying(phrase, doc, attempts)
 }
 
 // A synonym pools the visitors of several phrases, each of which may have too few by itself.
@@ -24,12 +26,13 @@ pub spec fn leads_to(phrase: Text, doc: Doc, attempts: [Attempt]) -> Bool {
 
 pub type Answers { docs: Map<Text, List<Doc>> }
 
-pub fn Answers.new(attempts: [Attempt]) -> Answers {
+pub fn Answers.new(attempts: [Attempt], history: History) -> Answers {
+  proved require identical(history.log, attempts)
   claim every phrase: Text, doc: Doc {
     result.to(phrase).has(doc) == leads_to(phrase, doc, attempts)
   }
 
-  finds = common_finds(attempts) + pages_by_synonym(attempts)
+  finds = common_finds(attempts, history) + pages_by_synonym(attempts, history)
   var docs = Map<Text, List<Doc>>()
   for i, (phrase, doc) in finds {
     invariant every tried: Text, page: Doc {
@@ -42,7 +45,8 @@ pub fn Answers.new(attempts: [Attempt]) -> Answers {
   Answers { docs }
 }
 
-fn common_finds(attempts: [Attempt]) -> List<(Text, Doc)> {
+fn common_finds(attempts: [Attempt], history: History) -> List<(Text, Doc)> {
+  proved require identical(history.log, attempts)
   claim every phrase: Text, doc: Doc {
     result.has((phrase, doc)) == is_often_found(phrase, doc, attempts)
   }
@@ -58,6 +62,7 @@ fn common_finds(attempts: [Attempt]) -> List<(Text, Doc)> {
 
     prove visitors.size == finders_of(phrase, doc, attempts).size() and visitors.size > 0
     prove if triers.get(phrase) is some(all) { all.size == triers_of(phrase, attempts).size() }
+    if history.is_stray(phrase, doc) { continue }
     if visitors.size >= enough_finders or visitors.size * enough_share >= triers[phrase].size {
       finds.push((phrase, doc))
     }

@@ -54,15 +54,21 @@ pub proof fn no_synonym_is_buried(log: [Attempt], version: Version, settings: Se
         page.burial.doc != synonym.change.doc or not synonym.phrases.has(page.burial.phrase)
       }
     } by {
-      not_both(synonym, page.burial, picked, version)
+      not_both(synonym, page.burial, picked, log, version)
     }
   }
 }
 
 // A phrase that buries a page has returned it, and a synonym's phrases never have.
-proof fn not_both(synonym: Synonym, burial: Burial, picked: [Attempt], version: Version) {
-  require every attempt in picked { attempt.version() == version }
-  require synonym.has_true_details(picked) and diggers_of(burial, picked).size() > 0
+proof fn not_both(
+  synonym: Synonym,
+  burial: Burial,
+  picked: [Attempt],
+  log: [Attempt],
+  version: Version,
+) {
+  require every attempt in picked { log.has(attempt) and attempt.version() == version }
+  require synonym.has_true_details(picked, log) and diggers_of(burial, picked).size() > 0
   claim burial.doc != synonym.change.doc or not synonym.phrases.has(burial.phrase)
 }
 
@@ -104,14 +110,14 @@ pub proof fn missing_is_on_no_other_list(log: [Attempt], version: Version, setti
 }
 
 proof fn synonym_leads_to_page(synonym: Synonym, log: [Attempt], version: Version) {
-  require synonym.has_true_details(on_version(log, version)) and synonym.visitors.size >= 3
+  require synonym.has_true_details(on_version(log, version), log) and synonym.visitors.size >= 3
   require are_exactly(synonym.visitors, makers_on(version, synonym.change, log))
   claim every phrase: Text {
     if synonym.phrases.has(phrase) { leads_to(phrase, synonym.change.doc, log) }
   }
 
-  no_more_than(synonym.visitors, makers_of(synonym.change, log))
-  stands_in_whole_log(synonym, on_version(log, version), log, version)
+  no_more_than(synonym.visitors, makers_of(synonym.change, log, log))
+  stands_in_whole_log(synonym, on_version(log, version), log)
 }
 
 proof fn burial_leads_to_page(page: BuriedPage, log: [Attempt], version: Version) {

@@ -4,8 +4,7 @@ import ../analysis/searches { Search }
 import ./report { report_on }
 
 fn subjects(log: [Search]) -> List<Subject> {
-  attempts = attempts_in(log, Settings {})
-  missing_subjects_in(attempts, Answers(attempts), Settings {})
+  report_on(attempts_in(log, Settings {}), none, Settings {}).missing
 }
 
 fn missing(log: [Search]) -> List<Text> {
@@ -31,12 +30,14 @@ test "one visitor who moves on to something else doesn't merge two subjects" {
   expect missing(log) == ["proxy: 4", "windows: 3"]
 }
 
-test "a phrase that leads three visitors to one page isn't missing, however many give up" {
-  lost = visits(crowd(50), ["cron"])
-  expect missing(lost + visits([1, 2, 3], ["cron", "schedule"], clicks: stays(:schedules)))
-    .is_empty()
-  expect missing(lost + visits([1, 2], ["cron", "schedule"], clicks: stays(:schedules)))
-    == ["cron: 50"]
+test "a phrase that leads three visitors to one page isn't missing, unless they strayed" {
+  found = visits([1, 2, 3], ["cron", "schedule"], clicks: stays(:schedules))
+  expect missing(visits(crowd(27), ["cron"]) + found).is_empty()
+  expect missing(visits(crowd(50), ["cron"]) + found) == ["cron: 50"]
+
+  two = visits([1, 2], ["cron", "schedule"], clicks: stays(:schedules))
+  expect missing(visits(crowd(18), ["cron"]) + two) == ["cron: 18"]
+  expect missing(visits(crowd(50), ["cron"]) + two) == ["cron: 50"]
 }
 
 test "nor is a rare phrase that leads one visitor in five to a page" {

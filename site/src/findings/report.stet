@@ -4,10 +4,10 @@ import ../analysis/settings { Settings }
 import ../sample/docs { Doc, Version, has_doc }
 import ./answers { Answers, leads_to }
 import ./buried { Burial, BuriedPage, buried_pages_in, diggers_of }
-import ./counting { are_exactly, visitors_who }
+import ./counting { are_exactly }
+import ./history { History }
 import ./missing { Subject, are_subjects_of, is_lost, missing_subjects_in }
-import ./returned { has_returned }
-import ./synonyms { Change, Synonym, changes_held_back, made_change, makers_of, synonyms_in }
+import ./synonyms { Change, Synonym, changes_held_back, makers_of, synonyms_in }
 
 pub data Report {
   synonyms: List<Synonym>,
@@ -21,9 +21,9 @@ pub spec fn on_version(all_attempts: [Attempt], version: Version?) -> [Attempt] 
   all_attempts.filter(attempt => version is not some(picked) or attempt.version() == picked)
 }
 
-// Those who made the change on that version, judged by what the whole log shows was returned.
+// Those who made the change on that version, judged by the whole log.
 pub spec fn makers_on(version: Version?, change: Change, all_attempts: [Attempt]) -> SpecSet<Int> {
-  visitors_who(on_version(all_attempts, version), it => made_change(it, change, all_attempts))
+  makers_of(change, on_version(all_attempts, version), all_attempts)
 }
 
 // The visitor gave up, and the whole log shows no page in their version for any of their phrases.
@@ -69,7 +69,7 @@ pub fn report_on(all_attempts: [Attempt], version: Version?, settings: Settings)
   )
 
   // The details beside each finding are from that version too.
-  claim every synonym in result.synonyms { synonym.has_true_details(picked) }
+  claim every synonym in result.synonyms { synonym.has_true_details(picked, all_attempts) }
   claim every page in result.buried { page.has_true_details(picked) }
   claim every subject in result.missing {
     if subject.elsewhere is some(doc) {
@@ -95,20 +95,15 @@ pub fn report_on(all_attempts: [Attempt], version: Version?, settings: Settings)
 
   attempts = all_attempts.filter(attempt => version is none or version == attempt.version())
   prove identical(attempts, picked)
-  prove every change: Change {
-    identical(makers_of(change, attempts), makers_on(version, change, all_attempts))
-  } by {
-    picking_keeps_makers(version, change, all_attempts)
-  }
-
-  answers = Answers(all_attempts)
+  history = History(all_attempts)
+  answers = Answers(all_attempts, history)
   prove every attempt in attempts {
     is_lost(attempt, answers) == had_no_page(attempt, all_attempts)
   }
 
-  held = changes_held_back(attempts, settings)
+  held = changes_held_back(attempts, history, settings)
   Report {
-    synonyms: synonyms_in(attempts, settings),
+    synonyms: synonyms_in(attempts, history, settings),
     held_back: held.size,
     buried: buried_pages_in(attempts, settings),
     missing: missing_subjects_in(attempts, answers, settings),
@@ -117,25 +112,6 @@ pub fn report_on(all_attempts: [Attempt], version: Version?, settings: Settings)
 
 spec fn is_falling(counts: [Int]) -> Bool {
   every i in 1..counts.size { counts[i - 1] >= counts[i] }
-}
-
-// What a phrase returns in a version is known from that version's attempts alone.
-proof fn picking_keeps_makers(version: Version?, change: Change, all_attempts: [Attempt]) {
-  spec picked = on_version(all_attempts, version)
-  claim identical(makers_of(change, picked), makers_on(version, change, all_attempts))
-
-  prove every attempt in picked {
-    every phrase: Text {
-      has_returned(picked, phrase, attempt.version(), change.doc)
-        == has_returned(all_attempts, phrase, attempt.version(), change.doc)
-    }
-  }
-
-  filter_same(
-    picked,
-    it => made_change(it, change, picked),
-    it => made_change(it, change, all_attempts),
-  )
 }
 
 // What the lists have to say about one phrase.

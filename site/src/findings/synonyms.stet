@@ -4,7 +4,8 @@ import ../analysis/settings { Settings }
 import ../analysis/steps { Step }
 import ../sample/docs { Doc, Version }
 import ./counting { are_exactly, visitors_who }
-import ./returned { Returned, has_returned }
+import ./history { History, is_straying }
+import ./returned { has_returned }
 import ./votes { Vote, commonest_first, voters_by_topic }
 
 // The words that were dropped, those that replaced them, and the page that this led to.
@@ -51,45 +52,55 @@ fn change_from(step: Step, attempt: Attempt) -> Change? {
   Change { from: dropped.join(" "), to: added.join(" "), doc }
 }
 
+// The phrase never returned the page in that version, and settling there wasn't straying.
+spec fn lacks_synonym(phrase: Text, version: Version, doc: Doc, log: [Attempt]) -> Bool {
+  not has_returned(log, phrase, version, doc) and not is_straying(phrase, doc, log)
+}
+
 // A step's change, if it counts towards a synonym.
-fn evidence_from(step: Step, attempt: Attempt, returned: Returned) -> Change? {
+fn evidence_from(step: Step, attempt: Attempt, history: History) -> Change? {
+  claim every change: Change {
+    (result == change)
+      == (is_change(change, step, attempt)
+        and lacks_synonym(step.phrase(), attempt.version(), change.doc, history.log))
+  }
+
   change = try change_from(step, attempt)
+  phrase = step.phrase()
 
   // If the phrase returns the page, its words are fine, and the ranking or a slip was at fault.
-  if returned.has(step.phrase(), attempt.version(), change.doc) { none } else { change }
+  if history.returns(phrase, attempt.version(), change.doc) { return none }
+  if history.is_stray(phrase, change.doc) { none } else { change }
 }
 
 // The changes that an attempt counts towards, in the order of its steps.
-pub fn changes_in(attempt: Attempt, returned: Returned) -> List<Change> {
+pub fn changes_in(attempt: Attempt, history: History) -> List<Change> {
   claim every change: Change {
-    result.has(change) == any step in attempt.steps {
-      is_change(change, step, attempt)
-        and not returned.has(step.phrase(), attempt.version(), change.doc)
-    }
+    result.has(change) == made_change(attempt, change, history.log)
   }
 
-  attempt.steps.filter_map(step => evidence_from(step, attempt, returned))
+  attempt.steps.filter_map(step => evidence_from(step, attempt, history))
 }
 
-// The attempt made the change, to a phrase that never returned the page in its version.
-pub spec fn made_change(attempt: Attempt, change: Change, attempts: [Attempt]) -> Bool {
+// The attempt made the change, to a phrase that the whole log shows to lack a synonym.
+pub spec fn made_change(attempt: Attempt, change: Change, log: [Attempt]) -> Bool {
   opaque
   any step in attempt.steps {
     is_change(change, step, attempt)
-      and not has_returned(attempts, step.phrase(), attempt.version(), change.doc)
+      and lacks_synonym(step.phrase(), attempt.version(), change.doc, log)
   }
 }
 
-pub spec fn makers_of(change: Change, attempts: [Attempt]) -> SpecSet<Int> {
-  visitors_who(attempts, attempt => made_change(attempt, change, attempts))
+pub spec fn makers_of(change: Change, attempts: [Attempt], log: [Attempt]) -> SpecSet<Int> {
+  visitors_who(attempts, attempt => made_change(attempt, change, log))
 }
 
 // Who made each successful change that counts towards a synonym.
-pub fn visitors_by_change(attempts: [Attempt]) -> Map<Change, Set<Int>> {
+pub fn visitors_by_change(attempts: [Attempt], history: History) -> Map<Change, Set<Int>> {
   claim every change, visitors in result {
     every visitor in visitors {
       any attempt in attempts {
-        attempt.visitor() == visitor and made_change(attempt, change, attempts)
+        attempt.visitor() == visitor and made_change(attempt, change, history.log)
       }
     }
   }
@@ -98,44 +109,39 @@ pub fn visitors_by_change(attempts: [Attempt]) -> Map<Change, Set<Int>> {
   claim every attempt in attempts {
     every step in attempt.steps {
       if change_from(step, attempt) is some(change) {
-        has_returned(attempts, step.phrase(), attempt.version(), change.doc)
+        has_returned(history.log, step.phrase(), attempt.version(), change.doc)
+          or is_straying(step.phrase(), change.doc, history.log)
           or (result.get(change) is some(visitors) and visitors.has(attempt.visitor()))
       }
     }
   }
 
   // It has just the changes that somebody made, each with just those who made it.
-  claim every change, visitors in result { are_exactly(visitors, makers_of(change, attempts)) }
-  claim every change: Change {
-    result.has(change) == (makers_of(change, attempts).size() > 0)
+  claim every change, visitors in result {
+    are_exactly(visitors, makers_of(change, attempts, history.log))
   }
 
-  returned = Returned(attempts)
+  claim every change: Change {
+    result.has(change) == (makers_of(change, attempts, history.log).size() > 0)
+  }
+
   var votes = List<Vote<Change>>()
   for i, attempt in attempts {
     invariant every vote in votes {
       any done in attempts {
-        done.visitor() == vote.visitor and made_change(done, vote.topic, attempts)
+        done.visitor() == vote.visitor and made_change(done, vote.topic, history.log)
       }
     }
 
     invariant every done in attempts[..i] {
       every change: Change {
-        if made_change(done, change, attempts) {
+        if made_change(done, change, history.log) {
           votes.has(Vote { topic: change, visitor: done.visitor() })
         }
       }
     }
 
-    changes = changes_in(attempt, returned)
-    prove every change: Change {
-      changes.has(change) == made_change(attempt, change, attempts)
-    } by {
-      // Without this, the proof takes a long search.
-      unfold made_change(attempt, change, attempts)
-    }
-
-    for change in changes {
+    for change in changes_in(attempt, history) {
       votes.push(Vote { topic: change, visitor: attempt.visitor() })
     }
   }
@@ -143,34 +149,34 @@ pub fn visitors_by_change(attempts: [Attempt]) -> Map<Change, Set<Int>> {
   voters_by_topic(votes)
 }
 
-pub fn synonyms_in(attempts: [Attempt], settings: Settings) -> List<Synonym> {
+// `history` should come from the whole log, even if `attempts` are only those of one version.
+pub fn synonyms_in(attempts: [Attempt], history: History, settings: Settings) -> List<Synonym> {
   // A synonym is proposed only when several different visitors made the same successful change.
   claim every synonym in result {
     synonym.visitors.size >= max(3, settings.several) and every visitor in synonym.visitors {
       any attempt in attempts {
-        attempt.visitor() == visitor and made_change(attempt, synonym.change, attempts)
+        attempt.visitor() == visitor and made_change(attempt, synonym.change, history.log)
       }
     }
   }
 
   // Everyone who made a synonym's change is counted for it.
   claim every synonym in result {
-    are_exactly(synonym.visitors, makers_of(synonym.change, attempts))
+    are_exactly(synonym.visitors, makers_of(synonym.change, attempts, history.log))
   }
 
   // Every change with enough visitors is listed, and only once.
   claim every change: Change {
-    if makers_of(change, attempts).size() >= settings.several {
+    if makers_of(change, attempts, history.log).size() >= settings.several {
       any synonym in result { synonym.change == change }
     }
   }
 
   claim result.all_distinct(synonym => synonym.change)
-  claim every synonym in result { synonym.has_true_details(attempts) }
+  claim every synonym in result { synonym.has_true_details(attempts, history.log) }
   claim every i in 1..result.size { result[i - 1].visitors.size >= result[i].visitors.size }
 
-  returned = Returned(attempts)
-  voters = visitors_by_change(attempts)
+  voters = visitors_by_change(attempts, history)
   var synonyms = List<Synonym>()
   for change, visitors in voters {
     invariant synonyms.all_distinct(synonym => synonym.change)
@@ -187,59 +193,54 @@ pub fn synonyms_in(attempts: [Attempt], settings: Settings) -> List<Synonym> {
     }
 
     if visitors.size >= settings.several {
-      synonyms.push(describe(change, visitors, attempts, returned))
+      synonyms.push(describe(change, visitors, attempts, history))
     }
   }
 
   synonyms.sorted_by(synonym => (-synonym.visitors.size, -synonym.gave_up))
 }
 
-pub fn changes_held_back(attempts: [Attempt], settings: Settings) -> List<Change> {
+pub fn changes_held_back(
+  attempts: [Attempt],
+  history: History,
+  settings: Settings,
+) -> List<Change> {
   claim result.all_distinct(it => it)
   claim every change: Change {
-    result.has(change) == (0 < makers_of(change, attempts).size() < settings.several)
+    result.has(change) == (0 < makers_of(change, attempts, history.log).size() < settings.several)
   }
 
-  voters = visitors_by_change(attempts)
+  voters = visitors_by_change(attempts, history)
   voters.keys().filter(change => voters[change].size < settings.several)
 }
 
 // Three visitors made one change that led to the page, and somebody made it to this phrase.
-pub spec fn has_synonym(phrase: Text, doc: Doc, attempts: [Attempt]) -> Bool {
+pub spec fn has_synonym(phrase: Text, doc: Doc, log: [Attempt]) -> Bool {
   opaque
   any change: Change {
     change.doc == doc
-      and makers_of(change, attempts).size() >= 3
-      and any attempt in attempts { left_phrase(attempt, phrase, change, attempts) }
+      and makers_of(change, log, log).size() >= 3
+      and any attempt in log { left_phrase(attempt, phrase, change, log) }
   }
 }
 
 // A synonym for one version's attempts is one for the whole log.
-pub proof fn stands_in_whole_log(
-  synonym: Synonym,
-  picked: [Attempt],
-  log: [Attempt],
-  version: Version,
-) {
-  require synonym.has_true_details(picked) and makers_of(synonym.change, log).size() >= 3
-  require every attempt in picked { log.has(attempt) and attempt.version() == version }
-  require every phrase: Text {
-    has_returned(picked, phrase, version, synonym.change.doc)
-      == has_returned(log, phrase, version, synonym.change.doc)
-  }
-
+pub proof fn stands_in_whole_log(synonym: Synonym, picked: [Attempt], log: [Attempt]) {
+  require synonym.has_true_details(picked, log) and makers_of(synonym.change, log, log).size() >= 3
+  require every attempt in picked { log.has(attempt) }
   claim every phrase: Text {
     if synonym.phrases.has(phrase) { has_synonym(phrase, synonym.change.doc, log) }
   }
 }
 
 // Each phrase that would have a synonym at the lowest threshold, with that synonym's page.
-pub fn pages_by_synonym(attempts: [Attempt]) -> List<(Text, Doc)> {
+pub fn pages_by_synonym(attempts: [Attempt], history: History) -> List<(Text, Doc)> {
+  proved require identical(history.log, attempts)
   claim every phrase: Text, doc: Doc {
     result.has((phrase, doc)) == has_synonym(phrase, doc, attempts)
   }
 
-  synonyms = synonyms_in(attempts, Settings { several: 3 })
+  synonyms = synonyms_in(attempts, history, Settings { several: 3 })
   prove every synonym in synonyms {
     every phrase in synonym.phrases { has_synonym(phrase, synonym.change.doc, attempts) }
   }
@@ -260,19 +261,18 @@ pub fn pages_by_synonym(attempts: [Attempt]) -> List<(Text, Doc)> {
 
 // Its phrases are just those that its change was made to, and it counts who failed with one of
 // them.
-pub spec fn Synonym.has_true_details(self, attempts: [Attempt]) -> Bool {
+pub spec fn Synonym.has_true_details(self, attempts: [Attempt], log: [Attempt]) -> Bool {
   opaque
   (every phrase: Text {
-    @phrases.has(phrase)
-      == any attempt in attempts { left_phrase(attempt, phrase, @change, attempts) }
+    @phrases.has(phrase) == any attempt in attempts { left_phrase(attempt, phrase, @change, log) }
   })
     and @gave_up
       == attempts.count(it => it.outcome.is_failure and it.phrases.any(p => @phrases.has(p)))
 }
 
-spec fn left_phrase(attempt: Attempt, phrase: Text, change: Change, attempts: [Attempt]) -> Bool {
+spec fn left_phrase(attempt: Attempt, phrase: Text, change: Change, log: [Attempt]) -> Bool {
   changed_phrase(attempt, phrase, change)
-    and not has_returned(attempts, phrase, attempt.version(), change.doc)
+    and lacks_synonym(phrase, attempt.version(), change.doc, log)
 }
 
 spec fn changed_phrase(attempt: Attempt, phrase: Text, change: Change) -> Bool {
@@ -280,19 +280,14 @@ spec fn changed_phrase(attempt: Attempt, phrase: Text, change: Change) -> Bool {
   any step in attempt.steps { step.phrase() == phrase and is_change(change, step, attempt) }
 }
 
-fn describe(
-  change: Change,
-  visitors: Set<Int>,
-  attempts: [Attempt],
-  returned: Returned,
-) -> Synonym {
-  proved require returned.is_that_of(attempts)
+fn describe(change: Change, visitors: Set<Int>, attempts: [Attempt], history: History) -> Synonym {
   claim result.change == change and identical(result.visitors, visitors)
-  claim result.has_true_details(attempts)
+  claim result.has_true_details(attempts, history.log)
 
-  left = attempts.flat_map(attempt => phrases_left(attempt, change, returned))
+  left = attempts.flat_map(attempt => phrases_left(attempt, change, history))
   prove every phrase: Text {
-    left.has(phrase) == any attempt in attempts { left_phrase(attempt, phrase, change, attempts) }
+    left.has(phrase)
+      == any attempt in attempts { left_phrase(attempt, phrase, change, history.log) }
   }
 
   phrases = commonest_first(left)
@@ -300,16 +295,14 @@ fn describe(
   Synonym { change, visitors, phrases, gave_up }
 }
 
-fn phrases_left(attempt: Attempt, change: Change, returned: Returned) -> List<Text> {
+fn phrases_left(attempt: Attempt, change: Change, history: History) -> List<Text> {
   claim every phrase: Text {
-    result.has(phrase)
-      == (changed_phrase(attempt, phrase, change)
-        and not returned.has(phrase, attempt.version(), change.doc))
+    result.has(phrase) == left_phrase(attempt, phrase, change, history.log)
   }
 
   if attempt.settled_on != change.doc { return [] }
   attempt.steps
-    .filter(step => evidence_from(step, attempt, returned) == change)
+    .filter(step => evidence_from(step, attempt, history) == change)
     .map(step => step.phrase())
 }
 

@@ -1,11 +1,15 @@
 import ../analysis/attempts { attempts_in }
-import ../analysis/helpers { returns, stays, visits }
+import ../analysis/helpers { crowd, returns, stays, visits }
 import ../analysis/searches { Search }
 import ../sample/docs { Version }
 import ./report { report_on }
 
+fn synonyms_for(log: [Search], settings: Settings = Settings {}) -> List<Synonym> {
+  report_on(attempts_in(log, settings), none, settings).synonyms
+}
+
 fn proposed(log: [Search], settings: Settings = Settings {}) -> List<Text> {
-  synonyms_in(attempts_in(log, settings), settings)
+  synonyms_for(log, settings: settings)
     .map(it => "{it.change.from} > {it.change.to}: {it.visitors.size}, {it.gave_up} gave up")
 }
 
@@ -28,7 +32,7 @@ test "a change that ends in an immediate return doesn't count" {
 test "only the words that changed are the synonym" {
   log = visits([1, 2], ["undo deploy", "rollback deploy"], clicks: stays(:rollback))
     + visits([3], ["undo", "rollback"], clicks: stays(:rollback))
-  synonyms = synonyms_in(attempts_in(log, Settings {}), Settings {})
+  synonyms = synonyms_for(log)
   expect synonyms.map(it => it.phrases) == [["undo deploy", "undo"]]
   expect synonyms_file(synonyms) == "undo => undo, rollback\n"
 }
@@ -63,7 +67,7 @@ test "a synonym's commonest phrase is first, and each of them gets its verdict" 
 test "the same words have one line in the file, though they lead to two pages" {
   log = visits([1, 2, 3], ["https", "domain"], clicks: stays(:domains))
     + visits([4, 5, 6], ["https", "domain"], clicks: stays(:certificates))
-  synonyms = synonyms_in(attempts_in(log, Settings {}), Settings {})
+  synonyms = synonyms_for(log)
   expect synonyms.size == 2
   expect synonyms_file(synonyms) == "https => https, domain\n"
 }
@@ -110,7 +114,7 @@ test "a synonym leaves out a phrase that returns its page, though it keeps the s
   log = visits([1, 2, 3], ["timeout minutes", "limits minutes"], clicks: stays(:limits))
     + visits([4], ["timeuot", "limits"], clicks: stays(:limits))
     + visits([5], ["timeout"])
-  synonyms = synonyms_in(attempts_in(log, Settings {}), Settings {})
+  synonyms = synonyms_for(log)
   expect synonyms.map(it => it.phrases) == [["timeout minutes"]]
   expect proposed(log) == ["timeout > limits: 3, 0 gave up"]
 }
@@ -157,4 +161,30 @@ test "a slip counts only in a version where nobody finished the word correctly" 
       == if visitors >= 3 { [visitors] } else { [] }
     expect report.held_back == if 1 <= visitors < 3 { 1 } else { 0 }
   }
+}
+
+test "a phrase that was strayed from is left out of a synonym, and so are its visitors" {
+  log = visits([1, 2, 3], ["undo", "rollback"], clicks: stays(:rollback))
+    + visits([4], ["undo deploy", "rollback deploy"], clicks: stays(:rollback))
+  expect proposed(log + visits(crowd(9), ["undo deploy"])) == ["undo > rollback: 4, 9 gave up"]
+  expect proposed(log + visits(crowd(10), ["undo deploy"])) == ["undo > rollback: 3, 0 gave up"]
+}
+
+test "a change that strayed isn't held back, whichever version the rest gave up on" {
+  log = cron([1]) + visits(crowd(9), ["cron"], version: :v2_8)
+  pick: Version? = each(none, some(Version.v3_1))
+  expect report_on(attempts_in(log, Settings {}), pick, Settings {}).held_back == 1
+  one_more = log + visits([2], ["cron"], version: :v3_0)
+  expect report_on(attempts_in(one_more, Settings {}), pick, Settings {}).held_back == 0
+}
+
+test "one visitor who gives up again and again doesn't make others stray" {
+  log = cron([1, 2, 3]) + visits(List.filled(40, 4), ["cron"])
+  expect proposed(log) == ["cron > schedule: 3, 40 gave up"]
+}
+
+test "nobody strays to a page that their phrase returns in another version" {
+  log = visits([1, 2, 3], ["timeuot", "limits"], clicks: stays(:limits))
+    + visits(crowd(40), ["timeout"], version: :v2_8)
+  expect synonyms_for(log).map(it => it.visitors.size) == [3]
 }

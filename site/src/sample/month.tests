@@ -1,11 +1,7 @@
 import ../analysis/attempts { attempts_in }
 import ../analysis/helpers { stays, visits }
 import ../analysis/settings { Settings }
-import ../findings/answers { Answers }
-import ../findings/buried { buried_pages_in }
-import ../findings/missing { missing_subjects_in }
-import ../findings/report { report_on }
-import ../findings/synonyms { synonyms_in }
+import ../findings/report { Report, report_on }
 import ./docs { has_doc }
 
 test "a seed always makes the same month, in which nobody searches while reading a page" {
@@ -20,9 +16,9 @@ test "a seed always makes the same month, in which nobody searches while reading
 
 test "the analysis finds the troubles that were planted, and no others" {
   set_time_limit(120s)
-  attempts = attempts_in(made_up_log(each(1..=100)), Settings {})
+  report = report_on_month(each(1..=100))
 
-  synonyms = synonyms_in(attempts, Settings {}).map(it => "{it.change.from} > {it.change.to}")
+  synonyms = report.synonyms.map(it => "{it.change.from} > {it.change.to}")
   expect synonyms.sorted() == [
     "api key > secrets",
     "clear > purge",
@@ -34,18 +30,16 @@ test "the analysis finds the troubles that were planted, and no others" {
     "undo > rollback",
   ]
 
-  buried =
-    buried_pages_in(attempts, Settings {}).map(it => "{it.burial.phrase} > {it.burial.doc.name}")
+  buried = report.buried.map(it => "{it.burial.phrase} > {it.burial.doc.name}")
   expect buried.sorted() == ["cache > fresh_builds", "permission > roles", "timeout > limits"]
 
-  subjects = missing_subjects_in(attempts, Answers(attempts), Settings {})
-  expect subjects.map(it => need_behind(it.phrases[0])).sorted_by(need => Int(need))
+  expect report.missing.map(it => need_behind(it.phrases[0])).sorted_by(need => Int(need))
     == [Need.docker, :monorepo, :terraform, :proxy, :windows, :backup]
 }
 
 test "no synonym is proposed for a phrase that the site's search already answers with its page" {
   set_time_limit(120s)
-  for synonym in synonyms_in(attempts_in(made_up_log(each(1..=100)), Settings {}), Settings {}) {
+  for synonym in report_on_month(each(1..=100)).synonyms {
     for phrase in synonym.phrases {
       expect not Version.all.any(it => engine.results_for(phrase, it).has(synonym.change.doc))
     }
@@ -78,7 +72,7 @@ test "every slip and half-typed search is read as a phrase that was meant" {
 }
 
 test "four visitors who stop at “bac” aren't a subject beside “backup”" {
-  report = report_on(attempts_in(made_up_log(529), Settings {}), none, Settings {})
+  report = report_on_month(529)
   expect report.missing.map(it => it.phrases[0])
     == ["terraform", "proxy", "docker", "windows", "monorepo", "backup"]
 }
@@ -101,6 +95,10 @@ test "with a version picked, only the troubles that it has are listed" {
       expect not need_behind(subject.phrases[0]).docs.any(doc => has_doc(version, doc))
     }
   }
+}
+
+fn report_on_month(month: Int) -> Report {
+  report_on(attempts_in(made_up_log(month), Settings {}), none, Settings {})
 }
 
 fn need_behind(phrase: Str) -> Need {

@@ -124,13 +124,13 @@ test "what half a word returns doesn't rule out a synonym for the whole one" {
   expect tab.texts(css("#synonyms .count b")) == ["3"]
 }
 
-test "the first month has eight synonyms, and holds back three changes" {
+test "the first month has eight synonyms, and holds back no change that strayed" {
   tab = open_tab("/")
   (titles, counts) = (tab.texts(css("#synonyms .title")), tab.texts(css("#synonyms .count b")))
   expect titles.size == 8
   expect (titles[0], counts[0]) == ("undo → rollback", "39")
   expect (titles[7], counts[7]) == ("clear → purge", "10")
-  expect tab.is_visible("Held back: 3 changes made by fewer than 3 visitors.")
+  expect tab.texts(css("#synonyms footer")) == ["Copy as synonyms.txt"]
 }
 
 test "in the sixth month, the page that people misspell their way to is only buried" {
@@ -143,7 +143,7 @@ test "in the sixth month, the page that people misspell their way to is only bur
   (titles, counts) = (tab.texts(css("#synonyms .title")), tab.texts(css("#synonyms .count b")))
   expect titles.size == 8 and not titles.has("timeout → limits")
   expect (titles[0], counts[0]) == ("undo → rollback", "40")
-  expect tab.is_visible("Held back: 1 change made by fewer than 3 visitors.")
+  expect tab.texts(css("#synonyms footer")) == ["Copy as synonyms.txt"]
   tab.click("Copy as synonyms.txt")
   expect tab.copied()?.contains("timeout") == false
 

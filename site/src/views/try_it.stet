@@ -4,7 +4,7 @@ import widgets/dialog
 import widgets/toasts
 import ../analysis/attempts { attempts_in }
 import ../dashboard
-import ../findings/returned { Returned }
+import ../findings/history { History }
 import ../findings/synonyms { Change, changes_in, visitors_by_change }
 import ../sample/docs { Doc, Version }
 import ../sample/own_visit { OwnVisit, unnumbered }
@@ -132,8 +132,8 @@ view DocPage(doc: Doc) {
 view Reading() {
   live attempts = attempts_in(dashboard.log + @visit.searches, dashboard.settings)
   live own = @attempts.filter(attempt => attempt.visitor() == unnumbered)
-  live returned = Returned(@attempts)
-  live voters = visitors_by_change(@attempts)
+  live history = History(@attempts)
+  live voters = visitors_by_change(@attempts, @history)
 
   <section class="reading" aria-label="What the dashboard sees">
     <div>
@@ -147,7 +147,7 @@ view Reading() {
       for i, attempt in @own key i {
         <h3>"Attempt {i + 1}"</h3>
         <Story attempt={attempt} settings={dashboard.settings}/>
-        for change in Set.of(changes_in(attempt, @returned)).keys() key change {
+        for change in Set.of(changes_in(attempt, @history)).keys() key change {
           <Tally change={change} visitors={@voters[change].size}/>
         }
       }
