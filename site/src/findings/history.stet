@@ -1,7 +1,7 @@
 // What the whole log shows about each phrase, whichever version is picked.
 import ../analysis/attempts { Attempt }
 import ../sample/docs { Doc, Version }
-import ./counting { are_exactly }
+import ./counting { are_exactly, visitors_who }
 import ./returned { Returned, has_returned }
 import ./triers { finders_by_find, finders_of, triers_by_phrase, triers_of }
 
@@ -54,4 +54,23 @@ pub fn History.is_stray(self, phrase: Text, doc: Doc) -> Bool {
   claim result == is_straying(phrase, doc, @log)
 
   @strays.has((phrase, doc))
+}
+
+// Who strayed to the page from any of the phrases.
+pub spec fn strayers_of(phrases: [Text], doc: Doc, log: [Attempt]) -> SpecSet<Int> {
+  visitors_who(log, attempt => {
+    attempt.settled_on == doc
+      and any phrase in phrases { attempt.phrases.has(phrase) and is_straying(phrase, doc, log) }
+  })
+}
+
+pub fn History.strayers(self, phrases: [Text], doc: Doc) -> Set<Int> {
+  claim are_exactly(result, strayers_of(phrases, doc, @log))
+
+  var strayers = Set<Int>()
+  for phrase in phrases {
+    if @strays.get((phrase, doc)) is some(visitors) { strayers.add_all(visitors) }
+  }
+
+  strayers
 }

@@ -4,7 +4,9 @@ import ../analysis/settings { Settings }
 import ../sample/docs { Doc }
 import ./answers { Answers }
 import ./counting { are_exactly, visitors_who }
+import ./detours { Detour, is_main_detour, main_detour }
 import ./families { Families, are_related, was_tried }
+import ./history { History }
 import ./votes { Vote, commonest_first, voters_by_topic }
 
 pub data Subject {
@@ -13,6 +15,8 @@ pub data Subject {
   visitors: Set<Int>,
   // A page that answers it in other versions.
   elsewhere: Doc?,
+  // A page that several strayed to from its phrases, in the whole log.
+  detour: Detour?,
 }
 
 // The visitor gave up, and nothing that they tried has a page in their version.
@@ -62,10 +66,12 @@ pub spec fn are_subjects_of(subjects: [Subject], lost: [Attempt], settings: Sett
     }
 }
 
-// `answers` should come from the whole log, even if `attempts` are only those of one version.
+// `answers` and `history` should come from the whole log, even if `attempts` are only those of one
+// version.
 pub fn missing_subjects_in(
   attempts: [Attempt],
   answers: Answers,
+  history: History,
   settings: Settings,
 ) -> List<Subject> {
   // Several visitors are behind each subject, and each gave up with no page to be found.
@@ -77,6 +83,7 @@ pub fn missing_subjects_in(
 
   claim are_subjects_of(result, attempts.filter(attempt => is_lost(attempt, answers)), settings)
   claim every subject in result { subject.elsewhere == answers.to(subject.phrases[0]).first() }
+  claim every subject in result { is_main_detour(subject.detour, subject.phrases, history.log) }
   claim every i in 1..result.size { result[i - 1].visitors.size >= result[i].visitors.size }
 
   lost = attempts.filter(attempt => is_lost(attempt, answers))
@@ -114,7 +121,9 @@ pub fn missing_subjects_in(
 
     if visitors.size < settings.several { continue }
     phrases = phrases_of(family, lost, families)
-    subjects.push(Subject { phrases, visitors, elsewhere: answers.to(phrases[0]).first() })
+    elsewhere = answers.to(phrases[0]).first()
+    detour = main_detour(phrases, history)
+    subjects.push(Subject { phrases, visitors, elsewhere, detour })
   }
 
   subjects.sorted_by(subject => -subject.visitors.size)

@@ -5,6 +5,7 @@ import ../sample/docs { Doc, Version, has_doc }
 import ./answers { Answers, leads_to }
 import ./buried { Burial, BuriedPage, buried_pages_in, diggers_of }
 import ./counting { are_exactly }
+import ./detours { is_main_detour }
 import ./history { History }
 import ./missing { Subject, are_subjects_of, is_lost, missing_subjects_in }
 import ./synonyms { Change, Synonym, changes_held_back, makers_of, synonyms_in }
@@ -79,6 +80,9 @@ pub fn report_on(all_attempts: [Attempt], version: Version?, settings: Settings)
     }
   }
 
+  // Where a subject's visitors strayed to is from the whole log.
+  claim every it in result.missing { is_main_detour(it.detour, it.phrases, all_attempts) }
+
   // A change is held back if somebody made it, but too few.
   claim any held: List<Change> {
     held.size == result.held_back and held.all_distinct(it => it) and every change: Change {
@@ -106,7 +110,7 @@ pub fn report_on(all_attempts: [Attempt], version: Version?, settings: Settings)
     synonyms: synonyms_in(attempts, history, settings),
     held_back: held.size,
     buried: buried_pages_in(attempts, settings),
-    missing: missing_subjects_in(attempts, answers, settings),
+    missing: missing_subjects_in(attempts, answers, history, settings),
   }
 }
 

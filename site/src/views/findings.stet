@@ -123,6 +123,9 @@ view Subjects() {
         if subject.elsewhere is some(doc) {
           <span class="detail elsewhere">"{doc.title} is only in {versions_with(doc)}."</span>
         }
+        if subject.detour is some(detour) {
+          <span class="detail">"{detour.visitors} visitors went on to {detour.doc.title}."</span>
+        }
       </Finding>
     }
   </ol>

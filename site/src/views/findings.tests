@@ -166,6 +166,16 @@ test "three visitors who move on don't erase a subject that 28 gave up on" {
   expect not tab.has_text(css("#synonyms"), "Held back")
   expect tab.texts(css("#missing .title")) == ["terraform"]
   expect tab.texts(css("#missing .count b")) == ["28"]
+  expect tab.texts(css("#missing .detail")) == ["3 visitors went on to Installing Wherry."]
+  expect tab.texts(css("[data-outcome=reworded] .figure b")) == ["3"]
+}
+
+test "where visitors strayed to is from the whole log, whatever the version and the threshold" {
+  tab = open_with(terraform(28) + visits(crowd(5, from: 200), ["terraform"], version: :v2_8))
+  tab.store(:local, "settings", `{"several":5}`)
+  tab.visit("/?version=2.8")
+  expect tab.texts(css(".finding"))
+    == ["terraform 3 visitors went on to Installing Wherry. 5 visitors"]
 }
 
 test "three visitors who are one in ten make a synonym" {
