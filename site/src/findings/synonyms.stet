@@ -82,6 +82,14 @@ pub fn changes_in(attempt: Attempt, history: History) -> List<Change> {
   attempt.steps.filter_map(step => evidence_from(step, attempt, history))
 }
 
+// The changes that an attempt doesn't count towards because it strayed, each with its phrase.
+pub fn stray_changes_in(attempt: Attempt, history: History) -> List<(Text, Change)> {
+  attempt.steps.filter_map(step => {
+    change = try change_from(step, attempt)
+    if history.is_stray(step.phrase(), change.doc) { (step.phrase(), change) } else { none }
+  })
+}
+
 // The attempt made the change, to a phrase that the whole log shows to lack a synonym.
 pub spec fn made_change(attempt: Attempt, change: Change, log: [Attempt]) -> Bool {
   opaque

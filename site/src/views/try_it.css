@@ -26,7 +26,7 @@ article h3 { font-family: var(--font-heading); font-size: 1.4rem; }
 .reading > div { margin-bottom: auto; }
 .reading .hint, .reading h3 { margin: 0.8rem 0 0.4rem; }
 .reading h3 { font-size: 0.9rem; }
-.tally { margin: 0.6rem 0 0; padding: 0.5rem 0.7rem; border-radius: 8px; background: var(--secondary); font-size: 0.875rem; }
+.tally, .stray { margin: 0.6rem 0 0; padding: 0.5rem 0.7rem; border-radius: 8px; background: var(--secondary); font-size: 0.875rem; }
 .tally.reached { background: color-mix(in srgb, var(--reworded) 18%, var(--card)); }
 
 @media (max-width: 44rem) {

@@ -5,7 +5,7 @@ import widgets/toasts
 import ../analysis/attempts { attempts_in }
 import ../dashboard
 import ../findings/history { History }
-import ../findings/synonyms { Change, changes_in, visitors_by_change }
+import ../findings/synonyms { Change, changes_in, stray_changes_in, visitors_by_change }
 import ../sample/docs { Doc, Version }
 import ../sample/own_visit { OwnVisit, unnumbered }
 import ./story { Story }
@@ -150,6 +150,9 @@ view Reading() {
         for change in Set.of(changes_in(attempt, @history)).keys() key change {
           <Tally change={change} visitors={@voters[change].size}/>
         }
+        for (phrase, change) in Set.of(stray_changes_in(attempt, @history)).keys() key phrase {
+          <Stray phrase={phrase} change={change}/>
+        }
       }
     </div>
   </section>
@@ -165,5 +168,13 @@ view Tally(change: Change, visitors: Int) {
     } else {
       " has {visitors} of the {@needed} visitors that a synonym needs."
     }
+  </p>
+}
+
+view Stray(phrase: Str, change: Change) {
+  <p class="stray">
+    <code>"{change.from} → {change.to}"</code>
+    " isn't counted, since it's straying: fewer than one in ten of the visitors who tried “{phrase}” "
+    "settled on {change.doc.title}, and that phrase doesn't return it in any version."
   </p>
 }

@@ -1,4 +1,5 @@
 import test_tabs { BrowserTab, css, open_tab, wait }
+import ../analysis/helpers { crowd, visits }
 import ../small_log { open_with }
 
 with test_tabs
@@ -85,6 +86,30 @@ test "a slip isn't tallied if the log shows that its phrase returns the page" {
   expect tab.texts(css(".story .search")) == ["timeuot 0 results", "limits 1 result"]
   expect tab.texts(css(".story .ending")) == ["Settled on Limits and quotas"]
   expect tab.texts(css(".tally")).is_empty()
+}
+
+// Others have given up on "wipe cache", and the reader tries it on the way to a page.
+fn find_after(gave_up: Int) -> BrowserTab {
+  tab = open_with(visits(crowd(gave_up), ["wipe cache"]))
+  tab.click("Search the docs yourself")
+  retype(tab, "flush cache")
+  find_by_rewording(tab)
+  tab
+}
+
+test "a change that strays isn't tallied, and the page says why" {
+  tab = find_after(10)
+  expect tab.texts(css(".story .ending")) == ["Settled on Starting afresh"]
+  expect tab.texts(css(".tally code")) == ["flush → purge"]
+  expect tab.texts(css(".stray")) == [
+    "wipe → purge isn't counted, since it's straying: fewer than one in ten of the visitors who tried “wipe cache” settled on Starting afresh, and that phrase doesn't return it in any version.",
+  ]
+}
+
+test "a reader who's one in ten of a phrase's visitors hasn't strayed" {
+  tab = find_after(9)
+  expect tab.texts(css(".tally code")) == ["flush → purge", "wipe → purge"]
+  expect tab.count(css(".stray")) == 0
 }
 
 test "going straight back undoes the success, and going back later doesn't" {
