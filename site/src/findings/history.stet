@@ -59,8 +59,9 @@ pub fn History.is_stray(self, phrase: Text, doc: Doc) -> Bool {
 // Who strayed to the page from any of the phrases.
 pub spec fn strayers_of(phrases: [Text], doc: Doc, log: [Attempt]) -> SpecSet<Int> {
   visitors_who(log, attempt => {
-    attempt.settled_on == doc
-      and any phrase in phrases { attempt.phrases.has(phrase) and is_straying(phrase, doc, log) }
+    attempt.settled_on == doc and any phrase in phrases {
+      attempt.phrases.has(phrase) and is_straying(phrase, doc, log)
+    }
   })
 }
 

@@ -30,6 +30,12 @@ test "one visitor who moves on to something else doesn't merge two subjects" {
   expect missing(log) == ["proxy: 4", "windows: 3"]
 }
 
+test "two visitors merge two subjects only if they're one in five of the rarer phrase's" {
+  log = visits(crowd(20), ["terraform"]) + visits([1, 2], ["proxy", "terraform"])
+  expect missing(log + visits(crowd(9, from: 200), ["proxy"])) == ["terraform: 20", "proxy: 11"]
+  expect missing(log + visits(crowd(8, from: 200), ["proxy"])) == ["terraform, proxy: 30"]
+}
+
 test "a phrase that leads three visitors to one page isn't missing, unless they strayed" {
   found = visits([1, 2, 3], ["cron", "schedule"], clicks: stays(:schedules))
   expect missing(visits(crowd(27), ["cron"]) + found).is_empty()

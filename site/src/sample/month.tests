@@ -2,7 +2,7 @@ import ../analysis/attempts { attempts_in }
 import ../analysis/helpers { stays, visits }
 import ../analysis/settings { Settings }
 import ../findings/report { Report, report_on }
-import ./docs { has_doc }
+import ./docs { Doc, has_doc }
 
 test "a seed always makes the same month, in which nobody searches while reading a page" {
   log = made_up_log(1)
@@ -75,6 +75,11 @@ test "four visitors who stop at “bac” aren't a subject beside “backup”" 
   report = report_on_month(529)
   expect report.missing.map(it => it.phrases[0])
     == ["terraform", "proxy", "docker", "windows", "monorepo", "backup"]
+}
+
+test "two visitors who move on don't put “docker” inside “terraform”" {
+  subjects = report_on_month(816).missing.map(it => (it.phrases[0], it.visitors.size, it.elsewhere))
+  expect subjects[..2] == [("terraform", 42, none), ("docker", 37, some(Doc.docker))]
 }
 
 test "with a version picked, only the troubles that it has are listed" {
