@@ -1,6 +1,7 @@
 // Gathers the phrases that people reworded into each other, since they're about one subject.
 import ../analysis/attempts { Attempt }
 import ./counting { are_exactly, visitors_who }
+import ./triers { triers_of }
 import ./votes { Vote, voters_by_topic }
 
 // Two phrases are one subject if this many visitors went from one to the other.
@@ -18,11 +19,13 @@ spec fn linkers_of(one: Text, other: Text, attempts: [Attempt]) -> SpecSet<Int> 
   visitors_who(attempts, attempt => went_between(attempt, one, other))
 }
 
-// Two different visitors went straight from one phrase to the other, in either direction. A link is
-// named in alphabetical order.
+// Two different visitors went straight from one phrase to the other, in either direction, and
+// they're one in five of the rarer phrase's visitors. A link is named in alphabetical order.
 spec fn are_linked(one: Text, other: Text, attempts: [Attempt]) -> Bool {
   opaque
-  one <= other and linkers_of(one, other, attempts).size() >= 2
+  linkers = linkers_of(one, other, attempts).size()
+  rarer = min(triers_of(one, attempts).size(), triers_of(other, attempts).size())
+  one <= other and linkers >= 2 and 5 * linkers >= rarer
 }
 
 spec fn cuts_no_link(side: SpecSet<Text>, attempts: [Attempt]) -> Bool {

@@ -1,6 +1,7 @@
 import ../analysis/attempts { attempts_in }
 import ../analysis/helpers { crowd, returns, stays, visits }
 import ../analysis/searches { Search }
+import ../sample/docs { Version }
 import ./report { report_on }
 
 fn subjects(log: [Search]) -> List<Subject> {
@@ -84,4 +85,32 @@ test "a phrase that has a synonym isn't missing, though few made the change from
   expect report.verdicts_on("undo deploy")
     == ["The answer is in Rollback, which says “rollback” where people type “undo”."]
   expect report.missing.is_empty()
+}
+
+type Crowd = Int where 5 <= it <= 20
+type Few = Int where 0 <= it <= 3
+
+test "two subjects are one just when enough of those who gave up went between them" (
+  terraform: Crowd,
+  proxy: Crowd,
+  forwards: Few,
+  backwards: Few,
+  on_old_version: Few,
+) {
+  log = visits(crowd(terraform), ["terraform"])
+    + visits(crowd(proxy, from: 200), ["proxy"])
+    + visits(crowd(forwards, from: 300), ["terraform", "proxy"])
+    + visits(crowd(backwards, from: 400), ["proxy", "terraform"])
+    + visits(crowd(on_old_version, from: 500), ["proxy"], version: :v2_8)
+    // One visitor who comes back counts once, and one who didn't give up doesn't count.
+    + visits([100, 100, 100], ["terraform"]).map(it => Search { ..it, at: it.at + 100h })
+    + visits([600], ["proxy", "terraform", "install"], clicks: stays(:install))
+  went_between = forwards + backwards
+  picks: List<Version?> = [none, Version.v3_1]
+  for pick in picks {
+    rarer = went_between + min(terraform, proxy + if pick is none { on_old_version } else { 0 })
+    report = report_on(attempts_in(log, Settings {}), pick, Settings {})
+    expect report.missing.size
+      == if went_between >= 2 and 5 * went_between >= rarer { 1 } else { 2 }
+  }
 }
