@@ -1,11 +1,13 @@
 // Gathers the phrases that people reworded into each other, since they're about one subject.
 import ../analysis/attempts { Attempt }
 import ./counting { are_exactly, visitors_who }
-import ./triers { triers_of }
+import ./triers { triers_by_phrase, triers_of }
 import ./votes { Vote, voters_by_topic }
 
-// Two phrases are one subject if this many visitors went from one to the other.
+// Two phrases are one subject if this many visitors went from one to the other, and they're one in
+// five of those who tried the rarer. Fewer may only have moved on to something else.
 const visitors_for_link = 2
+const share_for_link = 5
 
 spec fn went_between(attempt: Attempt, one: Text, other: Text) -> Bool {
   opaque
@@ -143,7 +145,11 @@ fn links_in(attempts: [Attempt]) -> List<(Text, Text)> {
     if one <= other and linkers_of(one, other, attempts).size() > 0 { voters.has((one, other)) }
   }
 
-  voters.keys().filter(pair => voters[pair].size >= visitors_for_link)
+  triers = triers_by_phrase(attempts)
+  voters.keys().filter(pair => {
+    (linkers, rarer) = (voters[pair].size, min(triers[pair.0].size, triers[pair.1].size))
+    linkers >= visitors_for_link and linkers * share_for_link >= rarer
+  })
 }
 
 // Each pair is in alphabetical order, since the direction doesn't matter.
