@@ -192,3 +192,14 @@ test "nobody strays to a page that their phrase returns, however few they are" {
   expect tab.texts(css("#buried .detail")) == ["Result 7 for timeout. 40 attempts gave up."]
   expect tab.texts(css("#buried .count b")) == ["3"]
 }
+
+test "a page isn't missing for a search of its very title, though it is for part of one" {
+  tab = open_with(visits([1, 2, 3], ["rollback"]) + visits([4, 5, 6], ["api"]))
+  expect tab.texts(css(".finding")) == ["api 3 visitors"]
+}
+
+test "a title answers only in the versions that have its page" {
+  tab = open_with(visits([1, 2, 3], ["Docker images"]))
+  expect tab.texts(css(".finding")) == ["docker images Docker images is only in 2.8. 3 visitors"]
+  expect open_with(visits([1, 2, 3], ["Docker images"], version: :v2_8)).count(css(".finding")) == 0
+}
