@@ -1,7 +1,8 @@
 import ../analysis/attempts { attempts_in }
 import ../analysis/helpers { crowd, returns, stays, visits }
 import ../analysis/searches { Search }
-import ../sample/docs { Version }
+import ../analysis/words { keywords_in }
+import ../sample/docs { Version, has_doc }
 import ./report { report_on }
 
 fn subjects(log: [Search]) -> List<Subject> {
@@ -113,4 +114,24 @@ test "two subjects are one just when enough of those who gave up went between th
     expect report.missing.size
       == if went_between >= 2 and 5 * went_between >= rarer { 1 } else { 2 }
   }
+}
+
+test "however a title is typed, it's a subject just in the versions that lack its page" {
+  (doc, version) = (each(Doc.all), each(Version.all))
+  typed = each("{doc.title}", "how to {doc.title.upper_ascii()}?", keywords_in(doc.title).join("-"))
+  expect subjects(visits([1, 2, 3], [typed], version: version)).map(it => it.elsewhere)
+    == if has_doc(version, doc) { [] } else { [some(doc)] }
+}
+
+test "a title is grouped as a search for it would be" {
+  typed = each("rolback", "roll back", "secret", "hookss", "teamroles")
+  usual = visits(crowd(5), ["teamroles"], version: :v2_8)
+    + visits(crowd(5, from: 200), ["rollback"], version: :v2_8)
+  expect missing(usual + visits([1, 2, 3], [typed], version: :v2_8)).is_empty()
+}
+
+test "part of a title is no answer, and nor is more than one" {
+  typed = each("remote", "cache", "cache remote", "release notes", "rollback database")
+  expect subjects(visits([1, 2, 3], [typed])).map(it => (it.visitors.size, it.elsewhere))
+    == [(3, none)]
 }
