@@ -12,12 +12,19 @@ pub type Step {
   pub readonly wording: Wording,
   // Half a phrase counts as one only if it was enough to find a page.
   pub readonly is_phrase: Bool,
+  // The page whose whole title, typed as a search, would be grouped under its phrase.
+  pub readonly title_of: Doc?,
 } where searches.size > 0
   claim every search in @searches { search.visitor == @searches[@searches.size - 1].visitor }
   claim every search in @searches { search.version == @searches[@searches.size - 1].version }
   claim @is_phrase or not @wording.is_finished
 
-fn Step.new(searches: [Search], speller: Speller, settings: Settings) -> Step {
+fn Step.new(
+  searches: [Search],
+  speller: Speller,
+  titles: Map<Text, Doc>,
+  settings: Settings,
+) -> Step {
   proved require searches.size > 0
   proved require every i in 1..searches.size { searches[i - 1].visitor == searches[i].visitor }
   proved require every i in 1..searches.size { searches[i - 1].version == searches[i].version }
@@ -28,11 +35,11 @@ fn Step.new(searches: [Search], speller: Speller, settings: Settings) -> Step {
   last = searches[searches.size - 1]
   if last.settled_on(settings) is some(doc) {
     wording = speller.read_as_found(last.text, doc.words())
-    return Step { searches, wording, is_phrase: true }
+    return Step { searches, wording, is_phrase: true, title_of: titles.get(wording.phrase()) }
   }
 
   wording = speller.read(last.text)
-  Step { searches, is_phrase: wording.is_finished, wording }
+  Step { searches, wording, is_phrase: wording.is_finished, title_of: titles.get(wording.phrase()) }
 }
 
 // The search that the visitor stopped typing at.
@@ -92,7 +99,8 @@ pub fn steps_in(searches: [Search], settings: Settings) -> List<Step> {
 
   runs = runs_of(searches, (search, next) => is_still_typing(search, next, settings))
   speller = Speller(runs.map(run => run[run.size - 1]), vocabulary)
-  steps = runs.map(run => Step(run, speller, settings))
+  titles = Map.of(Doc.all, doc => (speller.read(doc.title).phrase(), doc))
+  steps = runs.map(run => Step(run, speller, titles, settings))
   proof flat_map_same(steps, step => step.searches, runs, run => run)
   steps
 }

@@ -1,4 +1,5 @@
-// Works out which phrases do have a page, from where the people who tried them ended up.
+// Works out which phrases do have a page, from the pages' titles and from where the people who
+// tried them ended up.
 import ../analysis/attempts { Attempt }
 import ../sample/docs { Doc, Version, has_doc }
 import ./history { History, is_straying }
@@ -18,10 +19,20 @@ spec fn is_often_found(phrase: Text, doc: Doc, attempts: [Attempt]) -> Bool {
     and not is_straying(phrase, doc, attempts)
 }
 
+// Somebody tried the phrase, and the page's whole title would be grouped under it.
+pub spec fn is_title(phrase: Text, doc: Doc, attempts: [Attempt]) -> Bool {
+  opaque
+  any attempt in attempts {
+    any step in attempt.steps { step.phrase() == phrase and step.title_of == doc }
+  }
+}
+
 // A synonym pools the visitors of several phrases, each of which may have too few by itself.
 pub spec fn leads_to(phrase: Text, doc: Doc, attempts: [Attempt]) -> Bool {
   opaque
-  is_often_found(phrase, doc, attempts) or has_synonym(phrase, doc, attempts)
+  is_often_found(phrase, doc, attempts)
+    or has_synonym(phrase, doc, attempts)
+    or is_title(phrase, doc, attempts)
 }
 
 pub type Answers { docs: Map<Text, List<Doc>> }
@@ -32,7 +43,8 @@ pub fn Answers.new(attempts: [Attempt], history: History) -> Answers {
     result.to(phrase).has(doc) == leads_to(phrase, doc, attempts)
   }
 
-  finds = common_finds(attempts, history) + pages_by_synonym(attempts, history)
+  finds =
+    common_finds(attempts, history) + pages_by_synonym(attempts, history) + titles_in(attempts)
   var docs = Map<Text, List<Doc>>()
   for i, (phrase, doc) in finds {
     invariant every tried: Text, page: Doc {
@@ -69,6 +81,14 @@ fn common_finds(attempts: [Attempt], history: History) -> List<(Text, Doc)> {
   }
 
   finds
+}
+
+fn titles_in(attempts: [Attempt]) -> List<(Text, Doc)> {
+  claim every phrase: Text, doc: Doc {
+    result.has((phrase, doc)) == is_title(phrase, doc, attempts)
+  }
+
+  attempts.flat_map(attempt => attempt.steps.filter_map(step => (step.phrase(), try step.title_of)))
 }
 
 // The pages that answer a phrase, in any version.

@@ -2,7 +2,7 @@
 import ../analysis/attempts { Attempt }
 import ../analysis/settings { Settings }
 import ../sample/docs { Doc, Version, has_doc }
-import ./answers { leads_to }
+import ./answers { is_title, leads_to }
 import ./buried { Burial, BuriedPage, diggers_of, dug_up }
 import ./counting { are_exactly, no_more_than }
 import ./families { related_was_tried, was_tried }
@@ -152,7 +152,27 @@ pub proof fn elsewhere_is_not_here(log: [Attempt], version: Version, settings: S
   }
 }
 
-// A few who move on to something else never give a phrase a synonym, or a page.
+// Nor are they told to write a page that this version has under that very title.
+pub proof fn no_title_is_missing(log: [Attempt], version: Version, settings: Settings, doc: Doc) {
+  require has_doc(version, doc)
+  claim if report_on(log, version, settings) returns report {
+    every subject in report.missing {
+      every phrase in subject.phrases { not is_title(phrase, doc, log) }
+    }
+  }
+
+  if report_on(log, version, settings) returns report {
+    spec lost = on_version(log, version).filter(it => had_no_page(it, log))
+    prove every subject in report.missing {
+      every phrase in subject.phrases { was_tried(phrase, lost) }
+    } by {
+      related_was_tried(subject.phrases[0], phrase, lost)
+    }
+  }
+}
+
+// A few who move on to something else never give a phrase a synonym, or a page. Only the page's
+// own title can do that in spite of them.
 pub proof fn straying_gives_nothing(
   log: [Attempt],
   version: Version?,
@@ -161,7 +181,7 @@ pub proof fn straying_gives_nothing(
   doc: Doc,
 ) {
   require is_straying(phrase, doc, log)
-  claim not leads_to(phrase, doc, log)
+  claim leads_to(phrase, doc, log) == is_title(phrase, doc, log)
   claim if report_on(log, version, settings) returns report {
     every it in report.synonyms { it.change.doc != doc or not it.phrases.has(phrase) }
   }

@@ -127,6 +127,7 @@ test "a title is grouped as a search for it would be" {
   typed = each("rolback", "roll back", "secret", "hookss", "teamroles")
   usual = visits(crowd(5), ["teamroles"], version: :v2_8)
     + visits(crowd(5, from: 200), ["rollback"], version: :v2_8)
+    + visits(crowd(5, from: 300), ["hooks"], version: :v2_8)
   expect missing(usual + visits([1, 2, 3], [typed], version: :v2_8)).is_empty()
 }
 
