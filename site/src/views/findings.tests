@@ -203,3 +203,12 @@ test "a title answers only in the versions that have its page" {
   expect tab.texts(css(".finding")) == ["docker images Docker images is only in 2.8. 3 visitors"]
   expect open_with(visits([1, 2, 3], ["Docker images"], version: :v2_8)).count(css(".finding")) == 0
 }
+
+test "a singular and its plural add up to one synonym, though both are in the docs" {
+  tab = open_with(
+    visits([1, 2], ["ssl", "certificate"], clicks: stays(:certificates))
+      + visits([3], ["ssl", "certificates"], clicks: stays(:certificates))
+  )
+  expect tab.texts(css(".finding")) == ["ssl → certificate Leads to Certificates. 3 visitors"]
+  expect tab.texts(css("#synonyms footer")) == ["Copy as synonyms.txt"]
+}
