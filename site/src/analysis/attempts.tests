@@ -1,3 +1,4 @@
+import ../sample/docs { vocabulary }
 import ./helpers { returns, search, stays }
 
 fn summary(log: [Search]) -> List<Text> {
@@ -151,4 +152,20 @@ test "when the box was emptied makes no difference to what's joined" (think: Thi
   (first, next) = (search(0, "undo deploy"), search(think + idle, each("revert deploy", "cron")))
   erasing = [search(think, "undo dep"), search(think, "un"), search(think, each("", " "))]
   expect summary([first] + erasing + [next]) == summary([first, next])
+}
+
+test "the only words in the docs that are corrected are plurals whose singular is there too" {
+  words = Set.of(vocabulary).keys()
+  log = List.filled_by(words.size, i => search(0, words[i], visitor: i))
+  corrected = attempts_in(log, Settings {})
+    .filter(it => it.phrases.any(phrase => phrase != it.last_step().search().text))
+    .map(it => "{it.last_step().search().text} > {it.phrases[0]}")
+  expect corrected.sorted() == [
+    "apps > app",
+    "certificates > certificate",
+    "codes > code",
+    "domains > domain",
+    "errors > error",
+    "previews > preview",
+  ]
 }

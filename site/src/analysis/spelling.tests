@@ -132,6 +132,22 @@ test "whatever people type, a word in the docs is read as itself" (
   }
 }
 
+test "whatever people type, a plural in the docs is its singular if that's there too" (
+  typings: Typings,
+  in_docs: (NearWord, NearWord),
+) {
+  vocabulary: List<Text> = ["api", "cache", near_words[in_docs.0], near_words[in_docs.1]]
+  speller = learn_from(typings, vocabulary)
+  for typed in typings {
+    words = speller.read(typed.words().join(" ")).words
+    for i, word in typed.words() {
+      expect not (words[i] is "apis" | "caches" and vocabulary.has(words[i]))
+      if not vocabulary.has(word) { continue }
+      expect words[i] == if word is "apis" | "caches" { word[..word.size - 1] } else { word }
+    }
+  }
+}
+
 test "the order of the log doesn't change how a search is read" (
   typings: Typings,
   in_docs: NearWord,
@@ -197,4 +213,33 @@ test "a search that found a page keeps its usual spelling only if the page has t
   expect speller.read_as_found("set up", ["set", "up", "upload"])
     == Wording { words: ["set", "up"], is_finished: true }
   expect speller.read_as_found("set up", ["setup"]).phrase() == "setup"
+}
+
+const pairs: List<Text> = ["certificate", "certificates", "app", "apps", "preview", "previews"]
+
+test "whatever is read as a plural in the docs is read as its singular" {
+  speller = learn(
+    [
+      ("certificates", 9), ("certifcates", 1), ("cert", 1), ("apps", 2), ("apsp", 1),
+      ("previews", 1),
+    ],
+    vocabulary: pairs,
+  )
+  expect speller.read("certifcates") == Wording { words: ["certificate"], is_finished: true }
+  expect speller.read("cert") == Wording { words: ["certificate"], is_finished: false }
+  expect phrase(speller, "apsp") == "app"
+  expect phrase(speller, "pre-views") == "preview"
+}
+
+test "a search that's read by its page's words has the singular too" {
+  speller =
+    learn([("ceremony", 9), ("cer", 1), ("setup", 5), ("set up apps", 1)], vocabulary: pairs)
+  expect speller.read_as_found("cer", ["certificates"])
+    == Wording { words: ["certificate"], is_finished: false }
+  expect speller.read_as_found("set up apps", ["set", "up", "apps"])
+    == Wording { words: ["set", "up", "app"], is_finished: true }
+}
+
+test "a singular isn't half-typed, however many more type its plural" {
+  expect learn([("apps", 20), ("app", 1)], vocabulary: pairs).read("app").is_finished
 }
