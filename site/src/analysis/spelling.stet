@@ -66,22 +66,45 @@ fn Speller.short_slips_in(self, wordings: Map<Wording, Set<Int>>) -> Map<List<Te
     .filter(wording => wording.is_finished)
     .sorted_by(wording => (-wordings[wording].size, wording.words[..]))
 
-  var usual_wordings = List<Wording>(), mended = Map<List<Text>, List<Text>>()
+  var usual_spellings = List<(List<Text>, Wording)>(), mended = Map<List<Text>, List<Text>>()
   for wording in finished {
-    meant = usual_wordings.find_where(usual => {
+    meant = usual_spellings.first_where(((spelling, usual)) => {
       wordings[usual].size >= majority * wordings[wording].size
-        and has_short_slip(wording.words, usual.words)
+        and has_short_slip(wording.words, spelling)
         and @keeps_words_of_docs(wording.words, usual.words)
     })
 
-    if meant is some(at) {
-      mended[wording.words] = usual_wordings[at].words
+    if meant is some((_, usual)) {
+      mended[wording.words] = usual.words
     } else {
-      usual_wordings.push(wording)
+      usual_spellings.append(@with_plurals(wording.words).map(spelling => (spelling, wording)))
     }
   }
 
   mended
+}
+
+// A phrase, and each spelling of it with a plural from the docs, since "apsp" is a slip for "apps".
+fn Speller.with_plurals(self, words: List<Text>) -> List<List<Text>> {
+  var spellings: List<List<Text>> = [words]
+  for i, word in words {
+    plural = "{word}s"
+    if @singular(plural) == word { spellings.push(words[..i] + [plural] + words[i + 1..]) }
+  }
+
+  spellings
+}
+
+// A plural in the docs is read as its singular, if that's there too.
+fn Speller.singular(self, word: Str) -> Text {
+  claim word.starts_with(result)
+
+  one = word.strip_suffix("s") else return word
+  if @is_in_docs(word) and @is_in_docs(one) { one } else { word }
+}
+
+fn Speller.is_in_docs(self, word: Str) -> Bool {
+  @usage.get(word) is some(uses) and uses.is_in_docs
 }
 
 fn Speller.keeps_words_of_docs(self, words: [Text], usual: [Text]) -> Bool {
@@ -163,6 +186,7 @@ pub fn Speller.read(self, text: Str) -> Wording {
     }
   }
 
+  words = words.map(word => @singular(word))
   if @mended.get(words) is some(usual) { words = usual }
   Wording { is_finished: is_finished and not @openings.has(words.join(" ")), words }
 }
@@ -175,7 +199,7 @@ pub fn Speller.read_as_found(self, text: Str, page: [Text]) -> Wording {
   (usual, typed) = (@read(text), keywords_in(text))
   if fits(usual.words, page) or not fits(typed, page) { return usual }
   words = typed.map(start => @completed(start, page))
-  Wording { is_finished: words == typed, words }
+  Wording { words: words.map(word => @singular(word)), is_finished: words == typed }
 }
 
 fn fits(keywords: [Text], page: [Text]) -> Bool {
