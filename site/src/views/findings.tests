@@ -212,3 +212,15 @@ test "a singular and its plural add up to one synonym, though both are in the do
   expect tab.texts(css(".finding")) == ["ssl → certificate Leads to Certificates. 3 visitors"]
   expect tab.texts(css("#synonyms footer")) == ["Copy as synonyms.txt"]
 }
+
+test "a synonym doesn't count those who gave up in a version that lacks its page" {
+  tab = open_with(
+    visits([1, 2, 3], ["addons", "plugins"], clicks: stays(:plugins))
+      + visits([4, 5], ["addons"])
+      + visits([6, 7, 8, 9], ["addons"], version: :v2_8)
+  )
+  expect tab.texts(css(".finding")) == [
+    "addons → plugins Leads to Plugins. 2 attempts gave up. 3 visitors",
+    "addons Plugins is only in 3.0 and 3.1. 4 visitors",
+  ]
+}
