@@ -2,7 +2,7 @@
 import ../analysis/attempts { Attempt }
 import ../analysis/settings { Settings }
 import ../analysis/steps { Step }
-import ../sample/docs { Doc, Version }
+import ../sample/docs { Doc, Version, has_doc }
 import ./counting { are_exactly, visitors_who }
 import ./history { History, is_straying }
 import ./returned { has_returned }
@@ -267,15 +267,21 @@ pub fn pages_by_synonym(attempts: [Attempt], history: History) -> List<(Text, Do
   pages
 }
 
-// Its phrases are just those that its change was made to, and it counts who failed with one of
-// them.
+// Its phrases are just those that its change was made to, and it counts the failures that it
+// would mend.
 pub spec fn Synonym.has_true_details(self, attempts: [Attempt], log: [Attempt]) -> Bool {
   opaque
   (every phrase: Text {
     @phrases.has(phrase) == any attempt in attempts { left_phrase(attempt, phrase, @change, log) }
-  })
-    and @gave_up
-      == attempts.count(it => it.outcome.is_failure and it.phrases.any(p => @phrases.has(p)))
+  }) and @gave_up == attempts.count(it => missed_page(it, @phrases, @change.doc, log))
+}
+
+// The attempt failed in a version that has the page, with one of the phrases that doesn't return
+// it.
+spec fn missed_page(attempt: Attempt, phrases: [Text], doc: Doc, log: [Attempt]) -> Bool {
+  attempt.outcome.is_failure and has_doc(attempt.version(), doc) and any phrase in phrases {
+    attempt.phrases.has(phrase) and not has_returned(log, phrase, attempt.version(), doc)
+  }
 }
 
 spec fn left_phrase(attempt: Attempt, phrase: Text, change: Change, log: [Attempt]) -> Bool {

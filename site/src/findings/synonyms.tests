@@ -188,3 +188,14 @@ test "nobody strays to a page that their phrase returns in another version" {
     + visits(crowd(40), ["timeout"], version: :v2_8)
   expect synonyms_for(log).map(it => it.visitors.size) == [3]
 }
+
+test "a failure counts only if one of the synonym's phrases misses the page in its version" {
+  // Nobody spelt "timeout" correctly on 3.1, so only 2.8 is known to return the page for it.
+  log = visits([1, 2, 3], ["timeuot", "limits"], clicks: stays(:limits))
+    + visits([4], ["timeout minutes", "limits minutes"], clicks: stays(:limits))
+    + visits([5], ["tiemout"])
+    + visits(crowd(6), ["timeout"], version: :v2_8)
+  expect proposed(log) == ["timeout > limits: 4, 1 gave up"]
+  expect proposed(log + visits([6], ["timeout", "timeout minutes"], version: :v2_8))
+    == ["timeout > limits: 4, 2 gave up"]
+}
