@@ -16,7 +16,7 @@ pub data Synonym {
   visitors: Set<Int>,
   // The failed phrases that the change was made to, with the commonest first.
   phrases: List<Text>,
-  // How many attempts tried such a phrase and never found a page.
+  // How many failed attempts it would have brought the page to.
   gave_up: Int,
 }
 
@@ -305,7 +305,13 @@ fn describe(change: Change, visitors: Set<Int>, attempts: [Attempt], history: Hi
   }
 
   phrases = commonest_first(left)
-  gave_up = attempts.count(it => it.outcome.is_failure and it.phrases.any(p => phrases.has(p)))
+  gave_up = attempts.count(attempt => {
+    (version, doc) = (attempt.version(), change.doc)
+    attempt.outcome.is_failure
+      and has_doc(version, doc)
+      and attempt.phrases.any(it => phrases.has(it) and not history.returns(it, version, doc))
+  })
+
   Synonym { change, visitors, phrases, gave_up }
 }
 
