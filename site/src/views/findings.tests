@@ -133,6 +133,30 @@ test "the first month has eight synonyms, and holds back no change that strayed"
   expect tab.texts(css("#synonyms footer")) == ["Copy as synonyms.txt"]
 }
 
+test "the first month's lists have each finding with its figures" {
+  tab = open_tab("/")
+  expect tab.texts(css("#synonyms .finding")) == [
+    "undo → rollback Leads to Rollback. 33 attempts gave up. 39 visitors",
+    "cron → schedule Leads to Scheduled jobs. 18 attempts gave up. 38 visitors",
+    "revert → rollback Leads to Rollback. 15 attempts gave up. 27 visitors",
+    "hooks → plugins Leads to Plugins. 13 attempts gave up. 26 visitors",
+    "ssl → certificate Leads to Certificates. 34 attempts gave up. 24 visitors",
+    "api key → secrets Leads to Secrets. 8 attempts gave up. 22 visitors",
+    "https → certificate Leads to Certificates. 10 attempts gave up. 20 visitors",
+    "clear → purge Leads to Starting afresh. 9 attempts gave up. 10 visitors",
+  ]
+  expect tab.texts(css("#buried .title")) == ["Starting afresh", "Limits and quotas", "Team roles"]
+  expect tab.texts(css("#buried .count b")) == ["46", "41", "16"]
+  expect tab.texts(css("#missing .finding")) == [
+    "terraform Also tried: pulumi, cloudformation. 70 visitors",
+    "docker Also tried: container. Docker images is only in 2.8. 40 visitors",
+    "windows Also tried: wsl. 25 visitors",
+    "proxy Also tried: corporate firewall. 19 visitors",
+    "monorepo Also tried: workspaces. Workspaces is only in 3.1. 15 visitors",
+    "backup Also tried: restore database. 14 visitors",
+  ]
+}
+
 test "in the sixth month, the page that people misspell their way to is only buried" {
   set_time_limit(120s)
   tab = open_tab("/")
