@@ -1,4 +1,5 @@
 import test_tabs { BrowserTab, css }
+import ./analysis/attempts { Outcome }
 import ./analysis/helpers { visits }
 import ./small_log { open_with, small_log }
 
@@ -112,6 +113,26 @@ test "the flow's endings pick their outcomes" {
 test "a meter shows its outcome's share" {
   tab = open_with(small_log())
   expect tab.attribute(css(".outcome[data-outcome=nothing] .meter span"), "style") == "width: 36%;"
+}
+
+// What a screen reader says of a button after its name.
+fn description(tab: BrowserTab, button: Str) -> List<Text> {
+  id = tab.attribute(button, "aria-describedby") else return []
+  tab.texts(css("#{id}"))
+}
+
+test "a screen reader gets the figures on the outcome and version buttons" {
+  expect description(test_tabs.open_tab("/"), "Opened nothing") == ["345 29%"]
+
+  tab = open_with(small_log())
+  outcomes = Outcome.all.flat_map(outcome => description(tab, outcome.label))
+  expect outcomes == ["3 21%", "4 29%", "1 7%", "5 36%", "1 7%"]
+  versions: List<Str> = ["All versions", "Version 2.8", "Version 3.0", "Version 3.1"]
+  expect versions.flat_map(it => description(tab, it))
+    == ["43% fail", "50% fail", "100% fail", "13% fail"]
+  tab.click("timeout 2")
+  expect versions.flat_map(it => description(tab, it))
+    == ["25% fail", "0% fail", "no attempts", "33% fail"]
 }
 
 test "the phrase finder says how many attempts tried each phrase" {

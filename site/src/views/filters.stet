@@ -18,11 +18,12 @@ pub view Outcomes() {
         class="plain outcome"
         data-outcome={outcome}
         aria-label={outcome.label}
+        aria-describedby="figure-{outcome.name}"
         aria-pressed={selection.filter.outcome == outcome}
         on.click={selection.toggle_outcome(outcome)}
       >
         <span class="name">{outcome.label}</span>
-        <span class="figure">
+        <span class="figure" id="figure-{outcome.name}">
           <b>{share.part.with_commas()}</b>" "<small>"{share.percent()}%"</small>
         </span>
         <span class="meter"><span style.width="{share.percent()}%"></span></span>
@@ -40,14 +41,16 @@ pub view Versions() {
 
 view VersionButton(version: Version?) {
   live share = failure_share(dashboard.attempts, Filter { ..selection.filter, version })
+  live share_id: HtmlName = "failures-{version?.name else "all"}"
 
   <button
     aria-label={if version is some(one) { "Version {one.label}" } else { "All versions" }}
+    aria-describedby={@share_id}
     aria-pressed={selection.filter.version == version}
     on.click={selection.choose_version(version)}
   >
     <span>{version?.label else "All versions"}</span>" "
-    <small>
+    <small id={@share_id}>
       if @share.whole == 0 { "no attempts" } else { "{@share.percent()}% fail" }
     </small>
   </button>
