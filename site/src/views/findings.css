@@ -8,6 +8,7 @@ section.panel { border-top: 3px solid var(--tone); }
 
 hgroup p, footer p, .none { color: var(--muted-foreground); font-size: 0.875rem; }
 .none { padding-block: 1rem; }
+.none p { margin: 0; }
 
 ol { margin: 0 -0.6rem; padding: 0; list-style: none; counter-reset: rank; }
 li { margin: 0; counter-increment: rank; }

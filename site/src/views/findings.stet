@@ -56,7 +56,10 @@ view Synonyms() {
     }
   </ol>
   if @report.synonyms.is_empty() {
-    <p class="none">"No successful change was made by {@several} different visitors."</p>
+    <div class="none">
+      <p>"No successful change was made by {@several} different visitors."</p>
+      <p>"That leaves out straying, and phrases that already return their page."</p>
+    </div>
   }
   <footer>
     if @report.held_back > 0 {

@@ -189,6 +189,7 @@ test "three visitors who move on don't erase a subject that 28 gave up on" {
   expect tab.texts(css("#synonyms .title")).is_empty()
   expect not tab.has_text(css("#synonyms"), "Held back")
   expect tab.texts(css("#missing .title")) == ["terraform"]
+  expect tab.is_visible("That leaves out straying, and phrases that already return their page.")
   expect tab.texts(css("#missing .count b")) == ["28"]
   expect tab.texts(css("#missing .detail")) == ["3 visitors went on to Installing Wherry."]
   expect tab.texts(css("[data-outcome=reworded] .figure b")) == ["3"]

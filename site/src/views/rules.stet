@@ -17,6 +17,7 @@ pub view RulesButton() {
           <h2>"Rules and data"</h2><button class="small" on.click={@is_open = false}>"Done"</button>
         </header>
         <Thresholds/>
+        <FixedRules/>
         <Data/>
       </div>
     </dialog.Sheet>
@@ -72,6 +73,29 @@ view Thresholds() {
   >
     "Use the usual thresholds"
   </button>
+}
+
+view FixedRules() {
+  <h3>"A few visitors don't outweigh many"</h3>
+  <p>
+    "Settling on a page is straying if fewer than one in ten of a phrase's visitors did so, and the "
+    "phrase doesn't return that page in any version. It's still a success in the flow, but gives the "
+    "phrase no synonym and no page. That will call some real pages missing, so a subject says where "
+    "three or more of its visitors went on to."
+  </p>
+  <p>
+    "Two phrases are one subject if at least two visitors went straight between them, and they're "
+    "at least one in five of those who gave up with the rarer phrase."
+  </p>
+  <h3>"What the docs settle"</h3>
+  <p>
+    "A search for a page's whole title is never a missing subject, in the versions that have that "
+    "page. A singular and its plural that are both in the docs are shown as the singular."
+  </p>
+  <p>
+    "A synonym counts an attempt that gave up only if its version has the page, and it tried one of "
+    "the synonym's phrases that doesn't return the page there."
+  </p>
 }
 
 // The number follows the thumb, but the log is read again only when that's let go.

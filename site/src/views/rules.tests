@@ -64,3 +64,17 @@ test "the month can be made up afresh, or left out" {
   tab.click("Include the made-up month")
   expect counts(tab) == List<Text>.filled(5, "0")
 }
+
+test "the sheet gives the rules that have no slider too" {
+  tab = open_with([])
+  tab.click("Rules and data")
+  rules: List<Str> = [
+    "straying if fewer than one in ten of a phrase's visitors",
+    "one in five of those who gave up with the rarer phrase",
+    "a page's whole title",
+    "shown as the singular",
+    "gave up only if its version has the page",
+  ]
+
+  for rule in rules { expect tab.has_text(css(".rules"), rule) }
+}

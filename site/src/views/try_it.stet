@@ -141,7 +141,8 @@ view Reading() {
       if @own.is_empty() {
         <p class="hint">
           "Nothing yet. Reword a search until it works, and stay on the page. "
-          "Make the same change as {dashboard.settings.several} different people, and it becomes a synonym."
+          "Make the same change as {dashboard.settings.several} different people, and it becomes a synonym, "
+          "so long as you're at least one in ten of those who tried your phrase."
         </p>
       }
       for i, attempt in @own key i {
