@@ -68,14 +68,14 @@ fn Speller.short_slips_in(self, wordings: Map<Wording, Set<Int>>) -> Map<List<Te
 
   var usual_spellings = List<(List<Text>, Wording)>(), mended = Map<List<Text>, List<Text>>()
   for wording in finished {
-    meant = usual_spellings.first_where(((spelling, usual)) => {
+    meant = usual_spellings.find_where(((spelling, usual)) => {
       wordings[usual].size >= majority * wordings[wording].size
         and has_short_slip(wording.words, spelling)
         and @keeps_words_of_docs(wording.words, usual.words)
     })
 
-    if meant is some((_, usual)) {
-      mended[wording.words] = usual.words
+    if meant is some(at) {
+      mended[wording.words] = usual_spellings[at].1.words
     } else {
       usual_spellings.append(@with_plurals(wording.words).map(spelling => (spelling, wording)))
     }

@@ -146,10 +146,24 @@ fn links_in(attempts: [Attempt]) -> List<(Text, Text)> {
   }
 
   triers = triers_by_phrase(attempts)
-  voters.keys().filter(pair => {
-    (linkers, rarer) = (voters[pair].size, min(triers[pair.0].size, triers[pair.1].size))
-    linkers >= visitors_for_link and linkers * share_for_link >= rarer
-  })
+  prove every phrase, visitors in triers { visitors.size == triers_of(phrase, attempts).size() }
+  prove every (one, other), visitors in voters {
+    visitors.size == linkers_of(one, other, attempts).size()
+  }
+
+  var links = List<(Text, Text)>()
+  for (one, other), linkers in voters {
+    invariant every a: Text, b: Text {
+      links.has((a, b)) == (not _rest.has((a, b)) and are_linked(a, b, attempts))
+    }
+
+    rarer = min(triers[one].size, triers[other].size)
+    if linkers.size >= visitors_for_link and linkers.size * share_for_link >= rarer {
+      links.push((one, other))
+    }
+  }
+
+  links
 }
 
 // Each pair is in alphabetical order, since the direction doesn't matter.

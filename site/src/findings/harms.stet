@@ -168,6 +168,16 @@ pub proof fn no_title_is_missing(log: [Attempt], version: Version, settings: Set
     } by {
       related_was_tried(subject.phrases[0], phrase, lost)
     }
+
+    prove every attempt in lost {
+      every phrase in attempt.phrases { not leads_to(phrase, doc, log) }
+    }
+
+    prove every subject in report.missing {
+      every phrase in subject.phrases { not leads_to(phrase, doc, log) }
+    }
+
+    prove every phrase: Text { not is_title(phrase, doc, log) or leads_to(phrase, doc, log) }
   }
 }
 

@@ -1,7 +1,7 @@
 // What the whole log shows about each phrase, whichever version is picked.
 import ../analysis/attempts { Attempt }
 import ../sample/docs { Doc, Version }
-import ./counting { are_exactly, visitors_who }
+import ./counting { are_exactly }
 import ./returned { Returned, has_returned }
 import ./triers { finders_by_find, finders_of, triers_by_phrase, triers_of }
 
@@ -35,11 +35,26 @@ pub fn History.new(log: [Attempt]) -> History {
 
   returned = Returned(log)
   triers = triers_by_phrase(log)
-  var strays = finders_by_find(log)
-  strays.retain(((phrase, doc), visitors) => {
-    visitors.size * straying_share < triers[phrase].size
-      and not Version.all.any(version => returned.has(phrase, version, doc))
-  })
+  finders = finders_by_find(log)
+  var strays = Map<(Text, Doc), Set<Int>>()
+  for (phrase, doc), visitors in finders {
+    invariant every tried: Text, page: Doc {
+      strays.has((tried, page)) == (not _rest.has((tried, page)) and is_straying(tried, page, log))
+    }
+
+    invariant every (tried, page), all in strays { are_exactly(all, finders_of(tried, page, log)) }
+
+    prove visitors.size == finders_of(phrase, doc, log).size() and visitors.size > 0
+    prove if triers.get(phrase) is some(all) { all.size == triers_of(phrase, log).size() }
+    is_rare = visitors.size * straying_share < triers[phrase].size
+    is_returned = Version.all.any(version => returned.has(phrase, version, doc))
+    prove is_returned == any version: Version { has_returned(log, phrase, version, doc) }
+    prove is_straying(phrase, doc, log) == (is_rare and not is_returned) by {
+      unfold is_straying(phrase, doc, log)
+    }
+
+    if is_rare and not is_returned { strays[(phrase, doc)] = visitors }
+  }
 
   History { log: proof_only(log), returned, strays }
 }
@@ -58,20 +73,37 @@ pub fn History.is_stray(self, phrase: Text, doc: Doc) -> Bool {
 
 // Who strayed to the page from any of the phrases.
 pub spec fn strayers_of(phrases: [Text], doc: Doc, log: [Attempt]) -> SpecSet<Int> {
-  visitors_who(log, attempt => {
-    attempt.settled_on == doc and any phrase in phrases {
-      attempt.phrases.has(phrase) and is_straying(phrase, doc, log)
-    }
-  })
+  strayed_from = phrases.filter(phrase => is_straying(phrase, doc, log))
+  SpecSet.of(strayed_from.flat_map(phrase => finders_of(phrase, doc, log).keys()))
 }
 
 pub fn History.strayers(self, phrases: [Text], doc: Doc) -> Set<Int> {
   claim are_exactly(result, strayers_of(phrases, doc, @log))
 
-  var strayers = Set<Int>()
-  for phrase in phrases {
-    if @strays.get((phrase, doc)) is some(visitors) { strayers.add_all(visitors) }
+  spec group = strayers_of(phrases, doc, @log)
+  prove every phrase in phrases {
+    if is_straying(phrase, doc, @log) {
+      every visitor in finders_of(phrase, doc, @log).keys() { group.has(visitor) }
+    }
   }
 
-  strayers
+  prove every visitor in group.keys() {
+    any phrase in phrases {
+      is_straying(phrase, doc, @log) and finders_of(phrase, doc, @log).keys().has(visitor)
+    }
+  }
+
+  strayers = phrases.flat_map(phrase => @strayers_from(phrase, doc))
+  prove every visitor in strayers { group.has(visitor) }
+  prove every visitor in group.keys() { strayers.has(visitor) }
+  Set.of(strayers)
+}
+
+fn History.strayers_from(self, phrase: Text, doc: Doc) -> List<Int> {
+  claim every visitor: Int {
+    result.has(visitor)
+      == (is_straying(phrase, doc, @log) and finders_of(phrase, doc, @log).keys().has(visitor))
+  }
+
+  if @strays.get((phrase, doc)) is some(visitors) { visitors.keys() } else { [] }
 }

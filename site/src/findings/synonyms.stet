@@ -264,6 +264,8 @@ pub fn pages_by_synonym(attempts: [Attempt], history: History) -> List<(Text, Do
     every phrase in synonym.phrases { pages.has((phrase, synonym.change.doc)) }
   }
 
+  prove every (phrase, doc) in pages { has_synonym(phrase, doc, attempts) }
+
   pages
 }
 
@@ -279,6 +281,7 @@ pub spec fn Synonym.has_true_details(self, attempts: [Attempt], log: [Attempt]) 
 // The attempt failed in a version that has the page, with one of the phrases that doesn't return
 // it.
 spec fn missed_page(attempt: Attempt, phrases: [Text], doc: Doc, log: [Attempt]) -> Bool {
+  opaque
   attempt.outcome.is_failure and has_doc(attempt.version(), doc) and any phrase in phrases {
     attempt.phrases.has(phrase) and not has_returned(log, phrase, attempt.version(), doc)
   }
@@ -305,14 +308,17 @@ fn describe(change: Change, visitors: Set<Int>, attempts: [Attempt], history: Hi
   }
 
   phrases = commonest_first(left)
-  gave_up = attempts.count(attempt => {
-    (version, doc) = (attempt.version(), change.doc)
-    attempt.outcome.is_failure
-      and has_doc(version, doc)
-      and attempt.phrases.any(it => phrases.has(it) and not history.returns(it, version, doc))
-  })
-
+  gave_up = attempts.count(attempt => would_mend(attempt, phrases, change.doc, history))
   Synonym { change, visitors, phrases, gave_up }
+}
+
+fn would_mend(attempt: Attempt, phrases: [Text], doc: Doc, history: History) -> Bool {
+  claim result == missed_page(attempt, phrases, doc, history.log)
+
+  version = attempt.version()
+  attempt.outcome.is_failure
+    and has_doc(version, doc)
+    and attempt.phrases.any(it => phrases.has(it) and not history.returns(it, version, doc))
 }
 
 fn phrases_left(attempt: Attempt, change: Change, history: History) -> List<Text> {
