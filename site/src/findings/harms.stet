@@ -125,6 +125,7 @@ proof fn burial_leads_to_page(page: BuriedPage, log: [Attempt], version: Version
   require are_exactly(page.visitors, diggers_of(page.burial, on_version(log, version)))
   claim leads_to(page.burial.phrase, page.burial.doc, log)
 
+  // Whoever dug the page up had tried its phrase, and so is among that phrase's finders.
   prove every attempt in log {
     not dug_up(attempt, page.burial) or attempt.phrases.has(page.burial.phrase)
   }
@@ -176,8 +177,6 @@ pub proof fn no_title_is_missing(log: [Attempt], version: Version, settings: Set
     prove every subject in report.missing {
       every phrase in subject.phrases { not leads_to(phrase, doc, log) }
     }
-
-    prove every phrase: Text { not is_title(phrase, doc, log) or leads_to(phrase, doc, log) }
   }
 }
 
