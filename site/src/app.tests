@@ -147,3 +147,14 @@ test "the phrase finder finds a phrase by any way that it was typed" {
   tab.type("Find a phrase", typed)
   expect tab.texts(css("[role=option]")) == ["undo deploy 3"]
 }
+
+test "a visit that was saved before logs could be loaded still opens" {
+  tab = open_with([])
+  tab.store(
+    :local,
+    "own-searches",
+    `[{"visitor":901,"at":"2026-12-01T09:00:00.000Z","version":"v2_8","text":"logs","results":["logs"],"clicks":[{"doc":"logs","back_after":75000}]}]`,
+  )
+  tab.visit("/?page=logs&version=2.8")
+  expect tab.texts(css("tbody td"))[..5] == ["logs", "Settled on Reading logs", "1", "2.8", "901"]
+}

@@ -2,11 +2,13 @@
 import json { Json }
 import storage
 import ./analysis/attempts { attempts_in }
-import ./analysis/searches { Search }
+import ./analysis/docs { Version }
 import ./analysis/settings { Settings }
 import ./findings/report { report_on }
+import ./sample/wherry { WherryVersion, wherry_docs }
 import ./sample/month { made_up_log }
 import ./sample/own_visit { add_as_new_visitor }
+import ./sample/site_search { SiteSearch, as_log }
 import ./selection
 
 // Which made-up month the log has, if any.
@@ -15,19 +17,21 @@ Source is Json
 
 live saved_settings = storage.slot("settings", Settings {})
 live saved_source = storage.slot("source", Source {})
-live saved_searches = storage.slot("own-searches", List<Search>())
+live saved_searches = storage.slot("own-searches", List<SiteSearch>())
 
 pub live settings = @saved_settings.value
 pub live source = @saved_source.value
 pub live own_searches = @saved_searches.value
 
 live month = if @source.has_month { made_up_log(@source.month) } else { [] }
-pub live log = @month + @own_searches
-pub live attempts = attempts_in(@log, @settings)
+pub live log = @month + as_log(@own_searches)
+pub live docs = wherry_docs
+pub live versions: List<Version> = WherryVersion.all.map(it => it.version())
+pub live attempts = attempts_in(@log, @docs, @settings)
 pub live shown = @attempts.filter(attempt => selection.filter.shows(attempt))
 
 live version = selection.filter.version
-pub live report = report_on(@attempts, @version, @settings)
+pub live report = report_on(@attempts, @docs, @version, @settings)
 
 pub fn set_settings(settings: Settings) { @saved_settings.set(settings) }
 
@@ -37,7 +41,7 @@ pub fn make_up_another_month() {
   @saved_source.change(it => it = Source { month: it.month + 1, has_month: true })
 }
 
-pub fn add_visit(searches: List<Search>) {
+pub fn add_visit(searches: List<SiteSearch>) {
   @saved_searches.change(log => add_as_new_visitor(edit log, searches))
 }
 

@@ -1,17 +1,22 @@
 // What the reader has picked. It's in the address, so Back undoes a click and a link shares it.
 import router
 import ./analysis/attempts { Outcome }
+import ./analysis/docs { Doc, Version }
+import ./dashboard
 import ./flow/filter { Filter }
-import ./sample/docs { Doc, Version }
 
 pub live filter = Filter {
   phrase: non_empty(query("phrase")),
-  version: Version.all.first_where(version => version.label == query("version")),
+  version: dashboard.versions.first_where(version => router.query("version") == Text(version)),
   outcome: Outcome.from_name(query("outcome")),
-  doc: Doc.from_name(query("page")),
+  doc: known_doc(Doc(query("page"))),
 }
 
 fn query(name: Str) -> Text { router.query(name) else "" }
+
+fn known_doc(doc: Doc) -> Doc? {
+  if dashboard.docs.listings.has(doc) { doc } else { none }
+}
 
 fn non_empty(text: Text) -> Text? {
   if text.is_empty() { none } else { text }
@@ -20,9 +25,9 @@ fn non_empty(text: Text) -> Text? {
 pub fn show(next: Filter) {
   var parts = List<Text>()
   if next.phrase is some(phrase) { parts.push("phrase={phrase.percent_encode()}") }
-  if next.version is some(version) { parts.push("version={version.label}") }
+  if next.version is some(version) { parts.push("version={Str(version).percent_encode()}") }
   if next.outcome is some(outcome) { parts.push("outcome={outcome.name}") }
-  if next.doc is some(doc) { parts.push("page={doc.name}") }
+  if next.doc is some(doc) { parts.push("page={Str(doc).percent_encode()}") }
   address = if parts.is_empty() { this_page() } else { "{this_page()}?{parts.join("&")}" }
   router.step(safe_href(address) else panic("every part is encoded"))
 }

@@ -1,8 +1,9 @@
 // A log that's small enough to work out every figure by hand, and a page that shows it alone.
 import json
 import test_tabs { BrowserTab, open_blank_tab }
-import ./analysis/helpers { returns, search, stays, visits }
+import ./analysis/helpers { returns, search, stays, visits, wherry_doc, wherry_version }
 import ./analysis/searches { Search }
+import ./sample/site_search { SiteClick, SiteSearch }
 
 pub fn small_log() -> List<Search> {
   typed_slowly = [
@@ -24,7 +25,21 @@ pub fn small_log() -> List<Search> {
 pub fn open_with(log: List<Search>, address: Str = "/") -> BrowserTab {
   tab = open_blank_tab()
   tab.store(:local, "source", `{"month":1,"has_month":false}`)
-  tab.store(:local, "own-searches", json.encode(log))
+  tab.store(:local, "own-searches", json.encode(log.map(as_saved)))
   tab.visit(address)
   tab
+}
+
+fn as_saved(it: Search) -> SiteSearch {
+  SiteSearch {
+    visitor: it.visitor,
+    at: it.at,
+    version: wherry_version(it.version),
+    text: it.text,
+    results: it.results.map(wherry_doc),
+    clicks: it.clicks.map(click => SiteClick {
+      doc: wherry_doc(click.doc),
+      back_after: click.back_after,
+    }),
+  }
 }

@@ -1,5 +1,5 @@
 // An attempt is everything that one visitor tried while looking for one thing.
-import ../sample/docs { Doc, Version }
+import ./docs { Doc, Docs, Version }
 import ./runs { runs_of, shared_along }
 import ./searches { Search }
 import ./settings { Settings }
@@ -60,7 +60,7 @@ fn Attempt.new(steps: [Step], settings: Settings) -> Attempt {
   claim result.outcome.is_success or result.never_stayed(settings)
 
   proof shared_along(steps, step => step.search().visitor)
-  proof shared_along(steps, step => Int(step.search().version))
+  proof shared_along(steps, step => step.search().version)
   settled_on = steps[steps.size - 1].settled_on(settings)
   var phrases = steps.filter(step => step.is_phrase).map(step => step.phrase())
   phrases.dedup()
@@ -137,7 +137,7 @@ pub fn link_between(step: Step, next: Step, settings: Settings) -> Link? {
 }
 
 // The log may be in any order.
-pub fn attempts_in(log: [Search], settings: Settings) -> List<Attempt> {
+pub fn attempts_in(log: [Search], docs: Docs, settings: Settings) -> List<Attempt> {
   // Every search belongs to exactly one attempt.
   spec all_steps = result.flat_map(it => it.steps)
   spec all_searches = all_steps.flat_map(step => step.searches)
@@ -161,7 +161,7 @@ pub fn attempts_in(log: [Search], settings: Settings) -> List<Attempt> {
   claim every step in all_steps { step.is_phrase_if_meant(settings) }
 
   // No guess at a spelling credits a page to words that it doesn't have.
-  claim every step in all_steps { step.is_read_as_found(settings) }
+  claim every step in all_steps { step.is_read_as_found(docs, settings) }
 
   // A step is joined to the one before it if it goes on from that, and is otherwise kept apart.
   claim every attempt in result {
@@ -183,7 +183,7 @@ pub fn attempts_in(log: [Search], settings: Settings) -> List<Attempt> {
   // No attempt mixes up two people, or two versions.
   claim every attempt in result { attempt.has_one_visitor() and attempt.has_one_version() }
 
-  steps = steps_in(log.sorted_by(search => (search.visitor, search.at)), settings)
+  steps = steps_in(log.sorted_by(search => (search.visitor, search.at)), docs, settings)
   runs = runs_of(steps, (step, next) => link_between(step, next, settings) is not none)
   attempts = runs.map(run => Attempt(run, settings))
   proof flat_map_same(attempts, attempt => attempt.steps, runs, run => run)

@@ -1,8 +1,9 @@
-import ../sample/docs { vocabulary }
+import ../sample/wherry { wherry_docs }
 import ./helpers { returns, search, stays }
 
 fn summary(log: [Search]) -> List<Text> {
-  attempts_in(log, Settings {}).map(it => "{it.phrases.join(" > ")}: {it.outcome.name}")
+  attempts_in(log, wherry_docs, Settings {})
+    .map(it => "{it.phrases.join(" > ")}: {it.outcome.name}")
 }
 
 test "an empty log has no attempts" { expect summary([]).is_empty() }
@@ -91,14 +92,16 @@ test "going back to an earlier phrase is a rewording" {
 
 test "an attempt begins with its first keystroke" {
   log = [search(5, "cr"), search(6, "cron"), search(20, "timer")]
-  expect attempts_in(log, Settings {}).map(it => it.began_at()) == [log[0].at]
-  expect attempts_in([search(-900, "")] + log, Settings {}).map(it => it.began_at()) == [log[0].at]
+  expect attempts_in(log, wherry_docs, Settings {}).map(it => it.began_at()) == [log[0].at]
+  expect attempts_in([search(-900, "")] + log, wherry_docs, Settings {}).map(it => it.began_at())
+    == [log[0].at]
 }
 
 test "an immediate return is a failure, until the threshold is lowered" {
   log = [search(0, "cache", clicks: returns(:cache_api, 6s))]
   expect summary(log) == ["cache: bounced"]
-  expect attempts_in(log, Settings { quick_return_seconds: 6 })[0].outcome == :first_try
+  expect attempts_in(log, wherry_docs, Settings { quick_return_seconds: 6 })[0].outcome
+    == :first_try
 }
 
 test "typing a phrase letter by letter changes nothing" (slowly: List<Bool>) {
@@ -123,7 +126,7 @@ test "however slowly a phrase is erased, no half word is left as a phrase" (slow
   }
 
   log.push(search(second, meant, clicks: stays(:fresh_builds)))
-  for phrase in attempts_in(log, Settings {}).flat_map(it => it.phrases) {
+  for phrase in attempts_in(log, wherry_docs, Settings {}).flat_map(it => it.phrases) {
     expect phrase is "wipe artifacts" | "wipe" | "purge cache"
   }
 }
@@ -155,9 +158,9 @@ test "when the box was emptied makes no difference to what's joined" (think: Thi
 }
 
 test "the only words in the docs that are corrected are plurals whose singular is there too" {
-  words = Set.of(vocabulary).keys()
+  words = wherry_docs.vocabulary
   log = List.filled_by(words.size, i => search(0, words[i], visitor: i))
-  corrected = attempts_in(log, Settings {})
+  corrected = attempts_in(log, wherry_docs, Settings {})
     .filter(it => it.phrases.any(phrase => phrase != it.last_step().search().text))
     .map(it => "{it.last_step().search().text} > {it.phrases[0]}")
   expect corrected.sorted() == [

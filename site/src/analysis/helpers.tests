@@ -1,6 +1,8 @@
+import ../sample/wherry { WherryDoc, WherryVersion }
+
 // Short ways to write a log by hand.
-import ../sample/docs { Doc, Version }
 import ../sample/engine
+import ./docs { Doc, Version }
 import ./searches { Click, Search }
 
 // A search that has the results that the site would really give.
@@ -9,15 +11,27 @@ pub fn search(
   text: Str,
   clicks: List<Click> = [],
   visitor: Int = 1,
-  version: Version = :v3_1,
+  version: WherryVersion = :v3_1,
 ) -> Search {
   at = Moment.epoch() + 1s * second
-  Search { visitor, at, version, text, results: engine.results_for(text, version), clicks }
+  results = engine.results_for(text, version).map(page => page.doc())
+  Search { visitor, at, version: version.version(), text, results, clicks }
 }
 
-pub fn stays(doc: Doc) -> List<Click> { [Click { doc, back_after: none }] }
+pub fn stays(doc: WherryDoc) -> List<Click> { [Click { doc: doc.doc(), back_after: none }] }
 
-pub fn returns(doc: Doc, after: Duration) -> List<Click> { [Click { doc, back_after: after }] }
+pub fn returns(doc: WherryDoc, after: Duration) -> List<Click> {
+  [Click { doc: doc.doc(), back_after: after }]
+}
+
+pub fn wherry_doc(doc: Doc) -> WherryDoc {
+  WherryDoc.from_name(Str(doc)) else panic("Wherry has no such page")
+}
+
+pub fn wherry_version(version: Version) -> WherryVersion {
+  WherryVersion.all.first_where(it => it.version() == version)
+    else panic("Wherry has no such version")
+}
 
 // That many different visitors, numbered in turn.
 pub fn crowd(size: Int, from: Int = 100) -> List<Int> { List.filled_by(size, i => from + i) }
@@ -28,7 +42,7 @@ pub fn visits(
   visitors: [Int],
   phrases: [Str],
   clicks: List<Click> = [],
-  version: Version = :v3_1,
+  version: WherryVersion = :v3_1,
   seconds_apart: Int = 10,
 ) -> List<Search> {
   var log = List<Search>()

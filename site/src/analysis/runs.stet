@@ -31,7 +31,7 @@ pub fn runs_of<T: Copy>(items: [T], continues: pure fn(T, T) -> Bool) -> List<Li
 }
 
 // What each item shares with its neighbor, they all share.
-pub proof fn shared_along<T: Exact>(run: [T], key: fn(T) -> Int) {
+pub proof fn shared_along<T: Exact, K: Key>(run: [T], key: fn(T) -> K) {
   require every i in 1..run.size { key(run[i - 1]) == key(run[i]) }
   claim every i in 0..run.size { key(run[i]) == key(run[run.size - 1]) }
 

@@ -1,11 +1,9 @@
 // What a search log records, and when a search counts as a success.
-import json { Json }
-import time
-import ../sample/docs { Doc, Version }
+import ./docs { Doc, Version }
 import ./settings { Settings }
 
 // `back_after` is none if the visitor never came back to the search box.
-pub data Click { doc: Doc, back_after: time.Milliseconds? }
+pub data Click { doc: Doc, back_after: Duration? }
 
 // The box searches as people type, so a search may be only the start of what was meant.
 pub data Search {
@@ -16,9 +14,6 @@ pub data Search {
   results: List<Doc> = [],
   clicks: List<Click> = [],
 }
-
-pub Click is Json
-pub Search is Json
 
 pub fn Click.is_quick_return(self, settings: Settings) -> Bool {
   @back_after is some(stay) and stay < settings.quick_return()

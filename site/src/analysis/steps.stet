@@ -1,5 +1,5 @@
 // A step is one phrase that a visitor tried, with the half-typed searches that led up to it.
-import ../sample/docs { Doc, vocabulary }
+import ./docs { Doc, Docs }
 import ./runs { runs_of }
 import ./searches { Search }
 import ./settings { Settings }
@@ -12,8 +12,8 @@ pub type Step {
   pub readonly wording: Wording,
   // Half a phrase counts as one only if it was enough to find a page.
   pub readonly is_phrase: Bool,
-  // The page whose whole title, typed as a search, would be grouped under its phrase.
-  pub readonly title_of: Doc?,
+  // The pages whose whole title, typed as a search, would be grouped under its phrase.
+  pub readonly title_of: List<Doc>,
 } where searches.size > 0
   claim every search in @searches { search.visitor == @searches[@searches.size - 1].visitor }
   claim every search in @searches { search.version == @searches[@searches.size - 1].version }
@@ -22,7 +22,8 @@ pub type Step {
 fn Step.new(
   searches: [Search],
   speller: Speller,
-  titles: Map<Text, Doc>,
+  titles: Map<Text, List<Doc>>,
+  docs: Docs,
   settings: Settings,
 ) -> Step {
   proved require searches.size > 0
@@ -30,16 +31,18 @@ fn Step.new(
   proved require every i in 1..searches.size { searches[i - 1].version == searches[i].version }
   claim identical(result.searches, searches)
   claim result.is_phrase_if_meant(settings)
-  claim result.is_read_as_found(settings)
+  claim result.is_read_as_found(docs, settings)
 
   last = searches[searches.size - 1]
   if last.settled_on(settings) is some(doc) {
-    wording = speller.read_as_found(last.text, doc.words())
-    return Step { searches, wording, is_phrase: true, title_of: titles.get(wording.phrase()) }
+    wording = speller.read_as_found(last.text, docs.words_of(doc))
+    title_of = titles.get(wording.phrase()) else []
+    return Step { searches, wording, is_phrase: true, title_of }
   }
 
   wording = speller.read(last.text)
-  Step { searches, wording, is_phrase: wording.is_finished, title_of: titles.get(wording.phrase()) }
+  title_of = titles.get(wording.phrase()) else []
+  Step { searches, wording, is_phrase: wording.is_finished, title_of }
 }
 
 // The search that the visitor stopped typing at.
@@ -69,11 +72,11 @@ pub spec fn Step.is_phrase_if_meant(self, settings: Settings) -> Bool {
 }
 
 // If what was typed found a page, so would the phrase that gets the credit.
-pub spec fn Step.is_read_as_found(self, settings: Settings) -> Bool {
+pub spec fn Step.is_read_as_found(self, docs: Docs, settings: Settings) -> Bool {
   opaque
   @settled_on(settings) is not some(doc)
-    or not would_find(keywords_in(@search().text), doc.words())
-    or would_find(@wording.words, doc.words())
+    or not would_find(keywords_in(@search().text), docs.words_of(doc))
+    or would_find(@wording.words, docs.words_of(doc))
 }
 
 pub fn Step.settled_on(self, settings: Settings) -> Doc? { @search().settled_on(settings) }
@@ -81,7 +84,7 @@ pub fn Step.settled_on(self, settings: Settings) -> Doc? { @search().settled_on(
 pub fn Step.phrase(self) -> Text { @wording.phrase() }
 
 // `searches` has each visitor's together, and in the order of time.
-pub fn steps_in(searches: [Search], settings: Settings) -> List<Step> {
+pub fn steps_in(searches: [Search], docs: Docs, settings: Settings) -> List<Step> {
   claim result.flat_map(step => step.searches) == searches
 
   // A search that was on the way to the next never ends a step, and one that succeeded always does.
@@ -91,16 +94,16 @@ pub fn steps_in(searches: [Search], settings: Settings) -> List<Step> {
 
   claim every step in result { step.is_typed_in_one_go(settings) }
   claim every step in result { step.is_phrase_if_meant(settings) }
-  claim every step in result { step.is_read_as_found(settings) }
+  claim every step in result { step.is_read_as_found(docs, settings) }
 
   claim every step in result {
     every search in step.half_typed() { search.settled_on(settings) is none }
   }
 
   runs = runs_of(searches, (search, next) => is_still_typing(search, next, settings))
-  speller = Speller(runs.map(run => run[run.size - 1]), vocabulary)
-  titles = Map.of(Doc.all, doc => (speller.read(doc.title).phrase(), doc))
-  steps = runs.map(run => Step(run, speller, titles, settings))
+  speller = Speller(runs.map(run => run[run.size - 1]), docs.vocabulary)
+  titles = docs.listings.keys().group_by(doc => speller.read(docs.listings[doc].title).phrase())
+  steps = runs.map(run => Step(run, speller, titles, docs, settings))
   proof flat_map_same(steps, step => step.searches, runs, run => run)
   steps
 }

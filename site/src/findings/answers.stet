@@ -1,7 +1,7 @@
 // Works out which phrases do have a page, from the pages' titles and from where the people who
 // tried them ended up.
 import ../analysis/attempts { Attempt }
-import ../sample/docs { Doc, Version, has_doc }
+import ../analysis/docs { Doc, Docs, Version }
 import ./history { History, is_straying }
 import ./synonyms { has_synonym, pages_by_synonym }
 import ./triers { finders_by_find, finders_of, triers_by_phrase, triers_of }
@@ -23,7 +23,7 @@ spec fn is_often_found(phrase: Text, doc: Doc, attempts: [Attempt]) -> Bool {
 pub spec fn is_title(phrase: Text, doc: Doc, attempts: [Attempt]) -> Bool {
   opaque
   any attempt in attempts {
-    any step in attempt.steps { step.phrase() == phrase and step.title_of == doc }
+    any step in attempt.steps { step.phrase() == phrase and step.title_of.has(doc) }
   }
 }
 
@@ -35,26 +35,27 @@ pub spec fn leads_to(phrase: Text, doc: Doc, attempts: [Attempt]) -> Bool {
     or is_title(phrase, doc, attempts)
 }
 
-pub type Answers { docs: Map<Text, List<Doc>> }
+pub type Answers { pages: Map<Text, List<Doc>> }
 
-pub fn Answers.new(attempts: [Attempt], history: History) -> Answers {
+pub fn Answers.new(attempts: [Attempt], history: History, docs: Docs) -> Answers {
   proved require identical(history.log, attempts)
   claim every phrase: Text, doc: Doc {
     result.to(phrase).has(doc) == leads_to(phrase, doc, attempts)
   }
 
-  finds =
-    common_finds(attempts, history) + pages_by_synonym(attempts, history) + titles_in(attempts)
-  var docs = Map<Text, List<Doc>>()
+  finds = common_finds(attempts, history)
+    + pages_by_synonym(attempts, history, docs)
+    + titles_in(attempts)
+  var pages = Map<Text, List<Doc>>()
   for i, (phrase, doc) in finds {
     invariant every tried: Text, page: Doc {
-      (docs.get(tried) is some(pages) and pages.has(page)) == finds[..i].has((tried, page))
+      (pages.get(tried) is some(found) and found.has(page)) == finds[..i].has((tried, page))
     }
 
-    docs.get_or_insert(phrase, []).push_unique(doc)
+    pages.get_or_insert(phrase, []).push_unique(doc)
   }
 
-  Answers { docs }
+  Answers { pages }
 }
 
 fn common_finds(attempts: [Attempt], history: History) -> List<(Text, Doc)> {
@@ -88,14 +89,16 @@ fn titles_in(attempts: [Attempt]) -> List<(Text, Doc)> {
     result.has((phrase, doc)) == is_title(phrase, doc, attempts)
   }
 
-  attempts.flat_map(attempt => attempt.steps.filter_map(step => (step.phrase(), try step.title_of)))
+  attempts.flat_map(attempt => {
+    attempt.steps.flat_map(step => step.title_of.map(doc => (step.phrase(), doc)))
+  })
 }
 
 // The pages that answer a phrase, in any version.
-pub fn Answers.to(self, phrase: Str) -> List<Doc> { @docs.get(phrase) else [] }
+pub fn Answers.to(self, phrase: Str) -> List<Doc> { @pages.get(phrase) else [] }
 
-pub fn Answers.has_page(self, phrase: Str, version: Version) -> Bool {
-  claim result == any doc in @to(phrase) { has_doc(version, doc) }
+pub fn Answers.has_page(self, phrase: Str, version: Version, docs: Docs) -> Bool {
+  claim result == any doc in @to(phrase) { docs.has(version, doc) }
 
-  @docs.get(phrase) is some(docs) and docs.any(doc => has_doc(version, doc))
+  @pages.get(phrase) is some(pages) and pages.any(doc => docs.has(version, doc))
 }

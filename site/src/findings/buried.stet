@@ -2,7 +2,7 @@
 import ../analysis/attempts { Attempt }
 import ../analysis/settings { Settings }
 import ../analysis/steps { Step }
-import ../sample/docs { Doc }
+import ../analysis/docs { Doc }
 import ./counting { are_exactly, visitors_who }
 import ./votes { Vote, voters_by_topic }
 

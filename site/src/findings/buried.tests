@@ -1,11 +1,12 @@
+import ../sample/wherry { wherry_docs }
 import ../analysis/attempts { attempts_in }
 import ../analysis/helpers { returns, stays, visits }
 import ../analysis/searches { Search }
 
 fn buried(log: [Search]) -> List<Text> {
-  buried_pages_in(attempts_in(log, Settings {}), Settings {}).map(page => {
+  buried_pages_in(attempts_in(log, wherry_docs, Settings {}), Settings {}).map(page => {
     ranks = page.ranks.map(rank => "{rank}").join("/")
-    "{page.burial.doc.name} at {ranks} for {page.burial.phrase}: {page.visitors.size}, {page.gave_up} gave up"
+    "{Str(page.burial.doc)} at {ranks} for {page.burial.phrase}: {page.visitors.size}, {page.gave_up} gave up"
   })
 }
 
@@ -34,8 +35,8 @@ test "the ranking of half a word isn't held against a page" {
 
 test "each spelling's rank is given, even if one attempt tried both" {
   var both = visits([3], ["time out", "timeout"], clicks: stays(:limits))
-  both[0].results = [:notes_3_1, :errors, :ci, :limits]
-  both[1].results = [:notes_3_1, :errors, :ci, :roles, :limits]
+  both[0].results = ["notes_3_1", "errors", "ci", "limits"]
+  both[1].results = ["notes_3_1", "errors", "ci", "roles", "limits"]
   expect buried(visits([1, 2], ["timeout"], clicks: stays(:limits)) + both)
     == ["limits at 4/5/7 for timeout: 3, 0 gave up"]
 }

@@ -1,6 +1,6 @@
 // Finds where a subject's visitors strayed to, since that page may be its answer after all.
 import ../analysis/attempts { Attempt }
-import ../sample/docs { Doc }
+import ../analysis/docs { Doc, Docs }
 import ./history { History, strayers_of }
 
 // A page is named only if this many different visitors strayed to it.
@@ -9,7 +9,7 @@ const visitors_for_detour = 3
 pub data Detour { doc: Doc, visitors: Int }
 
 // It's the page that the most strayed to, if three did, and on a tie the one whose title is first.
-pub spec fn is_main_detour(detour: Detour?, phrases: [Text], log: [Attempt]) -> Bool {
+pub spec fn is_main_detour(detour: Detour?, phrases: [Text], log: [Attempt], docs: Docs) -> Bool {
   opaque
   every doc: Doc {
     strayers = strayers_of(phrases, doc, log).size()
@@ -18,16 +18,18 @@ pub spec fn is_main_detour(detour: Detour?, phrases: [Text], log: [Attempt]) -> 
     } else if doc == main.doc {
       strayers == main.visitors and strayers >= 3
     } else {
-      strayers < main.visitors or (strayers == main.visitors and main.doc.title <= doc.title)
+      strayers < main.visitors
+        or (strayers == main.visitors and docs.title_order(main.doc) <= docs.title_order(doc))
     }
   }
 }
 
-pub fn main_detour(phrases: [Text], history: History) -> Detour? {
-  claim is_main_detour(result, phrases, history.log)
+pub fn main_detour(phrases: [Text], history: History, docs: Docs) -> Detour? {
+  claim is_main_detour(result, phrases, history.log, docs)
 
-  Doc.all
+  Set.of(phrases.flat_map(phrase => history.strayed_to(phrase)))
+    .keys()
     .map(doc => Detour { doc, visitors: history.strayers(phrases, doc).size })
     .filter(detour => detour.visitors >= visitors_for_detour)
-    .min_by(detour => (-detour.visitors, detour.doc.title))
+    .min_by(detour => (-detour.visitors, docs.title_order(detour.doc)))
 }

@@ -1,7 +1,7 @@
 // What would mislead a writer, and so must never be in a report. These don't restate the rules.
 import ../analysis/attempts { Attempt }
 import ../analysis/settings { Settings }
-import ../sample/docs { Doc, Version, has_doc }
+import ../analysis/docs { Doc, Docs, Version }
 import ./answers { is_title, leads_to }
 import ./buried { Burial, BuriedPage, diggers_of, dug_up }
 import ./counting { are_exactly, no_more_than }
@@ -15,17 +15,18 @@ import ./triers { finders_of }
 // One or two people alone in a log can't put anything on a list, however often they come.
 pub proof fn two_make_no_finding(
   log: [Attempt],
+  docs: Docs,
   version: Version?,
   settings: Settings,
   one: Int,
   other: Int,
 ) {
   require every attempt in log { attempt.visitor() == one or attempt.visitor() == other }
-  claim if report_on(log, version, settings) returns report {
+  claim if report_on(log, docs, version, settings) returns report {
     report.synonyms.size == 0 and report.buried.size == 0 and report.missing.size == 0
   }
 
-  if report_on(log, version, settings) returns report {
+  if report_on(log, docs, version, settings) returns report {
     if report.synonyms.first() is some(it) { at_most_two(it.visitors, one, other) }
     if report.buried.first() is some(it) { at_most_two(it.visitors, one, other) }
     if report.missing.first() is some(it) { at_most_two(it.visitors, one, other) }
@@ -38,8 +39,13 @@ proof fn at_most_two(visitors: Set<Int>, one: Int, other: Int) {
 }
 
 // On one version, a writer is never told both that a phrase misses a page and that it buries it.
-pub proof fn no_synonym_is_buried(log: [Attempt], version: Version, settings: Settings) {
-  claim if report_on(log, version, settings) returns report {
+pub proof fn no_synonym_is_buried(
+  log: [Attempt],
+  docs: Docs,
+  version: Version,
+  settings: Settings,
+) {
+  claim if report_on(log, docs, version, settings) returns report {
     every synonym in report.synonyms {
       every page in report.buried {
         page.burial.doc != synonym.change.doc or not synonym.phrases.has(page.burial.phrase)
@@ -47,14 +53,14 @@ pub proof fn no_synonym_is_buried(log: [Attempt], version: Version, settings: Se
     }
   }
 
-  if report_on(log, version, settings) returns report {
+  if report_on(log, docs, version, settings) returns report {
     spec picked = on_version(log, version)
     prove every synonym in report.synonyms {
       every page in report.buried {
         page.burial.doc != synonym.change.doc or not synonym.phrases.has(page.burial.phrase)
       }
     } by {
-      not_both(synonym, page.burial, picked, log, version)
+      not_both(synonym, page.burial, picked, log, docs, version)
     }
   }
 }
@@ -65,30 +71,36 @@ proof fn not_both(
   burial: Burial,
   picked: [Attempt],
   log: [Attempt],
+  docs: Docs,
   version: Version,
 ) {
   require every attempt in picked { log.has(attempt) and attempt.version() == version }
-  require synonym.has_true_details(picked, log) and diggers_of(burial, picked).size() > 0
+  require synonym.has_true_details(picked, log, docs) and diggers_of(burial, picked).size() > 0
   claim burial.doc != synonym.change.doc or not synonym.phrases.has(burial.phrase)
 }
 
 // Nor that a phrase has no page, when another list names one for it that the version has.
-pub proof fn missing_is_on_no_other_list(log: [Attempt], version: Version, settings: Settings) {
-  claim if report_on(log, version, settings) returns report {
+pub proof fn missing_is_on_no_other_list(
+  log: [Attempt],
+  docs: Docs,
+  version: Version,
+  settings: Settings,
+) {
+  claim if report_on(log, docs, version, settings) returns report {
     every subject in report.missing {
       every phrase in subject.phrases {
         (every it in report.synonyms {
-          not (it.phrases.has(phrase) and has_doc(version, it.change.doc))
+          not (it.phrases.has(phrase) and docs.has(version, it.change.doc))
         })
           and every it in report.buried {
-            not (it.burial.phrase == phrase and has_doc(version, it.burial.doc))
+            not (it.burial.phrase == phrase and docs.has(version, it.burial.doc))
           }
       }
     }
   }
 
-  if report_on(log, version, settings) returns report {
-    spec lost = on_version(log, version).filter(it => had_no_page(it, log))
+  if report_on(log, docs, version, settings) returns report {
+    spec lost = on_version(log, version).filter(it => had_no_page(it, log, docs))
     prove every subject in report.missing {
       every phrase in subject.phrases { was_tried(phrase, lost) }
     } by {
@@ -100,7 +112,7 @@ pub proof fn missing_is_on_no_other_list(log: [Attempt], version: Version, setti
         if synonym.phrases.has(phrase) { leads_to(phrase, synonym.change.doc, log) }
       }
     } by {
-      synonym_leads_to_page(synonym, log, version)
+      synonym_leads_to_page(synonym, log, docs, version)
     }
 
     prove every page in report.buried { leads_to(page.burial.phrase, page.burial.doc, log) } by {
@@ -109,15 +121,16 @@ pub proof fn missing_is_on_no_other_list(log: [Attempt], version: Version, setti
   }
 }
 
-proof fn synonym_leads_to_page(synonym: Synonym, log: [Attempt], version: Version) {
-  require synonym.has_true_details(on_version(log, version), log) and synonym.visitors.size >= 3
+proof fn synonym_leads_to_page(synonym: Synonym, log: [Attempt], docs: Docs, version: Version) {
+  require synonym.has_true_details(on_version(log, version), log, docs)
+    and synonym.visitors.size >= 3
   require are_exactly(synonym.visitors, makers_on(version, synonym.change, log))
   claim every phrase: Text {
     if synonym.phrases.has(phrase) { leads_to(phrase, synonym.change.doc, log) }
   }
 
   no_more_than(synonym.visitors, makers_of(synonym.change, log, log))
-  stands_in_whole_log(synonym, on_version(log, version), log)
+  stands_in_whole_log(synonym, on_version(log, version), log, docs)
 }
 
 proof fn burial_leads_to_page(page: BuriedPage, log: [Attempt], version: Version) {
@@ -140,30 +153,41 @@ proof fn burial_leads_to_page(page: BuriedPage, log: [Attempt], version: Version
 }
 
 // Nor are they sent to another version for a page that this one has.
-pub proof fn elsewhere_is_not_here(log: [Attempt], version: Version, settings: Settings) {
-  claim if report_on(log, version, settings) returns report {
+pub proof fn elsewhere_is_not_here(
+  log: [Attempt],
+  docs: Docs,
+  version: Version,
+  settings: Settings,
+) {
+  claim if report_on(log, docs, version, settings) returns report {
     every subject in report.missing {
-      subject.elsewhere is not some(doc) or not has_doc(version, doc)
+      subject.elsewhere is not some(doc) or not docs.has(version, doc)
     }
   }
 
-  if report_on(log, version, settings) returns report {
-    spec lost = on_version(log, version).filter(it => had_no_page(it, log))
+  if report_on(log, docs, version, settings) returns report {
+    spec lost = on_version(log, version).filter(it => had_no_page(it, log, docs))
     prove every subject in report.missing { was_tried(subject.phrases[0], lost) }
   }
 }
 
 // Nor are they told to write a page that this version has under that very title.
-pub proof fn no_title_is_missing(log: [Attempt], version: Version, settings: Settings, doc: Doc) {
-  require has_doc(version, doc)
-  claim if report_on(log, version, settings) returns report {
+pub proof fn no_title_is_missing(
+  log: [Attempt],
+  docs: Docs,
+  version: Version,
+  settings: Settings,
+  doc: Doc,
+) {
+  require docs.has(version, doc)
+  claim if report_on(log, docs, version, settings) returns report {
     every subject in report.missing {
       every phrase in subject.phrases { not is_title(phrase, doc, log) }
     }
   }
 
-  if report_on(log, version, settings) returns report {
-    spec lost = on_version(log, version).filter(it => had_no_page(it, log))
+  if report_on(log, docs, version, settings) returns report {
+    spec lost = on_version(log, version).filter(it => had_no_page(it, log, docs))
     prove every subject in report.missing {
       every phrase in subject.phrases { was_tried(phrase, lost) }
     } by {
@@ -184,6 +208,7 @@ pub proof fn no_title_is_missing(log: [Attempt], version: Version, settings: Set
 // own title can do that in spite of them.
 pub proof fn straying_gives_nothing(
   log: [Attempt],
+  docs: Docs,
   version: Version?,
   settings: Settings,
   phrase: Text,
@@ -191,7 +216,7 @@ pub proof fn straying_gives_nothing(
 ) {
   require is_straying(phrase, doc, log)
   claim leads_to(phrase, doc, log) == is_title(phrase, doc, log)
-  claim if report_on(log, version, settings) returns report {
+  claim if report_on(log, docs, version, settings) returns report {
     every it in report.synonyms { it.change.doc != doc or not it.phrases.has(phrase) }
   }
 }

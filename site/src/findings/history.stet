@@ -1,6 +1,6 @@
 // What the whole log shows about each phrase, whichever version is picked.
 import ../analysis/attempts { Attempt }
-import ../sample/docs { Doc, Version }
+import ../analysis/docs { Doc, Version }
 import ./counting { are_exactly }
 import ./returned { Returned, has_returned }
 import ./triers { finders_by_find, finders_of, triers_by_phrase, triers_of }
@@ -47,7 +47,7 @@ pub fn History.new(log: [Attempt]) -> History {
     prove visitors.size == finders_of(phrase, doc, log).size() and visitors.size > 0
     prove if triers.get(phrase) is some(all) { all.size == triers_of(phrase, log).size() }
     is_rare = visitors.size * straying_share < triers[phrase].size
-    is_returned = Version.all.any(version => returned.has(phrase, version, doc))
+    is_returned = returned.has_anywhere(phrase, doc)
     prove is_returned == any version: Version { has_returned(log, phrase, version, doc) }
     prove is_straying(phrase, doc, log) == (is_rare and not is_returned) by {
       unfold is_straying(phrase, doc, log)
@@ -69,6 +69,13 @@ pub fn History.is_stray(self, phrase: Text, doc: Doc) -> Bool {
   claim result == is_straying(phrase, doc, @log)
 
   @strays.has((phrase, doc))
+}
+
+// The pages that anyone strayed to from the phrase.
+pub fn History.strayed_to(self, phrase: Text) -> List<Doc> {
+  claim every doc: Doc { result.has(doc) == is_straying(phrase, doc, @log) }
+
+  @strays.keys().filter(((from, _)) => from == phrase).map(((_, doc)) => doc)
 }
 
 // Who strayed to the page from any of the phrases.

@@ -1,7 +1,7 @@
 // Finds the subjects that seem to have no page at all.
 import ../analysis/attempts { Attempt }
 import ../analysis/settings { Settings }
-import ../sample/docs { Doc }
+import ../analysis/docs { Doc, Docs }
 import ./answers { Answers }
 import ./counting { are_exactly, visitors_who }
 import ./detours { Detour, is_main_detour, main_detour }
@@ -20,9 +20,9 @@ pub data Subject {
 }
 
 // The visitor gave up, and nothing that they tried has a page in their version.
-pub fn is_lost(attempt: Attempt, answers: Answers) -> Bool {
+pub fn is_lost(attempt: Attempt, answers: Answers, docs: Docs) -> Bool {
   attempt.outcome.is_failure
-    and not attempt.phrases.any(phrase => answers.has_page(phrase, attempt.version()))
+    and not attempt.phrases.any(phrase => answers.has_page(phrase, attempt.version(), docs))
 }
 
 // Those who began a lost attempt with the phrase, or with one that's related to it.
@@ -72,21 +72,31 @@ pub fn missing_subjects_in(
   attempts: [Attempt],
   answers: Answers,
   history: History,
+  docs: Docs,
   settings: Settings,
 ) -> List<Subject> {
   // Several visitors are behind each subject, and each gave up with no page to be found.
   claim every subject in result {
     subject.visitors.size >= settings.several and every visitor in subject.visitors {
-      any attempt in attempts { attempt.visitor() == visitor and is_lost(attempt, answers) }
+      any attempt in attempts {
+        attempt.visitor() == visitor and is_lost(attempt, answers, docs)
+      }
     }
   }
 
-  claim are_subjects_of(result, attempts.filter(attempt => is_lost(attempt, answers)), settings)
+  claim are_subjects_of(
+    result,
+    attempts.filter(attempt => is_lost(attempt, answers, docs)),
+    settings,
+  )
   claim every subject in result { subject.elsewhere == answers.to(subject.phrases[0]).first() }
-  claim every subject in result { is_main_detour(subject.detour, subject.phrases, history.log) }
+  claim every subject in result {
+    is_main_detour(subject.detour, subject.phrases, history.log, docs)
+  }
+
   claim every i in 1..result.size { result[i - 1].visitors.size >= result[i].visitors.size }
 
-  lost = attempts.filter(attempt => is_lost(attempt, answers))
+  lost = attempts.filter(attempt => is_lost(attempt, answers, docs))
   families = Families(lost)
   voters = visitors_by_family(lost, families)
   var subjects = List<Subject>()
@@ -122,7 +132,7 @@ pub fn missing_subjects_in(
     if visitors.size < settings.several { continue }
     phrases = phrases_of(family, lost, families)
     elsewhere = answers.to(phrases[0]).first()
-    detour = main_detour(phrases, history)
+    detour = main_detour(phrases, history, docs)
     subjects.push(Subject { phrases, visitors, elsewhere, detour })
   }
 

@@ -1,12 +1,13 @@
+import ../sample/wherry { WherryDoc, WherryVersion, has_doc, wherry_docs }
 import ../analysis/attempts { attempts_in }
+import ../analysis/docs { Version }
 import ../analysis/helpers { crowd, returns, stays, visits }
 import ../analysis/searches { Search }
 import ../analysis/words { keywords_in }
-import ../sample/docs { Version, has_doc }
 import ./report { report_on }
 
 fn subjects(log: [Search]) -> List<Subject> {
-  report_on(attempts_in(log, Settings {}), none, Settings {}).missing
+  report_on(attempts_in(log, wherry_docs, Settings {}), wherry_docs, none, Settings {}).missing
 }
 
 fn missing(log: [Search]) -> List<Text> {
@@ -65,7 +66,7 @@ test "a page that only another version has is missing from this one" {
     + visits([4, 5, 6, 7], ["docker"])
     + visits([8], ["docker"], version: :v2_8)
   expect missing(log) == ["docker: 4"]
-  expect subjects(log)[0].elsewhere == Doc.docker
+  expect subjects(log)[0].elsewhere == Doc("docker")
 }
 
 test "a subject is named after what people try first" {
@@ -82,8 +83,8 @@ test "a phrase that has a synonym isn't missing, though few made the change from
   log = visits([1], ["undo deploy", "rollback deploy"], clicks: stays(:rollback))
     + visits([2, 3], ["undo", "rollback"], clicks: stays(:rollback))
     + visits(crowd(5), ["undo deploy"])
-  report = report_on(attempts_in(log, Settings {}), none, Settings {})
-  expect report.verdicts_on("undo deploy")
+  report = report_on(attempts_in(log, wherry_docs, Settings {}), wherry_docs, none, Settings {})
+  expect report.verdicts_on("undo deploy", wherry_docs)
     == ["The answer is in Rollback, which says “rollback” where people type “undo”."]
   expect report.missing.is_empty()
 }
@@ -107,20 +108,20 @@ test "two subjects are one just when enough of those who gave up went between th
     + visits([100, 100, 100], ["terraform"]).map(it => Search { ..it, at: it.at + 100h })
     + visits([600], ["proxy", "terraform", "install"], clicks: stays(:install))
   went_between = forwards + backwards
-  picks: List<Version?> = [none, Version.v3_1]
+  picks: List<Version?> = [none, Version("3.1")]
   for pick in picks {
     rarer = went_between + min(terraform, proxy + if pick is none { on_old_version } else { 0 })
-    report = report_on(attempts_in(log, Settings {}), pick, Settings {})
+    report = report_on(attempts_in(log, wherry_docs, Settings {}), wherry_docs, pick, Settings {})
     expect report.missing.size
       == if went_between >= 2 and 5 * went_between >= rarer { 1 } else { 2 }
   }
 }
 
 test "however a title is typed, it's a subject just in the versions that lack its page" {
-  (doc, version) = (each(Doc.all), each(Version.all))
+  (doc, version) = (each(WherryDoc.all), each(WherryVersion.all))
   typed = each("{doc.title}", "how to {doc.title.upper_ascii()}?", keywords_in(doc.title).join("-"))
   expect subjects(visits([1, 2, 3], [typed], version: version)).map(it => it.elsewhere)
-    == if has_doc(version, doc) { [] } else { [some(doc)] }
+    == if has_doc(version, doc) { [] } else { [some(doc.doc())] }
 }
 
 test "a title is grouped as a search for it would be" {

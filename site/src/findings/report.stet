@@ -1,7 +1,7 @@
 // The three lists together.
 import ../analysis/attempts { Attempt }
 import ../analysis/settings { Settings }
-import ../sample/docs { Doc, Version, has_doc }
+import ../analysis/docs { Doc, Docs, Version }
 import ./answers { Answers, leads_to }
 import ./buried { Burial, BuriedPage, buried_pages_in, diggers_of }
 import ./counting { are_exactly }
@@ -28,16 +28,21 @@ pub spec fn makers_on(version: Version?, change: Change, all_attempts: [Attempt]
 }
 
 // The visitor gave up, and the whole log shows no page in their version for any of their phrases.
-pub spec fn had_no_page(attempt: Attempt, all_attempts: [Attempt]) -> Bool {
+pub spec fn had_no_page(attempt: Attempt, all_attempts: [Attempt], docs: Docs) -> Bool {
   attempt.outcome.is_failure and every phrase in attempt.phrases {
     every doc: Doc {
-      not (leads_to(phrase, doc, all_attempts) and has_doc(attempt.version(), doc))
+      not (leads_to(phrase, doc, all_attempts) and docs.has(attempt.version(), doc))
     }
   }
 }
 
 // It takes a version and no other filter. Among failed attempts alone, every page seems missing.
-pub fn report_on(all_attempts: [Attempt], version: Version?, settings: Settings) -> Report {
+pub fn report_on(
+  all_attempts: [Attempt],
+  docs: Docs,
+  version: Version?,
+  settings: Settings,
+) -> Report {
   spec picked = on_version(all_attempts, version)
 
   // Each list has just what enough visitors on that version are behind, with just those visitors.
@@ -65,12 +70,12 @@ pub fn report_on(all_attempts: [Attempt], version: Version?, settings: Settings)
 
   claim are_subjects_of(
     result.missing,
-    picked.filter(it => had_no_page(it, all_attempts)),
+    picked.filter(it => had_no_page(it, all_attempts, docs)),
     settings,
   )
 
   // The details beside each finding are from that version too.
-  claim every synonym in result.synonyms { synonym.has_true_details(picked, all_attempts) }
+  claim every synonym in result.synonyms { synonym.has_true_details(picked, all_attempts, docs) }
   claim every page in result.buried { page.has_true_details(picked) }
   claim every subject in result.missing {
     if subject.elsewhere is some(doc) {
@@ -81,7 +86,7 @@ pub fn report_on(all_attempts: [Attempt], version: Version?, settings: Settings)
   }
 
   // Where a subject's visitors strayed to is from the whole log.
-  claim every it in result.missing { is_main_detour(it.detour, it.phrases, all_attempts) }
+  claim every it in result.missing { is_main_detour(it.detour, it.phrases, all_attempts, docs) }
 
   // A change is held back if somebody made it, but too few.
   claim any held: List<Change> {
@@ -100,17 +105,17 @@ pub fn report_on(all_attempts: [Attempt], version: Version?, settings: Settings)
   attempts = all_attempts.filter(attempt => version is none or version == attempt.version())
   prove identical(attempts, picked)
   history = History(all_attempts)
-  answers = Answers(all_attempts, history)
+  answers = Answers(all_attempts, history, docs)
   prove every attempt in attempts {
-    is_lost(attempt, answers) == had_no_page(attempt, all_attempts)
+    is_lost(attempt, answers, docs) == had_no_page(attempt, all_attempts, docs)
   }
 
   held = changes_held_back(attempts, history, settings)
   Report {
-    synonyms: synonyms_in(attempts, history, settings),
+    synonyms: synonyms_in(attempts, history, docs, settings),
     held_back: held.size,
     buried: buried_pages_in(attempts, settings),
-    missing: missing_subjects_in(attempts, answers, history, settings),
+    missing: missing_subjects_in(attempts, answers, history, docs, settings),
   }
 }
 
@@ -119,23 +124,27 @@ spec fn is_falling(counts: [Int]) -> Bool {
 }
 
 // What the lists have to say about one phrase.
-pub fn Report.verdicts_on(self, phrase: Str) -> List<Text> {
+pub fn Report.verdicts_on(self, phrase: Str, docs: Docs) -> List<Text> {
   var verdicts = List<Text>()
   for synonym in @synonyms {
     if not synonym.phrases.has(phrase) { continue }
     Change { from, to, doc } = copy synonym.change
-    verdicts.push("The answer is in {doc.title}, which says “{to}” where people type “{from}”.")
+    verdicts.push(
+      "The answer is in {docs.name(doc)}, which says “{to}” where people type “{from}”."
+    )
   }
 
   for page in @buried {
     if page.burial.phrase == phrase {
-      verdicts.push("The answer is in {page.burial.doc.title}, which is too far down the results.")
+      verdicts.push(
+        "The answer is in {docs.name(page.burial.doc)}, which is too far down the results."
+      )
     }
   }
 
   if @missing.first_where(subject => subject.phrases.has(phrase)) is some(subject) {
     verdicts.push(match subject.elsewhere {
-      some(doc) => "The answer is in {doc.title}, which not every version has."
+      some(doc) => "The answer is in {docs.name(doc)}, which not every version has."
       none => "No page seems to have the answer."
     })
   }

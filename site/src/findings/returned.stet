@@ -1,7 +1,7 @@
 // Works out which pages the search returns for a phrase, from the results of all its spellings.
 import ../analysis/attempts { Attempt }
 import ../analysis/steps { Step }
-import ../sample/docs { Doc, Version }
+import ../analysis/docs { Doc, Version }
 
 // Someone's finished search for the phrase, in any spelling, had the page among its results.
 pub spec fn has_returned(attempts: [Attempt], phrase: Str, version: Version, doc: Doc) -> Bool {
@@ -46,4 +46,10 @@ fn results_in(steps: [Step], version: Version) -> List<(Text, Version, Doc)> {
 
 pub fn Returned.has(self, phrase: Text, version: Version, doc: Doc) -> Bool {
   @results.has((phrase, version, doc))
+}
+
+pub fn Returned.has_anywhere(self, phrase: Text, doc: Doc) -> Bool {
+  claim result == any version: Version { @has(phrase, version, doc) }
+
+  @results.keys().any(((other, _, page)) => other == phrase and page == doc)
 }

@@ -2,7 +2,7 @@
 import ../analysis/attempts { Attempt }
 import ../analysis/settings { Settings }
 import ../analysis/steps { Step }
-import ../sample/docs { Doc, Version, has_doc }
+import ../analysis/docs { Doc, Docs, Version }
 import ./counting { are_exactly, visitors_who }
 import ./history { History, is_straying }
 import ./returned { has_returned }
@@ -158,7 +158,12 @@ pub fn visitors_by_change(attempts: [Attempt], history: History) -> Map<Change, 
 }
 
 // `history` should come from the whole log, even if `attempts` are only those of one version.
-pub fn synonyms_in(attempts: [Attempt], history: History, settings: Settings) -> List<Synonym> {
+pub fn synonyms_in(
+  attempts: [Attempt],
+  history: History,
+  docs: Docs,
+  settings: Settings,
+) -> List<Synonym> {
   // A synonym is proposed only when several different visitors made the same successful change.
   claim every synonym in result {
     synonym.visitors.size >= max(3, settings.several) and every visitor in synonym.visitors {
@@ -181,7 +186,7 @@ pub fn synonyms_in(attempts: [Attempt], history: History, settings: Settings) ->
   }
 
   claim result.all_distinct(synonym => synonym.change)
-  claim every synonym in result { synonym.has_true_details(attempts, history.log) }
+  claim every synonym in result { synonym.has_true_details(attempts, history.log, docs) }
   claim every i in 1..result.size { result[i - 1].visitors.size >= result[i].visitors.size }
 
   voters = visitors_by_change(attempts, history)
@@ -201,7 +206,7 @@ pub fn synonyms_in(attempts: [Attempt], history: History, settings: Settings) ->
     }
 
     if visitors.size >= settings.several {
-      synonyms.push(describe(change, visitors, attempts, history))
+      synonyms.push(describe(change, visitors, attempts, history, docs))
     }
   }
 
@@ -233,8 +238,9 @@ pub spec fn has_synonym(phrase: Text, doc: Doc, log: [Attempt]) -> Bool {
 }
 
 // A synonym for one version's attempts is one for the whole log.
-pub proof fn stands_in_whole_log(synonym: Synonym, picked: [Attempt], log: [Attempt]) {
-  require synonym.has_true_details(picked, log) and makers_of(synonym.change, log, log).size() >= 3
+pub proof fn stands_in_whole_log(synonym: Synonym, picked: [Attempt], log: [Attempt], docs: Docs) {
+  require synonym.has_true_details(picked, log, docs)
+    and makers_of(synonym.change, log, log).size() >= 3
   require every attempt in picked { log.has(attempt) }
   claim every phrase: Text {
     if synonym.phrases.has(phrase) { has_synonym(phrase, synonym.change.doc, log) }
@@ -242,13 +248,13 @@ pub proof fn stands_in_whole_log(synonym: Synonym, picked: [Attempt], log: [Atte
 }
 
 // Each phrase that would have a synonym at the lowest threshold, with that synonym's page.
-pub fn pages_by_synonym(attempts: [Attempt], history: History) -> List<(Text, Doc)> {
+pub fn pages_by_synonym(attempts: [Attempt], history: History, docs: Docs) -> List<(Text, Doc)> {
   proved require identical(history.log, attempts)
   claim every phrase: Text, doc: Doc {
     result.has((phrase, doc)) == has_synonym(phrase, doc, attempts)
   }
 
-  synonyms = synonyms_in(attempts, history, Settings { several: 3 })
+  synonyms = synonyms_in(attempts, history, docs, Settings { several: 3 })
   prove every synonym in synonyms {
     every phrase in synonym.phrases { has_synonym(phrase, synonym.change.doc, attempts) }
   }
@@ -271,18 +277,29 @@ pub fn pages_by_synonym(attempts: [Attempt], history: History) -> List<(Text, Do
 
 // Its phrases are just those that its change was made to, and it counts the failures that it
 // would mend.
-pub spec fn Synonym.has_true_details(self, attempts: [Attempt], log: [Attempt]) -> Bool {
+pub spec fn Synonym.has_true_details(
+  self,
+  attempts: [Attempt],
+  log: [Attempt],
+  docs: Docs,
+) -> Bool {
   opaque
   (every phrase: Text {
     @phrases.has(phrase) == any attempt in attempts { left_phrase(attempt, phrase, @change, log) }
-  }) and @gave_up == attempts.count(it => missed_page(it, @phrases, @change.doc, log))
+  }) and @gave_up == attempts.count(it => missed_page(it, @phrases, @change.doc, log, docs))
 }
 
 // The attempt failed in a version that has the page, with one of the phrases that doesn't return
 // it.
-spec fn missed_page(attempt: Attempt, phrases: [Text], doc: Doc, log: [Attempt]) -> Bool {
+spec fn missed_page(
+  attempt: Attempt,
+  phrases: [Text],
+  doc: Doc,
+  log: [Attempt],
+  docs: Docs,
+) -> Bool {
   opaque
-  attempt.outcome.is_failure and has_doc(attempt.version(), doc) and any phrase in phrases {
+  attempt.outcome.is_failure and docs.has(attempt.version(), doc) and any phrase in phrases {
     attempt.phrases.has(phrase) and not has_returned(log, phrase, attempt.version(), doc)
   }
 }
@@ -297,9 +314,15 @@ spec fn changed_phrase(attempt: Attempt, phrase: Text, change: Change) -> Bool {
   any step in attempt.steps { step.phrase() == phrase and is_change(change, step, attempt) }
 }
 
-fn describe(change: Change, visitors: Set<Int>, attempts: [Attempt], history: History) -> Synonym {
+fn describe(
+  change: Change,
+  visitors: Set<Int>,
+  attempts: [Attempt],
+  history: History,
+  docs: Docs,
+) -> Synonym {
   claim result.change == change and identical(result.visitors, visitors)
-  claim result.has_true_details(attempts, history.log)
+  claim result.has_true_details(attempts, history.log, docs)
 
   left = attempts.flat_map(attempt => phrases_left(attempt, change, history))
   prove every phrase: Text {
@@ -308,16 +331,16 @@ fn describe(change: Change, visitors: Set<Int>, attempts: [Attempt], history: Hi
   }
 
   phrases = commonest_first(left)
-  gave_up = attempts.count(attempt => would_mend(attempt, phrases, change.doc, history))
+  gave_up = attempts.count(attempt => would_mend(attempt, phrases, change.doc, history, docs))
   Synonym { change, visitors, phrases, gave_up }
 }
 
-fn would_mend(attempt: Attempt, phrases: [Text], doc: Doc, history: History) -> Bool {
-  claim result == missed_page(attempt, phrases, doc, history.log)
+fn would_mend(attempt: Attempt, phrases: [Text], doc: Doc, history: History, docs: Docs) -> Bool {
+  claim result == missed_page(attempt, phrases, doc, history.log, docs)
 
   version = attempt.version()
   attempt.outcome.is_failure
-    and has_doc(version, doc)
+    and docs.has(version, doc)
     and attempt.phrases.any(it => phrases.has(it) and not history.returns(it, version, doc))
 }
 

@@ -1,11 +1,11 @@
+import ../sample/wherry { WherryVersion, wherry_docs }
 import ../analysis/attempts { attempts_in }
 import ../analysis/helpers { crowd, returns, stays, visits }
 import ../analysis/searches { Search }
-import ../sample/docs { Version }
 import ./report { report_on }
 
 fn synonyms_for(log: [Search], settings: Settings = Settings {}) -> List<Synonym> {
-  report_on(attempts_in(log, settings), none, settings).synonyms
+  report_on(attempts_in(log, wherry_docs, settings), wherry_docs, none, settings).synonyms
 }
 
 fn proposed(log: [Search], settings: Settings = Settings {}) -> List<Text> {
@@ -58,9 +58,9 @@ test "of two synonyms with as many visitors, the one that more gave up on is fir
 test "a synonym's commonest phrase is first, and each of them gets its verdict" {
   log = visits([1], ["undo", "rollback"], clicks: stays(:rollback))
     + visits([2, 3], ["undo deploy", "rollback deploy"], clicks: stays(:rollback))
-  report = report_on(attempts_in(log, Settings {}), none, Settings {})
+  report = report_on(attempts_in(log, wherry_docs, Settings {}), wherry_docs, none, Settings {})
   expect report.synonyms.map(it => it.phrases) == [["undo deploy", "undo"]]
-  expect report.verdicts_on(each("undo", "undo deploy"))
+  expect report.verdicts_on(each("undo", "undo deploy"), wherry_docs)
     == ["The answer is in Rollback, which says “rollback” where people type “undo”."]
 }
 
@@ -131,7 +131,7 @@ table Typing | text: Str  | is_whole_word: Bool | is_slip: Bool {
 data Try { typing: Typing, is_on_old_version: Bool, goes_on_to_limits: Bool }
 type Tries = List<Try> where it.size <= 10
 
-fn Try.version(self) -> Version {
+fn Try.version(self) -> WherryVersion {
   if @is_on_old_version { :v2_8 } else { :v3_1 }
 }
 
@@ -148,15 +148,15 @@ test "a slip counts only in a version where nobody finished the word correctly" 
     )
   }
 
-  attempts = attempts_in(log, Settings {})
+  attempts = attempts_in(log, wherry_docs, Settings {})
   known =
     tries.filter(it => it.typing.is_whole_word and not it.typing.is_slip).map(it => it.version())
   counted =
     tries.filter(it => it.typing.is_slip and it.goes_on_to_limits and not known.has(it.version()))
-  picks: List<Version?> = [none, Version.v2_8, Version.v3_1]
+  picks: List<Version?> = [none, Version("2.8"), Version("3.1")]
   for pick in picks {
-    visitors = counted.count(it => pick is none or pick == it.version())
-    report = report_on(attempts, pick, Settings {})
+    visitors = counted.count(it => pick is none or pick == it.version().version())
+    report = report_on(attempts, wherry_docs, pick, Settings {})
     expect report.synonyms.map(it => it.visitors.size)
       == if visitors >= 3 { [visitors] } else { [] }
     expect report.held_back == if 1 <= visitors < 3 { 1 } else { 0 }
@@ -172,10 +172,20 @@ test "a phrase that was strayed from is left out of a synonym, and so are its vi
 
 test "a change that strayed isn't held back, whichever version the rest gave up on" {
   log = cron([1]) + visits(crowd(9), ["cron"], version: :v2_8)
-  pick: Version? = each(none, some(Version.v3_1))
-  expect report_on(attempts_in(log, Settings {}), pick, Settings {}).held_back == 1
+  pick: Version? = each(none, some(Version("3.1")))
+  expect report_on(
+    attempts_in(log, wherry_docs, Settings {}),
+    wherry_docs,
+    pick,
+    Settings {},
+  ).held_back == 1
   one_more = log + visits([2], ["cron"], version: :v3_0)
-  expect report_on(attempts_in(one_more, Settings {}), pick, Settings {}).held_back == 0
+  expect report_on(
+    attempts_in(one_more, wherry_docs, Settings {}),
+    wherry_docs,
+    pick,
+    Settings {},
+  ).held_back == 0
 }
 
 test "one visitor who gives up again and again doesn't make others stray" {

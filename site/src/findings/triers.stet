@@ -1,6 +1,6 @@
 // Counts the visitors who tried each phrase, and those of them who settled on each page.
 import ../analysis/attempts { Attempt }
-import ../sample/docs { Doc }
+import ../analysis/docs { Doc }
 import ./counting { are_exactly, visitors_who }
 import ./votes { Vote, voters_by_topic }
 

@@ -1,6 +1,6 @@
 // Which attempts the flow and the table show.
 import ../analysis/attempts { Attempt, Outcome }
-import ../sample/docs { Doc, Version }
+import ../analysis/docs { Doc, Docs, Version }
 
 pub data Filter {
   phrase: Text? = none,
@@ -24,13 +24,13 @@ pub fn Filter.shows(self, attempt: Attempt) -> Bool {
 }
 
 // Says what's shown, as in "12 attempts that tried “cron” on 3.1".
-pub fn Filter.describe(self, count: Int) -> Text {
+pub fn Filter.describe(self, count: Int, docs: Docs) -> Text {
   var clauses = List<Text>()
   if @is_overview() { clauses.push("went wrong at first") }
   if @phrase is some(phrase) { clauses.push("tried “{phrase}”") }
   if @outcome is some(outcome) { clauses.push(ending_of(outcome)) }
-  if @doc is some(doc) { clauses.push("settled on {doc.title}") }
-  where_from = if @version is some(version) { " on {version.label}" } else { "" }
+  if @doc is some(doc) { clauses.push("settled on {docs.name(doc)}") }
+  where_from = if @version is some(version) { " on {version.label()}" } else { "" }
   "{count.with_noun("attempt", "attempts")}{where_from} that {clauses.join(" and ")}"
 }
 

@@ -1,3 +1,4 @@
+import ../sample/wherry { wherry_docs }
 import ../analysis/attempts { attempts_in }
 import ../analysis/helpers { stays, visits }
 import ../analysis/searches { Search }
@@ -6,7 +7,7 @@ import ../sample/month { made_up_log }
 import ./routes { routes_of }
 
 fn diagram(log: [Search]) -> Diagram {
-  diagram_of(routes_of(attempts_in(log, Settings {}), 1, none))
+  diagram_of(routes_of(attempts_in(log, wherry_docs, Settings {}), 1, none))
 }
 
 fn is_close(a: F64, b: F64) -> Bool { (a - b).abs() < 0.001 }
@@ -20,7 +21,7 @@ test "related phrases are together, and those without a page are last" {
     + visits([6, 7, 8], ["ssl", "https", "certificate"], clicks: stays(:certificates))
     + visits([9, 10], ["cron", "schedule"], clicks: stays(:schedules))
     + visits([11], ["https", "certificate"], clicks: stays(:certificates))
-  expect diagram(log).bars.map(bar => "{bar.column} {bar.stop.label()} {bar.count}") == [
+  expect diagram(log).bars.map(bar => "{bar.column} {bar.stop.label(wherry_docs)} {bar.count}") == [
     "0 ssl 3", "0 https 1", "0 cron 2", "0 terraform 5",
     "1 https 3", "1 certificate 1", "1 schedule 2",
     "2 certificate 3",

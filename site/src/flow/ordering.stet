@@ -45,7 +45,9 @@ fn bands_of(routes: Map<Route, Int>) -> Map<Stop, Int> {
   }
 
   order = sizes.keys().sorted_by(opener => {
-    (opener is not :phrase(_), found[opener] * 10 < sizes[opener], -sizes[opener], opener.label())
+    phrase = if opener is :phrase(text) { text } else { "" }
+    is_lost = found[opener] * 10 < sizes[opener]
+    (opener is not :phrase(_), is_lost, -sizes[opener], phrase, opener is :other_phrases)
   })
 
   Map.of(openers.keys(), stop => (stop, order.find(openers[stop]) else panic("it has a size")))

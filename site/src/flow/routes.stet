@@ -1,15 +1,15 @@
 // Gathers attempts into the routes that the flow diagram draws.
 import ../analysis/attempts { Attempt, Outcome }
 import ../findings/votes { by_frequency }
-import ../sample/docs { Doc }
+import ../analysis/docs { Doc, Docs }
 
 pub const phrase_columns = 3
 
 pub type Stop =
   | phrase(Text)
   | other_phrases
-  // The attempt has no more phrases. It goes by in a lane that's named after its last one.
-  | passing(after: Text)
+  // The attempt has no more phrases. It goes by in a lane that follows its last one.
+  | passing(after: Stop)
   | half_typed
   | page(Doc)
   | no_page(Outcome)
@@ -17,13 +17,13 @@ pub type Stop =
 // It has a stop for each column of phrases, and then one for how it ended.
 pub data Route { stops: List<Stop>, outcome: Outcome }
 
-pub fn Stop.label(self) -> Text {
+pub fn Stop.label(self, docs: Docs) -> Text {
   match self {
     :phrase(phrase) => phrase
     :other_phrases => "Other phrases"
     :passing(_) => ""
     :half_typed => "Half a phrase"
-    :page(doc) => doc.title
+    :page(doc) => docs.name(doc)
     :no_page(outcome) => outcome.label
   }
 }
@@ -73,12 +73,11 @@ fn route_of(attempt: Attempt, named: [List<Text>]) -> Route {
     (result.stops.last() == Stop.page(doc)) == (attempt.settled_on == doc)
   }
 
-  var stops = List<Stop>(), lane = ""
+  var stops = List<Stop>(), lane = Stop.half_typed
   for column in 0..phrase_columns {
     if phrase_at(attempt, column) is some(phrase) {
-      stop: Stop = if named[column].has(phrase) { :phrase(phrase) } else { :other_phrases }
-      lane = stop.label()
-      stops.push(stop)
+      lane = if named[column].has(phrase) { :phrase(phrase) } else { :other_phrases }
+      stops.push(lane)
     } else {
       stops.push(if column == 0 { :half_typed } else { :passing(lane) })
     }

@@ -1,11 +1,12 @@
+import ../sample/wherry { wherry_docs }
 import ../analysis/attempts { attempts_in }
 import ../analysis/helpers { stays, visits }
 import ../analysis/searches { Search }
 import ../analysis/settings { Settings }
 
 fn routes(log: [Search], least: Int = 1, focus: Text? = none) -> List<Text> {
-  routes_of(attempts_in(log, Settings {}), least, focus)
-    .map((route, count) => "{route.stops.map(stop => stop.label()).join("|")} {count}")
+  routes_of(attempts_in(log, wherry_docs, Settings {}), least, focus)
+    .map((route, count) => "{route.stops.map(stop => stop.label(wherry_docs)).join("|")} {count}")
 }
 
 test "attempts that went the same way share a route" {

@@ -1,7 +1,8 @@
+import ../sample/wherry { wherry_docs }
 import ../analysis/attempts { attempts_in }
+import ../analysis/docs { Doc }
 import ../analysis/helpers { stays, visits }
 import ../analysis/settings { Settings }
-import ../sample/docs { Doc }
 
 // Two fail with "schedule", one of them twice over. One finds its page by half the word, and one
 // leaves at half the word.
@@ -10,7 +11,7 @@ fn sample() -> List<Attempt> {
     + visits([2], ["schedule"])
     + visits([3], ["sched"], clicks: stays(:schedules))
     + visits([4], ["schedu"])
-  attempts_in(log, Settings {})
+  attempts_in(log, wherry_docs, Settings {})
 }
 
 test "half a word counts as half-typed unless it found a page" {
@@ -23,7 +24,7 @@ test "an attempt counts once for a phrase that it tried twice" {
 }
 
 test "picking a page narrows the outcomes' shares, but can't make a version seem never to fail" {
-  filter = Filter { doc: Doc.schedules }
+  filter = Filter { doc: Doc("schedules") }
   expect outcome_share(sample(), filter, :first_try) == Share { part: 1, whole: 1 }
   expect failure_share(sample(), filter) == Share { part: 2, whole: 4 }
 }

@@ -1,9 +1,10 @@
 // Makes up four weeks of searches, by having pretend visitors use the site's real search.
 import random { Rng }
-import ../analysis/searches { Click, Search }
-import ./docs { Doc, Version }
+import ../analysis/searches { Search }
+import ./wherry { WherryDoc, WherryVersion }
 import ./engine
 import ./needs { Need }
+import ./site_search { SiteClick, SiteSearch, as_log }
 
 pub const days = 28
 pub const regulars = 900
@@ -13,22 +14,28 @@ const visit_count = 1000
 const first_day = Moment.from_seconds(1_793_577_600)
 
 pub fn made_up_log(seed: Int) -> List<Search> {
-  var log = List<Search>()
+  var log = List<SiteSearch>()
   slot = 24h * days / visit_count
   for number in 0..visit_count {
     var rng = random.stream(seed, number)
     visitor = rng.between(1, regulars)
-    version = pick(edit rng, Version.all, [2.0, 3.0, 5.0])
+    version = pick(edit rng, WherryVersion.all, [2.0, 3.0, 5.0])
     now = first_day + slot * number + seconds_between(edit rng, 0, 600)
     var visit = Visit { rng, visitor, version, now }
     visit.play()
     log.append(take visit.log)
   }
 
-  log
+  as_log(log)
 }
 
-type Visit { rng: Rng, visitor: Int, version: Version, now: Moment, log: List<Search> = [] }
+type Visit {
+  rng: Rng,
+  visitor: Int,
+  version: WherryVersion,
+  now: Moment,
+  log: List<SiteSearch> = [],
+}
 
 fn Visit.play(edit self) {
   loop {
@@ -90,11 +97,11 @@ fn Visit.read_results(edit self, need: Need, is_last: Bool) -> Bool {
 
 fn Visit.search(edit self, text: Str) {
   results = engine.results_for(text, @version)
-  @log.push(Search { visitor: @visitor, at: @now, version: @version, text, results })
+  @log.push(SiteSearch { visitor: @visitor, at: @now, version: @version, text, results })
 }
 
-fn Visit.open(edit self, doc: Doc, back_after: Duration?) {
-  @log[@log.size - 1].clicks.push(Click { doc, back_after })
+fn Visit.open(edit self, doc: WherryDoc, back_after: Duration?) {
+  @log[@log.size - 1].clicks.push(SiteClick { doc, back_after })
   @now += back_after else 0s
 }
 

@@ -1,4 +1,4 @@
-type Move = type_word(is_known: Bool) | open(Doc) | go_back
+type Move = type_word(is_known: Bool) | open(WherryDoc) | go_back
 
 test "whatever the reader does, only the page that's still open has no return" (moves: List<Move>) {
   var visit = OwnVisit()

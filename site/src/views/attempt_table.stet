@@ -3,6 +3,7 @@ import fields
 import extra/data_table
 import widgets/dialog
 import ../analysis/attempts { Attempt, Outcome }
+import ../analysis/docs { Docs }
 import ../dashboard
 import ../selection
 import ./story { Story, ending_of }
@@ -21,7 +22,7 @@ data Row {
 
 Row is fields.Fields
 
-fn row_of(position: Int, attempt: Attempt) -> Row {
+fn row_of(position: Int, attempt: Attempt, docs: Docs) -> Row {
   phrases = if attempt.phrases.is_empty() {
     "{attempt.last_step().search().text}…"
   } else {
@@ -31,10 +32,10 @@ fn row_of(position: Int, attempt: Attempt) -> Row {
   Row {
     position,
     phrases,
-    ending: ending_of(attempt),
+    ending: ending_of(attempt, docs),
     outcome: attempt.outcome,
     searches: attempt.steps.sum(step => step.searches.size),
-    version: attempt.version().label,
+    version: attempt.version().label(),
     visitor: attempt.visitor(),
     began: attempt.began_at(),
   }
@@ -52,8 +53,8 @@ pub view AttemptTable() {
   </section>
   if @opened is some(attempt) {
     <dialog.Dialog aria-label="Attempt" on.close={@opened = none}>
-      <h2>"Visitor {attempt.visitor()}, on version {attempt.version().label}"</h2>
-      <Story attempt={attempt} settings={dashboard.settings}/>
+      <h2>"Visitor {attempt.visitor()}, on version {attempt.version().label()}"</h2>
+      <Story attempt={attempt} docs={dashboard.docs} settings={dashboard.settings}/>
       <footer><button on.click={@opened = none}>"Close"</button></footer>
     </dialog.Dialog>
   }
@@ -62,7 +63,8 @@ pub view AttemptTable() {
 view Rows(on.open: Int) {
   var query = data_table.Query { page_size: 10 }
 
-  live rows = List.filled_by(dashboard.shown.size, i => row_of(i, dashboard.shown[i]))
+  live rows =
+    List.filled_by(dashboard.shown.size, i => row_of(i, dashboard.shown[i], dashboard.docs))
   live columns = [
     data_table.column("phrases", "Phrases"),
     data_table.column("ending", "Ending"),

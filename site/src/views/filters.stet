@@ -5,7 +5,7 @@ import ../analysis/attempts { Outcome }
 import ../dashboard
 import ../flow/filter { Filter }
 import ../flow/totals { failure_share, outcome_share, phrases_like, spellings_of }
-import ../sample/docs { Version }
+import ../analysis/docs { Version }
 import ../selection
 
 const most_suggestions = 8
@@ -34,22 +34,24 @@ pub view Outcomes() {
 
 pub view Versions() {
   <div class="segmented versions" role="group" aria-label="Product version">
-    <VersionButton version={none}/>
-    for version in Version.all { <VersionButton version={version}/> }
+    <VersionButton version={none} place={0}/>
+    for i, version in dashboard.versions key version {
+      <VersionButton version={version} place={i + 1}/>
+    }
   </div>
 }
 
-view VersionButton(version: Version?) {
+view VersionButton(version: Version?, place: Int) {
   live share = failure_share(dashboard.attempts, Filter { ..selection.filter, version })
-  live share_id: HtmlName = "failures-{version?.name else "all"}"
+  live share_id: HtmlName = "failures-{place}"
 
   <button
-    aria-label={if version is some(one) { "Version {one.label}" } else { "All versions" }}
+    aria-label={if version is some(one) { "Version {one.label()}" } else { "All versions" }}
     aria-describedby={@share_id}
     aria-pressed={selection.filter.version == version}
     on.click={selection.choose_version(version)}
   >
-    <span>{version?.label else "All versions"}</span>" "
+    <span>{version?.label() else "All versions"}</span>" "
     <small id={@share_id}>
       if @share.whole == 0 { "no attempts" } else { "{@share.percent()}% fail" }
     </small>
@@ -92,7 +94,7 @@ pub view Picked() {
         <Chip label={outcome.label} on.remove={selection.toggle_outcome(outcome)}/>
       }
       if @filter.doc is some(doc) {
-        <Chip label={doc.title} on.remove={selection.toggle_doc(doc)}/>
+        <Chip label={dashboard.docs.name(doc)} on.remove={selection.toggle_doc(doc)}/>
       }
       if @filter.phrase is some(phrase) { <Spellings phrase={phrase}/> }
     </div>

@@ -5,12 +5,12 @@ import ../dashboard
 import ../findings/buried { BuriedPage, results_read }
 import ../findings/missing { Subject }
 import ../findings/synonyms { Synonym, synonyms_file }
-import ../sample/docs { Doc, Version, has_doc }
+import ../analysis/docs { Doc, in_order }
 import ../selection
 
 pub view Findings() {
   live on_version = if selection.filter.version is some(version) {
-    " on {version.label}"
+    " on {version.label()}"
   } else {
     ""
   }
@@ -51,7 +51,9 @@ view Synonyms() {
         <span class="title">
           <code>{synonym.change.from}</code>" → "<code>{synonym.change.to}</code>
         </span>
-        <span class="detail">"Leads to {synonym.change.doc.title}.{gave_up(synonym.gave_up)}"</span>
+        <span class="detail">
+          "Leads to {dashboard.docs.name(synonym.change.doc)}.{gave_up(synonym.gave_up)}"
+        </span>
       </Finding>
     }
   </ol>
@@ -89,7 +91,7 @@ view BuriedPages() {
   <ol>
     for page in dashboard.report.buried key page.burial {
       <Finding phrases={[page.burial.phrase]} visitors={page.visitors.size}>
-        <span class="title">{page.burial.doc.title}</span>
+        <span class="title">{dashboard.docs.name(page.burial.doc)}</span>
         <span class="detail">
           "Result {ranks_text(page.ranks)} for "
           <code>{page.burial.phrase}</code>
@@ -124,10 +126,14 @@ view Subjects() {
           <span class="detail">"Also tried: {subject.phrases[1..].join(", ")}."</span>
         }
         if subject.elsewhere is some(doc) {
-          <span class="detail elsewhere">"{doc.title} is only in {versions_with(doc)}."</span>
+          <span class="detail elsewhere">
+            "{dashboard.docs.name(doc)} is only in {versions_with(doc)}."
+          </span>
         }
         if subject.detour is some(detour) {
-          <span class="detail">"{detour.visitors} visitors went on to {detour.doc.title}."</span>
+          <span class="detail">
+            "{detour.visitors} visitors went on to {dashboard.docs.name(detour.doc)}."
+          </span>
         }
       </Finding>
     }
@@ -166,8 +172,7 @@ fn ranks_text(ranks: [Int]) -> Text {
 }
 
 fn versions_with(doc: Doc) -> Text {
-  Version.all
-    .filter(version => has_doc(version, doc))
-    .map(version => "{version.label}")
-    .join(" and ")
+  labels = in_order(dashboard.docs.listings[doc].versions).map(version => version.label())
+  last = labels.size - 1
+  if last == 0 { labels[0] } else { "{labels[..last].join(", ")} and {labels[last]}" }
 }

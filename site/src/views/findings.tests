@@ -1,4 +1,5 @@
 import test_tabs { css, open_tab }
+import ../sample/wherry { WherryDoc }
 import ../analysis/helpers { crowd, stays, visits }
 import ../analysis/searches { Search }
 import ../small_log { open_with, small_log }
@@ -83,7 +84,7 @@ test "a phrase in the flow says which kind of trouble it has" {
 }
 
 // Each spelling is a different visitor's first search. They all go on alike, and settle on `doc`.
-fn starting_from(spellings: [Str], then: [Str], doc: Doc) -> List<Search> {
+fn starting_from(spellings: [Str], then: [Str], doc: WherryDoc) -> List<Search> {
   var log = List<Search>()
   for i, spelling in spellings {
     log.append(visits([i + 1], [spelling] + then, clicks: stays(doc), seconds_apart: 8))
@@ -118,7 +119,7 @@ test "a slip counts towards a synonym if its phrase never returned the page" {
 test "what half a word returns doesn't rule out a synonym for the whole one" {
   log = visits([1, 2, 3], ["cache", "certificate"], clicks: stays(:certificates), seconds_apart: 8)
   half = visits([4], ["c"])
-  expect half[0].results.has(:certificates)
+  expect half[0].results.has("certificates")
   tab = open_with(log + half)
   expect tab.texts(css("#synonyms .title")) == ["cache → certificate"]
   expect tab.texts(css("#synonyms .count b")) == ["3"]

@@ -16,12 +16,12 @@ var names_every_phrase = false
 pub view FlowPanel() {
   <section class="panel" id="flow" aria-label="Flow of rewordings">
     <header>
-      <h2 aria-live="polite">{selection.filter.describe(dashboard.shown.size)}</h2>
+      <h2 aria-live="polite">{selection.filter.describe(dashboard.shown.size, dashboard.docs)}</h2>
       <div class="controls"><Versions/><PhraseFinder/></div>
     </header>
     <Picked/>
     if selection.filter.phrase is some(phrase) {
-      for i, verdict in dashboard.report.verdicts_on(phrase) key i {
+      for i, verdict in dashboard.report.verdicts_on(phrase, dashboard.docs) key i {
         <p class="verdict">{verdict}</p>
       }
     }
@@ -93,7 +93,7 @@ view StopButton(bar: Bar, on.light: Bool) {
   >
     <span class="bar" style.height="{bar.height}px"></span>
     <span class="label">
-      <span class="name">{bar.stop.label()}</span>" "<small>{bar.count}</small>
+      <span class="name">{bar.stop.label(dashboard.docs)}</span>" "<small>{bar.count}</small>
     </span>
   </button>
 }

@@ -6,13 +6,14 @@ import ../analysis/attempts { attempts_in }
 import ../dashboard
 import ../findings/history { History }
 import ../findings/synonyms { Change, changes_in, stray_changes_in, visitors_by_change }
-import ../sample/docs { Doc, Version }
+import ../sample/wherry { WherryDoc, WherryVersion, wherry_docs }
 import ../sample/own_visit { OwnVisit, unnumbered }
+import ../sample/site_search { as_log }
 import ./story { Story }
 
 var is_open = false
 var visit = OwnVisit()
-var version = Version.v3_1
+var version = WherryVersion.v3_1
 
 pub view TryItButton() {
   <button class="primary" on.click={@is_open = true}>
@@ -57,7 +58,7 @@ fn leave() {
   @is_open = false
 }
 
-fn change_version(chosen: Version) {
+fn change_version(chosen: WherryVersion) {
   @version = chosen
   if not @visit.text().is_blank() { @visit.search(@visit.text(), chosen, Clock.now()) }
 }
@@ -67,7 +68,7 @@ view Site() {
     <header>
       <span class="name"><Icon name={icons.sailboat}/>"Wherry docs"</span>
       <select aria-label="Docs version" value={@version} on.change={change_version(value)}>
-        for choice in Version.all { <option value={choice.name}>{choice.label}</option> }
+        for choice in WherryVersion.all { <option value={choice.name}>{choice.label}</option> }
       </select>
     </header>
     <input
@@ -108,7 +109,7 @@ view Results() {
   }
 }
 
-view DocPage(doc: Doc) {
+view DocPage(doc: WherryDoc) {
   <article>
     <button
       class="small"
@@ -130,7 +131,8 @@ view DocPage(doc: Doc) {
 
 // The visit is read with the whole log, since that shows the usual spellings and what they return.
 view Reading() {
-  live attempts = attempts_in(dashboard.log + @visit.searches, dashboard.settings)
+  live attempts =
+    attempts_in(dashboard.log + as_log(@visit.searches), wherry_docs, dashboard.settings)
   live own = @attempts.filter(attempt => attempt.visitor() == unnumbered)
   live history = History(@attempts)
   live voters = visitors_by_change(@attempts, @history)
@@ -147,7 +149,7 @@ view Reading() {
       }
       for i, attempt in @own key i {
         <h3>"Attempt {i + 1}"</h3>
-        <Story attempt={attempt} settings={dashboard.settings}/>
+        <Story attempt={attempt} docs={wherry_docs} settings={dashboard.settings}/>
         for change in Set.of(changes_in(attempt, @history)).keys() key change {
           <Tally change={change} visitors={@voters[change].size}/>
         }
@@ -176,6 +178,6 @@ view Stray(phrase: Str, change: Change) {
   <p class="stray">
     <code>"{change.from} → {change.to}"</code>
     " isn't counted, since it's straying: fewer than one in ten of the visitors who tried “{phrase}” "
-    "settled on {change.doc.title}, and that phrase doesn't return it in any version."
+    "settled on {wherry_docs.name(change.doc)}, and that phrase doesn't return it in any version."
   </p>
 }
