@@ -1,0 +1,29 @@
+// Short ways to write a log's file by hand.
+
+pub const header = "visitor,time,event,query,results,page,version\n"
+
+pub const five_pages = """
+  page,title,text,versions
+  /undo,Reverting,Revert a release,
+  /keys,Keys,"Create, rotate and revoke",
+  /old/git,Git,,2.9
+  /git,Git,,2.10
+  /helm,Helm,,2.10
+  """
+
+// The visitor fails with "rollback", and finds Reverting with "revert".
+pub fn rewording(visitor: Str, click_at: Str = "2027-01-04T09:00:12Z") -> Text {
+  "{visitor},2027-01-04T09:00:00Z,search,rollback,,,2.10\n"
+    + "{visitor},2027-01-04T09:00:10Z,search,revert,/undo,,2.10\n"
+    + "{visitor},{click_at},click,,,/undo,\n"
+}
+
+pub fn three_rewordings() -> Text { header + rewording("ann") + rewording("bob") + rewording("cy") }
+
+// That, and then five rows that are left out. Three of them are bad.
+pub fn with_bad_rows() -> Text {
+  three_rewordings()
+    + rewording("dee", click_at: "yesterday")
+    + ",2027-01-04T09:00:00Z,search,rollback,,,2.10\n"
+    + "eve,2027-01-04T09:00:00Z,click,,,/keys,\n"
+}
