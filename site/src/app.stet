@@ -3,11 +3,13 @@ import widgets/dialog
 import widgets/toasts
 import ./dashboard
 import ./flow/totals { totals_of }
+import ./my_log
 import ./sample/month
 import ./views/attempt_table { AttemptTable }
 import ./views/filters { Outcomes }
 import ./views/findings { Findings }
 import ./views/flow { FlowPanel }
+import ./views/load_log { LoadButtons, LoadSummary }
 import ./views/rules { RulesButton }
 import ./views/try_it { TryItButton }
 
@@ -15,27 +17,31 @@ const config = site.Config { base: "./" }
 
 view Page() {
   <main class="dashboard">
-    <Masthead/>
-    <Outcomes/>
-    <FlowPanel/>
-    <Findings/>
-    <AttemptTable/>
+    if my_log.is_opening {
+      <p class="opening" role="status"><span class="spinner"></span>" Reading the log…"</p>
+    } else {
+      <Masthead/>
+      <LoadSummary/>
+      <Analysis key={my_log.edition}/>
+    }
     <dialog.ConfirmDialog/>
     <toasts.ToastList/>
   </main>
 }
 
+view Analysis() {
+  <Outcomes/>
+  <FlowPanel/>
+  <Findings/>
+  <AttemptTable/>
+}
+
 view Masthead() {
   live totals = totals_of(dashboard.attempts)
-  live source = if dashboard.source.has_month {
-    "{month.days} days of made-up searches"
-  } else {
-    "your own searches"
-  }
 
   <header class="masthead">
     <hgroup>
-      <p class="eyebrow">"Wherry docs · {@source}"</p>
+      <Source/>
       <h1>"Searches that found nothing"</h1>
       <p class="lede">
         <b>"{@totals.searches.with_noun("search", "searches")}"</b>
@@ -44,6 +50,25 @@ view Masthead() {
         " by {@totals.visitors.with_noun("visitor", "visitors")}."
       </p>
     </hgroup>
-    <div class="controls"><RulesButton/><TryItButton/></div>
+    <div class="controls">
+      <RulesButton/>
+      <LoadButtons/>
+      if not dashboard.is_own_log { <TryItButton/> }
+    </div>
   </header>
+}
+
+view Source() {
+  if my_log.loaded is some(log) {
+    dates = if log.first_day == log.last_day {
+      "{log.first_day}"
+    } else {
+      "{log.first_day} to {log.last_day}"
+    }
+    <p class="eyebrow own">"{my_log.file_name} · {dates}"</p>
+  } else if dashboard.source.has_month {
+    <p class="eyebrow">"Wherry docs · {month.days} days of made-up searches"</p>
+  } else {
+    <p class="eyebrow">"Wherry docs · your own searches"</p>
+  }
 }

@@ -6,6 +6,7 @@ import ./analysis/docs { Version }
 import ./analysis/settings { Settings }
 import ./findings/report { report_on }
 import ./sample/wherry { WherryVersion, wherry_docs }
+import ./my_log
 import ./sample/month { made_up_log }
 import ./sample/own_visit { add_as_new_visitor }
 import ./sample/site_search { SiteSearch, as_log }
@@ -24,14 +25,32 @@ pub live source = @saved_source.value
 pub live own_searches = @saved_searches.value
 
 live month = if @source.has_month { made_up_log(@source.month) } else { [] }
-pub live log = @month + as_log(@own_searches)
-pub live docs = wherry_docs
-pub live versions: List<Version> = WherryVersion.all.map(it => it.version())
-pub live attempts = attempts_in(@log, @docs, @settings)
+pub live sample_log = @month + as_log(@own_searches)
+
+// A loaded log takes the place of all that's about Wherry.
+pub live is_own_log = my_log.loaded is not none
+pub live docs = if my_log.loaded is some(log) { log.docs } else { wherry_docs }
+
+pub live attempts = if my_log.loaded is some(log) {
+  attempts_in(log.searches, log.docs, @settings)
+} else {
+  attempts_in(@sample_log, wherry_docs, @settings)
+}
+
+// The versions that can be picked. There's no choice to make if only one was searched.
+pub live versions: List<Version> = match my_log.loaded {
+  some(log) => if log.versions.size > 1 { log.versions } else { [] }
+  none => WherryVersion.all.map(it => it.version())
+}
+
 pub live shown = @attempts.filter(attempt => selection.filter.shows(attempt))
 
 live version = selection.filter.version
 pub live report = report_on(@attempts, @docs, @version, @settings)
+
+pub fn visitor_name(visitor: Int) -> Text {
+  if my_log.loaded is some(log) { log.visitors[visitor] } else { "{visitor}" }
+}
 
 pub fn set_settings(settings: Settings) { @saved_settings.set(settings) }
 

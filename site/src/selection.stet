@@ -14,8 +14,10 @@ pub live filter = Filter {
 
 fn query(name: Str) -> Text { router.query(name) else "" }
 
+// A page may be one that only the log names.
 fn known_doc(doc: Doc) -> Doc? {
-  if dashboard.docs.listings.has(doc) { doc } else { none }
+  is_known = dashboard.docs.listings.has(doc) or dashboard.attempts.any(it => it.settled_on == doc)
+  if is_known { doc } else { none }
 }
 
 fn non_empty(text: Text) -> Text? {
@@ -30,6 +32,11 @@ pub fn show(next: Filter) {
   if next.doc is some(doc) { parts.push("page={Str(doc).percent_encode()}") }
   address = if parts.is_empty() { this_page() } else { "{this_page()}?{parts.join("&")}" }
   router.step(safe_href(address) else panic("every part is encoded"))
+}
+
+// The picks were of another log, so this isn't a step for Back to undo.
+pub fn clear() {
+  router.replace(safe_href(this_page()) else panic("it's the page's own address"))
 }
 
 // It's relative, since the page may be served from any folder.

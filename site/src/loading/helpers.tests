@@ -18,7 +18,9 @@ pub fn rewording(visitor: Str, click_at: Str = "2027-01-04T09:00:12Z") -> Text {
     + "{visitor},{click_at},click,,,/undo,\n"
 }
 
-pub fn three_rewordings() -> Text { header + rewording("ann") + rewording("bob") + rewording("cy") }
+pub fn three_rewordings() -> Text {
+  header + rewording("ann") + rewording("bob") + rewording("cy")
+}
 
 // That, and then five rows that are left out. Three of them are bad.
 pub fn with_bad_rows() -> Text {

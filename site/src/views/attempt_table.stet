@@ -3,7 +3,7 @@ import fields
 import extra/data_table
 import widgets/dialog
 import ../analysis/attempts { Attempt, Outcome }
-import ../analysis/docs { Docs }
+import ../analysis/docs { Docs, no_version }
 import ../dashboard
 import ../selection
 import ./story { Story, ending_of }
@@ -16,7 +16,7 @@ data Row {
   outcome: Outcome,
   searches: Int,
   version: Text,
-  visitor: Int,
+  visitor: Text,
   began: Moment,
 }
 
@@ -36,7 +36,7 @@ fn row_of(position: Int, attempt: Attempt, docs: Docs) -> Row {
     outcome: attempt.outcome,
     searches: attempt.steps.sum(step => step.searches.size),
     version: attempt.version().label(),
-    visitor: attempt.visitor(),
+    visitor: dashboard.visitor_name(attempt.visitor()),
     began: attempt.began_at(),
   }
 }
@@ -53,11 +53,17 @@ pub view AttemptTable() {
   </section>
   if @opened is some(attempt) {
     <dialog.Dialog aria-label="Attempt" on.close={@opened = none}>
-      <h2>"Visitor {attempt.visitor()}, on version {attempt.version().label()}"</h2>
+      <h2>{heading_of(attempt)}</h2>
       <Story attempt={attempt} docs={dashboard.docs} settings={dashboard.settings}/>
       <footer><button on.click={@opened = none}>"Close"</button></footer>
     </dialog.Dialog>
   }
+}
+
+fn heading_of(attempt: Attempt) -> Text {
+  (visitor, version) = (dashboard.visitor_name(attempt.visitor()), attempt.version())
+  place = if version == no_version { "with no version" } else { "on version {version.label()}" }
+  "Visitor {visitor}, {place}"
 }
 
 view Rows(on.open: Int) {
@@ -70,7 +76,7 @@ view Rows(on.open: Int) {
     data_table.column("ending", "Ending"),
     data_table.column("searches", "Searches", numeric: true),
     data_table.column("version", "Version"),
-    data_table.column("visitor", "Visitor", numeric: true),
+    data_table.column("visitor", "Visitor", numeric: not dashboard.is_own_log),
     data_table.column("began", "Began"),
   ]
   live table = data_table.table(

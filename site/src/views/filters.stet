@@ -5,7 +5,7 @@ import ../analysis/attempts { Outcome }
 import ../dashboard
 import ../flow/filter { Filter }
 import ../flow/totals { failure_share, outcome_share, phrases_like, spellings_of }
-import ../analysis/docs { Version }
+import ../analysis/docs { Version, no_version }
 import ../selection
 
 const most_suggestions = 8
@@ -33,6 +33,7 @@ pub view Outcomes() {
 }
 
 pub view Versions() {
+  if dashboard.versions.is_empty() { return }
   <div class="segmented versions" role="group" aria-label="Product version">
     <VersionButton version={none} place={0}/>
     for i, version in dashboard.versions key version {
@@ -46,7 +47,7 @@ view VersionButton(version: Version?, place: Int) {
   live share_id: HtmlName = "failures-{place}"
 
   <button
-    aria-label={if version is some(one) { "Version {one.label()}" } else { "All versions" }}
+    aria-label={spoken_name(version)}
     aria-describedby={@share_id}
     aria-pressed={selection.filter.version == version}
     on.click={selection.choose_version(version)}
@@ -56,6 +57,11 @@ view VersionButton(version: Version?, place: Int) {
       if @share.whole == 0 { "no attempts" } else { "{@share.percent()}% fail" }
     </small>
   </button>
+}
+
+fn spoken_name(version: Version?) -> Text {
+  one = version else return "All versions"
+  if one == no_version { one.label() } else { "Version {one.label()}" }
 }
 
 pub view PhraseFinder() {

@@ -11,9 +11,9 @@ const column_titles: List<Text> = ["First phrase", "Second", "Third, or last", "
 // A phrase needs about one attempt in this many to get a name in a column.
 const named_share = 70
 
-var names_every_phrase = false
-
 pub view FlowPanel() {
+  var names_every_phrase = false
+
   <section class="panel" id="flow" aria-label="Flow of rewordings">
     <header>
       <h2 aria-live="polite">{selection.filter.describe(dashboard.shown.size, dashboard.docs)}</h2>
@@ -31,7 +31,7 @@ pub view FlowPanel() {
         <button on.click={selection.show(Filter {})}>"Show everything"</button>
       </div>
     } else {
-      <Diagram/>
+      <Diagram names_every_phrase={edit @names_every_phrase}/>
       <label class="every">
         <input type="checkbox" role="switch" checked={edit @names_every_phrase}/>
         "Name the rare phrases too"
@@ -40,7 +40,7 @@ pub view FlowPanel() {
   </section>
 }
 
-view Diagram() {
+view Diagram(edit names_every_phrase: Bool) {
   // The bar under the pointer or the focus, whose ribbons stand out.
   var lit: Bar? = none
 
@@ -68,7 +68,11 @@ view Diagram() {
       for column, title in column_titles key column {
         <div role="group" aria-label={title}>
           for bar in @diagram.bars if bar.column == column key bar.stop {
-            <StopButton bar={bar} on.light={@lit = if value { bar } else { none }}/>
+            <StopButton
+              bar={bar}
+              on.name_all={@names_every_phrase = true}
+              on.light={@lit = if value { bar } else { none }}
+            />
           }
         </div>
       }
@@ -76,7 +80,7 @@ view Diagram() {
   </div>
 }
 
-view StopButton(bar: Bar, on.light: Bool) {
+view StopButton(bar: Bar, on.name_all, on.light: Bool) {
   <button
     class="plain stop"
     class.phrase={bar.stop is :phrase(_)}
@@ -85,7 +89,7 @@ view StopButton(bar: Bar, on.light: Bool) {
     style.left="{column_lefts[bar.column]}%"
     style.top="{bar.top + (bar.height - bar.room()) / 2.0}px"
     style.height="{bar.room()}px"
-    on.click={pick(bar.stop)}
+    on.click={if bar.stop is :other_phrases { on.name_all() } else { pick(bar.stop) }}
     on.pointerenter={on.light(true)}
     on.pointerleave={on.light(false)}
     on.focus={on.light(true)}
@@ -114,6 +118,6 @@ fn pick(stop: Stop) {
     :page(doc) => selection.toggle_doc(doc)
     :no_page(outcome) => selection.toggle_outcome(outcome)
     :half_typed => selection.toggle_outcome(:unfinished)
-    :other_phrases | :passing(_) => @names_every_phrase = true
+    :other_phrases | :passing(_) => {}
   }
 }

@@ -18,7 +18,7 @@ pub view RulesButton() {
         </header>
         <Thresholds/>
         <FixedRules/>
-        <Data/>
+        if dashboard.is_own_log { <OwnData/> } else { <Data/> }
       </div>
     </dialog.Sheet>
   }
@@ -118,6 +118,11 @@ view Slider(label: Str, unit: Str, least: Int, most: Int, amount: Int, on.set: I
       }
     />
   </label>
+}
+
+view OwnData() {
+  <h3>"The searches are from your own log"</h3>
+  <p>"The made-up month and your own visits are set aside until you press “Forget my log”."</p>
 }
 
 view Data() {

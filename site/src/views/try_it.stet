@@ -132,7 +132,7 @@ view DocPage(doc: WherryDoc) {
 // The visit is read with the whole log, since that shows the usual spellings and what they return.
 view Reading() {
   live attempts =
-    attempts_in(dashboard.log + as_log(@visit.searches), wherry_docs, dashboard.settings)
+    attempts_in(dashboard.sample_log + as_log(@visit.searches), wherry_docs, dashboard.settings)
   live own = @attempts.filter(attempt => attempt.visitor() == unnumbered)
   live history = History(@attempts)
   live voters = visitors_by_change(@attempts, @history)

@@ -1,0 +1,98 @@
+// The log that the reader has loaded, if any. The browser keeps its two files just as they were
+// given, and all else is worked out from them again at each visit.
+import json { Json }
+import storage
+import ./loading/own_log { OwnLog, read_log }
+import ./loading/sheet { Refusal }
+import ./selection
+
+// Both are saved as one file, so that a log can never be kept with another's pages.
+data LogFiles { name: Text, log: Text, pages: Text }
+LogFiles is Json { is_saved = true }
+
+const storage_key = "own-log"
+
+pub table Trouble | message: Str {
+  not_kept        | "This browser couldn't keep your log, so it will be gone after a reload."
+  not_opened      | "The log that this browser kept couldn't be opened. Load it again, or forget it."
+  not_erased      | "This browser couldn't erase your log, so it may be back after a reload."
+  no_storage      | "This browser wouldn't open its storage, so any log that it kept isn't shown."
+}
+
+pub var loaded: OwnLog? = none
+pub var file_name = ""
+pub var trouble: Trouble? = none
+
+// It's true until the browser has said whether it has a log, and that has been read.
+pub var is_opening = true
+
+// It goes up whenever the log changes, so that views can start afresh.
+pub var edition = 0
+
+fn show(take log: OwnLog?, name: Str, problem: Trouble?) {
+  @loaded = log
+  @file_name = name
+  @trouble = problem
+  @edition += 1
+}
+
+// If the files are refused, nothing changes.
+pub fn load(log: File, pages: File) {
+  files = LogFiles {
+    name: Files.name(log),
+    log: await text_of(log, "The log"),
+    pages: await text_of(pages, "The pages file"),
+  }
+
+  await let_page_draw()
+  read = read_log(files.log, files.pages)
+  saved = Files.from_bytes(storage_key, "application/json", json.encode(files))
+  is_kept = await Storage.set_file(storage_key, saved)
+
+  // The log that this one replaces mustn't come back in its place.
+  if not is_kept { _ = await Storage.set_file(storage_key, none) }
+  show(read, files.name, if is_kept { none } else { Trouble.not_kept })
+  selection.clear()
+}
+
+fn text_of(file: File, called: Str) -> Text {
+  await Files.read_text(file)
+    else fail Refusal { reason: "{called} couldn't be read as UTF-8 text. Save it as “CSV UTF-8”." }
+}
+
+// A large log holds up the page, which should first show that it's working.
+fn let_page_draw() {
+  for _ in 0..2 { _ = await Window.next_frame() }
+}
+
+pub action forget() {
+  skip if running
+
+  _ = await Storage.set_file(storage_key, none)
+  is_still_kept = await Storage.get_file(storage_key) is :found(_)
+  show(none, "", if is_still_kept { Trouble.not_erased } else { none })
+  selection.clear()
+}
+
+task open_at_start { open_kept() }
+
+live other_tabs = storage.watch(storage_key, on.outside_change: open_kept())
+
+action open_kept() {
+  restart if running
+
+  match await Storage.get_file(storage_key) {
+    :found(file) => await open(file) catch _ { show(none, "", Trouble.not_opened) }
+    :missing => if @trouble != :not_kept { show(none, "", none) }
+    :failed(_) => if @loaded is none { @trouble = Trouble.no_storage }
+  }
+
+  @is_opening = false
+}
+
+fn open(file: File) {
+  saved = await text_of(file, "The log")
+  await let_page_draw()
+  files = json.decode_saved<LogFiles>(saved)
+  show(read_log(files.log, files.pages), files.name, none)
+}
