@@ -12,6 +12,9 @@ LogFiles is Json { is_saved = true }
 
 const storage_key = "own-log"
 
+// A large log holds up the page, which should first have shown that it's working.
+const time_to_draw = 100ms
+
 pub table Trouble | message: Str {
   not_kept        | "This browser couldn't keep your log, so it will be gone after a reload."
   not_opened      | "The log that this browser kept couldn't be opened. Load it again, or forget it."
@@ -44,15 +47,21 @@ pub fn load(log: File, pages: File) {
     pages: await text_of(pages, "The pages file"),
   }
 
-  await let_page_draw()
+  await sleep(time_to_draw)
   read = read_log(files.log, files.pages)
   saved = Files.from_bytes(storage_key, "application/json", json.encode(files))
-  is_kept = await Storage.set_file(storage_key, saved)
+  is_kept = await keep(saved)
 
   // The log that this one replaces mustn't come back in its place.
-  if not is_kept { _ = await Storage.set_file(storage_key, none) }
+  if not is_kept { _ = await keep(none) }
   show(read, files.name, if is_kept { none } else { Trouble.not_kept })
   selection.clear()
+}
+
+fn keep(file: File?) -> Bool {
+  // Another tab's log may be half opened, and is about to be out of date.
+  open_kept.stop()
+  await Storage.set_file(storage_key, file)
 }
 
 fn text_of(file: File, called: Str) -> Text {
@@ -60,15 +69,10 @@ fn text_of(file: File, called: Str) -> Text {
     else fail Refusal { reason: "{called} couldn't be read as UTF-8 text. Save it as “CSV UTF-8”." }
 }
 
-// A large log holds up the page, which should first show that it's working.
-fn let_page_draw() {
-  for _ in 0..2 { _ = await Window.next_frame() }
-}
-
 pub action forget() {
   skip if running
 
-  _ = await Storage.set_file(storage_key, none)
+  _ = await keep(none)
   is_still_kept = await Storage.get_file(storage_key) is :found(_)
   show(none, "", if is_still_kept { Trouble.not_erased } else { none })
   selection.clear()
@@ -92,7 +96,7 @@ action open_kept() {
 
 fn open(file: File) {
   saved = await text_of(file, "The log")
-  await let_page_draw()
+  await sleep(time_to_draw)
   files = json.decode_saved<LogFiles>(saved)
   show(read_log(files.log, files.pages), files.name, none)
 }
