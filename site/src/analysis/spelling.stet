@@ -33,7 +33,10 @@ type Usage { is_in_docs: Bool = false, typed_by: Set<Int> = Set(), continued_by:
 // in the middle of a far commoner phrase.
 pub data Wording { words: List<Text>, is_finished: Bool }
 
-pub fn Wording.phrase(self) -> Text { @words.join(" ") }
+// A loaded log may have a page that was opened from an empty box, and that too needs a name.
+pub fn Wording.phrase(self) -> Text {
+  if @words.is_empty() { "(no words)" } else { @words.join(" ") }
+}
 
 pub fn Speller.new(searches: [Search], vocabulary: [Text]) -> Speller {
   var speller = Speller { usage: usage_in(searches, vocabulary) }

@@ -1,0 +1,126 @@
+// Today's rules, on a loaded log.
+import test_tabs { BrowserTab, css }
+import ./loaded_page { figures, open_loaded }
+import ./loading/helpers { header, three_rewordings }
+
+with test_tabs
+
+// Three visitors each search once, and stay on `page` if there is one.
+fn three_search(query: Str, version: Str = "2.10", results: Str = "", page: Str = "") -> Text {
+  var rows = ""
+  for number in 1..=3 {
+    visitor = "{query} {version} {number}"
+    rows.add("{visitor},2027-01-04T09:00:00Z,search,{query},{results},,{version}\n")
+    if page != "" { rows.add("{visitor},2027-01-04T09:00:05Z,click,,,{page},\n") }
+  }
+
+  rows
+}
+
+fn findings(tab: BrowserTab) -> List<Text> { tab.texts(css(".finding")) }
+
+fn version_buttons(tab: BrowserTab) -> List<Text> { tab.texts(css(".versions span")) }
+
+test "a stay that any row ends within ten seconds is no success" {
+  row = each("09:00:21.999Z,back,,,,", "09:00:15Z,search,keys,,,2.10")
+  tab = open_loaded(three_rewordings() + "cy,2027-01-04T{row}")
+  expect tab.texts(css("tbody td:nth-child(5)")) == ["ann", "bob", "cy"]
+  expect tab.texts(css("tbody .ending"))
+    == ["Settled on Reverting", "Settled on Reverting", "Looked, then gave up"]
+  expect findings(tab).is_empty()
+  expect tab.texts(css("#synonyms footer"))
+    == ["Held back: 1 change made by fewer than 3 visitors."]
+}
+
+test "a stay of ten seconds is a success, until the threshold is raised" {
+  tab = open_loaded(three_rewordings() + "cy,2027-01-04T09:00:22Z,back,,,,")
+  expect findings(tab) == ["rollback → revert Leads to Reverting. 3 visitors"]
+  tab.click("Rules and data")
+  tab.type("A return is immediate under", "11")
+  tab.click("Done")
+  expect figures(tab) == ["0", "2", "1", "0", "0"]
+}
+
+test "the loaded pages decide what's a title and what's half a word, and Wherry's don't" {
+  tab = open_loaded(header + three_search("rollback") + three_search("work") + three_search("reve"))
+  expect findings(tab) == ["rollback 3 visitors", "work 3 visitors"]
+  expect figures(tab) == ["0", "0", "0", "6", "3"]
+}
+
+fn git_and_helm() -> Text {
+  header
+    + three_search("git")
+    + three_search("git", version: "2.9")
+    + three_search("helm", version: "2.9")
+}
+
+test "a shared title leads to both of its pages, and versions are in the order of their numbers" {
+  tab = open_loaded(git_and_helm())
+  expect findings(tab) == ["helm Helm is only in 2.10. 3 visitors"]
+  expect version_buttons(tab) == ["All versions", "2.9", "2.10"]
+  tab.click("Version 2.10")
+  expect findings(tab).is_empty() and figures(tab)[3] == "3"
+}
+
+test "a log with no versions has every page, and no buttons" {
+  tab = open_loaded(git_and_helm().lines().map(line => "{line.cut_last(',').0}").join("\n"))
+  expect figures(tab)[3] == "9"
+  expect findings(tab).is_empty() and version_buttons(tab).is_empty()
+}
+
+test "no version is last, has every page, and can be picked and linked to" {
+  tab = open_loaded(git_and_helm() + three_search("helm", version: ""))
+  expect version_buttons(tab) == ["All versions", "2.9", "2.10", "No version"]
+  tab.click("No version")
+  tab.reload()
+  test_tabs.wait(1s)
+  expect tab.texts(css(".versions [aria-pressed=true] span")) == ["No version"]
+  expect findings(tab).is_empty() and figures(tab)[3] == "3"
+  tab.click(css("tbody tr:first-child .trail"))
+  expect tab.is_visible("Visitor helm 1, with no version")
+}
+
+test "a subject lists the versions that have its page, though nobody searched them" {
+  pages = "page,title,versions\n/helm,Helm,3.0 2.10 2.9"
+  expect findings(open_loaded(header + three_search("helm", version: "2.8"), pages: pages))
+    == ["helm Helm is only in 2.9, 2.10 and 3.0. 3 visitors"]
+}
+
+test "a buried page has its address if it shares its title or has none" {
+  (results, page, name) =
+    each(("/a /b /c /git", "/git", "Git (/git)"), ("/keys /a /b /c", "/c", "/c"))
+  tab = open_loaded(header + three_search("token", results: results, page: page))
+  expect findings(tab) == ["{name} Result 4 for token. 1 2 3 4 3 visitors"]
+}
+
+test "a click on a page that its search didn't list is a success, and buries nothing" {
+  tab = open_loaded(header + three_search("token", results: "/a /b /c /git", page: "/keys"))
+  expect figures(tab) == ["3", "0", "0", "0", "0"]
+  expect findings(tab).is_empty()
+}
+
+test "a page that only the log names can be picked and linked to, whatever its address" {
+  page = "https://x.test/a?b=1&c=%20+é#d"
+  tab = open_loaded(three_rewordings() + three_search("token", page: page))
+  tab.click("Found first time")
+  tab.click("{page} 3")
+  tab.reload()
+  test_tabs.wait(1s)
+  expect tab.texts(css("#flow h2"))
+    == ["3 attempts that found a page first time and settled on {page}"]
+}
+
+test "a search with no words that found a page has a name in the flow, and can be followed" {
+  tab = open_loaded(three_rewordings() + three_search(each("", "how to"), page: "/keys"))
+  tab.click("Found first time")
+  tab.click("(no words) 3")
+  expect tab.texts(css("#flow h2"))
+    == ["3 attempts that tried “(no words)” and found a page first time"]
+}
+
+test "the table sorts visitors as people would" {
+  rows = ["10", "9", "Bea", "al"].map(it => "{it},2027-01-04T09:00:00Z,search,zap,,,\n")
+  tab = open_loaded(header + rows.join(""))
+  tab.click("Visitor")
+  expect tab.texts(css("tbody td:nth-child(5)")) == ["9", "10", "al", "Bea"]
+}
