@@ -124,3 +124,26 @@ test "the table sorts visitors as people would" {
   tab.click("Visitor")
   expect tab.texts(css("tbody td:nth-child(5)")) == ["9", "10", "al", "Bea"]
 }
+
+fn endings(tab: BrowserTab) -> List<Text> {
+  tab.texts(css("[aria-label='Where they ended'] .stop"))
+}
+
+test "the flow names the 30 pages that most settled on, with ties by title, and any that's picked" {
+  // The titles are in the opposite order to the addresses and the rows. The last has two visitors.
+  var pages = "page,title\n", log: Text = header
+  for number in 0..33 { pages.add("/{number.zero_pad(2)},Page {42 - number}\n") }
+  for visitor in 0..34 {
+    log.add("{visitor},2027-01-04T09:00:00Z,search,page,,,\n")
+    log.add("{visitor},2027-01-04T09:00:01Z,click,,,/{(visitor % 33).zero_pad(2)},\n")
+  }
+
+  tab = open_loaded(log, pages: pages)
+  tab.click("Found first time")
+  expect endings(tab).sorted()
+    == ["Other pages 3"] + List.filled_by(29, i => "Page {10 + i} 1") + ["Page 42 2"]
+  expect endings(tab).last() == "Other pages 3"
+  tab.visit("/?page=%2F01")
+  test_tabs.wait(1s)
+  expect endings(tab) == ["Page 41 1"]
+}

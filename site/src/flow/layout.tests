@@ -4,10 +4,11 @@ import ../analysis/helpers { stays, visits }
 import ../analysis/searches { Search }
 import ../analysis/settings { Settings }
 import ../sample/month { made_up_log }
-import ./routes { routes_of }
+import ./routes { busiest_pages, routes_of }
 
 fn diagram(log: [Search]) -> Diagram {
-  diagram_of(routes_of(attempts_in(log, wherry_docs, Settings {}), 1, none))
+  attempts = attempts_in(log, wherry_docs, Settings {})
+  diagram_of(routes_of(attempts, 1, none, busiest_pages(attempts, wherry_docs)))
 }
 
 fn is_close(a: F64, b: F64) -> Bool { (a - b).abs() < 0.001 }

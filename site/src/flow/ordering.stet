@@ -27,7 +27,7 @@ fn next_column(
 // Some stops gather attempts from every band, and go below the rest.
 fn level_of(stop: Stop) -> Int {
   match stop {
-    :other_phrases => 1
+    :other_phrases | :other_pages => 1
     :no_page(outcome) => 1 + Int(outcome)
     else => 0
   }

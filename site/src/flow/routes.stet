@@ -4,6 +4,7 @@ import ../findings/votes { by_frequency }
 import ../analysis/docs { Doc, Docs }
 
 pub const phrase_columns = 3
+const pages_named = 30
 
 pub type Stop =
   | phrase(Text)
@@ -12,6 +13,7 @@ pub type Stop =
   | passing(after: Stop)
   | half_typed
   | page(Doc)
+  | other_pages
   | no_page(Outcome)
 
 // It has a stop for each column of phrases, and then one for how it ended.
@@ -24,28 +26,50 @@ pub fn Stop.label(self, docs: Docs) -> Text {
     :passing(_) => ""
     :half_typed => "Half a phrase"
     :page(doc) => docs.name(doc)
+    :other_pages => "Other pages"
     :no_page(outcome) => outcome.label
   }
 }
 
+// The pages that the most attempts settled on. Picking a page leaves no other, so it's always one.
+pub fn busiest_pages(attempts: [Attempt], docs: Docs) -> Set<Doc> {
+  var counts = Map<Doc, Int>()
+  for doc in attempts.filter_map(attempt => attempt.settled_on) { counts.increment(doc) }
+  ranked = counts.keys().sorted_by(doc => (-counts[doc], docs.title_order(doc)))
+  Set.of(ranked.first_items(pages_named))
+}
+
 // A column names a phrase if at least `least` attempts have it there, and always names `focus`.
-pub fn routes_of(attempts: [Attempt], least: Int, focus: Text?) -> Map<Route, Int> {
+// The last column names just `pages`.
+pub fn routes_of(
+  attempts: [Attempt],
+  least: Int,
+  focus: Text?,
+  pages: Set<Doc>,
+) -> Map<Route, Int> {
   // Every attempt is drawn once.
   claim result.values().sum() == attempts.size
 
-  // As many end at each page as settled there, and as many have each outcome's color as had it.
+  // As many end at each named page as settled there, and those who settled elsewhere are together.
   claim every doc: Doc {
     drawn(result, route => route.stops.last() == Stop.page(doc))
-      == attempts.count(it => it.settled_on == doc)
+      == attempts.count(it => it.settled_on == doc and pages.has(doc))
   }
 
+  claim drawn(result, route => route.stops.last() == Stop.other_pages)
+    == attempts.count(it => it.settled_on is some(doc) and not pages.has(doc))
+
+  // As many have each outcome's color as had it.
   claim every outcome: Outcome {
     drawn(result, route => route.outcome == outcome) == attempts.count(it => it.outcome == outcome)
   }
 
   named = List.filled_by(phrase_columns, column => named_phrases(attempts, column, least, focus))
   var routes = Map<Route, Int>()
-  for attempt in attempts { routes.get_or_insert(route_of(attempt, named), 0) += 1 }
+  for attempt in attempts {
+    routes.get_or_insert(route_of(attempt, named, pages), 0) += 1
+  }
+
   routes
 }
 
@@ -67,11 +91,14 @@ fn named_phrases(attempts: [Attempt], column: Int, least: Int, focus: Text?) -> 
   named
 }
 
-fn route_of(attempt: Attempt, named: [List<Text>]) -> Route {
+fn route_of(attempt: Attempt, named: [List<Text>], pages: Set<Doc>) -> Route {
   claim result.outcome == attempt.outcome
   claim every doc: Doc {
-    (result.stops.last() == Stop.page(doc)) == (attempt.settled_on == doc)
+    (result.stops.last() == Stop.page(doc)) == (attempt.settled_on == doc and pages.has(doc))
   }
+
+  claim (result.stops.last() == Stop.other_pages)
+    == (attempt.settled_on is some(doc) and not pages.has(doc))
 
   var stops = List<Stop>(), lane = Stop.half_typed
   for column in 0..phrase_columns {
@@ -83,6 +110,10 @@ fn route_of(attempt: Attempt, named: [List<Text>]) -> Route {
     }
   }
 
-  stops.push(if attempt.settled_on is some(doc) { :page(doc) } else { :no_page(attempt.outcome) })
+  stops.push(match attempt.settled_on {
+    some(doc) => if pages.has(doc) { :page(doc) } else { :other_pages }
+    none => :no_page(attempt.outcome)
+  })
+
   Route { stops, outcome: attempt.outcome }
 }

@@ -5,7 +5,8 @@ import ../analysis/searches { Search }
 import ../analysis/settings { Settings }
 
 fn routes(log: [Search], least: Int = 1, focus: Text? = none) -> List<Text> {
-  routes_of(attempts_in(log, wherry_docs, Settings {}), least, focus)
+  attempts = attempts_in(log, wherry_docs, Settings {})
+  routes_of(attempts, least, focus, busiest_pages(attempts, wherry_docs))
     .map((route, count) => "{route.stops.map(stop => stop.label(wherry_docs)).join("|")} {count}")
 }
 

@@ -39,6 +39,7 @@ svg:has(.lit) .ribbon.lit { opacity: 0.8; }
 .phrase .name { font-family: var(--font-mono); font-size: 0.8rem; }
 .label small { color: var(--muted-foreground); font-variant-numeric: tabular-nums; }
 .stop:hover .label { background: var(--secondary); }
+.stop[aria-disabled="true"] { opacity: 1; cursor: default; }
 .stop[aria-pressed="true"] .label { background: var(--foreground); color: var(--card); }
 .stop[aria-pressed="true"] small { color: inherit; }
 

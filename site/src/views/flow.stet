@@ -2,7 +2,7 @@
 import ../dashboard
 import ../flow/filter { Filter }
 import ../flow/layout { Bar, column_lefts, diagram_of }
-import ../flow/routes { Stop, routes_of }
+import ../flow/routes { Stop, busiest_pages, routes_of }
 import ../selection
 import ./filters { PhraseFinder, Picked, Versions }
 
@@ -45,7 +45,8 @@ view Diagram(edit names_every_phrase: Bool) {
   var lit: Bar? = none
 
   live least = if @names_every_phrase { 1 } else { dashboard.shown.size / named_share }
-  live diagram = diagram_of(routes_of(dashboard.shown, @least, selection.filter.phrase))
+  live pages = busiest_pages(dashboard.shown, dashboard.docs)
+  live diagram = diagram_of(routes_of(dashboard.shown, @least, selection.filter.phrase, @pages))
 
   <p class="sideways">"Scroll sideways to see where they ended →"</p>
   <div class="scroller">
@@ -85,6 +86,7 @@ view StopButton(bar: Bar, on.name_all, on.light: Bool) {
     class="plain stop"
     class.phrase={bar.stop is :phrase(_)}
     data-outcome={if bar.stop is :no_page(outcome) { outcome }}
+    aria-disabled={bar.stop is :other_pages}
     aria-pressed={is_picked(bar.stop, selection.filter)}
     style.left="{column_lefts[bar.column]}%"
     style.top="{bar.top + (bar.height - bar.room()) / 2.0}px"
@@ -108,7 +110,7 @@ fn is_picked(stop: Stop, filter: Filter) -> Bool {
     :page(doc) => filter.doc == doc
     :no_page(outcome) => filter.outcome == outcome
     :half_typed => filter.outcome == :unfinished
-    :other_phrases | :passing(_) => false
+    :other_phrases | :other_pages | :passing(_) => false
   }
 }
 
@@ -118,6 +120,6 @@ fn pick(stop: Stop) {
     :page(doc) => selection.toggle_doc(doc)
     :no_page(outcome) => selection.toggle_outcome(outcome)
     :half_typed => selection.toggle_outcome(:unfinished)
-    :other_phrases | :passing(_) => {}
+    :other_phrases | :other_pages | :passing(_) => {}
   }
 }
