@@ -1,7 +1,7 @@
 // Today's rules, on a loaded log.
 import test_tabs { BrowserTab, css }
 import ./loaded_page { figures, open_loaded }
-import ./loading/helpers { header, three_rewordings }
+import ./loading/helpers { header, rewording, three_rewordings }
 
 with test_tabs
 
@@ -146,4 +146,41 @@ test "the flow names the 30 pages that most settled on, with ties by title, and 
   tab.visit("/?page=%2F01")
   test_tabs.wait(1s)
   expect endings(tab) == ["Page 41 1"]
+}
+
+// That many findings for each list. The numbers keep their words from being read as slips.
+fn many_findings(count: Int) -> Text {
+  var log: Text = header
+  for number in 100..100 + count {
+    log.add(three_search("lost{number}"))
+    log.add(three_search("low{number}", results: "/a /b /c /git", page: "/git"))
+    for name in ["ann", "bob", "cy"] {
+      log.add(rewording("{name}{number}").replace("rollback", "undo{number}"))
+    }
+  }
+
+  log
+}
+
+fn list_sizes(tab: BrowserTab) -> List<Int> {
+  lists: List<Str> = ["synonyms", "buried", "missing"]
+  lists.map(id => tab.count(css("#{id} .finding")))
+}
+
+test "each list shows 20 until the rest are asked for, and copying takes every synonym" {
+  tab = open_loaded(many_findings(21))
+  expect list_sizes(tab) == [20, 20, 20]
+  tab.click("Copy as synonyms.txt")
+  expect tab.copied()?.lines().size == 21
+  tab.click("Show all 21 pages")
+  expect list_sizes(tab) == [20, 21, 20]
+  tab.click("Show all 21 synonyms")
+  tab.click("Show all 21 subjects")
+  tab.click("Show the first 20 pages")
+  expect list_sizes(tab) == [21, 20, 21]
+}
+
+test "a list of just 20 has no more to ask for" {
+  tab = open_loaded(many_findings(20))
+  expect list_sizes(tab) == [20, 20, 20] and tab.count(css(".rest")) == 0
 }

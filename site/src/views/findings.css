@@ -16,7 +16,7 @@ li + li { border-top: 1px solid var(--border); }
 
 .finding {
   display: grid;
-  grid-template-columns: 1.1rem minmax(0, 1fr) auto;
+  grid-template-columns: minmax(1.1rem, auto) minmax(0, 1fr) auto;
   gap: 0.6rem;
   align-items: baseline;
   width: 100%;
@@ -50,4 +50,5 @@ li + li { border-top: 1px solid var(--border); }
 .ladder .seen { border: 1px solid var(--accent); background: var(--accent); }
 .ladder .here { border: 1px solid var(--tone); background: var(--tone); color: #201503; font-weight: 700; }
 
+.rest { justify-self: start; }
 footer { display: grid; gap: 0.6rem; justify-items: start; }

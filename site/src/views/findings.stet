@@ -8,6 +8,9 @@ import ../findings/synonyms { Synonym, synonyms_file }
 import ../analysis/docs { Doc, in_order }
 import ../selection
 
+// Each list shows this many until the reader asks for the rest.
+const shown_at_first = 20
+
 pub view Findings() {
   live on_version = if selection.filter.version is some(version) {
     " on {version.label()}"
@@ -42,11 +45,12 @@ view Heading(title: Str, children: view()) {
 }
 
 view Synonyms() {
+  var most = shown_at_first
   live report = dashboard.report
   live several = dashboard.settings.several
 
   <ol>
-    for synonym in @report.synonyms key synonym.change {
+    for synonym in @report.synonyms.first_items(@most) key synonym.change {
       <Finding phrases={synonym.phrases} visitors={synonym.visitors.size}>
         <span class="title">
           <code>{synonym.change.from}</code>" → "<code>{synonym.change.to}</code>
@@ -57,6 +61,7 @@ view Synonyms() {
       </Finding>
     }
   </ol>
+  <ShowRest total={@report.synonyms.size} noun="synonyms" most={edit @most}/>
   if @report.synonyms.is_empty() {
     <div class="none">
       <p>"No successful change was made by {@several} different visitors."</p>
@@ -88,8 +93,10 @@ action copy_synonyms() {
 }
 
 view BuriedPages() {
+  var most = shown_at_first
+
   <ol>
-    for page in dashboard.report.buried key page.burial {
+    for page in dashboard.report.buried.first_items(@most) key page.burial {
       <Finding phrases={[page.burial.phrase]} visitors={page.visitors.size}>
         <span class="title">{dashboard.docs.name(page.burial.doc)}</span>
         <span class="detail">
@@ -101,6 +108,7 @@ view BuriedPages() {
       </Finding>
     }
   </ol>
+  <ShowRest total={dashboard.report.buried.size} noun="pages" most={edit @most}/>
   if dashboard.report.buried.is_empty() {
     <p class="none">
       "No page had to be dug up by {dashboard.settings.several} different visitors."
@@ -118,8 +126,10 @@ view Ladder(ranks: List<Int>) {
 }
 
 view Subjects() {
+  var most = shown_at_first
+
   <ol>
-    for subject in dashboard.report.missing key subject.phrases {
+    for subject in dashboard.report.missing.first_items(@most) key subject.phrases {
       <Finding phrases={subject.phrases} visitors={subject.visitors.size}>
         <span class="title"><code>{subject.phrases[0]}</code></span>
         if subject.phrases.size > 1 {
@@ -138,10 +148,25 @@ view Subjects() {
       </Finding>
     }
   </ol>
+  <ShowRest total={dashboard.report.missing.size} noun="subjects" most={edit @most}/>
   if dashboard.report.missing.is_empty() {
     <p class="none">
       "No subject was given up on by {dashboard.settings.several} different visitors."
     </p>
+  }
+}
+
+view ShowRest(total: Int, noun: Str, edit most: Int) {
+  live is_cut = total > @most
+
+  if total > shown_at_first {
+    <button
+      class="small ghost rest"
+      aria-expanded={not @is_cut}
+      on.click={@most = if @is_cut { total } else { shown_at_first }}
+    >
+      if @is_cut { "Show all {total.with_commas()} {noun}" } else { "Show the first {shown_at_first} {noun}" }
+    </button>
   }
 }
 
