@@ -1,4 +1,5 @@
 // Groups the spellings of a phrase. It has no dictionary, and learns from the log and the docs.
+import ./lookup { Neighbors, starting_with }
 import ./searches { Search }
 import ./typos { has_short_slip, is_typo_of }
 import ./words { is_filler, keywords_in, words_in, would_find }
@@ -24,6 +25,35 @@ pub type Speller {
   // The usual words of each phrase that has a slip in a short word.
   mended: Map<List<Text>, List<Text>> = Map(),
   openings: Set<Text> = Set(),
+  // How each text in the log is read, since most come up many times.
+  known: Map<Text, Wording> = Map(),
+}
+
+// The words that others may be read as. They're numbered as they're added, and the first wins a
+// tie.
+type UsualWords {
+  // Every word, usual or not, in alphabetical order.
+  sorted: List<Text>,
+  words: List<Text> = [],
+  numbers: Map<Text, Int> = Map(),
+  neighbors: Neighbors = Neighbors(),
+}
+
+fn UsualWords.add(edit self, word: Text) {
+  @numbers[word] = @words.size
+  @neighbors.add(word, @words.size)
+  @words.push(word)
+}
+
+fn UsualWords.has(self, word: Str) -> Bool { @numbers.has(word) }
+
+fn UsualWords.longer_than(self, start: Str) -> List<Text> {
+  numbers = starting_with(start, @sorted).filter_map(word => @numbers.get(word))
+  numbers.sorted().map(number => @words[number])
+}
+
+fn UsualWords.near(self, word: Str) -> List<Text> {
+  @neighbors.of(word).map(number => @words[number])
 }
 
 // It counts visitors and not searches, so that one person can't make a typo usual by repeating it.
@@ -39,27 +69,35 @@ pub fn Wording.phrase(self) -> Text {
 }
 
 pub fn Speller.new(searches: [Search], vocabulary: [Text]) -> Speller {
-  var speller = Speller { usage: usage_in(searches, vocabulary) }
+  var texts = Map<Text, Set<Int>>()
+  for search in searches { texts.get_or_insert(search.text, Set()).add(search.visitor) }
+
+  var speller = Speller { usage: usage_in(texts, vocabulary) }
   words = speller.usage.keys()
     .filter(word => not is_filler(word))
     .sorted_by(word => (-speller.weight(word), -word.size, word[..]))
 
   // Commoner words are read first, so a rare typo is never the usual spelling of a rarer one. Of
   // two that tie, the longer is first, since the other may be half of it.
-  var usual_words = words.filter(word => speller.usage[word].is_in_docs)
+  var usual_words = UsualWords { sorted: words.sorted() }
+  for word in words {
+    if speller.usage[word].is_in_docs { usual_words.add(word) }
+  }
+
   for word in words {
     if speller.usage[word].is_in_docs { continue }
     reading = speller.read_word(word, usual_words)
-    if reading is :itself { usual_words.push(word) } else { speller.readings[word] = reading }
+    if reading is :itself { usual_words.add(word) } else { speller.readings[word] = reading }
   }
 
   var wordings = Map<Wording, Set<Int>>()
-  for search in searches {
-    wordings.get_or_insert(speller.read(search.text), Set()).add(search.visitor)
+  for text, visitors in texts {
+    wordings.get_or_insert(speller.read(text), Set()).add_all(visitors)
   }
 
   speller.mended = speller.short_slips_in(wordings)
   speller.openings = speller.openings_in(wordings)
+  speller.known = Map.of(texts.keys(), text => (text, speller.read(text)))
   speller
 }
 
@@ -70,8 +108,10 @@ fn Speller.short_slips_in(self, wordings: Map<Wording, Set<Int>>) -> Map<List<Te
     .sorted_by(wording => (-wordings[wording].size, wording.words[..]))
 
   var usual_spellings = List<(List<Text>, Wording)>(), mended = Map<List<Text>, List<Text>>()
+  var neighbors = Neighbors()
   for wording in finished {
-    meant = usual_spellings.find_where(((spelling, usual)) => {
+    meant = neighbors.of(wording.phrase()).first_where(at => {
+      (spelling, usual) = usual_spellings[at]
       wordings[usual].size >= majority * wordings[wording].size
         and has_short_slip(wording.words, spelling)
         and @keeps_words_of_docs(wording.words, usual.words)
@@ -79,8 +119,11 @@ fn Speller.short_slips_in(self, wordings: Map<Wording, Set<Int>>) -> Map<List<Te
 
     if meant is some(at) {
       mended[wording.words] = usual_spellings[at].1.words
-    } else {
-      usual_spellings.append(@with_plurals(wording.words).map(spelling => (spelling, wording)))
+    } else if wordings[wording].size >= majority {
+      for spelling in @with_plurals(wording.words) {
+        neighbors.add(spelling.join(" "), usual_spellings.size)
+        usual_spellings.push((spelling, wording))
+      }
     }
   }
 
@@ -121,20 +164,21 @@ fn Speller.openings_in(self, wordings: Map<Wording, Set<Int>>) -> Set<Text> {
     typed_by.get_or_insert(words.join(" "), Set()).add_all(visitors)
   }
 
-  Set.of(typed_by.keys().filter(opening => {
+  phrases = typed_by.keys().sorted()
+  Set.of(phrases.filter(opening => {
     least = opening_majority * typed_by[opening].size
-    typed_by.any((phrase, visitors) => visitors.size >= least and phrase.starts_with(opening))
+    starting_with(opening, phrases).any(phrase => typed_by[phrase].size >= least)
   }))
 }
 
-fn usage_in(searches: [Search], vocabulary: [Text]) -> Map<Text, Usage> {
+fn usage_in(texts: Map<Text, Set<Int>>, vocabulary: [Text]) -> Map<Text, Usage> {
   var usage = Map.of(vocabulary, word => (word, Usage { is_in_docs: true }))
-  for search in searches {
-    words = words_in(search.text)
+  for text, visitors in texts {
+    words = words_in(text)
     for i, word in words {
       edit uses = usage.get_or_insert(word, Usage {})
-      uses.typed_by.add(search.visitor)
-      if i < words.size - 1 { uses.continued_by.add(search.visitor) }
+      uses.typed_by.add_all(visitors)
+      if i < words.size - 1 { uses.continued_by.add_all(visitors) }
     }
   }
 
@@ -151,10 +195,10 @@ fn Speller.outweighs(self, usual: Str, word: Str) -> Bool {
 }
 
 // Each of `usual_words` is in the docs, or at least as common as `word`.
-fn Speller.read_word(self, word: Str, usual_words: [Text]) -> Reading {
+fn Speller.read_word(self, word: Str, usual_words: UsualWords) -> Reading {
   // Half a word must never be a failure, so the whole one needs no majority. The site finds a page
   // by the start of any of its words, however many people stop there.
-  longer = usual_words.filter(usual => usual.starts_with(word))
+  longer = usual_words.longer_than(word)
 
   plural = "{word}s"
   if longer.has(plural) { return :variant_of(plural) }
@@ -167,11 +211,13 @@ fn Speller.read_word(self, word: Str, usual_words: [Text]) -> Reading {
     return :start_of(meant)
   }
 
-  near = usual_words.filter(usual => is_typo_of(word, usual) and @outweighs(usual, word))
+  near = usual_words.near(word).filter(usual => @outweighs(usual, word) and is_typo_of(word, usual))
   if near.max_by(usual => @weight(usual)) is some(meant) { :variant_of(meant) } else { :itself }
 }
 
 pub fn Speller.read(self, text: Str) -> Wording {
+  if @known.get(text) is some(wording) { return wording }
+
   var words = List<Text>(), is_finished = false
   typed = @with_halves_joined(words_in(text))
   for i, word in typed {

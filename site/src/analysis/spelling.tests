@@ -1,3 +1,4 @@
+import random
 import ./helpers { search }
 
 // Each text is searched for by as many visitors as its number says.
@@ -242,4 +243,144 @@ test "a search that's read by its page's words has the singular too" {
 
 test "a singular isn't half-typed, however many more type its plural" {
   expect learn([("apps", 20), ("app", 1)], vocabulary: pairs).read("app").is_finished
+}
+
+// A slow model, which compares every word and phrase with every other.
+fn plain_speller(searches: [Search], vocabulary: [Text]) -> Speller {
+  var speller = Speller { usage: plain_usage(searches, vocabulary) }
+  words = speller.usage.keys()
+    .filter(word => not is_filler(word))
+    .sorted_by(word => (-speller.weight(word), -word.size, word[..]))
+
+  var usual_words = words.filter(word => speller.usage[word].is_in_docs)
+  for word in words {
+    if speller.usage[word].is_in_docs { continue }
+    reading = speller.plain_reading(word, usual_words)
+    if reading is :itself { usual_words.push(word) } else { speller.readings[word] = reading }
+  }
+
+  var wordings = Map<Wording, Set<Int>>()
+  for search in searches {
+    wordings.get_or_insert(speller.read(search.text), Set()).add(search.visitor)
+  }
+
+  speller.mended = speller.plain_short_slips(wordings)
+  speller.openings = speller.plain_openings(wordings)
+  speller
+}
+
+fn Speller.plain_short_slips(
+  self,
+  wordings: Map<Wording, Set<Int>>,
+) -> Map<List<Text>, List<Text>> {
+  finished = wordings.keys()
+    .filter(wording => wording.is_finished)
+    .sorted_by(wording => (-wordings[wording].size, wording.words[..]))
+
+  var usual_spellings = List<(List<Text>, Wording)>(), mended = Map<List<Text>, List<Text>>()
+  for wording in finished {
+    meant = usual_spellings.find_where(((spelling, usual)) => {
+      wordings[usual].size >= majority * wordings[wording].size
+        and has_short_slip(wording.words, spelling)
+        and @keeps_words_of_docs(wording.words, usual.words)
+    })
+
+    if meant is some(at) {
+      mended[wording.words] = usual_spellings[at].1.words
+    } else {
+      usual_spellings.append(@with_plurals(wording.words).map(spelling => (spelling, wording)))
+    }
+  }
+
+  mended
+}
+
+fn Speller.plain_openings(self, wordings: Map<Wording, Set<Int>>) -> Set<Text> {
+  var typed_by = Map<Text, Set<Int>>()
+  for wording, visitors in wordings {
+    words = @mended.get(wording.words) else wording.words
+    typed_by.get_or_insert(words.join(" "), Set()).add_all(visitors)
+  }
+
+  Set.of(typed_by.keys().filter(opening => {
+    least = opening_majority * typed_by[opening].size
+    typed_by.any((phrase, visitors) => visitors.size >= least and phrase.starts_with(opening))
+  }))
+}
+
+fn Speller.plain_reading(self, word: Str, usual_words: [Text]) -> Reading {
+  longer = usual_words.filter(usual => usual.starts_with(word))
+
+  plural = "{word}s"
+  if longer.has(plural) { return :variant_of(plural) }
+  if word.strip_suffix("s") is some(one) and usual_words.has(one) and @outweighs(one, word) {
+    return :variant_of(one)
+  }
+
+  is_whole = @usage[word].continued_by.size >= visitors_for_whole_word
+  if not is_whole and longer.max_by(usual => @weight(usual)) is some(meant) {
+    return :start_of(meant)
+  }
+
+  near = usual_words.filter(usual => is_typo_of(word, usual) and @outweighs(usual, word))
+  if near.max_by(usual => @weight(usual)) is some(meant) { :variant_of(meant) } else { :itself }
+}
+
+fn plain_usage(searches: [Search], vocabulary: [Text]) -> Map<Text, Usage> {
+  var usage = Map.of(vocabulary, word => (word, Usage { is_in_docs: true }))
+  for search in searches {
+    words = words_in(search.text)
+    for i, word in words {
+      edit uses = usage.get_or_insert(word, Usage {})
+      uses.typed_by.add(search.visitor)
+      if i < words.size - 1 { uses.continued_by.add(search.visitor) }
+    }
+  }
+
+  usage
+}
+
+test "the speller reads every search as a plain model does" (
+  typings: Typings,
+  in_docs: (NearWord, NearWord),
+) {
+  log = log_of(typings.map(it => (it.words().join(" "), Int(it.visitors))))
+  expect_as_model(log, [near_words[in_docs.0], near_words[in_docs.1]])
+}
+
+type Seed = Int where 0 <= it < 1_000_000
+
+test "it does so too among hundreds of words that are much alike" (seed: Seed) {
+  var rng = random.new(seed), words = List<Text>(), log = List<Search>()
+  for _ in 0..120 {
+    var word = ""
+    for _ in 0..rng.between(2, 6) { word.add(["a", "é", "s"][rng.below(3)]) }
+    words.push(word)
+  }
+
+  for _ in 0..100 {
+    text = if rng.chance(0.5) {
+      words[rng.below(120)]
+    } else {
+      "{words[rng.below(120)]} {words[rng.below(3)]}"
+    }
+
+    for _ in 0..[1, 1, 2, 6][rng.below(4)] { log.push(search(0, text, visitor: rng.below(40))) }
+  }
+
+  expect_as_model(log, words[..20])
+}
+
+fn log_of(texts: [(Text, Int)]) -> List<Search> {
+  var log = List<Search>()
+  for (text, visitors) in texts {
+    for _ in 0..visitors { log.push(search(0, text, visitor: log.size)) }
+  }
+
+  log
+}
+
+fn expect_as_model(log: [Search], vocabulary: [Text]) {
+  (speller, model) = (Speller(log, vocabulary), plain_speller(log, vocabulary))
+  for it in log { expect speller.read(it.text) == model.read(it.text) }
 }
