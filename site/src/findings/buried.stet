@@ -4,6 +4,7 @@ import ../analysis/settings { Settings }
 import ../analysis/steps { Step }
 import ../analysis/docs { Doc }
 import ./counting { are_exactly, visitors_who }
+import ./groups { grouped }
 import ./votes { Vote, voters_by_topic }
 
 // Most people read only this many results.
@@ -72,6 +73,7 @@ pub fn buried_pages_in(attempts: [Attempt], settings: Settings) -> List<BuriedPa
   claim every i in 1..result.size { result[i - 1].visitors.size >= result[i].visitors.size }
 
   voters = visitors_by_burial(attempts)
+  by_phrase = grouped(attempts, attempt => attempt.steps.map(step => step.phrase()))
   var pages = List<BuriedPage>()
   for burial, visitors in voters {
     invariant pages.all_distinct(page => page.burial)
@@ -85,7 +87,8 @@ pub fn buried_pages_in(attempts: [Attempt], settings: Settings) -> List<BuriedPa
       _rest.has(done) or all.size < settings.several or any page in pages { page.burial == done }
     }
 
-    if visitors.size >= settings.several { pages.push(describe(burial, visitors, attempts)) }
+    if visitors.size < settings.several { continue }
+    pages.push(describe(burial, visitors, by_phrase.at(burial.phrase)))
   }
 
   pages.sorted_by(page => (-page.visitors.size, -page.gave_up))

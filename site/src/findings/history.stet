@@ -2,6 +2,7 @@
 import ../analysis/attempts { Attempt }
 import ../analysis/docs { Doc, Version }
 import ./counting { are_exactly }
+import ./groups { Groups, grouped }
 import ./returned { Returned, has_returned }
 import ./triers { finders_by_find, finders_of, triers_by_phrase, triers_of }
 
@@ -21,7 +22,11 @@ pub type History {
   returned: Returned,
   // Who strayed from each phrase to each page.
   strays: Map<(Text, Doc), Set<Int>>,
+  strays_by_phrase: Groups<Text, (Text, Doc)>,
 }
+  claim every phrase: Text, doc: Doc {
+    @strays_by_phrase.at(phrase).any(stray => stray.1 == doc) == @strays.has((phrase, doc))
+  }
   claim @returned.is_that_of(@log)
   claim every phrase: Text, doc: Doc {
     @strays.has((phrase, doc)) == is_straying(phrase, doc, @log)
@@ -56,7 +61,8 @@ pub fn History.new(log: [Attempt]) -> History {
     if is_rare and not is_returned { strays[(phrase, doc)] = visitors }
   }
 
-  History { log: proof_only(log), returned, strays }
+  strays_by_phrase = grouped(strays.keys(), stray => [stray.0])
+  History { log: proof_only(log), returned, strays, strays_by_phrase }
 }
 
 pub fn History.returns(self, phrase: Text, version: Version, doc: Doc) -> Bool {
@@ -75,7 +81,7 @@ pub fn History.is_stray(self, phrase: Text, doc: Doc) -> Bool {
 pub fn History.strayed_to(self, phrase: Text) -> List<Doc> {
   claim every doc: Doc { result.has(doc) == is_straying(phrase, doc, @log) }
 
-  @strays.keys().filter(((from, _)) => from == phrase).map(((_, doc)) => doc)
+  @strays_by_phrase.at(phrase).map(stray => stray.1)
 }
 
 // Who strayed to the page from any of the phrases.

@@ -6,6 +6,7 @@ import ./answers { Answers }
 import ./counting { are_exactly, visitors_who }
 import ./detours { Detour, is_main_detour, main_detour }
 import ./families { Families, are_related, was_tried }
+import ./groups { Groups, grouped }
 import ./history { History }
 import ./votes { Vote, commonest_first, voters_by_topic }
 
@@ -99,6 +100,8 @@ pub fn missing_subjects_in(
   lost = attempts.filter(attempt => is_lost(attempt, answers, docs))
   families = Families(lost)
   voters = visitors_by_family(lost, families)
+  tried = grouped(lost.flat_map(attempt => attempt.phrases), phrase => [families.of(phrase)])
+  by_opener = grouped(lost, attempt => attempt.phrases.first_items(1).list())
   var subjects = List<Subject>()
   for family, visitors in voters {
     invariant every subject in subjects {
@@ -130,7 +133,7 @@ pub fn missing_subjects_in(
     }
 
     if visitors.size < settings.several { continue }
-    phrases = phrases_of(family, lost, families)
+    phrases = phrases_of(tried.at(family), by_opener)
     elsewhere = answers.to(phrases[0]).first()
     detour = main_detour(phrases, history, docs)
     subjects.push(Subject { phrases, visitors, elsewhere, detour })
@@ -182,15 +185,10 @@ fn visitors_by_family(attempts: [Attempt], families: Families) -> Map<Int, Set<I
   voters_by_topic(votes)
 }
 
-fn phrases_of(family: Int, attempts: [Attempt], families: Families) -> List<Text> {
-  proved require families.are_those_of(attempts)
-  claim every phrase: Text { result.has(phrase) == (families.number_of(phrase) == family) }
-  claim every phrase in result {
-    began_with(phrase, attempts) <= began_with(result[0], attempts)
-  }
+// Those that the most attempts began with are first.
+fn phrases_of(tried: [Text], by_opener: Groups<Text, Attempt>) -> List<Text> {
+  claim every phrase: Text { result.has(phrase) == tried.has(phrase) }
+  claim every phrase in result { by_opener.at(phrase).size <= by_opener.at(result[0]).size }
 
-  tried =
-    attempts.flat_map(attempt => attempt.phrases).filter(phrase => families.of(phrase) == family)
-  phrases = commonest_first(tried)
-  phrases.sorted_by(phrase => -attempts.count(attempt => attempt.phrases.first() == phrase))
+  commonest_first(tried).sorted_by(phrase => -by_opener.at(phrase).size)
 }

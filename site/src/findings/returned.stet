@@ -16,7 +16,7 @@ spec fn any_returned(steps: [Step], phrase: Str, doc: Doc) -> Bool {
   }
 }
 
-pub type Returned { results: Set<(Text, Version, Doc)> }
+pub type Returned { results: Map<Text, Map<Version, Set<Doc>>> }
 
 pub spec fn Returned.is_that_of(self, attempts: [Attempt]) -> Bool {
   every phrase: Text, version: Version, doc: Doc {
@@ -29,27 +29,34 @@ pub fn Returned.new(attempts: [Attempt]) -> Returned {
     result.has(phrase, version, doc) == has_returned(attempts, phrase, version, doc)
   }
 
-  Returned {
-    results: Set.of(attempts.flat_map(attempt => results_in(attempt.steps, attempt.version()))),
+  var returned = Returned { results: Map() }
+  for attempt in attempts {
+    for step in attempt.steps {
+      // Half a word matches all kinds of pages that the whole word doesn't.
+      if not step.wording.is_finished { continue }
+      returned.add(step.phrase(), attempt.version(), step.search().results)
+    }
   }
+
+  returned
 }
 
-fn results_in(steps: [Step], version: Version) -> List<(Text, Version, Doc)> {
-  claim every phrase: Text, other: Version, doc: Doc {
-    result.has((phrase, other, doc)) == (other == version and any_returned(steps, phrase, doc))
+fn Returned.add(edit self, phrase: Text, version: Version, results: [Doc]) {
+  claim every tried: Text, other: Version, doc: Doc {
+    @has(tried, other, doc)
+      == (old @has(tried, other, doc) or (tried == phrase and other == version and results.has(doc)))
   }
 
-  // Half a word matches all kinds of pages that the whole word doesn't.
-  finished = steps.filter(step => step.wording.is_finished)
-  finished.flat_map(step => step.search().results.map(doc => (step.phrase(), version, doc)))
+  edit pages = @results.get_or_insert(phrase, Map()).get_or_insert(version, Set())
+  for doc in results { pages.add(doc) }
 }
 
 pub fn Returned.has(self, phrase: Text, version: Version, doc: Doc) -> Bool {
-  @results.has((phrase, version, doc))
+  @results.get(phrase) is some(versions) and versions.get(version) is some(pages) and pages.has(doc)
 }
 
 pub fn Returned.has_anywhere(self, phrase: Text, doc: Doc) -> Bool {
   claim result == any version: Version { @has(phrase, version, doc) }
 
-  @results.keys().any(((other, _, page)) => other == phrase and page == doc)
+  @results.get(phrase) is some(versions) and versions.any((_, pages) => pages.has(doc))
 }

@@ -4,6 +4,7 @@ import ../analysis/settings { Settings }
 import ../analysis/steps { Step }
 import ../analysis/docs { Doc, Docs, Version }
 import ./counting { are_exactly, visitors_who }
+import ./groups { grouped }
 import ./history { History, is_straying }
 import ./returned { has_returned }
 import ./votes { Vote, commonest_first, voters_by_topic }
@@ -190,6 +191,9 @@ pub fn synonyms_in(
   claim every i in 1..result.size { result[i - 1].visitors.size >= result[i].visitors.size }
 
   voters = visitors_by_change(attempts, history)
+  common = voters.keys().filter(change => voters[change].size >= settings.several)
+  phrases = phrases_by_change(common, attempts, history)
+  failures = failures_by_change(phrases, attempts, history, docs)
   var synonyms = List<Synonym>()
   for change, visitors in voters {
     invariant synonyms.all_distinct(synonym => synonym.change)
@@ -206,7 +210,12 @@ pub fn synonyms_in(
     }
 
     if visitors.size >= settings.several {
-      synonyms.push(describe(change, visitors, attempts, history, docs))
+      synonyms.push(Synonym {
+        change,
+        visitors,
+        phrases: phrases[change],
+        gave_up: failures[change],
+      })
     }
   }
 
@@ -314,25 +323,52 @@ spec fn changed_phrase(attempt: Attempt, phrase: Text, change: Change) -> Bool {
   any step in attempt.steps { step.phrase() == phrase and is_change(change, step, attempt) }
 }
 
-fn describe(
-  change: Change,
-  visitors: Set<Int>,
+// The phrases that each change was made to, with the commonest first.
+fn phrases_by_change(
+  changes: [Change],
+  attempts: [Attempt],
+  history: History,
+) -> Map<Change, List<Text>> {
+  claim every change: Change { result.has(change) == changes.has(change) }
+  claim every change, phrases in result {
+    every phrase: Text {
+      phrases.has(phrase)
+        == any attempt in attempts { left_phrase(attempt, phrase, change, history.log) }
+    }
+  }
+
+  makers = grouped(attempts, attempt => changes_in(attempt, history))
+  var phrases = Map<Change, List<Text>>()
+  for change in changes {
+    left = makers.at(change).flat_map(attempt => phrases_left(attempt, change, history))
+    phrases[change] = commonest_first(left)
+  }
+
+  phrases
+}
+
+// How many failed attempts each change would have brought its page to.
+fn failures_by_change(
+  phrases: Map<Change, List<Text>>,
   attempts: [Attempt],
   history: History,
   docs: Docs,
-) -> Synonym {
-  claim result.change == change and identical(result.visitors, visitors)
-  claim result.has_true_details(attempts, history.log, docs)
-
-  left = attempts.flat_map(attempt => phrases_left(attempt, change, history))
-  prove every phrase: Text {
-    left.has(phrase)
-      == any attempt in attempts { left_phrase(attempt, phrase, change, history.log) }
+) -> Map<Change, Int> {
+  claim every change, left in phrases {
+    result.get(change) == attempts.count(it => missed_page(it, left, change.doc, history.log, docs))
   }
 
-  phrases = commonest_first(left)
-  gave_up = attempts.count(attempt => would_mend(attempt, phrases, change.doc, history, docs))
-  Synonym { change, visitors, phrases, gave_up }
+  by_phrase = grouped(phrases.into_list(), entry => entry.1)
+  triers = grouped(attempts, attempt => {
+    attempt.phrases.flat_map(phrase => by_phrase.at(phrase).map(entry => entry.0))
+  })
+
+  var counts = Map<Change, Int>()
+  for change, left in phrases {
+    counts[change] = triers.at(change).count(it => would_mend(it, left, change.doc, history, docs))
+  }
+
+  counts
 }
 
 fn would_mend(attempt: Attempt, phrases: [Text], doc: Doc, history: History, docs: Docs) -> Bool {
