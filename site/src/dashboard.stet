@@ -4,7 +4,7 @@ import storage
 import ./analysis/attempts { attempts_in }
 import ./analysis/docs { Version }
 import ./analysis/settings { Settings }
-import ./findings/report { report_on }
+import ./findings/report { Evidence, report_on }
 import ./sample/wherry { WherryVersion, wherry_docs }
 import ./my_log
 import ./sample/month { made_up_log }
@@ -31,10 +31,13 @@ pub live sample_log = @month + as_log(@own_searches)
 pub live is_own_log = my_log.loaded is not none
 pub live docs = if my_log.loaded is some(log) { log.docs } else { wherry_docs }
 
+// How many visitors a finding needs has no bearing on the attempts, which are slow to work out.
+live timings = Settings { ..@settings, several: Settings {}.several }
+
 pub live attempts = if my_log.loaded is some(log) {
-  attempts_in(log.searches, log.docs, @settings)
+  attempts_in(log.searches, log.docs, @timings)
 } else {
-  attempts_in(@sample_log, wherry_docs, @settings)
+  attempts_in(@sample_log, wherry_docs, @timings)
 }
 
 // The versions that can be picked. There's no choice to make if only one was searched.
@@ -45,8 +48,9 @@ pub live versions: List<Version> = match my_log.loaded {
 
 pub live shown = @attempts.filter(attempt => selection.filter.shows(attempt))
 
+live evidence = Evidence(@attempts, @docs)
 live version = selection.filter.version
-pub live report = report_on(@attempts, @docs, @version, @settings)
+pub live report = report_on(@evidence, @version, @settings)
 
 pub fn visitor_name(visitor: Int) -> Text {
   if my_log.loaded is some(log) { log.visitors[visitor] } else { "{visitor}" }

@@ -10,6 +10,8 @@ import ./words { keywords_in, would_find }
 pub type Step {
   pub readonly searches: List<Search>,
   pub readonly wording: Wording,
+  // Its words as one text, which the findings look up again and again.
+  joined: Text,
   // Half a phrase counts as one only if it was enough to find a page.
   pub readonly is_phrase: Bool,
   // The pages whose whole title, typed as a search, would be grouped under its phrase.
@@ -17,6 +19,7 @@ pub type Step {
 } where searches.size > 0
   claim every search in @searches { search.visitor == @searches[@searches.size - 1].visitor }
   claim every search in @searches { search.version == @searches[@searches.size - 1].version }
+  claim @joined == @wording.phrase()
   claim @is_phrase or not @wording.is_finished
 
 fn Step.new(
@@ -34,15 +37,15 @@ fn Step.new(
   claim result.is_read_as_found(docs, settings)
 
   last = searches[searches.size - 1]
-  if last.settled_on(settings) is some(doc) {
-    wording = speller.read_as_found(last.text, docs.words_of(doc))
-    title_of = titles.get(wording.phrase()) else []
-    return Step { searches, wording, is_phrase: true, title_of }
+  settled_on = last.settled_on(settings)
+  wording = match settled_on {
+    some(doc) => speller.read_as_found(last.text, docs.words_of(doc))
+    none => speller.read(last.text)
   }
 
-  wording = speller.read(last.text)
-  title_of = titles.get(wording.phrase()) else []
-  Step { searches, wording, is_phrase: wording.is_finished, title_of }
+  (joined, is_phrase) = (wording.phrase(), wording.is_finished or settled_on is not none)
+  title_of = titles.get(joined) else []
+  Step { searches, wording, joined, is_phrase, title_of }
 }
 
 // The search that the visitor stopped typing at.
@@ -81,7 +84,7 @@ pub spec fn Step.is_read_as_found(self, docs: Docs, settings: Settings) -> Bool 
 
 pub fn Step.settled_on(self, settings: Settings) -> Doc? { @search().settled_on(settings) }
 
-pub fn Step.phrase(self) -> Text { @wording.phrase() }
+pub fn Step.phrase(self) -> Text { @joined }
 
 // `searches` has each visitor's together, and in the order of time.
 pub fn steps_in(searches: [Search], docs: Docs, settings: Settings) -> List<Step> {

@@ -3,14 +3,13 @@ import ../analysis/attempts { attempts_in }
 import ../analysis/helpers { crowd, stays, visits }
 import ../analysis/searches { Search }
 import ../analysis/settings { Settings }
-import ./report { report_on }
+import ./report { Evidence, report_on }
 
 // Fifty visitors give up on each phrase of one subject, beside those in the log.
 fn detour_with(log: [Search]) -> Detour? {
   lost = visits(crowd(50), ["terraform", "pulumi"])
   subjects = report_on(
-    attempts_in(lost + log, wherry_docs, Settings {}),
-    wherry_docs,
+    Evidence(attempts_in(lost + log, wherry_docs, Settings {}), wherry_docs),
     none,
     Settings {},
   ).missing
@@ -46,7 +45,10 @@ test "of two pages that tie, the one whose title is first in the alphabet is nam
 test "visitors who found a page that only another version has didn't stray" {
   log = visits(crowd(50), ["docker"])
     + visits([1, 2, 3], ["docker"], clicks: stays(:docker), version: :v2_8)
-  subjects =
-    report_on(attempts_in(log, wherry_docs, Settings {}), wherry_docs, none, Settings {}).missing
+  subjects = report_on(
+    Evidence(attempts_in(log, wherry_docs, Settings {}), wherry_docs),
+    none,
+    Settings {},
+  ).missing
   expect subjects.map(it => (it.elsewhere, it.detour)) == [(some(Doc("docker")), none)]
 }

@@ -7,26 +7,28 @@ import ./buried { Burial, BuriedPage, diggers_of, dug_up }
 import ./counting { are_exactly, no_more_than }
 import ./families { related_was_tried, was_tried }
 import ./history { is_straying }
-import ./report { had_no_page, makers_on, on_version, report_on }
+import ./report { Evidence, had_no_page, makers_on, on_version, report_on }
 import ./returned { has_returned }
 import ./synonyms { Synonym, makers_of, stands_in_whole_log }
 import ./triers { finders_of }
 
 // One or two people alone in a log can't put anything on a list, however often they come.
 pub proof fn two_make_no_finding(
-  log: [Attempt],
-  docs: Docs,
+  evidence: Evidence,
   version: Version?,
   settings: Settings,
   one: Int,
   other: Int,
 ) {
+  spec log = evidence.attempts
+
   require every attempt in log { attempt.visitor() == one or attempt.visitor() == other }
-  claim if report_on(log, docs, version, settings) returns report {
+
+  claim if report_on(evidence, version, settings) returns report {
     report.synonyms.size == 0 and report.buried.size == 0 and report.missing.size == 0
   }
 
-  if report_on(log, docs, version, settings) returns report {
+  if report_on(evidence, version, settings) returns report {
     if report.synonyms.first() is some(it) { at_most_two(it.visitors, one, other) }
     if report.buried.first() is some(it) { at_most_two(it.visitors, one, other) }
     if report.missing.first() is some(it) { at_most_two(it.visitors, one, other) }
@@ -39,13 +41,10 @@ proof fn at_most_two(visitors: Set<Int>, one: Int, other: Int) {
 }
 
 // On one version, a writer is never told both that a phrase misses a page and that it buries it.
-pub proof fn no_synonym_is_buried(
-  log: [Attempt],
-  docs: Docs,
-  version: Version,
-  settings: Settings,
-) {
-  claim if report_on(log, docs, version, settings) returns report {
+pub proof fn no_synonym_is_buried(evidence: Evidence, version: Version, settings: Settings) {
+  spec log = evidence.attempts
+  spec docs = evidence.docs
+  claim if report_on(evidence, version, settings) returns report {
     every synonym in report.synonyms {
       every page in report.buried {
         page.burial.doc != synonym.change.doc or not synonym.phrases.has(page.burial.phrase)
@@ -53,7 +52,7 @@ pub proof fn no_synonym_is_buried(
     }
   }
 
-  if report_on(log, docs, version, settings) returns report {
+  if report_on(evidence, version, settings) returns report {
     spec picked = on_version(log, version)
     prove every synonym in report.synonyms {
       every page in report.buried {
@@ -80,13 +79,10 @@ proof fn not_both(
 }
 
 // Nor that a phrase has no page, when another list names one for it that the version has.
-pub proof fn missing_is_on_no_other_list(
-  log: [Attempt],
-  docs: Docs,
-  version: Version,
-  settings: Settings,
-) {
-  claim if report_on(log, docs, version, settings) returns report {
+pub proof fn missing_is_on_no_other_list(evidence: Evidence, version: Version, settings: Settings) {
+  spec log = evidence.attempts
+  spec docs = evidence.docs
+  claim if report_on(evidence, version, settings) returns report {
     every subject in report.missing {
       every phrase in subject.phrases {
         (every it in report.synonyms {
@@ -99,7 +95,7 @@ pub proof fn missing_is_on_no_other_list(
     }
   }
 
-  if report_on(log, docs, version, settings) returns report {
+  if report_on(evidence, version, settings) returns report {
     spec lost = on_version(log, version).filter(it => had_no_page(it, log, docs))
     prove every subject in report.missing {
       every phrase in subject.phrases { was_tried(phrase, lost) }
@@ -153,19 +149,16 @@ proof fn burial_leads_to_page(page: BuriedPage, log: [Attempt], version: Version
 }
 
 // Nor are they sent to another version for a page that this one has.
-pub proof fn elsewhere_is_not_here(
-  log: [Attempt],
-  docs: Docs,
-  version: Version,
-  settings: Settings,
-) {
-  claim if report_on(log, docs, version, settings) returns report {
+pub proof fn elsewhere_is_not_here(evidence: Evidence, version: Version, settings: Settings) {
+  spec log = evidence.attempts
+  spec docs = evidence.docs
+  claim if report_on(evidence, version, settings) returns report {
     every subject in report.missing {
       subject.elsewhere is not some(doc) or not docs.has(version, doc)
     }
   }
 
-  if report_on(log, docs, version, settings) returns report {
+  if report_on(evidence, version, settings) returns report {
     spec lost = on_version(log, version).filter(it => had_no_page(it, log, docs))
     prove every subject in report.missing { was_tried(subject.phrases[0], lost) }
   }
@@ -173,20 +166,23 @@ pub proof fn elsewhere_is_not_here(
 
 // Nor are they told to write a page that this version has under that very title.
 pub proof fn no_title_is_missing(
-  log: [Attempt],
-  docs: Docs,
+  evidence: Evidence,
   version: Version,
   settings: Settings,
   doc: Doc,
 ) {
+  spec log = evidence.attempts
+  spec docs = evidence.docs
+
   require docs.has(version, doc)
-  claim if report_on(log, docs, version, settings) returns report {
+
+  claim if report_on(evidence, version, settings) returns report {
     every subject in report.missing {
       every phrase in subject.phrases { not is_title(phrase, doc, log) }
     }
   }
 
-  if report_on(log, docs, version, settings) returns report {
+  if report_on(evidence, version, settings) returns report {
     spec lost = on_version(log, version).filter(it => had_no_page(it, log, docs))
     prove every subject in report.missing {
       every phrase in subject.phrases { was_tried(phrase, lost) }
@@ -207,16 +203,18 @@ pub proof fn no_title_is_missing(
 // A few who move on to something else never give a phrase a synonym, or a page. Only the page's
 // own title can do that in spite of them.
 pub proof fn straying_gives_nothing(
-  log: [Attempt],
-  docs: Docs,
+  evidence: Evidence,
   version: Version?,
   settings: Settings,
   phrase: Text,
   doc: Doc,
 ) {
+  spec log = evidence.attempts
+
   require is_straying(phrase, doc, log)
+
   claim leads_to(phrase, doc, log) == is_title(phrase, doc, log)
-  claim if report_on(log, docs, version, settings) returns report {
+  claim if report_on(evidence, version, settings) returns report {
     every it in report.synonyms { it.change.doc != doc or not it.phrases.has(phrase) }
   }
 }

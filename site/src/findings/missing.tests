@@ -4,10 +4,14 @@ import ../analysis/docs { Version }
 import ../analysis/helpers { crowd, returns, stays, visits }
 import ../analysis/searches { Search }
 import ../analysis/words { keywords_in }
-import ./report { report_on }
+import ./report { Evidence, report_on }
 
 fn subjects(log: [Search]) -> List<Subject> {
-  report_on(attempts_in(log, wherry_docs, Settings {}), wherry_docs, none, Settings {}).missing
+  report_on(
+    Evidence(attempts_in(log, wherry_docs, Settings {}), wherry_docs),
+    none,
+    Settings {},
+  ).missing
 }
 
 fn missing(log: [Search]) -> List<Text> {
@@ -83,7 +87,8 @@ test "a phrase that has a synonym isn't missing, though few made the change from
   log = visits([1], ["undo deploy", "rollback deploy"], clicks: stays(:rollback))
     + visits([2, 3], ["undo", "rollback"], clicks: stays(:rollback))
     + visits(crowd(5), ["undo deploy"])
-  report = report_on(attempts_in(log, wherry_docs, Settings {}), wherry_docs, none, Settings {})
+  report =
+    report_on(Evidence(attempts_in(log, wherry_docs, Settings {}), wherry_docs), none, Settings {})
   expect report.verdicts_on("undo deploy", wherry_docs)
     == ["The answer is in Rollback, which says “rollback” where people type “undo”."]
   expect report.missing.is_empty()
@@ -111,7 +116,11 @@ test "two subjects are one just when enough of those who gave up went between th
   picks: List<Version?> = [none, Version("3.1")]
   for pick in picks {
     rarer = went_between + min(terraform, proxy + if pick is none { on_old_version } else { 0 })
-    report = report_on(attempts_in(log, wherry_docs, Settings {}), wherry_docs, pick, Settings {})
+    report = report_on(
+      Evidence(attempts_in(log, wherry_docs, Settings {}), wherry_docs),
+      pick,
+      Settings {},
+    )
     expect report.missing.size
       == if went_between >= 2 and 5 * went_between >= rarer { 1 } else { 2 }
   }

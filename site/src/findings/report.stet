@@ -10,6 +10,25 @@ import ./history { History }
 import ./missing { Subject, are_subjects_of, is_lost, missing_subjects_in }
 import ./synonyms { Change, Synonym, changes_held_back, makers_of, synonyms_in }
 
+// All that's the same whichever version is picked, so that it's worked out only once.
+pub type Evidence {
+  pub readonly attempts: List<Attempt>,
+  pub readonly docs: Docs,
+  history: History,
+  answers: Answers,
+}
+  claim identical(@history.log, @attempts)
+  claim every phrase: Text, doc: Doc {
+    @answers.to(phrase).has(doc) == leads_to(phrase, doc, @attempts)
+  }
+
+pub fn Evidence.new(attempts: [Attempt], docs: Docs) -> Evidence {
+  claim identical(result.attempts, attempts) and identical(result.docs, docs)
+
+  history = History(attempts)
+  Evidence { attempts, docs, answers: Answers(attempts, history, docs), history }
+}
+
 pub data Report {
   synonyms: List<Synonym>,
   // How many successful changes had too few visitors to be proposed.
@@ -37,12 +56,9 @@ pub spec fn had_no_page(attempt: Attempt, all_attempts: [Attempt], docs: Docs) -
 }
 
 // It takes a version and no other filter. Among failed attempts alone, every page seems missing.
-pub fn report_on(
-  all_attempts: [Attempt],
-  docs: Docs,
-  version: Version?,
-  settings: Settings,
-) -> Report {
+pub fn report_on(evidence: Evidence, version: Version?, settings: Settings) -> Report {
+  spec all_attempts = evidence.attempts
+  spec docs = evidence.docs
   spec picked = on_version(all_attempts, version)
 
   // Each list has just what enough visitors on that version are behind, with just those visitors.
@@ -102,20 +118,20 @@ pub fn report_on(
   claim is_falling(result.buried.map(it => it.visitors.size))
   claim is_falling(result.missing.map(it => it.visitors.size))
 
-  attempts = all_attempts.filter(attempt => version is none or version == attempt.version())
+  attempts = evidence.attempts.filter(attempt => version is none or version == attempt.version())
   prove identical(attempts, picked)
-  history = History(all_attempts)
-  answers = Answers(all_attempts, history, docs)
+  history = evidence.history
+  answers = evidence.answers
   prove every attempt in attempts {
     is_lost(attempt, answers, docs) == had_no_page(attempt, all_attempts, docs)
   }
 
   held = changes_held_back(attempts, history, settings)
   Report {
-    synonyms: synonyms_in(attempts, history, docs, settings),
+    synonyms: synonyms_in(attempts, history, evidence.docs, settings),
     held_back: held.size,
     buried: buried_pages_in(attempts, settings),
-    missing: missing_subjects_in(attempts, answers, history, docs, settings),
+    missing: missing_subjects_in(attempts, answers, history, evidence.docs, settings),
   }
 }
 

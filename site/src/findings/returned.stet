@@ -44,7 +44,8 @@ pub fn Returned.new(attempts: [Attempt]) -> Returned {
 fn Returned.add(edit self, phrase: Text, version: Version, results: [Doc]) {
   claim every tried: Text, other: Version, doc: Doc {
     @has(tried, other, doc)
-      == (old @has(tried, other, doc) or (tried == phrase and other == version and results.has(doc)))
+      == (old @has(tried, other, doc)
+        or (tried == phrase and other == version and results.has(doc)))
   }
 
   edit pages = @results.get_or_insert(phrase, Map()).get_or_insert(version, Set())

@@ -2,10 +2,10 @@ import ../sample/wherry { WherryVersion, wherry_docs }
 import ../analysis/attempts { attempts_in }
 import ../analysis/helpers { crowd, returns, stays, visits }
 import ../analysis/searches { Search }
-import ./report { report_on }
+import ./report { Evidence, report_on }
 
 fn synonyms_for(log: [Search], settings: Settings = Settings {}) -> List<Synonym> {
-  report_on(attempts_in(log, wherry_docs, settings), wherry_docs, none, settings).synonyms
+  report_on(Evidence(attempts_in(log, wherry_docs, settings), wherry_docs), none, settings).synonyms
 }
 
 fn proposed(log: [Search], settings: Settings = Settings {}) -> List<Text> {
@@ -58,7 +58,8 @@ test "of two synonyms with as many visitors, the one that more gave up on is fir
 test "a synonym's commonest phrase is first, and each of them gets its verdict" {
   log = visits([1], ["undo", "rollback"], clicks: stays(:rollback))
     + visits([2, 3], ["undo deploy", "rollback deploy"], clicks: stays(:rollback))
-  report = report_on(attempts_in(log, wherry_docs, Settings {}), wherry_docs, none, Settings {})
+  report =
+    report_on(Evidence(attempts_in(log, wherry_docs, Settings {}), wherry_docs), none, Settings {})
   expect report.synonyms.map(it => it.phrases) == [["undo deploy", "undo"]]
   expect report.verdicts_on(each("undo", "undo deploy"), wherry_docs)
     == ["The answer is in Rollback, which says “rollback” where people type “undo”."]
@@ -156,7 +157,7 @@ test "a slip counts only in a version where nobody finished the word correctly" 
   picks: List<Version?> = [none, Version("2.8"), Version("3.1")]
   for pick in picks {
     visitors = counted.count(it => pick is none or pick == it.version().version())
-    report = report_on(attempts, wherry_docs, pick, Settings {})
+    report = report_on(Evidence(attempts, wherry_docs), pick, Settings {})
     expect report.synonyms.map(it => it.visitors.size)
       == if visitors >= 3 { [visitors] } else { [] }
     expect report.held_back == if 1 <= visitors < 3 { 1 } else { 0 }
@@ -174,15 +175,13 @@ test "a change that strayed isn't held back, whichever version the rest gave up 
   log = cron([1]) + visits(crowd(9), ["cron"], version: :v2_8)
   pick: Version? = each(none, some(Version("3.1")))
   expect report_on(
-    attempts_in(log, wherry_docs, Settings {}),
-    wherry_docs,
+    Evidence(attempts_in(log, wherry_docs, Settings {}), wherry_docs),
     pick,
     Settings {},
   ).held_back == 1
   one_more = log + visits([2], ["cron"], version: :v3_0)
   expect report_on(
-    attempts_in(one_more, wherry_docs, Settings {}),
-    wherry_docs,
+    Evidence(attempts_in(one_more, wherry_docs, Settings {}), wherry_docs),
     pick,
     Settings {},
   ).held_back == 0

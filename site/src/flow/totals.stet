@@ -16,20 +16,18 @@ pub fn totals_of(attempts: [Attempt]) -> Totals {
 // How many attempts had this outcome, and how many there were, of those that the rest of the
 // filter matches.
 pub fn outcome_share(attempts: [Attempt], filter: Filter, outcome: Outcome) -> Share {
-  any_outcome = Filter { ..filter, outcome: none }
-  Share {
-    part: attempts.count(it => any_outcome.matches(it) and it.outcome == outcome),
-    whole: attempts.count(it => any_outcome.matches(it)),
-  }
+  share_of(attempts, Filter { ..filter, outcome: none }, it => it.outcome == outcome)
 }
 
 // How many failed, of those with the filter's phrase and version.
 pub fn failure_share(attempts: [Attempt], filter: Filter) -> Share {
   any_ending = Filter { phrase: filter.phrase, version: filter.version }
-  Share {
-    part: attempts.count(it => any_ending.matches(it) and it.outcome.is_failure),
-    whole: attempts.count(it => any_ending.matches(it)),
-  }
+  share_of(attempts, any_ending, it => it.outcome.is_failure)
+}
+
+fn share_of(attempts: [Attempt], filter: Filter, is_part: fn(Attempt) -> Bool) -> Share {
+  matching = attempts.filter(it => filter.matches(it))
+  Share { part: matching.count(is_part), whole: matching.size }
 }
 
 pub data Share { part: Int, whole: Int }
@@ -46,6 +44,8 @@ fn phrase_counts(attempts: [Attempt]) -> List<(Text, Int)> {
 // The phrases that have each word of the text, or that somebody's search for it was grouped with.
 pub fn phrases_like(text: Str, attempts: [Attempt]) -> List<(Text, Int)> {
   wanted = words_in(text)
+  if wanted.is_empty() { return phrase_counts(attempts) }
+
   grouped_with = Set.of(attempts.flat_map(attempt => {
     attempt.steps.filter(step => words_in(step.search().text) == wanted).map(step => step.phrase())
   }))

@@ -2,7 +2,7 @@ import ../analysis/attempts { Attempt, attempts_in }
 import ../analysis/docs { Version }
 import ../analysis/helpers { returns, search, stays }
 import ../analysis/settings { Settings }
-import ../findings/report { report_on }
+import ../findings/report { Evidence, report_on }
 import ../sample/month { made_up_log }
 import ../sample/wherry { wherry_docs }
 import ./own_log { read_log }
@@ -26,7 +26,7 @@ fn stories(attempts: [Attempt], listed: Docs) -> List<Text> {
 }
 
 fn findings(attempts: [Attempt], listed: Docs, version: Version?) -> List<Text> {
-  report = report_on(attempts, listed, version, Settings {})
+  report = report_on(Evidence(attempts, listed), version, Settings {})
   report.synonyms.map(it => {
     "{it.change.from} > {it.change.to} {listed.name(it.change.doc)} {it.visitors.size} {it.gave_up}"
   })

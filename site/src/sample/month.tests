@@ -3,7 +3,7 @@ import ../analysis/attempts { attempts_in }
 import ../analysis/docs { Doc }
 import ../analysis/helpers { stays, visits, wherry_doc, wherry_version }
 import ../analysis/settings { Settings }
-import ../findings/report { Report, report_on }
+import ../findings/report { Evidence, Report, report_on }
 
 test "a seed always makes the same month, in which nobody searches while reading a page" {
   log = made_up_log(1)
@@ -91,7 +91,7 @@ test "with a version picked, only the troubles that it has are listed" {
   set_time_limit(120s)
   attempts = attempts_in(made_up_log(each(1..=100)), wherry_docs, Settings {})
   for version in WherryVersion.all {
-    report = report_on(attempts, wherry_docs, version.version(), Settings {})
+    report = report_on(Evidence(attempts, wherry_docs), version.version(), Settings {})
     expect report.synonyms.size > 0 and report.buried.size > 0 and report.missing.size > 0
     for synonym in report.synonyms {
       expect synonym.phrases.all(
@@ -111,8 +111,7 @@ test "with a version picked, only the troubles that it has are listed" {
 
 fn report_on_month(month: Int) -> Report {
   report_on(
-    attempts_in(made_up_log(month), wherry_docs, Settings {}),
-    wherry_docs,
+    Evidence(attempts_in(made_up_log(month), wherry_docs, Settings {}), wherry_docs),
     none,
     Settings {},
   )

@@ -43,7 +43,8 @@ pub view Versions() {
 }
 
 view VersionButton(version: Version?, place: Int) {
-  live share = failure_share(dashboard.attempts, Filter { ..selection.filter, version })
+  live phrase = selection.filter.phrase
+  live share = failure_share(dashboard.attempts, Filter { phrase: @phrase, version })
   live share_id: HtmlName = "failures-{place}"
 
   <button

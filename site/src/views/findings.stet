@@ -165,7 +165,11 @@ view ShowRest(total: Int, noun: Str, edit most: Int) {
       aria-expanded={not @is_cut}
       on.click={@most = if @is_cut { total } else { shown_at_first }}
     >
-      if @is_cut { "Show all {total.with_commas()} {noun}" } else { "Show the first {shown_at_first} {noun}" }
+      if @is_cut {
+        "Show all {total.with_commas()} {noun}"
+      } else {
+        "Show the first {shown_at_first} {noun}"
+      }
     </button>
   }
 }
