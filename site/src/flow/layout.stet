@@ -1,6 +1,6 @@
 // Works out where the flow diagram's bars and ribbons go. Heights are in pixels, and positions
 // across are in percent.
-import ./ordering { ordered_columns }
+import ./ordering { ordered_columns, places_in }
 import ./routes { Route, Stop }
 
 pub const column_lefts = [0.0, 28.0, 55.0, 80.0]
@@ -13,6 +13,9 @@ const thickest_attempt = 14.0
 const label_height = 22.0
 const least_gap = 3.0
 const most_gap = 48.0
+
+// A short column is centered, unless that would put it screens below the top of a long one.
+const most_margin = 400.0
 
 // A small diagram gets this much more height than its bars need, so that its ribbons can part.
 const spare_height = 110.0
@@ -43,14 +46,18 @@ pub fn diagram_of(routes: Map<Route, Int>) -> Diagram {
     Ribbon { route, count, tops: [], thickness: scale * F64(count) }
   })
 
-  for column, stack in stacks { thread_through(edit ribbons, stack, column, columns) }
+  places = columns.map(places_in)
+  paths = ribbons.map(it => List.filled_by(places.size, i => places[i][it.route.stops[i]]))
+  for column, stack in stacks { thread_through(edit ribbons, paths, stack, column) }
   bars = stacks.flatten().filter(bar => bar.stop is not :passing(_))
   Diagram { bars, ribbons, height }
 }
 
 fn bars_of(column: Int, stops: [Stop], routes: Map<Route, Int>, scale: F64) -> List<Bar> {
+  var counts = Map<Stop, Int>()
+  for route, count in routes { counts.get_or_insert(route.stops[column], 0) += count }
   stops.map(stop => {
-    count = routes.filter((route, _) => route.stops[column] == stop).values().sum()
+    count = counts[stop]
     Bar { column, stop, count, top: 0.0, height: scale * F64(count) }
   })
 }
@@ -63,7 +70,7 @@ pub fn Bar.room(self) -> F64 {
 fn spread_out(edit stack: [Bar], height: F64) {
   spare = height - stack.sum(bar => bar.room())
   gap = min(most_gap, spare / F64(max(1, stack.size)))
-  var top = (spare - gap * F64(stack.size - 1)) / 2.0
+  var top = min(most_margin, (spare - gap * F64(stack.size - 1)) / 2.0)
   for edit bar in stack {
     bar.top = top + (bar.room() - bar.height) / 2.0
     top += bar.room() + gap
@@ -71,20 +78,17 @@ fn spread_out(edit stack: [Bar], height: F64) {
 }
 
 // Inside a bar, ribbons are in the order of where they come from and then of where they go.
-fn thread_through(edit ribbons: [Ribbon], stack: [Bar], column: Int, columns: [List<Stop>]) {
-  var next_tops = Map.of(stack, bar => (bar.stop, bar.top))
-  ribbons.sort_by(ribbon => {
-    places = List.filled_by(columns.size, i => {
-      columns[i].find(ribbon.route.stops[i]) else panic("a column has every route's stop")
-    })
-
-    (places[..column].reversed() + places[column..], Int(ribbon.route.outcome))
+// A ribbon's path is the place of its stop in each column.
+fn thread_through(edit ribbons: [Ribbon], paths: [List<Int>], stack: [Bar], column: Int) {
+  var next_tops = stack.map(bar => bar.top)
+  order = List.filled_by(ribbons.size, i => i).sorted_by(i => {
+    (paths[i][..column].reversed() + paths[i][column..], Int(ribbons[i].route.outcome))
   })
 
-  for edit ribbon in ribbons {
-    edit top = next_tops[ribbon.route.stops[column]]
-    ribbon.tops.push(top)
-    top += ribbon.thickness
+  for i in order {
+    edit top = next_tops[paths[i][column]]
+    ribbons[i].tops.push(top)
+    top += ribbons[i].thickness
   }
 }
 

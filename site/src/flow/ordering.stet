@@ -16,9 +16,10 @@ fn next_column(
 ) -> List<Stop> {
   column = earlier.size
   through = routes.keys().group_by(route => route.stops[column])
+  last_places = places_in(earlier.last() else [])
   through.keys().sorted_by(stop => {
     busiest = through[stop].max_by(route => routes[route]) else panic("a stop is on some route")
-    came_from = earlier.last()?.find(busiest.stops[max(0, column - 1)]) else 0
+    came_from = if column == 0 { 0 } else { last_places[busiest.stops[column - 1]] }
     count = through[stop].sum(route => routes[route])
     (level_of(stop), bands[busiest.stops[0]], came_from, stop is :passing(_), -count)
   })
@@ -36,7 +37,7 @@ fn level_of(stop: Stop) -> Int {
 // Numbers the first stops from the top down. Those with the same opener share a band, and bands in
 // which nobody found a page are lowest, beside the endings that have none.
 fn bands_of(routes: Map<Route, Int>) -> Map<Stop, Int> {
-  openers = Map.of(routes.keys(), route => (route.stops[0], opener_of(route.stops[0], routes)))
+  openers = openers_of(routes)
   var sizes = Map<Stop, Int>(), found = Map<Stop, Int>()
   for route, count in routes {
     opener = openers[route.stops[0]]
@@ -50,16 +51,30 @@ fn bands_of(routes: Map<Route, Int>) -> Map<Stop, Int> {
     (opener is not :phrase(_), is_lost, -sizes[opener], phrase, opener is :other_phrases)
   })
 
-  Map.of(openers.keys(), stop => (stop, order.find(openers[stop]) else panic("it has a size")))
+  places = places_in(order)
+  Map.of(openers.keys(), stop => (stop, places[openers[stop]]))
 }
 
-// What most of the attempts that try a phrase began with.
-fn opener_of(stop: Stop, routes: Map<Route, Int>) -> Stop {
-  if stop is not :phrase(_) { return stop }
-  var counts = Map<Stop, Int>()
+// Where each stop is in its column.
+pub fn places_in(column: [Stop]) -> Map<Stop, Int> {
+  var places = Map<Stop, Int>()
+  for place, stop in column { places[stop] = place }
+  places
+}
+
+// For each first stop, what most of the attempts that try its phrase began with.
+fn openers_of(routes: Map<Route, Int>) -> Map<Stop, Stop> {
+  var began_with = Map.of(routes.keys(), route => (route.stops[0], Map<Stop, Int>()))
   for route, count in routes {
-    if route.stops.has(stop) { counts.get_or_insert(route.stops[0], 0) += count }
+    for stop in Set.of(route.stops.filter(stop => stop is :phrase(_))) {
+      if edit began_with.get(stop) is some(counts) {
+        counts.get_or_insert(route.stops[0], 0) += count
+      }
+    }
   }
 
-  counts.keys().max_by(opener => counts[opener]) else panic("a stop is on some route")
+  Map.of(began_with.keys(), stop => {
+    counts = began_with[stop]
+    (stop, counts.keys().max_by(opener => counts[opener]) else stop)
+  })
 }

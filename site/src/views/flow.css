@@ -43,6 +43,9 @@ svg:has(.lit) .ribbon.lit { opacity: 0.8; }
 .stop[aria-pressed="true"] .label { background: var(--foreground); color: var(--card); }
 .stop[aria-pressed="true"] small { color: inherit; }
 
+.crowded .ribbon, .crowded .stop { transition: none; animation: none; }
+.crowded .phrase { width: 20%; justify-content: start; content-visibility: auto; }
+
 .every { justify-self: start; color: var(--muted-foreground); font-size: 0.85rem; font-weight: 400; }
 
 .verdict { margin: 0 0 0.4rem; padding: 0.5rem 0.8rem; max-width: none; border-radius: 8px; background: var(--selected); }

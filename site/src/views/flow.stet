@@ -11,6 +11,9 @@ const column_titles: List<Text> = ["First phrase", "Second", "Third, or last", "
 // A phrase needs about one attempt in this many to get a name in a column.
 const named_share = 70
 
+// Moving more ribbons than this at once would hold up the page.
+const most_animated = 300
+
 pub view FlowPanel() {
   var names_every_phrase = false
 
@@ -55,7 +58,11 @@ view Diagram(edit names_every_phrase: Bool) {
         <span style.left="{column_lefts[column]}%">{title}</span>
       }
     </div>
-    <div class="diagram" style.height="{@diagram.height}px">
+    <div
+      class="diagram"
+      class.crowded={@diagram.ribbons.size > most_animated}
+      style.height="{@diagram.height}px"
+    >
       <svg viewBox="0 0 100 {@diagram.height}" preserveAspectRatio="none" aria-hidden="true">
         for ribbon in @diagram.ribbons key ribbon.route {
           <path
