@@ -15,7 +15,8 @@ pub table Outcome | is_success: Bool | is_failure: Bool | label: Str {
 }
 
 pub type Attempt {
-  pub readonly steps: List<Step>,
+  // Shared, since the page keeps many lists of attempts.
+  pub readonly steps: Frozen<List<Step>>,
   // In the order that they were tried. Mending a typo doesn't make a new phrase.
   pub readonly phrases: List<Text>,
   pub readonly settled_on: Doc?,
@@ -74,7 +75,7 @@ fn Attempt.new(steps: [Step], settings: Settings) -> Attempt {
     :nothing
   }
 
-  Attempt { steps, phrases, settled_on, outcome }
+  Attempt { steps: Frozen.of(steps), phrases, settled_on, outcome }
 }
 
 pub fn Attempt.last_step(self) -> read Step { @steps[@steps.size - 1] }

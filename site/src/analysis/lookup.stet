@@ -1,5 +1,4 @@
 // Finds the few texts that are like another among thousands, without looking at them all.
-import unicode
 
 // `sorted` is in ascending order.
 pub fn starting_with(start: Str, sorted: [Text]) -> [Text] {
@@ -7,12 +6,11 @@ pub fn starting_with(start: Str, sorted: [Text]) -> [Text] {
   rest[..rest.partition_point(text => text.starts_with(start))]
 }
 
-// Only the start of a text is filed, so that a pasted page takes no more room than a phrase.
-const chars_filed = 40
+const hash_base: u32 = 16_777_619
 
 // Two texts that are one slip apart are the same once each has lost at most one letter. So each
 // text is filed under every way to lose one.
-pub type Neighbors { numbers: Map<Text, List<Int>> }
+pub type Neighbors { numbers: Map<u32, List<Int>> }
 
 pub fn Neighbors.new() -> Neighbors { Neighbors { numbers: Map() } }
 
@@ -32,18 +30,18 @@ pub fn Neighbors.of(self, text: Str) -> List<Int> {
   found
 }
 
-fn keys_of(text: Str) -> List<Text> {
-  var edges = List<Int>()
-  for (at, _) in unicode.char_indices(text) {
-    edges.push(at)
-    if edges.size > chars_filed + 1 { break }
-  }
+// A hash of the text, and one of the text without each letter.
+fn keys_of(text: Str) -> List<u32> {
+  // `starts[i]` is the hash of the first i letters.
+  letters = text.char_list()
+  var starts: List<u32> = [0]
+  for i, letter in letters { starts.push(starts[i] *% hash_base +% u32(letter)) }
 
-  if edges.size <= chars_filed + 1 { edges.push(text.size) }
-  count = edges.size - 1
-  var keys: List<Text> = [text[..edges[min(count, chars_filed)]]]
-  for i in 0..count {
-    keys.push(text[..edges[i]] + text[edges[i + 1]..edges[count]])
+  var keys: List<u32> = [starts[letters.size]], end: u32 = 0, scale: u32 = 1
+  for i in reverse 0..letters.size {
+    keys.push(starts[i] *% scale +% end)
+    end +%= u32(letters[i]) *% scale
+    scale *%= hash_base
   }
 
   keys

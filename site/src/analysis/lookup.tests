@@ -4,8 +4,8 @@ test "the texts that start alike are found, and no others" {
   expect starting_with(start, texts) == texts.filter(text => text.starts_with(start))
 }
 
-test "a text is found from any slip in it, on either side of what's filed" {
-  size = each(1, 2, 5, 39, 40, 41, 42, 45)
+test "a text is found from any slip in it, however long it is" {
+  size = each(1, 2, 5, 39, 40, 41, 42, 45, 300)
   letters = List.filled_by(size, i => "{"abcdeéfg語hij".char_list()[i % 12]}")
   var neighbors = Neighbors()
   neighbors.add(letters.join(""), 7)

@@ -21,9 +21,9 @@ pub fn rows_in(sheet: Sheet) -> Rows {
     if sheet.is_whole(line) { Text(sheet.cell(line, "visitor")) } else { none }
   }))
 
-  var rows = Rows {}
+  var rows = Rows {}, seen = Map<Text, Doc>()
   for line in sheet.lines {
-    row = row_in(line, sheet) catch flaw {
+    row = row_in(line, sheet, edit seen) catch flaw {
       visitor = visitor_of(line, sheet, known)
       rows.unreadable.push(BadRow { line: line.number, visitor, reason: flaw.reason })
       continue
@@ -35,31 +35,40 @@ pub fn rows_in(sheet: Sheet) -> Rows {
   rows
 }
 
-fn row_in(line: Line, sheet: Sheet) -> Row {
+fn row_in(line: Line, sheet: Sheet, edit seen: Map<Text, Doc>) -> Row {
   if not sheet.is_whole(line) { fail Flaw { reason: sheet.miscount(line) } }
   visitor = sheet.cell(line, "visitor")
   if visitor.is_blank() { fail Flaw { reason: "has no visitor" } }
   written = sheet.cell(line, "time").trim()
   at = time.parse(written) else fail Flaw { reason: "has an unreadable time, “{written}”" }
-  Row { line: line.number, visitor, at, event: event_in(line, sheet) }
+  Row { line: line.number, visitor, at, event: event_in(line, sheet, edit seen) }
 }
 
-fn event_in(line: Line, sheet: Sheet) -> Event {
+fn event_in(line: Line, sheet: Sheet, edit seen: Map<Text, Doc>) -> Event {
   name = sheet.cell(line, "event").trim()
   match name.lower_ascii() {
     "search" => :search(
       text: sheet.cell(line, "query"),
       version: Version(sheet.cell(line, "version").trim()),
-      results: sheet.cell(line, "results").words().list().map(address => Doc(address)),
+      results: sheet.cell(line, "results")
+        .words()
+        .list()
+        .map(address => doc_at(address, edit seen)),
     )
     "click" => {
       address = sheet.cell(line, "page").trim()
       if address.is_empty() { fail Flaw { reason: "is a click with no page" } }
-      :click(Doc(address))
+      :click(doc_at(address, edit seen))
     }
     "back" => :back
     else => fail Flaw { reason: "has an unknown event, “{name}”" }
   }
+}
+
+// A month has the same few addresses hundreds of thousands of times. In a browser they then share
+// one text, which takes less room and is quicker to compare.
+fn doc_at(address: Str, edit seen: Map<Text, Doc>) -> Doc {
+  seen.get_or_insert(address, Doc(address))
 }
 
 // A stray or missing comma moves the cells after it. So if the visitor's column names nobody who

@@ -1,7 +1,7 @@
 // The controls above the flow: outcomes, versions and a field to find a phrase.
 import icons { Icon }
 import widgets/combobox
-import ../analysis/attempts { Outcome }
+import ../analysis/attempts { Attempt, Outcome }
 import ../dashboard
 import ../flow/filter { Filter }
 import ../flow/totals { failure_share, outcome_share, phrases_like, spellings_of }
@@ -33,18 +33,20 @@ pub view Outcomes() {
 }
 
 pub view Versions() {
+  live by_version = dashboard.attempts.group_by(attempt => attempt.version())
+
   if dashboard.versions.is_empty() { return }
   <div class="segmented versions" role="group" aria-label="Product version">
-    <VersionButton version={none} place={0}/>
+    <VersionButton version={none} attempts={dashboard.attempts} place={0}/>
     for i, version in dashboard.versions key version {
-      <VersionButton version={version} place={i + 1}/>
+      <VersionButton version={version} attempts={@by_version.get(version) else []} place={i + 1}/>
     }
   </div>
 }
 
-view VersionButton(version: Version?, place: Int) {
+view VersionButton(version: Version?, attempts: List<Attempt>, place: Int) {
   live phrase = selection.filter.phrase
-  live share = failure_share(dashboard.attempts, Filter { phrase: @phrase, version })
+  live share = failure_share(attempts, Filter { phrase: @phrase, version })
   live share_id: HtmlName = "failures-{place}"
 
   <button
