@@ -34,8 +34,19 @@ pub live docs = if my_log.loaded is some(log) { log.docs } else { wherry_docs }
 // How many visitors a finding needs has no bearing on the attempts, which are slow to work out.
 live timings = Settings { ..@settings, several: Settings {}.several }
 
+// A loaded log follows the thresholds a moment late, so that the page can first say it's working.
+var log_timings = @timings
+pub live is_rereading = @is_own_log and @log_timings != @timings
+
+task follow_timings {
+  restart on @timings
+
+  if @is_own_log { await sleep(my_log.time_to_draw) }
+  @log_timings = @timings
+}
+
 pub live attempts = if my_log.loaded is some(log) {
-  attempts_in(log.searches, log.docs, @timings)
+  attempts_in(log.searches, log.docs, @log_timings)
 } else {
   attempts_in(@sample_log, wherry_docs, @timings)
 }

@@ -1,7 +1,8 @@
 // Today's rules, on a loaded log.
 import test_tabs { BrowserTab, css }
-import ./loaded_page { figures, open_loaded }
+import ./loaded_page { figures, load, open_loaded }
 import ./loading/helpers { header, rewording, three_rewordings }
+import ./small_log { open_with }
 
 with test_tabs
 
@@ -38,7 +39,21 @@ test "a stay of ten seconds is a success, until the threshold is raised" {
   tab.click("Rules and data")
   tab.type("A return is immediate under", "11")
   tab.click("Done")
+  test_tabs.wait(1s)
   expect figures(tab) == ["0", "2", "1", "0", "0"]
+}
+
+test "the page says that it's working while a new threshold is applied to the log" {
+  tab = open_with([])
+  tab.store(:local, "settings", `{"quick_return_seconds":11}`)
+  load(tab, three_rewordings() + "cy,2027-01-04T09:00:22Z,back,,,,")
+  expect figures(tab) == ["0", "2", "1", "0", "0"]
+  tab.click("Rules and data")
+  tab.click("Use the usual thresholds")
+  expect tab.is_visible("Reading your log again…")
+  test_tabs.wait(1s)
+  expect not tab.is_visible("Reading your log again…")
+  expect figures(tab) == ["0", "3", "0", "0", "0"]
 }
 
 test "the loaded pages decide what's a title and what's half a word, and Wherry's don't" {

@@ -13,7 +13,7 @@ LogFiles is Json { is_saved = true }
 const storage_key = "own-log"
 
 // A large log holds up the page, which should first have shown that it's working.
-const time_to_draw = 100ms
+pub const time_to_draw = 100ms
 
 pub table Trouble | message: Str {
   not_kept        | "This browser couldn't keep your log, so it will be gone after a reload."

@@ -16,6 +16,9 @@ pub view RulesButton() {
         <header>
           <h2>"Rules and data"</h2><button class="small" on.click={@is_open = false}>"Done"</button>
         </header>
+        <p class="working" role="status">
+          if dashboard.is_rereading { <span class="spinner"></span>" Reading your log again…" }
+        </p>
         <Thresholds/>
         <FixedRules/>
         if dashboard.is_own_log { <OwnData/> } else { <Data/> }
