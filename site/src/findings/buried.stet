@@ -4,7 +4,7 @@ import ../analysis/settings { Settings }
 import ../analysis/steps { Step }
 import ../analysis/docs { Doc }
 import ./counting { are_exactly, visitors_who }
-import ./groups { grouped }
+import ./groups { Groups, count_in_group, grouped }
 import ./votes { Vote, voters_by_topic }
 
 // Most people read only this many results.
@@ -73,7 +73,7 @@ pub fn buried_pages_in(attempts: [Attempt], settings: Settings) -> List<BuriedPa
   claim every i in 1..result.size { result[i - 1].visitors.size >= result[i].visitors.size }
 
   voters = visitors_by_burial(attempts)
-  by_phrase = grouped(attempts, attempt => attempt.steps.map(step => step.phrase()))
+  by_phrase = attempts_by_phrase(attempts)
   var pages = List<BuriedPage>()
   for burial, visitors in voters {
     invariant pages.all_distinct(page => page.burial)
@@ -88,7 +88,9 @@ pub fn buried_pages_in(attempts: [Attempt], settings: Settings) -> List<BuriedPa
     }
 
     if visitors.size < settings.several { continue }
-    pages.push(describe(burial, visitors, by_phrase.at(burial.phrase)))
+    page = describe(burial, visitors, by_phrase.at(burial.phrase))
+    proof other_phrases_add_nothing(page, attempts)
+    pages.push(page)
   }
 
   pages.sorted_by(page => (-page.visitors.size, -page.gave_up))
@@ -165,6 +167,42 @@ spec fn had_rank(attempt: Attempt, burial: Burial, rank: Int) -> Bool {
       and buries(step, burial.doc)
       and step.search().results.find(burial.doc) == rank - 1
   }
+}
+
+spec fn searched_for(attempt: Attempt, phrase: Text) -> Bool {
+  opaque
+  any step in attempt.steps { step.phrase() == phrase }
+}
+
+fn attempts_by_phrase(attempts: [Attempt]) -> Groups<Text, Attempt> {
+  claim every phrase: Text {
+    identical(result.at(phrase), attempts.filter(attempt => searched_for(attempt, phrase)))
+  }
+
+  grouped(attempts, attempt => phrases_of_steps(attempt))
+}
+
+fn phrases_of_steps(attempt: Attempt) -> List<Text> {
+  claim every phrase: Text { result.has(phrase) == searched_for(attempt, phrase) }
+
+  attempt.steps.map(step => step.phrase())
+}
+
+proof fn other_phrases_add_nothing(page: BuriedPage, attempts: [Attempt]) {
+  require page.has_true_details(attempts.filter(it => searched_for(it, page.burial.phrase)))
+  claim page.has_true_details(attempts)
+
+  prove every attempt in attempts {
+    every rank: Int {
+      not had_rank(attempt, page.burial, rank) or searched_for(attempt, page.burial.phrase)
+    }
+  }
+
+  count_in_group(
+    attempts,
+    it => searched_for(it, page.burial.phrase),
+    it => it.outcome.is_failure and had_buried(it, page.burial),
+  )
 }
 
 fn describe(burial: Burial, visitors: Set<Int>, attempts: [Attempt]) -> BuriedPage {

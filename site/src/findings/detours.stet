@@ -27,9 +27,25 @@ pub spec fn is_main_detour(detour: Detour?, phrases: [Text], log: [Attempt], doc
 pub fn main_detour(phrases: [Text], history: History, docs: Docs) -> Detour? {
   claim is_main_detour(result, phrases, history.log, docs)
 
-  Set.of(phrases.flat_map(phrase => history.strayed_to(phrase)))
-    .keys()
+  detours = detours_from(phrases, history)
+  detours.min_by(detour => (-detour.visitors, docs.title_order(detour.doc)))
+}
+
+fn detours_from(phrases: [Text], history: History) -> List<Detour> {
+  claim every detour in result {
+    detour.visitors >= 3 and detour.visitors == strayers_of(phrases, detour.doc, history.log).size()
+  }
+
+  claim every doc: Doc {
+    strayers_of(phrases, doc, history.log).size() < 3 or any detour in result { detour.doc == doc }
+  }
+
+  pages = Set.of(phrases.flat_map(phrase => history.strayed_to(phrase))).keys()
+  prove every doc: Doc {
+    pages.has(doc) or strayers_of(phrases, doc, history.log).size() == 0
+  }
+
+  pages
     .map(doc => Detour { doc, visitors: history.strayers(phrases, doc).size })
     .filter(detour => detour.visitors >= visitors_for_detour)
-    .min_by(detour => (-detour.visitors, docs.title_order(detour.doc)))
 }

@@ -100,8 +100,8 @@ pub fn missing_subjects_in(
   lost = attempts.filter(attempt => is_lost(attempt, answers, docs))
   families = Families(lost)
   voters = visitors_by_family(lost, families)
-  tried = grouped(lost.flat_map(attempt => attempt.phrases), phrase => [families.of(phrase)])
-  by_opener = grouped(lost, attempt => attempt.phrases.first_items(1).list())
+  tried = phrases_by_family(lost, families)
+  by_opener = attempts_by_opener(lost)
   var subjects = List<Subject>()
   for family, visitors in voters {
     invariant every subject in subjects {
@@ -134,6 +134,11 @@ pub fn missing_subjects_in(
 
     if visitors.size < settings.several { continue }
     phrases = phrases_of(tried.at(family), by_opener)
+    prove every phrase: Text {
+      phrases.has(phrase) == (families.number_of(phrase) == family)
+    }
+
+    prove every phrase in phrases { began_with(phrase, lost) <= began_with(phrases[0], lost) }
     elsewhere = answers.to(phrases[0]).first()
     detour = main_detour(phrases, history, docs)
     subjects.push(Subject { phrases, visitors, elsewhere, detour })
@@ -183,6 +188,22 @@ fn visitors_by_family(attempts: [Attempt], families: Families) -> Map<Int, Set<I
   }
 
   voters_by_topic(votes)
+}
+
+// A phrase is there as often as it was tried.
+fn phrases_by_family(attempts: [Attempt], families: Families) -> Groups<Int, Text> {
+  proved require families.are_those_of(attempts)
+  claim every family: Int, phrase: Text {
+    result.at(family).has(phrase) == (families.number_of(phrase) == family)
+  }
+
+  grouped(attempts.flat_map(attempt => attempt.phrases), phrase => [families.of(phrase)])
+}
+
+fn attempts_by_opener(attempts: [Attempt]) -> Groups<Text, Attempt> {
+  claim every phrase: Text { result.at(phrase).size == began_with(phrase, attempts) }
+
+  grouped(attempts, attempt => if attempt.phrases.first() is some(first) { [first] } else { [] })
 }
 
 // Those that the most attempts began with are first.

@@ -30,15 +30,31 @@ pub fn Returned.new(attempts: [Attempt]) -> Returned {
   }
 
   var returned = Returned { results: Map() }
-  for attempt in attempts {
-    for step in attempt.steps {
-      // Half a word matches all kinds of pages that the whole word doesn't.
-      if not step.wording.is_finished { continue }
-      returned.add(step.phrase(), attempt.version(), step.search().results)
-    }
+  for i, attempt in attempts {
+    invariant returned.is_that_of(attempts[..i])
+
+    returned.add_steps(attempt.steps, attempt.version())
   }
 
   returned
+}
+
+fn Returned.add_steps(edit self, steps: [Step], version: Version) {
+  claim every phrase: Text, other: Version, doc: Doc {
+    @has(phrase, other, doc)
+      == (old @has(phrase, other, doc) or (other == version and any_returned(steps, phrase, doc)))
+  }
+
+  for i, step in steps {
+    invariant every phrase: Text, other: Version, doc: Doc {
+      @has(phrase, other, doc)
+        == (old @has(phrase, other, doc)
+          or (other == version and any_returned(steps[..i], phrase, doc)))
+    }
+
+    // Half a word matches all kinds of pages that the whole word doesn't.
+    if step.wording.is_finished { @add(step.phrase(), version, step.search().results) }
+  }
 }
 
 fn Returned.add(edit self, phrase: Text, version: Version, results: [Doc]) {

@@ -4,7 +4,7 @@ import ../analysis/settings { Settings }
 import ../analysis/steps { Step }
 import ../analysis/docs { Doc, Docs, Version }
 import ./counting { are_exactly, visitors_who }
-import ./groups { grouped }
+import ./groups { Groups, count_in_group, grouped }
 import ./history { History, is_straying }
 import ./returned { has_returned }
 import ./votes { Vote, commonest_first, voters_by_topic }
@@ -337,14 +337,42 @@ fn phrases_by_change(
     }
   }
 
-  makers = grouped(attempts, attempt => changes_in(attempt, history))
+  makers = attempts_by_change(attempts, history)
   var phrases = Map<Change, List<Text>>()
   for change in changes {
+    invariant every done, listed in phrases {
+      every phrase: Text {
+        listed.has(phrase)
+          == any attempt in attempts { left_phrase(attempt, phrase, done, history.log) }
+      }
+    }
+
     left = makers.at(change).flat_map(attempt => phrases_left(attempt, change, history))
+    prove every attempt in attempts {
+      every phrase: Text {
+        if left_phrase(attempt, phrase, change, history.log) {
+          made_change(attempt, change, history.log)
+        }
+      }
+    }
+
+    prove every phrase: Text {
+      left.has(phrase)
+        == any attempt in attempts { left_phrase(attempt, phrase, change, history.log) }
+    }
+
     phrases[change] = commonest_first(left)
   }
 
   phrases
+}
+
+fn attempts_by_change(attempts: [Attempt], history: History) -> Groups<Change, Attempt> {
+  claim every change: Change {
+    identical(result.at(change), attempts.filter(it => made_change(it, change, history.log)))
+  }
+
+  grouped(attempts, attempt => changes_in(attempt, history))
 }
 
 // How many failed attempts each change would have brought its page to.
@@ -359,16 +387,50 @@ fn failures_by_change(
   }
 
   by_phrase = grouped(phrases.into_list(), entry => entry.1)
-  triers = grouped(attempts, attempt => {
-    attempt.phrases.flat_map(phrase => by_phrase.at(phrase).map(entry => entry.0))
-  })
-
+  triers = triers_by_change(attempts, by_phrase)
   var counts = Map<Change, Int>()
   for change, left in phrases {
+    invariant every done, listed in phrases {
+      _rest.has(done)
+        or counts.get(done)
+          == attempts.count(it => missed_page(it, listed, done.doc, history.log, docs))
+    }
+
+    prove every phrase in left { by_phrase.at(phrase).has((change, left)) }
+    proof count_in_group(
+      attempts,
+      it => could_make(it, change, by_phrase),
+      it => missed_page(it, left, change.doc, history.log, docs),
+    )
+
     counts[change] = triers.at(change).count(it => would_mend(it, left, change.doc, history, docs))
   }
 
   counts
+}
+
+// Each phrase's changes, with all of their phrases.
+type ChangesByPhrase = Groups<Text, (Change, List<Text>)>
+
+// Others made the change to one of the attempt's phrases.
+spec fn could_make(attempt: Attempt, change: Change, by_phrase: ChangesByPhrase) -> Bool {
+  any phrase in attempt.phrases {
+    any entry in by_phrase.at(phrase) { entry.0 == change }
+  }
+}
+
+fn triers_by_change(attempts: [Attempt], by_phrase: ChangesByPhrase) -> Groups<Change, Attempt> {
+  claim every change: Change {
+    identical(result.at(change), attempts.filter(it => could_make(it, change, by_phrase)))
+  }
+
+  grouped(attempts, attempt => changes_open_to(attempt, by_phrase))
+}
+
+fn changes_open_to(attempt: Attempt, by_phrase: ChangesByPhrase) -> List<Change> {
+  claim every change: Change { result.has(change) == could_make(attempt, change, by_phrase) }
+
+  attempt.phrases.flat_map(phrase => by_phrase.at(phrase).map(entry => entry.0))
 }
 
 fn would_mend(attempt: Attempt, phrases: [Text], doc: Doc, history: History, docs: Docs) -> Bool {

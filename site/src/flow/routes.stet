@@ -66,7 +66,20 @@ pub fn routes_of(
 
   named = List.filled_by(phrase_columns, column => named_phrases(attempts, column, least, focus))
   var routes = Map<Route, Int>()
-  for attempt in attempts {
+  for i, attempt in attempts {
+    invariant every doc: Doc {
+      drawn(routes, route => route.stops.last() == Stop.page(doc))
+        == attempts[..i].count(it => it.settled_on == doc and pages.has(doc))
+    }
+
+    invariant every outcome: Outcome {
+      drawn(routes, route => route.outcome == outcome)
+        == attempts[..i].count(it => it.outcome == outcome)
+    }
+
+    invariant drawn(routes, route => route.stops.last() == Stop.other_pages)
+      == attempts[..i].count(it => it.settled_on is some(doc) and not pages.has(doc))
+
     routes.get_or_insert(route_of(attempt, named, pages), 0) += 1
   }
 

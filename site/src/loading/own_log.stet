@@ -6,7 +6,7 @@ import ../analysis/searches { Click, Search }
 import ./pages { read_pages }
 import ./rows { BadRow, Row, rows_in }
 import ./screening { screen }
-import ./sheet { Refusal, read_sheet }
+import ./sheet { Refusal, Sheet, read_sheet }
 
 pub const needed_columns: List<Str> = ["visitor", "time", "event", "query", "results", "page"]
 
@@ -27,7 +27,12 @@ pub data OwnLog {
 
 pub fn read_log(log: Str, pages: Str) -> OwnLog {
   sheet = read_sheet(log, "The log", needed_columns)
-  listed = read_pages(pages)
+  log_of(sheet, read_pages(pages))
+}
+
+fn log_of(sheet: Sheet, take listed: Docs) -> OwnLog {
+  claim if succeeds { result.used + result.left_out == sheet.lines.size }
+
   screened = screen(rows_in(sheet))
   visitors = Set.of(screened.used.map(row => row.visitor))
     .keys()
@@ -66,6 +71,10 @@ fn searches_in(rows: [Row], visitors: [Text]) -> List<Search> {
 
   var searches = List<Search>()
   for i, row in ordered {
+    invariant searches.size == ordered[..i].count(done => done.event is :search(..))
+    invariant searches.sum(it => it.clicks.size)
+      == ordered[..i].count(done => done.event is :click(_))
+
     match row.event {
       :search(text, version, results) => {
         searches.push(Search { visitor: numbers[row.visitor], at: row.at, version, text, results })

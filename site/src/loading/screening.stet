@@ -38,6 +38,12 @@ pub fn screen(rows: Rows) -> Screened {
 
   bad = rows.unreadable + orphans
   spoiled = Set.of(bad.map(row => row.visitor))
+  prove every row in rows.readable { spoiled.has(row.visitor) == has_bad_row(row.visitor, rows) }
+  proof filter_same(
+    rows.readable,
+    row => not spoiled.has(row.visitor),
+    row => not has_bad_row(row.visitor, rows),
+  )
   Screened {
     used: rows.readable.filter(row => not spoiled.has(row.visitor)),
     left_out: rows.unreadable.size + rows.readable.count(row => spoiled.has(row.visitor)),
