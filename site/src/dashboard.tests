@@ -199,3 +199,68 @@ test "a list of just 20 has no more to ask for" {
   tab = open_loaded(many_findings(20))
   expect list_sizes(tab) == [20, 20, 20] and tab.count(css(".rest")) == 0
 }
+
+// 50,000 rows and 5,000 phrases, on 500 pages in 12 versions. Just 200 pages are settled on.
+fn real_month() -> (Text, Text) {
+  var pages = "page,title\n", log: Text = header
+  for page in 0..500 { pages.add("/{page},Guide {page}\n") }
+  for number in 0..75 {
+    log.add(
+      rewording("maker {number}").replace("rollback", "undo{number / 3}x").replace("/undo", "/0")
+    )
+  }
+
+  for visitor in 0..24_888 {
+    (phrase, start) = (visitor % 5000, "{visitor},2027-01-05T09:00")
+    log.add("{start}:00Z,search,topic{phrase}x,/{phrase % 200},,2.{visitor % 12}\n")
+    log.add("{start}:05Z,click,,,/{phrase % 200},\n")
+  }
+
+  (log, pages)
+}
+
+test "a real month has its 25 synonyms, and a flow whose endings add up" {
+  set_time_limit(120s)
+  (log, pages) = real_month()
+  tab = open_loaded(log, pages: pages)
+  expect tab.texts(css("#rows-used")) == ["50,001 rows were used, and 0 left out."]
+  expect version_buttons(tab).size == 13
+  for listed in [20, 25] {
+    expect tab.count(css("#synonyms .finding")) == listed
+    tab.set_clipboard("")
+    tab.click("Copy as synonyms.txt")
+    expect tab.copied()?.lines().size == 25
+    tab.click(css("#synonyms .rest"))
+  }
+
+  // The first 88 pages have 125 attempts each, and the rest have 124.
+  tab.click("Found first time")
+  expect figures(tab)[0] == "24,888"
+  expect endings(tab).sorted()
+    == (List.filled_by(30, page => "Guide {page} 125") + ["Other pages 21138"]).sorted()
+}
+
+test "no run of clicks and keys breaks the page, with a log loaded" {
+  set_time_limit(120s)
+  open_loaded(many_findings(2) + git_and_helm().lines()[1..].map(it => "{it}\n").join(""))
+    .run_random_steps(60)
+}
+
+test "a log with long names and a dozen versions fits a phone" {
+  set_time_limit(120s)
+  long = "w".repeat(200)
+  var log = header
+    + three_search(long, results: "/a /b /c /{long}", page: "/{long}")
+    + "{long},{long},back,,,,\n"
+  for minor in 0..12 { log.add(three_search("x{long}", version: "2.{minor}")) }
+  tab = open_with([])
+  tab.resize(360, 740)
+  load(tab, log, name: "{long}.csv")
+  expect not tab.overflows_horizontally(css("html"))
+  tab.click(css("#buried .finding"))
+  tab.click(css("[aria-label='Where they ended'] .stop:first-child"))
+  expect not tab.overflows_horizontally(css("html"))
+  expect not tab.overflows_horizontally(css("#flow"))
+  tab.click("Load my log")
+  expect not tab.overflows_horizontally(css(".load-log"))
+}

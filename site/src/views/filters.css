@@ -22,11 +22,11 @@
 .figure b { font-size: 1.6rem; font-weight: 600; line-height: 1.15; font-variant-numeric: tabular-nums; }
 .figure small { color: var(--muted-foreground); }
 
-.versions { max-width: 100%; overflow-x: auto; }
+.versions { flex-wrap: wrap; box-sizing: border-box; max-width: 100%; height: auto; overflow-x: auto; }
 .versions small { color: var(--muted-foreground); font-weight: 400; }
 
-.picked { display: flex; flex-wrap: wrap; gap: 0.3rem 0.75rem; align-items: center; min-height: 2rem; font-size: 0.875rem; }
-.pick { border-radius: 99px; }
+.picked { display: flex; flex-wrap: wrap; gap: 0.3rem 0.75rem; align-items: center; min-height: 2rem; font-size: 0.875rem; overflow-wrap: anywhere; }
+.pick { max-width: 100%; height: auto; border-radius: 99px; white-space: normal; }
 .spelling small { color: var(--muted-foreground); }
 
 @media (max-width: 40rem) {
@@ -34,5 +34,5 @@
   .outcome { padding: 0.4rem 0.7rem 0.6rem; }
   .outcome:last-child { grid-column: span 2; }
   .versions { width: 100%; }
-  .versions button { flex: 1; flex-direction: column; gap: 0; height: auto; padding: 0.3rem 0.4rem; }
+  .versions button { flex: 1 0 auto; flex-direction: column; gap: 0; height: auto; padding: 0.3rem 0.4rem; }
 }

@@ -1,3 +1,4 @@
+.drawing { display: flex; flex-direction: column; gap: 0.6rem; }
 .scroller { overflow-x: auto; padding-block-end: 4px; }
 .titles, .diagram { position: relative; min-width: 56rem; }
 
@@ -48,7 +49,10 @@ svg:has(.lit) .ribbon.lit { opacity: 0.8; }
 
 .every { justify-self: start; color: var(--muted-foreground); font-size: 0.85rem; font-weight: 400; }
 
-.verdict { margin: 0 0 0.4rem; padding: 0.5rem 0.8rem; max-width: none; border-radius: 8px; background: var(--selected); }
+/* Naming thousands of phrases makes the flow many screens long, and the way back has to stay in view. */
+.every:has(:checked) { position: sticky; bottom: 0.5rem; width: fit-content; padding: 0.3rem 0.6rem; border-radius: 8px; background: var(--secondary); }
+
+.verdict { margin: 0 0 0.4rem; padding: 0.5rem 0.8rem; max-width: none; border-radius: 8px; background: var(--selected); overflow-wrap: anywhere; }
 
 .sideways { display: none; margin: 0; color: var(--muted-foreground); font-size: 0.85rem; }
 @media (max-width: 61rem) {

@@ -34,11 +34,13 @@ pub view FlowPanel() {
         <button on.click={selection.show(Filter {})}>"Show everything"</button>
       </div>
     } else {
-      <Diagram names_every_phrase={edit @names_every_phrase}/>
-      <label class="every">
-        <input type="checkbox" role="switch" checked={edit @names_every_phrase}/>
-        "Name the rare phrases too"
-      </label>
+      <div class="drawing">
+        <Diagram names_every_phrase={edit @names_every_phrase}/>
+        <label class="every">
+          <input type="checkbox" role="switch" checked={edit @names_every_phrase}/>
+          "Name the rare phrases too"
+        </label>
+      </div>
     }
   </section>
 }
@@ -89,6 +91,8 @@ view Diagram(edit names_every_phrase: Bool) {
 }
 
 view StopButton(bar: Bar, on.name_all, on.light: Bool) {
+  live label = bar.stop.label(dashboard.docs)
+
   <button
     class="plain stop"
     class.phrase={bar.stop is :phrase(_)}
@@ -106,7 +110,7 @@ view StopButton(bar: Bar, on.name_all, on.light: Bool) {
   >
     <span class="bar" style.height="{bar.height}px"></span>
     <span class="label">
-      <span class="name">{bar.stop.label(dashboard.docs)}</span>" "<small>{bar.count}</small>
+      <span class="name" title={@label}>{@label}</span>" "<small>{bar.count}</small>
     </span>
   </button>
 }

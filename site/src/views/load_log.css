@@ -7,6 +7,7 @@
 
 dl { display: grid; grid-template-columns: auto minmax(0, 1fr); gap: 0.25rem 0.9rem; margin: 0; font-size: 0.85rem; }
 dt { margin: 0; font-family: var(--font-mono); font-weight: 600; }
+time { display: inline-block; }
 dd { margin: 0; overflow-wrap: anywhere; }
 
 /* The format is taller than a phone, and the answer to "Load" has to stay in view. */
