@@ -6,6 +6,9 @@ import ../analysis/docs { Doc, Docs }
 pub const phrase_columns = 3
 const pages_named = 30
 
+// A real log may have no phrase that's common, and a column should still name this many.
+const phrases_named_in_long_tail = 15
+
 pub type Stop =
   | phrase(Text)
   | other_phrases
@@ -40,7 +43,8 @@ pub fn busiest_pages(attempts: [Attempt], docs: Docs) -> Set<Doc> {
 }
 
 // A column names a phrase if at least `least` attempts have it there, and always names `focus`.
-// The last column names just `pages`.
+// If that would leave most attempts unnamed, it names its commonest too. The last column names just
+// `pages`.
 pub fn routes_of(
   attempts: [Attempt],
   least: Int,
@@ -99,7 +103,10 @@ fn phrase_at(attempt: Attempt, column: Int) -> Text? {
 
 fn named_phrases(attempts: [Attempt], column: Int, least: Int, focus: Text?) -> List<Text> {
   counted = by_frequency(attempts.filter_map(attempt => phrase_at(attempt, column)))
-  var named = counted.filter(((_, count)) => count >= least).map(((phrase, _)) => phrase)
+  var size = counted.count(((_, count)) => count >= least)
+  is_long_tail = 2 * counted[size..].sum(((_, count)) => count) > attempts.size
+  if is_long_tail { size = max(size, phrases_named_in_long_tail) }
+  var named = counted.first_items(size).map(((phrase, _)) => phrase)
   if focus is some(phrase) { named.push_unique(phrase) }
   named
 }

@@ -31,3 +31,12 @@ test "rare phrases are lumped together, apart from the one in focus" {
   expect routes(log, least: 2) == ["cron|||Opened nothing 2", "Other phrases|||Opened nothing 2"]
   expect routes(log, least: 2, focus: "wsl").last() == "wsl|||Opened nothing 1"
 }
+
+test "if most attempts would be lumped together, the fifteen commonest phrases are named" {
+  var log = visits([1, 2], ["zap99"])
+  for number in 10..30 { log.append(visits([number], ["zap{number}"])) }
+  expect routes(log, least: 3)
+    == ["zap99|||Opened nothing 2"]
+      + List.filled_by(14, i => "zap{10 + i}|||Opened nothing 1")
+      + ["Other phrases|||Opened nothing 6"]
+}
