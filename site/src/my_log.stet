@@ -65,8 +65,14 @@ fn keep(file: File?) -> Bool {
 }
 
 fn text_of(file: File, called: Str) -> Text {
-  await Files.read_text(file)
-    else fail Refusal { reason: "{called} couldn't be read as UTF-8 text. Save it as “CSV UTF-8”." }
+  if await Files.read_text(file) is some(text) { return text }
+
+  // A browser won't read a file that's been mended since it was chosen.
+  if await Files.read_bytes(file) is none {
+    fail Refusal { reason: "{called} couldn't be read. If you've changed it, choose it again." }
+  }
+
+  fail Refusal { reason: "{called} couldn't be read as UTF-8 text. Save it as “CSV UTF-8”." }
 }
 
 pub action forget() {

@@ -23,6 +23,7 @@
 .figure small { color: var(--muted-foreground); }
 
 .versions { flex-wrap: wrap; box-sizing: border-box; max-width: 100%; height: auto; overflow-x: auto; }
+.versions button { flex: none; }
 .versions small { color: var(--muted-foreground); font-weight: 400; }
 
 .picked { display: flex; flex-wrap: wrap; gap: 0.3rem 0.75rem; align-items: center; min-height: 2rem; font-size: 0.875rem; overflow-wrap: anywhere; }

@@ -15,6 +15,9 @@ dd { margin: 0; overflow-wrap: anywhere; }
 .ending > * { margin: 0; overflow-wrap: anywhere; }
 footer { display: flex; flex-wrap: wrap; gap: 0.5rem; justify-content: end; }
 footer .ghost { margin-inline-end: auto; }
+@media (max-width: 28rem) {
+  footer .ghost { width: 100%; }
+}
 
 #rows-used { color: var(--muted-foreground); font-size: 0.875rem; overflow-wrap: anywhere; }
 #rows-used > *, #rows-used li { margin: 0; }

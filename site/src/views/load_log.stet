@@ -103,7 +103,10 @@ view Chooser(label: Str, edit file: File?) {
 view LogFormat() {
   <dl>
     <dt>"visitor"</dt><dd>"Any text."</dd>
-    <dt>"time"</dt><dd>"Like "<time>"2027-01-04T09:00:00Z"</time>" or "<time>"2027-01-04T10:00:00.25+01:00"</time></dd>
+    <dt>"time"</dt>
+    <dd>
+      "Like "<time>"2027-01-04T09:00:00Z"</time>" or "<time>"2027-01-04T10:00:00.25+01:00"</time>
+    </dd>
     <dt>"event"</dt>
     <dd>
       <code>"search"</code>", "<code>"click"</code>" or "<code>"back"</code>
