@@ -264,3 +264,16 @@ test "a log with long names and a dozen versions fits a phone" {
   tab.click("Load my log")
   expect not tab.overflows_horizontally(css(".load-log"))
 }
+
+test "a flow of many screens comes to name every phrase" {
+  var log: Text = header
+  for number in 100..500 {
+    log.add("{number},2027-01-04T09:00:00Z,search,zap{number},,,\n")
+  }
+
+  tab = open_loaded(log)
+  tab.click("Other phrases 385")
+  test_tabs.wait(1s)
+  expect tab.count(css(".stop.phrase")) == 400 and tab.count(css(".ribbon")) == 400
+  expect endings(tab) == ["Opened nothing 400"]
+}

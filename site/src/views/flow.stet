@@ -14,6 +14,9 @@ const named_share = 70
 // Moving more ribbons than this at once would hold up the page.
 const most_animated = 300
 
+// A flow that's many screens long is drawn from the top, this many pixels in each frame.
+const depth_per_frame = 4000.0
+
 pub view FlowPanel() {
   var names_every_phrase = false
 
@@ -53,6 +56,21 @@ view Diagram(edit names_every_phrase: Bool) {
   live pages = busiest_pages(dashboard.shown, dashboard.docs)
   live diagram = diagram_of(routes_of(dashboard.shown, @least, selection.filter.phrase, @pages))
 
+  // How far down it's been drawn. That only counts while it has the same height.
+  var progress = (0.0, 0.0)
+  live height = @diagram.height
+  live depth = if @progress.0 == @height { @progress.1 } else { depth_per_frame }
+
+  task draw_the_rest {
+    restart on @height
+
+    @progress = (@height, depth_per_frame)
+    while @depth < @height {
+      _ = await Window.next_frame()
+      @progress = (@height, @depth + depth_per_frame)
+    }
+  }
+
   <p class="sideways">"Scroll sideways to see where they ended →"</p>
   <div class="scroller">
     <div class="titles" aria-hidden="true">
@@ -66,7 +84,7 @@ view Diagram(edit names_every_phrase: Bool) {
       style.height="{@diagram.height}px"
     >
       <svg viewBox="0 0 100 {@diagram.height}" preserveAspectRatio="none" aria-hidden="true">
-        for ribbon in @diagram.ribbons key ribbon.route {
+        for ribbon in @diagram.ribbons if ribbon.tops[0] < @depth key ribbon.route {
           <path
             class="ribbon"
             class.lit={@lit is some(bar) and ribbon.route.stops[bar.column] == bar.stop}
@@ -77,7 +95,7 @@ view Diagram(edit names_every_phrase: Bool) {
       </svg>
       for column, title in column_titles key column {
         <div role="group" aria-label={title}>
-          for bar in @diagram.bars if bar.column == column key bar.stop {
+          for bar in @diagram.bars if bar.column == column and bar.top < @depth key bar.stop {
             <StopButton
               bar={bar}
               on.name_all={@names_every_phrase = true}
