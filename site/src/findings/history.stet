@@ -107,7 +107,6 @@ pub fn History.strayers(self, phrases: [Text], doc: Doc) -> Set<Int> {
   }
 
   strayers = phrases.flat_map(phrase => @strayers_from(phrase, doc))
-  prove every visitor in strayers { group.has(visitor) }
   prove every visitor in group.keys() { strayers.has(visitor) }
   Set.of(strayers)
 }

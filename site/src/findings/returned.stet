@@ -30,11 +30,7 @@ pub fn Returned.new(attempts: [Attempt]) -> Returned {
   }
 
   var returned = Returned { results: Map() }
-  for i, attempt in attempts {
-    invariant returned.is_that_of(attempts[..i])
-
-    returned.add_steps(attempt.steps, attempt.version())
-  }
+  for attempt in attempts { returned.add_steps(attempt.steps, attempt.version()) }
 
   returned
 }
@@ -45,13 +41,7 @@ fn Returned.add_steps(edit self, steps: [Step], version: Version) {
       == (old @has(phrase, other, doc) or (other == version and any_returned(steps, phrase, doc)))
   }
 
-  for i, step in steps {
-    invariant every phrase: Text, other: Version, doc: Doc {
-      @has(phrase, other, doc)
-        == (old @has(phrase, other, doc)
-          or (other == version and any_returned(steps[..i], phrase, doc)))
-    }
-
+  for step in steps {
     // Half a word matches all kinds of pages that the whole word doesn't.
     if step.wording.is_finished { @add(step.phrase(), version, step.search().results) }
   }

@@ -197,6 +197,9 @@ pub fn synonyms_in(
   var synonyms = List<Synonym>()
   for change, visitors in voters {
     invariant synonyms.all_distinct(synonym => synonym.change)
+
+    // Without this, the claim on the details takes a long search.
+    invariant every synonym in synonyms { synonym.has_true_details(attempts, history.log, docs) }
     invariant every synonym in synonyms {
       not _rest.has(synonym.change)
         and voters.get(synonym.change) is some(all)
