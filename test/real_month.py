@@ -84,8 +84,11 @@ class Tab:
             pass_fds=[theirs_in, theirs_out], stderr=subprocess.DEVNULL)
         os.close(theirs_in), os.close(theirs_out)
         self.replies, self.unread, self.count, self.session = ours_in, b"", 0, {}
+        self.loads = 0
         target = self.send("Target.createTarget", url="about:blank")
         self.session = self.send("Target.attachToTarget", flatten=True, **target)
+        self.run("document.readyState")
+        self.send("Page.enable")
         self.send("Performance.enable", timeDomain="timeTicks" if SLOWDOWN > 1 else "threadTicks")
         self.send("Emulation.setCPUThrottlingRate", rate=SLOWDOWN)
 
@@ -96,10 +99,21 @@ class Tab:
         while True:
             while b"\0" not in self.unread:
                 self.unread += os.read(self.replies, 1 << 20) or sys.exit("Chromium has gone.")
-            reply, self.unread = self.unread.split(b"\0", 1)
-            reply = json.loads(reply)
-            if reply.get("id") == self.count:
-                return reply["result"] if "result" in reply else sys.exit(f"{method}: {reply}")
+            message, self.unread = self.unread.split(b"\0", 1)
+            message = json.loads(message)
+            self.loads += message.get("method") == "Page.loadEventFired"
+            if message.get("id") == self.count:
+                return message["result"] if "result" in message else sys.exit(f"{method}: {message}")
+
+    def navigate(self, method, **params):
+        """A script that's sent while the page is being replaced would fail, so this waits."""
+        before, deadline = self.loads, time.monotonic() + 100
+        self.send(method, **params)
+        while self.loads == before and time.monotonic() < deadline:
+            time.sleep(0.05)
+            session, self.session = self.session, {}
+            self.send("Browser.getVersion")
+            self.session = session
 
     def run(self, script):
         reply = self.send("Runtime.evaluate", expression=script, awaitPromise=True, returnByValue=True)
@@ -207,7 +221,7 @@ def main():
         rows = write_month(folder)
         tab = Tab(chromium, folder)
         try:
-            tab.send("Page.navigate", url=f"http://127.0.0.1:{server.server_port}/")
+            tab.navigate("Page.navigate", url=f"http://127.0.0.1:{server.server_port}/")
             tab.wait_for(".masthead")
             for name, limit, step in steps(tab, folder):
                 before = tab.seconds_worked()
@@ -217,8 +231,7 @@ def main():
                 if seconds > limit * LEEWAY:
                     slow.append(name)
 
-            tab.run("document.querySelector('#rows-used').remove()")
-            tab.send("Page.reload")
+            tab.navigate("Page.reload")
             tab.wait_for("#rows-used")
             used = tab.run("document.querySelector('#rows-used').textContent")
         finally:
