@@ -37,7 +37,7 @@ view Analysis() {
 }
 
 view Masthead() {
-  live totals = totals_of(dashboard.attempts)
+  live totals = totals_of(dashboard.in_range)
 
   <header class="masthead">
     <hgroup>

@@ -57,11 +57,13 @@ pub live versions: List<Version> = match my_log.loaded {
   none => WherryVersion.all.map(it => it.version())
 }
 
+live days = selection.filter.days
+pub live in_range = @attempts.filter(attempt => @days.counts(attempt))
 pub live shown = @attempts.filter(attempt => selection.filter.shows(attempt))
 
 live evidence = Evidence(@attempts, @docs)
 live version = selection.filter.version
-pub live report = report_on(@evidence, @version, @settings)
+pub live report = report_on(@evidence, @version, @settings, days: @days)
 
 pub fn visitor_name(visitor: Int) -> Text {
   if my_log.loaded is some(log) { log.visitors[visitor] } else { "{visitor}" }

@@ -1,6 +1,8 @@
 // What the reader has picked. It's in the address, so Back undoes a click and a link shares it.
 import router
+import time
 import ./analysis/attempts { Outcome }
+import ./analysis/days { Days }
 import ./analysis/docs { Doc, Version }
 import ./dashboard
 import ./flow/filter { Filter }
@@ -10,6 +12,7 @@ pub live filter = Filter {
   version: dashboard.versions.first_where(version => router.query("version") == Text(version)),
   outcome: Outcome.from_name(query("outcome")),
   doc: known_doc(Doc(query("page"))),
+  days: Days { from: time.Date.parse(query("from")), to: time.Date.parse(query("to")) },
 }
 
 fn query(name: Str) -> Text { router.query(name) else "" }
@@ -30,6 +33,8 @@ pub fn show(next: Filter) {
   if next.version is some(version) { parts.push("version={Str(version).percent_encode()}") }
   if next.outcome is some(outcome) { parts.push("outcome={outcome.name}") }
   if next.doc is some(doc) { parts.push("page={Str(doc).percent_encode()}") }
+  if next.days.from is some(first) { parts.push("from={first}") }
+  if next.days.to is some(last) { parts.push("to={last}") }
   address = if parts.is_empty() { this_page() } else { "{this_page()}?{parts.join("&")}" }
   router.step(safe_href(address) else panic("every part is encoded"))
 }
@@ -67,5 +72,7 @@ pub fn toggle_doc(doc: Doc) {
   show(Filter { ..@filter, doc: toggled(@filter.doc, doc), outcome })
 }
 
-// Starts afresh from a phrase, in the same version.
-pub fn follow(phrase: Text) { show(Filter { phrase, version: @filter.version }) }
+// Starts afresh from a phrase, in the same version and on the same days.
+pub fn follow(phrase: Text) {
+  show(Filter { phrase, version: @filter.version, days: @filter.days })
+}

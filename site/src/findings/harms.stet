@@ -1,5 +1,6 @@
 // What would mislead a writer, and so must never be in a report. These don't restate the rules.
 import ../analysis/attempts { Attempt }
+import ../analysis/days { Days }
 import ../analysis/settings { Settings }
 import ../analysis/docs { Doc, Docs, Version }
 import ./answers { is_title, leads_to }
@@ -7,7 +8,7 @@ import ./buried { Burial, BuriedPage, diggers_of, dug_up }
 import ./counting { are_exactly, no_more_than }
 import ./families { related_was_tried, was_tried }
 import ./history { is_straying }
-import ./report { Evidence, had_no_page, makers_on, on_version, report_on }
+import ./report { Evidence, had_no_page, makers_on, picked_from, report_on }
 import ./returned { has_returned }
 import ./synonyms { Synonym, makers_of, stands_in_whole_log }
 import ./triers { finders_of }
@@ -16,6 +17,7 @@ import ./triers { finders_of }
 pub proof fn two_make_no_finding(
   evidence: Evidence,
   version: Version?,
+  days: Days,
   settings: Settings,
   one: Int,
   other: Int,
@@ -24,11 +26,11 @@ pub proof fn two_make_no_finding(
 
   require every attempt in log { attempt.visitor() == one or attempt.visitor() == other }
 
-  claim if report_on(evidence, version, settings) returns report {
+  claim if report_on(evidence, version, settings, days: days) returns report {
     report.synonyms.size == 0 and report.buried.size == 0 and report.missing.size == 0
   }
 
-  if report_on(evidence, version, settings) returns report {
+  if report_on(evidence, version, settings, days: days) returns report {
     if report.synonyms.first() is some(it) { at_most_two(it.visitors, one, other) }
     if report.buried.first() is some(it) { at_most_two(it.visitors, one, other) }
     if report.missing.first() is some(it) { at_most_two(it.visitors, one, other) }
@@ -41,10 +43,15 @@ proof fn at_most_two(visitors: Set<Int>, one: Int, other: Int) {
 }
 
 // On one version, a writer is never told both that a phrase misses a page and that it buries it.
-pub proof fn no_synonym_is_buried(evidence: Evidence, version: Version, settings: Settings) {
+pub proof fn no_synonym_is_buried(
+  evidence: Evidence,
+  version: Version,
+  days: Days,
+  settings: Settings,
+) {
   spec log = evidence.attempts
   spec docs = evidence.docs
-  claim if report_on(evidence, version, settings) returns report {
+  claim if report_on(evidence, version, settings, days: days) returns report {
     every synonym in report.synonyms {
       every page in report.buried {
         page.burial.doc != synonym.change.doc or not synonym.phrases.has(page.burial.phrase)
@@ -52,8 +59,8 @@ pub proof fn no_synonym_is_buried(evidence: Evidence, version: Version, settings
     }
   }
 
-  if report_on(evidence, version, settings) returns report {
-    spec picked = on_version(log, version)
+  if report_on(evidence, version, settings, days: days) returns report {
+    spec picked = picked_from(log, version, days)
     prove every synonym in report.synonyms {
       every page in report.buried {
         page.burial.doc != synonym.change.doc or not synonym.phrases.has(page.burial.phrase)
@@ -79,10 +86,15 @@ proof fn not_both(
 }
 
 // Nor that a phrase has no page, when another list names one for it that the version has.
-pub proof fn missing_is_on_no_other_list(evidence: Evidence, version: Version, settings: Settings) {
+pub proof fn missing_is_on_no_other_list(
+  evidence: Evidence,
+  version: Version,
+  days: Days,
+  settings: Settings,
+) {
   spec log = evidence.attempts
   spec docs = evidence.docs
-  claim if report_on(evidence, version, settings) returns report {
+  claim if report_on(evidence, version, settings, days: days) returns report {
     every subject in report.missing {
       every phrase in subject.phrases {
         (every it in report.synonyms {
@@ -95,8 +107,8 @@ pub proof fn missing_is_on_no_other_list(evidence: Evidence, version: Version, s
     }
   }
 
-  if report_on(evidence, version, settings) returns report {
-    spec lost = on_version(log, version).filter(it => had_no_page(it, log, docs))
+  if report_on(evidence, version, settings, days: days) returns report {
+    spec lost = picked_from(log, version, days).filter(it => had_no_page(it, log, docs))
     prove every subject in report.missing {
       every phrase in subject.phrases { was_tried(phrase, lost) }
     } by {
@@ -108,30 +120,36 @@ pub proof fn missing_is_on_no_other_list(evidence: Evidence, version: Version, s
         if synonym.phrases.has(phrase) { leads_to(phrase, synonym.change.doc, log) }
       }
     } by {
-      synonym_leads_to_page(synonym, log, docs, version)
+      synonym_leads_to_page(synonym, log, docs, version, days)
     }
 
     prove every page in report.buried { leads_to(page.burial.phrase, page.burial.doc, log) } by {
-      burial_leads_to_page(page, log, version)
+      burial_leads_to_page(page, log, version, days)
     }
   }
 }
 
-proof fn synonym_leads_to_page(synonym: Synonym, log: [Attempt], docs: Docs, version: Version) {
-  require synonym.has_true_details(on_version(log, version), log, docs)
+proof fn synonym_leads_to_page(
+  synonym: Synonym,
+  log: [Attempt],
+  docs: Docs,
+  version: Version,
+  days: Days,
+) {
+  require synonym.has_true_details(picked_from(log, version, days), log, docs)
     and synonym.visitors.size >= 3
-  require are_exactly(synonym.visitors, makers_on(version, synonym.change, log))
+  require are_exactly(synonym.visitors, makers_on(version, days, synonym.change, log))
   claim every phrase: Text {
     if synonym.phrases.has(phrase) { leads_to(phrase, synonym.change.doc, log) }
   }
 
   no_more_than(synonym.visitors, makers_of(synonym.change, log, log))
-  stands_in_whole_log(synonym, on_version(log, version), log, docs)
+  stands_in_whole_log(synonym, picked_from(log, version, days), log, docs)
 }
 
-proof fn burial_leads_to_page(page: BuriedPage, log: [Attempt], version: Version) {
+proof fn burial_leads_to_page(page: BuriedPage, log: [Attempt], version: Version, days: Days) {
   require page.visitors.size >= 3
-  require are_exactly(page.visitors, diggers_of(page.burial, on_version(log, version)))
+  require are_exactly(page.visitors, diggers_of(page.burial, picked_from(log, version, days)))
   claim leads_to(page.burial.phrase, page.burial.doc, log)
 
   // Whoever dug the page up had tried its phrase, and so is among that phrase's finders.
@@ -149,17 +167,22 @@ proof fn burial_leads_to_page(page: BuriedPage, log: [Attempt], version: Version
 }
 
 // Nor are they sent to another version for a page that this one has.
-pub proof fn elsewhere_is_not_here(evidence: Evidence, version: Version, settings: Settings) {
+pub proof fn elsewhere_is_not_here(
+  evidence: Evidence,
+  version: Version,
+  days: Days,
+  settings: Settings,
+) {
   spec log = evidence.attempts
   spec docs = evidence.docs
-  claim if report_on(evidence, version, settings) returns report {
+  claim if report_on(evidence, version, settings, days: days) returns report {
     every subject in report.missing {
       subject.elsewhere is not some(doc) or not docs.has(version, doc)
     }
   }
 
-  if report_on(evidence, version, settings) returns report {
-    spec lost = on_version(log, version).filter(it => had_no_page(it, log, docs))
+  if report_on(evidence, version, settings, days: days) returns report {
+    spec lost = picked_from(log, version, days).filter(it => had_no_page(it, log, docs))
     prove every subject in report.missing { was_tried(subject.phrases[0], lost) }
   }
 }
@@ -168,6 +191,7 @@ pub proof fn elsewhere_is_not_here(evidence: Evidence, version: Version, setting
 pub proof fn no_title_is_missing(
   evidence: Evidence,
   version: Version,
+  days: Days,
   settings: Settings,
   doc: Doc,
 ) {
@@ -176,14 +200,14 @@ pub proof fn no_title_is_missing(
 
   require docs.has(version, doc)
 
-  claim if report_on(evidence, version, settings) returns report {
+  claim if report_on(evidence, version, settings, days: days) returns report {
     every subject in report.missing {
       every phrase in subject.phrases { not is_title(phrase, doc, log) }
     }
   }
 
-  if report_on(evidence, version, settings) returns report {
-    spec lost = on_version(log, version).filter(it => had_no_page(it, log, docs))
+  if report_on(evidence, version, settings, days: days) returns report {
+    spec lost = picked_from(log, version, days).filter(it => had_no_page(it, log, docs))
     prove every subject in report.missing {
       every phrase in subject.phrases { was_tried(phrase, lost) }
     } by {
@@ -205,6 +229,7 @@ pub proof fn no_title_is_missing(
 pub proof fn straying_gives_nothing(
   evidence: Evidence,
   version: Version?,
+  days: Days,
   settings: Settings,
   phrase: Text,
   doc: Doc,
@@ -214,7 +239,7 @@ pub proof fn straying_gives_nothing(
   require is_straying(phrase, doc, log)
 
   claim leads_to(phrase, doc, log) == is_title(phrase, doc, log)
-  claim if report_on(evidence, version, settings) returns report {
+  claim if report_on(evidence, version, settings, days: days) returns report {
     every it in report.synonyms { it.change.doc != doc or not it.phrases.has(phrase) }
   }
 }

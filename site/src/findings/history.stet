@@ -1,4 +1,4 @@
-// What the whole log shows about each phrase, whichever version is picked.
+// What the whole log shows about each phrase, whichever version and days are picked.
 import ../analysis/attempts { Attempt }
 import ../analysis/docs { Doc, Version }
 import ./counting { are_exactly }

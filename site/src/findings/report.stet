@@ -1,5 +1,6 @@
 // The three lists together.
 import ../analysis/attempts { Attempt }
+import ../analysis/days { Days }
 import ../analysis/settings { Settings }
 import ../analysis/docs { Doc, Docs, Version }
 import ./answers { Answers, leads_to }
@@ -10,7 +11,7 @@ import ./history { History }
 import ./missing { Subject, are_subjects_of, is_lost, missing_subjects_in }
 import ./synonyms { Change, Synonym, changes_held_back, makers_of, synonyms_in }
 
-// All that's the same whichever version is picked, so that it's worked out only once.
+// All that's the same whichever version and days are picked, so that it's worked out only once.
 pub type Evidence {
   pub readonly attempts: List<Attempt>,
   pub readonly docs: Docs,
@@ -37,13 +38,20 @@ pub data Report {
   missing: List<Subject>,
 }
 
-pub spec fn on_version(all_attempts: [Attempt], version: Version?) -> [Attempt] {
-  all_attempts.filter(attempt => version is not some(picked) or attempt.version() == picked)
+pub spec fn picked_from(all_attempts: [Attempt], version: Version?, days: Days) -> [Attempt] {
+  all_attempts.filter(attempt => {
+    (version is not some(picked) or attempt.version() == picked) and days.counts(attempt)
+  })
 }
 
-// Those who made the change on that version, judged by the whole log.
-pub spec fn makers_on(version: Version?, change: Change, all_attempts: [Attempt]) -> SpecSet<Int> {
-  makers_of(change, on_version(all_attempts, version), all_attempts)
+// Those who made the change on that version and those days, judged by the whole log.
+pub spec fn makers_on(
+  version: Version?,
+  days: Days,
+  change: Change,
+  all_attempts: [Attempt],
+) -> SpecSet<Int> {
+  makers_of(change, picked_from(all_attempts, version, days), all_attempts)
 }
 
 // The visitor gave up, and the whole log shows no page in their version for any of their phrases.
@@ -55,20 +63,26 @@ pub spec fn had_no_page(attempt: Attempt, all_attempts: [Attempt], docs: Docs) -
   }
 }
 
-// It takes a version and no other filter. Among failed attempts alone, every page seems missing.
-pub fn report_on(evidence: Evidence, version: Version?, settings: Settings) -> Report {
+// It takes a version and days, and no other filter. Among failed attempts alone, every page seems
+// missing.
+pub fn report_on(
+  evidence: Evidence,
+  version: Version?,
+  settings: Settings,
+  days: Days = Days {},
+) -> Report {
   spec all_attempts = evidence.attempts
   spec docs = evidence.docs
-  spec picked = on_version(all_attempts, version)
+  spec picked = picked_from(all_attempts, version, days)
 
-  // Each list has just what enough visitors on that version are behind, with just those visitors.
+  // Each list has just what enough of the picked visitors are behind, with just those visitors.
   claim every synonym in result.synonyms {
     synonym.visitors.size >= settings.several
-      and are_exactly(synonym.visitors, makers_on(version, synonym.change, all_attempts))
+      and are_exactly(synonym.visitors, makers_on(version, days, synonym.change, all_attempts))
   }
 
   claim every change: Change {
-    if makers_on(version, change, all_attempts).size() >= settings.several {
+    if makers_on(version, days, change, all_attempts).size() >= settings.several {
       any synonym in result.synonyms { synonym.change == change }
     }
   }
@@ -90,7 +104,7 @@ pub fn report_on(evidence: Evidence, version: Version?, settings: Settings) -> R
     settings,
   )
 
-  // The details beside each finding are from that version too.
+  // The details beside each finding are from that version and those days too.
   claim every synonym in result.synonyms { synonym.has_true_details(picked, all_attempts, docs) }
   claim every page in result.buried { page.has_true_details(picked) }
   claim every subject in result.missing {
@@ -107,7 +121,8 @@ pub fn report_on(evidence: Evidence, version: Version?, settings: Settings) -> R
   // A change is held back if somebody made it, but too few.
   claim any held: List<Change> {
     held.size == result.held_back and held.all_distinct(it => it) and every change: Change {
-      held.has(change) == (0 < makers_on(version, change, all_attempts).size() < settings.several)
+      held.has(change)
+        == (0 < makers_on(version, days, change, all_attempts).size() < settings.several)
     }
   }
 
@@ -118,7 +133,10 @@ pub fn report_on(evidence: Evidence, version: Version?, settings: Settings) -> R
   claim is_falling(result.buried.map(it => it.visitors.size))
   claim is_falling(result.missing.map(it => it.visitors.size))
 
-  attempts = evidence.attempts.filter(attempt => version is none or version == attempt.version())
+  attempts = evidence.attempts.filter(attempt => {
+    (version is none or version == attempt.version()) and days.counts(attempt)
+  })
+
   prove identical(attempts, picked)
   history = evidence.history
   answers = evidence.answers

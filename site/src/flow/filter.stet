@@ -1,5 +1,6 @@
 // Which attempts the flow and the table show.
 import ../analysis/attempts { Attempt, Outcome }
+import ../analysis/days { Days }
 import ../analysis/docs { Doc, Docs, Version }
 
 pub data Filter {
@@ -7,6 +8,7 @@ pub data Filter {
   version: Version? = none,
   outcome: Outcome? = none,
   doc: Doc? = none,
+  days: Days = Days {},
 }
 
 pub fn Filter.matches(self, attempt: Attempt) -> Bool {
@@ -14,6 +16,7 @@ pub fn Filter.matches(self, attempt: Attempt) -> Bool {
     and (@version is none or @version == attempt.version())
     and (@outcome is none or @outcome == attempt.outcome)
     and (@doc is none or @doc == attempt.settled_on)
+    and @days.counts(attempt)
 }
 
 // Until something is picked, the attempts that had no trouble are left out. They'd fill the flow.
@@ -31,7 +34,7 @@ pub fn Filter.describe(self, count: Int, docs: Docs) -> Text {
   if @outcome is some(outcome) { clauses.push(ending_of(outcome)) }
   if @doc is some(doc) { clauses.push("settled on {docs.name(doc)}") }
   where_from = if @version is some(version) { " on {version.label()}" } else { "" }
-  "{count.with_noun("attempt", "attempts")}{where_from} that {clauses.join(" and ")}"
+  "{count.with_noun("attempt", "attempts")}{where_from}{@days.suffix()} that {clauses.join(" and ")}"
 }
 
 table ending_of(outcome: Outcome) -> Str {

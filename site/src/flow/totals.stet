@@ -19,9 +19,9 @@ pub fn outcome_share(attempts: [Attempt], filter: Filter, outcome: Outcome) -> S
   share_of(attempts, Filter { ..filter, outcome: none }, it => it.outcome == outcome)
 }
 
-// How many failed, of those with the filter's phrase and version.
+// How many failed, of those with the filter's phrase, version and days.
 pub fn failure_share(attempts: [Attempt], filter: Filter) -> Share {
-  any_ending = Filter { phrase: filter.phrase, version: filter.version }
+  any_ending = Filter { ..filter, outcome: none, doc: none }
   share_of(attempts, any_ending, it => it.outcome.is_failure)
 }
 

@@ -46,7 +46,8 @@ pub view Versions() {
 
 view VersionButton(version: Version?, attempts: List<Attempt>, place: Int) {
   live phrase = selection.filter.phrase
-  live share = failure_share(attempts, Filter { phrase: @phrase, version })
+  live days = selection.filter.days
+  live share = failure_share(attempts, Filter { phrase: @phrase, version, days: @days })
   live share_id: HtmlName = "failures-{place}"
 
   <button
@@ -69,7 +70,7 @@ fn spoken_name(version: Version?) -> Text {
 
 pub view PhraseFinder() {
   var typed = ""
-  live options = phrases_like(@typed, dashboard.attempts).first_items(most_suggestions).list()
+  live options = phrases_like(@typed, dashboard.in_range).first_items(most_suggestions).list()
 
   <combobox.Combobox
     aria-label="Find a phrase"

@@ -18,23 +18,23 @@ pub view Findings() {
     ""
   }
 
+  live scope = @on_version + selection.filter.days.suffix()
+
   <div class="findings">
     <section class="panel" id="synonyms">
-      <Heading title="Synonyms to add{@on_version}">
+      <Heading title="Synonyms to add{@scope}">
         "The page exists, under words that nobody tries."
       </Heading>
       <Synonyms/>
     </section>
     <section class="panel" id="buried">
-      <Heading title="Pages buried too low{@on_version}">
+      <Heading title="Pages buried too low{@scope}">
         "The search finds it, below the top {results_read}."
       </Heading>
       <BuriedPages/>
     </section>
     <section class="panel" id="missing">
-      <Heading title="Subjects with no page{@on_version}">
-        "No wording seems to lead anywhere."
-      </Heading>
+      <Heading title="Subjects with no page{@scope}">"No wording seems to lead anywhere."</Heading>
       <Subjects/>
     </section>
   </div>

@@ -1,0 +1,150 @@
+// A range of dates, on the page.
+import test_tabs { BrowserTab, css, open_tab, wait }
+import ./loaded_page { figures, open_loaded }
+import ./loading/helpers { header, rewording }
+
+with test_tabs
+
+const two_pages = """
+  page,title,text,versions
+  /undo,Reverting,Revert a release,
+  /keys,Keys,"Create, rotate and revoke",
+  """
+
+// Each visitor searches once on that day of January, and stays on `page` if there is one.
+fn searches(visitors: [Str], day: Int, query: Str, version: Str = "2.10", page: Str = "") -> Text {
+  var rows = ""
+  for visitor in visitors {
+    start = "{visitor},2027-01-{day.zero_pad(2)}T09:00"
+    rows.add("{start}:00Z,search,{query},{page},,{version}\n")
+    if page != "" { rows.add("{start}:02Z,click,,,{page},\n") }
+  }
+
+  rows
+}
+
+fn three_days() -> Text {
+  header
+    + rewording("ann")
+    + rewording("bob")
+    + rewording("cy").replace("01-04", "01-05")
+    + searches(["dee", "eve", "fay"], 6, "terraform", version: "2.9")
+    + searches(["ann"], 6, "keys", page: "/keys")
+}
+
+fn open_link(link: Str, more: Str = "") -> BrowserTab {
+  tab = open_loaded(three_days() + more, pages: two_pages)
+  tab.visit(safe_href(link) else panic("it's a link"))
+  wait(1s)
+  tab
+}
+
+fn lede(tab: BrowserTab) -> Text { tab.texts(css(".lede")).join("") }
+
+fn findings(tab: BrowserTab) -> List<Text> { tab.texts(css(".finding")) }
+
+fn headings(tab: BrowserTab) -> List<Text> { tab.texts(css("#flow h2, .findings h2")) }
+
+const synonym = "rollback → revert Leads to Reverting. 3 visitors"
+
+test "a range that covers the log is the same as none" {
+  tab = open_link(each("/", "/?from=2027-01-04&to=2027-01-06", "/?from=0000-01-01&to=9999-12-31"))
+  expect lede(tab) == "10 searches, 0 of them half-typed, joined into 7 attempts by 6 visitors."
+  expect figures(tab) == ["1", "3", "0", "3", "0"]
+  expect findings(tab) == [synonym, "terraform 3 visitors"]
+}
+
+test "up to a day, later searches count nowhere" {
+  tab = open_link("/?to=2027-01-05")
+  expect lede(tab) == "6 searches, 0 of them half-typed, joined into 3 attempts by 3 visitors."
+  expect figures(tab) == ["0", "3", "0", "0", "0"]
+  expect findings(tab) == [synonym]
+  expect tab.texts(css(".versions button"))
+    == ["All versions 0% fail", "2.9 no attempts", "2.10 0% fail"]
+  expect tab.texts(css(".stop")) == ["rollback 3", "revert 3", "Reverting 3"]
+  expect tab.texts(css("tbody td:nth-child(5)")) == ["cy", "ann", "bob"]
+  expect tab.texts(css("#flow h2")) == ["3 attempts up to 2027-01-05 that went wrong at first"]
+  tab.type("Find a phrase", "r")
+  expect tab.texts(css("[role=option]")) == ["revert 3", "rollback 3"]
+}
+
+test "one day has too few for the synonym, and the log's own dates and rows are as they were" {
+  tab = open_link("/?from=2027-01-04&to=2027-01-04")
+  expect lede(tab) == "4 searches, 0 of them half-typed, joined into 2 attempts by 2 visitors."
+  expect findings(tab).is_empty()
+  expect tab.texts(css("#synonyms footer"))
+    == ["Held back: 1 change made by fewer than 3 visitors."]
+  expect tab.texts(css("#rows-used")) == ["14 rows were used, and 0 left out."]
+  expect tab.texts(css(".masthead .eyebrow")) == ["log.csv · 2027-01-04 to 2027-01-06"]
+  expect tab.texts(css("#synonyms h2")) == ["Synonyms to add on 2027-01-04"]
+}
+
+test "the headings name the range, after the version" {
+  tab = open_link("/?version=2.10&from=2027-01-05&to=2027-01-06")
+  expect headings(tab) == [
+    "1 attempt on 2.10 from 2027-01-05 to 2027-01-06 that went wrong at first",
+    "Synonyms to add on 2.10 from 2027-01-05 to 2027-01-06",
+    "Pages buried too low on 2.10 from 2027-01-05 to 2027-01-06",
+    "Subjects with no page on 2.10 from 2027-01-05 to 2027-01-06",
+  ]
+}
+
+test "an unreadable date in a link is blank" {
+  from = each("2027-02-30", "", "soon", "2027-1-6", "2027-01-06T00:00:00Z", "12027-01-06", "%FF")
+  tab = open_link("/?from={from}&to=2027-01-05")
+  expect lede(tab).starts_with("6 searches,")
+}
+
+test "a phrase that found its page on other days isn't a missing subject" {
+  deploys =
+    searches(["g", "h", "i"], 4, "deploy") + searches(["j", "k", "l"], 6, "deploy", page: "/undo")
+  (range, outcomes, listed) = each(
+    ("to=2027-01-04", "0 0 0 3 0", ""),
+    ("from=2027-01-06", "3 0 0 0 0", "terraform 3 visitors"),
+  )
+  tab = open_link("/?phrase=deploy&{range}", more: deploys)
+  expect figures(tab).join(" ") == outcomes
+  expect findings(tab).join("") == listed
+}
+
+test "what a phrase returns, and what's straying, go by the whole log" {
+  crowd = List.filled_by(28, i => "visitor {i}")
+  later = each(
+    searches(["gus"], 6, "rollback", page: "/undo"),
+    searches(crowd.map(it => it[..]), 6, "rollback"),
+  )
+  tab = open_link("/?to=2027-01-05", more: later)
+  expect figures(tab) == ["0", "3", "0", "0", "0"]
+  expect findings(tab).is_empty()
+}
+
+test "a page is buried only on the days that three dug it up" {
+  dug = searches(["g", "h", "i"], 4, "rotate", page: "/keys")
+    + searches(["j"], 5, "rotate", page: "/keys")
+  (range, listed) =
+    each(("to=2027-01-04", "Keys Result 4 for rotate. 1 2 3 4 3 visitors"), ("from=2027-01-05", ""))
+  tab = open_link("/?{range}", more: dug.replace("rotate,/keys", "rotate,/a /b /c /keys"))
+  expect tab.texts(css("#buried .finding")).join("") == listed
+}
+
+test "only the range's synonyms are copied" {
+  undos = (rewording("g") + rewording("h") + rewording("i"))
+    .replace("01-04", "01-06")
+    .replace("rollback", "undo")
+  tab = open_link("/?from=2027-01-06", more: undos)
+  tab.click("Copy as synonyms.txt")
+  expect tab.copied() == "undo => undo, revert\n"
+}
+
+test "the first made-up month splits in two, and its example is still whole" {
+  set_time_limit(120s)
+  (link, start, end) = each(
+    ("/?to=2026-11-15", "1,614 searches,", "by 369 visitors."),
+    ("/?from=2026-11-16", "1,636 searches,", "by 403 visitors."),
+  )
+  tab = open_tab(link)
+  expect lede(tab).starts_with(start) and lede(tab).ends_with(end)
+  tab.click("Load my log")
+  tab.click("Download an example")
+  expect tab.downloads()[0].text().lines().count(line => line.contains(",search,")) == 3250
+}
