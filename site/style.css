@@ -60,7 +60,7 @@ h2 { font-family: var(--font-heading); font-size: 1.4rem; }
 .panel > header { display: flex; flex-wrap: wrap; gap: 0.6rem 1.5rem; align-items: center; justify-content: space-between; margin: 0; }
 .panel h2 { margin: 0; overflow-wrap: anywhere; }
 .controls { display: flex; flex-wrap: wrap; gap: 0.5rem; align-items: center; max-width: 100%; }
-.controls [role="combobox"] { flex: 1; width: 11rem; }
+.controls [role="combobox"] { flex: 1; width: 11rem; max-width: 24rem; }
 .lede { max-width: 52rem; color: var(--muted-foreground); }
 .lede b { color: var(--foreground); font-weight: 600; }
 

@@ -1,7 +1,8 @@
 // A range of dates, on the page.
-import test_tabs { BrowserTab, css, open_tab, wait }
-import ./loaded_page { figures, open_loaded }
+import test_tabs { BrowserTab, css, open_blank_tab, open_tab, wait }
+import ./loaded_page { figures, load, open_loaded }
 import ./loading/helpers { header, rewording }
+import ./small_log { open_with, small_log }
 
 with test_tabs
 
@@ -147,4 +148,141 @@ test "the first made-up month splits in two, and its example is still whole" {
   tab.click("Load my log")
   tab.click("Download an example")
   expect tab.downloads()[0].text().lines().count(line => line.contains(",search,")) == 3250
+}
+
+fn pick(tab: BrowserTab, field: Str, date: Str) {
+  tab.type(field, date)
+  tab.click(css("h1"))
+}
+
+fn fields(tab: BrowserTab) -> List<Text> { [tab.value("From"), tab.value("To")] }
+
+test "a date is kept by a finding and a reload, and Back undoes each in turn" {
+  tab = open_link("/")
+  expect tab.has_text(css(".dates"), "Whole days in UTC, both included.")
+  pick(tab, "From", "2027-01-06")
+  expect lede(tab) == "4 searches, 0 of them half-typed, joined into 4 attempts by 4 visitors."
+  expect figures(tab) == ["1", "0", "0", "3", "0"]
+  expect tab.texts(css(".versions small")) == ["75% fail", "100% fail", "0% fail"]
+  tab.click(css("#missing .finding"))
+  for _ in 0..2 {
+    expect tab.address() == "/?phrase=terraform&from=2027-01-06"
+    expect tab.texts(css("#flow h2")) == ["3 attempts from 2027-01-06 that tried “terraform”"]
+    expect fields(tab) == ["2027-01-06", ""]
+    tab.reload()
+    wait(1s)
+  }
+
+  tab.back()
+  expect tab.address() == "/?from=2027-01-06" and figures(tab) == ["1", "0", "0", "3", "0"]
+  tab.back()
+  expect fields(tab) == ["", ""] and lede(tab).starts_with("10 searches,")
+}
+
+test "dates combine with the other picks, and each lets go of only itself" {
+  tab = open_link("/")
+  pick(tab, "From", "2027-01-06")
+  tab.click("Version 2.10")
+  expect figures(tab) == ["1", "0", "0", "0", "0"] and findings(tab).is_empty()
+  tab.type("Find a phrase", "ke")
+  tab.press("enter")
+  tab.click("Found first time")
+  pick(tab, "To", "2027-01-07")
+  others = "/?phrase=keys&version=2.10&outcome=first_try"
+  expect tab.address() == "{others}&from=2027-01-06&to=2027-01-07"
+  pick(tab, "From", "")
+  expect tab.address() == "{others}&to=2027-01-07"
+  tab.click("All dates")
+  expect tab.address() == others
+}
+
+fn expect_nothing(tab: BrowserTab, reason: Str) {
+  expect tab.texts(css("#flow .empty p")) == [reason]
+  expect lede(tab) == "0 searches, 0 of them half-typed, joined into 0 attempts by 0 visitors."
+  expect figures(tab) == List.filled(5, "0")
+  expect tab.texts(css(".versions small")) == List.filled(3, "no attempts")
+  expect tab.count(css(".finding, .stop, .trail")) == 0
+}
+
+test "days are in UTC, and a range with nothing in it says why and can be changed" {
+  _ = open_link("/", more: "gus,2027-01-07T00:30:00+01:00,search,terraform,,,2.9\n")
+  tab = open_blank_tab()
+  tab.set_time_zone(each("Asia/Tokyo", "America/Los_Angeles"))
+  tab.visit("/")
+  wait(1s)
+  pick(tab, "From", "2027-01-06")
+  pick(tab, "To", "2027-01-06")
+  expect findings(tab) == ["terraform 4 visitors"]
+  pick(tab, "To", "")
+  pick(tab, "From", "2027-01-07")
+  expect_nothing(tab, "No searches on these days.")
+  pick(tab, "From", "2027-01-06")
+  pick(tab, "To", "2027-01-04")
+  expect_nothing(tab, "From is after To.")
+  tab.click("All dates")
+  expect fields(tab) == ["", ""] and lede(tab).starts_with("11 searches,")
+}
+
+test "a range isn't blamed when it's another pick that leaves nothing" {
+  tab = open_link("/?version=2.9&to=2027-01-05")
+  expect tab.texts(css("#flow .empty p")) == ["No attempt fits all of that."]
+  tab.click("Show everything")
+  expect tab.address() == "/" and fields(tab) == ["", ""]
+}
+
+test "a range that has only the end of an attempt doesn't say that it has no searches" {
+  late = "gus,2027-01-06T23:59:55Z,search,rollback,,,2.10\n"
+    + "gus,2027-01-07T00:00:05Z,search,revert,/undo,,2.10\n"
+    + "gus,2027-01-07T00:00:07Z,click,,,/undo,\n"
+  tab = open_link("/?from=2027-01-06&to=2027-01-06", more: late)
+  expect figures(tab) == ["1", "1", "0", "3", "0"] and lede(tab).starts_with("6 searches,")
+  pick(tab, "To", "")
+  pick(tab, "From", "2027-01-07")
+  expect_nothing(tab, "The searches on these days all belong to attempts that count on other days.")
+}
+
+test "loading and forgetting a log both clear the dates" {
+  tab = open_link("/?from=2027-01-06")
+  load(tab, three_days(), pages: two_pages)
+  expect fields(tab) == ["", ""] and lede(tab).starts_with("10 searches,")
+  pick(tab, "To", "2027-01-05")
+  tab.click("Forget my log")
+  expect fields(tab) == ["", ""] and tab.address() == "/"
+}
+
+test "picking dates changes neither the log nor the saved visits, nor another tab" {
+  tab = open_with(small_log())
+  load(tab, three_days(), pages: two_pages)
+  other = open_tab("/")
+  wait(1s)
+  kept = (tab.stored(:local, "own-searches"), tab.stored_file("own-log"))
+  expect kept.0 is not none and kept.1 is not none
+  pick(tab, "From", "2027-01-06")
+  expect lede(tab).starts_with("4 searches,") and lede(other).starts_with("10 searches,")
+  pick(tab, "To", "2027-01-04")
+  tab.click("All dates")
+  expect (tab.stored(:local, "own-searches"), tab.stored_file("own-log")) == kept
+}
+
+test "searching the docs yourself goes by the whole log, and keeps every saved visit" {
+  tab = open_with(small_log(), address: "/?from=1990-01-01&to=1990-01-02")
+  tab.click("Search the docs yourself")
+  tab.type("Search the docs", "cron")
+  wait(10s)
+  tab.type("Search the docs", "schedule")
+  tab.click("Open Scheduled jobs")
+  expect tab.texts(css(".tally")) == ["cron → schedule is a synonym to add, from 4 visitors."]
+  tab.click("Leave the site")
+  expect lede(tab).starts_with("0 searches,")
+  tab.click("All dates")
+
+  // The small log has 21, and each of the 12 keys made one.
+  expect lede(tab).starts_with("33 searches,")
+}
+
+test "the dates fit a phone" {
+  set_time_limit(120s)
+  tab = open_link("/?from=2027-01-04&to=2027-01-06")
+  tab.resize(each(320, 360), 740)
+  for part in ["html", "#flow", ".dates"] { expect not tab.overflows_horizontally(css(part)) }
 }

@@ -27,7 +27,8 @@ fn non_empty(text: Text) -> Text? {
   if text.is_empty() { none } else { text }
 }
 
-pub fn show(next: Filter) {
+// Back undoes a run of picks together if they have the same `step_name`.
+pub fn show(next: Filter, step_name: Str = "") {
   var parts = List<Text>()
   if next.phrase is some(phrase) { parts.push("phrase={phrase.percent_encode()}") }
   if next.version is some(version) { parts.push("version={Str(version).percent_encode()}") }
@@ -36,7 +37,7 @@ pub fn show(next: Filter) {
   if next.days.from is some(first) { parts.push("from={first}") }
   if next.days.to is some(last) { parts.push("to={last}") }
   address = if parts.is_empty() { this_page() } else { "{this_page()}?{parts.join("&")}" }
-  router.step(safe_href(address) else panic("every part is encoded"))
+  router.step(safe_href(address) else panic("every part is encoded"), name: step_name)
 }
 
 // The picks were of another log, so this isn't a step for Back to undo.
@@ -60,6 +61,10 @@ pub fn toggle_phrase(phrase: Text) {
 }
 
 pub fn choose_version(version: Version?) { show(Filter { ..@filter, version }) }
+
+pub fn choose_days(days: Days, step_name: Str = "") {
+  show(Filter { ..@filter, days }, step_name: step_name)
+}
 
 // No attempt both fails and settles on a page, so picking one of those lets go of the other.
 pub fn toggle_outcome(outcome: Outcome) {

@@ -17,6 +17,17 @@ pub fn Days.counts(self, attempt: Attempt) -> Bool {
   @has(attempt.steps[step].search().at)
 }
 
+// It's none unless a range is picked in which no attempt counts.
+pub fn Days.why_empty(self, attempts: [Attempt]) -> Text? {
+  if self == Days {} or attempts.any(it => @counts(it)) { return none }
+  if @from is some(first) and @to is some(last) and first > last { return "From is after To." }
+  if attempts.any(it => it.steps.any(step => step.searches.any(search => @has(search.at)))) {
+    "The searches on these days all belong to attempts that count on other days."
+  } else {
+    "No searches on these days."
+  }
+}
+
 // It goes on from a heading, as in "Synonyms to add from 2027-01-04".
 pub fn Days.suffix(self) -> Text {
   match (@from, @to) {

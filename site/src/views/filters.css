@@ -26,6 +26,12 @@
 .versions button { flex: none; }
 .versions small { color: var(--muted-foreground); font-weight: 400; }
 
+.dates { display: flex; flex-basis: 100%; flex-wrap: wrap; gap: 0.4rem 0.75rem; align-items: center; }
+.dates label { display: flex; gap: 0.4rem; align-items: center; }
+.dates input { width: auto; }
+.dates input:invalid:not(:focus) { border-color: var(--nothing); }
+.dates small { flex: 1 1 16rem; color: var(--muted-foreground); }
+
 .picked { display: flex; flex-wrap: wrap; gap: 0.3rem 0.75rem; align-items: center; min-height: 2rem; font-size: 0.875rem; overflow-wrap: anywhere; }
 .pick { max-width: 100%; height: auto; border-radius: 99px; white-space: normal; }
 .spelling small { color: var(--muted-foreground); }
@@ -36,4 +42,8 @@
   .outcome:last-child { grid-column: span 2; }
   .versions { width: 100%; }
   .versions button { flex: 1 0 auto; flex-direction: column; gap: 0; height: auto; padding: 0.3rem 0.4rem; }
+  .dates { display: grid; grid-template-columns: repeat(2, minmax(0, 1fr)); gap: 0.4rem 0.5rem; }
+  .dates label { display: grid; grid-template-columns: minmax(0, 1fr); gap: 0.2rem; }
+  .dates input { width: 100%; min-width: 0; }
+  .dates button, .dates small { grid-column: span 2; }
 }

@@ -1,7 +1,9 @@
-// The controls above the flow: outcomes, versions and a field to find a phrase.
+// The controls above the flow: outcomes, versions, dates and a field to find a phrase.
 import icons { Icon }
+import time
 import widgets/combobox
 import ../analysis/attempts { Attempt, Outcome }
+import ../analysis/days { Days }
 import ../dashboard
 import ../flow/filter { Filter }
 import ../flow/totals { failure_share, outcome_share, phrases_like, spellings_of }
@@ -66,6 +68,58 @@ view VersionButton(version: Version?, attempts: List<Attempt>, place: Int) {
 fn spoken_name(version: Version?) -> Text {
   one = version else return "All versions"
   if one == no_version { one.label() } else { "Version {one.label()}" }
+}
+
+pub view Dates() {
+  live days = selection.filter.days
+
+  // Several keys may each change a date that's being typed. They share this name, so that Back
+  // undoes them together.
+  var typing = ""
+
+  // Clearing makes the fields afresh, since half a date is in no var and would stay.
+  var clearings = 0
+
+  <div
+    class="dates"
+    role="group"
+    aria-label="Dates"
+    aria-describedby="whole-days"
+    on.keydown={if @typing == "" { @typing = "{Clock.now()}" }}
+    on.focusout={@typing = ""}
+  >
+    <DateField
+      key={@clearings}
+      label="From"
+      date={@days.from}
+      on.pick={selection.choose_days(Days { ..@days, from: value }, step_name: @typing)}
+    />
+    <DateField
+      key={@clearings}
+      label="To"
+      date={@days.to}
+      on.pick={selection.choose_days(Days { ..@days, to: value }, step_name: @typing)}
+    />
+    <button
+      on.click={
+        selection.choose_days(Days {})
+        @clearings += 1
+      }
+    >
+      "All dates"
+    </button>
+    <small id="whole-days">
+      "Whole days in UTC, both included. An attempt that runs past midnight counts on the day of "
+      "its first phrase."
+    </small>
+  </div>
+}
+
+// Without a `max`, a browser waits for a year of six digits.
+view DateField(label: Str, date: time.Date?, on.pick: time.Date?) {
+  <label>
+    {label}<input type="date" max="9999-12-31" value={date} on.change={on.pick(value)}/>
+  </label>
 }
 
 pub view PhraseFinder() {

@@ -4,7 +4,7 @@ import ../flow/filter { Filter }
 import ../flow/layout { Bar, column_lefts, diagram_of }
 import ../flow/routes { Stop, busiest_pages, routes_of }
 import ../selection
-import ./filters { PhraseFinder, Picked, Versions }
+import ./filters { Dates, PhraseFinder, Picked, Versions }
 
 const column_titles: List<Text> = ["First phrase", "Second", "Third, or last", "Where they ended"]
 
@@ -23,7 +23,7 @@ pub view FlowPanel() {
   <section class="panel" id="flow" aria-label="Flow of rewordings">
     <header>
       <h2 aria-live="polite">{selection.filter.describe(dashboard.shown.size, dashboard.docs)}</h2>
-      <div class="controls"><Versions/><PhraseFinder/></div>
+      <div class="controls"><Versions/><PhraseFinder/><Dates/></div>
     </header>
     <Picked/>
     if selection.filter.phrase is some(phrase) {
@@ -33,7 +33,9 @@ pub view FlowPanel() {
     }
     if dashboard.shown.is_empty() {
       <div class="empty">
-        <p>"No attempt fits all of that."</p>
+        <p role="status">
+          {selection.filter.days.why_empty(dashboard.attempts) else "No attempt fits all of that."}
+        </p>
         <button on.click={selection.show(Filter {})}>"Show everything"</button>
       </div>
     } else {
