@@ -119,12 +119,15 @@ class Tab:
         reply = self.send("Runtime.evaluate", expression=script, awaitPromise=True, returnByValue=True)
         return reply["result"].get("value") if "exceptionDetails" not in reply else sys.exit(f"{reply}")
 
-    def wait_for(self, selector):
+    def wait_until(self, script):
         deadline = time.monotonic() + 100
-        while not self.run(f"!!document.querySelector({json.dumps(selector)})"):
+        while not self.run(script):
             if time.monotonic() > deadline:
-                sys.exit(f"{selector} never appeared.")
+                sys.exit(f"This never came true: {script}")
             time.sleep(0.05)
+
+    def wait_for(self, selector):
+        self.wait_until(f"!!document.querySelector({json.dumps(selector)})")
 
     def click(self, selector, text=""):
         self.run(f"""[...document.querySelectorAll({json.dumps(selector)})]
@@ -134,6 +137,12 @@ class Tab:
         self.run(f"""{{ const field = document.querySelector({json.dumps(selector)})
             field.value = {json.dumps(value)}
             for (const name of ["input", "change"]) field.dispatchEvent(new Event(name, {{ bubbles: true }})) }}""")
+
+    def type_keys(self, selector, digits):
+        self.run(f"document.querySelector({json.dumps(selector)}).focus()")
+        for key in digits:
+            self.send("Input.dispatchKeyEvent", type="keyDown", key=key, text=key)
+            self.send("Input.dispatchKeyEvent", type="keyUp", key=key)
 
     def choose(self, selector, path):
         field = self.send("Runtime.evaluate", expression=f"document.querySelector({json.dumps(selector)})")
@@ -163,6 +172,13 @@ def steps(tab, folder):
     def click(name, selector, text=""):
         return name, CLICK_SECONDS, lambda: tab.click(selector, text)
 
+    def date(name, field, day):
+        def pick():
+            tab.set_value(f".dates label:{field}-of-type input", day)
+            tab.wait_until(f"document.querySelector('#synonyms h2').textContent.includes('{day}')")
+
+        return name, CLICK_SECONDS, pick
+
     def reread(name, change):
         return name, CLICK_SECONDS, lambda: (change(), tab.wait_for(".working:not(:has(.spinner))"))
 
@@ -171,6 +187,10 @@ def steps(tab, folder):
         ("load", LOAD_SECONDS, load),
         click("a version", ".versions button", "2.10"),
         click("all versions", ".versions button", "All"),
+        date("a first day", "first", "2027-01-02"),
+        date("a last day", "last", "2027-01-29"),
+        date("From after To", "last", "2026-12-31"),
+        click("all dates", ".dates button"),
         click("an outcome", ".outcome", "Found first time"),
         click("a page", "[aria-label='Where they ended'] .stop"),
         click("let go of the page", ".pick:last-of-type"),
@@ -197,7 +217,23 @@ def steps(tab, folder):
         click("a version, with all that", ".versions button", "2.10"),
         click("all versions, with all that", ".versions button", "All"),
         click("no outcome, with all that", ".pick"),
+        date("a first day, with all that", "first", "2027-01-02"),
+        click("all dates, with all that", ".dates button"),
     ]
+
+
+def check_typing(tab):
+    """Real keys change a date several times on the way, which a page test's typing doesn't."""
+    tab.set_value(".dates input", "2027-01-05")
+    tab.type_keys(".dates input", "1212")
+    tab.wait_until("location.search == '?from=2027-12-12'")
+    tab.run("history.back()")
+    tab.wait_until("document.querySelector('.dates input').value == '2027-01-05'")
+
+    tab.type_keys(".dates label:last-of-type input", "12")
+    tab.wait_for(".dates input:invalid")
+    tab.click(".dates button")
+    tab.wait_for(".dates:not(:has(:invalid))")
 
 
 class QuietHandler(http.server.SimpleHTTPRequestHandler):
@@ -234,6 +270,7 @@ def main():
             tab.navigate("Page.reload")
             tab.wait_for("#rows-used")
             used = tab.run("document.querySelector('#rows-used').textContent")
+            check_typing(tab)
         finally:
             tab.close()
 
