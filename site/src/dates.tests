@@ -137,6 +137,12 @@ test "only the range's synonyms are copied" {
   expect tab.copied() == "undo => undo, revert\n"
 }
 
+test "the made-up month's own first and last days give every figure and list as it was" {
+  set_time_limit(120s)
+  shown = css(".lede, .outcome, .versions, .stop, .findings ol, .findings footer, tbody")
+  expect open_tab("/?from=2026-11-02&to=2026-11-29").texts(shown) == open_tab("/").texts(shown)
+}
+
 test "the first made-up month splits in two, and its example is still whole" {
   set_time_limit(120s)
   (link, start, end) = each(

@@ -63,6 +63,9 @@ pub fn toggle_phrase(phrase: Text) {
 pub fn choose_version(version: Version?) { show(Filter { ..@filter, version }) }
 
 pub fn choose_days(days: Days, step_name: Str = "") {
+  // Picking dates never changes the log that's kept, or the saved visits.
+  claim never uses Storage
+
   show(Filter { ..@filter, days }, step_name: step_name)
 }
 

@@ -42,6 +42,21 @@ proof fn at_most_two(visitors: Set<Int>, one: Int, other: Int) {
   claim visitors.size <= 2
 }
 
+// Picking dates that leave nothing out can't change a list.
+pub proof fn whole_range_is_no_range(
+  evidence: Evidence,
+  version: Version?,
+  days: Days,
+  settings: Settings,
+) {
+  require every attempt in evidence.attempts { days.covers(attempt) }
+
+  claim if report_on(evidence, version, settings, days: days) returns report
+      and report_on(evidence, version, settings) returns whole {
+    identical(report, whole)
+  }
+}
+
 // On one version, a writer is never told both that a phrase misses a page and that it buries it.
 pub proof fn no_synonym_is_buried(
   evidence: Evidence,
