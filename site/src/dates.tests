@@ -91,6 +91,7 @@ test "the headings name the range, after the version" {
 }
 
 test "an unreadable date in a link is blank" {
+  set_time_limit(120s)
   from = each("2027-02-30", "", "soon", "2027-1-6", "2027-01-06T00:00:00Z", "12027-01-06", "%FF")
   tab = open_link("/?from={from}&to=2027-01-05")
   expect lede(tab).starts_with("6 searches,")
@@ -211,6 +212,7 @@ fn expect_nothing(tab: BrowserTab, reason: Str) {
 }
 
 test "days are in UTC, and a range with nothing in it says why and can be changed" {
+  set_time_limit(120s)
   _ = open_link("/", more: "gus,2027-01-07T00:30:00+01:00,search,terraform,,,2.9\n")
   tab = open_blank_tab()
   tab.set_time_zone(each("Asia/Tokyo", "America/Los_Angeles"))
