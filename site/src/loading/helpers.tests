@@ -29,3 +29,29 @@ pub fn with_bad_rows() -> Text {
     + ",2027-01-04T09:00:00Z,search,rollback,,,2.10\n"
     + "eve,2027-01-04T09:00:00Z,click,,,/keys,\n"
 }
+
+// That many different visitors each make the searches, ten seconds apart. Only the last gets
+// results, which are just the page that they settle on unless they're given.
+pub fn searching(
+  visitors: Int,
+  queries: [Str],
+  opens: Str = "",
+  results: Str = "",
+  version: Str = "",
+) -> Text {
+  var rows = ""
+  for number in 1..=visitors {
+    visitor = "{queries.map(query => query.first_bytes(20)).join("/")} {opens} {number}"
+    for i, query in queries {
+      listed = if i < queries.size - 1 { "" } else if results == "" { opens } else { results }
+      rows.add("{visitor},2027-01-04T09:00:{i}0Z,search,{query},{listed},,{version}\n")
+    }
+
+    if opens != "" { rows.add("{visitor},2027-01-04T09:01:00Z,click,,,{opens},\n") }
+  }
+
+  rows
+}
+
+// Each row has an address, a title and a text.
+pub fn pages_of(rows: [Str]) -> Text { "page,title,text\n{rows.join("\n")}" }

@@ -1,6 +1,8 @@
 import test_tabs { BrowserTab, css, open_tab, wait }
 import ../loaded_page { choose_files, figures, load, open_loaded }
-import ../loading/helpers { five_pages, header, rewording, three_rewordings, with_bad_rows }
+import ../loading/helpers {
+  five_pages, header, pages_of, rewording, searching, three_rewordings, with_bad_rows,
+}
 
 with test_tabs
 
@@ -157,6 +159,26 @@ test "a kept log that's been damaged can be forgotten" {
     == ["The log that this browser kept couldn't be opened. Load it again, or forget it."]
   tab.click("Forget my log")
   expect tab.count(css(".alert")) == 0 and tab.stored_file("own-log") is none
+}
+
+test "a stack trace that two visitors pasted loads, survives a reload and can be forgotten" {
+  set_time_limit(120s)
+  lines =
+    List.filled_by(each(300, 3000), n => "Error: file package/module{n}.py line {n} in module")
+  pages =
+    pages_of(["/err,Errors,error errors file files line lines module modules package packages"])
+
+  tab = open_tab("/")
+  load(tab, header + searching(3, ["terraform"]) + searching(2, [lines.join(" ")]), pages: pages)
+  for _ in 0..2 {
+    expect figures(tab) == ["0", "0", "0", "5", "0"]
+    expect tab.texts(css(".finding")) == ["terraform 3 visitors"]
+    tab.reload()
+    wait(1s)
+  }
+
+  tab.click("Forget my log")
+  expect heading(tab) == first_month and figures(tab) == ["581", "220", "25", "345", "20"]
 }
 
 test "two tabs that load at once end with the same log, and forget it together" {
