@@ -5,8 +5,8 @@ Times are those of the page's own thread, so other work on the machine doesn't c
 run on a slow machine, so a step fails only at three times its limit. Set LEEWAY=1 for the limits
 themselves. To stand in for a phone, set SLOWDOWN=4, which goes by the clock.
 """
-import csv, datetime, functools, http.server, itertools, json, os, random, shutil, string
-import subprocess, sys, tempfile, threading, time
+import contextlib, csv, datetime, functools, http.server, itertools, json, os, random, select
+import shutil, string, subprocess, sys, tempfile, threading, time
 
 LOAD_SECONDS, CLICK_SECONDS = 10, 1
 LEEWAY = float(os.environ.get("LEEWAY", "3"))
@@ -84,9 +84,16 @@ class Tab:
             pass_fds=[theirs_in, theirs_out], stderr=subprocess.DEVNULL)
         os.close(theirs_in), os.close(theirs_out)
         self.replies, self.unread, self.count, self.session = ours_in, b"", 0, {}
-        self.loads = 0
-        target = self.send("Target.createTarget", url="about:blank")
-        self.session = self.send("Target.attachToTarget", flatten=True, **target)
+        self.loads, self.target = 0, None
+        self.open()
+
+    def open(self):
+        """It takes the place of the tab that was open, even one that's frozen."""
+        self.session, before = {}, self.target
+        self.target = self.send("Target.createTarget", url="about:blank")
+        if before:
+            self.send("Target.closeTarget", **before)
+        self.session = self.send("Target.attachToTarget", flatten=True, **self.target)
         self.run("document.readyState")
         self.send("Page.enable")
         self.send("Performance.enable", timeDomain="timeTicks" if SLOWDOWN > 1 else "threadTicks")
@@ -98,6 +105,8 @@ class Tab:
         os.write(self.out, json.dumps(message).encode() + b"\0")
         while True:
             while b"\0" not in self.unread:
+                if not select.select([self.replies], [], [], 100)[0]:
+                    sys.exit("The page is frozen.")
                 self.unread += os.read(self.replies, 1 << 20) or sys.exit("Chromium has gone.")
             message, self.unread = self.unread.split(b"\0", 1)
             message = json.loads(message)
@@ -148,6 +157,13 @@ class Tab:
         field = self.send("Runtime.evaluate", expression=f"document.querySelector({json.dumps(selector)})")
         self.send("DOM.setFileInputFiles", files=[path], objectId=field["result"]["objectId"])
 
+    def load(self, folder):
+        """The dialog is already open."""
+        self.choose("#log-file input", f"{folder}/log.csv")
+        self.choose("#pages-file input", f"{folder}/pages.csv")
+        self.wait_for(".load-log .primary:enabled")
+        self.click(".load-log .primary")
+
     def seconds_worked(self):
         """It first waits for the page to be drawn."""
         self.run("new Promise(done => requestAnimationFrame(() => requestAnimationFrame(done)))")
@@ -163,10 +179,7 @@ class Tab:
 def steps(tab, folder):
     """Each has a name, a limit and what to do."""
     def load():
-        tab.choose("#log-file input", f"{folder}/log.csv")
-        tab.choose("#pages-file input", f"{folder}/pages.csv")
-        tab.wait_for(".load-log .primary:enabled")
-        tab.click(".load-log .primary")
+        tab.load(folder)
         tab.wait_for("#rows-used")
 
     def click(name, selector, text=""):
@@ -241,38 +254,46 @@ class QuietHandler(http.server.SimpleHTTPRequestHandler):
         pass
 
 
-def main():
+@contextlib.contextmanager
+def built_page(handler=QuietHandler):
+    """Gives a tab that shows the built page, the page's address, and a folder for files."""
     names = [os.environ.get("CHROME_PATH", "chromium"), "chromium-browser", "google-chrome"]
     chromium = next(filter(None, map(shutil.which, names)), None)
     if not chromium:
         with open(os.environ["SKIP_FILE"], "w") as file:
             file.write("There's no Chromium.")
-        return
+        sys.exit()
 
-    handler = functools.partial(QuietHandler, directory=os.environ["SITE"])
+    handler = functools.partial(handler, directory=os.environ["SITE"])
     server = http.server.ThreadingHTTPServer(("127.0.0.1", 0), handler)
     threading.Thread(target=server.serve_forever, daemon=True).start()
-    slow = []
+    address = f"http://127.0.0.1:{server.server_port}/"
     with tempfile.TemporaryDirectory(ignore_cleanup_errors=True) as folder:
-        rows = write_month(folder)
         tab = Tab(chromium, folder)
         try:
-            tab.navigate("Page.navigate", url=f"http://127.0.0.1:{server.server_port}/")
+            tab.navigate("Page.navigate", url=address)
             tab.wait_for(".masthead")
-            for name, limit, step in steps(tab, folder):
-                before = tab.seconds_worked()
-                step()
-                seconds = tab.seconds_worked() - before
-                print(f"{seconds:6.2f} s  {name}", flush=True)
-                if seconds > limit * LEEWAY:
-                    slow.append(name)
-
-            tab.navigate("Page.reload")
-            tab.wait_for("#rows-used")
-            used = tab.run("document.querySelector('#rows-used').textContent")
-            check_typing(tab)
+            yield tab, address, folder
         finally:
             tab.close()
+
+
+def main():
+    slow = []
+    with built_page() as (tab, _, folder):
+        rows = write_month(folder)
+        for name, limit, step in steps(tab, folder):
+            before = tab.seconds_worked()
+            step()
+            seconds = tab.seconds_worked() - before
+            print(f"{seconds:6.2f} s  {name}", flush=True)
+            if seconds > limit * LEEWAY:
+                slow.append(name)
+
+        tab.navigate("Page.reload")
+        tab.wait_for("#rows-used")
+        used = tab.run("document.querySelector('#rows-used').textContent")
+        check_typing(tab)
 
     if used != f"{rows:,} rows were used, and 0 left out.":
         sys.exit(f"After a reload, the page says: {used}")
