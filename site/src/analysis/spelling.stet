@@ -1,7 +1,7 @@
 // Groups the spellings of a phrase. It has no dictionary, and learns from the log and the docs.
 import ./lookup { Neighbors, starting_with }
 import ./searches { Search }
-import ./typos { has_short_slip, is_typo_of }
+import ./typos { has_short_slip, is_short, is_typo_of }
 import ./words { is_filler, keywords_in, words_in, would_find }
 
 // A slip gives way only to a word or a phrase that's at least this many times as common.
@@ -15,6 +15,10 @@ const visitors_for_whole_word = 2
 
 // Whole words are only an opening if this many times as many visitors go on to one longer phrase.
 const opening_majority = 5
+
+// A search of more characters than this was pasted. Its spelling is left alone, and teaches
+// nothing.
+const longest_spelt = 300
 
 type Reading = itself | variant_of(Text) | start_of(Text)
 
@@ -70,7 +74,9 @@ pub fn Wording.phrase(self) -> Text {
 
 pub fn Speller.new(searches: [Search], vocabulary: [Text]) -> Speller {
   var texts = Map<Text, Set<Int>>()
-  for search in searches { texts.get_or_insert(search.text, Set()).add(search.visitor) }
+  for search in searches {
+    if not is_pasted(search.text) { texts.get_or_insert(search.text, Set()).add(search.visitor) }
+  }
 
   var speller = Speller { usage: usage_in(texts, vocabulary) }
   words = speller.usage.keys()
@@ -101,6 +107,8 @@ pub fn Speller.new(searches: [Search], vocabulary: [Text]) -> Speller {
   speller
 }
 
+fn is_pasted(text: Str) -> Bool { text.char_count() > longest_spelt }
+
 // A short word says too little by itself, so it's judged by how common its whole phrase is.
 fn Speller.short_slips_in(self, wordings: Map<Wording, Set<Int>>) -> Map<List<Text>, List<Text>> {
   finished = wordings.keys()
@@ -130,12 +138,15 @@ fn Speller.short_slips_in(self, wordings: Map<Wording, Set<Int>>) -> Map<List<Te
   mended
 }
 
-// A phrase, and each spelling of it with a plural from the docs, since "apsp" is a slip for "apps".
+// A phrase, and each spelling of it with a short plural from the docs, since "apsp" is a slip for
+// "apps".
 fn Speller.with_plurals(self, words: List<Text>) -> List<List<Text>> {
   var spellings: List<List<Text>> = [words]
   for i, word in words {
     plural = "{word}s"
-    if @singular(plural) == word { spellings.push(words[..i] + [plural] + words[i + 1..]) }
+    if is_short(plural) and @singular(plural) == word {
+      spellings.push(words[..i] + [plural] + words[i + 1..])
+    }
   }
 
   spellings
@@ -217,6 +228,10 @@ fn Speller.read_word(self, word: Str, usual_words: UsualWords) -> Reading {
 
 pub fn Speller.read(self, text: Str) -> Wording {
   if @known.get(text) is some(wording) { return wording }
+  if is_pasted(text) {
+    keywords = keywords_in(text)
+    return Wording { is_finished: not keywords.is_empty(), words: keywords }
+  }
 
   var words = List<Text>(), is_finished = false
   typed = @with_halves_joined(words_in(text))
@@ -246,7 +261,7 @@ pub fn Speller.read_as_found(self, text: Str, page: [Text]) -> Wording {
   claim if would_find(keywords_in(text), page) { would_find(result.words, page) }
 
   (usual, typed) = (@read(text), keywords_in(text))
-  if fits(usual.words, page) or not fits(typed, page) { return usual }
+  if usual.words == typed or fits(usual.words, page) or not fits(typed, page) { return usual }
   words = typed.map(start => @completed(start, page))
   Wording { words: words.map(word => @singular(word)), is_finished: words == typed }
 }

@@ -245,6 +245,14 @@ test "a singular isn't half-typed, however many more type its plural" {
   expect learn([("apps", 20), ("app", 1)], vocabulary: pairs).read("app").is_finished
 }
 
+test "a search of over 300 characters keeps its spelling, and doesn't change another's" {
+  size = each(300, 301)
+  padded = ["undo depoly", "docker"].map(text => "{"¿".repeat(size - text.size)}{text}")
+  speller = learn([("undo deploy", 4), (padded[0], 1), (padded[1], 4), ("docekr", 1)])
+  expect phrase(speller, padded[0]) == if size == 300 { "undo deploy" } else { "undo depoly" }
+  expect phrase(speller, "docekr") == if size == 300 { "docker" } else { "docekr" }
+}
+
 // A slow model, which compares every word and phrase with every other.
 fn plain_speller(searches: [Search], vocabulary: [Text]) -> Speller {
   var speller = Speller { usage: plain_usage(searches, vocabulary) }
@@ -288,7 +296,11 @@ fn Speller.plain_short_slips(
     if meant is some(at) {
       mended[wording.words] = usual_spellings[at].1.words
     } else {
-      usual_spellings.append(@with_plurals(wording.words).map(spelling => (spelling, wording)))
+      usual_spellings.push((wording.words, wording))
+      for i, word in wording.words {
+        if @singular("{word}s") != word { continue }
+        usual_spellings.push((wording.words[..i] + ["{word}s"] + wording.words[i + 1..], wording))
+      }
     }
   }
 

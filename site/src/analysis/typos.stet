@@ -26,10 +26,11 @@ pub fn has_short_slip(words: [Text], usual: [Text]) -> Bool {
   false
 }
 
+pub fn is_short(word: Str) -> Bool { shortest_with_slip <= word.char_count() < shortest_with_typo }
+
 fn is_short_slip(word: Str, usual: Str, is_alone: Bool) -> Bool {
+  if not is_short(usual) or not is_one_slip_from(word, usual) { return false }
   (typed, meant) = (word.char_list(), usual.char_list())
-  if not shortest_with_slip <= meant.size < shortest_with_typo { return false }
-  if not is_one_slip_from(word, usual) { return false }
 
   // Swapping or doubling a letter seldom makes another word.
   is_doubled = any i in 0..meant.size { typed == meant[..i + 1] + meant[i..] }

@@ -3,6 +3,7 @@ import ../analysis/attempts { Attempt }
 import ../analysis/settings { Settings }
 import ../analysis/steps { Step }
 import ../analysis/docs { Doc, Docs, Version }
+import ../analysis/words { words_among }
 import ./counting { are_exactly, visitors_who }
 import ./groups { Groups, count_in_group, grouped }
 import ./history { History, is_straying }
@@ -47,8 +48,8 @@ fn change_from(step: Step, attempt: Attempt) -> Change? {
   doc = try attempt.settled_on
   if not step.wording.is_finished { return none }
   (before, after) = (step.wording.words, attempt.last_step().wording.words)
-  dropped = before.filter(word => not after.has(word))
-  added = after.filter(word => not before.has(word))
+  dropped = words_among(before, after, is_among: false)
+  added = words_among(after, before, is_among: false)
   if dropped.is_empty() or added.is_empty() { return none }
   Change { from: dropped.join(" "), to: added.join(" "), doc }
 }
