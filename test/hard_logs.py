@@ -10,6 +10,7 @@ sys.dont_write_bytecode = True
 from real_month import LEEWAY, QuietHandler, built_page
 
 LOAD_SECONDS, QUERY_BYTES = 2, 150_000
+FIRST_MONTH = "581 220 25 345 20"
 NOUNS = ["error", "file", "line", "module", "package", "app", "key", "log"]
 
 
@@ -44,7 +45,7 @@ def expect(what, found, wanted):
 def forget(tab):
     tab.click("button", "Forget my log")
     tab.wait_until("!document.querySelector('#rows-used, .alert')")
-    expect("Once the log is forgotten", figures(tab), "581 220 25 345 20")
+    expect("Once the log is forgotten", figures(tab), FIRST_MONTH)
 
 
 def long_queries(tab, _, folder):
@@ -106,6 +107,7 @@ def poison(tab, fault):
 
 def expect_way_back(tab, when):
     tab.wait_until("!!document.querySelector('#rows-used, .alert') || document.body.innerText.includes('went wrong.')")
+    expect(f"{when}, the figures", figures(tab), FIRST_MONTH)
     alerts = tab.run("[...document.querySelectorAll('.alert')].map(it => it.textContent).join()")
     can_forget = tab.run("document.body.innerText.includes('Forget my log')")
     expect(f"{when}, says so and offers to forget it", ("couldn't be" in alerts, can_forget), (True, True))
@@ -113,8 +115,9 @@ def expect_way_back(tab, when):
 
 def panics(tab, _, folder):
     # A visitor's name is first met in reading the files, and a word in working out the attempts.
+    # The other visitors are there because a small map isn't one of the browser's.
     for visitor, query in [("ann", "poison"), ("poison", "cron")]:
-        write_log(folder, [visitor], [query])
+        write_log(folder, [visitor, *range(20)], [query])
         load(tab, folder)
         tab.wait_for("#rows-used")
         script = poison(tab, "throw new RangeError('poisoned')")
@@ -125,6 +128,22 @@ def panics(tab, _, folder):
         tab.send("Page.removeScriptToEvaluateOnNewDocument", **script)
         tab.navigate("Page.reload")
         tab.wait_for(".masthead")
+
+
+def no_storage(tab, _, folder):
+    write_log(folder, ["ann"], ["cron"])
+    load(tab, folder)
+    tab.wait_for("#rows-used")
+    source = "IDBFactory.prototype.open = () => { throw new DOMException('refused', 'SecurityError') }"
+    script = tab.send("Page.addScriptToEvaluateOnNewDocument", source=source)
+    tab.navigate("Page.reload")
+    tab.wait_for(".alert")
+    tab.click("button", "Forget my log")
+    tab.wait_until("document.querySelector('.alert')?.textContent.includes('erase')")
+    tab.send("Page.removeScriptToEvaluateOnNewDocument", **script)
+    tab.navigate("Page.reload")
+    tab.wait_for("#rows-used")
+    forget(tab)
 
 
 def freezes(tab, address, folder):
@@ -146,6 +165,6 @@ def freezes(tab, address, folder):
 
 if __name__ == "__main__":
     with built_page(Handler) as page:
-        for part in [long_queries, panics, freezes]:
+        for part in [long_queries, panics, no_storage, freezes]:
             if part.__name__ in sys.argv[1:] or len(sys.argv) == 1:
                 part(*page)

@@ -1,3 +1,4 @@
+import error_boundary { ErrorBoundary }
 import site
 import widgets/dialog
 import widgets/toasts
@@ -20,13 +21,20 @@ view Page() {
     if my_log.is_opening {
       <p class="opening" role="status"><span class="spinner"></span>" Reading the log…"</p>
     } else {
-      <Masthead/>
-      <LoadSummary/>
-      <Analysis key={my_log.edition}/>
+      <ErrorBoundary on.failure={give_up()}>
+        <Masthead/>
+        <LoadSummary/>
+        <Analysis key={my_log.edition}/>
+      </ErrorBoundary>
     }
     <dialog.ConfirmDialog/>
     <toasts.ToastList/>
   </main>
+}
+
+// Several views may fail on one log, and it's only set aside once.
+fn give_up() {
+  if dashboard.is_own_log { my_log.set_aside() } else if my_log.trouble != :not_shown { toasts.show("Something went wrong.", kind: :error) }
 }
 
 view Analysis() {

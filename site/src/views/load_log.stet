@@ -14,8 +14,11 @@ const bad_rows_shown = 10
 pub view LoadButtons() {
   var is_open = false
 
-  if my_log.loaded is not none or my_log.trouble is :not_opened | :not_erased {
+  if my_log.loaded is not none or my_log.trouble is not none {
     <button on.click={my_log.forget()}><Icon name={icons.trash_2}/>"Forget my log"</button>
+  }
+  if my_log.trouble is :not_shown | :cut_short {
+    <button on.click={my_log.open_kept()}>"Try again"</button>
   }
   <button on.click={@is_open = true}><Icon name={icons.folder_open}/>"Load my log"</button>
   if @is_open { <LoadDialog on.close={@is_open = false}/> }

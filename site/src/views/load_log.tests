@@ -181,6 +181,55 @@ test "a stack trace that two visitors pasted loads, survives a reload and can be
   expect heading(tab) == first_month and figures(tab) == ["581", "220", "25", "345", "20"]
 }
 
+// The browser has a log, and a note that some tab is working on it.
+fn open_during_work() -> BrowserTab {
+  tab = open_tab("/")
+  load(tab, three_rewordings())
+  tab.store(:local, "showing-own-log", "true")
+  tab.reload()
+  wait(1s)
+  expect heading(tab) == first_month
+  expect tab.texts(css(".alert"))
+    == ["Your log couldn't be shown last time, so it's been set aside. Try again, or forget it."]
+  tab
+}
+
+test "a log that the page never finished showing is set aside, and can be forgotten" {
+  tab = open_during_work()
+  tab.click("Forget my log")
+  for _ in 0..2 {
+    expect tab.count(css(".alert")) == 0 and tab.stored_file("own-log") is none
+    tab.reload()
+    wait(1s)
+  }
+}
+
+test "it comes back when the reader tries again, or when another tab turns out to have finished" {
+  tab = open_during_work()
+  if each(true, false) {
+    tab.click("Try again")
+  } else {
+    tab.store(:local, "showing-own-log", "false")
+  }
+
+  for _ in 0..2 {
+    wait(1s)
+    expect_three_rewordings(tab)
+    expect tab.count(css(".alert")) == 0
+    tab.reload()
+  }
+}
+
+test "a log isn't set aside by a reload or a second tab, whenever they come" {
+  first = open_loaded(three_rewordings())
+  first.reload()
+  wait(each(0ms, 50ms, 100ms, 150ms, 200ms, 250ms))
+  tab = if each(true, false) { open_tab("/") } else { first }
+  if tab == first { tab.reload() }
+  wait(1s)
+  for it in [first, tab] { expect_three_rewordings(it) }
+}
+
 test "two tabs that load at once end with the same log, and forget it together" {
   (first, second) = (open_tab("/"), open_tab("/"))
   choose_files(first, three_rewordings(), name: "first.csv")
