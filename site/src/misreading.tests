@@ -1,0 +1,43 @@
+// Small logs whose words are easy to misread, and what the page makes of them.
+import test_tabs { BrowserTab, css }
+import ./loaded_page { figures, open_loaded }
+import ./loading/helpers { header, pages_of, searching }
+
+with test_tabs
+
+fn findings(tab: BrowserTab) -> List<Text> { tab.texts(css(".finding")) }
+
+fn open_with_re_run(rows: Str) -> BrowserTab {
+  pages = pages_of(["/undo,Reverting,Revert a release and re-run it", "/keys,Keys,Create a key"])
+  open_loaded(header + rows, pages: pages)
+}
+
+test "“re” is half-typed, though a page says “re-run”" {
+  tab = open_with_re_run(searching(3, ["re"], results: "/undo"))
+  expect figures(tab) == ["0", "0", "0", "0", "3"]
+  expect findings(tab).is_empty()
+}
+
+test "going on from “re” isn't a rewording" {
+  tab = open_with_re_run(searching(3, ["re", "keys"], opens: "/keys"))
+  expect figures(tab) == ["3", "0", "0", "0", "0"]
+  expect findings(tab).is_empty()
+}
+
+test "“re” is read as a longer word of the page that it found" {
+  tab = open_with_re_run(searching(3, ["rollback", "re"], opens: "/undo"))
+  expect findings(tab) == ["rollback → reverting Leads to Reverting. 3 visitors"]
+}
+
+test "two letters are finished if they're in a title, or come after another word" {
+  tab = open_loaded(
+    header
+      + searching(3, ["ci"], opens: "/c", results: "/1 /2 /3 /c")
+      + searching(3, ["static ip"], opens: "/n", results: "/1 /2 /3 /n"),
+    pages: pages_of(["/c,CI,Avoid circular steps", "/n,Networking,A static IP or IPv6"]),
+  )
+  expect findings(tab) == [
+    "CI Result 4 for ci. 1 2 3 4 3 visitors",
+    "Networking Result 4 for static ip. 1 2 3 4 3 visitors",
+  ]
+}
