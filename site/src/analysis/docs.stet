@@ -62,6 +62,10 @@ pub fn Docs.words_of(self, doc: Doc) -> [Text] {
   if @words.get(doc) is some(words) { words[..] } else { [] }
 }
 
+pub fn Docs.title_words(self) -> List<Text> {
+  @listings.keys().flat_map(doc => words_in(@listings[doc].title))
+}
+
 // What the dashboard calls a page. No two that are listed have the same name.
 pub fn Docs.name(self, doc: Doc) -> Text {
   listing = @listings.get(doc) else return Text(doc)

@@ -1,4 +1,5 @@
 // Groups the spellings of a phrase. It has no dictionary, and learns from the log and the docs.
+import unicode
 import ./lookup { Neighbors, starting_with }
 import ./searches { Search }
 import ./typos { has_short_slip, is_short, is_typo_of }
@@ -25,6 +26,8 @@ type Reading = itself | variant_of(Text) | start_of(Text)
 // `readings` has only the words that aren't read as themselves.
 pub type Speller {
   usage: Map<Text, Usage>,
+  // A search of only these letters is half-typed, even if they stand alone somewhere in the docs.
+  first_letters: Set<Text>,
   readings: Map<Text, Reading> = Map(),
   // The usual words of each phrase that has a slip in a short word.
   mended: Map<List<Text>, List<Text>> = Map(),
@@ -65,20 +68,27 @@ type Usage { is_in_docs: Bool = false, typed_by: Set<Int> = Set(), continued_by:
 
 // A search's keywords in their usual spelling. It's unfinished if it stops in the middle of one, or
 // in the middle of a far commoner phrase.
-pub data Wording { words: List<Text>, is_finished: Bool }
+pub data Wording { words: List<Text>, is_finished: Bool, last_word: LastWord = :whole }
+
+// Half a word is either read as the word that it seems to start, or left as it was typed.
+pub type LastWord = whole | completed | half
 
 // A loaded log may have a page that was opened from an empty box, and that too needs a name.
 pub fn Wording.phrase(self) -> Text {
   if @words.is_empty() { "(no words)" } else { @words.join(" ") }
 }
 
-pub fn Speller.new(searches: [Search], vocabulary: [Text]) -> Speller {
+pub fn Speller.new(searches: [Search], vocabulary: [Text], title_words: [Text] = []) -> Speller {
   var texts = Map<Text, Set<Int>>()
   for search in searches {
     if not is_pasted(search.text) { texts.get_or_insert(search.text, Set()).add(search.visitor) }
   }
 
-  var speller = Speller { usage: usage_in(texts, vocabulary) }
+  var speller = Speller {
+    usage: usage_in(texts, vocabulary),
+    first_letters: first_letters_in(vocabulary, title_words),
+  }
+
   words = speller.usage.keys()
     .filter(word => not is_filler(word))
     .sorted_by(word => (-speller.weight(word), -word.size, word[..]))
@@ -108,6 +118,21 @@ pub fn Speller.new(searches: [Search], vocabulary: [Text]) -> Speller {
 }
 
 fn is_pasted(text: Str) -> Bool { text.char_count() > longest_spelt }
+
+// The log can't tell the "re" of "re-run" from "ci", so only a title makes a word of so few
+// letters.
+fn first_letters_in(vocabulary: [Text], title_words: [Text]) -> Set<Text> {
+  var starts = Set<Text>()
+  for word in vocabulary {
+    for size in 1..min(3, word.size) {
+      if word[size - 1] is not 'a'..='z' { break }
+      starts.add(word[..size])
+    }
+  }
+
+  for word in title_words { _ = starts.swap_remove(word) }
+  starts
+}
 
 // A short word says too little by itself, so it's judged by how common its whole phrase is.
 fn Speller.short_slips_in(self, wordings: Map<Wording, Set<Int>>) -> Map<List<Text>, List<Text>> {
@@ -233,26 +258,31 @@ pub fn Speller.read(self, text: Str) -> Wording {
     return Wording { is_finished: not keywords.is_empty(), words: keywords }
   }
 
-  var words = List<Text>(), is_finished = false
+  is_first_letters = @first_letters.has(unicode.trim(text).lower_ascii())
+  var words = List<Text>(), last_word = LastWord.whole
   typed = @with_halves_joined(words_in(text))
   for i, word in typed {
     if is_filler(word) { continue }
-    is_finished = true
     match @readings.get(word) else Reading.itself {
-      :variant_of(usual) => words.push(usual)
-
       // Only the last word can be half-typed, since the visitor went on from the others.
       :start_of(usual) if i == typed.size - 1 => {
         words.push(usual)
-        is_finished = false
+        last_word = :completed
       }
+      _ if is_first_letters => return Wording {
+        words: [word],
+        is_finished: false,
+        last_word: :half,
+      }
+      :variant_of(usual) => words.push(usual)
       else => words.push(word)
     }
   }
 
   words = words.map(word => @singular(word))
   if @mended.get(words) is some(usual) { words = usual }
-  Wording { is_finished: is_finished and not @openings.has(words.join(" ")), words }
+  is_finished = not words.is_empty() and last_word == :whole and not @openings.has(words.join(" "))
+  Wording { words, is_finished, last_word }
 }
 
 // Reads a search that found a page, whose words show what was meant better than the log can. "te"
@@ -261,9 +291,13 @@ pub fn Speller.read_as_found(self, text: Str, page: [Text]) -> Wording {
   claim if would_find(keywords_in(text), page) { would_find(result.words, page) }
 
   (usual, typed) = (@read(text), keywords_in(text))
+  if usual.last_word == :half and @longer_in(page, typed[0]) is some(word) {
+    return Wording { words: [@singular(word)], is_finished: false, last_word: :completed }
+  }
+
   if usual.words == typed or fits(usual.words, page) or not fits(typed, page) { return usual }
   words = typed.map(start => @completed(start, page))
-  Wording { words: words.map(word => @singular(word)), is_finished: words == typed }
+  Wording { ..usual, words: words.map(word => @singular(word)), is_finished: words == typed }
 }
 
 fn fits(keywords: [Text], page: [Text]) -> Bool {
@@ -275,9 +309,13 @@ fn fits(keywords: [Text], page: [Text]) -> Bool {
 fn Speller.completed(self, start: Text, page: [Text]) -> Text {
   claim result == start or page.has(result)
 
-  if page.has(start) { return start }
-  longer = page.filter(word => word.starts_with(start) and not is_filler(word))
-  longer.max_by(word => @weight(word)) else start
+  if page.has(start) { start } else { @longer_in(page, start) else start }
+}
+
+// The commonest of the words that go on from `start`.
+fn Speller.longer_in(self, words: [Text], start: Str) -> Text? {
+  longer = words.filter(word => word != start and word.starts_with(start) and not is_filler(word))
+  longer.max_by(word => @weight(word))
 }
 
 // Reads "roll back" as "rollback", if that's at least as common as one of its halves.

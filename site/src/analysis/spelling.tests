@@ -48,7 +48,8 @@ test "a word that was split is joined, but one missing space doesn't join a phra
 
 test "a search that stops inside its last word is unfinished" {
   speller = learn([("terraform plan", 8), ("terra", 1), ("terrafor", 1), ("terra plan", 1)])
-  expect speller.read("terra") == Wording { words: ["terraform"], is_finished: false }
+  expect speller.read("terra")
+    == Wording { words: ["terraform"], is_finished: false, last_word: :completed }
   expect not speller.read("terrafor").is_finished
   expect speller.read("terra plan") == Wording { words: ["terra", "plan"], is_finished: true }
   expect not speller.read("how to").is_finished
@@ -56,7 +57,8 @@ test "a search that stops inside its last word is unfinished" {
 
 test "the start of a word in the docs is unfinished, however many stop there" {
   speller = learn([("enviro", 30), ("secret", 30)], vocabulary: ["environment", "secrets"])
-  expect speller.read("enviro") == Wording { words: ["environment"], is_finished: false }
+  expect speller.read("enviro")
+    == Wording { words: ["environment"], is_finished: false, last_word: :completed }
   expect speller.read("secret") == Wording { words: ["secrets"], is_finished: true }
 }
 
@@ -195,7 +197,8 @@ test "two words aren't joined into one that's only half-typed" {
 test "half-typed searches don't make a phrase usual, but a slip in one is still mended" {
   expect phrase(learn([("api ke", 9), ("aip key", 1)], vocabulary: ["key"]), "aip key") == "aip key"
   speller = learn([("api key", 9), ("aip key", 1), ("aip ke", 1)])
-  expect speller.read("aip ke") == Wording { words: ["api", "key"], is_finished: false }
+  expect speller.read("aip ke")
+    == Wording { words: ["api", "key"], is_finished: false, last_word: :completed }
 }
 
 test "those who slip count towards the phrase that makes another an opening" {
@@ -209,7 +212,7 @@ test "the last word of a common phrase isn't an opening" {
 test "a search that found a page keeps its usual spelling only if the page has that" {
   speller = learn([("terraform", 9), ("teammate", 2), ("setup", 5), ("set up", 1), ("te", 1)])
   expect speller.read_as_found("te", ["team", "teammate"])
-    == Wording { words: ["teammate"], is_finished: false }
+    == Wording { words: ["teammate"], is_finished: false, last_word: :completed }
   expect speller.read_as_found("te", ["team", "terraform"]).phrase() == "terraform"
   expect speller.read_as_found("set up", ["set", "up", "upload"])
     == Wording { words: ["set", "up"], is_finished: true }
@@ -227,7 +230,8 @@ test "whatever is read as a plural in the docs is read as its singular" {
     vocabulary: pairs,
   )
   expect speller.read("certifcates") == Wording { words: ["certificate"], is_finished: true }
-  expect speller.read("cert") == Wording { words: ["certificate"], is_finished: false }
+  expect speller.read("cert")
+    == Wording { words: ["certificate"], is_finished: false, last_word: :completed }
   expect phrase(speller, "apsp") == "app"
   expect phrase(speller, "pre-views") == "preview"
 }
@@ -236,7 +240,7 @@ test "a search that's read by its page's words has the singular too" {
   speller =
     learn([("ceremony", 9), ("cer", 1), ("setup", 5), ("set up apps", 1)], vocabulary: pairs)
   expect speller.read_as_found("cer", ["certificates"])
-    == Wording { words: ["certificate"], is_finished: false }
+    == Wording { words: ["certificate"], is_finished: false, last_word: :completed }
   expect speller.read_as_found("set up apps", ["set", "up", "apps"])
     == Wording { words: ["set", "up", "app"], is_finished: true }
 }
@@ -255,7 +259,13 @@ test "a search of over 300 characters keeps its spelling, and doesn't change ano
 
 // A slow model, which compares every word and phrase with every other.
 fn plain_speller(searches: [Search], vocabulary: [Text]) -> Speller {
-  var speller = Speller { usage: plain_usage(searches, vocabulary) }
+  starts = searches.map(search => search.text).filter(text => {
+    text.size <= 2
+      and text.bytes.all(byte => byte is 'a'..='z')
+      and vocabulary.any(word => word != text and word.starts_with(text))
+  })
+
+  var speller = Speller { usage: plain_usage(searches, vocabulary), first_letters: Set.of(starts) }
   words = speller.usage.keys()
     .filter(word => not is_filler(word))
     .sorted_by(word => (-speller.weight(word), -word.size, word[..]))

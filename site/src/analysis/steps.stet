@@ -104,7 +104,7 @@ pub fn steps_in(searches: [Search], docs: Docs, settings: Settings) -> List<Step
   }
 
   runs = runs_of(searches, (search, next) => is_still_typing(search, next, settings))
-  speller = Speller(runs.map(run => run[run.size - 1]), docs.vocabulary)
+  speller = Speller(runs.map(run => run[run.size - 1]), docs.vocabulary, title_words: docs.title_words())
   titles = docs.listings.keys().group_by(doc => speller.read(docs.listings[doc].title).phrase())
   steps = runs.map(run => Step(run, speller, titles, docs, settings))
   proof flat_map_same(steps, step => step.searches, runs, run => run)
