@@ -41,3 +41,26 @@ test "two letters are finished if they're in a title, or come after another word
     "Networking Result 4 for static ip. 1 2 3 4 3 visitors",
   ]
 }
+
+fn open_with_sign_up(rows: Str) -> BrowserTab {
+  log = header + searching(15, ["sign up"], opens: "/up") + rows
+  open_loaded(log, pages: pages_of(["/login,Login,", "/up,Sign up,"]))
+}
+
+test "“sign in” is finished, however many search “sign up”, and “sign” isn't" {
+  tab = open_with_sign_up(searching(3, ["sign in", "login"], opens: "/login"))
+  expect figures(tab) == ["15", "3", "0", "0", "0"]
+  expect findings(tab) == ["sign → login Leads to Login. 3 visitors"]
+  expect figures(open_with_sign_up(searching(3, ["sign"]))) == ["15", "0", "0", "0", "3"]
+}
+
+fn open_with_login(rows: Str) -> BrowserTab {
+  pages = pages_of(["/login,Login,", "/out,Output,Each log is kept. Read your logs"])
+  open_loaded(header + searching(15, ["login"], opens: "/login") + rows, pages: pages)
+}
+
+test "“logs” is finished, however many search “login”, and “log” isn't" {
+  tab = open_with_login(searching(3, ["logs"], opens: "/out", results: "/1 /2 /3 /4 /out"))
+  expect findings(tab) == ["Output Result 5 for log. 1 2 3 4 5 3 visitors"]
+  expect figures(open_with_login(searching(3, ["log"]))) == ["15", "0", "0", "0", "3"]
+}
