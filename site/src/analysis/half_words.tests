@@ -47,3 +47,45 @@ test "one or two letters that start a word in the docs are half-typed, unless a 
     expect attempt.outcome == if is_half_typed { :unfinished } else { :nothing }
   }
 }
+
+// All are in the docs, so that only a commoner phrase can make a search of them half-typed.
+const whole_words: List<Text> = ["log", "logs", "login", "sign", "signal", "key", "keys"]
+const fillers: List<Text> = ["in", "to", "the"]
+
+// The same words, as somebody might type them.
+fn disguised(phrase: Str, edit rng: random.Rng) -> Text {
+  slipped = match rng.below(4) {
+    0 => phrase.replace("signal", "singal")
+    1 => phrase.upper_ascii()
+    else => phrase
+  }
+
+  if rng.chance(0.3) { "how to {slipped}" } else { slipped }
+}
+
+test "a far commoner phrase excuses just the searches that start it, as somebody typed it" (
+  seed: Seed,
+) {
+  var rng = random.new(seed)
+  popular = some_of(whole_words, 1, edit rng) + some_of(whole_words + fillers, 2, edit rng)
+
+  // It's most of a start of that phrase, so that it's often only just one, or only just not.
+  kept = popular[..rng.below(popular.size)]
+  tried = (
+    kept + some_of(if kept.is_empty() { whole_words } else { whole_words + fillers }, 1, edit rng)
+  ).join(" ")
+  rows = searching(15, [disguised(popular.join(" "), edit rng)], opens: "/a")
+    + searching(3, [disguised(tried, edit rng)])
+
+  // Enough type “signal” in another phrase for “singal” to be a slip.
+  attempts = attempts_of(rows + searching(40, ["red signal"], opens: "/a"), [
+    "/a,Red,{whole_words.join(" ")}",
+  ])
+  usual = attempts.first_where(it => it.outcome.is_success and not typed(it).starts_with("red"))
+    else panic("fifteen found it")
+  for attempt in attempts.filter(it => not it.outcome.is_success) {
+    is_same = attempt.last_step().phrase() == usual.last_step().phrase()
+    is_half_typed = popular.join(" ").starts_with(tried) and not is_same
+    expect attempt.outcome == if is_half_typed { :unfinished } else { :nothing }
+  }
+}
