@@ -2,7 +2,7 @@
 import unicode
 import ./lookup { Neighbors, starting_with }
 import ./searches { Search }
-import ./typos { has_short_slip, is_short, is_typo_of }
+import ./typos { has_short_slip, is_one_slip_from, is_short, is_typo_of }
 import ./words { is_filler, keywords_in, words_in, would_find }
 
 // A slip gives way only to a word or a phrase that's at least this many times as common.
@@ -31,7 +31,6 @@ pub type Speller {
   readings: Map<Text, Reading> = Map(),
   // The usual words of each phrase that has a slip in a short word.
   mended: Map<List<Text>, List<Text>> = Map(),
-  openings: Set<Text> = Set(),
   // How each text in the log is read, since most come up many times.
   known: Map<Text, Wording> = Map(),
 }
@@ -112,8 +111,8 @@ pub fn Speller.new(searches: [Search], vocabulary: [Text], title_words: [Text] =
   }
 
   speller.mended = speller.short_slips_in(wordings)
-  speller.openings = speller.openings_in(wordings)
   speller.known = Map.of(texts.keys(), text => (text, speller.read(text)))
+  for text in speller.openings_in(texts) { speller.known[text].is_finished = false }
   speller
 }
 
@@ -193,18 +192,43 @@ fn Speller.keeps_words_of_docs(self, words: [Text], usual: [Text]) -> Bool {
   every i, word in words { word == usual[i] or not @usage[word].is_in_docs }
 }
 
-fn Speller.openings_in(self, wordings: Map<Wording, Set<Int>>) -> Set<Text> {
-  var typed_by = Map<Text, Set<Int>>()
-  for wording, visitors in wordings {
-    words = @mended.get(wording.words) else wording.words
-    typed_by.get_or_insert(words.join(" "), Set()).add_all(visitors)
+// The texts that are only the start of a far commoner phrase, as somebody typed it. Grouping alone
+// would make "sign in" the start of "sign up", and "logs" the start of "login".
+fn Speller.openings_in(self, texts: Map<Text, Set<Int>>) -> List<Text> {
+  spellings = texts.keys().group_by(text => @known[text].words.join(" "))
+  var typed_by = Map<Text, Int>()
+  for phrase, group in spellings {
+    typed_by[phrase] = Set.of(group.flat_map(text => texts[text].keys())).size
   }
 
-  phrases = typed_by.keys().sorted()
-  Set.of(phrases.filter(opening => {
-    least = opening_majority * typed_by[opening].size
-    starting_with(opening, phrases).any(phrase => typed_by[phrase].size >= least)
-  }))
+  phrases = spellings.keys().filter(phrase => not phrase.is_empty()).sorted()
+  phrases.flat_map(opening => {
+    least = opening_majority * typed_by[opening]
+    commoner = starting_with(opening, phrases).filter(phrase => typed_by[phrase] >= least)
+    if commoner.is_empty() { return [] }
+    longer = commoner.flat_map(phrase => spellings[phrase].map(text => @as_typed(text))).sorted()
+    spellings[opening].filter(text => not starting_with(@as_typed(text), longer).is_empty())
+  })
+}
+
+// A text's words without slips or leading fillers. A space follows if its last word was ended, so
+// that "c++" isn't the start of "cache".
+fn Speller.as_typed(self, text: Str) -> Text {
+  (words, meant) = (words_in(text), @known[text].words)
+  first = words.find_where(word => not is_filler(word)) else words.size
+  mended = words[first..].map(word => @without_slip(word, meant)).join(" ")
+  if text.char_list().last() is some(last) and unicode.is_word_char(last) {
+    mended
+  } else {
+    "{mended} "
+  }
+}
+
+// A plural isn't a slip for its singular, nor the other way round.
+fn Speller.without_slip(self, word: Text, meant: [Text]) -> Text {
+  forms = meant + meant.map(usual => "{usual}s")
+  if is_filler(word) or @is_in_docs(word) or forms.has(word) or meant.has("{word}s") { return word }
+  forms.first_where(form => is_one_slip_from(word, form)) else word
 }
 
 fn usage_in(texts: Map<Text, Set<Int>>, vocabulary: [Text]) -> Map<Text, Usage> {
@@ -281,8 +305,7 @@ pub fn Speller.read(self, text: Str) -> Wording {
 
   words = words.map(word => @singular(word))
   if @mended.get(words) is some(usual) { words = usual }
-  is_finished = not words.is_empty() and last_word == :whole and not @openings.has(words.join(" "))
-  Wording { words, is_finished, last_word }
+  Wording { is_finished: not words.is_empty() and last_word == :whole, words, last_word }
 }
 
 // Reads a search that found a page, whose words show what was meant better than the log can. "te"

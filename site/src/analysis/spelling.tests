@@ -205,6 +205,32 @@ test "those who slip count towards the phrase that makes another an opening" {
   expect not learn([("api key", 14), ("aip key", 1), ("api", 3)]).read("api").is_finished
 }
 
+// Three visitors search for `text`, and 50 for `popular`.
+fn is_excused(text: Str, popular: Str) -> Bool {
+  vocabulary: List<Text> = ["log", "logs", "c", "api", "environment", "setup"]
+
+  // A slip is only a slip beside a commoner spelling.
+  usual = [("staging environment", 100), ("logs", if text == "lgos" { 6 } else { 0 })]
+  not learn([(text, 3), (popular, 50)] + usual, vocabulary: vocabulary).read(text).is_finished
+}
+
+test is_excused {
+  "API", "api key"                      => true
+  "api?", "api key"                     => true
+  "how to log", "login"                 => true
+  "log", "how to login"                 => true
+  "enviroment", "environment variables" => true
+  "environment", "enviroment variables" => true
+  "api for", "api for go"               => true
+  "logs", "logs filter"                 => true
+  "api for", "api key"                  => false
+  "apis", "api key"                     => false
+  "logs", "log filter"                  => false
+  "lgos", "login"                       => false
+  "log?", "login"                       => false
+  "c++", "cache"                        => false
+}
+
 test "the last word of a common phrase isn't an opening" {
   expect learn([("api key", 15), ("key", 1)]).read("key").is_finished
 }
@@ -283,7 +309,8 @@ fn plain_speller(searches: [Search], vocabulary: [Text]) -> Speller {
   }
 
   speller.mended = speller.plain_short_slips(wordings)
-  speller.openings = speller.plain_openings(wordings)
+  speller.known = Map.of(searches, search => (search.text, speller.read(search.text)))
+  for text in speller.plain_openings(searches) { speller.known[text].is_finished = false }
   speller
 }
 
@@ -317,16 +344,18 @@ fn Speller.plain_short_slips(
   mended
 }
 
-fn Speller.plain_openings(self, wordings: Map<Wording, Set<Int>>) -> Set<Text> {
-  var typed_by = Map<Text, Set<Int>>()
-  for wording, visitors in wordings {
-    words = @mended.get(wording.words) else wording.words
-    typed_by.get_or_insert(words.join(" "), Set()).add_all(visitors)
+fn Speller.plain_openings(self, searches: [Search]) -> List<Text> {
+  var typed_by = Map<List<Text>, Set<Int>>()
+  for search in searches {
+    typed_by.get_or_insert(@known[search.text].words, Set()).add(search.visitor)
   }
 
-  Set.of(typed_by.keys().filter(opening => {
-    least = opening_majority * typed_by[opening].size
-    typed_by.any((phrase, visitors) => visitors.size >= least and phrase.starts_with(opening))
+  texts = @known.keys()
+  texts.filter(opening => texts.any(text => {
+    (start, whole) = (@known[opening].words, @known[text].words)
+    typed_by[whole].size >= opening_majority * typed_by[start].size
+      and whole.join(" ").starts_with(start.join(" "))
+      and @as_typed(text).starts_with(@as_typed(opening))
   }))
 }
 

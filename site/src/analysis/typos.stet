@@ -41,7 +41,7 @@ fn is_short_slip(word: Str, usual: Str, is_alone: Bool) -> Bool {
   not is_alone and typed.size != meant.size and typed[0] == meant[0]
 }
 
-fn is_one_slip_from(word: Str, usual: Str) -> Bool {
+pub fn is_one_slip_from(word: Str, usual: Str) -> Bool {
   (typed, meant) = differing_parts(word, usual)
   if (typed + meant).any(unicode.is_digit) { return false }
   match (typed.size, meant.size) {
