@@ -1,6 +1,6 @@
 // Small logs whose words are easy to misread, and what the page makes of them.
 import test_tabs { BrowserTab, css }
-import ./loaded_page { figures, open_loaded }
+import ./loaded_page { figures, load, open_loaded }
 import ./loading/helpers { header, pages_of, searching }
 
 with test_tabs
@@ -63,4 +63,16 @@ test "“logs” is finished, however many search “login”, and “log” isn
   tab = open_with_login(searching(3, ["logs"], opens: "/out", results: "/1 /2 /3 /4 /out"))
   expect findings(tab) == ["Output Result 5 for log. 1 2 3 4 5 3 visitors"]
   expect figures(open_with_login(searching(3, ["log"]))) == ["15", "0", "0", "0", "3"]
+}
+
+test "“te” is “team” only once a search for that has returned the page, and is never “terraform”" {
+  log = header + searching(10, ["terraform"]) + searching(3, ["permissions", "te"], opens: "/roles")
+  pages = pages_of(["/roles,Roles,"])
+  tab = open_loaded(log, pages: pages)
+  expect figures(tab) == ["0", "3", "0", "10", "0"]
+  expect findings(tab) == ["terraform 10 visitors"]
+  expect tab.is_visible("permissions → te") and tab.texts(css("#synonyms footer p")).is_empty()
+
+  load(tab, log + searching(3, ["team"], opens: "/roles"), pages: pages)
+  expect findings(tab) == ["permissions → team Leads to Roles. 3 visitors", "terraform 10 visitors"]
 }
