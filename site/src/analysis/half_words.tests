@@ -1,5 +1,6 @@
 // Generated logs, to check which searches are taken as half-typed and what they're read as.
 import random
+import ../findings/report { Evidence, report_on }
 import ../loading/helpers { header, pages_of, searching }
 import ../loading/own_log { read_log }
 import ./attempts { Attempt, attempts_in }
@@ -87,5 +88,52 @@ test "a far commoner phrase excuses just the searches that start it, as somebody
     is_same = attempt.last_step().phrase() == usual.last_step().phrase()
     is_half_typed = popular.join(" ").starts_with(tried) and not is_same
     expect attempt.outcome == if is_half_typed { :unfinished } else { :nothing }
+  }
+}
+
+const rival_words: List<Text> = ["team", "teapot", "terraform", "theme", "red", "revert", "role"]
+
+// The site finds the page by a search whose words each start one of `words`.
+fn finds(query: Str, words: [Text]) -> Bool {
+  query.words().list().all(start => words.any(word => word.starts_with(start)))
+}
+
+test "half a word is read as words that are known to find its page, or else makes no synonym" (
+  seed: Seed,
+) {
+  var rng = random.new(seed)
+
+  // The site knows all that's on the page, and the pages file only some of it.
+  on_page = some_of(rival_words + ["add", "the"], 6, edit rng)
+  listed = on_page.filter(_ => rng.chance(0.4))
+  before = if rng.chance(0.3) { "add " } else { "" }
+  var rows = "", known = rival_words.map(it => before + it).filter(it => finds(it, listed))
+  for query in rival_words.flat_map(word => [word, "add {word}"].list()) {
+    if rng.chance(0.5) { continue }
+    results = if finds(query, on_page) { "/a" } else { "" }
+    rows.add(searching(rng.between(1, 4), [query], results: results))
+    if results != "" { known.push(query) }
+  }
+
+  starts: List<Text> = ["t", "te", "tea", "ter", "th", "r", "re", "rev"]
+  half = before + starts[rng.below(starts.size)]
+  rows.add(searching(3, ["permissions", half], opens: "/a"))
+  log = read_log(header + rows, pages_of([
+    "/a,A,{listed.join(" ")}",
+    "/all,All,{rival_words.join(" ")}",
+  ]))
+  attempts = attempts_in(log.searches, log.docs, Settings {})
+  found = attempts.filter(it => it.outcome == :reworded).map(it => it.last_step().phrase())
+  synonyms = report_on(Evidence(attempts, log.docs), none, Settings {}).synonyms
+
+  expect found.size == 3
+  meant = known.filter(query => query.starts_with(half))
+  if meant.is_empty() {
+    expect found == [half, half, half] and synonyms.is_empty()
+  } else {
+    expect meant.has(found[0]) and synonyms.map(it => it.change.to) == [found[0]]
+
+    // What the page says comes first.
+    expect finds(found[0], listed) == meant.any(query => finds(query, listed))
   }
 }
