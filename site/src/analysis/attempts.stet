@@ -162,8 +162,8 @@ pub fn attempts_in(log: [Search], docs: Docs, settings: Settings) -> List<Attemp
   // A search that's left unfinished counts as a phrase only if it found a page.
   claim every step in all_steps { step.is_phrase_if_meant(settings) }
 
-  // No guess at a spelling credits a page to words that it doesn't have.
-  claim every step in all_steps { step.is_read_as_found(docs, settings) }
+  // No guess at a word credits a page to words that aren't known to find it.
+  claim every step in all_steps { step.is_read_as_found(all_steps, docs, settings) }
 
   // A step is joined to the one before it if it goes on from that, and is otherwise kept apart.
   claim every attempt in result {

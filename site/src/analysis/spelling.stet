@@ -312,15 +312,47 @@ pub fn Speller.read(self, text: Str) -> Wording {
 // may usually be the start of "terraform", but not for someone who opens Team roles.
 pub fn Speller.read_as_found(self, text: Str, page: [Text]) -> Wording {
   claim if would_find(keywords_in(text), page) { would_find(result.words, page) }
-
-  (usual, typed) = (@read(text), keywords_in(text))
-  if usual.last_word == :half and @longer_in(page, typed[0]) is some(word) {
-    return Wording { words: [@singular(word)], is_finished: false, last_word: :completed }
+  claim if result.last_word == :completed { would_find(result.words, page) }
+  claim if result.last_word == :half {
+    not result.is_finished and result.words.last() == keywords_in(text).last()
   }
 
+  (usual, typed) = (@read(text), keywords_in(text))
+  if usual.last_word != :whole { return @read_half_as_found(usual, typed, page) }
   if usual.words == typed or fits(usual.words, page) or not fits(typed, page) { return usual }
   words = typed.map(start => @completed(start, page))
-  Wording { ..usual, words: words.map(word => @singular(word)), is_finished: words == typed }
+  Wording { words: words.map(word => @singular(word)), is_finished: words == typed }
+}
+
+// Half a word stays as it was typed unless the page has all of the words that it's read as.
+fn Speller.read_half_as_found(self, usual: Wording, typed: [Text], page: [Text]) -> Wording {
+  if usual.last_word == :completed and fits(usual.words, page) { return usual }
+
+  start = typed[typed.size - 1]
+  before = if fits(typed, page) {
+    typed[..typed.size - 1].map(word => @singular(@completed(word, page)))
+  } else {
+    usual.words[..usual.words.size - 1].list()
+  }
+
+  word = @longer_in(page, start) else start
+  words = before + [@singular(word)]
+  if page.has(word) and fits(words, page) {
+    Wording { words, is_finished: false, last_word: :completed }
+  } else {
+    Wording { words: before + [start], is_finished: false, last_word: :half }
+  }
+}
+
+// Reads a search that ends in half a word as whichever of the phrases finishes that word.
+pub fn Speller.read_as_one_of(self, half: Wording, phrases: [List<Text>]) -> Wording {
+  claim result == half
+    or (result.last_word == :completed and not result.is_finished and phrases.has(result.words))
+
+  last = half.words.size - 1
+  alike = phrases.filter(words => words.size == last + 1 and words[..last] == half.words[..last])
+  word = @longer_in(alike.map(words => words[last]).sorted(), half.words[last]) else return half
+  Wording { words: half.words[..last] + [word], is_finished: false, last_word: :completed }
 }
 
 fn fits(keywords: [Text], page: [Text]) -> Bool {

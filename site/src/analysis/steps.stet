@@ -1,11 +1,12 @@
 // A step is one phrase that a visitor tried, with the half-typed searches that led up to it.
+import ./credit { is_fair, wordings_of }
 import ./docs { Doc, Docs }
 import ./runs { runs_of }
 import ./searches { Search }
 import ./settings { Settings }
 import ./spelling { Speller, Wording }
 import ./typing { is_half_typed, is_still_typing }
-import ./words { keywords_in, would_find }
+import ./words { would_find }
 
 pub type Step {
   pub readonly searches: List<Search>,
@@ -24,25 +25,17 @@ pub type Step {
 
 fn Step.new(
   searches: [Search],
-  speller: Speller,
+  wording: Wording,
   titles: Map<Text, List<Doc>>,
-  docs: Docs,
   settings: Settings,
 ) -> Step {
   proved require searches.size > 0
   proved require every i in 1..searches.size { searches[i - 1].visitor == searches[i].visitor }
   proved require every i in 1..searches.size { searches[i - 1].version == searches[i].version }
-  claim identical(result.searches, searches)
+  claim identical(result.searches, searches) and identical(result.wording, wording)
   claim result.is_phrase_if_meant(settings)
-  claim result.is_read_as_found(docs, settings)
 
-  last = searches[searches.size - 1]
-  settled_on = last.settled_on(settings)
-  wording = match settled_on {
-    some(doc) => speller.read_as_found(last.text, docs.words_of(doc))
-    none => speller.read(last.text)
-  }
-
+  settled_on = searches[searches.size - 1].settled_on(settings)
   (joined, is_phrase) = (wording.phrase(), wording.is_finished or settled_on is not none)
   title_of = titles.get(joined) else []
   Step { searches, wording, joined, is_phrase, title_of }
@@ -74,12 +67,17 @@ pub spec fn Step.is_phrase_if_meant(self, settings: Settings) -> Bool {
   @is_phrase == (@wording.is_finished or not @search().found_no_page(settings))
 }
 
-// If what was typed found a page, so would the phrase that gets the credit.
-pub spec fn Step.is_read_as_found(self, docs: Docs, settings: Settings) -> Bool {
+// The phrase that gets the credit for a page would find it: by the page's words, or because a
+// finished search for that phrase returned it.
+pub spec fn Step.is_read_as_found(self, all: [Step], docs: Docs, settings: Settings) -> Bool {
   opaque
-  @settled_on(settings) is not some(doc)
-    or not would_find(keywords_in(@search().text), docs.words_of(doc))
-    or would_find(@wording.words, docs.words_of(doc))
+  doc = @settled_on(settings) else return true
+  was_returned = any other in all {
+    other.wording.is_finished and other.wording.words == @wording.words and other.search().results.has(doc)
+  }
+
+  page = docs.words_of(doc)
+  is_fair(@wording, @search().text, page, would_find(@wording.words, page) or was_returned)
 }
 
 pub fn Step.settled_on(self, settings: Settings) -> Doc? { @search().settled_on(settings) }
@@ -97,16 +95,18 @@ pub fn steps_in(searches: [Search], docs: Docs, settings: Settings) -> List<Step
 
   claim every step in result { step.is_typed_in_one_go(settings) }
   claim every step in result { step.is_phrase_if_meant(settings) }
-  claim every step in result { step.is_read_as_found(docs, settings) }
+  claim every step in result { step.is_read_as_found(result, docs, settings) }
 
   claim every step in result {
     every search in step.half_typed() { search.settled_on(settings) is none }
   }
 
   runs = runs_of(searches, (search, next) => is_still_typing(search, next, settings))
-  speller = Speller(runs.map(run => run[run.size - 1]), docs.vocabulary, title_words: docs.title_words())
+  lasts = runs.map(run => run[run.size - 1])
+  speller = Speller(lasts, docs.vocabulary, title_words: docs.title_words())
   titles = docs.listings.keys().group_by(doc => speller.read(docs.listings[doc].title).phrase())
-  steps = runs.map(run => Step(run, speller, titles, docs, settings))
+  wordings = wordings_of(lasts, speller, docs, settings)
+  steps = List.filled_by(runs.size, i => Step(runs[i], wordings[i], titles, settings))
   proof flat_map_same(steps, step => step.searches, runs, run => run)
   steps
 }

@@ -23,11 +23,12 @@ pub data Synonym {
 }
 
 // The attempt settled on the change's page. `from` is the words that only this step had, and `to`
-// is those that only the last step had.
+// is those that only the last step had, which doesn't end in half a word that nothing explains.
 spec fn is_change(change: Change, step: Step, attempt: Attempt) -> Bool {
   (before, after) = (step.wording.words, attempt.steps[attempt.steps.size - 1].wording.words)
   attempt.settled_on == change.doc
     and step.wording.is_finished
+    and attempt.steps[attempt.steps.size - 1].wording.last_word != :half
     and is_what_lacks(change.from, before, after)
     and is_what_lacks(change.to, after, before)
 }
@@ -46,7 +47,7 @@ fn change_from(step: Step, attempt: Attempt) -> Change? {
   claim every change: Change { (result == change) == is_change(change, step, attempt) }
 
   doc = try attempt.settled_on
-  if not step.wording.is_finished { return none }
+  if not step.wording.is_finished or attempt.last_step().wording.last_word == :half { return none }
   (before, after) = (step.wording.words, attempt.last_step().wording.words)
   dropped = words_among(before, after, is_among: false)
   added = words_among(after, before, is_among: false)

@@ -1,0 +1,79 @@
+// Decides which words get the credit for a search that found a page.
+import ./docs { Doc, Docs }
+import ./searches { Search }
+import ./settings { Settings }
+import ./spelling { Speller, Wording }
+import ./words { keywords_in, would_find }
+
+// `is_known_to_find` says whether its words would find the page that it settled on.
+pub spec fn is_fair(wording: Wording, text: Str, page: [Text], is_known_to_find: Bool) -> Bool {
+  typed = keywords_in(text)
+  (is_known_to_find or not would_find(typed, page))
+    and (is_known_to_find or wording.last_word != :completed)
+    and (wording.last_word != :half or wording.words.last() == typed.last())
+}
+
+spec fn was_returned(doc: Doc, words: [Text], searches: [Search], wordings: [Wording]) -> Bool {
+  any i in 0..searches.size {
+    wordings[i].is_finished and wordings[i].words == words and searches[i].results.has(doc)
+  }
+}
+
+// How each of the searches is read.
+pub fn wordings_of(
+  searches: [Search],
+  speller: Speller,
+  docs: Docs,
+  settings: Settings,
+) -> List<Wording> {
+  claim result.size == searches.size
+  claim every i, search in searches {
+    if search.settled_on(settings) is some(doc) {
+      (words, page) = (result[i].words, docs.words_of(doc))
+      is_fair(result[i], search.text, page, would_find(words, page) or was_returned(doc, words, searches, result))
+    }
+  }
+
+  by_page = searches.map(search => match search.settled_on(settings) {
+    some(doc) => speller.read_as_found(search.text, docs.words_of(doc))
+    none => speller.read(search.text)
+  })
+
+  // If a page's own words don't finish half a word, the searches that returned the page may.
+  returning = phrases_returning(searches, by_page, settings)
+  List.filled_by(searches.size, i => {
+    if by_page[i].last_word == :half and searches[i].settled_on(settings) is some(doc) {
+      speller.read_as_one_of(by_page[i], returning[doc].keys())
+    } else {
+      by_page[i]
+    }
+  })
+}
+
+// For each page that half a word found, the words of the finished searches that returned it.
+fn phrases_returning(
+  searches: [Search],
+  wordings: [Wording],
+  settings: Settings,
+) -> Map<Doc, Set<List<Text>>> {
+  proved require wordings.size == searches.size
+  claim every doc, phrases in result {
+    every words in phrases { was_returned(doc, words, searches, wordings) }
+  }
+
+  var returning = Map<Doc, Set<List<Text>>>()
+  for i, search in searches {
+    if wordings[i].last_word == :half and search.settled_on(settings) is some(doc) {
+      returning[doc] = Set()
+    }
+  }
+
+  for i, search in searches {
+    if not wordings[i].is_finished { continue }
+    for doc in search.results {
+      if edit returning.get(doc) is some(phrases) { phrases.add(wordings[i].words) }
+    }
+  }
+
+  returning
+}
