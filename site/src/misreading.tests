@@ -76,3 +76,20 @@ test "“te” is “team” only once a search for that has returned the page, 
   load(tab, log + searching(3, ["team"], opens: "/roles"), pages: pages)
   expect findings(tab) == ["permissions → team Leads to Roles. 3 visitors", "terraform 10 visitors"]
 }
+
+test "a version number stays as it was typed, in the lists and in the copied file" {
+  tab = open_loaded(
+    header
+      + searching(3, ["upgrade to 3.0"])
+      + searching(3, ["upgrade 30"])
+      + searching(3, ["ssl 1.2", "tls 1.3"], opens: "/t"),
+    pages: pages_of(["/k,Kept,Kept for 30 days or 12 months", "/t,TLS,Supports TLS 1.3"]),
+  )
+  expect findings(tab).sorted() == [
+    "ssl 1.2 → tls 1.3 Leads to TLS. 3 visitors",
+    "upgrade 3.0 3 visitors",
+    "upgrade 30 3 visitors",
+  ]
+  tab.click("Copy as synonyms.txt")
+  expect tab.copied() == "ssl 1.2 => ssl 1.2, tls 1.3\n"
+}
