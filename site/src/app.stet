@@ -34,7 +34,11 @@ view Page() {
 
 // Several views may fail on one log, and it's only set aside once.
 fn give_up() {
-  if dashboard.is_own_log { my_log.set_aside() } else if my_log.trouble != :not_shown { toasts.show("Something went wrong.", kind: :error) }
+  if dashboard.is_own_log {
+    my_log.set_aside()
+  } else if my_log.trouble != :not_shown {
+    toasts.show("Something went wrong.", kind: :error)
+  }
 }
 
 view Analysis() {

@@ -30,7 +30,12 @@ pub fn wordings_of(
   claim every i, search in searches {
     if search.settled_on(settings) is some(doc) {
       (words, page) = (result[i].words, docs.words_of(doc))
-      is_fair(result[i], search.text, page, would_find(words, page) or was_returned(doc, words, searches, result))
+      is_fair(
+        result[i],
+        search.text,
+        page,
+        would_find(words, page) or was_returned(doc, words, searches, result),
+      )
     }
   }
 

@@ -73,7 +73,9 @@ pub spec fn Step.is_read_as_found(self, all: [Step], docs: Docs, settings: Setti
   opaque
   doc = @settled_on(settings) else return true
   was_returned = any other in all {
-    other.wording.is_finished and other.wording.words == @wording.words and other.search().results.has(doc)
+    other.wording.is_finished
+      and other.wording.words == @wording.words
+      and other.search().results.has(doc)
   }
 
   page = docs.words_of(doc)

@@ -47,7 +47,9 @@ pub fn searching(
       rows.add("{visitor},2027-01-04T09:00:{i}0Z,search,{query},{listed},,{version}\n")
     }
 
-    if opens != "" { rows.add("{visitor},2027-01-04T09:01:00Z,click,,,{opens},\n") }
+    if opens != "" {
+      rows.add("{visitor},2027-01-04T09:01:00Z,click,,,{opens},\n")
+    }
   }
 
   rows
