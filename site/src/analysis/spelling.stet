@@ -3,7 +3,7 @@ import unicode
 import ./lookup { Neighbors, starting_with }
 import ./searches { Search }
 import ./typos { has_short_slip, is_one_slip_from, is_short, is_typo_of }
-import ./words { is_filler, keywords_in, words_in, would_find }
+import ./words { ends_with_digit, is_filler, keywords_in, starts_with_digit, words_in, would_find }
 
 // A slip gives way only to a word or a phrase that's at least this many times as common.
 const majority = 2
@@ -257,8 +257,9 @@ fn Speller.outweighs(self, usual: Str, word: Str) -> Bool {
 // Each of `usual_words` is in the docs, or at least as common as `word`.
 fn Speller.read_word(self, word: Str, usual_words: UsualWords) -> Reading {
   // Half a word must never be a failure, so the whole one needs no majority. The site finds a page
-  // by the start of any of its words, however many people stop there.
-  longer = usual_words.longer_than(word)
+  // by the start of any of its words, however many people stop there. But "3.1" isn't half of
+  // "3.10".
+  longer = if word.has('.') and ends_with_digit(word) { [] } else { usual_words.longer_than(word) }
 
   plural = "{word}s"
   if longer.has(plural) { return :variant_of(plural) }
@@ -364,7 +365,7 @@ fn fits(keywords: [Text], page: [Text]) -> Bool {
 fn Speller.completed(self, start: Text, page: [Text]) -> Text {
   claim result == start or page.has(result)
 
-  if page.has(start) { start } else { @longer_in(page, start) else start }
+  if page.has(start) or ends_with_digit(start) { start } else { @longer_in(page, start) else start }
 }
 
 // The commonest of the words that go on from `start`.
@@ -390,6 +391,7 @@ fn Speller.with_halves_joined(self, words: [Text]) -> List<Text> {
 fn Speller.is_one_word(self, first: Str, second: Str) -> Bool {
   whole = first + second
   @usage.has(whole)
+    and not (ends_with_digit(first) and starts_with_digit(second))
     and not @readings.has(whole)
     and @weight(whole) >= min(@weight(first), @weight(second))
 }

@@ -46,6 +46,13 @@ test "a word that was split is joined, but one missing space doesn't join a phra
   expect phrase(speller, "undo deploy") == "undo deploy"
 }
 
+test "a word and a number may be joined, and a version is whole though it starts another" {
+  speller =
+    learn([("node18", 6), ("node 18", 1), ("upgrade 3.1", 1)], vocabulary: ["3.10", "3.1.2"])
+  expect phrase(speller, "node 18") == "node18"
+  expect speller.read("upgrade 3.1") == Wording { words: ["upgrade", "3.1"], is_finished: true }
+}
+
 test "a search that stops inside its last word is unfinished" {
   speller = learn([("terraform plan", 8), ("terra", 1), ("terrafor", 1), ("terra plan", 1)])
   expect speller.read("terra")
@@ -360,7 +367,8 @@ fn Speller.plain_openings(self, searches: [Search]) -> List<Text> {
 }
 
 fn Speller.plain_reading(self, word: Str, usual_words: [Text]) -> Reading {
-  longer = usual_words.filter(usual => usual.starts_with(word))
+  is_version = word.has('.') and word[word.size - 1].is_digit()
+  longer = usual_words.filter(usual => usual.starts_with(word) and not is_version)
 
   plural = "{word}s"
   if longer.has(plural) { return :variant_of(plural) }

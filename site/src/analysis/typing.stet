@@ -2,6 +2,7 @@
 import unicode
 import ./searches { Search }
 import ./settings { Settings }
+import ./words { ends_with_digit, starts_with_digit }
 
 // Nobody reads a list of results in less time than this.
 const glance = 1.5s
@@ -63,6 +64,14 @@ fn extends_inner_word(typed: Str, longer: Str) -> Bool {
 }
 
 fn is_mid_word(typed: Str, rest: Str) -> Bool {
+  if typed.strip_suffix(".") is some(number) {
+    return ends_with_digit(number) and starts_with_digit(rest)
+  }
+
+  if rest.strip_prefix(".") is some(number) {
+    return ends_with_digit(typed) and starts_with_digit(number)
+  }
+
   typed.char_list().last() is some(last)
     and unicode.is_word_char(last)
     and rest.char_list().first() is some(next)

@@ -37,3 +37,9 @@ test "nobody finishes another visitor's word, or one from another version" {
   expect not folds(search(0, "cac"), search(1, "cache", visitor: 2))
   expect not folds(search(0, "cac"), search(1, "cache", version: :v2_8))
 }
+
+test "a number is one word, on either side of its dot" {
+  expect folds(search(0, each("tls 1", "tls 1.")), search(300, "tls 1.3"))
+  expect not folds(search(0, each("app", "app.")), search(6, "app.py"))
+  expect not folds(search(0, "tls 3.1"), search(6, "tls 30.1"))
+}

@@ -1,5 +1,6 @@
 // Decides whether two words could be one word with a slip in it.
 import unicode
+import ./words { numbers_in }
 
 // Shorter words are too often one letter from a different word, as "ssh" is from "ssl".
 const shortest_with_typo = 5
@@ -7,8 +8,8 @@ const shortest_with_typo = 5
 // Below this, even the rest of the phrase can't tell a slip from a word, as "cli" is from "ci".
 const shortest_with_slip = 3
 
-// A letter was added, dropped or changed, or two neighbors were swapped. Words with digits are
-// left alone, since "node18" isn't a slip for "node16".
+// A letter was added, dropped or changed, or two neighbors were swapped. Numbers are left alone,
+// since "node18" isn't a slip for "node16", nor for "node1.8".
 pub fn is_typo_of(word: Str, usual: Str) -> Bool {
   if word.size > usual.size + 4 or usual.size > word.size + 4 { return false }
   if usual.char_count() < shortest_with_typo { return false }
@@ -44,11 +45,13 @@ fn is_short_slip(word: Str, usual: Str, is_alone: Bool) -> Bool {
 pub fn is_one_slip_from(word: Str, usual: Str) -> Bool {
   (typed, meant) = differing_parts(word, usual)
   if (typed + meant).any(unicode.is_digit) { return false }
-  match (typed.size, meant.size) {
+  is_one_slip = match (typed.size, meant.size) {
     (0, 1) | (1, 0) | (1, 1) => true
     (2, 2) => typed == meant.reversed()
     else => false
   }
+
+  is_one_slip and numbers_in(word) == numbers_in(usual)
 }
 
 // What's left of each word without the start and the end that they share.
