@@ -77,6 +77,17 @@ test "a shared title leads to both of its pages, and versions are in the order o
   expect findings(tab).is_empty() and figures(tab)[3] == "3"
 }
 
+test "a subject names each page that has its title, and their versions" {
+  tab = open_loaded(header + three_search("git", version: "3.0"))
+  expect findings(tab)
+    == ["git Git (/old/git) is only in 2.9. Git (/git) is only in 2.10. 3 visitors"]
+  tab.click(css(".finding"))
+  expect tab.texts(css(".verdict")) == [
+    "The answer is in Git (/old/git), which not every version has.",
+    "The answer is in Git (/git), which not every version has.",
+  ]
+}
+
 test "a log with no versions has every page, and no buttons" {
   tab = open_loaded(git_and_helm().lines().map(line => "{line.cut_last(',').0}").join("\n"))
   expect figures(tab)[3] == "9"
