@@ -115,6 +115,11 @@ pub fn report_on(
     }
   }
 
+  // A subject leaves out no page that another version has for it.
+  claim every subject in result.missing {
+    every doc: Doc { (subject.elsewhere == doc) == leads_to(subject.phrases[0], doc, all_attempts) }
+  }
+
   // Where a subject's visitors strayed to is from the whole log.
   claim every it in result.missing { is_main_detour(it.detour, it.phrases, all_attempts, docs) }
 
