@@ -50,5 +50,5 @@ test "visitors who found a page that only another version has didn't stray" {
     none,
     Settings {},
   ).missing
-  expect subjects.map(it => (it.elsewhere, it.detour)) == [(some(Doc("docker")), none)]
+  expect subjects.map(it => (it.elsewhere, it.detour)) == [([Doc("docker")], none)]
 }

@@ -192,7 +192,7 @@ pub proof fn elsewhere_is_not_here(
   spec docs = evidence.docs
   claim if report_on(evidence, version, settings, days: days) returns report {
     every subject in report.missing {
-      subject.elsewhere is not some(doc) or not docs.has(version, doc)
+      every doc in subject.elsewhere { not docs.has(version, doc) }
     }
   }
 

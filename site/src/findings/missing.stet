@@ -14,8 +14,8 @@ pub data Subject {
   // The one that most attempts began with is first, and names the subject.
   phrases: List<Text>,
   visitors: Set<Int>,
-  // A page that answers it in other versions.
-  elsewhere: Doc?,
+  // The pages that answer it in other versions.
+  elsewhere: List<Doc>,
   // A page that several strayed to from its phrases, in the whole log.
   detour: Detour?,
 }
@@ -90,7 +90,7 @@ pub fn missing_subjects_in(
     attempts.filter(attempt => is_lost(attempt, answers, docs)),
     settings,
   )
-  claim every subject in result { subject.elsewhere == answers.to(subject.phrases[0]).first() }
+  claim every subject in result { subject.elsewhere == answers.to(subject.phrases[0]) }
   claim every subject in result {
     is_main_detour(subject.detour, subject.phrases, history.log, docs)
   }
@@ -115,7 +115,7 @@ pub fn missing_subjects_in(
     }
 
     invariant every subject in subjects {
-      subject.phrases.size > 0 and subject.elsewhere == answers.to(subject.phrases[0]).first()
+      subject.phrases.size > 0 and subject.elsewhere == answers.to(subject.phrases[0])
     }
 
     invariant every phrase: Text {
@@ -139,7 +139,7 @@ pub fn missing_subjects_in(
     }
 
     prove every phrase in phrases { began_with(phrase, lost) <= began_with(phrases[0], lost) }
-    elsewhere = answers.to(phrases[0]).first()
+    elsewhere = answers.to(phrases[0])
     detour = main_detour(phrases, history, docs)
     subjects.push(Subject { phrases, visitors, elsewhere, detour })
   }

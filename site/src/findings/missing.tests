@@ -70,7 +70,7 @@ test "a page that only another version has is missing from this one" {
     + visits([4, 5, 6, 7], ["docker"])
     + visits([8], ["docker"], version: :v2_8)
   expect missing(log) == ["docker: 4"]
-  expect subjects(log)[0].elsewhere == Doc("docker")
+  expect subjects(log)[0].elsewhere == [Doc("docker")]
 }
 
 test "a subject is named after what people try first" {
@@ -130,7 +130,7 @@ test "however a title is typed, it's a subject just in the versions that lack it
   (doc, version) = (each(WherryDoc.all), each(WherryVersion.all))
   typed = each("{doc.title}", "how to {doc.title.upper_ascii()}?", keywords_in(doc.title).join("-"))
   expect subjects(visits([1, 2, 3], [typed], version: version)).map(it => it.elsewhere)
-    == if has_doc(version, doc) { [] } else { [some(doc.doc())] }
+    == if has_doc(version, doc) { [] } else { [[doc.doc()]] }
 }
 
 test "a title is grouped as a search for it would be" {
@@ -144,5 +144,5 @@ test "a title is grouped as a search for it would be" {
 test "part of a title is no answer, and nor is more than one" {
   typed = each("remote", "cache", "cache remote", "release notes", "rollback database")
   expect subjects(visits([1, 2, 3], [typed])).map(it => (it.visitors.size, it.elsewhere))
-    == [(3, none)]
+    == [(3, [])]
 }

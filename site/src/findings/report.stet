@@ -107,17 +107,12 @@ pub fn report_on(
   // The details beside each finding are from that version and those days too.
   claim every synonym in result.synonyms { synonym.has_true_details(picked, all_attempts, docs) }
   claim every page in result.buried { page.has_true_details(picked) }
-  claim every subject in result.missing {
-    if subject.elsewhere is some(doc) {
-      leads_to(subject.phrases[0], doc, all_attempts)
-    } else {
-      every doc: Doc { not leads_to(subject.phrases[0], doc, all_attempts) }
-    }
-  }
 
-  // A subject leaves out no page that another version has for it.
+  // A subject names just the pages that other versions have for it.
   claim every subject in result.missing {
-    every doc: Doc { (subject.elsewhere == doc) == leads_to(subject.phrases[0], doc, all_attempts) }
+    every doc: Doc {
+      subject.elsewhere.has(doc) == leads_to(subject.phrases[0], doc, all_attempts)
+    }
   }
 
   // Where a subject's visitors strayed to is from the whole log.
@@ -182,10 +177,10 @@ pub fn Report.verdicts_on(self, phrase: Str, docs: Docs) -> List<Text> {
   }
 
   if @missing.first_where(subject => subject.phrases.has(phrase)) is some(subject) {
-    verdicts.push(match subject.elsewhere {
-      some(doc) => "The answer is in {docs.name(doc)}, which not every version has."
-      none => "No page seems to have the answer."
-    })
+    if subject.elsewhere.is_empty() { verdicts.push("No page seems to have the answer.") }
+    for doc in subject.elsewhere {
+      verdicts.push("The answer is in {docs.name(doc)}, which not every version has.")
+    }
   }
 
   verdicts

@@ -34,7 +34,7 @@ fn findings(attempts: [Attempt], listed: Docs, version: Version?) -> List<Text> 
       "{it.burial.phrase} {listed.name(it.burial.doc)} {it.visitors.size} {it.gave_up}"
     })
     + report.missing.map(it => {
-      "{it.phrases.join(", ")} {it.elsewhere.map(doc => listed.name(doc)) else ""} {it.visitors.size}"
+      "{it.phrases.join(", ")} {it.elsewhere.map(doc => listed.name(doc)).join(", ")} {it.visitors.size}"
     })
     + ["{report.held_back}"]
 }

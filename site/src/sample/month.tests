@@ -84,7 +84,7 @@ test "four visitors who stop at “bac” aren't a subject beside “backup”" 
 
 test "two visitors who move on don't put “docker” inside “terraform”" {
   subjects = report_on_month(816).missing.map(it => (it.phrases[0], it.visitors.size, it.elsewhere))
-  expect subjects[..2] == [("terraform", 42, none), ("docker", 37, some(Doc("docker")))]
+  expect subjects[..2] == [("terraform", 42, []), ("docker", 37, [Doc("docker")])]
 }
 
 test "with a version picked, only the troubles that it has are listed" {

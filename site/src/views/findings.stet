@@ -135,7 +135,7 @@ view Subjects() {
         if subject.phrases.size > 1 {
           <span class="detail">"Also tried: {subject.phrases[1..].join(", ")}."</span>
         }
-        if subject.elsewhere is some(doc) {
+        for doc in subject.elsewhere {
           <span class="detail elsewhere">
             "{dashboard.docs.name(doc)} is only in {versions_with(doc)}."
           </span>
