@@ -95,6 +95,12 @@ test "the page fits a phone" {
   expect not tab.overflows_horizontally(css("html"))
 }
 
+test "the outcomes' cards aren't cut off on a phone, and hold their names on a tablet" {
+  tab = open_with(small_log())
+  tab.resize(each(360, 800), 740)
+  expect not tab.overflows_horizontally(css(".outcomes, .outcome"))
+}
+
 test "a phrase is followed wherever it came in an attempt" {
   tab = open_with(small_log())
   tab.click("schedule 3")
