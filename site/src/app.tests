@@ -101,6 +101,23 @@ test "the outcomes' cards aren't cut off on a phone, and hold their names on a t
   expect not tab.overflows_horizontally(css(".outcomes, .outcome"))
 }
 
+test "at any width from 360 up, each card shows whole and holds its contents" {
+  set_time_limit(120s)
+  tab = test_tabs.open_tab("/")
+
+  // Each layout is tightest just above the width at which it starts, which is in whole rems.
+  for width in [360].list() + List.filled_by(62, i => 16 * (23 + i) + 1) {
+    tab.resize(width, 740)
+    expect not tab.overflows_horizontally(css("html, .outcomes, .outcome, .outcome > *, .panel"))
+    cards = tab.bounding_boxes(css(".outcome, .panel"))
+    expect cards.size == 10
+    for i, card in cards {
+      expect card.x >= 0.0 and card.x + card.width <= F64(width)
+      expect not cards[..i].any(other => other.overlaps(card))
+    }
+  }
+}
+
 test "a phrase is followed wherever it came in an attempt" {
   tab = open_with(small_log())
   tab.click("schedule 3")
