@@ -1,14 +1,17 @@
-.outcomes { display: grid; grid-template-columns: repeat(5, minmax(8.5rem, 1fr)); gap: 0.6rem; overflow-x: auto; padding: 2px; margin: -2px; }
+.outcomes { display: grid; grid-template-columns: repeat(5, minmax(0, 1fr)); gap: 0.6rem; }
 
 .outcome {
   display: grid;
-  grid-template-columns: 1fr;
+  grid-template-columns: minmax(0, 1fr);
+  grid-template-rows: 1fr auto auto;
+  align-items: start;
   gap: 0.2rem;
   padding: 0.65rem 0.9rem 0.8rem;
   border: 1px solid var(--border);
   border-radius: 12px;
   background: var(--card);
   text-align: start;
+  white-space: normal;
   transition: border-color 0.15s, background 0.15s;
 }
 .outcome:hover { border-color: var(--tone); }
@@ -17,7 +20,7 @@
   background: color-mix(in srgb, var(--tone) 12%, var(--card));
   box-shadow: 0 0 0 1px var(--tone);
 }
-.name { font-size: 0.85rem; white-space: nowrap; }
+.name { font-size: 0.85rem; }
 .name::before { content: ""; display: inline-block; width: 0.6em; height: 0.6em; margin-inline-end: 0.5em; border-radius: 50%; background: var(--tone); }
 .figure b { font-size: 1.6rem; font-weight: 600; line-height: 1.15; font-variant-numeric: tabular-nums; }
 .figure small { color: var(--muted-foreground); }
@@ -36,10 +39,18 @@
 .pick { max-width: 100%; height: auto; border-radius: 99px; white-space: normal; }
 .spelling small { color: var(--muted-foreground); }
 
+/* The cards go three and two, and then in pairs, before their names would have to wrap. */
+@media (max-width: 62rem) {
+  .outcomes { grid-template-columns: repeat(6, minmax(0, 1fr)); }
+  .outcome { grid-column: span 2; }
+  .outcome:nth-child(n + 4) { grid-column: span 3; }
+}
+
 @media (max-width: 40rem) {
-  .outcomes { grid-template-columns: 1fr 1fr; }
-  .outcome { padding: 0.4rem 0.7rem 0.6rem; }
-  .outcome:last-child { grid-column: span 2; }
+  .outcomes { gap: 0.5rem; }
+  .outcome { grid-column: span 3; padding: 0.4rem 0.55rem 0.6rem; }
+  .outcome:last-child { grid-column: span 6; }
+  .name { font-size: 0.8rem; }
   .versions { width: 100%; }
   .versions button { flex: 1 0 auto; flex-direction: column; gap: 0; height: auto; padding: 0.3rem 0.4rem; }
   .dates { display: grid; grid-template-columns: repeat(2, minmax(0, 1fr)); gap: 0.4rem 0.5rem; }
