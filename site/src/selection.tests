@@ -1,4 +1,6 @@
 import test_tabs { css, open_tab }
+import ./analysis/helpers { visits }
+import ./small_log { open_with }
 
 with test_tabs
 
@@ -46,4 +48,19 @@ test "an address that makes no sense is harmless" {
   expect tab.texts(css("#flow h2")) == ["0 attempts that tried “zebra”"]
   tab.click("Show everything")
   expect tab.count(css(".stop")) > 20
+}
+
+test "however long a picked phrase is, a reload keeps it and asks the host for a short address" {
+  phrase = each("trace", "語").repeat(each(1, 100, 200, 400, 3000))
+  tab = open_with(visits([1, 2, 3], [phrase]) + visits([4], ["cron"]))
+  tab.click(css(".finding"))
+  tab.click("Opened nothing")
+  expect tab.address().cut('#').0.size < 2000
+  tab.reload()
+  expect tab.texts(css(".pick")) == ["“{phrase}”", "Opened nothing"]
+  tab.click("Remove Opened nothing")
+  tab.click(css(".pick"))
+  expect tab.address() == "/" and tab.count(css(".pick")) == 0
+  tab.back()
+  expect tab.texts(css(".pick")) == ["“{phrase}”"]
 }
