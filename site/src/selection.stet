@@ -7,8 +7,12 @@ import ./analysis/docs { Doc, Version }
 import ./dashboard
 import ./flow/filter { Filter }
 
+// A host refuses a long address, so a phrase that takes more than this goes after the "#", which it
+// isn't sent.
+const longest_in_query = 1500
+
 pub live filter = Filter {
-  phrase: non_empty(query("phrase")),
+  phrase: non_empty(router.fragment().strip_prefix("phrase=") else query("phrase")),
   version: dashboard.versions.first_where(version => router.query("version") == Text(version)),
   outcome: Outcome.from_name(query("outcome")),
   doc: known_doc(Doc(query("page"))),
@@ -29,15 +33,19 @@ fn non_empty(text: Text) -> Text? {
 
 // Back undoes a run of picks together if they have the same `step_name`.
 pub fn show(next: Filter, step_name: Str = "") {
-  var parts = List<Text>()
-  if next.phrase is some(phrase) { parts.push("phrase={phrase.percent_encode()}") }
+  var parts = List<Text>(), fragment = ""
+  if next.phrase is some(phrase) {
+    part = "phrase={phrase.percent_encode()}"
+    if part.size <= longest_in_query { parts.push(part) } else { fragment = "#{part}" }
+  }
+
   if next.version is some(version) { parts.push("version={Str(version).percent_encode()}") }
   if next.outcome is some(outcome) { parts.push("outcome={outcome.name}") }
   if next.doc is some(doc) { parts.push("page={Str(doc).percent_encode()}") }
   if next.days.from is some(first) { parts.push("from={first}") }
   if next.days.to is some(last) { parts.push("to={last}") }
   address = if parts.is_empty() { this_page() } else { "{this_page()}?{parts.join("&")}" }
-  router.step(safe_href(address) else panic("every part is encoded"), name: step_name)
+  router.step(safe_href(address + fragment) else panic("every part is encoded"), name: step_name)
 }
 
 // The picks were of another log, so this isn't a step for Back to undo.
