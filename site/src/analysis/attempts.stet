@@ -5,7 +5,6 @@ import ./searches { Search }
 import ./settings { Settings }
 import ./steps { Step, steps_in }
 import ./typing { is_half_typed }
-import ./words { words_among }
 
 pub table Outcome | is_success: Bool | is_failure: Bool | label: Str {
   first_try       | true             | false            | "Found first time"
@@ -133,7 +132,7 @@ pub fn link_between(step: Step, next: Step, settings: Settings) -> Link? {
 
   // The pause ends with the first keystroke, but the words are those of the finished phrase.
   pause = step.search().pause_before(next.first_keystroke())
-  shared = words_among(step.wording.words, next.wording.words).first()
+  shared = step.wording.words.first_where(word => next.has_word(word))
   if shared is some(word) and pause <= settings.long_pause() { return Link.shares_word(word) }
   if pause <= settings.short_pause() { Link.soon_after } else { none }
 }

@@ -13,6 +13,8 @@ pub type Step {
   pub readonly wording: Wording,
   // Its words as one text, which the findings look up again and again.
   joined: Text,
+  // And as a set, since a pasted search may have thousands.
+  word_set: Set<Text>,
   // Half a phrase counts as one only if it was enough to find a page.
   pub readonly is_phrase: Bool,
   // The pages whose whole title, typed as a search, would be grouped under its phrase.
@@ -21,6 +23,7 @@ pub type Step {
   claim every search in @searches { search.visitor == @searches[@searches.size - 1].visitor }
   claim every search in @searches { search.version == @searches[@searches.size - 1].version }
   claim @joined == @wording.phrase()
+  claim every word: Text { @word_set.has(word) == @wording.words.has(word) }
   claim @is_phrase or not @wording.is_finished
 
 fn Step.new(
@@ -38,7 +41,7 @@ fn Step.new(
   settled_on = searches[searches.size - 1].settled_on(settings)
   (joined, is_phrase) = (wording.phrase(), wording.is_finished or settled_on is not none)
   title_of = titles.get(joined) else []
-  Step { searches, wording, joined, is_phrase, title_of }
+  Step { searches, wording, joined, word_set: Set.of(wording.words), is_phrase, title_of }
 }
 
 // The search that the visitor stopped typing at.
@@ -85,6 +88,12 @@ pub spec fn Step.is_read_as_found(self, all: [Step], docs: Docs, settings: Setti
 pub fn Step.settled_on(self, settings: Settings) -> Doc? { @search().settled_on(settings) }
 
 pub fn Step.phrase(self) -> Text { @joined }
+
+pub fn Step.has_word(self, word: Str) -> Bool {
+  claim result == @wording.words.has(word)
+
+  @word_set.has(word)
+}
 
 // `searches` has each visitor's together, and in the order of time.
 pub fn steps_in(searches: [Search], docs: Docs, settings: Settings) -> List<Step> {

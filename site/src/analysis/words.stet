@@ -49,18 +49,6 @@ pub fn is_filler(word: Str) -> Bool { filler_words.has(word) }
 
 pub fn keywords_in(text: Str) -> List<Text> { words_in(text).filter(word => not is_filler(word)) }
 
-// Looking through more words than this is slower than making a set of them.
-const few_words = 16
-
-// The words that are among `others`, or else those that aren't. A pasted search may have thousands.
-pub fn words_among(words: [Text], others: [Text], is_among: Bool = true) -> List<Text> {
-  claim result == words.filter(word => others.has(word) == is_among)
-
-  if others.size <= few_words { return words.filter(word => others.has(word) == is_among) }
-  all = Set.of(others)
-  words.filter(word => all.has(word) == is_among)
-}
-
 // The site finds a page by keywords that each start one of its words.
 pub spec fn would_find(keywords: [Text], page: [Text]) -> Bool {
   keywords.size > 0 and every keyword in keywords {

@@ -3,7 +3,6 @@ import ../analysis/attempts { Attempt }
 import ../analysis/settings { Settings }
 import ../analysis/steps { Step }
 import ../analysis/docs { Doc, Docs, Version }
-import ../analysis/words { words_among }
 import ./counting { are_exactly, visitors_who }
 import ./groups { Groups, count_in_group, grouped }
 import ./history { History, is_straying }
@@ -48,9 +47,9 @@ fn change_from(step: Step, attempt: Attempt) -> Change? {
 
   doc = try attempt.settled_on
   if not step.wording.is_finished or attempt.last_step().wording.last_word == :half { return none }
-  (before, after) = (step.wording.words, attempt.last_step().wording.words)
-  dropped = words_among(before, after, is_among: false)
-  added = words_among(after, before, is_among: false)
+  last = attempt.last_step()
+  dropped = step.wording.words.filter(word => not last.has_word(word))
+  added = last.wording.words.filter(word => not step.has_word(word))
   if dropped.is_empty() or added.is_empty() { return none }
   Change { from: dropped.join(" "), to: added.join(" "), doc }
 }
