@@ -105,13 +105,17 @@ pub fn Speller.new(searches: [Search], vocabulary: [Text], title_words: [Text] =
     if reading is :itself { usual_words.add(word) } else { speller.readings[word] = reading }
   }
 
+  var known = Map.of(texts.keys(), text => (text, speller.read(text)))
   var wordings = Map<Wording, Set<Int>>()
-  for text, visitors in texts {
-    wordings.get_or_insert(speller.read(text), Set()).add_all(visitors)
+  for text, visitors in texts { wordings.get_or_insert(known[text], Set()).add_all(visitors) }
+
+  // Only the texts with a short slip have to be read again.
+  speller.mended = speller.short_slips_in(wordings)
+  for text, _ in texts {
+    if speller.mended.has(known[text].words) { known[text] = speller.read(text) }
   }
 
-  speller.mended = speller.short_slips_in(wordings)
-  speller.known = Map.of(texts.keys(), text => (text, speller.read(text)))
+  speller.known = known
   for text in speller.openings_in(texts) { speller.known[text].is_finished = false }
   speller
 }
