@@ -1,7 +1,7 @@
 import test_tabs { BrowserTab, css }
 import ./analysis/attempts { Outcome }
 import ./analysis/helpers { visits }
-import ./small_log { open_with, small_log }
+import ./page_helpers { open_with, small_log }
 
 with test_tabs
 

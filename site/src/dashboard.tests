@@ -1,8 +1,7 @@
 // Today's rules, on a loaded log.
 import test_tabs { BrowserTab, css }
-import ./loaded_page { figures, load, open_loaded }
-import ./loading/helpers { header, rewording, three_rewordings }
-import ./small_log { open_with }
+import ./page_helpers { figures, findings, load, open_loaded, open_with }
+import ./loading/csv_helpers { header, rewording, three_rewordings }
 
 with test_tabs
 
@@ -17,8 +16,6 @@ fn three_search(query: Str, version: Str = "2.10", results: Str = "", page: Str 
 
   rows
 }
-
-fn findings(tab: BrowserTab) -> List<Text> { tab.texts(css(".finding")) }
 
 fn version_buttons(tab: BrowserTab) -> List<Text> { tab.texts(css(".versions span")) }
 

@@ -1,8 +1,7 @@
 // A range of dates, on the page.
 import test_tabs { BrowserTab, css, open_blank_tab, open_tab, wait }
-import ./loaded_page { figures, load, open_loaded }
-import ./loading/helpers { header, rewording }
-import ./small_log { open_with, small_log }
+import ./page_helpers { figures, findings, load, open_loaded, open_with, small_log }
+import ./loading/csv_helpers { header, rewording }
 
 with test_tabs
 
@@ -41,8 +40,6 @@ fn open_link(link: Str, more: Str = "") -> BrowserTab {
 }
 
 fn lede(tab: BrowserTab) -> Text { tab.texts(css(".lede")).join("") }
-
-fn findings(tab: BrowserTab) -> List<Text> { tab.texts(css(".finding")) }
 
 fn headings(tab: BrowserTab) -> List<Text> { tab.texts(css("#flow h2, .findings h2")) }
 

@@ -1,11 +1,9 @@
 // Small logs whose words are easy to misread, and what the page makes of them.
 import test_tabs { BrowserTab, css }
-import ./loaded_page { figures, load, open_loaded }
-import ./loading/helpers { header, pages_of, searching }
+import ./page_helpers { figures, findings, load, open_loaded }
+import ./loading/csv_helpers { header, pages_of, searching }
 
 with test_tabs
-
-fn findings(tab: BrowserTab) -> List<Text> { tab.texts(css(".finding")) }
 
 fn open_with_re_run(rows: Str) -> BrowserTab {
   pages = pages_of(["/undo,Reverting,Revert a release and re-run it", "/keys,Keys,Create a key"])

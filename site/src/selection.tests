@@ -1,6 +1,6 @@
 import test_tabs { css, open_tab }
 import ./analysis/helpers { visits }
-import ./small_log { open_with }
+import ./page_helpers { open_with }
 
 with test_tabs
 

@@ -1,12 +1,11 @@
 // Generated logs, to check which searches are taken as half-typed and what they're read as.
 import random
 import ../findings/report { Evidence, report_on }
-import ../loading/helpers { header, pages_of, searching }
+import ../loading/csv_helpers { header, pages_of, searching }
 import ../loading/own_log { read_log }
 import ./attempts { Attempt, attempts_in }
+import ./helpers { Seed }
 import ./settings { Settings }
-
-type Seed = Int where 0 <= it < 1_000_000
 
 fn attempts_of(rows: Str, pages: [Str]) -> List<Attempt> {
   log = read_log(header + rows, pages_of(pages))

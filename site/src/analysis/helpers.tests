@@ -1,9 +1,11 @@
-import ../sample/wherry { WherryDoc, WherryVersion }
-
 // Short ways to write a log by hand.
 import ../sample/engine
+import ../sample/wherry { WherryDoc, WherryVersion }
 import ./docs { Doc, Version }
 import ./searches { Click, Search }
+
+// A test that makes up its own log takes one of these, for `random.new`.
+pub type Seed = Int where 0 <= it < 1_000_000
 
 // A search that has the results that the site would really give.
 pub fn search(

@@ -1,11 +1,10 @@
 // Generated logs, to check that no spelling turns a number into another.
 import random
-import ../loading/helpers { header, pages_of, searching }
+import ../loading/csv_helpers { header, pages_of, searching }
 import ../loading/own_log { read_log }
 import ./attempts { attempts_in }
+import ./helpers { Seed }
 import ./settings { Settings }
-
-type Seed = Int where 0 <= it < 1_000_000
 
 // Each is written in several ways, with the numbers that a person would see in it. Many are one
 // slip from another, or its start, or its halves.

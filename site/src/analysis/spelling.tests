@@ -1,14 +1,18 @@
 import random
-import ./helpers { search }
+import ./helpers { Seed, search }
 
 // Each text is searched for by as many visitors as its number says.
-fn learn(texts: [(Str, Int)], vocabulary: [Text] = []) -> Speller {
+fn log_of(texts: [(Str, Int)]) -> List<Search> {
   var log = List<Search>()
   for (text, visitors) in texts {
     for _ in 0..visitors { log.push(search(0, text, visitor: log.size)) }
   }
 
-  Speller(log, vocabulary)
+  log
+}
+
+fn learn(texts: [(Str, Int)], vocabulary: [Text] = []) -> Speller {
+  Speller(log_of(texts), vocabulary)
 }
 
 fn phrase(speller: Speller, text: Str) -> Text { speller.read(text).phrase() }
@@ -126,16 +130,16 @@ fn Typed.words(self) -> List<Text> {
   }
 }
 
-fn learn_from(typings: [Typed], vocabulary: [Text]) -> Speller {
+fn log_from(typings: [Typed]) -> List<Search> {
   texts = typings.map(it => (it.words().join(" "), it.visitors))
-  learn(texts.map(((text, visitors)) => (text[..], Int(visitors))), vocabulary: vocabulary)
+  log_of(texts.map(((text, visitors)) => (text[..], Int(visitors))))
 }
 
 test "whatever people type, a word in the docs is read as itself" (
   typings: Typings,
   in_docs: NearWord,
 ) {
-  speller = learn_from(typings, [near_words[in_docs]])
+  speller = Speller(log_from(typings), [near_words[in_docs]])
   for typed in typings {
     words = speller.read(typed.words().join(" ")).words
     for i, word in typed.words() { expect word != near_words[in_docs] or words[i] == word }
@@ -147,7 +151,7 @@ test "whatever people type, a plural in the docs is its singular if that's there
   in_docs: (NearWord, NearWord),
 ) {
   vocabulary: List<Text> = ["api", "cache", near_words[in_docs.0], near_words[in_docs.1]]
-  speller = learn_from(typings, vocabulary)
+  speller = Speller(log_from(typings), vocabulary)
   for typed in typings {
     words = speller.read(typed.words().join(" ")).words
     for i, word in typed.words() {
@@ -162,8 +166,8 @@ test "the order of the log doesn't change how a search is read" (
   typings: Typings,
   in_docs: NearWord,
 ) {
-  forwards = learn_from(typings, [near_words[in_docs]])
-  backwards = learn_from(typings.reversed(), [near_words[in_docs]])
+  forwards = Speller(log_from(typings), [near_words[in_docs]])
+  backwards = Speller(log_from(typings.reversed()), [near_words[in_docs]])
   for typed in typings {
     text = typed.words().join(" ")
     expect forwards.read(text) == backwards.read(text)
@@ -403,11 +407,8 @@ test "the speller reads every search as a plain model does" (
   typings: Typings,
   in_docs: (NearWord, NearWord),
 ) {
-  log = log_of(typings.map(it => (it.words().join(" "), Int(it.visitors))))
-  expect_as_model(log, [near_words[in_docs.0], near_words[in_docs.1]])
+  expect_as_model(log_from(typings), [near_words[in_docs.0], near_words[in_docs.1]])
 }
-
-type Seed = Int where 0 <= it < 1_000_000
 
 test "it does so too among hundreds of words that are much alike" (seed: Seed) {
   var rng = random.new(seed), words = List<Text>(), log = List<Search>()
@@ -428,15 +429,6 @@ test "it does so too among hundreds of words that are much alike" (seed: Seed) {
   }
 
   expect_as_model(log, words[..20])
-}
-
-fn log_of(texts: [(Text, Int)]) -> List<Search> {
-  var log = List<Search>()
-  for (text, visitors) in texts {
-    for _ in 0..visitors { log.push(search(0, text, visitor: log.size)) }
-  }
-
-  log
 }
 
 fn expect_as_model(log: [Search], vocabulary: [Text]) {

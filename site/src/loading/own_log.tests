@@ -1,4 +1,4 @@
-import ./helpers { five_pages, header, rewording, three_rewordings }
+import ./csv_helpers { five_pages, header, rewording, three_rewordings }
 
 fn read(log: Str) -> OwnLog { read_log(log, five_pages) }
 

@@ -1,4 +1,4 @@
-import ./helpers { header, rewording, with_bad_rows }
+import ./csv_helpers { header, rewording, with_bad_rows }
 import ./rows { rows_in }
 import ./sheet { read_sheet }
 

@@ -1,6 +1,6 @@
 import test_tabs { css }
 import ../analysis/helpers { returns, search, stays }
-import ../small_log { open_with, small_log }
+import ../page_helpers { open_with, small_log }
 
 with test_tabs
 

@@ -2,7 +2,7 @@ import test_tabs { css, open_tab }
 import ../sample/wherry { WherryDoc }
 import ../analysis/helpers { crowd, stays, visits }
 import ../analysis/searches { Search }
-import ../small_log { open_with, small_log }
+import ../page_helpers { findings, open_with, small_log }
 
 with test_tabs
 
@@ -200,13 +200,12 @@ test "where visitors strayed to is from the whole log, whatever the version and 
   tab = open_with(terraform(28) + visits(crowd(5, from: 200), ["terraform"], version: :v2_8))
   tab.store(:local, "settings", `{"several":5}`)
   tab.visit("/?version=2.8")
-  expect tab.texts(css(".finding"))
-    == ["terraform 3 visitors went on to Installing Wherry. 5 visitors"]
+  expect findings(tab) == ["terraform 3 visitors went on to Installing Wherry. 5 visitors"]
 }
 
 test "three visitors who are one in ten make a synonym" {
   tab = open_with(terraform(27))
-  expect tab.texts(css(".finding"))
+  expect findings(tab)
     == ["terraform → install Leads to Installing Wherry. 27 attempts gave up. 3 visitors"]
 }
 
@@ -221,12 +220,12 @@ test "nobody strays to a page that their phrase returns, however few they are" {
 
 test "a page isn't missing for a search of its very title, though it is for part of one" {
   tab = open_with(visits([1, 2, 3], ["rollback"]) + visits([4, 5, 6], ["api"]))
-  expect tab.texts(css(".finding")) == ["api 3 visitors"]
+  expect findings(tab) == ["api 3 visitors"]
 }
 
 test "a title answers only in the versions that have its page" {
   tab = open_with(visits([1, 2, 3], ["Docker images"]))
-  expect tab.texts(css(".finding")) == ["docker images Docker images is only in 2.8. 3 visitors"]
+  expect findings(tab) == ["docker images Docker images is only in 2.8. 3 visitors"]
   expect open_with(visits([1, 2, 3], ["Docker images"], version: :v2_8)).count(css(".finding")) == 0
 }
 
@@ -235,7 +234,7 @@ test "a singular and its plural add up to one synonym, though both are in the do
     visits([1, 2], ["ssl", "certificate"], clicks: stays(:certificates))
       + visits([3], ["ssl", "certificates"], clicks: stays(:certificates))
   )
-  expect tab.texts(css(".finding")) == ["ssl → certificate Leads to Certificates. 3 visitors"]
+  expect findings(tab) == ["ssl → certificate Leads to Certificates. 3 visitors"]
   expect tab.texts(css("#synonyms footer")) == ["Copy as synonyms.txt"]
 }
 
@@ -245,7 +244,7 @@ test "a synonym doesn't count those who gave up in a version that lacks its page
       + visits([4, 5], ["addons"])
       + visits([6, 7, 8, 9], ["addons"], version: :v2_8)
   )
-  expect tab.texts(css(".finding")) == [
+  expect findings(tab) == [
     "addons → plugins Leads to Plugins. 2 attempts gave up. 3 visitors",
     "addons Plugins is only in 3.0 and 3.1. 4 visitors",
   ]

@@ -1,6 +1,6 @@
 import test_tabs { BrowserTab, css, open_tab, wait }
-import ../loaded_page { choose_files, figures, load, open_loaded }
-import ../loading/helpers {
+import ../page_helpers { choose_files, figures, findings, load, open_loaded }
+import ../loading/csv_helpers {
   five_pages, header, pages_of, rewording, searching, three_rewordings, with_bad_rows,
 }
 
@@ -10,7 +10,7 @@ fn expect_three_rewordings(tab: BrowserTab) {
   expect tab.texts(css("#rows-used")) == ["9 rows were used, and 0 left out."]
   expect tab.texts(css(".lede"))
     == ["6 searches, 0 of them half-typed, joined into 3 attempts by 3 visitors."]
-  expect tab.texts(css(".finding")) == ["rollback → revert Leads to Reverting. 3 visitors"]
+  expect findings(tab) == ["rollback → revert Leads to Reverting. 3 visitors"]
   expect tab.count(css(".versions")) == 0
   expect tab.texts(css("tbody td:nth-child(5)")) == ["ann", "bob", "cy"]
 }
@@ -67,7 +67,7 @@ test "the bad rows are named, and their visitors are left out" {
     "Line 14 has no visitor.",
     "Line 15 is a click with no earlier search.",
   ]
-  expect tab.texts(css(".finding")) == ["rollback → revert Leads to Reverting. 3 visitors"]
+  expect findings(tab) == ["rollback → revert Leads to Reverting. 3 visitors"]
   expect figures(tab) == ["0", "3", "0", "0", "0"]
 }
 
@@ -93,7 +93,7 @@ test "refused files change nothing, and forgetting the log brings back what was 
   tab.click("Search the docs yourself")
   tab.type("Search the docs", "zap")
   tab.click("Leave the site")
-  before = (tab.texts(css(".lede")), tab.texts(css(".finding")))
+  before = (tab.texts(css(".lede")), findings(tab))
   expect before.0[0].ends_with("1,192 attempts by 607 visitors.")
 
   load(tab, three_rewordings())
@@ -115,7 +115,7 @@ test "refused files change nothing, and forgetting the log brings back what was 
   tab.click("Forget my log")
   for _ in 0..2 {
     expect heading(tab) == first_month
-    expect (tab.texts(css(".lede")), tab.texts(css(".finding"))) == before
+    expect (tab.texts(css(".lede")), findings(tab)) == before
     expect tab.is_visible("Search the docs yourself") and not tab.is_visible("Forget my log")
     tab.reload()
     wait(1s)
@@ -172,7 +172,7 @@ test "a stack trace that two visitors pasted loads, survives a reload and can be
   load(tab, header + searching(3, ["terraform"]) + searching(2, [lines.join(" ")]), pages: pages)
   for _ in 0..2 {
     expect figures(tab) == ["0", "0", "0", "5", "0"]
-    expect tab.texts(css(".finding")) == ["terraform 3 visitors"]
+    expect findings(tab) == ["terraform 3 visitors"]
     tab.reload()
     wait(1s)
   }

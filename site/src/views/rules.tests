@@ -1,6 +1,6 @@
 import test_tabs { BrowserTab, css, open_tab }
 import ../analysis/helpers { search }
-import ../small_log { open_with, small_log }
+import ../page_helpers { figures, open_with, small_log }
 
 with test_tabs
 
@@ -10,26 +10,24 @@ fn slide(tab: BrowserTab, label: Str, to: Int) {
   tab.click("Done")
 }
 
-fn counts(tab: BrowserTab) -> List<Text> { tab.texts(css(".figure b")) }
-
 test "a shorter threshold turns a quick return into a success, until it's put back" {
   tab = open_with(small_log())
   slide(tab, "A return is immediate under", 7)
   tab.reload()
-  expect counts(tab) == ["4", "4", "0", "5", "1"]
+  expect figures(tab) == ["4", "4", "0", "5", "1"]
   tab.click("Rules and data")
   tab.click("Use the usual thresholds")
-  expect counts(tab) == ["3", "4", "1", "5", "1"]
+  expect figures(tab) == ["3", "4", "1", "5", "1"]
   expect tab.value("A return is immediate under") == "10"
 }
 
 test "each pause decides which searches are joined" {
   tab = open_with([search(0, "cron"), search(60, "undo deploy"), search(460, "revert deploy")])
-  expect counts(tab)[3] == "3"
+  expect figures(tab)[3] == "3"
   slide(tab, "Join any search within", 60)
-  expect counts(tab)[3] == "2"
+  expect figures(tab)[3] == "2"
   slide(tab, "Join one that shares a word within", 7)
-  expect counts(tab)[3] == "1"
+  expect figures(tab)[3] == "1"
 }
 
 test "asking for more visitors empties the lists" {
@@ -52,17 +50,17 @@ test "one stray click doesn't erase the reader's visits" {
   tab.click("Forget your 13 visits")
   tab.press("escape")
   tab.reload()
-  expect counts(tab) == ["3", "4", "1", "5", "1"]
+  expect figures(tab) == ["3", "4", "1", "5", "1"]
 }
 
 test "the month can be made up afresh, or left out" {
   tab = open_tab("/")
-  first = counts(tab)
+  first = figures(tab)
   tab.click("Rules and data")
   tab.click("Make up another month")
-  expect counts(tab) != first
+  expect figures(tab) != first
   tab.click("Include the made-up month")
-  expect counts(tab) == List<Text>.filled(5, "0")
+  expect figures(tab) == List<Text>.filled(5, "0")
 }
 
 test "the sheet gives the rules that have no slider too" {

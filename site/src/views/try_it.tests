@@ -1,6 +1,6 @@
 import test_tabs { BrowserTab, css, open_tab, wait }
 import ../analysis/helpers { crowd, visits }
-import ../small_log { open_with }
+import ../page_helpers { figures, open_with }
 
 with test_tabs
 
@@ -23,8 +23,6 @@ fn find_by_rewording(tab: BrowserTab) {
   tab.click("Open Starting afresh")
 }
 
-fn counts(tab: BrowserTab) -> List<Text> { tab.texts(css(".figure b")) }
-
 test "typing and backspacing leave just the phrases that were meant" {
   tab = open_site()
   find_by_rewording(tab)
@@ -32,7 +30,7 @@ test "typing and backspacing leave just the phrases that were meant" {
   expect tab.texts(css(".story .typing"))[0] == "Half-typed: w · wi · 6 more · wipe cach"
   tab.click("Leave the site")
   tab.reload()
-  expect counts(tab) == ["0", "1", "0", "0", "0"]
+  expect figures(tab) == ["0", "1", "0", "0", "0"]
   expect tab.texts(css(".trail")) == ["wipe cache → purge cache"]
 }
 
@@ -148,11 +146,11 @@ test "leaving without a search adds nothing, and visits can be forgotten" {
   tab.click("Search the docs yourself")
   retype(tab, "zap")
   tab.click("Leave the site")
-  expect counts(tab) == ["0", "0", "0", "1", "0"]
+  expect figures(tab) == ["0", "0", "0", "1", "0"]
   tab.click("Rules and data")
   tab.click("Forget your 1 visit")
   tab.click("Forget them")
-  expect counts(tab) == ["0", "0", "0", "0", "0"]
+  expect figures(tab) == ["0", "0", "0", "0", "0"]
 }
 
 test "visits in two tabs at once are two visitors" {

@@ -1,10 +1,12 @@
-// A log that's small enough to work out every figure by hand, and a page that shows it alone.
+// Opens the page on a log, and reads back what it shows.
 import json
-import test_tabs { BrowserTab, open_blank_tab }
+import test_tabs { BrowserTab, css, open_blank_tab, wait }
 import ./analysis/helpers { returns, search, stays, visits, wherry_doc, wherry_version }
 import ./analysis/searches { Search }
+import ./loading/csv_helpers { five_pages }
 import ./sample/site_search { SiteClick, SiteSearch }
 
+// It's small enough to work out every figure by hand.
 pub fn small_log() -> List<Search> {
   typed_slowly = [
     search(0, "sch", visitor: 5),
@@ -22,6 +24,7 @@ pub fn small_log() -> List<Search> {
     + visits([13], ["enviro"])
 }
 
+// The page shows just these searches, which it takes to be the reader's own visits.
 pub fn open_with(log: List<Search>, address: Str = "/") -> BrowserTab {
   tab = open_blank_tab()
   tab.store(:local, "source", `{"month":1,"has_month":false}`)
@@ -43,3 +46,28 @@ fn as_saved(it: Search) -> SiteSearch {
     }),
   }
 }
+
+pub fn choose_files(tab: BrowserTab, log: [u8], pages: Str = five_pages, name: Str = "log.csv") {
+  tab.add_file(name, "text/csv", log)
+  tab.add_file("pages.csv", "text/csv", pages)
+  tab.click("Load my log")
+  tab.type(css("#log-file input"), name)
+  tab.type(css("#pages-file input"), "pages.csv")
+}
+
+// Loads a log as a reader does. It leaves the dialog open if the files are refused.
+pub fn load(tab: BrowserTab, log: [u8], pages: Str = five_pages, name: Str = "log.csv") {
+  choose_files(tab, log, pages: pages, name: name)
+  tab.click("Load")
+  wait(1s)
+}
+
+pub fn open_loaded(log: Str, pages: Str = five_pages) -> BrowserTab {
+  tab = open_with([])
+  load(tab, log, pages: pages)
+  tab
+}
+
+pub fn figures(tab: BrowserTab) -> List<Text> { tab.texts(css(".figure b")) }
+
+pub fn findings(tab: BrowserTab) -> List<Text> { tab.texts(css(".finding")) }
