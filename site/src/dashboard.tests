@@ -1,21 +1,9 @@
 // Today's rules, on a loaded log.
 import test_tabs { BrowserTab, css }
 import ./page_helpers { figures, findings, load, open_loaded, open_with }
-import ./loading/csv_helpers { header, rewording, three_rewordings }
+import ./loading/csv_helpers { header, rewording, searching, three_rewordings }
 
 with test_tabs
-
-// Three visitors each search once, and stay on `page` if there is one.
-fn three_search(query: Str, version: Str = "2.10", results: Str = "", page: Str = "") -> Text {
-  var rows = ""
-  for number in 1..=3 {
-    visitor = "{query} {version} {number}"
-    rows.add("{visitor},2027-01-04T09:00:00Z,search,{query},{results},,{version}\n")
-    if page != "" { rows.add("{visitor},2027-01-04T09:00:05Z,click,,,{page},\n") }
-  }
-
-  rows
-}
 
 fn version_buttons(tab: BrowserTab) -> List<Text> { tab.texts(css(".versions span")) }
 
@@ -54,16 +42,18 @@ test "the page says that it's working while a new threshold is applied to the lo
 }
 
 test "the loaded pages decide what's a title and what's half a word, and Wherry's don't" {
-  tab = open_loaded(header + three_search("rollback") + three_search("work") + three_search("reve"))
+  tab = open_loaded(
+    header + searching(3, ["rollback"]) + searching(3, ["work"]) + searching(3, ["reve"])
+  )
   expect findings(tab) == ["rollback 3 visitors", "work 3 visitors"]
   expect figures(tab) == ["0", "0", "0", "6", "3"]
 }
 
 fn git_and_helm() -> Text {
   header
-    + three_search("git")
-    + three_search("git", version: "2.9")
-    + three_search("helm", version: "2.9")
+    + searching(3, ["git"])
+    + searching(3, ["git"], version: "2.9")
+    + searching(3, ["helm"], version: "2.9")
 }
 
 test "a shared title leads to both of its pages, and versions are in the order of their numbers" {
@@ -75,7 +65,7 @@ test "a shared title leads to both of its pages, and versions are in the order o
 }
 
 test "a subject names each page that has its title, and their versions" {
-  tab = open_loaded(header + three_search("git", version: "3.0"))
+  tab = open_loaded(header + searching(3, ["git"], version: "3.0"))
   expect findings(tab)
     == ["git Git (/old/git) is only in 2.9. Git (/git) is only in 2.10. 3 visitors"]
   tab.click(css(".finding"))
@@ -92,7 +82,7 @@ test "a log with no versions has every page, and no buttons" {
 }
 
 test "no version is last, has every page, and can be picked and linked to" {
-  tab = open_loaded(git_and_helm() + three_search("helm", version: ""))
+  tab = open_loaded(git_and_helm() + searching(3, ["helm"], version: ""))
   expect version_buttons(tab) == ["All versions", "2.9", "2.10", "No version"]
   tab.click("No version")
   tab.reload()
@@ -105,26 +95,26 @@ test "no version is last, has every page, and can be picked and linked to" {
 
 test "a subject lists the versions that have its page, though nobody searched them" {
   pages = "page,title,versions\n/helm,Helm,3.0 2.10 2.9"
-  expect findings(open_loaded(header + three_search("helm", version: "2.8"), pages: pages))
+  expect findings(open_loaded(header + searching(3, ["helm"], version: "2.8"), pages: pages))
     == ["helm Helm is only in 2.9, 2.10 and 3.0. 3 visitors"]
 }
 
 test "a buried page has its address if it shares its title or has none" {
   (results, page, name) =
     each(("/a /b /c /git", "/git", "Git (/git)"), ("/keys /a /b /c", "/c", "/c"))
-  tab = open_loaded(header + three_search("token", results: results, page: page))
+  tab = open_loaded(header + searching(3, ["token"], opens: page, results: results))
   expect findings(tab) == ["{name} Result 4 for token. 1 2 3 4 3 visitors"]
 }
 
 test "a click on a page that its search didn't list is a success, and buries nothing" {
-  tab = open_loaded(header + three_search("token", results: "/a /b /c /git", page: "/keys"))
+  tab = open_loaded(header + searching(3, ["token"], opens: "/keys", results: "/a /b /c /git"))
   expect figures(tab) == ["3", "0", "0", "0", "0"]
   expect findings(tab).is_empty()
 }
 
 test "a page that only the log names can be picked and linked to, whatever its address" {
   page = "https://x.test/a?b=1&c=%20+é#d"
-  tab = open_loaded(three_rewordings() + three_search("token", page: page))
+  tab = open_loaded(three_rewordings() + searching(3, ["token"], opens: page, results: ""))
   tab.click("Found first time")
   tab.click("{page} 3")
   tab.reload()
@@ -134,7 +124,9 @@ test "a page that only the log names can be picked and linked to, whatever its a
 }
 
 test "a search with no words that found a page has a name in the flow, and can be followed" {
-  tab = open_loaded(three_rewordings() + three_search(each("", "how to"), page: "/keys"))
+  tab = open_loaded(
+    three_rewordings() + searching(3, [each("", "how to")], opens: "/keys", results: "")
+  )
   tab.click("Found first time")
   tab.click("(no words) 3")
   expect tab.texts(css("#flow h2"))
@@ -175,8 +167,8 @@ test "the flow names the 30 pages that most settled on, with ties by title, and 
 fn many_findings(count: Int) -> Text {
   var log: Text = header
   for number in 100..100 + count {
-    log.add(three_search("lost{number}"))
-    log.add(three_search("low{number}", results: "/a /b /c /git", page: "/git"))
+    log.add(searching(3, ["lost{number}"]))
+    log.add(searching(3, ["low{number}"], opens: "/git", results: "/a /b /c /git"))
     for name in ["ann", "bob", "cy"] {
       log.add(rewording("{name}{number}").replace("rollback", "undo{number}"))
     }
@@ -258,9 +250,9 @@ test "a log with long names and a dozen versions fits a phone" {
   set_time_limit(120s)
   long = "w".repeat(200)
   var log = header
-    + three_search(long, results: "/a /b /c /{long}", page: "/{long}")
+    + searching(3, [long], opens: "/{long}", results: "/a /b /c /{long}")
     + "{long},{long},back,,,,\n"
-  for minor in 0..12 { log.add(three_search("x{long}", version: "2.{minor}")) }
+  for minor in 0..12 { log.add(searching(3, ["x{long}"], version: "2.{minor}")) }
   tab = open_with([])
   tab.resize(360, 740)
   load(tab, log, name: "{long}.csv")

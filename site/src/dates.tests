@@ -1,7 +1,7 @@
 // A range of dates, on the page.
 import test_tabs { BrowserTab, css, open_blank_tab, open_tab, wait }
 import ./page_helpers { figures, findings, load, open_loaded, open_with, small_log }
-import ./loading/csv_helpers { header, rewording }
+import ./loading/csv_helpers { header, rewording, searching_as }
 
 with test_tabs
 
@@ -11,25 +11,13 @@ const two_pages = """
   /keys,Keys,"Create, rotate and revoke",
   """
 
-// Each visitor searches once on that day of January, and stays on `page` if there is one.
-fn searches(visitors: [Str], day: Int, query: Str, version: Str = "2.10", page: Str = "") -> Text {
-  var rows = ""
-  for visitor in visitors {
-    start = "{visitor},2027-01-{day.zero_pad(2)}T09:00"
-    rows.add("{start}:00Z,search,{query},{page},,{version}\n")
-    if page != "" { rows.add("{start}:02Z,click,,,{page},\n") }
-  }
-
-  rows
-}
-
 fn three_days() -> Text {
   header
     + rewording("ann")
     + rewording("bob")
     + rewording("cy").replace("01-04", "01-05")
-    + searches(["dee", "eve", "fay"], 6, "terraform", version: "2.9")
-    + searches(["ann"], 6, "keys", page: "/keys")
+    + searching_as(["dee", "eve", "fay"], ["terraform"], version: "2.9", day: 6)
+    + searching_as(["ann"], ["keys"], opens: "/keys", day: 6)
 }
 
 fn open_link(link: Str, more: Str = "") -> BrowserTab {
@@ -95,8 +83,8 @@ test "an unreadable date in a link is blank" {
 }
 
 test "a phrase that found its page on other days isn't a missing subject" {
-  deploys =
-    searches(["g", "h", "i"], 4, "deploy") + searches(["j", "k", "l"], 6, "deploy", page: "/undo")
+  deploys = searching_as(["g", "h", "i"], ["deploy"], day: 4)
+    + searching_as(["j", "k", "l"], ["deploy"], opens: "/undo", day: 6)
   (range, outcomes, listed) = each(
     ("to=2027-01-04", "0 0 0 3 0", ""),
     ("from=2027-01-06", "3 0 0 0 0", "terraform 3 visitors"),
@@ -109,8 +97,8 @@ test "a phrase that found its page on other days isn't a missing subject" {
 test "what a phrase returns, and what's straying, go by the whole log" {
   crowd = List.filled_by(28, i => "visitor {i}")
   later = each(
-    searches(["gus"], 6, "rollback", page: "/undo"),
-    searches(crowd.map(it => it[..]), 6, "rollback"),
+    searching_as(["gus"], ["rollback"], opens: "/undo", day: 6),
+    searching_as(crowd, ["rollback"], day: 6),
   )
   tab = open_link("/?to=2027-01-05", more: later)
   expect figures(tab) == ["0", "3", "0", "0", "0"]
@@ -118,11 +106,12 @@ test "what a phrase returns, and what's straying, go by the whole log" {
 }
 
 test "a page is buried only on the days that three dug it up" {
-  dug = searches(["g", "h", "i"], 4, "rotate", page: "/keys")
-    + searches(["j"], 5, "rotate", page: "/keys")
+  results = "/a /b /c /keys"
+  dug = searching_as(["g", "h", "i"], ["rotate"], opens: "/keys", results: results, day: 4)
+    + searching_as(["j"], ["rotate"], opens: "/keys", results: results, day: 5)
   (range, listed) =
     each(("to=2027-01-04", "Keys Result 4 for rotate. 1 2 3 4 3 visitors"), ("from=2027-01-05", ""))
-  tab = open_link("/?{range}", more: dug.replace("rotate,/keys", "rotate,/a /b /c /keys"))
+  tab = open_link("/?{range}", more: dug)
   expect tab.texts(css("#buried .finding")).join("") == listed
 }
 

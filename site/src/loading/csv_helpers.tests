@@ -30,29 +30,41 @@ pub fn with_bad_rows() -> Text {
     + "eve,2027-01-04T09:00:00Z,click,,,/keys,\n"
 }
 
-// That many different visitors each make the searches, ten seconds apart. Only the last gets
-// results, which are just the page that they settle on unless they're given.
+// Each of the visitors makes the searches, ten seconds apart, on that day of January. Only the last
+// gets results, which are just the page that they settle on unless they're given.
+pub fn searching_as(
+  visitors: [Text],
+  queries: [Str],
+  opens: Str = "",
+  results: Str? = none,
+  version: Str = "2.10",
+  day: Int = 4,
+) -> Text {
+  var rows = ""
+  for visitor in visitors {
+    start = "{visitor},2027-01-{day.zero_pad(2)}T09"
+    for i, query in queries {
+      listed = if i < queries.size - 1 { "" } else { results else opens }
+      rows.add("{start}:00:{i}0Z,search,{query},{listed},,{version}\n")
+    }
+
+    if opens != "" { rows.add("{start}:01:00Z,click,,,{opens},\n") }
+  }
+
+  rows
+}
+
+// That many visitors do so. They're named after what they do, so that they differ from any others.
 pub fn searching(
   visitors: Int,
   queries: [Str],
   opens: Str = "",
-  results: Str = "",
-  version: Str = "",
+  results: Str? = none,
+  version: Str = "2.10",
 ) -> Text {
-  var rows = ""
-  for number in 1..=visitors {
-    visitor = "{queries.map(query => query.first_bytes(20)).join("/")} {opens} {number}"
-    for i, query in queries {
-      listed = if i < queries.size - 1 { "" } else if results == "" { opens } else { results }
-      rows.add("{visitor},2027-01-04T09:00:{i}0Z,search,{query},{listed},,{version}\n")
-    }
-
-    if opens != "" {
-      rows.add("{visitor},2027-01-04T09:01:00Z,click,,,{opens},\n")
-    }
-  }
-
-  rows
+  deed = "{queries.map(query => query.first_bytes(20)).join("/")} {opens} {version}"
+  names = List.filled_by(visitors, i => "{deed} {i + 1}")
+  searching_as(names, queries, opens: opens, results: results, version: version)
 }
 
 // Each row has an address, a title and a text.
