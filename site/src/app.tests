@@ -5,10 +5,6 @@ import ./page_helpers { open_with, small_log }
 
 with test_tabs
 
-fn column(tab: BrowserTab, title: Str) -> List<Text> {
-  tab.texts(css("[aria-label='{title}'] .stop"))
-}
-
 test "the figures at the top account for every search and attempt" {
   tab = open_with(small_log())
   expect tab.texts(css(".lede"))
@@ -17,64 +13,9 @@ test "the figures at the top account for every search and attempt" {
   expect tab.texts(css(".versions small")) == ["43% fail", "50% fail", "100% fail", "13% fail"]
 }
 
-test "the flow starts with the attempts that went wrong at first" {
-  tab = open_with(small_log())
-  expect tab.texts(css("#flow h2")) == ["10 attempts that went wrong at first"]
-  expect column(tab, "First phrase") == ["cron 4", "timeout 2", "terraform 4"]
-  expect column(tab, "Second") == ["schedule 3", "limits 1", "pulumi 2"]
-  expect column(tab, "Where they ended")
-    == ["Scheduled jobs 3", "Limits and quotas 1", "Looked, then gave up 1", "Opened nothing 5"]
-  expect tab.count(css(".ribbon[data-outcome=reworded]")) == 2
-  expect tab.count(css(".ribbon[data-outcome=nothing]")) == 3
-}
-
-test "each bar is 14 pixels high for each attempt in it" {
-  tab = open_with(small_log())
-  expect tab.attribute(css("[aria-label=Second] .stop:first-child .bar"), "style")
-    == "height: 42px;"
-}
-
-test "clicking a phrase, a version and an outcome narrows the flow each time" {
-  tab = open_with(small_log())
-  tab.click("timeout 2")
-  expect column(tab, "Where they ended") == ["Limits and quotas 3", "Looked, then gave up 1"]
-  expect tab.texts(css(".figure")) == ["2 50%", "1 25%", "1 25%", "0 0%", "0 0%"]
-  expect tab.texts(css(".versions small")) == ["25% fail", "0% fail", "no attempts", "33% fail"]
-  tab.click("Version 3.1")
-  expect column(tab, "Where they ended") == ["Limits and quotas 2", "Looked, then gave up 1"]
-  tab.click("Looked, then gave up")
-  expect tab.texts(css("#flow h2"))
-    == ["1 attempt on 3.1 that tried “timeout” and looked at pages but gave up"]
-  expect column(tab, "First phrase") == ["timeout 1"]
-}
-
-test "clicking a page shows every way that people reached it" {
-  tab = open_with(small_log())
-  tab.click("Scheduled jobs 3")
-  expect column(tab, "First phrase") == ["cron 3", "schedule 1"]
-  tab.click("Scheduled jobs 4")
-  expect tab.address() == "/"
-}
-
 test "a phrase lists its spellings" {
   tab = open_with(small_log(), address: "/?phrase=cron")
   expect tab.texts(css(".spelling")) == ["cron ×3", "Cron? ×1"]
-}
-
-test "pointing at a phrase lights just the ribbons that pass through it" {
-  tab = open_with(small_log())
-  tab.hover("pulumi 2")
-  expect tab.count(css(".ribbon.lit")) == 1
-  tab.hover("Opened nothing 5")
-  expect tab.count(css(".ribbon.lit")) == 3
-}
-
-test "rare phrases can be named" {
-  tab = test_tabs.open_tab("/")
-  expect tab.count(css(".stop", text: "Other phrases 4")) == 1
-  tab.click("Other phrases 4")
-  expect tab.is_checked("Name the rare phrases too")
-  expect not tab.has_text(css(".diagram"), "Other phrases")
 }
 
 test "an empty log draws an empty page" {
@@ -86,51 +27,6 @@ test "an empty log draws an empty page" {
 test "no run of clicks and keys breaks the page" {
   set_time_limit(120s)
   open_with(small_log()).run_random_steps(150)
-}
-
-test "the page fits a phone" {
-  set_time_limit(120s)
-  tab = test_tabs.open_tab("/?phrase=undo%20deploy")
-  tab.resize(360, 740)
-  expect not tab.overflows_horizontally(css("html"))
-}
-
-test "the outcomes' cards aren't cut off on a phone, and hold their names on a tablet" {
-  tab = open_with(small_log())
-  tab.resize(each(360, 800), 740)
-  expect not tab.overflows_horizontally(css(".outcomes, .outcome"))
-}
-
-test "at any width from 360 up, each card shows whole and holds its contents" {
-  set_time_limit(120s)
-  tab = test_tabs.open_tab("/")
-
-  // Each layout is tightest just above the width at which it starts, which is in whole rems.
-  for width in [360].list() + List.filled_by(62, i => 16 * (23 + i) + 1) {
-    tab.resize(width, 740)
-    expect not tab.overflows_horizontally(css("html, .outcomes, .outcome, .outcome > *, .panel"))
-    cards = tab.bounding_boxes(css(".outcome, .panel"))
-    expect cards.size == 10
-    for i, card in cards {
-      expect card.x >= 0.0 and card.x + card.width <= F64(width)
-      expect not cards[..i].any(other => other.overlaps(card))
-    }
-  }
-}
-
-test "a phrase is followed wherever it came in an attempt" {
-  tab = open_with(small_log())
-  tab.click("schedule 3")
-  expect column(tab, "First phrase") == ["cron 3", "schedule 1"]
-}
-
-test "the flow's endings pick their outcomes" {
-  tab = open_with(small_log())
-  tab.click("Opened nothing 5")
-  expect tab.address() == "/?outcome=nothing"
-  tab.click("Stopped typing")
-  tab.click("Half a phrase 1")
-  expect tab.address() == "/"
 }
 
 test "a meter shows its outcome's share" {

@@ -1,6 +1,6 @@
 // Today's rules, on a loaded log.
 import test_tabs { BrowserTab, css }
-import ./page_helpers { figures, findings, load, open_loaded, open_with }
+import ./page_helpers { endings, figures, findings, load, open_loaded, open_with }
 import ./loading/csv_helpers { header, rewording, searching, three_rewordings }
 
 with test_tabs
@@ -112,55 +112,11 @@ test "a click on a page that its search didn't list is a success, and buries not
   expect findings(tab).is_empty()
 }
 
-test "a page that only the log names can be picked and linked to, whatever its address" {
-  page = "https://x.test/a?b=1&c=%20+é#d"
-  tab = open_loaded(three_rewordings() + searching(3, ["token"], opens: page, results: ""))
-  tab.click("Found first time")
-  tab.click("{page} 3")
-  tab.reload()
-  test_tabs.wait(1s)
-  expect tab.texts(css("#flow h2"))
-    == ["3 attempts that found a page first time and settled on {page}"]
-}
-
-test "a search with no words that found a page has a name in the flow, and can be followed" {
-  tab = open_loaded(
-    three_rewordings() + searching(3, [each("", "how to")], opens: "/keys", results: "")
-  )
-  tab.click("Found first time")
-  tab.click("(no words) 3")
-  expect tab.texts(css("#flow h2"))
-    == ["3 attempts that tried “(no words)” and found a page first time"]
-}
-
 test "the table sorts visitors as people would" {
   rows = ["10", "9", "Bea", "al"].map(it => "{it},2027-01-04T09:00:00Z,search,zap,,,\n")
   tab = open_loaded(header + rows.join(""))
   tab.click("Visitor")
   expect tab.texts(css("tbody td:nth-child(5)")) == ["9", "10", "al", "Bea"]
-}
-
-fn endings(tab: BrowserTab) -> List<Text> {
-  tab.texts(css("[aria-label='Where they ended'] .stop"))
-}
-
-test "the flow names the 30 pages that most settled on, with ties by title, and any that's picked" {
-  // The titles are in the opposite order to the addresses and the rows. The last has two visitors.
-  var pages = "page,title\n", log: Text = header
-  for number in 0..33 { pages.add("/{number.zero_pad(2)},Page {42 - number}\n") }
-  for visitor in 0..34 {
-    log.add("{visitor},2027-01-04T09:00:00Z,search,page,,,\n")
-    log.add("{visitor},2027-01-04T09:00:01Z,click,,,/{(visitor % 33).zero_pad(2)},\n")
-  }
-
-  tab = open_loaded(log, pages: pages)
-  tab.click("Found first time")
-  expect endings(tab).sorted()
-    == ["Other pages 3"] + List.filled_by(29, i => "Page {10 + i} 1") + ["Page 42 2"]
-  expect endings(tab).last() == "Other pages 3"
-  tab.visit("/?page=%2F01")
-  test_tabs.wait(1s)
-  expect endings(tab) == ["Page 41 1"]
 }
 
 // That many findings for each list. The numbers keep their words from being read as slips.
@@ -244,36 +200,4 @@ test "no run of clicks and keys breaks the page, with a log loaded" {
   set_time_limit(120s)
   open_loaded(many_findings(2) + git_and_helm().lines()[1..].map(it => "{it}\n").join(""))
     .run_random_steps(60)
-}
-
-test "a log with long names and a dozen versions fits a phone" {
-  set_time_limit(120s)
-  long = "w".repeat(200)
-  var log = header
-    + searching(3, [long], opens: "/{long}", results: "/a /b /c /{long}")
-    + "{long},{long},back,,,,\n"
-  for minor in 0..12 { log.add(searching(3, ["x{long}"], version: "2.{minor}")) }
-  tab = open_with([])
-  tab.resize(360, 740)
-  load(tab, log, name: "{long}.csv")
-  expect not tab.overflows_horizontally(css("html"))
-  tab.click(css("#buried .finding"))
-  tab.click(css("[aria-label='Where they ended'] .stop:first-child"))
-  expect not tab.overflows_horizontally(css("html"))
-  expect not tab.overflows_horizontally(css("#flow"))
-  tab.click("Load my log")
-  expect not tab.overflows_horizontally(css(".load-log"))
-}
-
-test "a flow of many screens comes to name every phrase" {
-  var log: Text = header
-  for number in 100..500 {
-    log.add("{number},2027-01-04T09:00:00Z,search,zap{number},,,\n")
-  }
-
-  tab = open_loaded(log)
-  tab.click("Other phrases 385")
-  test_tabs.wait(1s)
-  expect tab.count(css(".stop.phrase")) == 400 and tab.count(css(".ribbon")) == 400
-  expect endings(tab) == ["Opened nothing 400"]
 }

@@ -71,3 +71,10 @@ pub fn open_loaded(log: Str, pages: Str = five_pages) -> BrowserTab {
 pub fn figures(tab: BrowserTab) -> List<Text> { tab.texts(css(".figure b")) }
 
 pub fn findings(tab: BrowserTab) -> List<Text> { tab.texts(css(".finding")) }
+
+// The stops in one of the flow's columns.
+pub fn column(tab: BrowserTab, title: Str) -> List<Text> {
+  tab.texts(css("[aria-label='{title}'] .stop"))
+}
+
+pub fn endings(tab: BrowserTab) -> List<Text> { column(tab, "Where they ended") }
