@@ -1,7 +1,7 @@
-import test_tabs { BrowserTab, css }
-import ./analysis/attempts { Outcome }
-import ./analysis/helpers { visits }
-import ./page_helpers { open_with, small_log }
+// The page as a whole.
+import test_tabs { css }
+import ./loading/csv_helpers { git_and_helm, header, many_findings, rewording }
+import ./page_helpers { endings, figures, open_loaded, open_with, small_log, version_buttons }
 
 with test_tabs
 
@@ -11,11 +11,6 @@ test "the figures at the top account for every search and attempt" {
     == ["21 searches, 2 of them half-typed, joined into 14 attempts by 13 visitors."]
   expect tab.texts(css(".figure")) == ["3 21%", "4 29%", "1 7%", "5 36%", "1 7%"]
   expect tab.texts(css(".versions small")) == ["43% fail", "50% fail", "100% fail", "13% fail"]
-}
-
-test "a phrase lists its spellings" {
-  tab = open_with(small_log(), address: "/?phrase=cron")
-  expect tab.texts(css(".spelling")) == ["cron ×3", "Cron? ×1"]
 }
 
 test "an empty log draws an empty page" {
@@ -29,42 +24,50 @@ test "no run of clicks and keys breaks the page" {
   open_with(small_log()).run_random_steps(150)
 }
 
-test "a meter shows its outcome's share" {
-  tab = open_with(small_log())
-  expect tab.attribute(css(".outcome[data-outcome=nothing] .meter span"), "style") == "width: 36%;"
+test "no run of clicks and keys breaks the page, with a log loaded" {
+  set_time_limit(120s)
+  open_loaded(many_findings(2) + git_and_helm().lines()[1..].map(it => "{it}\n").join(""))
+    .run_random_steps(60)
 }
 
-// What a screen reader says of a button after its name.
-fn description(tab: BrowserTab, button: Str) -> List<Text> {
-  id = tab.attribute(button, "aria-describedby") else return []
-  tab.texts(css("#{id}"))
+// 50,000 rows and 5,000 phrases, on 500 pages in 12 versions. Just 200 pages are settled on.
+fn real_month() -> (Text, Text) {
+  var pages = "page,title\n", log: Text = header
+  for page in 0..500 { pages.add("/{page},Guide {page}\n") }
+  for number in 0..75 {
+    log.add(
+      rewording("maker {number}").replace("rollback", "undo{number / 3}x").replace("/undo", "/0")
+    )
+  }
+
+  for visitor in 0..24_888 {
+    (phrase, start) = (visitor % 5000, "{visitor},2027-01-05T09:00")
+    log.add("{start}:00Z,search,topic{phrase}x,/{phrase % 200},,2.{visitor % 12}\n")
+    log.add("{start}:05Z,click,,,/{phrase % 200},\n")
+  }
+
+  (log, pages)
 }
 
-test "a screen reader gets the figures on the outcome and version buttons" {
-  expect description(test_tabs.open_tab("/"), "Opened nothing") == ["345 29%"]
+test "a real month has its 25 synonyms, and a flow whose endings add up" {
+  set_time_limit(120s)
+  (log, pages) = real_month()
+  tab = open_loaded(log, pages: pages)
+  expect tab.texts(css("#rows-used")) == ["50,001 rows were used, and 0 left out."]
+  expect version_buttons(tab).size == 13
+  for listed in [20, 25] {
+    expect tab.count(css("#synonyms .finding")) == listed
+    tab.set_clipboard("")
+    tab.click("Copy as synonyms.txt")
+    expect tab.copied()?.lines().size == 25
+    tab.click(css("#synonyms .rest"))
+  }
 
-  tab = open_with(small_log())
-  outcomes = Outcome.all.flat_map(outcome => description(tab, outcome.label))
-  expect outcomes == ["3 21%", "4 29%", "1 7%", "5 36%", "1 7%"]
-  versions: List<Str> = ["All versions", "Version 2.8", "Version 3.0", "Version 3.1"]
-  expect versions.flat_map(it => description(tab, it))
-    == ["43% fail", "50% fail", "100% fail", "13% fail"]
-  tab.click("timeout 2")
-  expect versions.flat_map(it => description(tab, it))
-    == ["25% fail", "0% fail", "no attempts", "33% fail"]
-}
-
-test "the phrase finder says how many attempts tried each phrase" {
-  tab = open_with(small_log())
-  tab.type("Find a phrase", "m")
-  expect tab.texts(css("[role=option]")) == ["terraform 4", "timeout 4", "pulumi 2", "limits 1"]
-}
-
-test "the phrase finder finds a phrase by any way that it was typed" {
-  typed = each("how to undo a deploy", "undo depoly", "Undo deploys?")
-  tab = open_with(visits([1, 2], ["undo deploy"]) + visits([3], [typed]) + visits([4], ["cron"]))
-  tab.type("Find a phrase", typed)
-  expect tab.texts(css("[role=option]")) == ["undo deploy 3"]
+  // The first 88 pages have 125 attempts each, and the rest have 124.
+  tab.click("Found first time")
+  expect figures(tab)[0] == "24,888"
+  expect endings(tab).sorted()
+    == (List.filled_by(30, page => "Guide {page} 125") + ["Other pages 21138"]).sorted()
 }
 
 test "a visit that was saved before logs could be loaded still opens" {

@@ -91,3 +91,11 @@ test "a version number stays as it was typed, in the lists and in the copied fil
   tab.click("Copy as synonyms.txt")
   expect tab.copied() == "ssl 1.2 => ssl 1.2, tls 1.3\n"
 }
+
+test "the loaded pages decide what's a title and what's half a word, and Wherry's don't" {
+  tab = open_loaded(
+    header + searching(3, ["rollback"]) + searching(3, ["work"]) + searching(3, ["reve"])
+  )
+  expect findings(tab) == ["rollback 3 visitors", "work 3 visitors"]
+  expect figures(tab) == ["0", "0", "0", "6", "3"]
+}

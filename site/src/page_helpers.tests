@@ -78,3 +78,5 @@ pub fn column(tab: BrowserTab, title: Str) -> List<Text> {
 }
 
 pub fn endings(tab: BrowserTab) -> List<Text> { column(tab, "Where they ended") }
+
+pub fn version_buttons(tab: BrowserTab) -> List<Text> { tab.texts(css(".versions span")) }

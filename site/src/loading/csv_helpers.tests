@@ -69,3 +69,25 @@ pub fn searching(
 
 // Each row has an address, a title and a text.
 pub fn pages_of(rows: [Str]) -> Text { "page,title,text\n{rows.join("\n")}" }
+
+// Nobody finds anything, though `five_pages` has a Git in each version, and Helm in one.
+pub fn git_and_helm() -> Text {
+  header
+    + searching(3, ["git"])
+    + searching(3, ["git"], version: "2.9")
+    + searching(3, ["helm"], version: "2.9")
+}
+
+// That many findings for each list. The numbers keep their words from being read as slips.
+pub fn many_findings(count: Int) -> Text {
+  var log: Text = header
+  for number in 100..100 + count {
+    log.add(searching(3, ["lost{number}"]))
+    log.add(searching(3, ["low{number}"], opens: "/git", results: "/a /b /c /git"))
+    for name in ["ann", "bob", "cy"] {
+      log.add(rewording("{name}{number}").replace("rollback", "undo{number}"))
+    }
+  }
+
+  log
+}

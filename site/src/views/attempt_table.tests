@@ -1,6 +1,7 @@
 import test_tabs { css }
 import ../analysis/helpers { returns, search, stays }
-import ../page_helpers { open_with, small_log }
+import ../loading/csv_helpers { header }
+import ../page_helpers { open_loaded, open_with, small_log }
 
 with test_tabs
 
@@ -57,4 +58,11 @@ test "a row gives its version and ending, and its story how long a page was read
   tab.click(css(".trail"))
   expect tab.texts(css(".story .click"))
     == ["Opened Reading logs (result 1) and read for 1 min 15 s."]
+}
+
+test "the table sorts visitors as people would" {
+  rows = ["10", "9", "Bea", "al"].map(it => "{it},2027-01-04T09:00:00Z,search,zap,,,\n")
+  tab = open_loaded(header + rows.join(""))
+  tab.click("Visitor")
+  expect tab.texts(css("tbody td:nth-child(5)")) == ["9", "10", "al", "Bea"]
 }

@@ -1,8 +1,9 @@
-import test_tabs { css, open_tab }
+import test_tabs { BrowserTab, css, open_tab }
 import ../sample/wherry { WherryDoc }
 import ../analysis/helpers { crowd, stays, visits }
 import ../analysis/searches { Search }
-import ../page_helpers { findings, open_with, small_log }
+import ../loading/csv_helpers { header, many_findings, searching }
+import ../page_helpers { figures, findings, open_loaded, open_with, small_log }
 
 with test_tabs
 
@@ -248,4 +249,40 @@ test "a synonym doesn't count those who gave up in a version that lacks its page
     "addons → plugins Leads to Plugins. 2 attempts gave up. 3 visitors",
     "addons Plugins is only in 3.0 and 3.1. 4 visitors",
   ]
+}
+
+test "a buried page has its address if it shares its title or has none" {
+  (results, page, name) =
+    each(("/a /b /c /git", "/git", "Git (/git)"), ("/keys /a /b /c", "/c", "/c"))
+  tab = open_loaded(header + searching(3, ["token"], opens: page, results: results))
+  expect findings(tab) == ["{name} Result 4 for token. 1 2 3 4 3 visitors"]
+}
+
+test "a click on a page that its search didn't list is a success, and buries nothing" {
+  tab = open_loaded(header + searching(3, ["token"], opens: "/keys", results: "/a /b /c /git"))
+  expect figures(tab) == ["3", "0", "0", "0", "0"]
+  expect findings(tab).is_empty()
+}
+
+fn list_sizes(tab: BrowserTab) -> List<Int> {
+  lists: List<Str> = ["synonyms", "buried", "missing"]
+  lists.map(id => tab.count(css("#{id} .finding")))
+}
+
+test "each list shows 20 until the rest are asked for, and copying takes every synonym" {
+  tab = open_loaded(many_findings(21))
+  expect list_sizes(tab) == [20, 20, 20]
+  tab.click("Copy as synonyms.txt")
+  expect tab.copied()?.lines().size == 21
+  tab.click("Show all 21 pages")
+  expect list_sizes(tab) == [20, 21, 20]
+  tab.click("Show all 21 synonyms")
+  tab.click("Show all 21 subjects")
+  tab.click("Show the first 20 pages")
+  expect list_sizes(tab) == [21, 20, 21]
+}
+
+test "a list of just 20 has no more to ask for" {
+  tab = open_loaded(many_findings(20))
+  expect list_sizes(tab) == [20, 20, 20] and tab.count(css(".rest")) == 0
 }

@@ -1,6 +1,7 @@
 import test_tabs { BrowserTab, css, open_tab }
 import ../analysis/helpers { search }
-import ../page_helpers { figures, open_with, small_log }
+import ../loading/csv_helpers { three_rewordings }
+import ../page_helpers { figures, findings, load, open_loaded, open_with, small_log }
 
 with test_tabs
 
@@ -75,4 +76,38 @@ test "the sheet gives the rules that have no slider too" {
   ]
 
   for rule in rules { expect tab.has_text(css(".rules"), rule) }
+}
+
+test "a stay that any row ends within ten seconds is no success" {
+  row = each("09:00:21.999Z,back,,,,", "09:00:15Z,search,keys,,,2.10")
+  tab = open_loaded(three_rewordings() + "cy,2027-01-04T{row}")
+  expect tab.texts(css("tbody td:nth-child(5)")) == ["ann", "bob", "cy"]
+  expect tab.texts(css("tbody .ending"))
+    == ["Settled on Reverting", "Settled on Reverting", "Looked, then gave up"]
+  expect findings(tab).is_empty()
+  expect tab.texts(css("#synonyms footer"))
+    == ["Held back: 1 change made by fewer than 3 visitors."]
+}
+
+test "a stay of ten seconds is a success, until the threshold is raised" {
+  tab = open_loaded(three_rewordings() + "cy,2027-01-04T09:00:22Z,back,,,,")
+  expect findings(tab) == ["rollback → revert Leads to Reverting. 3 visitors"]
+  tab.click("Rules and data")
+  tab.type("A return is immediate under", "11")
+  tab.click("Done")
+  test_tabs.wait(1s)
+  expect figures(tab) == ["0", "2", "1", "0", "0"]
+}
+
+test "the page says that it's working while a new threshold is applied to the log" {
+  tab = open_with([])
+  tab.store(:local, "settings", `{"quick_return_seconds":11}`)
+  load(tab, three_rewordings() + "cy,2027-01-04T09:00:22Z,back,,,,")
+  expect figures(tab) == ["0", "2", "1", "0", "0"]
+  tab.click("Rules and data")
+  tab.click("Use the usual thresholds")
+  expect tab.is_visible("Reading your log again…")
+  test_tabs.wait(1s)
+  expect not tab.is_visible("Reading your log again…")
+  expect figures(tab) == ["0", "3", "0", "0", "0"]
 }
