@@ -80,3 +80,18 @@ pub fn column(tab: BrowserTab, title: Str) -> List<Text> {
 pub fn endings(tab: BrowserTab) -> List<Text> { column(tab, "Where they ended") }
 
 pub fn version_buttons(tab: BrowserTab) -> List<Text> { tab.texts(css(".versions span")) }
+
+// The line above the heading, which says whose searches these are.
+pub fn heading(tab: BrowserTab) -> Text { tab.texts(css(".masthead .eyebrow")).join("") }
+
+pub const first_month = "Wherry docs · 28 days of made-up searches"
+
+// The page shows `three_rewordings`, and nothing else.
+pub fn expect_three_rewordings(tab: BrowserTab) {
+  expect tab.texts(css("#rows-used")) == ["9 rows were used, and 0 left out."]
+  expect tab.texts(css(".lede"))
+    == ["6 searches, 0 of them half-typed, joined into 3 attempts by 3 visitors."]
+  expect findings(tab) == ["rollback → revert Leads to Reverting. 3 visitors"]
+  expect tab.count(css(".versions")) == 0
+  expect tab.texts(css("tbody td:nth-child(5)")) == ["ann", "bob", "cy"]
+}
