@@ -1,13 +1,13 @@
 #!/usr/bin/env python3
 """No log may hold up the built page, or leave it with no way back.
 
-Long queries of every kind are timed as real_month.py times a month. Then the page is made to throw
-or freeze on a log, which a page test can't do, since any panic fails one. To run one part, name it.
+Long queries of every kind are timed. Then the page is made to throw or freeze on a log, which a page
+test can't do, since any panic fails one. To run one part, name it.
 """
 import csv, itertools, random, string, sys, threading
 
 sys.dont_write_bytecode = True
-from real_month import LEEWAY, QuietHandler, built_page
+from browser import LEEWAY, QuietHandler, built_page
 
 LOAD_SECONDS, QUERY_BYTES = 2, 150_000
 FIRST_MONTH = "581 220 25 345 20"
