@@ -99,3 +99,58 @@ test "the loaded pages decide what's a title and what's half a word, and Wherry'
   expect findings(tab) == ["rollback 3 visitors", "work 3 visitors"]
   expect figures(tab) == ["0", "0", "0", "6", "3"]
 }
+
+test "“roll back” is joined into “rollback” only if the page that it found has that" {
+  (page, synonym) = each(
+    ("/a", "undo → roll back Leads to Steps. 3 visitors"),
+    ("/b", "undo → rollback Leads to Rollback. 3 visitors"),
+  )
+  log = header
+    + searching(10, ["rollback"], opens: "/b")
+    + searching(3, ["undo", "roll back"], opens: page)
+  tab = open_loaded(log, pages: pages_of(["/a,Steps,Roll back a step", "/b,Rollback,"]))
+  expect findings(tab) == [synonym]
+}
+
+test "“te” is a word of the page's text, or else the commonest that has returned the page" {
+  (text, word) = each(("", "tenant"), ("Each team has one", "team"))
+  log = header
+    + searching(5, ["tenant"], opens: "/roles")
+    + searching(3, ["team"], opens: "/roles")
+    + searching(3, ["permissions", "te"], opens: "/roles")
+  tab = open_loaded(log, pages: pages_of(["/roles,Roles,{text}"]))
+  expect findings(tab) == ["permissions → {word} Leads to Roles. 3 visitors"]
+}
+
+test "a number with no dot may be half of a version, and one with a dot is whole" {
+  pages = pages_of(["/p,Python,Needs Python 3.11"])
+  log = header + searching(3, ["python 3"]) + searching(3, ["python 3.1"])
+  tab = open_loaded(log, pages: pages)
+  expect figures(tab) == ["0", "0", "0", "3", "3"]
+  expect findings(tab) == ["python 3.1 3 visitors"]
+
+  load(tab, header + searching(3, ["snake", "python 3"], opens: "/p"), pages: pages)
+  expect findings(tab) == ["snake → python 3.11 Leads to Python. 3 visitors"]
+}
+
+test "“ip” is half of “ipv6”, and its rows say that it was never finished" {
+  pages = pages_of(["/n,Networking,A static IP or IPv6"])
+  tab = open_loaded(header + searching(3, ["ip"]), pages: pages)
+  tab.click("Stopped typing")
+  expect tab.texts(css("#flow h2")) == ["3 attempts that stopped while typing"]
+  expect tab.texts(css(".trail")) == List.filled(3, "ip…")
+  tab.click(css("tbody tr:first-child .trail"))
+  expect tab.texts(css(".story .note")) == ["Never finished, so it isn't a failure."]
+  tab.click("Close")
+
+  load(tab, header + searching(3, ["address", "ip"], opens: "/n"), pages: pages)
+  expect findings(tab) == ["address → ipv6 Leads to Networking. 3 visitors"]
+}
+
+test "finding a page from an empty box is a rewording, but not a change" {
+  log = header + searching(3, ["rollback", ""], opens: "/keys")
+  tab = open_loaded(log, pages: pages_of(["/keys,Keys,Create a key"]))
+  expect figures(tab) == ["0", "3", "0", "0", "0"]
+  expect tab.texts(css(".trail")) == List.filled(3, "rollback → (no words)")
+  expect findings(tab).is_empty() and tab.texts(css("#synonyms footer p")).is_empty()
+}

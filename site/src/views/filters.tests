@@ -1,4 +1,4 @@
-import test_tabs { BrowserTab, css }
+import test_tabs { BrowserTab, css, open_tab }
 import ../analysis/helpers { visits }
 import ../page_helpers { open_with, small_log }
 
@@ -16,7 +16,7 @@ fn description(tab: BrowserTab, button: Str) -> List<Text> {
 }
 
 test "a screen reader gets the figures on the outcome and version buttons" {
-  expect description(test_tabs.open_tab("/"), "Opened nothing") == ["345 29%"]
+  expect description(open_tab("/"), "Opened nothing") == ["345 29%"]
 
   tab = open_with(small_log())
   outcomes = Outcome.all.flat_map(outcome => description(tab, outcome.label))
@@ -40,6 +40,12 @@ test "the phrase finder finds a phrase by any way that it was typed" {
   tab = open_with(visits([1, 2], ["undo deploy"]) + visits([3], [typed]) + visits([4], ["cron"]))
   tab.type("Find a phrase", typed)
   expect tab.texts(css("[role=option]")) == ["undo deploy 3"]
+}
+
+test "the phrase finder says so if nobody searched for a word" {
+  tab = open_tab("/")
+  tab.type("Find a phrase", "zebra")
+  expect tab.is_visible("Nobody searched for that.")
 }
 
 test "a phrase lists its spellings" {

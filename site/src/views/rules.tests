@@ -1,7 +1,7 @@
 import test_tabs { BrowserTab, css, open_tab }
 import ../analysis/helpers { search }
 import ../loading/csv_helpers { three_rewordings }
-import ../page_helpers { figures, findings, load, open_loaded, open_with, small_log }
+import ../page_helpers { figures, findings, heading, load, open_loaded, open_with, small_log }
 
 with test_tabs
 
@@ -61,6 +61,7 @@ test "the month can be made up afresh, or left out" {
   tab.click("Make up another month")
   expect figures(tab) != first
   tab.click("Include the made-up month")
+  expect heading(tab) == "Wherry docs · your own searches"
   expect figures(tab) == List<Text>.filled(5, "0")
 }
 
