@@ -161,7 +161,8 @@ pub fn attempts_in(log: [Search], docs: Docs, settings: Settings) -> List<Attemp
   // A search that's left unfinished counts as a phrase only if it found a page.
   claim every step in all_steps { step.is_phrase_if_meant(settings) }
 
-  // No guess at a word credits a page to words that aren't known to find it.
+  // If the typed words would find the page by its title or text, so would the phrase. Only half a
+  // word that was completed may rest instead on a finished search that returned the page.
   claim every step in all_steps { step.is_read_as_found(all_steps, docs, settings) }
 
   // A step is joined to the one before it if it goes on from that, and is otherwise kept apart.

@@ -5,12 +5,22 @@ import ./settings { Settings }
 import ./spelling { Speller, Wording }
 import ./words { keywords_in, would_find }
 
-// `is_known_to_find` says whether its words would find the page that it settled on.
-pub spec fn is_fair(wording: Wording, text: Str, page: [Text], is_known_to_find: Bool) -> Bool {
-  typed = keywords_in(text)
-  (is_known_to_find or not would_find(typed, page))
-    and (is_known_to_find or wording.last_word != :completed)
-    and (wording.last_word != :half or wording.words.last() == typed.last())
+// Unless half a word was completed, the phrase would find the page if the typed words would.
+pub spec fn still_finds_page(wording: Wording, text: Str, page: [Text]) -> Bool {
+  wording.last_word == :completed
+    or not would_find(keywords_in(text), page)
+    or would_find(wording.words, page)
+}
+
+// Half a word is completed only to a phrase that would find the page: by the page's own words, or
+// because a finished search for that phrase has returned it.
+pub spec fn is_completed_on_evidence(wording: Wording, page: [Text], has_returned: Bool) -> Bool {
+  wording.last_word != :completed or would_find(wording.words, page) or has_returned
+}
+
+// Half a word that isn't completed stays as it was typed.
+pub spec fn keeps_half_word(wording: Wording, text: Str) -> Bool {
+  wording.last_word != :half or wording.words.last() == keywords_in(text).last()
 }
 
 spec fn was_returned(doc: Doc, words: [Text], searches: [Search], wordings: [Wording]) -> Bool {
@@ -29,13 +39,11 @@ pub fn wordings_of(
   claim result.size == searches.size
   claim every i, search in searches {
     if search.settled_on(settings) is some(doc) {
-      (words, page) = (result[i].words, docs.words_of(doc))
-      is_fair(
-        result[i],
-        search.text,
-        page,
-        would_find(words, page) or was_returned(doc, words, searches, result),
-      )
+      (wording, page) = (result[i], docs.words_of(doc))
+      has_returned = was_returned(doc, wording.words, searches, result)
+      still_finds_page(wording, search.text, page)
+        and is_completed_on_evidence(wording, page, has_returned)
+        and keeps_half_word(wording, search.text)
     }
   }
 

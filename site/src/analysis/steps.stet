@@ -1,12 +1,11 @@
 // A step is one phrase that a visitor tried, with the half-typed searches that led up to it.
-import ./credit { is_fair, wordings_of }
+import ./credit { still_finds_page, is_completed_on_evidence, keeps_half_word, wordings_of }
 import ./docs { Doc, Docs }
 import ./runs { runs_of }
 import ./searches { Search }
 import ./settings { Settings }
 import ./spelling { Speller, Wording }
 import ./typing { is_half_typed, is_still_typing }
-import ./words { would_find }
 
 pub type Step {
   pub readonly searches: List<Search>,
@@ -70,19 +69,20 @@ pub spec fn Step.is_phrase_if_meant(self, settings: Settings) -> Bool {
   @is_phrase == (@wording.is_finished or not @search().found_no_page(settings))
 }
 
-// The phrase that gets the credit for a page would find it: by the page's words, or because a
-// finished search for that phrase returned it.
+// If it found a page, the phrase that gets the credit keeps to credit.stet's three rules.
 pub spec fn Step.is_read_as_found(self, all: [Step], docs: Docs, settings: Settings) -> Bool {
   opaque
   doc = @settled_on(settings) else return true
-  was_returned = any other in all {
+  has_returned = any other in all {
     other.wording.is_finished
       and other.wording.words == @wording.words
       and other.search().results.has(doc)
   }
 
-  page = docs.words_of(doc)
-  is_fair(@wording, @search().text, page, would_find(@wording.words, page) or was_returned)
+  (text, page) = (@search().text, docs.words_of(doc))
+  still_finds_page(@wording, text, page)
+    and is_completed_on_evidence(@wording, page, has_returned)
+    and keeps_half_word(@wording, text)
 }
 
 pub fn Step.settled_on(self, settings: Settings) -> Doc? { @search().settled_on(settings) }
