@@ -58,3 +58,36 @@ pub fn visits(
 
   log
 }
+
+// Each text is searched for by as many visitors as its number says.
+pub fn log_of(texts: [(Str, Int)]) -> List<Search> {
+  var log = List<Search>()
+  for (text, visitors) in texts {
+    for _ in 0..visitors { log.push(search(0, text, visitor: log.size)) }
+  }
+
+  log
+}
+
+// Each of these is a slip, a plural or the start of another.
+pub const near_words: List<Text> = [
+  "api", "aip", "ap", "apis", "key", "kye", "cache", "cahce", "caches", "cach",
+]
+
+pub type NearWord = Int where 0 <= it < 10
+pub type Crowd = Int where 1 <= it <= 9
+pub data Typed { first: NearWord, second: NearWord?, visitors: Crowd }
+pub type Typings = List<Typed> where it.size <= 8
+
+pub fn Typed.words(self) -> List<Text> {
+  if @second is some(second) {
+    [near_words[@first], near_words[second]]
+  } else {
+    [near_words[@first]]
+  }
+}
+
+pub fn log_from(typings: [Typed]) -> List<Search> {
+  texts = typings.map(it => (it.words().join(" "), it.visitors))
+  log_of(texts.map(((text, visitors)) => (text[..], Int(visitors))))
+}

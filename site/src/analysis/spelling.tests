@@ -1,15 +1,4 @@
-import random
-import ./helpers { Seed, search }
-
-// Each text is searched for by as many visitors as its number says.
-fn log_of(texts: [(Str, Int)]) -> List<Search> {
-  var log = List<Search>()
-  for (text, visitors) in texts {
-    for _ in 0..visitors { log.push(search(0, text, visitor: log.size)) }
-  }
-
-  log
-}
+import ./helpers { Crowd, NearWord, Typings, log_from, log_of, near_words, search }
 
 fn learn(texts: [(Str, Int)], vocabulary: [Text] = []) -> Speller {
   Speller(log_of(texts), vocabulary)
@@ -110,29 +99,6 @@ test "a slip in a short word is never the usual spelling of a rarer one" {
   speller = learn([("cron", 8), ("corn", 4), ("conr", 1)])
   expect phrase(speller, "corn") == "cron"
   expect phrase(speller, "conr") == "conr"
-}
-
-// Each of these is a slip, a plural or the start of another.
-const near_words: List<Text> = [
-  "api", "aip", "ap", "apis", "key", "kye", "cache", "cahce", "caches", "cach",
-]
-
-type NearWord = Int where 0 <= it < 10
-type Crowd = Int where 1 <= it <= 9
-data Typed { first: NearWord, second: NearWord?, visitors: Crowd }
-type Typings = List<Typed> where it.size <= 8
-
-fn Typed.words(self) -> List<Text> {
-  if @second is some(second) {
-    [near_words[@first], near_words[second]]
-  } else {
-    [near_words[@first]]
-  }
-}
-
-fn log_from(typings: [Typed]) -> List<Search> {
-  texts = typings.map(it => (it.words().join(" "), it.visitors))
-  log_of(texts.map(((text, visitors)) => (text[..], Int(visitors))))
 }
 
 test "whatever people type, a word in the docs is read as itself" (
@@ -292,146 +258,4 @@ test "a search of over 300 characters keeps its spelling, and doesn't change ano
   speller = learn([("undo deploy", 4), (padded[0], 1), (padded[1], 4), ("docekr", 1)])
   expect phrase(speller, padded[0]) == if size == 300 { "undo deploy" } else { "undo depoly" }
   expect phrase(speller, "docekr") == if size == 300 { "docker" } else { "docekr" }
-}
-
-// A slow model, which compares every word and phrase with every other.
-fn plain_speller(searches: [Search], vocabulary: [Text]) -> Speller {
-  starts = searches.map(search => search.text).filter(text => {
-    text.size <= 2
-      and text.bytes.all(byte => byte is 'a'..='z')
-      and vocabulary.any(word => word != text and word.starts_with(text))
-  })
-
-  var speller = Speller { usage: plain_usage(searches, vocabulary), first_letters: Set.of(starts) }
-  words = speller.usage.keys()
-    .filter(word => not is_filler(word))
-    .sorted_by(word => (-speller.weight(word), -word.size, word[..]))
-
-  var usual_words = words.filter(word => speller.usage[word].is_in_docs)
-  for word in words {
-    if speller.usage[word].is_in_docs { continue }
-    reading = speller.plain_reading(word, usual_words)
-    if reading is :itself { usual_words.push(word) } else { speller.readings[word] = reading }
-  }
-
-  var wordings = Map<Wording, Set<Int>>()
-  for search in searches {
-    wordings.get_or_insert(speller.read(search.text), Set()).add(search.visitor)
-  }
-
-  speller.mended = speller.plain_short_slips(wordings)
-  speller.known = Map.of(searches, search => (search.text, speller.read(search.text)))
-  for text in speller.plain_openings(searches) { speller.known[text].is_finished = false }
-  speller
-}
-
-fn Speller.plain_short_slips(
-  self,
-  wordings: Map<Wording, Set<Int>>,
-) -> Map<List<Text>, List<Text>> {
-  finished = wordings.keys()
-    .filter(wording => wording.is_finished)
-    .sorted_by(wording => (-wordings[wording].size, wording.words[..]))
-
-  var usual_spellings = List<(List<Text>, Wording)>(), mended = Map<List<Text>, List<Text>>()
-  for wording in finished {
-    meant = usual_spellings.find_where(((spelling, usual)) => {
-      wordings[usual].size >= majority * wordings[wording].size
-        and has_short_slip(wording.words, spelling)
-        and @keeps_words_of_docs(wording.words, usual.words)
-    })
-
-    if meant is some(at) {
-      mended[wording.words] = usual_spellings[at].1.words
-    } else {
-      usual_spellings.push((wording.words, wording))
-      for i, word in wording.words {
-        if @singular("{word}s") != word { continue }
-        usual_spellings.push((wording.words[..i] + ["{word}s"] + wording.words[i + 1..], wording))
-      }
-    }
-  }
-
-  mended
-}
-
-fn Speller.plain_openings(self, searches: [Search]) -> List<Text> {
-  var typed_by = Map<List<Text>, Set<Int>>()
-  for search in searches {
-    typed_by.get_or_insert(@known[search.text].words, Set()).add(search.visitor)
-  }
-
-  texts = @known.keys()
-  texts.filter(opening => texts.any(text => {
-    (start, whole) = (@known[opening].words, @known[text].words)
-    typed_by[whole].size >= opening_majority * typed_by[start].size
-      and whole.join(" ").starts_with(start.join(" "))
-      and @as_typed(text).starts_with(@as_typed(opening))
-  }))
-}
-
-fn Speller.plain_reading(self, word: Str, usual_words: [Text]) -> Reading {
-  is_version = word.has('.') and word[word.size - 1].is_digit()
-  longer = usual_words.filter(usual => usual.starts_with(word) and not is_version)
-
-  plural = "{word}s"
-  if longer.has(plural) { return :variant_of(plural) }
-  if word.strip_suffix("s") is some(one) and usual_words.has(one) and @outweighs(one, word) {
-    return :variant_of(one)
-  }
-
-  is_whole = @usage[word].continued_by.size >= visitors_for_whole_word
-  if not is_whole and longer.max_by(usual => @weight(usual)) is some(meant) {
-    return :start_of(meant)
-  }
-
-  near = usual_words.filter(usual => is_typo_of(word, usual) and @outweighs(usual, word))
-  if near.max_by(usual => @weight(usual)) is some(meant) { :variant_of(meant) } else { :itself }
-}
-
-fn plain_usage(searches: [Search], vocabulary: [Text]) -> Map<Text, Usage> {
-  var usage = Map.of(vocabulary, word => (word, Usage { is_in_docs: true }))
-  for search in searches {
-    words = words_in(search.text)
-    for i, word in words {
-      edit uses = usage.get_or_insert(word, Usage {})
-      uses.typed_by.add(search.visitor)
-      if i < words.size - 1 { uses.continued_by.add(search.visitor) }
-    }
-  }
-
-  usage
-}
-
-test "the speller reads every search as a plain model does" (
-  typings: Typings,
-  in_docs: (NearWord, NearWord),
-) {
-  expect_as_model(log_from(typings), [near_words[in_docs.0], near_words[in_docs.1]])
-}
-
-test "it does so too among hundreds of words that are much alike" (seed: Seed) {
-  var rng = random.new(seed), words = List<Text>(), log = List<Search>()
-  for _ in 0..120 {
-    var word = ""
-    for _ in 0..rng.between(2, 6) { word.add(["a", "é", "s"][rng.below(3)]) }
-    words.push(word)
-  }
-
-  for _ in 0..100 {
-    text = if rng.chance(0.5) {
-      words[rng.below(120)]
-    } else {
-      "{words[rng.below(120)]} {words[rng.below(3)]}"
-    }
-
-    for _ in 0..[1, 1, 2, 6][rng.below(4)] { log.push(search(0, text, visitor: rng.below(40))) }
-  }
-
-  expect_as_model(log, words[..20])
-}
-
-fn expect_as_model(log: [Search], vocabulary: [Text]) {
-  (speller, model) = (Speller(log, vocabulary), plain_speller(log, vocabulary))
-  for it in log { expect speller.read(it.text) == model.read(it.text) }
 }
