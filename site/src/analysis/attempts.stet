@@ -26,7 +26,7 @@ pub type Attempt {
 
   // Half a phrase is never a failure, and a whole one that led nowhere always is.
   claim @outcome.is_failure
-    == (@settled_on is none and any step in @steps { step.wording.is_finished })
+    == (@settled_on is none and any step in @steps { step.wording.is_finished() })
 
   claim if @outcome.is_success { (@outcome == :reworded) == (@phrases.size > 1) }
   claim if @outcome.is_failure {
@@ -67,7 +67,7 @@ fn Attempt.new(steps: [Step], settings: Settings) -> Attempt {
   phrases.dedup()
   outcome: Outcome = if settled_on is not none {
     if phrases.size > 1 { :reworded } else { :first_try }
-  } else if not steps.any(step => step.wording.is_finished) {
+  } else if not steps.any(step => step.wording.is_finished()) {
     :unfinished
   } else if steps.any(step => step.searches.any(search => not search.clicks.is_empty())) {
     :bounced

@@ -2,12 +2,13 @@
 import ./docs { Doc, Docs }
 import ./searches { Search }
 import ./settings { Settings }
-import ./spelling { Speller, Wording }
+import ./spelling { Speller }
+import ./wording { Wording }
 import ./words { keywords_in, would_find }
 
 // Unless half a word was completed, the phrase would find the page if the typed words would.
 pub spec fn still_finds_page(wording: Wording, text: Str, page: [Text]) -> Bool {
-  wording.last_word == :completed
+  wording.progress == :completed_word
     or not would_find(keywords_in(text), page)
     or would_find(wording.words, page)
 }
@@ -15,17 +16,17 @@ pub spec fn still_finds_page(wording: Wording, text: Str, page: [Text]) -> Bool 
 // Half a word is completed only to a phrase that would find the page: by the page's own words, or
 // because a finished search for that phrase has returned it.
 pub spec fn is_completed_on_evidence(wording: Wording, page: [Text], has_returned: Bool) -> Bool {
-  wording.last_word != :completed or would_find(wording.words, page) or has_returned
+  wording.progress != :completed_word or would_find(wording.words, page) or has_returned
 }
 
 // Half a word that isn't completed stays as it was typed.
 pub spec fn keeps_half_word(wording: Wording, text: Str) -> Bool {
-  wording.last_word != :half or wording.words.last() == keywords_in(text).last()
+  wording.progress != :half_word or wording.words.last() == keywords_in(text).last()
 }
 
 spec fn was_returned(doc: Doc, words: [Text], searches: [Search], wordings: [Wording]) -> Bool {
   any i in 0..searches.size {
-    wordings[i].is_finished and wordings[i].words == words and searches[i].results.has(doc)
+    wordings[i].is_finished() and wordings[i].words == words and searches[i].results.has(doc)
   }
 }
 
@@ -55,7 +56,7 @@ pub fn wordings_of(
   // If a page's own words don't finish half a word, the searches that returned the page may.
   returning = phrases_returning(searches, by_page, settings)
   List.filled_by(searches.size, i => {
-    if by_page[i].last_word == :half and searches[i].settled_on(settings) is some(doc) {
+    if by_page[i].progress == :half_word and searches[i].settled_on(settings) is some(doc) {
       speller.read_as_one_of(by_page[i], returning[doc].keys())
     } else {
       by_page[i]
@@ -76,13 +77,13 @@ fn phrases_returning(
 
   var returning = Map<Doc, Set<List<Text>>>()
   for i, search in searches {
-    if wordings[i].last_word == :half and search.settled_on(settings) is some(doc) {
+    if wordings[i].progress == :half_word and search.settled_on(settings) is some(doc) {
       returning[doc] = Set()
     }
   }
 
   for i, search in searches {
-    if not wordings[i].is_finished { continue }
+    if not wordings[i].is_finished() { continue }
     for doc in search.results {
       if edit returning.get(doc) is some(phrases) { phrases.add(wordings[i].words) }
     }

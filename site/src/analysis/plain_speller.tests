@@ -3,8 +3,9 @@
 import random
 import ./helpers { NearWord, Seed, Typings, log_from, near_words, search }
 import ./searches { Search }
-import ./spelling { LastWord, Speller, Wording }
+import ./spelling { Speller }
 import ./typos { has_short_slip, is_one_slip_from, is_typo_of }
+import ./wording { Progress, Wording }
 import ./words { is_filler, words_in }
 
 test "the speller reads every search as a plain model does" (
@@ -77,7 +78,10 @@ fn plain_speller(log: [Search], vocabulary: [Text]) -> Map<Text, Wording> {
 
   model.mended = model.short_slips(log)
   var wordings = Map.of(log, it => (it.text, model.read(it.text)))
-  for text in model.openings(log, wordings) { wordings[text].is_finished = false }
+  for text in model.openings(log, wordings) {
+    if wordings[text].progress == :finished { wordings[text].progress = :unfinished }
+  }
+
   wordings
 }
 
@@ -135,29 +139,31 @@ fn Model.read(self, text: Str) -> Wording {
     and @vocabulary.any(word => word != text and word.starts_with(text))
 
   typed = @joined(text)
-  var words = List<Text>(), last_word = LastWord.whole
+  var words = List<Text>(), progress = Progress.finished
   for i, word in typed {
     if is_filler(word) { continue }
     meaning = @meanings.get(word) else Meaning.itself
     if meaning is :start_of(usual) and i == typed.size - 1 {
       words.push(@singular(usual))
-      last_word = :completed
+      progress = :completed_word
     } else if is_first_letters {
-      return Wording { words: [word], is_finished: false, last_word: :half }
+      return Wording { words: [word], progress: :half_word }
     } else {
       words.push(@singular(if meaning is :variant_of(usual) { usual } else { word }))
     }
   }
 
-  is_finished = not words.is_empty() and last_word == :whole
-  Wording { words: @mended.get(words) else words, is_finished, last_word }
+  if words.is_empty() { progress = :unfinished }
+  Wording { words: @mended.get(words) else words, progress }
 }
 
 fn Model.short_slips(self, log: [Search]) -> Map<List<Text>, List<Text>> {
   var typed_by = Map<List<Text>, Set<Int>>()
   for it in log {
     wording = @read(it.text)
-    if wording.is_finished { typed_by.get_or_insert(wording.words, Set()).add(it.visitor) }
+    if wording.progress == :finished {
+      typed_by.get_or_insert(wording.words, Set()).add(it.visitor)
+    }
   }
 
   var usual_spellings = List<(List<Text>, List<Text>)>(), mended = Map<List<Text>, List<Text>>()

@@ -3,6 +3,7 @@ import unicode
 import ./lookup { Neighbors, starting_with }
 import ./searches { Search }
 import ./typos { has_short_slip, is_one_slip_from, is_short, is_typo_of }
+import ./wording { Wording }
 import ./words { ends_with_digit, is_filler, keywords_in, starts_with_digit, words_in, would_find }
 
 // A slip gives way only to a word or a phrase that's at least this many times as common.
@@ -65,18 +66,6 @@ fn UsualWords.near(self, word: Str) -> List<Text> {
 // It counts visitors and not searches, so that one person can't make a typo usual by repeating it.
 type Usage { is_in_docs: Bool = false, typed_by: Set<Int> = Set(), continued_by: Set<Int> = Set() }
 
-// A search's keywords in their usual spelling. It's unfinished if it stops in the middle of one, or
-// in the middle of a far commoner phrase.
-pub data Wording { words: List<Text>, is_finished: Bool, last_word: LastWord = :whole }
-
-// Half a word is either read as the word that it seems to start, or left as it was typed.
-pub type LastWord = whole | completed | half
-
-// A loaded log may have a page that was opened from an empty box, and that too needs a name.
-pub fn Wording.phrase(self) -> Text {
-  if @words.is_empty() { "(no words)" } else { @words.join(" ") }
-}
-
 pub fn Speller.new(searches: [Search], vocabulary: [Text], title_words: [Text] = []) -> Speller {
   var texts = Map<Text, Set<Int>>()
   for search in searches {
@@ -116,7 +105,10 @@ pub fn Speller.new(searches: [Search], vocabulary: [Text], title_words: [Text] =
   }
 
   speller.known = known
-  for text in speller.openings_in(texts) { speller.known[text].is_finished = false }
+  for text in speller.openings_in(texts) {
+    if speller.known[text].is_finished() { speller.known[text].progress = :unfinished }
+  }
+
   speller
 }
 
@@ -140,7 +132,7 @@ fn first_letters_in(vocabulary: [Text], title_words: [Text]) -> Set<Text> {
 // A short word says too little by itself, so it's judged by how common its whole phrase is.
 fn Speller.short_slips_in(self, wordings: Map<Wording, Set<Int>>) -> Map<List<Text>, List<Text>> {
   finished = wordings.keys()
-    .filter(wording => wording.is_finished)
+    .filter(wording => wording.is_finished())
     .sorted_by(wording => (-wordings[wording].size, wording.words[..]))
 
   var usual_spellings = List<(List<Text>, Wording)>(), mended = Map<List<Text>, List<Text>>()
@@ -282,13 +274,10 @@ fn Speller.read_word(self, word: Str, usual_words: UsualWords) -> Reading {
 
 pub fn Speller.read(self, text: Str) -> Wording {
   if @known.get(text) is some(wording) { return wording }
-  if is_pasted(text) {
-    keywords = keywords_in(text)
-    return Wording { is_finished: not keywords.is_empty(), words: keywords }
-  }
+  if is_pasted(text) { return Wording.of_whole_words(keywords_in(text)) }
 
   is_first_letters = @first_letters.has(unicode.trim(text).lower_ascii())
-  var words = List<Text>(), last_word = LastWord.whole
+  var words = List<Text>(), is_completed = false
   typed = @with_halves_joined(words_in(text))
   for i, word in typed {
     if is_filler(word) { continue }
@@ -296,13 +285,9 @@ pub fn Speller.read(self, text: Str) -> Wording {
       // Only the last word can be half-typed, since the visitor went on from the others.
       :start_of(usual) if i == typed.size - 1 => {
         words.push(usual)
-        last_word = :completed
+        is_completed = true
       }
-      _ if is_first_letters => return Wording {
-        words: [word],
-        is_finished: false,
-        last_word: :half,
-      }
+      _ if is_first_letters => return Wording { words: [word], progress: :half_word }
       :variant_of(usual) => words.push(usual)
       else => words.push(word)
     }
@@ -310,28 +295,36 @@ pub fn Speller.read(self, text: Str) -> Wording {
 
   words = words.map(word => @singular(word))
   if @mended.get(words) is some(usual) { words = usual }
-  Wording { is_finished: not words.is_empty() and last_word == :whole, words, last_word }
+  if is_completed {
+    Wording { words, progress: :completed_word }
+  } else {
+    Wording.of_whole_words(words)
+  }
 }
 
 // Reads a search that found a page, whose words show what was meant better than the log can. "te"
 // may usually be the start of "terraform", but not for someone who opens Team roles.
 pub fn Speller.read_as_found(self, text: Str, page: [Text]) -> Wording {
   claim if would_find(keywords_in(text), page) { would_find(result.words, page) }
-  claim if result.last_word == :completed { would_find(result.words, page) }
-  claim if result.last_word == :half {
-    not result.is_finished and result.words.last() == keywords_in(text).last()
-  }
+  claim if result.progress == :completed_word { would_find(result.words, page) }
+  claim if result.progress == :half_word { result.words.last() == keywords_in(text).last() }
 
   (usual, typed) = (@read(text), keywords_in(text))
-  if usual.last_word != :whole { return @read_half_as_found(usual, typed, page) }
+  if usual.progress is :completed_word | :half_word {
+    return @read_half_as_found(usual, typed, page)
+  }
+
   if usual.words == typed or fits(usual.words, page) or not fits(typed, page) { return usual }
   words = typed.map(start => @completed(start, page))
-  Wording { words: words.map(word => @singular(word)), is_finished: words == typed }
+  Wording {
+    words: words.map(word => @singular(word)),
+    progress: if words == typed { :finished } else { :unfinished },
+  }
 }
 
 // Half a word stays as it was typed unless the page has all of the words that it's read as.
 fn Speller.read_half_as_found(self, usual: Wording, typed: [Text], page: [Text]) -> Wording {
-  if usual.last_word == :completed and fits(usual.words, page) { return usual }
+  if usual.progress == :completed_word and fits(usual.words, page) { return usual }
 
   start = typed[typed.size - 1]
   before = if fits(typed, page) {
@@ -343,21 +336,20 @@ fn Speller.read_half_as_found(self, usual: Wording, typed: [Text], page: [Text])
   word = @longer_in(page, start) else start
   words = before + [@singular(word)]
   if page.has(word) and fits(words, page) {
-    Wording { words, is_finished: false, last_word: :completed }
+    Wording { words, progress: :completed_word }
   } else {
-    Wording { words: before + [start], is_finished: false, last_word: :half }
+    Wording { words: before + [start], progress: :half_word }
   }
 }
 
 // Reads a search that ends in half a word as whichever of the phrases finishes that word.
 pub fn Speller.read_as_one_of(self, half: Wording, phrases: [List<Text>]) -> Wording {
-  claim result == half
-    or (result.last_word == :completed and not result.is_finished and phrases.has(result.words))
+  claim result == half or (result.progress == :completed_word and phrases.has(result.words))
 
   last = half.words.size - 1
   alike = phrases.filter(words => words.size == last + 1 and words[..last] == half.words[..last])
   word = @longer_in(alike.map(words => words[last]).sorted(), half.words[last]) else return half
-  Wording { words: half.words[..last] + [word], is_finished: false, last_word: :completed }
+  Wording { words: half.words[..last] + [word], progress: :completed_word }
 }
 
 fn fits(keywords: [Text], page: [Text]) -> Bool {

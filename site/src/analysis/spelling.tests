@@ -10,7 +10,7 @@ test "case, punctuation, filler, plurals and typos are all one phrase" {
   variants: List<Str> = ["Undo  Deploy!", "how to undo a deploy", "undo deploys", "undo depoly"]
   speller = learn(variants.map(text => (text, 1)) + [("undo deploy", 4)])
   for text in variants {
-    expect speller.read(text) == Wording { words: ["undo", "deploy"], is_finished: true }
+    expect speller.read(text) == Wording { words: ["undo", "deploy"], progress: :finished }
   }
 }
 
@@ -43,34 +43,32 @@ test "a word and a number may be joined, and a version is whole though it starts
   speller =
     learn([("node18", 6), ("node 18", 1), ("upgrade 3.1", 1)], vocabulary: ["3.10", "3.1.2"])
   expect phrase(speller, "node 18") == "node18"
-  expect speller.read("upgrade 3.1") == Wording { words: ["upgrade", "3.1"], is_finished: true }
+  expect speller.read("upgrade 3.1") == Wording { words: ["upgrade", "3.1"], progress: :finished }
 }
 
 test "a search that stops inside its last word is unfinished" {
   speller = learn([("terraform plan", 8), ("terra", 1), ("terrafor", 1), ("terra plan", 1)])
-  expect speller.read("terra")
-    == Wording { words: ["terraform"], is_finished: false, last_word: :completed }
-  expect not speller.read("terrafor").is_finished
-  expect speller.read("terra plan") == Wording { words: ["terra", "plan"], is_finished: true }
-  expect not speller.read("how to").is_finished
+  expect speller.read("terra") == Wording { words: ["terraform"], progress: :completed_word }
+  expect not speller.read("terrafor").is_finished()
+  expect speller.read("terra plan") == Wording { words: ["terra", "plan"], progress: :finished }
+  expect not speller.read("how to").is_finished()
 }
 
 test "the start of a word in the docs is unfinished, however many stop there" {
   speller = learn([("enviro", 30), ("secret", 30)], vocabulary: ["environment", "secrets"])
-  expect speller.read("enviro")
-    == Wording { words: ["environment"], is_finished: false, last_word: :completed }
-  expect speller.read("secret") == Wording { words: ["secrets"], is_finished: true }
+  expect speller.read("enviro") == Wording { words: ["environment"], progress: :completed_word }
+  expect speller.read("secret") == Wording { words: ["secrets"], progress: :finished }
 }
 
 test "a word that visitors go on from is whole, though it starts a word in the docs" {
   speller = learn([("clear cache", 2), ("clear", 1)], vocabulary: ["clearer"])
-  expect speller.read("clear") == Wording { words: ["clear"], is_finished: true }
+  expect speller.read("clear") == Wording { words: ["clear"], progress: :finished }
 }
 
 test "a whole word is unfinished if nearly everyone goes on to the same phrase" {
-  expect not learn([("api key", 15), ("api", 3)]).read("api").is_finished
-  expect learn([("api key", 14), ("api", 3)]).read("api").is_finished
-  expect not learn([("environment", 15), ("env", 3)], vocabulary: ["env"]).read("env").is_finished
+  expect not learn([("api key", 15), ("api", 3)]).read("api").is_finished()
+  expect learn([("api key", 14), ("api", 3)]).read("api").is_finished()
+  expect not learn([("environment", 15), ("env", 3)], vocabulary: ["env"]).read("env").is_finished()
 }
 
 test "a slip in a short word is grouped with a phrase that's twice as common" {
@@ -149,7 +147,7 @@ test "the start of a word is unfinished just when as many visitors typed the who
 ) {
   start = "backup".first_bytes(cut)
   speller = learn([(start, Int(stopped)), ("backup", Int(went_on))])
-  expect speller.read(start).is_finished == (stopped > went_on)
+  expect speller.read(start).is_finished() == (stopped > went_on)
 }
 
 test "a word in the docs weighs as much as four visitors" {
@@ -174,12 +172,11 @@ test "two words aren't joined into one that's only half-typed" {
 test "half-typed searches don't make a phrase usual, but a slip in one is still mended" {
   expect phrase(learn([("api ke", 9), ("aip key", 1)], vocabulary: ["key"]), "aip key") == "aip key"
   speller = learn([("api key", 9), ("aip key", 1), ("aip ke", 1)])
-  expect speller.read("aip ke")
-    == Wording { words: ["api", "key"], is_finished: false, last_word: :completed }
+  expect speller.read("aip ke") == Wording { words: ["api", "key"], progress: :completed_word }
 }
 
 test "those who slip count towards the phrase that makes another an opening" {
-  expect not learn([("api key", 14), ("aip key", 1), ("api", 3)]).read("api").is_finished
+  expect not learn([("api key", 14), ("aip key", 1), ("api", 3)]).read("api").is_finished()
 }
 
 // Three visitors search for `text`, and 50 for `popular`.
@@ -188,7 +185,7 @@ fn is_excused(text: Str, popular: Str) -> Bool {
 
   // A slip is only a slip beside a commoner spelling.
   usual = [("staging environment", 100), ("logs", if text == "lgos" { 6 } else { 0 })]
-  not learn([(text, 3), (popular, 50)] + usual, vocabulary: vocabulary).read(text).is_finished
+  not learn([(text, 3), (popular, 50)] + usual, vocabulary: vocabulary).read(text).is_finished()
 }
 
 test is_excused {
@@ -209,16 +206,16 @@ test is_excused {
 }
 
 test "the last word of a common phrase isn't an opening" {
-  expect learn([("api key", 15), ("key", 1)]).read("key").is_finished
+  expect learn([("api key", 15), ("key", 1)]).read("key").is_finished()
 }
 
 test "a search that found a page keeps its usual spelling only if the page has that" {
   speller = learn([("terraform", 9), ("teammate", 2), ("setup", 5), ("set up", 1), ("te", 1)])
   expect speller.read_as_found("te", ["team", "teammate"])
-    == Wording { words: ["teammate"], is_finished: false, last_word: :completed }
+    == Wording { words: ["teammate"], progress: :completed_word }
   expect speller.read_as_found("te", ["team", "terraform"]).phrase() == "terraform"
   expect speller.read_as_found("set up", ["set", "up", "upload"])
-    == Wording { words: ["set", "up"], is_finished: true }
+    == Wording { words: ["set", "up"], progress: :finished }
   expect speller.read_as_found("set up", ["setup"]).phrase() == "setup"
 }
 
@@ -232,9 +229,8 @@ test "whatever is read as a plural in the docs is read as its singular" {
     ],
     vocabulary: pairs,
   )
-  expect speller.read("certifcates") == Wording { words: ["certificate"], is_finished: true }
-  expect speller.read("cert")
-    == Wording { words: ["certificate"], is_finished: false, last_word: :completed }
+  expect speller.read("certifcates") == Wording { words: ["certificate"], progress: :finished }
+  expect speller.read("cert") == Wording { words: ["certificate"], progress: :completed_word }
   expect phrase(speller, "apsp") == "app"
   expect phrase(speller, "pre-views") == "preview"
 }
@@ -243,13 +239,13 @@ test "a search that's read by its page's words has the singular too" {
   speller =
     learn([("ceremony", 9), ("cer", 1), ("setup", 5), ("set up apps", 1)], vocabulary: pairs)
   expect speller.read_as_found("cer", ["certificates"])
-    == Wording { words: ["certificate"], is_finished: false, last_word: :completed }
+    == Wording { words: ["certificate"], progress: :completed_word }
   expect speller.read_as_found("set up apps", ["set", "up", "apps"])
-    == Wording { words: ["set", "up", "app"], is_finished: true }
+    == Wording { words: ["set", "up", "app"], progress: :finished }
 }
 
 test "a singular isn't half-typed, however many more type its plural" {
-  expect learn([("apps", 20), ("app", 1)], vocabulary: pairs).read("app").is_finished
+  expect learn([("apps", 20), ("app", 1)], vocabulary: pairs).read("app").is_finished()
 }
 
 test "a search of over 300 characters keeps its spelling, and doesn't change another's" {

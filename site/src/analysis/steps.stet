@@ -4,8 +4,9 @@ import ./docs { Doc, Docs }
 import ./runs { runs_of }
 import ./searches { Search }
 import ./settings { Settings }
-import ./spelling { Speller, Wording }
+import ./spelling { Speller }
 import ./typing { is_half_typed, is_still_typing }
+import ./wording { Wording }
 
 pub type Step {
   pub readonly searches: List<Search>,
@@ -23,7 +24,7 @@ pub type Step {
   claim every search in @searches { search.version == @searches[@searches.size - 1].version }
   claim @joined == @wording.phrase()
   claim every word: Text { @word_set.has(word) == @wording.words.has(word) }
-  claim @is_phrase or not @wording.is_finished
+  claim @is_phrase or not @wording.is_finished()
 
 fn Step.new(
   searches: [Search],
@@ -38,7 +39,7 @@ fn Step.new(
   claim result.is_phrase_if_meant(settings)
 
   settled_on = searches[searches.size - 1].settled_on(settings)
-  (joined, is_phrase) = (wording.phrase(), wording.is_finished or settled_on is not none)
+  (joined, is_phrase) = (wording.phrase(), wording.is_finished() or settled_on is not none)
   title_of = titles.get(joined) else []
   Step { searches, wording, joined, word_set: Set.of(wording.words), is_phrase, title_of }
 }
@@ -66,7 +67,7 @@ pub spec fn Step.is_typed_in_one_go(self, settings: Settings) -> Bool {
 }
 
 pub spec fn Step.is_phrase_if_meant(self, settings: Settings) -> Bool {
-  @is_phrase == (@wording.is_finished or not @search().found_no_page(settings))
+  @is_phrase == (@wording.is_finished() or not @search().found_no_page(settings))
 }
 
 // If it found a page, the phrase that gets the credit keeps to credit.stet's three rules.
@@ -74,7 +75,7 @@ pub spec fn Step.is_read_as_found(self, all: [Step], docs: Docs, settings: Setti
   opaque
   doc = @settled_on(settings) else return true
   has_returned = any other in all {
-    other.wording.is_finished
+    other.wording.is_finished()
       and other.wording.words == @wording.words
       and other.search().results.has(doc)
   }

@@ -33,7 +33,7 @@ fn low_rank(step: Step, doc: Doc) -> Int? {
 // The search was finished, and had the page among its results but not in the top three.
 spec fn buries(step: Step, doc: Doc) -> Bool {
   results = step.search().results
-  step.wording.is_finished and results.has(doc) and not results[..min(3, results.size)].has(doc)
+  step.wording.is_finished() and results.has(doc) and not results[..min(3, results.size)].has(doc)
 }
 
 // Half a word matches all kinds of pages, so its ranking says nothing about the whole word's.
@@ -41,7 +41,7 @@ fn burial_in(step: Step, doc: Doc) -> Burial? {
   claim (result is not none) == buries(step, doc)
   claim if result is some(burial) { burial.doc == doc and burial.phrase == step.phrase() }
 
-  if not step.wording.is_finished or low_rank(step, doc) is none { return none }
+  if not step.wording.is_finished() or low_rank(step, doc) is none { return none }
   Burial { doc, phrase: step.phrase() }
 }
 

@@ -12,7 +12,7 @@ pub spec fn has_returned(attempts: [Attempt], phrase: Str, version: Version, doc
 
 spec fn any_returned(steps: [Step], phrase: Str, doc: Doc) -> Bool {
   any step in steps {
-    step.wording.is_finished and step.phrase() == phrase and step.search().results.has(doc)
+    step.wording.is_finished() and step.phrase() == phrase and step.search().results.has(doc)
   }
 }
 
@@ -43,7 +43,7 @@ fn Returned.add_steps(edit self, steps: [Step], version: Version) {
 
   for step in steps {
     // Half a word matches all kinds of pages that the whole word doesn't.
-    if step.wording.is_finished { @add(step.phrase(), version, step.search().results) }
+    if step.wording.is_finished() { @add(step.phrase(), version, step.search().results) }
   }
 }
 

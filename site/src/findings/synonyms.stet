@@ -26,8 +26,8 @@ pub data Synonym {
 spec fn is_change(change: Change, step: Step, attempt: Attempt) -> Bool {
   (before, after) = (step.wording.words, attempt.steps[attempt.steps.size - 1].wording.words)
   attempt.settled_on == change.doc
-    and step.wording.is_finished
-    and attempt.steps[attempt.steps.size - 1].wording.last_word != :half
+    and step.wording.is_finished()
+    and attempt.steps[attempt.steps.size - 1].wording.progress != :half_word
     and is_what_lacks(change.from, before, after)
     and is_what_lacks(change.to, after, before)
 }
@@ -40,13 +40,16 @@ spec fn is_what_lacks(text: Str, words: [Text], others: [Text]) -> Bool {
 // The change that took an attempt from one of its steps to the phrase that worked.
 fn change_from(step: Step, attempt: Attempt) -> Change? {
   claim if result is some(change) {
-    attempt.outcome.is_success and attempt.settled_on == change.doc and step.wording.is_finished
+    attempt.outcome.is_success and attempt.settled_on == change.doc and step.wording.is_finished()
   }
 
   claim every change: Change { (result == change) == is_change(change, step, attempt) }
 
   doc = try attempt.settled_on
-  if not step.wording.is_finished or attempt.last_step().wording.last_word == :half { return none }
+  if not step.wording.is_finished() or attempt.last_step().wording.progress == :half_word {
+    return none
+  }
+
   last = attempt.last_step()
   dropped = step.wording.words.filter(word => not last.has_word(word))
   added = last.wording.words.filter(word => not step.has_word(word))
