@@ -3,8 +3,9 @@ import ./docs { Doc, Docs }
 import ./searches { Search }
 import ./settings { Settings }
 import ./spelling { Speller }
+import ./usage { Usage }
 import ./wording { Wording }
-import ./words { keywords_in, would_find }
+import ./words { ends_with_digit, is_filler, keywords_in, would_find }
 
 // Unless half a word was completed, the phrase would find the page if the typed words would.
 pub spec fn still_finds_page(wording: Wording, text: Str, page: [Text]) -> Bool {
@@ -49,7 +50,7 @@ pub fn wordings_of(
   }
 
   by_page = searches.map(search => match search.settled_on(settings) {
-    some(doc) => speller.read_as_found(search.text, docs.words_of(doc))
+    some(doc) => read_as_found(search.text, docs.words_of(doc), speller)
     none => speller.read(search.text)
   })
 
@@ -57,11 +58,52 @@ pub fn wordings_of(
   returning = phrases_returning(searches, by_page, settings)
   List.filled_by(searches.size, i => {
     if by_page[i].progress == :half_word and searches[i].settled_on(settings) is some(doc) {
-      speller.read_as_one_of(by_page[i], returning[doc].keys())
+      read_as_one_of(by_page[i], returning[doc].keys(), speller.usage)
     } else {
       by_page[i]
     }
   })
+}
+
+// Reads a search that found a page, whose words show what was meant better than the log can. "te"
+// may usually be the start of "terraform", but not for someone who opens Team roles.
+fn read_as_found(text: Str, page: [Text], speller: Speller) -> Wording {
+  claim if would_find(keywords_in(text), page) { would_find(result.words, page) }
+  claim if result.progress == :completed_word { would_find(result.words, page) }
+  claim keeps_half_word(result, text)
+
+  (usual, typed) = (speller.read(text), keywords_in(text))
+  usage = speller.usage
+  if usual.progress is :completed_word | :half_word {
+    return read_half_as_found(usual, typed, page, usage)
+  }
+
+  if usual.words == typed or fits(usual.words, page) or not fits(typed, page) { return usual }
+  words = typed.map(start => completed(start, page, usage))
+  Wording {
+    words: words.map(word => usage.singular(word)),
+    progress: if words == typed { :finished } else { :unfinished },
+  }
+}
+
+// Half a word stays as it was typed unless the page has all of the words that it's read as.
+fn read_half_as_found(usual: Wording, typed: [Text], page: [Text], usage: Usage) -> Wording {
+  if usual.progress == :completed_word and fits(usual.words, page) { return usual }
+
+  start = typed[typed.size - 1]
+  before = if fits(typed, page) {
+    typed[..typed.size - 1].map(word => usage.singular(completed(word, page, usage)))
+  } else {
+    usual.words[..usual.words.size - 1].list()
+  }
+
+  word = longer_in(page, start, usage) else start
+  words = before + [usage.singular(word)]
+  if page.has(word) and fits(words, page) {
+    Wording { words, progress: :completed_word }
+  } else {
+    Wording { words: before + [start], progress: :half_word }
+  }
 }
 
 // For each page that half a word found, the words of the finished searches that returned it.
@@ -90,4 +132,34 @@ fn phrases_returning(
   }
 
   returning
+}
+
+// Reads a search that ends in half a word as whichever of the phrases finishes that word.
+fn read_as_one_of(half: Wording, phrases: [List<Text>], usage: Usage) -> Wording {
+  claim result == half or (result.progress == :completed_word and phrases.has(result.words))
+
+  last = half.words.size - 1
+  alike = phrases.filter(words => words.size == last + 1 and words[..last] == half.words[..last])
+  endings = alike.map(words => words[last]).sorted()
+  word = longer_in(endings, half.words[last], usage) else return half
+  Wording { words: half.words[..last] + [word], progress: :completed_word }
+}
+
+fn fits(keywords: [Text], page: [Text]) -> Bool {
+  claim result == would_find(keywords, page)
+
+  not keywords.is_empty() and keywords.all(start => page.any(word => word.starts_with(start)))
+}
+
+fn completed(start: Text, page: [Text], usage: Usage) -> Text {
+  claim result == start or page.has(result)
+
+  if page.has(start) or ends_with_digit(start) { return start }
+  longer_in(page, start, usage) else start
+}
+
+// The commonest of the words that go on from `start`.
+fn longer_in(words: [Text], start: Str, usage: Usage) -> Text? {
+  longer = words.filter(word => word != start and word.starts_with(start) and not is_filler(word))
+  usage.commonest(longer)
 }

@@ -3,6 +3,7 @@ import ../sample/engine
 import ../sample/wherry { WherryDoc, WherryVersion }
 import ./docs { Doc, Version }
 import ./searches { Click, Search }
+import ./spelling { Speller }
 
 // A test that makes up its own log takes one of these, for `random.new`.
 pub type Seed = Int where 0 <= it < 1_000_000
@@ -91,3 +92,10 @@ pub fn log_from(typings: [Typed]) -> List<Search> {
   texts = typings.map(it => (it.words().join(" "), it.visitors))
   log_of(texts.map(((text, visitors)) => (text[..], Int(visitors))))
 }
+
+pub fn learn(texts: [(Str, Int)], vocabulary: [Text] = []) -> Speller {
+  Speller(log_of(texts), vocabulary)
+}
+
+// Each is in the docs with its plural.
+pub const pairs: List<Text> = ["certificate", "certificates", "app", "apps", "preview", "previews"]

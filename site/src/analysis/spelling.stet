@@ -3,17 +3,9 @@ import unicode
 import ./lookup { Neighbors, starting_with }
 import ./searches { Search }
 import ./typos { has_short_slip, is_one_slip_from, is_short, is_typo_of }
+import ./usage { Usage, majority }
 import ./wording { Wording }
-import ./words { ends_with_digit, is_filler, keywords_in, starts_with_digit, words_in, would_find }
-
-// A slip gives way only to a word or a phrase that's at least this many times as common.
-const majority = 2
-
-// A word in the docs counts as if this many more visitors had typed it.
-const docs_weight = 4
-
-// A word is whole once this many visitors have typed another after it.
-const visitors_for_whole_word = 2
+import ./words { ends_with_digit, is_filler, keywords_in, starts_with_digit, words_in }
 
 // Whole words are only an opening if this many times as many visitors go on to one longer phrase.
 const opening_majority = 5
@@ -26,7 +18,7 @@ type Reading = itself | variant_of(Text) | start_of(Text)
 
 // `readings` has only the words that aren't read as themselves.
 pub type Speller {
-  usage: Map<Text, Usage>,
+  pub readonly usage: Usage,
   // A search of only these letters is half-typed, even if they stand alone somewhere in the docs.
   first_letters: Set<Text>,
   readings: Map<Text, Reading> = Map(),
@@ -63,9 +55,6 @@ fn UsualWords.near(self, word: Str) -> List<Text> {
   @neighbors.of(word).map(number => @words[number])
 }
 
-// It counts visitors and not searches, so that one person can't make a typo usual by repeating it.
-type Usage { is_in_docs: Bool = false, typed_by: Set<Int> = Set(), continued_by: Set<Int> = Set() }
-
 pub fn Speller.new(searches: [Search], vocabulary: [Text], title_words: [Text] = []) -> Speller {
   var texts = Map<Text, Set<Int>>()
   for search in searches {
@@ -73,23 +62,23 @@ pub fn Speller.new(searches: [Search], vocabulary: [Text], title_words: [Text] =
   }
 
   var speller = Speller {
-    usage: usage_in(texts, vocabulary),
+    usage: Usage(texts, vocabulary),
     first_letters: first_letters_in(vocabulary, title_words),
   }
 
-  words = speller.usage.keys()
+  words = speller.usage.words()
     .filter(word => not is_filler(word))
-    .sorted_by(word => (-speller.weight(word), -word.size, word[..]))
+    .sorted_by(word => (-speller.usage.weight(word), -word.size, word[..]))
 
   // Commoner words are read first, so a rare typo is never the usual spelling of a rarer one. Of
   // two that tie, the longer is first, since the other may be half of it.
   var usual_words = UsualWords { sorted: words.sorted() }
   for word in words {
-    if speller.usage[word].is_in_docs { usual_words.add(word) }
+    if speller.usage.is_in_docs(word) { usual_words.add(word) }
   }
 
   for word in words {
-    if speller.usage[word].is_in_docs { continue }
+    if speller.usage.is_in_docs(word) { continue }
     reading = speller.read_word(word, usual_words)
     if reading is :itself { usual_words.add(word) } else { speller.readings[word] = reading }
   }
@@ -164,7 +153,7 @@ fn Speller.with_plurals(self, words: List<Text>) -> List<List<Text>> {
   var spellings: List<List<Text>> = [words]
   for i, word in words {
     plural = "{word}s"
-    if is_short(plural) and @singular(plural) == word {
+    if is_short(plural) and @usage.singular(plural) == word {
       spellings.push(words[..i] + [plural] + words[i + 1..])
     }
   }
@@ -172,20 +161,8 @@ fn Speller.with_plurals(self, words: List<Text>) -> List<List<Text>> {
   spellings
 }
 
-// A plural in the docs is read as its singular, if that's there too.
-fn Speller.singular(self, word: Str) -> Text {
-  claim word.starts_with(result)
-
-  one = word.strip_suffix("s") else return word
-  if @is_in_docs(word) and @is_in_docs(one) { one } else { word }
-}
-
-fn Speller.is_in_docs(self, word: Str) -> Bool {
-  @usage.get(word) is some(uses) and uses.is_in_docs
-}
-
 fn Speller.keeps_words_of_docs(self, words: [Text], usual: [Text]) -> Bool {
-  every i, word in words { word == usual[i] or not @usage[word].is_in_docs }
+  every i, word in words { word == usual[i] or not @usage.is_in_docs(word) }
 }
 
 // The texts that are only the start of a far commoner phrase, as somebody typed it. Grouping alone
@@ -223,31 +200,11 @@ fn Speller.as_typed(self, text: Str) -> Text {
 // A plural isn't a slip for its singular, nor the other way round.
 fn Speller.without_slip(self, word: Text, meant: [Text]) -> Text {
   forms = meant + meant.map(usual => "{usual}s")
-  if is_filler(word) or @is_in_docs(word) or forms.has(word) or meant.has("{word}s") { return word }
-  forms.first_where(form => is_one_slip_from(word, form)) else word
-}
-
-fn usage_in(texts: Map<Text, Set<Int>>, vocabulary: [Text]) -> Map<Text, Usage> {
-  var usage = Map.of(vocabulary, word => (word, Usage { is_in_docs: true }))
-  for text, visitors in texts {
-    words = words_in(text)
-    for i, word in words {
-      edit uses = usage.get_or_insert(word, Usage {})
-      uses.typed_by.add_all(visitors)
-      if i < words.size - 1 { uses.continued_by.add_all(visitors) }
-    }
+  if is_filler(word) or @usage.is_in_docs(word) or forms.has(word) or meant.has("{word}s") {
+    return word
   }
 
-  usage
-}
-
-fn Speller.weight(self, word: Str) -> Int {
-  uses = @usage.get(word) else return 0
-  uses.typed_by.size + if uses.is_in_docs { docs_weight } else { 0 }
-}
-
-fn Speller.outweighs(self, usual: Str, word: Str) -> Bool {
-  @weight(usual) >= majority * @weight(word)
+  forms.first_where(form => is_one_slip_from(word, form)) else word
 }
 
 // Each of `usual_words` is in the docs, or at least as common as `word`.
@@ -259,17 +216,16 @@ fn Speller.read_word(self, word: Str, usual_words: UsualWords) -> Reading {
 
   plural = "{word}s"
   if longer.has(plural) { return :variant_of(plural) }
-  if word.strip_suffix("s") is some(one) and usual_words.has(one) and @outweighs(one, word) {
+  if word.strip_suffix("s") is some(one) and usual_words.has(one) and @usage.outweighs(one, word) {
     return :variant_of(one)
   }
 
-  is_whole = @usage[word].continued_by.size >= visitors_for_whole_word
-  if not is_whole and longer.max_by(usual => @weight(usual)) is some(meant) {
-    return :start_of(meant)
-  }
+  is_whole = @usage.is_whole(word)
+  if not is_whole and @usage.commonest(longer) is some(meant) { return :start_of(meant) }
 
-  near = usual_words.near(word).filter(usual => @outweighs(usual, word) and is_typo_of(word, usual))
-  if near.max_by(usual => @weight(usual)) is some(meant) { :variant_of(meant) } else { :itself }
+  near = usual_words.near(word)
+    .filter(usual => @usage.outweighs(usual, word) and is_typo_of(word, usual))
+  if @usage.commonest(near) is some(meant) { :variant_of(meant) } else { :itself }
 }
 
 pub fn Speller.read(self, text: Str) -> Wording {
@@ -293,81 +249,13 @@ pub fn Speller.read(self, text: Str) -> Wording {
     }
   }
 
-  words = words.map(word => @singular(word))
+  words = words.map(word => @usage.singular(word))
   if @mended.get(words) is some(usual) { words = usual }
   if is_completed {
     Wording { words, progress: :completed_word }
   } else {
     Wording.of_whole_words(words)
   }
-}
-
-// Reads a search that found a page, whose words show what was meant better than the log can. "te"
-// may usually be the start of "terraform", but not for someone who opens Team roles.
-pub fn Speller.read_as_found(self, text: Str, page: [Text]) -> Wording {
-  claim if would_find(keywords_in(text), page) { would_find(result.words, page) }
-  claim if result.progress == :completed_word { would_find(result.words, page) }
-  claim if result.progress == :half_word { result.words.last() == keywords_in(text).last() }
-
-  (usual, typed) = (@read(text), keywords_in(text))
-  if usual.progress is :completed_word | :half_word {
-    return @read_half_as_found(usual, typed, page)
-  }
-
-  if usual.words == typed or fits(usual.words, page) or not fits(typed, page) { return usual }
-  words = typed.map(start => @completed(start, page))
-  Wording {
-    words: words.map(word => @singular(word)),
-    progress: if words == typed { :finished } else { :unfinished },
-  }
-}
-
-// Half a word stays as it was typed unless the page has all of the words that it's read as.
-fn Speller.read_half_as_found(self, usual: Wording, typed: [Text], page: [Text]) -> Wording {
-  if usual.progress == :completed_word and fits(usual.words, page) { return usual }
-
-  start = typed[typed.size - 1]
-  before = if fits(typed, page) {
-    typed[..typed.size - 1].map(word => @singular(@completed(word, page)))
-  } else {
-    usual.words[..usual.words.size - 1].list()
-  }
-
-  word = @longer_in(page, start) else start
-  words = before + [@singular(word)]
-  if page.has(word) and fits(words, page) {
-    Wording { words, progress: :completed_word }
-  } else {
-    Wording { words: before + [start], progress: :half_word }
-  }
-}
-
-// Reads a search that ends in half a word as whichever of the phrases finishes that word.
-pub fn Speller.read_as_one_of(self, half: Wording, phrases: [List<Text>]) -> Wording {
-  claim result == half or (result.progress == :completed_word and phrases.has(result.words))
-
-  last = half.words.size - 1
-  alike = phrases.filter(words => words.size == last + 1 and words[..last] == half.words[..last])
-  word = @longer_in(alike.map(words => words[last]).sorted(), half.words[last]) else return half
-  Wording { words: half.words[..last] + [word], progress: :completed_word }
-}
-
-fn fits(keywords: [Text], page: [Text]) -> Bool {
-  claim result == would_find(keywords, page)
-
-  not keywords.is_empty() and keywords.all(start => page.any(word => word.starts_with(start)))
-}
-
-fn Speller.completed(self, start: Text, page: [Text]) -> Text {
-  claim result == start or page.has(result)
-
-  if page.has(start) or ends_with_digit(start) { start } else { @longer_in(page, start) else start }
-}
-
-// The commonest of the words that go on from `start`.
-fn Speller.longer_in(self, words: [Text], start: Str) -> Text? {
-  longer = words.filter(word => word != start and word.starts_with(start) and not is_filler(word))
-  longer.max_by(word => @weight(word))
 }
 
 // Reads "roll back" as "rollback", if that's at least as common as one of its halves.
@@ -389,5 +277,5 @@ fn Speller.is_one_word(self, first: Str, second: Str) -> Bool {
   @usage.has(whole)
     and not (ends_with_digit(first) and starts_with_digit(second))
     and not @readings.has(whole)
-    and @weight(whole) >= min(@weight(first), @weight(second))
+    and @usage.weight(whole) >= min(@usage.weight(first), @usage.weight(second))
 }

@@ -1,8 +1,4 @@
-import ./helpers { Crowd, NearWord, Typings, log_from, log_of, near_words, search }
-
-fn learn(texts: [(Str, Int)], vocabulary: [Text] = []) -> Speller {
-  Speller(log_of(texts), vocabulary)
-}
+import ./helpers { Crowd, NearWord, Typings, learn, log_from, near_words, pairs, search }
 
 fn phrase(speller: Speller, text: Str) -> Text { speller.read(text).phrase() }
 
@@ -209,18 +205,6 @@ test "the last word of a common phrase isn't an opening" {
   expect learn([("api key", 15), ("key", 1)]).read("key").is_finished()
 }
 
-test "a search that found a page keeps its usual spelling only if the page has that" {
-  speller = learn([("terraform", 9), ("teammate", 2), ("setup", 5), ("set up", 1), ("te", 1)])
-  expect speller.read_as_found("te", ["team", "teammate"])
-    == Wording { words: ["teammate"], progress: :completed_word }
-  expect speller.read_as_found("te", ["team", "terraform"]).phrase() == "terraform"
-  expect speller.read_as_found("set up", ["set", "up", "upload"])
-    == Wording { words: ["set", "up"], progress: :finished }
-  expect speller.read_as_found("set up", ["setup"]).phrase() == "setup"
-}
-
-const pairs: List<Text> = ["certificate", "certificates", "app", "apps", "preview", "previews"]
-
 test "whatever is read as a plural in the docs is read as its singular" {
   speller = learn(
     [
@@ -233,15 +217,6 @@ test "whatever is read as a plural in the docs is read as its singular" {
   expect speller.read("cert") == Wording { words: ["certificate"], progress: :completed_word }
   expect phrase(speller, "apsp") == "app"
   expect phrase(speller, "pre-views") == "preview"
-}
-
-test "a search that's read by its page's words has the singular too" {
-  speller =
-    learn([("ceremony", 9), ("cer", 1), ("setup", 5), ("set up apps", 1)], vocabulary: pairs)
-  expect speller.read_as_found("cer", ["certificates"])
-    == Wording { words: ["certificate"], progress: :completed_word }
-  expect speller.read_as_found("set up apps", ["set", "up", "apps"])
-    == Wording { words: ["set", "up", "app"], progress: :finished }
 }
 
 test "a singular isn't half-typed, however many more type its plural" {
