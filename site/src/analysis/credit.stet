@@ -1,8 +1,8 @@
 // Decides which words get the credit for a search that found a page.
 import ./docs { Doc, Docs }
+import ./phrasebook { Phrasebook }
 import ./searches { Search }
 import ./settings { Settings }
-import ./spelling { Speller }
 import ./usage { Usage }
 import ./wording { Wording }
 import ./words { ends_with_digit, is_filler, keywords_in, would_find }
@@ -34,7 +34,7 @@ spec fn was_returned(doc: Doc, words: [Text], searches: [Search], wordings: [Wor
 // How each of the searches is read.
 pub fn wordings_of(
   searches: [Search],
-  speller: Speller,
+  phrasebook: Phrasebook,
   docs: Docs,
   settings: Settings,
 ) -> List<Wording> {
@@ -50,15 +50,15 @@ pub fn wordings_of(
   }
 
   by_page = searches.map(search => match search.settled_on(settings) {
-    some(doc) => read_as_found(search.text, docs.words_of(doc), speller)
-    none => speller.read(search.text)
+    some(doc) => read_as_found(search.text, docs.words_of(doc), phrasebook)
+    none => phrasebook.read(search.text)
   })
 
   // If a page's own words don't finish half a word, the searches that returned the page may.
   returning = phrases_returning(searches, by_page, settings)
   List.filled_by(searches.size, i => {
     if by_page[i].progress == :half_word and searches[i].settled_on(settings) is some(doc) {
-      read_as_one_of(by_page[i], returning[doc].keys(), speller.usage)
+      read_as_one_of(by_page[i], returning[doc].keys(), phrasebook.usage())
     } else {
       by_page[i]
     }
@@ -67,13 +67,13 @@ pub fn wordings_of(
 
 // Reads a search that found a page, whose words show what was meant better than the log can. "te"
 // may usually be the start of "terraform", but not for someone who opens Team roles.
-fn read_as_found(text: Str, page: [Text], speller: Speller) -> Wording {
+fn read_as_found(text: Str, page: [Text], phrasebook: Phrasebook) -> Wording {
   claim if would_find(keywords_in(text), page) { would_find(result.words, page) }
   claim if result.progress == :completed_word { would_find(result.words, page) }
   claim keeps_half_word(result, text)
 
-  (usual, typed) = (speller.read(text), keywords_in(text))
-  usage = speller.usage
+  (usual, typed) = (phrasebook.read(text), keywords_in(text))
+  usage = phrasebook.usage()
   if usual.progress is :completed_word | :half_word {
     return read_half_as_found(usual, typed, page, usage)
   }

@@ -2,8 +2,8 @@
 import ../sample/engine
 import ../sample/wherry { WherryDoc, WherryVersion }
 import ./docs { Doc, Version }
+import ./phrasebook { Phrasebook }
 import ./searches { Click, Search }
-import ./spelling { Speller }
 
 // A test that makes up its own log takes one of these, for `random.new`.
 pub type Seed = Int where 0 <= it < 1_000_000
@@ -93,9 +93,11 @@ pub fn log_from(typings: [Typed]) -> List<Search> {
   log_of(texts.map(((text, visitors)) => (text[..], Int(visitors))))
 }
 
-pub fn learn(texts: [(Str, Int)], vocabulary: [Text] = []) -> Speller {
-  Speller(log_of(texts), vocabulary)
+pub fn learn(texts: [(Str, Int)], vocabulary: [Text] = []) -> Phrasebook {
+  Phrasebook(log_of(texts), vocabulary)
 }
 
 // Each is in the docs with its plural.
 pub const pairs: List<Text> = ["certificate", "certificates", "app", "apps", "preview", "previews"]
+
+pub fn phrase(book: Phrasebook, text: Str) -> Text { book.read(text).phrase() }

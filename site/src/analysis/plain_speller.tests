@@ -2,8 +2,8 @@
 // has its own figures, and shares only the cutting into words and what counts as a slip.
 import random
 import ./helpers { NearWord, Seed, Typings, log_from, near_words, search }
+import ./phrasebook { Phrasebook }
 import ./searches { Search }
-import ./spelling { Speller }
 import ./typos { has_short_slip, is_one_slip_from, is_typo_of }
 import ./wording { Progress, Wording }
 import ./words { is_filler, words_in }
@@ -37,8 +37,8 @@ test "it does so too among hundreds of words that are much alike" (seed: Seed) {
 }
 
 fn expect_as_model(log: [Search], vocabulary: [Text]) {
-  speller = Speller(log, vocabulary)
-  for text, wording in plain_speller(log, vocabulary) { expect speller.read(text) == wording }
+  book = Phrasebook(log, vocabulary)
+  for text, wording in plain_speller(log, vocabulary) { expect book.read(text) == wording }
 }
 
 type Meaning = itself | variant_of(Text) | start_of(Text)

@@ -1,10 +1,10 @@
 // A step is one phrase that a visitor tried, with the half-typed searches that led up to it.
-import ./credit { still_finds_page, is_completed_on_evidence, keeps_half_word, wordings_of }
+import ./credit { is_completed_on_evidence, keeps_half_word, still_finds_page, wordings_of }
 import ./docs { Doc, Docs }
+import ./phrasebook { Phrasebook }
 import ./runs { runs_of }
 import ./searches { Search }
 import ./settings { Settings }
-import ./spelling { Speller }
 import ./typing { is_half_typed, is_still_typing }
 import ./wording { Wording }
 
@@ -115,9 +115,9 @@ pub fn steps_in(searches: [Search], docs: Docs, settings: Settings) -> List<Step
 
   runs = runs_of(searches, (search, next) => is_still_typing(search, next, settings))
   lasts = runs.map(run => run[run.size - 1])
-  speller = Speller(lasts, docs.vocabulary, title_words: docs.title_words())
-  titles = docs.listings.keys().group_by(doc => speller.read(docs.listings[doc].title).phrase())
-  wordings = wordings_of(lasts, speller, docs, settings)
+  phrasebook = Phrasebook(lasts, docs.vocabulary, title_words: docs.title_words())
+  titles = docs.listings.keys().group_by(doc => phrasebook.read(docs.listings[doc].title).phrase())
+  wordings = wordings_of(lasts, phrasebook, docs, settings)
   steps = List.filled_by(runs.size, i => Step(runs[i], wordings[i], titles, settings))
   proof flat_map_same(steps, step => step.searches, runs, run => run)
   steps

@@ -19,6 +19,11 @@ pub fn Wording.of_whole_words(take words: List<Text>) -> Wording {
 
 pub fn Wording.is_finished(self) -> Bool { @progress == :finished }
 
+// The same words, as only the start of a longer phrase.
+pub fn Wording.as_opening(self) -> Wording {
+  Wording { words: @words, progress: if @is_finished() { :unfinished } else { @progress } }
+}
+
 // A loaded log may have a page that was opened from an empty box, and that too needs a name.
 pub fn Wording.phrase(self) -> Text {
   if @words.is_empty() { "(no words)" } else { @words.join(" ") }
