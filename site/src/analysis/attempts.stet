@@ -17,7 +17,7 @@ pub table Outcome | is_success: Bool | is_failure: Bool | label: Str {
 pub type Attempt {
   // Shared, since the page keeps many lists of attempts.
   pub readonly steps: Frozen<List<Step>>,
-  // In the order that they were tried. Mending a typo doesn't make a new phrase.
+  // In the order that they were tried. Mending a slip doesn't make a new phrase.
   pub readonly phrases: List<Text>,
   pub readonly settled_on: Doc?,
   pub readonly outcome: Outcome,

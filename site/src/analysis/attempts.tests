@@ -80,7 +80,7 @@ test "half a word that finds its page counts as the whole word" {
   expect summary([search(0, "enviro", clicks: stays(:variables))]) == ["environment: first_try"]
 }
 
-test "mending a typo isn't a rewording" {
+test "mending a slip isn't a rewording" {
   log = [search(0, "rolback"), search(8, "rollback", clicks: stays(:rollback))]
   expect summary(log) == ["rollback: first_try"]
 }

@@ -1,6 +1,6 @@
 import ./helpers { NearWord, Typings, learn, log_from, near_words, phrase }
 
-test "case, punctuation, filler, plurals and typos are all one phrase" {
+test "case, punctuation, filler, plurals and slips are all one phrase" {
   variants: List<Str> = ["Undo  Deploy!", "how to undo a deploy", "undo deploys", "undo depoly"]
   book = learn(variants.map(text => (text, 1)) + [("undo deploy", 4)])
   for text in variants {

@@ -4,7 +4,7 @@ import random
 import ./helpers { NearWord, Seed, Typings, log_from, near_words, search }
 import ./phrasebook { Phrasebook }
 import ./searches { Search }
-import ./typos { has_short_slip, is_one_slip_from, is_typo_of }
+import ./slips { has_short_slip, is_one_slip_from, is_long_slip }
 import ./wording { Progress, Wording }
 import ./words { is_filler, words_in }
 
@@ -108,7 +108,7 @@ fn Model.meaning_of(self, word: Str, usual_words: [Text]) -> Meaning {
     return :start_of(meant)
   }
 
-  near = commoner.filter(usual => is_typo_of(word, usual))
+  near = commoner.filter(usual => is_long_slip(word, usual))
   if near.max_by(usual => @weight(usual)) is some(meant) { :variant_of(meant) } else { :itself }
 }
 

@@ -1,7 +1,7 @@
 // Mends slips in short words. Such a word says too little by itself, so it's judged by how common
 // its whole phrase is.
 import ./lookup { Neighbors }
-import ./typos { has_short_slip, is_short }
+import ./slips { has_short_slip, is_short }
 import ./usage { Usage, majority }
 import ./wording { Wording }
 

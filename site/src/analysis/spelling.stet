@@ -1,6 +1,6 @@
 // Learns the usual spelling of each word. It has no dictionary, and goes by the log and the docs.
 import ./lookup { Neighbors, starting_with }
-import ./typos { is_typo_of }
+import ./slips { is_long_slip }
 import ./usage { Usage }
 import ./wording { Wording }
 import ./words { ends_with_digit, is_filler, starts_with_digit, words_in }
@@ -11,7 +11,7 @@ type Reading = itself | variant_of(Text) | start_of(Text)
 pub type Speller { pub readonly usage: Usage, readings: Map<Text, Reading> }
 
 pub fn Speller.new(take usage: Usage) -> Speller {
-  // Commoner words are read first, so a rare typo is never the usual spelling of a rarer one. Of
+  // Commoner words are read first, so a rare slip is never the usual spelling of a rarer one. Of
   // two that tie, the longer is first, since the other may be half of it.
   words = usage.words()
     .filter(word => not is_filler(word))
@@ -46,8 +46,8 @@ fn read_word(word: Str, usual_words: UsualWords, usage: Usage) -> Reading {
 
   if not usage.is_whole(word) and usage.commonest(longer) is some(meant) { return :start_of(meant) }
 
-  near =
-    usual_words.near(word).filter(usual => usage.outweighs(usual, word) and is_typo_of(word, usual))
+  near = usual_words.near(word)
+    .filter(usual => usage.outweighs(usual, word) and is_long_slip(word, usual))
   if usage.commonest(near) is some(meant) { :variant_of(meant) } else { :itself }
 }
 

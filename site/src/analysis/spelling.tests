@@ -14,7 +14,7 @@ test "a word in the docs is never corrected, and corrects others" {
   expect phrase(book, "certifcate") == "certificate"
 }
 
-test "one visitor can't make a typo usual by repeating it" {
+test "one visitor can't make a slip usual by repeating it" {
   log = List.filled(9, search(0, "terrafrom"))
     + [2, 3].map(id => search(0, "terraform", visitor: id))
   expect phrase(Phrasebook(log, []), "terrafrom") == "terraform"

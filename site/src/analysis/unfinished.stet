@@ -2,7 +2,7 @@
 // two letters, or the opening of a far commoner phrase.
 import unicode
 import ./lookup { starting_with }
-import ./typos { is_one_slip_from }
+import ./slips { is_one_slip_from }
 import ./usage { Usage }
 import ./wording { Wording }
 import ./words { is_filler, words_in }

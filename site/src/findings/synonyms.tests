@@ -73,7 +73,7 @@ test "the same words have one line in the file, though they lead to two pages" {
   expect synonyms_file(synonyms) == "https => https, domain\n"
 }
 
-test "typos, half words, dropped words and buried pages aren't synonyms" {
+test "slips, half words, dropped words and buried pages aren't synonyms" {
   phrases: List<Str> = each(
     ["rolback", "rollback"],
     ["enviro", "rollback"],

@@ -1,4 +1,4 @@
-// The search box on Wherry's site. Like many real ones, it knows no synonyms and forgives no typos.
+// The search box on Wherry's site. Like many real ones, it knows no synonyms and forgives no slips.
 import ../analysis/words { keywords_in, words_in }
 import ./wherry { WherryDoc, WherryVersion, has_doc }
 

@@ -63,10 +63,10 @@ fn Visit.look_for(edit self, need: Need, is_last: Bool) {
   }
 }
 
-// The box searches whenever the typing pauses. A typo finds nothing, and is usually mended.
+// The box searches whenever the typing pauses. A slip finds nothing, and is usually mended.
 fn Visit.type_out(edit self, phrase: Str) {
-  has_typo = phrase.size > 5 and @rng.chance(0.08)
-  text = if has_typo { with_typo(edit @rng, phrase) } else { dressed_up(edit @rng, phrase) }
+  has_slip = phrase.size > 5 and @rng.chance(0.08)
+  text = if has_slip { with_slip(edit @rng, phrase) } else { dressed_up(edit @rng, phrase) }
   var size = @rng.between(2, 9)
   while size < text.size {
     @search(text.first_bytes(size))
@@ -75,7 +75,7 @@ fn Visit.type_out(edit self, phrase: Str) {
   }
 
   @search(text)
-  if has_typo and @rng.chance(0.8) {
+  if has_slip and @rng.chance(0.8) {
     @wait(3, 8)
     @search(phrase)
   }
@@ -116,7 +116,7 @@ fn pick<T: Copy>(edit rng: Rng, choices: [T], shares: [F64]) -> T {
 }
 
 // Drops a letter, doubles it or swaps it with the next, somewhere in the longest word.
-fn with_typo(edit rng: Rng, phrase: Str) -> Text {
+fn with_slip(edit rng: Rng, phrase: Str) -> Text {
   word = phrase.words().list().max_by(word => word.size) else panic("a phrase has a word")
   at = rng.between(1, word.size - 2)
   (before, letter, next, after) =

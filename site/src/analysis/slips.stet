@@ -2,21 +2,24 @@
 import unicode
 import ./words { numbers_in }
 
-// Shorter words are too often one letter from a different word, as "ssh" is from "ssl".
-const shortest_with_typo = 5
+// A word of this many letters is long enough to show a slip by itself. Shorter ones are too often
+// one letter from a different word, as "ssh" is from "ssl".
+const shortest_long_word = 5
 
 // Below this, even the rest of the phrase can't tell a slip from a word, as "cli" is from "ci".
 const shortest_with_slip = 3
 
-// A letter was added, dropped or changed, or two neighbors were swapped. Numbers are left alone,
-// since "node18" isn't a slip for "node16", nor for "node1.8".
-pub fn is_typo_of(word: Str, usual: Str) -> Bool {
-  if word.size > usual.size + 4 or usual.size > word.size + 4 { return false }
-  if usual.char_count() < shortest_with_typo { return false }
-  is_one_slip_from(word, usual)
+// UTF-8 takes up to this many bytes for a letter.
+const most_bytes_in_letter = 4
+
+// Whether `word` is a slip for `usual`, which is long enough to be judged by itself.
+pub fn is_long_slip(word: Str, usual: Str) -> Bool {
+  // A slip adds or drops one letter at most, so the sizes rule most pairs out without reading them.
+  if (word.size - usual.size).abs() > most_bytes_in_letter { return false }
+  usual.char_count() >= shortest_long_word and is_one_slip_from(word, usual)
 }
 
-// Whether two phrases differ only by a slip in a word that's too short for `is_typo_of`.
+// Whether two phrases differ only by a slip in a word that's too short for `is_long_slip`.
 pub fn has_short_slip(words: [Text], usual: [Text]) -> Bool {
   if words.size != usual.size { return false }
   for i, word in words {
@@ -27,7 +30,7 @@ pub fn has_short_slip(words: [Text], usual: [Text]) -> Bool {
   false
 }
 
-pub fn is_short(word: Str) -> Bool { shortest_with_slip <= word.char_count() < shortest_with_typo }
+pub fn is_short(word: Str) -> Bool { shortest_with_slip <= word.char_count() < shortest_long_word }
 
 fn is_short_slip(word: Str, usual: Str, is_alone: Bool) -> Bool {
   if not is_short(usual) or not is_one_slip_from(word, usual) { return false }
@@ -42,6 +45,8 @@ fn is_short_slip(word: Str, usual: Str, is_alone: Bool) -> Bool {
   not is_alone and typed.size != meant.size and typed[0] == meant[0]
 }
 
+// A letter was added, dropped or changed, or two neighbors were swapped. Numbers are left alone,
+// since "node18" isn't a slip for "node16", nor for "node1.8".
 pub fn is_one_slip_from(word: Str, usual: Str) -> Bool {
   (typed, meant) = differing_parts(word, usual)
   if (typed + meant).any(unicode.is_digit) { return false }

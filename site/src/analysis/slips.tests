@@ -1,16 +1,16 @@
 import ./words { words_in }
 
-test "each kind of slip is a typo" {
+test "each kind of slip in a long word is one" {
   word = each("enviroment", "environmemt", "enviornment", "environnment")
-  expect is_typo_of(word, "environment")
+  expect is_long_slip(word, "environment")
 }
 
-test "short words, numbers and two slips are not typos" {
-  expect not is_typo_of("ssh", "ssl")
-  expect not is_typo_of("node18", "node16")
-  expect not is_typo_of("enviromnet", "environment")
-  expect not is_typo_of("cache", "cache")
-  expect not is_typo_of("grosse", "größe") and is_typo_of("große", "größe")
+test "a short word, a number or two slips don't make a long slip" {
+  expect not is_long_slip("ssh", "ssl")
+  expect not is_long_slip("node18", "node16")
+  expect not is_long_slip("enviromnet", "environment")
+  expect not is_long_slip("cache", "cache")
+  expect not is_long_slip("grosse", "größe") and is_long_slip("große", "größe")
 }
 
 fn is_slip(phrase: Str, usual: Str) -> Bool { has_short_slip(words_in(phrase), words_in(usual)) }
@@ -57,6 +57,6 @@ fn spell(word: [Letter]) -> Text { "words" + word.map(letter => "{letter.name}")
 
 type ShortWord = List<Letter> where it.size <= 4
 
-test "a typo is just what one slip can make" (word: ShortWord, usual: ShortWord) {
-  expect is_typo_of(spell(word), spell(usual)) == (word != usual and slips_of(usual).has(word))
+test "a long slip is just what one slip can make" (word: ShortWord, usual: ShortWord) {
+  expect is_long_slip(spell(word), spell(usual)) == (word != usual and slips_of(usual).has(word))
 }
