@@ -1,11 +1,12 @@
 // Decides which words get the credit for a search that found a page.
 import ./docs { Doc, Docs }
+import ./numbers { ends_with_digit }
 import ./phrasebook { Phrasebook }
 import ./searches { Search }
 import ./settings { Settings }
 import ./usage { Usage }
 import ./wording { Wording }
-import ./words { ends_with_digit, is_filler, keywords_in, would_find }
+import ./words { is_filler, keywords_in, would_find }
 
 // Unless half a word was completed, the phrase would find the page if the typed words would.
 pub spec fn still_finds_page(wording: Wording, text: Str, page: [Text]) -> Bool {

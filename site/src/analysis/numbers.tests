@@ -16,7 +16,7 @@ const written: List<(Text, List<Text>)> = [
   ("node3.1", ["3.1"]), ("node31", ["31"]), ("node3 1", ["3", "1"]), ("node3x1", ["3", "1"]),
 ]
 
-fn numbers_in(phrase: Str) -> List<Text> {
+fn numbers_seen_in(phrase: Str) -> List<Text> {
   kept = phrase.bytes.map(byte => if byte is '0'..='9' | '.' { "{Char(byte)}" } else { " " })
   kept.join("").words().list().map(it => "{it}")
 }
@@ -42,6 +42,6 @@ test "whatever else is typed or in the docs, a phrase has the numbers that were 
   for attempt in attempts_in(log.searches, log.docs, Settings {}) {
     step = attempt.last_step()
     if step.search().text == "" { continue }
-    expect numbers_in(step.phrase()) == numbers[step.search().text]
+    expect numbers_seen_in(step.phrase()) == numbers[step.search().text]
   }
 }

@@ -1,6 +1,6 @@
 // Decides whether two words could be one word with a slip in it.
 import unicode
-import ./words { numbers_in }
+import ./numbers { numbers_in }
 
 // A word of this many letters is long enough to show a slip by itself. Shorter ones are too often
 // one letter from a different word, as "ssh" is from "ssl".

@@ -1,9 +1,10 @@
 // Learns the usual spelling of each word. It has no dictionary, and goes by the log and the docs.
 import ./lookup { Neighbors, starting_with }
+import ./numbers { do_digits_meet, is_dotted_number }
 import ./slips { is_long_slip }
 import ./usage { Usage }
 import ./wording { Wording }
-import ./words { ends_with_digit, is_filler, starts_with_digit, words_in }
+import ./words { is_filler, words_in }
 
 type Reading = itself | variant_of(Text) | start_of(Text)
 
@@ -34,9 +35,8 @@ pub fn Speller.new(take usage: Usage) -> Speller {
 // Each of `usual_words` is in the docs, or at least as common as `word`.
 fn read_word(word: Str, usual_words: UsualWords, usage: Usage) -> Reading {
   // Half a word must never be a failure, so the whole one needs no majority. The site finds a page
-  // by the start of any of its words, however many people stop there. But "3.1" isn't half of
-  // "3.10".
-  longer = if word.has('.') and ends_with_digit(word) { [] } else { usual_words.longer_than(word) }
+  // by the start of any of its words, however many people stop there.
+  longer = if is_dotted_number(word) { [] } else { usual_words.longer_than(word) }
 
   plural = "{word}s"
   if longer.has(plural) { return :variant_of(plural) }
@@ -92,7 +92,7 @@ fn Speller.with_halves_joined(self, words: [Text]) -> List<Text> {
 fn Speller.is_one_word(self, first: Str, second: Str) -> Bool {
   whole = first + second
   @usage.has(whole)
-    and not (ends_with_digit(first) and starts_with_digit(second))
+    and not do_digits_meet(first, second)
     and not @readings.has(whole)
     and @usage.weight(whole) >= min(@usage.weight(first), @usage.weight(second))
 }

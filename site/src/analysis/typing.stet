@@ -1,8 +1,8 @@
 // Tells a half-typed search from one that the visitor meant.
 import unicode
+import ./numbers { is_dot_in_number }
 import ./searches { Search }
 import ./settings { Settings }
-import ./words { ends_with_digit, starts_with_digit }
 
 // Nobody reads a list of results in less time than this.
 const glance = 1.5s
@@ -64,14 +64,8 @@ fn extends_inner_word(typed: Str, longer: Str) -> Bool {
 }
 
 fn is_mid_word(typed: Str, rest: Str) -> Bool {
-  if typed.strip_suffix(".") is some(number) {
-    return ends_with_digit(number) and starts_with_digit(rest)
-  }
-
-  if rest.strip_prefix(".") is some(number) {
-    return ends_with_digit(typed) and starts_with_digit(number)
-  }
-
+  if typed.strip_suffix(".") is some(before) { return is_dot_in_number(before, rest) }
+  if rest.strip_prefix(".") is some(after) { return is_dot_in_number(typed, after) }
   typed.char_list().last() is some(last)
     and unicode.is_word_char(last)
     and rest.char_list().first() is some(next)

@@ -1,5 +1,6 @@
 // Cuts what someone typed into words.
 import unicode
+import ./numbers { do_digits_meet, is_dot_in_number }
 
 // These say nothing about a subject, so two searches don't have one in common by sharing them.
 const filler_words: List<Text> = [
@@ -7,15 +8,16 @@ const filler_words: List<Text> = [
   "what", "with",
 ]
 
-// The words of a text in lower case, without its punctuation. A dot between digits is part of a
-// word. An apostrophe doesn't end one, unless it's between digits.
+// The words of a text in lower case, without its punctuation. A number's dot is part of its word.
+// An apostrophe doesn't end a word, unless that would join two numbers.
 pub fn words_in(text: Str) -> List<Text> {
   letters = unicode.lower(text).char_list()
   var words = List<Text>(), word = ""
   for i, letter in letters {
-    if unicode.is_word_char(letter) or (letter == '.' and is_in_number(word, letters.get(i + 1))) {
+    if unicode.is_word_char(letter)
+        or (letter == '.' and is_dot_in_number(word, after(i, letters))) {
       word.push_char(letter)
-    } else if letter is '\'' | '’' and not is_in_number(word, letters.get(i + 1)) {
+    } else if letter is '\'' | '’' and not do_digits_meet(word, after(i, letters)) {
       continue
     } else if not word.is_empty() {
       words.push(replace(edit word, ""))
@@ -26,23 +28,8 @@ pub fn words_in(text: Str) -> List<Text> {
   words
 }
 
-fn is_in_number(before: Str, next: Char?) -> Bool {
-  next is some(letter) and unicode.is_digit(letter) and ends_with_digit(before)
-}
-
-// Each run of digits in a word, with any dots between them.
-pub fn numbers_in(word: Str) -> List<Str> {
-  unicode
-    .split_where(word, c => not unicode.is_digit(c) and c != '.')
-    .filter(it => not it.is_empty())
-}
-
-pub fn starts_with_digit(text: Str) -> Bool {
-  unicode.split_prefix_where(text, unicode.is_digit).0 != ""
-}
-
-pub fn ends_with_digit(text: Str) -> Bool {
-  unicode.split_suffix_where(text, unicode.is_digit).1 != ""
+fn after(at: Int, letters: [Char]) -> Text {
+  if letters.get(at + 1) is some(next) { "{next}" } else { "" }
 }
 
 pub fn is_filler(word: Str) -> Bool { filler_words.has(word) }
