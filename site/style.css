@@ -41,7 +41,7 @@ html, body { background: var(--paper); }
   letter-spacing: 0.07em;
   text-transform: uppercase;
 }
-.eyebrow.own { font-size: 0.85rem; letter-spacing: 0; text-transform: none; overflow-wrap: anywhere; }
+.eyebrow.loaded { font-size: 0.85rem; letter-spacing: 0; text-transform: none; overflow-wrap: anywhere; }
 .opening { margin: 30dvh auto 0; color: var(--muted-foreground); }
 
 h2 { font-family: var(--font-heading); font-size: 1.4rem; }

@@ -34,7 +34,7 @@ view Page() {
 
 // Several views may fail on one log, and it's only set aside once.
 fn give_up() {
-  if dashboard.is_own_log {
+  if dashboard.has_loaded_log {
     my_log.set_aside()
   } else if my_log.trouble != :not_shown {
     toasts.show("Something went wrong.", kind: :error)
@@ -65,7 +65,7 @@ view Masthead() {
     <div class="controls">
       <RulesButton/>
       <LoadButtons/>
-      if not dashboard.is_own_log { <TryItButton/> }
+      if not dashboard.has_loaded_log { <TryItButton/> }
     </div>
   </header>
 }
@@ -77,7 +77,7 @@ view Source() {
     } else {
       "{log.first_day} to {log.last_day}"
     }
-    <p class="eyebrow own">"{my_log.file_name} · {dates}"</p>
+    <p class="eyebrow loaded">"{my_log.file_name} · {dates}"</p>
   } else if dashboard.source.has_month {
     <p class="eyebrow">"Wherry docs · {month.days} days of made-up searches"</p>
   } else {

@@ -28,7 +28,7 @@ live month = if @source.has_month { made_up_log(@source.month) } else { [] }
 pub live sample_log = @month + as_log(@own_searches)
 
 // A loaded log takes the place of all that's about Wherry.
-pub live is_own_log = my_log.loaded is not none
+pub live has_loaded_log = my_log.loaded is not none
 pub live docs = if my_log.loaded is some(log) { log.docs } else { wherry_docs }
 
 // How many visitors a finding needs has no bearing on the attempts, which are slow to work out.
@@ -36,12 +36,12 @@ live timings = Settings { ..@settings, several: Settings {}.several }
 
 // A loaded log follows the thresholds a moment late, so that the page can first say it's working.
 var log_timings = @timings
-pub live is_rereading = @is_own_log and @log_timings != @timings
+pub live is_rereading = @has_loaded_log and @log_timings != @timings
 
 task follow_timings {
   restart on @timings
 
-  if @is_own_log { await sleep(my_log.time_to_draw) }
+  if @has_loaded_log { await sleep(my_log.time_to_draw) }
   @log_timings = @timings
 }
 

@@ -3,7 +3,7 @@
 import json { Json }
 import storage
 import tasks
-import ./loading/own_log { OwnLog, read_log }
+import ./loading/loaded_log { LoadedLog, read_log }
 import ./loading/sheet { Refusal }
 import ./selection
 
@@ -25,7 +25,7 @@ pub table Trouble | message: Str {
   no_storage      | "This browser wouldn't open its storage, so any log that it kept isn't shown."
 }
 
-pub var loaded: OwnLog? = none
+pub var loaded: LoadedLog? = none
 pub var file_name = ""
 pub var trouble: Trouble? = none
 
@@ -55,7 +55,7 @@ task open_when_finished {
   open_kept()
 }
 
-fn show(take log: OwnLog?, name: Str, problem: Trouble?) {
+fn show(take log: LoadedLog?, name: Str, problem: Trouble?) {
   if log is not none { note_work() }
   @loaded = log
   @file_name = name

@@ -2,7 +2,7 @@
 import random
 import ../findings/report { Evidence, report_on }
 import ../loading/csv_helpers { header, pages_of, searching }
-import ../loading/own_log { read_log }
+import ../loading/loaded_log { read_log }
 import ./attempts { Attempt, attempts_in }
 import ./helpers { Seed }
 import ./settings { Settings }

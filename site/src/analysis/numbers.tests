@@ -1,7 +1,7 @@
 // Generated logs, to check that no spelling turns a number into another.
 import random
 import ../loading/csv_helpers { header, pages_of, searching }
-import ../loading/own_log { read_log }
+import ../loading/loaded_log { read_log }
 import ./attempts { attempts_in }
 import ./helpers { Seed }
 import ./settings { Settings }

@@ -5,7 +5,7 @@ import ../analysis/settings { Settings }
 import ../findings/report { Evidence, report_on }
 import ../sample/month { made_up_log }
 import ../sample/wherry { wherry_docs }
-import ./own_log { read_log }
+import ./loaded_log { read_log }
 
 test "the example has a row for each search, click and return" {
   log = [search(0, "Logs, ", clicks: returns(:ci, 2500ms) + stays(:logs), visitor: 7)]

@@ -76,7 +76,7 @@ view Rows(on.open: Int) {
     data_table.column("ending", "Ending"),
     data_table.column("searches", "Searches", numeric: true),
     data_table.column("version", "Version"),
-    data_table.column("visitor", "Visitor", numeric: not dashboard.is_own_log),
+    data_table.column("visitor", "Visitor", numeric: not dashboard.has_loaded_log),
     data_table.column("began", "Began"),
   ]
   live table = data_table.table(

@@ -1,10 +1,10 @@
-// Loads the reader's own log, and says how much of it was used.
+// Loads the reader's log, and says how much of it was used.
 import icons { Icon }
 import uploads
 import widgets/dialog
 import ../dashboard
 import ../loading/example { log_file, pages_file }
-import ../loading/own_log { OwnLog }
+import ../loading/loaded_log { LoadedLog }
 import ../my_log
 import ../sample/month { made_up_log }
 import ../sample/wherry { wherry_docs }
@@ -168,6 +168,6 @@ pub view LoadSummary() {
   }
 }
 
-fn rows_used(log: OwnLog) -> Text {
+fn rows_used(log: LoadedLog) -> Text {
   "{log.used.with_noun("row was", "rows were")} used, and {log.left_out.with_commas()} left out."
 }

@@ -21,7 +21,7 @@ pub view RulesButton() {
         </p>
         <Thresholds/>
         <FixedRules/>
-        if dashboard.is_own_log { <OwnData/> } else { <Data/> }
+        if dashboard.has_loaded_log { <LoadedData/> } else { <MadeUpData/> }
       </div>
     </dialog.Sheet>
   }
@@ -123,12 +123,12 @@ view Slider(label: Str, unit: Str, least: Int, most: Int, amount: Int, on.set: I
   </label>
 }
 
-view OwnData() {
+view LoadedData() {
   <h3>"The searches are from your own log"</h3>
   <p>"The made-up month and your own visits are set aside until you press “Forget my log”."</p>
 }
 
-view Data() {
+view MadeUpData() {
   live own_visits = Set.of(dashboard.own_searches.map(search => search.visitor)).size
 
   <h3>"The searches are made up"</h3>

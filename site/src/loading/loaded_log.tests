@@ -1,6 +1,6 @@
 import ./csv_helpers { five_pages, header, rewording, three_rewordings }
 
-fn read(log: Str) -> OwnLog { read_log(log, five_pages) }
+fn read(log: Str) -> LoadedLog { read_log(log, five_pages) }
 
 fn stays(log: Str) -> List<Duration?> {
   read(log).searches.flat_map(search => search.clicks.map(click => click.back_after))
@@ -106,7 +106,7 @@ fn plain_visit(rows: [Drawn], visitor: Name) -> List<Text>? {
   visit
 }
 
-fn described(search: Search, log: OwnLog) -> Text {
+fn described(search: Search, log: LoadedLog) -> Text {
   clicks = search.clicks.map(click => {
     " {Str(click.doc)} {click.back_after.map(stay => "{stay.seconds()}") else "stayed"}"
   })

@@ -10,7 +10,7 @@ import ./sheet { Refusal, Sheet, read_sheet }
 
 pub const needed_columns: List<Str> = ["visitor", "time", "event", "query", "results", "page"]
 
-pub data OwnLog {
+pub data LoadedLog {
   docs: Docs,
   searches: List<Search>,
   // A search's visitor is a position in this list.
@@ -25,12 +25,12 @@ pub data OwnLog {
   bad: List<BadRow>,
 }
 
-pub fn read_log(log: Str, pages: Str) -> OwnLog {
+pub fn read_log(log: Str, pages: Str) -> LoadedLog {
   sheet = read_sheet(log, "The log", needed_columns)
   log_of(sheet, read_pages(pages))
 }
 
-fn log_of(sheet: Sheet, take listed: Docs) -> OwnLog {
+fn log_of(sheet: Sheet, take listed: Docs) -> LoadedLog {
   claim if succeeds { result.used + result.left_out == sheet.lines.size }
 
   screened = screen(rows_in(sheet))
@@ -41,7 +41,7 @@ fn log_of(sheet: Sheet, take listed: Docs) -> OwnLog {
   searches = searches_in(screened.used, visitors)
   if searches.is_empty() { fail Refusal { reason: why_empty(screened.bad) } }
   times = screened.used.map(row => row.at)
-  OwnLog {
+  LoadedLog {
     docs: listed,
     versions: in_order(searches.map(search => search.version)),
     searches,
