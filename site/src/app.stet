@@ -18,10 +18,10 @@ const config = site.Config { base: "./" }
 
 view Page() {
   <main class="dashboard">
-    if my_log.is_opening {
+    if my_log.state is :opening {
       <p class="opening" role="status"><span class="spinner"></span>" Reading the log…"</p>
     } else {
-      <ErrorBoundary on.failure={give_up()}>
+      <ErrorBoundary on.failure={my_log.report_failed_drawing()}>
         <Masthead/>
         <LoadSummary/>
         <Analysis key={my_log.edition}/>
@@ -30,15 +30,6 @@ view Page() {
     <dialog.ConfirmDialog/>
     <toasts.ToastList/>
   </main>
-}
-
-// Several views may fail on one log, and it's only set aside once.
-fn give_up() {
-  if dashboard.has_loaded_log {
-    my_log.set_aside()
-  } else if my_log.trouble != :not_shown {
-    toasts.show("Something went wrong.", kind: :error)
-  }
 }
 
 view Analysis() {
@@ -71,13 +62,13 @@ view Masthead() {
 }
 
 view Source() {
-  if my_log.loaded is some(log) {
+  if my_log.state is :shown(log, file_name, _) {
     dates = if log.first_day == log.last_day {
       "{log.first_day}"
     } else {
       "{log.first_day} to {log.last_day}"
     }
-    <p class="eyebrow loaded">"{my_log.file_name} · {dates}"</p>
+    <p class="eyebrow loaded">"{file_name} · {dates}"</p>
   } else if dashboard.source.has_month {
     <p class="eyebrow">"Wherry docs · {month.days} days of made-up searches"</p>
   } else {

@@ -14,10 +14,10 @@ const bad_rows_shown = 10
 pub view LoadButtons() {
   var is_open = false
 
-  if my_log.loaded is not none or my_log.trouble is not none {
+  if my_log.state is :shown(..) | :set_aside(_) {
     <button on.click={my_log.forget()}><Icon name={icons.trash_2}/>"Forget my log"</button>
   }
-  if my_log.trouble is :not_shown | :cut_short {
+  if my_log.state is :set_aside(reason) and reason.can_try_again {
     <button on.click={my_log.open_kept()}>"Try again"</button>
   }
   <button on.click={@is_open = true}><Icon name={icons.folder_open}/>"Load my log"</button>
@@ -145,8 +145,8 @@ fn download_example() {
 }
 
 pub view LoadSummary() {
-  if my_log.trouble is some(trouble) {
-    <p class="alert warning" role="alert">{trouble.message}</p>
+  if my_log.warning is some(warning) {
+    <p class="alert warning" role="alert">{warning}</p>
   }
   if my_log.loaded is some(log) {
     <div id="rows-used">
