@@ -2,8 +2,10 @@
 // tried them ended up.
 import ../analysis/attempts { Attempt }
 import ../analysis/docs { Doc, Docs, Version }
+import ../analysis/settings { Settings }
+import ./changes { Change, left_phrase, makers_of }
 import ./history { History, is_straying }
-import ./synonyms { has_synonym, pages_by_synonym }
+import ./synonyms { synonyms_in }
 import ./triers { finders_by_find, finders_of, triers_by_phrase, triers_of }
 
 // A page answers a phrase if this many who tried the phrase settled there, or one in five of them.
@@ -24,6 +26,16 @@ pub spec fn is_title(phrase: Text, doc: Doc, attempts: [Attempt]) -> Bool {
   opaque
   any attempt in attempts {
     any step in attempt.steps { step.phrase() == phrase and step.title_of.has(doc) }
+  }
+}
+
+// Three visitors made one change that led to the page, and somebody made it to this phrase.
+pub spec fn has_synonym(phrase: Text, doc: Doc, log: [Attempt]) -> Bool {
+  opaque
+  any change: Change {
+    change.doc == doc
+      and makers_of(change, log, log).size() >= 3
+      and any attempt in log { left_phrase(attempt, phrase, change, log) }
   }
 }
 
@@ -82,6 +94,34 @@ fn common_finds(attempts: [Attempt], history: History) -> List<(Text, Doc)> {
   }
 
   finds
+}
+
+// Each phrase that would have a synonym at the lowest threshold, with that synonym's page.
+fn pages_by_synonym(attempts: [Attempt], history: History, docs: Docs) -> List<(Text, Doc)> {
+  proved require identical(history.log, attempts)
+  claim every phrase: Text, doc: Doc {
+    result.has((phrase, doc)) == has_synonym(phrase, doc, attempts)
+  }
+
+  synonyms = synonyms_in(attempts, history, docs, Settings { several: 3 })
+  prove every synonym in synonyms {
+    every phrase in synonym.phrases { has_synonym(phrase, synonym.change.doc, attempts) }
+  }
+
+  prove every phrase: Text, doc: Doc {
+    if has_synonym(phrase, doc, attempts) {
+      any synonym in synonyms { synonym.change.doc == doc and synonym.phrases.has(phrase) }
+    }
+  }
+
+  pages = synonyms.flat_map(synonym => synonym.phrases.map(phrase => (phrase, synonym.change.doc)))
+  prove every synonym in synonyms {
+    every phrase in synonym.phrases { pages.has((phrase, synonym.change.doc)) }
+  }
+
+  prove every (phrase, doc) in pages { has_synonym(phrase, doc, attempts) }
+
+  pages
 }
 
 fn titles_in(attempts: [Attempt]) -> List<(Text, Doc)> {

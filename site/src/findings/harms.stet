@@ -3,14 +3,15 @@ import ../analysis/attempts { Attempt }
 import ../analysis/days { Days }
 import ../analysis/settings { Settings }
 import ../analysis/docs { Doc, Docs, Version }
-import ./answers { is_title, leads_to }
+import ./answers { has_synonym, is_title, leads_to }
 import ./buried { Burial, BuriedPage, diggers_of, dug_up }
+import ./changes { makers_of }
 import ./counting { are_exactly, no_more_than }
 import ./families { related_was_tried, was_tried }
 import ./history { is_straying }
 import ./report { Evidence, had_no_page, makers_on, picked_from, report_on }
 import ./returned { has_returned }
-import ./synonyms { Synonym, makers_of, stands_in_whole_log }
+import ./synonyms { Synonym }
 import ./triers { finders_of }
 
 // One or two people alone in a log can't put anything on a list, however often they come.
@@ -160,6 +161,16 @@ proof fn synonym_leads_to_page(
 
   no_more_than(synonym.visitors, makers_of(synonym.change, log, log))
   stands_in_whole_log(synonym, picked_from(log, version, days), log, docs)
+}
+
+// A synonym for one version's attempts is one for the whole log.
+proof fn stands_in_whole_log(synonym: Synonym, picked: [Attempt], log: [Attempt], docs: Docs) {
+  require synonym.has_true_details(picked, log, docs)
+    and makers_of(synonym.change, log, log).size() >= 3
+  require every attempt in picked { log.has(attempt) }
+  claim every phrase: Text {
+    if synonym.phrases.has(phrase) { has_synonym(phrase, synonym.change.doc, log) }
+  }
 }
 
 proof fn burial_leads_to_page(page: BuriedPage, log: [Attempt], version: Version, days: Days) {

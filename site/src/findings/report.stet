@@ -5,11 +5,12 @@ import ../analysis/settings { Settings }
 import ../analysis/docs { Doc, Docs, Version }
 import ./answers { Answers, leads_to }
 import ./buried { Burial, BuriedPage, buried_pages_in, diggers_of }
+import ./changes { Change, makers_of }
 import ./counting { are_exactly }
 import ./detours { is_main_detour }
 import ./history { History }
 import ./missing { Subject, are_subjects_of, is_lost, missing_subjects_in }
-import ./synonyms { Change, Synonym, changes_held_back, makers_of, synonyms_in }
+import ./synonyms { Synonym, changes_held_back, synonyms_in }
 
 // All that's the same whichever version and days are picked, so that it's worked out only once.
 pub type Evidence {

@@ -1,8 +1,10 @@
 import ../sample/wherry { WherryVersion, wherry_docs }
 import ../analysis/attempts { attempts_in }
+import ../analysis/docs { Version }
 import ../analysis/helpers { crowd, returns, stays, visits }
 import ../analysis/searches { Search }
 import ./report { Evidence, report_on }
+import ./synonyms_file { synonyms_file }
 
 fn synonyms_for(log: [Search], settings: Settings = Settings {}) -> List<Synonym> {
   report_on(Evidence(attempts_in(log, wherry_docs, settings), wherry_docs), none, settings).synonyms

@@ -4,7 +4,8 @@ import widgets/toasts
 import ../dashboard
 import ../findings/buried { BuriedPage, results_read }
 import ../findings/missing { Subject }
-import ../findings/synonyms { Synonym, synonyms_file }
+import ../findings/synonyms { Synonym }
+import ../findings/synonyms_file { synonyms_file }
 import ../analysis/docs { Doc, in_order }
 import ../selection
 

@@ -4,8 +4,8 @@ import widgets/dialog
 import widgets/toasts
 import ../analysis/attempts { attempts_in }
 import ../dashboard
+import ../findings/changes { Change, changes_in, stray_changes_in, visitors_by_change }
 import ../findings/history { History }
-import ../findings/synonyms { Change, changes_in, stray_changes_in, visitors_by_change }
 import ../sample/wherry { WherryDoc, WherryVersion, wherry_docs }
 import ../sample/own_visit { OwnVisit, unnumbered }
 import ../sample/site_search { as_log }
