@@ -5,7 +5,7 @@ import ../analysis/docs { Doc, Docs, Version }
 import ../analysis/settings { Settings }
 import ./changes { Change, left_phrase, makers_of }
 import ./history { History, is_straying }
-import ./synonyms { synonyms_in }
+import ./synonyms { Synonym, synonyms_in }
 import ./triers { finders_by_find, finders_of, triers_by_phrase, triers_of }
 
 // A page answers a phrase if this many who tried the phrase settled there, or one in five of them.
@@ -114,14 +114,16 @@ fn pages_by_synonym(attempts: [Attempt], history: History, docs: Docs) -> List<(
     }
   }
 
-  pages = synonyms.flat_map(synonym => synonym.phrases.map(phrase => (phrase, synonym.change.doc)))
-  prove every synonym in synonyms {
-    every phrase in synonym.phrases { pages.has((phrase, synonym.change.doc)) }
+  pages_of(synonyms)
+}
+
+fn pages_of(synonyms: [Synonym]) -> List<(Text, Doc)> {
+  claim every phrase: Text, doc: Doc {
+    result.has((phrase, doc))
+      == any synonym in synonyms { synonym.change.doc == doc and synonym.phrases.has(phrase) }
   }
 
-  prove every (phrase, doc) in pages { has_synonym(phrase, doc, attempts) }
-
-  pages
+  synonyms.flat_map(synonym => synonym.phrases.map(phrase => (phrase, synonym.change.doc)))
 }
 
 fn titles_in(attempts: [Attempt]) -> List<(Text, Doc)> {

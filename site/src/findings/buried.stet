@@ -5,7 +5,7 @@ import ../analysis/steps { Step }
 import ../analysis/docs { Doc }
 import ./counting { are_exactly, visitors_who }
 import ./groups { Groups, count_in_group, grouped }
-import ./votes { Vote, voters_by_topic }
+import ./votes { visitors_by_topic }
 
 // Most people read only this many results.
 pub const results_read = 3
@@ -117,35 +117,12 @@ fn burials_in(attempt: Attempt) -> List<Burial> {
 }
 
 fn visitors_by_burial(attempts: [Attempt]) -> Map<Burial, Set<Int>> {
-  claim every burial, visitors in result {
-    every visitor in visitors {
-      any attempt in attempts { attempt.visitor() == visitor and dug_up(attempt, burial) }
-    }
-  }
-
   claim every burial, visitors in result { are_exactly(visitors, diggers_of(burial, attempts)) }
   claim every burial: Burial {
     result.has(burial) == (diggers_of(burial, attempts).size() > 0)
   }
 
-  var votes = List<Vote<Burial>>()
-  for i, attempt in attempts {
-    invariant every vote in votes {
-      any done in attempts { done.visitor() == vote.visitor and dug_up(done, vote.topic) }
-    }
-
-    invariant every done in attempts[..i] {
-      every burial: Burial {
-        if dug_up(done, burial) { votes.has(Vote { topic: burial, visitor: done.visitor() }) }
-      }
-    }
-
-    for burial in burials_in(attempt) {
-      votes.push(Vote { topic: burial, visitor: attempt.visitor() })
-    }
-  }
-
-  voters_by_topic(votes)
+  visitors_by_topic(attempts, attempt => burials_in(attempt))
 }
 
 // Its ranks are just the places below third that the page had for the phrase, and it counts the

@@ -5,7 +5,7 @@ import ../analysis/steps { Step }
 import ./counting { are_exactly, visitors_who }
 import ./history { History, is_straying }
 import ./returned { has_returned }
-import ./votes { Vote, voters_by_topic }
+import ./votes { visitors_by_topic }
 
 // The words that were dropped, those that replaced them, and the page that this led to.
 pub data Change { from: Text, to: Text, doc: Doc }
@@ -28,10 +28,6 @@ spec fn is_what_lacks(text: Str, words: [Text], others: [Text]) -> Bool {
 
 // The change that took an attempt from one of its steps to the phrase that worked.
 fn change_from(step: Step, attempt: Attempt) -> Change? {
-  claim if result is some(change) {
-    attempt.outcome.is_success and attempt.settled_on == change.doc and step.wording.is_finished()
-  }
-
   claim every change: Change { (result == change) == is_change(change, step, attempt) }
 
   doc = try attempt.settled_on
@@ -99,25 +95,6 @@ pub spec fn makers_of(change: Change, attempts: [Attempt], log: [Attempt]) -> Sp
 
 // Who made each successful change that counts towards a synonym.
 pub fn visitors_by_change(attempts: [Attempt], history: History) -> Map<Change, Set<Int>> {
-  claim every change, visitors in result {
-    every visitor in visitors {
-      any attempt in attempts {
-        attempt.visitor() == visitor and made_change(attempt, change, history.log)
-      }
-    }
-  }
-
-  // Nobody else is left out, however they spelt their phrase.
-  claim every attempt in attempts {
-    every step in attempt.steps {
-      if change_from(step, attempt) is some(change) {
-        has_returned(history.log, step.phrase(), attempt.version(), change.doc)
-          or is_straying(step.phrase(), change.doc, history.log)
-          or (result.get(change) is some(visitors) and visitors.has(attempt.visitor()))
-      }
-    }
-  }
-
   // It has just the changes that somebody made, each with just those who made it.
   claim every change, visitors in result {
     are_exactly(visitors, makers_of(change, attempts, history.log))
@@ -127,28 +104,16 @@ pub fn visitors_by_change(attempts: [Attempt], history: History) -> Map<Change, 
     result.has(change) == (makers_of(change, attempts, history.log).size() > 0)
   }
 
-  var votes = List<Vote<Change>>()
-  for i, attempt in attempts {
-    invariant every vote in votes {
-      any done in attempts {
-        done.visitor() == vote.visitor and made_change(done, vote.topic, history.log)
+  voters = visitors_by_topic(attempts, attempt => changes_in(attempt, history))
+  prove every attempt in attempts {
+    every change: Change {
+      if made_change(attempt, change, history.log) {
+        voters.get(change) is some(visitors) and visitors.has(attempt.visitor())
       }
-    }
-
-    invariant every done in attempts[..i] {
-      every change: Change {
-        if made_change(done, change, history.log) {
-          votes.has(Vote { topic: change, visitor: done.visitor() })
-        }
-      }
-    }
-
-    for change in changes_in(attempt, history) {
-      votes.push(Vote { topic: change, visitor: attempt.visitor() })
     }
   }
 
-  voters_by_topic(votes)
+  voters
 }
 
 // The attempt made the change to this phrase, and it counts.

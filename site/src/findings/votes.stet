@@ -1,4 +1,5 @@
 // Counts people and not searches, so that nobody makes a finding by repeating themselves.
+import ../analysis/attempts { Attempt }
 
 pub data Vote<K> { topic: K, visitor: Int }
 
@@ -20,6 +21,47 @@ pub fn voters_by_topic<K: Key + Copy>(votes: [Vote<K>]) -> Map<K, Set<Int>> {
   var voters = Map<K, Set<Int>>()
   for vote in votes { voters.get_or_insert(vote.topic, Set()).add(vote.visitor) }
   voters
+}
+
+// The visitors behind each topic, where an attempt is a vote for each of its topics.
+pub fn visitors_by_topic<K: Key + Copy + Owned>(
+  attempts: [Attempt],
+  topics_of: pure fn(Attempt) -> List<K>,
+) -> Map<K, Set<Int>> {
+  claim every topic, visitors in result {
+    visitors.size > 0 and every visitor in visitors {
+      any attempt in attempts {
+        attempt.visitor() == visitor and topics_of(attempt).has(topic)
+      }
+    }
+  }
+
+  claim every attempt in attempts {
+    every topic: K {
+      if topics_of(attempt).has(topic) {
+        result.get(topic) is some(visitors) and visitors.has(attempt.visitor())
+      }
+    }
+  }
+
+  var votes = List<Vote<K>>()
+  for i, attempt in attempts {
+    invariant every vote in votes {
+      any done in attempts {
+        done.visitor() == vote.visitor and topics_of(done).has(vote.topic)
+      }
+    }
+
+    invariant every done in attempts[..i] {
+      every topic: K {
+        if topics_of(done).has(topic) { votes.has(Vote { topic, visitor: done.visitor() }) }
+      }
+    }
+
+    for topic in topics_of(attempt) { votes.push(Vote { topic, visitor: attempt.visitor() }) }
+  }
+
+  voters_by_topic(votes)
 }
 
 // Each different item and how often it comes, with the commonest first.
