@@ -6,7 +6,7 @@ import ../analysis/settings { Settings }
 import ./changes { Change, left_phrase, makers_of }
 import ./history { History, is_straying }
 import ./synonyms { Synonym, synonyms_in }
-import ./triers { finders_by_find, finders_of, triers_by_phrase, triers_of }
+import ./triers { finders_of, triers_of }
 
 // A page answers a phrase if this many who tried the phrase settled there, or one in five of them.
 // Fewer may be chance, since people give up on one thing and go straight on to another.
@@ -55,9 +55,7 @@ pub fn Answers.new(attempts: [Attempt], history: History, docs: Docs) -> Answers
     result.to(phrase).has(doc) == leads_to(phrase, doc, attempts)
   }
 
-  finds = common_finds(attempts, history)
-    + pages_by_synonym(attempts, history, docs)
-    + titles_in(attempts)
+  finds = common_finds(history) + pages_by_synonym(attempts, history, docs) + titles_in(attempts)
   var pages = Map<Text, List<Doc>>()
   for i, (phrase, doc) in finds {
     invariant every tried: Text, page: Doc {
@@ -70,30 +68,27 @@ pub fn Answers.new(attempts: [Attempt], history: History, docs: Docs) -> Answers
   Answers { pages }
 }
 
-fn common_finds(attempts: [Attempt], history: History) -> List<(Text, Doc)> {
-  proved require identical(history.log, attempts)
+fn common_finds(history: History) -> List<(Text, Doc)> {
   claim every phrase: Text, doc: Doc {
-    result.has((phrase, doc)) == is_often_found(phrase, doc, attempts)
+    result.has((phrase, doc)) == is_often_found(phrase, doc, history.log)
   }
 
-  triers = triers_by_phrase(attempts)
-  finders = finders_by_find(attempts)
-  var finds = List<(Text, Doc)>()
-  for (phrase, doc), visitors in finders {
+  var common = List<(Text, Doc)>()
+  for (phrase, doc), find in history.finds {
     invariant every tried: Text, page: Doc {
-      finds.has((tried, page))
-        == (not _rest.has((tried, page)) and is_often_found(tried, page, attempts))
+      common.has((tried, page))
+        == (not _rest.has((tried, page)) and is_often_found(tried, page, history.log))
     }
 
-    prove visitors.size == finders_of(phrase, doc, attempts).size() and visitors.size > 0
-    prove if triers.get(phrase) is some(all) { all.size == triers_of(phrase, attempts).size() }
+    finders = find.finders.size
+    prove finders == finders_of(phrase, doc, history.log).size() and finders > 0
     if history.is_stray(phrase, doc) { continue }
-    if visitors.size >= enough_finders or visitors.size * enough_share >= triers[phrase].size {
-      finds.push((phrase, doc))
+    if finders >= enough_finders or finders * enough_share >= find.triers {
+      common.push((phrase, doc))
     }
   }
 
-  finds
+  common
 }
 
 // Each phrase that would have a synonym at the lowest threshold, with that synonym's page.

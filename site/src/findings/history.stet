@@ -4,7 +4,7 @@ import ../analysis/docs { Doc, Version }
 import ./counting { are_exactly }
 import ./groups { Groups, grouped }
 import ./returned { Returned, has_returned }
-import ./triers { finders_by_find, finders_of, triers_by_phrase, triers_of }
+import ./triers { Find, are_finds_of, finders_of, finds_among, triers_of }
 
 // Settling on a page may be straying if fewer than one in this many of a phrase's visitors did.
 const straying_share = 10
@@ -19,6 +19,7 @@ pub spec fn is_straying(phrase: Text, doc: Doc, log: [Attempt]) -> Bool {
 
 pub type History {
   pub readonly log: ProofOnly<[Attempt]>,
+  pub readonly finds: Map<(Text, Doc), Find>,
   returned: Returned,
   // Who strayed from each phrase to each page.
   strays: Map<(Text, Doc), Set<Int>>,
@@ -27,6 +28,7 @@ pub type History {
   claim every phrase: Text, doc: Doc {
     @strays_by_phrase.at(phrase).any(stray => stray.1 == doc) == @strays.has((phrase, doc))
   }
+  claim are_finds_of(@finds, @log)
   claim @returned.is_that_of(@log)
   claim every phrase: Text, doc: Doc {
     @strays.has((phrase, doc)) == is_straying(phrase, doc, @log)
@@ -39,30 +41,28 @@ pub fn History.new(log: [Attempt]) -> History {
   claim identical(result.log, log)
 
   returned = Returned(log)
-  triers = triers_by_phrase(log)
-  finders = finders_by_find(log)
+  finds = finds_among(log)
   var strays = Map<(Text, Doc), Set<Int>>()
-  for (phrase, doc), visitors in finders {
+  for (phrase, doc), find in finds {
     invariant every tried: Text, page: Doc {
       strays.has((tried, page)) == (not _rest.has((tried, page)) and is_straying(tried, page, log))
     }
 
     invariant every (tried, page), all in strays { are_exactly(all, finders_of(tried, page, log)) }
 
-    prove visitors.size == finders_of(phrase, doc, log).size() and visitors.size > 0
-    prove if triers.get(phrase) is some(all) { all.size == triers_of(phrase, log).size() }
-    is_rare = visitors.size * straying_share < triers[phrase].size
+    prove find.finders.size == finders_of(phrase, doc, log).size() and find.finders.size > 0
+    is_rare = find.finders.size * straying_share < find.triers
     is_returned = returned.has_anywhere(phrase, doc)
     prove is_returned == any version: Version { has_returned(log, phrase, version, doc) }
     prove is_straying(phrase, doc, log) == (is_rare and not is_returned) by {
       unfold is_straying(phrase, doc, log)
     }
 
-    if is_rare and not is_returned { strays[(phrase, doc)] = visitors }
+    if is_rare and not is_returned { strays[(phrase, doc)] = find.finders }
   }
 
   strays_by_phrase = grouped(strays.keys(), stray => [stray.0])
-  History { log: proof_only(log), returned, strays, strays_by_phrase }
+  History { log: proof_only(log), finds, returned, strays, strays_by_phrase }
 }
 
 pub fn History.returns(self, phrase: Text, version: Version, doc: Doc) -> Bool {
