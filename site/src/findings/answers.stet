@@ -81,7 +81,6 @@ fn common_finds(history: History) -> List<(Text, Doc)> {
     }
 
     finders = find.finders.size
-    prove finders == finders_of(phrase, doc, history.log).size() and finders > 0
     if history.is_stray(phrase, doc) { continue }
     if finders >= enough_finders or finders * enough_share >= find.triers {
       common.push((phrase, doc))

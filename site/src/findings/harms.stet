@@ -131,6 +131,11 @@ pub proof fn missing_is_on_no_other_list(
       related_was_tried(subject.phrases[0], phrase, lost)
     }
 
+    // A phrase that a lost attempt tried leads to no page in this version, and each list's does.
+    prove every phrase: Text, doc: Doc {
+      if was_tried(phrase, lost) and docs.has(version, doc) { not leads_to(phrase, doc, log) }
+    }
+
     prove every synonym in report.synonyms {
       every phrase: Text {
         if synonym.phrases.has(phrase) { leads_to(phrase, synonym.change.doc, log) }
