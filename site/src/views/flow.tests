@@ -1,6 +1,6 @@
 import test_tabs { css }
 import ../loading/csv_helpers { header, searching, three_rewordings }
-import ../page_helpers { column, endings, figures, open_loaded, open_with, small_log }
+import ../page_helpers { column, endings, open_loaded, open_with, small_log }
 
 with test_tabs
 
