@@ -19,6 +19,18 @@ test "three visitors' rewording is a synonym, however the log is written" {
   expect_three_rewordings(tab)
 }
 
+const readme: [u8] = embed "../../../README.md"
+
+test "README.md's example runs as shown" {
+  blocks = readme.utf8_lossy().split_text("```csv\n").list()[1..].map(it => "{it.cut('`').0}")
+  tab = open_loaded(blocks[0], pages: blocks[1])
+  expect tab.texts(css("#rows-used")) == ["9 rows were used, and 0 left out."]
+  expect figures(tab) == ["0", "3", "0", "0", "0"]
+  expect findings(tab) == ["rollback → revert Leads to Reverting. 3 visitors"]
+  tab.click("Copy as synonyms.txt")
+  expect tab.copied() == "rollback => rollback, revert\n"
+}
+
 test "the bad rows are named, and their visitors are left out" {
   tab = open_loaded(with_bad_rows())
   expect tab.texts(css("#rows-used [role=status]")) == ["9 rows were used, and 5 left out."]
